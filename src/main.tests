@@ -1,5 +1,5 @@
 // These tests run the real main on a simulated network and clock.
-import server/scenarios { checkpoint, send_sigterm, write_bytes }
+import server/scenarios { checkpoint, send_sigterm, start, write_bytes, write_file }
 
 with scenarios
 
@@ -38,7 +38,7 @@ fn expect_closed_with(connection: Str, lines: [u8], reply: Str) {
 test "a carrier sees only its own slots" {
   with_server(() => {
     expect send("AF", "SLOTS") == "OK 2\nA8 8 arrival T1\nD9 9 departure T1"
-    expect send("BA", "SLOTS\r") == "OK 1\nA9 9 arrival T2"
+    expect send("BA", "SLOTS\r") == "OK 2\nA9 9 arrival T2\nB9 9 arrival T2"
   })
 }
 
@@ -65,5 +65,16 @@ test "a shutdown doesn't wait for an idle carrier" {
     send_sigterm()
     expect since.exit_codes() == [0]
     expect checkpoint().at - since.at < 1_000
+  })
+}
+
+test "the server doesn't start on a schedule that breaks a limit" {
+  with_server(() => {
+    send_sigterm()
+    write_file("schedule.json", schedule_json.replace(`"hour": 10`, `"hour": 9`))
+    since = checkpoint()
+    start([])
+    expect since.exit_codes() == [2]
+    expect since.was_logged("9 runway")
   })
 }
