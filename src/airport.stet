@@ -1,14 +1,32 @@
 // Who holds each slot, and how full each hour is. Other modules can't write an Airport's fields.
-import ./limits { Count, Limit }
-import ./slot { Hour, Name, Slot }
+import ./cycle { Cycle }
+import ./limits { Count, Limit, Move }
+import ./slot { Hour, Kind, Name, Slot }
 
 // How many flights a limit allows in one hour.
 pub data Allowance { hour: Hour, limit: Limit, allowed: Size }
 
-pub type Airport { pub readonly slots: Map<Name, Slot>, pub readonly counts: List<Count> }
+pub type Airport {
+  pub readonly slots: Map<Name, Slot>,
+  pub readonly counts: List<Count>,
+  pub readonly traded: Set<Name> = Set(),  // The slots of all the committed cycles.
+}
   // Each count is the real number of flights, and is within its limit.
   claim every count in @counts { count.used == flights(@slots, count.hour, count.limit) }
   claim every count in @counts { count.used <= count.allowed }
+
+  // Trading never changes a limit.
+  claim every method {
+    @counts.size == old @counts.size
+      and every i, count in old @counts { @counts[i] == Count { ..count, used: @counts[i].used } }
+  }
+
+  // A slot that has been traded stays with the carrier that got it.
+  claim every method {
+    every name in old @traded {
+      @traded.has(name) and @slots.get(name) == (old @slots).get(name)
+    }
+  }
 
 spec fn flights(slots: Map<Name, Slot>, hour: Hour, limit: Limit) -> Int {
   slots.values().count(slot => {
@@ -27,4 +45,91 @@ pub fn Airport.new(take slots: Map<Name, Slot>, allowances: [Allowance]) -> Airp
 
   if limits.first_breach(counts, []) is some(breach) { fail breach }
   Airport { slots, counts }
+}
+
+// Returns whether the cycle's slots are all of one kind, and have yet to be traded.
+pub fn Airport.can_trade(self, cycle: Cycle) -> Bool {
+  cycle.slots.all(name => @slots.has(name) and not @traded.has(name))
+    and cycle.slots.all(name => @slots[name].kind == @slots[cycle.slots[0]].kind)
+}
+
+// Moves each flight to the next slot of the cycle, or fails with the limit that this would break.
+pub fn Airport.trade(edit self, cycle: Cycle) {
+  require @can_trade(cycle)
+
+  // **All or nothing.** Either every carrier gets its slot, or nothing changes.
+  claim if fails { identical(self, old self) }
+  claim if succeeds {
+    every leg in cycle.legs() {
+      @slots.get(leg.gets) == (old @slots)[leg.gives].flight_in((old @slots)[leg.gets])
+    }
+  }
+
+  claim every other: Name {
+    cycle.slots.has(other) or @slots.get(other) == (old @slots).get(other)
+  }
+
+  claim if succeeds {
+    every name: Name {
+      @traded.has(name) == ((old @traded).has(name) or cycle.slots.has(name))
+    }
+  }
+
+  // No carrier ends up with more or fewer slots of a kind than it had.
+  claim every carrier: Name, kind: Kind {
+    held(@slots, carrier, kind) == held(old @slots, carrier, kind)
+  }
+
+  // A cycle is only refused if, counted afresh, some hour really would be over a limit.
+  claim if (old self).propose(cycle) returns (slots, _) {
+    fails == any count in old @counts { flights(slots, count.hour, count.limit) > count.allowed }
+  }
+
+  (slots, moves) = @propose(cycle)
+  if limits.first_breach(@counts, moves) is some(breach) { fail breach }
+  @slots = slots
+  @counts = @counts.map(count => Count { ..count, used: count.used_after(moves) })
+  @traded.extend(cycle.slots)
+}
+
+// Returns the slots as the cycle would leave them, and the moves that its flights would make.
+fn Airport.propose(self, cycle: Cycle) -> (Map<Name, Slot>, List<Move>) {
+  require @can_trade(cycle)
+
+  claim every leg in cycle.legs() {
+    result.0.get(leg.gets) == @slots[leg.gives].flight_in(@slots[leg.gets])
+  }
+
+  claim every other: Name {
+    cycle.slots.has(other) or result.0.get(other) == @slots.get(other)
+  }
+
+  // The limit check works from the moves alone, and this says that it gets the real counts.
+  claim every count in @counts {
+    flights(result.0, count.hour, count.limit) == count.used_after(result.1)
+  }
+
+  claim every carrier: Name, kind: Kind {
+    held(result.0, carrier, kind) == held(@slots, carrier, kind)
+  }
+
+  var slots = copy @slots
+  moves: List<Move> = match cycle.slots {
+    [a, b] => [@move(edit slots, a, b), @move(edit slots, b, a)]
+    [a, b, c] => [@move(edit slots, a, b), @move(edit slots, b, c), @move(edit slots, c, a)]
+    else => never
+  }
+
+  (slots, moves)
+}
+
+// Puts the flight that now has the slot `from` into the slot `to` of a draft.
+fn Airport.move(self, edit draft: Map<Name, Slot>, from: Name, to: Name) -> Move {
+  (given, received) = (@slots[from], @slots[to])
+  draft[to] = given.flight_in(received)
+  Move { terminal: given.terminal, kind: given.kind, from: given.hour, to: received.hour }
+}
+
+spec fn held(slots: Map<Name, Slot>, carrier: Name, kind: Kind) -> Int {
+  slots.values().count(slot => slot.carrier == carrier and slot.kind == kind)
 }

@@ -1,9 +1,8 @@
 // These tests run the real main on a simulated network and clock.
 import server/scenarios { checkpoint, send_sigterm, start, write_bytes, write_file }
+import ./fixtures { example_json }
 
 with scenarios
-
-const schedule_json: [u8] = embed "../example/schedule.json"
 
 const tokens_setting = "TOKENS=AF:secret-token-of-AF,BA:secret-token-of-BA,KL:secret-token-of-KL"
 
@@ -12,7 +11,7 @@ fn with_server(scenario: fn()) {
   scenarios.run(
     main,
     settings: ["--listen", "127.0.0.1:8090", "--schedule", "schedule.json", tokens_setting],
-    files: [("schedule.json", schedule_json)],
+    files: [("schedule.json", example_json)],
     () => {
       for carrier in ["AF", "BA", "KL"] { sign_in(carrier, carrier) }
       scenario()
@@ -71,7 +70,7 @@ test "a shutdown doesn't wait for an idle carrier" {
 test "the server doesn't start on a schedule that breaks a limit" {
   with_server(() => {
     send_sigterm()
-    write_file("schedule.json", schedule_json.replace(`"hour": 10`, `"hour": 9`))
+    write_file("schedule.json", example_json.replace(`"hour": 10`, `"hour": 9`))
     since = checkpoint()
     start([])
     expect since.exit_codes() == [2]

@@ -1,14 +1,14 @@
-const example: Str = embed "../example/schedule.json"
+import ./fixtures { example_airport, example_json }
 
 // Returns why the example is refused once `from` has been replaced with `to` in it.
 fn problem_after_edit(from: Str, to: Str) -> Text {
-  schedule = json.decode_strict<Schedule>(example.replace(from, to)) catch e { return "{e}" }
+  schedule = json.decode_strict<Schedule>(example_json.replace(from, to)) catch e { return "{e}" }
   _ = schedule.to_airport() catch e { return "{e}" }
   "none"
 }
 
 test "every hour gets a count for the runway, and two for each terminal" {
-  counts = json.decode<Schedule>(example).to_airport().counts
+  counts = example_airport().counts
   expect counts.size == 24 * 5
   at_nine = counts.filter(count => count.hour == 9)
   expect at_nine.map(count => (count.limit, count.used, count.allowed)) == [

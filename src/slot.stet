@@ -20,3 +20,8 @@ pub type Kind = arrival | departure
 pub data Slot { hour: Hour, kind: Kind, carrier: Name, terminal: Name }
 
 pub Slot is Json
+
+// Returns `other` as it would be if this slot's flight moved into it.
+pub fn Slot.flight_in(self, other: Slot) -> Slot {
+  Slot { ..other, carrier: @carrier, terminal: @terminal }
+}
