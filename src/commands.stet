@@ -1,10 +1,23 @@
 // Carries out a carrier's command, and words the reply.
-import ./airport { Airport }
+import ./exchange { Exchange }
 import ./protocol { Command }
 
-pub fn run(airport: Airport, carrier: Str, command: Command) -> Text {
+pub fn run(edit exchange: Exchange, carrier: Str, command: Command) -> Text {
+  apply(edit exchange, carrier, command) catch reason { "ERR {reason.name}" }
+}
+
+fn apply(edit exchange: Exchange, carrier: Str, command: Command) -> Text {
   match command {
-    :list_slots => listing(slot_lines(airport, carrier))
+    :list_slots => listing(slot_lines(exchange, carrier))
+    :list_offers => listing(offer_lines(exchange, carrier))
+    :post(slot, window) => {
+      exchange.post(carrier, slot, window)
+      "OK"
+    }
+    :withdraw(slot) => {
+      exchange.withdraw(carrier, slot)
+      "OK"
+    }
   }
 }
 
@@ -14,11 +27,22 @@ fn listing(lines: [Text]) -> Text {
   reply
 }
 
-fn slot_lines(airport: Airport, carrier: Str) -> List<Text> {
+fn slot_lines(exchange: Exchange, carrier: Str) -> List<Text> {
   var lines = List<Text>()
-  for name, slot in airport.slots {
+  for name, slot in exchange.airport.slots {
     if slot.carrier == carrier {
       lines.push("{name} {slot.hour} {slot.kind.name} {slot.terminal}")
+    }
+  }
+
+  lines
+}
+
+fn offer_lines(exchange: Exchange, carrier: Str) -> List<Text> {
+  var lines = List<Text>()
+  for name, offer in exchange.offers {
+    if exchange.holds(carrier, name) {
+      lines.push("{name} {offer.window.first} {offer.window.last}")
     }
   }
 

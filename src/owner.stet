@@ -3,6 +3,7 @@
 import server/mailbox
 import ./airport { Airport }
 import ./commands
+import ./exchange { Exchange }
 import ./protocol { Command }
 
 pub data Request { carrier: Text, command: Command }
@@ -11,7 +12,8 @@ pub shared port Requests = mailbox.Mailbox<Request, Text>
 
 // Answers requests until this task is canceled.
 pub fn serve(airport: Airport) {
-  mailbox.serve(Requests, request => commands.run(airport, request.carrier, request.command))
+  var exchange = Exchange(airport)
+  mailbox.serve(Requests, request => commands.run(edit exchange, request.carrier, request.command))
 }
 
 // Returns the owner's reply, or none if the server is stopping.

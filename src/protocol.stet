@@ -1,7 +1,13 @@
 // Parses the lines that carriers send. README.md lists the commands.
+import ./offer { Window }
 import ./rejection { Rejection }
+import ./slot { Hour, Name }
 
-pub type Command = list_slots
+pub type Command =
+  | list_slots
+  | list_offers
+  | post(slot: Name, window: Window)
+  | withdraw(slot: Name)
 
 // Returns the token, or none if this isn't a LOGIN line.
 pub fn parse_login(line: [u8]) -> Str? { (try line.utf8()).strip_prefix("LOGIN ") }
@@ -10,7 +16,26 @@ pub fn parse_command(line: [u8]) -> Command {
   text = line.utf8() else fail Rejection.unknown_command
   match text.words().list() {
     ["SLOTS"] => :list_slots
-    ["SLOTS", ..] => fail Rejection.bad_arguments
+    ["OFFERS"] => :list_offers
+    ["OFFER", slot, first, last] => :post(parse_name(slot), parse_window(first, last))
+    ["WITHDRAW", slot] => :withdraw(parse_name(slot))
+    [word, ..] if is_command(word) => fail Rejection.bad_arguments
     else => fail Rejection.unknown_command
   }
+}
+
+fn is_command(word: Str) -> Bool { word is "SLOTS" | "OFFERS" | "OFFER" | "WITHDRAW" }
+
+fn parse_name(word: Str) -> Name { Name.of(word) else fail Rejection.bad_arguments }
+
+fn parse_number(word: Str) -> Int { word.parse_digits(10) else fail Rejection.bad_arguments }
+
+fn parse_hour(word: Str) -> Hour {
+  Hour.of(parse_number(word)) else fail Rejection.bad_arguments
+}
+
+fn parse_window(first_word: Str, last_word: Str) -> Window {
+  (first, last) = (parse_hour(first_word), parse_hour(last_word))
+  if first > last { fail Rejection.bad_arguments }
+  Window { first, last }
 }

@@ -2,3 +2,8 @@
 pub type Rejection =
   | unknown_command  // The line doesn't begin with a command.
   | bad_arguments    // There are too many or too few, or one is malformed or out of range.
+  | not_your_slot    // Another carrier holds the slot, or there's no such slot.
+  | already_traded   // The slot has been in a committed cycle.
+  | already_offered  // The slot has an open offer.
+  | same_hour        // The window has no hour but the slot's own.
+  | no_such_offer    // The slot has no open offer.
