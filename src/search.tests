@@ -1,0 +1,54 @@
+import ./airport { Allowance }
+import ./offer { Window }
+
+// Each offer is like "a AF T1 8 9 10": an arrival slot, its carrier, its terminal, its hour and the
+// window. A terminal has room for one arrival an hour, apart from T0, which has room for nine.
+fn cycles_among(lines: [Str], matched: [Name] = [], starts: [Name] = []) -> List<Text> {
+  var slots = Map<Name, Slot>(), offers = Map<Name, Offer>()
+  for line in lines {
+    [name, carrier, terminal, ..] = line.words().list() else never
+    [hour, first, last] = line.words().filter_map(word => word.to_int()) else never
+    slots[name] = Slot { hour, kind: :arrival, carrier, terminal }
+    offers[name] = Offer { window: Window { first, last } }
+  }
+
+  var allowances = List<Allowance>()
+  for hour in 0..hours_per_day {
+    for (terminal, allowed) in [("T0", 9), ("T1", 1), ("T2", 1)] {
+      allowances.push(Allowance { hour, limit: :terminal(terminal, :arrival), allowed })
+    }
+  }
+
+  cycles = find_cycles(Airport(slots, allowances), offers, Set.of(matched), name => {
+    starts.is_empty() or starts.has(name)
+  })
+
+  cycles.map(cycle => cycle.slots.join(" "))
+}
+
+test "cycles of two and three are found, but not of four" {
+  expect cycles_among(["a AF T0 8 9 9", "b BA T0 9 8 8"]) == ["a b"]
+  expect cycles_among(["a AF T0 8 9 9", "c KL T0 10 8 8", "b BA T0 9 10 10"]) == ["a b c"]
+  expect cycles_among(["a AF T0 8 9 9", "b BA T0 9 10 10", "c KL T0 10 11 11", "d LH T0 11 8 8"])
+    == []
+  expect cycles_among([]) == []
+}
+
+test "a cycle never has a carrier or an hour twice" {
+  expect cycles_among(["a AF T0 8 9 9", "b AF T0 9 8 8"]) == []
+  expect cycles_among(["a AF T0 8 9 9", "b BA T0 9 10 10", "c AF T0 10 8 8"]) == []
+  expect cycles_among(["a AF T0 8 0 23", "b BA T0 8 0 23"]) == []
+}
+
+test "a cycle of two is preferred, and then the oldest offer" {
+  offers = ["a AF T0 8 9 9", "b BA T0 9 10 10", "c KL T0 10 8 8", "d LH T0 9 8 8", "e IB T0 9 8 8"]
+  expect cycles_among(offers) == ["a d"]
+  expect cycles_among(offers, matched: ["d"]) == ["a e"]
+  expect cycles_among(offers, matched: ["d", "e"]) == ["a b c"]
+  expect cycles_among(offers, starts: ["c", "e"]) == ["c a b"]
+}
+
+test "a flight only moves to a full terminal hour in place of one from the same terminal" {
+  expect cycles_among(["a AF T1 8 9 9", "b BA T2 9 8 8", "c KL T1 9 23 23"]) == []
+  expect cycles_among(["a AF T1 8 9 9", "b BA T2 9 8 8", "c KL T1 9 8 8"]) == ["a c"]
+}
