@@ -10,6 +10,7 @@ fn apply(edit exchange: Exchange, carrier: Str, command: Command) -> Text {
   match command {
     :list_slots => listing(slot_lines(exchange, carrier))
     :list_offers => listing(offer_lines(exchange, carrier))
+    :list_matches => listing(match_lines(exchange, carrier))
     :post(slot, window) => {
       exchange.post(carrier, slot, window)
       "OK"
@@ -43,6 +44,20 @@ fn offer_lines(exchange: Exchange, carrier: Str) -> List<Text> {
   for name, offer in exchange.offers {
     if exchange.holds(carrier, name) {
       lines.push("{name} {offer.window.first} {offer.window.last}")
+    }
+  }
+
+  lines
+}
+
+// Has a line for each leg of each match that names the carrier.
+fn match_lines(exchange: Exchange, carrier: Str) -> List<Text> {
+  slots = exchange.airport.slots
+  var lines = List<Text>()
+  for id, pending in exchange.matches {
+    if exchange.slot_in(pending.cycle, carrier) is none { continue }
+    for leg in pending.cycle.legs() {
+      lines.push("{id} {slots[leg.gives].carrier} {leg.gives} {leg.gets} {slots[leg.gets].hour}")
     }
   }
 

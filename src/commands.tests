@@ -79,3 +79,52 @@ test "any bytes are either a command or rejected" (line: List<u8>) {
     expect reason is :unknown_command | :bad_arguments
   }
 }
+
+// ## Matches
+
+test "a match is shown only to the carriers that it names" {
+  play_example("""
+    AF> OFFER A8 9 9
+    OK
+    AF> MATCHES
+    OK 0
+    BA> OFFER A9 6 8
+    OK
+    AF> MATCHES
+    OK 2
+    1 BA A9 A8 8
+    1 AF A8 A9 9
+    KL> MATCHES
+    OK 0
+    """)
+}
+
+test "a takeoff slot isn't matched with a landing slot" {
+  play_example("""
+    AF> OFFER D9 8 8
+    OK
+    KL> OFFER B8 9 9
+    OK
+    AF> MATCHES
+    OK 0
+    """)
+}
+
+test "an offer is in one match at a time, and is matched again when its partner withdraws" {
+  play_example("""
+    AF> OFFER A8 9 9
+    OK
+    BA> OFFER A9 8 8
+    OK
+    KL> OFFER B8 9 9
+    OK
+    KL> MATCHES
+    OK 0
+    AF> WITHDRAW A8
+    OK
+    BA> MATCHES
+    OK 2
+    2 BA A9 B8 8
+    2 KL B8 A9 9
+    """)
+}

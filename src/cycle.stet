@@ -10,6 +10,12 @@ pub data Cycle { slots: List<Name> }
 pub data Leg { gives: Name, gets: Name }
 
 pub fn Cycle.legs(self) -> List<Leg> {
+  // Each slot is given up once and received once.
+  claim result.size == @slots.size
+  claim every i, leg in result {
+    leg.gives == @slots[i] and leg.gets == @slots[if i + 1 < @slots.size { i + 1 } else { 0 }]
+  }
+
   (a, b) = (@slots[0], @slots[1])
   c = @slots.get(2) else return [Leg { gives: a, gets: b }, Leg { gives: b, gets: a }]
   [Leg { gives: a, gets: b }, Leg { gives: b, gets: c }, Leg { gives: c, gets: a }]

@@ -6,6 +6,7 @@ import ./slot { Hour, Name }
 pub type Command =
   | list_slots
   | list_offers
+  | list_matches
   | post(slot: Name, window: Window)
   | withdraw(slot: Name)
 
@@ -17,6 +18,7 @@ pub fn parse_command(line: [u8]) -> Command {
   match text.words().list() {
     ["SLOTS"] => :list_slots
     ["OFFERS"] => :list_offers
+    ["MATCHES"] => :list_matches
     ["OFFER", slot, first, last] => :post(parse_name(slot), parse_window(first, last))
     ["WITHDRAW", slot] => :withdraw(parse_name(slot))
     [word, ..] if is_command(word) => fail Rejection.bad_arguments
@@ -24,7 +26,9 @@ pub fn parse_command(line: [u8]) -> Command {
   }
 }
 
-fn is_command(word: Str) -> Bool { word is "SLOTS" | "OFFERS" | "OFFER" | "WITHDRAW" }
+fn is_command(word: Str) -> Bool {
+  word is "SLOTS" | "OFFERS" | "MATCHES" | "OFFER" | "WITHDRAW"
+}
 
 fn parse_name(word: Str) -> Name { Name.of(word) else fail Rejection.bad_arguments }
 

@@ -21,12 +21,12 @@ fn Node.can_move_to(self, other: Node) -> Bool {
 }
 
 // Returns cycles that share no offer, and use none that's in `matched`. Each offer whose slot
-// passes `is_start` gets a turn, oldest first, and takes a cycle if there's one left for it.
+// is in `starts` gets a turn, oldest first, and takes a cycle if there's one left for it.
 pub fn find_cycles(
   airport: Airport,
   offers: Map<Name, Offer>,
   matched: Set<Name>,
-  is_start: fn(Name) -> Bool,
+  starts: Set<Name>,
 ) -> List<Cycle> {
   room = room_at_terminals(airport)
   var nodes = List<Node>()
@@ -38,7 +38,7 @@ pub fn find_cycles(
 
   var search = Search {}, cycles = List<Cycle>()
   for start, node in nodes {
-    if search.taken.has(start) or not is_start(node.name) { continue }
+    if search.taken.has(start) or not starts.has(node.name) { continue }
     members = search.shortest_cycle(nodes, start) else continue
     for member in members { search.taken.add(member) }
     cycles.push(Cycle { slots: members.map(member => copy nodes[member].name) })

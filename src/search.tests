@@ -19,10 +19,8 @@ fn cycles_among(lines: [Str], matched: [Name] = [], starts: [Name] = []) -> List
     }
   }
 
-  cycles = find_cycles(Airport(slots, allowances), offers, Set.of(matched), name => {
-    starts.is_empty() or starts.has(name)
-  })
-
+  start_set = if starts.is_empty() { Set.of(offers.keys()) } else { Set.of(starts) }
+  cycles = find_cycles(Airport(slots, allowances), offers, Set.of(matched), start_set)
   cycles.map(cycle => cycle.slots.join(" "))
 }
 
