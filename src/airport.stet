@@ -53,22 +53,26 @@ pub fn Airport.can_trade(self, cycle: Cycle) -> Bool {
     and cycle.slots.all(name => @slots[name].kind == @slots[cycle.slots[0]].kind)
 }
 
+// Every flight of the cycle has moved to its next slot, and no other slot has changed.
+pub spec fn is_swap(before: Airport, after: Airport, cycle: Cycle) -> Bool {
+  (every leg in cycle.legs() {
+    before.slots.get(leg.gives) is some(given)
+      and before.slots.get(leg.gets) is some(received)
+      and after.slots.get(leg.gets)
+        == Slot { ..received, carrier: given.carrier, terminal: given.terminal }
+  })
+    and every other: Name {
+      cycle.slots.has(other) or after.slots.get(other) == before.slots.get(other)
+    }
+}
+
 // Moves each flight to the next slot of the cycle, or fails with the limit that this would break.
 pub fn Airport.trade(edit self, cycle: Cycle) {
   require @can_trade(cycle)
 
   // **All or nothing.** Either every carrier gets its slot, or nothing changes.
   claim if fails { identical(self, old self) }
-  claim if succeeds {
-    every leg in cycle.legs() {
-      @slots.get(leg.gets) == (old @slots)[leg.gives].flight_in((old @slots)[leg.gets])
-    }
-  }
-
-  claim every other: Name {
-    cycle.slots.has(other) or @slots.get(other) == (old @slots).get(other)
-  }
-
+  claim if succeeds { is_swap(old self, self, cycle) }
   claim if succeeds {
     every name: Name {
       @traded.has(name) == ((old @traded).has(name) or cycle.slots.has(name))

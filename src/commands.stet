@@ -1,5 +1,6 @@
 // Carries out a carrier's command, and words the reply.
-import ./exchange { Exchange }
+import ./cycle { Leg }
+import ./exchange { Exchange, Trade }
 import ./protocol { Command }
 
 pub fn run(edit exchange: Exchange, carrier: Str, command: Command) -> Text {
@@ -11,6 +12,7 @@ fn apply(edit exchange: Exchange, carrier: Str, command: Command) -> Text {
     :list_slots => listing(slot_lines(exchange, carrier))
     :list_offers => listing(offer_lines(exchange, carrier))
     :list_matches => listing(match_lines(exchange, carrier))
+    :list_trades => listing(trade_lines(exchange, carrier))
     :post(slot, window) => {
       exchange.post(carrier, slot, window)
       "OK"
@@ -18,6 +20,11 @@ fn apply(edit exchange: Exchange, carrier: Str, command: Command) -> Text {
     :withdraw(slot) => {
       exchange.withdraw(carrier, slot)
       "OK"
+    }
+    :confirm(id) => match exchange.confirm(carrier, id) {
+      :waiting => "OK waiting"
+      :committed => "OK committed"
+      :canceled(breach) => "OK canceled {breach}"
     }
   }
 }
@@ -57,9 +64,27 @@ fn match_lines(exchange: Exchange, carrier: Str) -> List<Text> {
   for id, pending in exchange.matches {
     if exchange.slot_in(pending.cycle, carrier) is none { continue }
     for leg in pending.cycle.legs() {
-      lines.push("{id} {slots[leg.gives].carrier} {leg.gives} {leg.gets} {slots[leg.gets].hour}")
+      answer = if pending.confirmed.has(leg.gives) { "confirmed" } else { "waiting" }
+      lines.push("{id} {leg_text(exchange, slots[leg.gives].carrier, leg)} {answer}")
     }
   }
 
   lines
+}
+
+fn trade_lines(exchange: Exchange, carrier: Str) -> List<Text> {
+  exchange.trades
+    .filter(trade => exchange.slot_in(trade.cycle, carrier) is not none)
+    .flat_map(trade => describe_trade(exchange, trade))
+}
+
+// Has a line for each leg. A slot is only traded once, so its holder is still the one that got it.
+pub fn describe_trade(exchange: Exchange, trade: Trade) -> List<Text> {
+  trade.cycle.legs().map(leg => {
+    "{trade.id} {leg_text(exchange, exchange.airport.slots[leg.gets].carrier, leg)}"
+  })
+}
+
+fn leg_text(exchange: Exchange, carrier: Str, leg: Leg) -> Text {
+  "{carrier} {leg.gives} {leg.gets} {exchange.airport.slots[leg.gets].hour}"
 }

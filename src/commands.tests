@@ -68,6 +68,8 @@ test "a rejected line is told why, and changes nothing" {
     ("OFFER A8 10 10", "already_offered"),
     ("OFFER D9 9 9", "same_hour"),
     ("WITHDRAW", "bad_arguments"),
+    ("CONFIRM one", "bad_arguments"),
+    ("CONFIRM 1", "no_such_match"),
   ] {
     expect send(edit exchange, "AF", line) == "ERR {reason}"
     expect exchange == before
@@ -92,8 +94,8 @@ test "a match is shown only to the carriers that it names" {
     OK
     AF> MATCHES
     OK 2
-    1 BA A9 A8 8
-    1 AF A8 A9 9
+    1 BA A9 A8 8 waiting
+    1 AF A8 A9 9 waiting
     KL> MATCHES
     OK 0
     """)
@@ -124,7 +126,133 @@ test "an offer is in one match at a time, and is matched again when its partner 
     OK
     BA> MATCHES
     OK 2
-    2 BA A9 B8 8
-    2 KL B8 A9 9
+    2 BA A9 B8 8 waiting
+    2 KL B8 A9 9 waiting
+    """)
+}
+
+// ## Commits
+
+test "a cycle of three is committed when the last carrier confirms, and its slots are then final" {
+  play_example("""
+    BA> OFFER A9 10 12
+    OK
+    KL> OFFER A10 8 8
+    OK
+    AF> OFFER A8 9 9
+    OK
+    AF> CONFIRM 1
+    OK waiting
+    AF> CONFIRM 1
+    OK waiting
+    KL> CONFIRM 1
+    OK waiting
+    BA> MATCHES
+    OK 3
+    1 AF A8 A9 9 confirmed
+    1 BA A9 A10 10 waiting
+    1 KL A10 A8 8 confirmed
+    AF> SLOTS
+    OK 2
+    A8 8 arrival T1
+    D9 9 departure T1
+    BA> CONFIRM 1
+    OK committed
+    AF> SLOTS
+    OK 2
+    A9 9 arrival T1
+    D9 9 departure T1
+    KL> TRADES
+    OK 3
+    1 AF A8 A9 9
+    1 BA A9 A10 10
+    1 KL A10 A8 8
+    BA> CONFIRM 1
+    ERR no_such_match
+    AF> OFFERS
+    OK 0
+    AF> OFFER A8 9 9
+    ERR not_your_slot
+    AF> OFFER A9 8 8
+    ERR already_traded
+    """)
+}
+
+test "a withdrawal ends a confirmation, even if the same offer is posted again" {
+  play_example("""
+    AF> OFFER A8 9 9
+    OK
+    BA> OFFER A9 8 8
+    OK
+    KL> CONFIRM 1
+    ERR no_such_match
+    AF> CONFIRM 1
+    OK waiting
+    AF> WITHDRAW A8
+    OK
+    AF> OFFER A8 9 9
+    OK
+    BA> CONFIRM 1
+    ERR no_such_match
+    BA> CONFIRM 2
+    OK waiting
+    """)
+}
+
+test "when two matches need the same room, the second is canceled and its offers stay open" {
+  play_example("""
+    AF> OFFER A8 9 9
+    OK
+    BA> OFFER A9 8 8
+    OK
+    KL> OFFER B8 9 9
+    OK
+    BA> OFFER B9 8 8
+    OK
+    BA> CONFIRM 1
+    OK waiting
+    BA> CONFIRM 2
+    OK waiting
+    AF> CONFIRM 1
+    OK committed
+    KL> CONFIRM 2
+    OK canceled 9 T1 arrival
+    KL> MATCHES
+    OK 0
+    KL> TRADES
+    OK 0
+    KL> OFFERS
+    OK 1
+    B8 9 9
+    """)
+}
+
+// BA's flight takes an hour 8 slot from T1, and that makes room for KL's flight from hour 10.
+test "a commit that makes room brings out a cycle that didn't fit before" {
+  var exchange = Exchange(fixtures.airport_of([
+    "a AF T1 8",
+    "b BA T2 9",
+    "c KL T1 10",
+    "d LH T0 8",
+  ]))
+  play(edit exchange, """
+    KL> OFFER c 8 8
+    OK
+    LH> OFFER d 10 10
+    OK
+    AF> OFFER a 9 9
+    OK
+    BA> OFFER b 8 8
+    OK
+    KL> MATCHES
+    OK 0
+    AF> CONFIRM 1
+    OK waiting
+    BA> CONFIRM 1
+    OK committed
+    KL> MATCHES
+    OK 2
+    2 LH d c 10 waiting
+    2 KL c d 8 waiting
     """)
 }

@@ -1,6 +1,7 @@
 // The open offers and pending matches, and the rules for changing them. Nothing here waits.
 import ./airport { Airport }
 import ./cycle { Cycle }
+import ./limits { Breach }
 import ./offer { Offer, Window }
 import ./rejection { Rejection }
 import ./search
@@ -8,13 +9,20 @@ import ./slot { Name }
 
 pub type MatchId = Int
 
-// A cycle that has been proposed to its carriers.
-pub data Match { cycle: Cycle }
+// A cycle that has been proposed to its carriers, and the slots whose holders have agreed to it.
+pub data Match { cycle: Cycle, confirmed: Set<Name> = Set() }
+
+// A match that was committed.
+pub data Trade { id: MatchId, cycle: Cycle }
+
+// What a confirmation led to.
+pub type Outcome = waiting | committed | canceled(Breach)
 
 pub type Exchange {
   pub readonly airport: Airport,
   pub readonly offers: Map<Name, Offer> = Map(),  // By the slot that's offered, oldest first.
   pub readonly matches: Map<MatchId, Match> = Map(),
+  pub readonly trades: List<Trade> = [],
   last_match_id: MatchId = 0,
 }
   // Only a slot that has yet to be traded is on offer.
@@ -25,6 +33,26 @@ pub type Exchange {
 
   // An id is never used again, so a late answer to one match can't be taken for another's.
   claim every id, _ in @matches { id <= @last_match_id }
+
+  // No slot is in two committed cycles.
+  claim every trade in @trades {
+    every name in trade.cycle.slots { @airport.traded.has(name) }
+  }
+  claim every i, trade in @trades {
+    every earlier in @trades[..i] {
+      every name in trade.cycle.slots { not earlier.cycle.slots.has(name) }
+    }
+  }
+
+  // Nothing but confirming moves a slot, or records that a carrier has agreed.
+  claim every method except [confirm, commit] {
+    identical(@airport, old @airport) and @trades == old @trades
+  }
+  claim every method except [confirm] {
+    every id, pending in @matches {
+      pending.confirmed.is_empty() or (old @matches).get(id) == pending
+    }
+  }
 
   // Nothing but posting opens an offer or changes its window, so a withdrawn one can't come back.
   claim every method except [post] {
@@ -93,6 +121,87 @@ pub fn Exchange.withdraw(edit self, carrier: Str, slot: Name) {
 }
 
 // ## Matches
+
+// Returns the match, and the carrier's slot in it.
+fn Exchange.match_naming(self, carrier: Str, id: MatchId) -> (Match, Name) {
+  pending = @matches.get(id) else fail Rejection.no_such_match
+  (pending, @slot_in(pending.cycle, carrier) else fail Rejection.no_such_match)
+}
+
+// The last carrier to confirm commits the match. Confirming twice does no harm.
+pub fn Exchange.confirm(edit self, carrier: Str, id: MatchId) -> Outcome {
+  spec is_committed = succeeds and result is :committed
+
+  // **Consent.** A commit needs an open offer for every slot, and its holder's confirmation.
+  claim if is_committed {
+    (old @matches).get(id) is some(pending)
+      and @trades == old @trades + [Trade { id, cycle: pending.cycle }]
+      and airport.is_swap(old @airport, @airport, pending.cycle)
+      and every name in pending.cycle.slots {
+        (old @offers).has(name) and (pending.confirmed.has(name) or (old self).holds(carrier, name))
+      }
+  } else {
+    identical(@airport, old @airport) and @trades == old @trades
+  }
+
+  // A carrier only confirms its own slot, and only in this match.
+  claim every other_id, pending in @matches {
+    every name in pending.confirmed {
+      (old @matches).get(other_id) is some(was)
+        and was.cycle == pending.cycle
+        and (was.confirmed.has(name) or (other_id == id and (old self).holds(carrier, name)))
+    }
+  }
+
+  (pending, own_slot) = @match_naming(carrier, id)
+  if pending.cycle.slots.all(name => name == own_slot or pending.confirmed.has(name)) {
+    return @commit(id)
+  }
+
+  @matches[id].confirmed.add(own_slot)
+  :waiting
+}
+
+// The match fitted the limits when it was proposed, but another may have taken its room since.
+fn Exchange.commit(edit self, id: MatchId) -> Outcome {
+  proved require @matches.has(id)
+  claim if result is :committed {
+    @trades == old @trades + [Trade { id, cycle: (old @matches)[id].cycle }]
+      and airport.is_swap(old @airport, @airport, (old @matches)[id].cycle)
+  } else {
+    identical(@airport, old @airport) and @trades == old @trades
+  }
+
+  cycle = copy @matches[id].cycle
+  @airport.trade(cycle) catch breach {
+    @matches.retain((other_id, _) => other_id != id)
+    @propose_matches(cycle.slots)
+    return :canceled(breach)
+  }
+
+  @matches.retain((_, pending) => not pending.cycle.slots.any(name => cycle.slots.has(name)))
+  @offers.retain((name, _) => not cycle.slots.has(name))
+  @trades.push(Trade { id, cycle })
+  prove every _, pending in @matches { suits_everyone(old @airport, old @offers, pending.cycle) }
+  prove every _, pending in @matches {
+    every leg in pending.cycle.legs() {
+      not cycle.slots.has(leg.gives) and not cycle.slots.has(leg.gets)
+    }
+  }
+
+  prove every _, pending in @matches {
+    every leg in pending.cycle.legs() {
+      @offers.get(leg.gives) == (old @offers).get(leg.gives)
+        and @airport.slots.get(leg.gives) == (old @airport).slots.get(leg.gives)
+        and @airport.slots.get(leg.gets) == (old @airport).slots.get(leg.gets)
+    }
+  }
+
+  // The flights that moved may have left room for others in their hours.
+  hours = cycle.slots.map(name => @airport.slots[name].hour)
+  @propose_matches(@offers.keys().filter(name => hours.has(@airport.slots[name].hour)))
+  :committed
+}
 
 // Every command ends with no cycle left among the unmatched offers. So it only has to search from
 // `starts`, as long as each cycle that it has made possible includes one of those slots.

@@ -1,4 +1,5 @@
 // Parses the lines that carriers send. README.md lists the commands.
+import ./exchange { MatchId }
 import ./offer { Window }
 import ./rejection { Rejection }
 import ./slot { Hour, Name }
@@ -7,8 +8,10 @@ pub type Command =
   | list_slots
   | list_offers
   | list_matches
+  | list_trades
   | post(slot: Name, window: Window)
   | withdraw(slot: Name)
+  | confirm(id: MatchId)
 
 // Returns the token, or none if this isn't a LOGIN line.
 pub fn parse_login(line: [u8]) -> Str? { (try line.utf8()).strip_prefix("LOGIN ") }
@@ -19,15 +22,17 @@ pub fn parse_command(line: [u8]) -> Command {
     ["SLOTS"] => :list_slots
     ["OFFERS"] => :list_offers
     ["MATCHES"] => :list_matches
+    ["TRADES"] => :list_trades
     ["OFFER", slot, first, last] => :post(parse_name(slot), parse_window(first, last))
     ["WITHDRAW", slot] => :withdraw(parse_name(slot))
+    ["CONFIRM", id] => :confirm(parse_number(id))
     [word, ..] if is_command(word) => fail Rejection.bad_arguments
     else => fail Rejection.unknown_command
   }
 }
 
 fn is_command(word: Str) -> Bool {
-  word is "SLOTS" | "OFFERS" | "MATCHES" | "OFFER" | "WITHDRAW"
+  word is "SLOTS" | "OFFERS" | "MATCHES" | "TRADES" | "OFFER" | "WITHDRAW" | "CONFIRM"
 }
 
 fn parse_name(word: Str) -> Name { Name.of(word) else fail Rejection.bad_arguments }

@@ -7,3 +7,4 @@ pub type Rejection =
   | already_offered  // The slot has an open offer.
   | same_hour        // The window has no hour but the slot's own.
   | no_such_offer    // The slot has no open offer.
+  | no_such_match    // No pending match with that id names the carrier.

@@ -1,26 +1,16 @@
-import ./airport { Allowance }
+import ./fixtures { airport_of }
 import ./offer { Window }
 
-// Each offer is like "a AF T1 8 9 10": an arrival slot, its carrier, its terminal, its hour and the
-// window. A terminal has room for one arrival an hour, apart from T0, which has room for nine.
+// Each line is a slot for `airport_of`, and then its offer's window.
 fn cycles_among(lines: [Str], matched: [Name] = [], starts: [Name] = []) -> List<Text> {
-  var slots = Map<Name, Slot>(), offers = Map<Name, Offer>()
+  var offers = Map<Name, Offer>()
   for line in lines {
-    [name, carrier, terminal, ..] = line.words().list() else never
-    [hour, first, last] = line.words().filter_map(word => word.to_int()) else never
-    slots[name] = Slot { hour, kind: :arrival, carrier, terminal }
-    offers[name] = Offer { window: Window { first, last } }
-  }
-
-  var allowances = List<Allowance>()
-  for hour in 0..hours_per_day {
-    for (terminal, allowed) in [("T0", 9), ("T1", 1), ("T2", 1)] {
-      allowances.push(Allowance { hour, limit: :terminal(terminal, :arrival), allowed })
-    }
+    [_, first, last] = line.words().filter_map(word => word.to_int()) else never
+    offers[line.cut(' ').0] = Offer { window: Window { first, last } }
   }
 
   start_set = if starts.is_empty() { Set.of(offers.keys()) } else { Set.of(starts) }
-  cycles = find_cycles(Airport(slots, allowances), offers, Set.of(matched), start_set)
+  cycles = find_cycles(airport_of(lines), offers, Set.of(matched), start_set)
   cycles.map(cycle => cycle.slots.join(" "))
 }
 
