@@ -21,6 +21,10 @@ fn apply(edit exchange: Exchange, carrier: Str, command: Command) -> Text {
       exchange.withdraw(carrier, slot)
       "OK"
     }
+    :refuse(id) => {
+      exchange.refuse(carrier, id)
+      "OK"
+    }
     :confirm(id) => match exchange.confirm(carrier, id) {
       :waiting => "OK waiting"
       :committed => "OK committed"
@@ -62,7 +66,7 @@ fn match_lines(exchange: Exchange, carrier: Str) -> List<Text> {
   slots = exchange.airport.slots
   var lines = List<Text>()
   for id, pending in exchange.matches {
-    if exchange.slot_in(pending.cycle, carrier) is none { continue }
+    if not exchange.is_party_to(carrier, pending.cycle) { continue }
     for leg in pending.cycle.legs() {
       answer = if pending.confirmed.has(leg.gives) { "confirmed" } else { "waiting" }
       lines.push("{id} {leg_text(exchange, slots[leg.gives].carrier, leg)} {answer}")
@@ -74,7 +78,7 @@ fn match_lines(exchange: Exchange, carrier: Str) -> List<Text> {
 
 fn trade_lines(exchange: Exchange, carrier: Str) -> List<Text> {
   exchange.trades
-    .filter(trade => exchange.slot_in(trade.cycle, carrier) is not none)
+    .filter(trade => exchange.is_party_to(carrier, trade.cycle))
     .flat_map(trade => describe_trade(exchange, trade))
 }
 

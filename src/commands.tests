@@ -70,6 +70,7 @@ test "a rejected line is told why, and changes nothing" {
     ("WITHDRAW", "bad_arguments"),
     ("CONFIRM one", "bad_arguments"),
     ("CONFIRM 1", "no_such_match"),
+    ("REFUSE 1", "no_such_match"),
   ] {
     expect send(edit exchange, "AF", line) == "ERR {reason}"
     expect exchange == before
@@ -128,6 +129,41 @@ test "an offer is in one match at a time, and is matched again when its partner 
     OK 2
     2 BA A9 B8 8 waiting
     2 KL B8 A9 9 waiting
+    """)
+}
+
+test "a refused slot isn't proposed to that offer again, but others are" {
+  play_example("""
+    BA> OFFER A9 8 8
+    OK
+    AF> OFFER A8 9 9
+    OK
+    BA> OFFER B9 8 8
+    OK
+    KL> REFUSE 1
+    ERR no_such_match
+    AF> CONFIRM 1
+    OK waiting
+    AF> REFUSE 1
+    OK
+    BA> CONFIRM 1
+    ERR no_such_match
+    AF> MATCHES
+    OK 2
+    2 AF A8 B9 9 waiting
+    2 BA B9 A8 8 waiting
+    BA> REFUSE 2
+    OK
+    AF> MATCHES
+    OK 0
+    AF> WITHDRAW A8
+    OK
+    AF> OFFER A8 9 9
+    OK
+    AF> MATCHES
+    OK 2
+    3 AF A8 A9 9 waiting
+    3 BA A9 A8 8 waiting
     """)
 }
 

@@ -1,6 +1,6 @@
 // The open offers and pending matches, and the rules for changing them. Nothing here waits.
 import ./airport { Airport }
-import ./cycle { Cycle }
+import ./cycle { Cycle, Leg }
 import ./limits { Breach }
 import ./offer { Offer, Window }
 import ./rejection { Rejection }
@@ -33,6 +33,10 @@ pub type Exchange {
 
   // An id is never used again, so a late answer to one match can't be taken for another's.
   claim every id, _ in @matches { id <= @last_match_id }
+  claim every method {
+    @last_match_id >= old @last_match_id
+      and every id, _ in @matches { (old @matches).has(id) or id > old @last_match_id }
+  }
 
   // No slot is in two committed cycles.
   claim every trade in @trades {
@@ -74,9 +78,14 @@ pub fn Exchange.holds(self, carrier: Str, slot: Name) -> Bool {
   @airport.slots.get(slot) is some(held) and held.carrier == carrier
 }
 
-// Returns the slot that the carrier holds in this cycle, or none if the cycle doesn't name it.
-pub fn Exchange.slot_in(self, cycle: Cycle, carrier: Str) -> Name? {
-  copy try cycle.slots.first_where(slot => @holds(carrier, slot))
+// Returns the leg in which the carrier gives up a slot that it holds, or none if there isn't one.
+fn Exchange.leg_of(self, carrier: Str, cycle: Cycle) -> Leg? {
+  legs = cycle.legs()
+  copy try legs.first_where(leg => @holds(carrier, leg.gives))
+}
+
+pub fn Exchange.is_party_to(self, carrier: Str, cycle: Cycle) -> Bool {
+  @leg_of(carrier, cycle) is not none
 }
 
 // ## Offers
@@ -122,10 +131,27 @@ pub fn Exchange.withdraw(edit self, carrier: Str, slot: Name) {
 
 // ## Matches
 
-// Returns the match, and the carrier's slot in it.
-fn Exchange.match_naming(self, carrier: Str, id: MatchId) -> (Match, Name) {
+// Returns the match, and the carrier's leg of it.
+fn Exchange.match_naming(self, carrier: Str, id: MatchId) -> (Match, Leg) {
   pending = @matches.get(id) else fail Rejection.no_such_match
-  (pending, @slot_in(pending.cycle, carrier) else fail Rejection.no_such_match)
+  (pending, @leg_of(carrier, pending.cycle) else fail Rejection.no_such_match)
+}
+
+// Cancels the match, and leaves its offers open. The carrier's offer won't be matched with the same
+// slot again, whether in this cycle or another.
+pub fn Exchange.refuse(edit self, carrier: Str, id: MatchId) {
+  // A carrier can back out of any match that names it, even one that it has confirmed.
+  claim succeeds
+    == ((old @matches).get(id) is some(pending)
+      and pending.cycle.slots.any(name => (old self).holds(carrier, name)))
+  claim if succeeds { not @matches.has(id) } else { identical(self, old self) }
+
+  (pending, leg) = @match_naming(carrier, id)
+  @matches.retain((other_id, _) => other_id != id)
+  @offers[leg.gives].refused.add(leg.gets)
+  prove every name, offer in old @offers { @offers.get(name)?.window == offer.window }
+  prove every _, other in @matches { suits_everyone(@airport, old @offers, other.cycle) }
+  @propose_matches(pending.cycle.slots)
 }
 
 // The last carrier to confirm commits the match. Confirming twice does no harm.
@@ -153,12 +179,12 @@ pub fn Exchange.confirm(edit self, carrier: Str, id: MatchId) -> Outcome {
     }
   }
 
-  (pending, own_slot) = @match_naming(carrier, id)
-  if pending.cycle.slots.all(name => name == own_slot or pending.confirmed.has(name)) {
+  (pending, leg) = @match_naming(carrier, id)
+  if pending.cycle.slots.all(name => name == leg.gives or pending.confirmed.has(name)) {
     return @commit(id)
   }
 
-  @matches[id].confirmed.add(own_slot)
+  @matches[id].confirmed.add(leg.gives)
   :waiting
 }
 

@@ -1,12 +1,13 @@
 // What a carrier asks for in return for one of its slots.
-import ./slot { Hour, Slot }
+import ./slot { Hour, Name, Slot }
 
 // Both hours are included.
 pub data Window { first: Hour, last: Hour } where first <= last
 
-pub data Offer { window: Window }
+// `refused` has the slots that the carrier was offered in return, and turned down.
+pub data Offer { window: Window, refused: Set<Name> = Set() }
 
-// Returns whether the carrier that offers `given` would take `received` for it. A slot in the same
+// Returns whether `received` is what this offer of `given` asks for. A slot in the same
 // hour would use up the one trade that each slot has, and move nothing.
 pub fn Offer.accepts(self, given: Slot, received: Slot) -> Bool {
   @window.first <= received.hour <= @window.last

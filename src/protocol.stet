@@ -12,6 +12,7 @@ pub type Command =
   | post(slot: Name, window: Window)
   | withdraw(slot: Name)
   | confirm(id: MatchId)
+  | refuse(id: MatchId)
 
 // Returns the token, or none if this isn't a LOGIN line.
 pub fn parse_login(line: [u8]) -> Str? { (try line.utf8()).strip_prefix("LOGIN ") }
@@ -26,13 +27,14 @@ pub fn parse_command(line: [u8]) -> Command {
     ["OFFER", slot, first, last] => :post(parse_name(slot), parse_window(first, last))
     ["WITHDRAW", slot] => :withdraw(parse_name(slot))
     ["CONFIRM", id] => :confirm(parse_number(id))
+    ["REFUSE", id] => :refuse(parse_number(id))
     [word, ..] if is_command(word) => fail Rejection.bad_arguments
     else => fail Rejection.unknown_command
   }
 }
 
 fn is_command(word: Str) -> Bool {
-  word is "SLOTS" | "OFFERS" | "MATCHES" | "TRADES" | "OFFER" | "WITHDRAW" | "CONFIRM"
+  word is "SLOTS" | "OFFERS" | "MATCHES" | "TRADES" | "OFFER" | "WITHDRAW" | "CONFIRM" | "REFUSE"
 }
 
 fn parse_name(word: Str) -> Name { Name.of(word) else fail Rejection.bad_arguments }

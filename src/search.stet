@@ -18,6 +18,7 @@ type Node { name: read Name, slot: read Slot, offer: read Offer, has_room: HasRo
 fn Node.can_move_to(self, other: Node) -> Bool {
   @offer.accepts(@slot, other.slot)
     and (@has_room[other.slot.hour] or other.slot.terminal == @slot.terminal)
+    and not @offer.refused.has(other.name)
 }
 
 // Returns cycles that share no offer, and use none that's in `matched`. Each offer whose slot
