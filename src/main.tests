@@ -1,5 +1,6 @@
 // These tests run the real main on a simulated network and clock.
-import server/scenarios { checkpoint, send_sigterm, start, write_bytes, write_file }
+import tasks
+import server/scenarios { checkpoint, close, send_sigterm, start, write_bytes, write_file }
 import ./fixtures { example_json }
 
 with scenarios
@@ -75,5 +76,60 @@ test "the server doesn't start on a schedule that breaks a limit" {
     start([])
     expect since.exit_codes() == [2]
     expect since.was_logged("9 runway")
+  })
+}
+
+// Leaves match 1 waiting for only BA's confirmation.
+fn match_af_with_ba() {
+  expect send("AF", "OFFER A8 9 9") == "OK"
+  expect send("BA", "OFFER A9 8 8") == "OK"
+  expect send("AF", "CONFIRM 1") == "OK waiting"
+}
+
+test "offers and confirmations outlast their connection, and a commit is logged" {
+  with_server(() => {
+    match_af_with_ba()
+    close("AF")
+    since = checkpoint()
+    expect send("BA", "CONFIRM 1") == "OK committed"
+    expect since.was_logged("1 BA A9 A8 8, 1 AF A8 A9 9")
+
+    sign_in("AF", "AF")
+    expect send("AF", "TRADES") == "OK 2\n1 BA A9 A8 8\n1 AF A8 A9 9"
+  })
+}
+
+test "when a withdrawal races the last confirmation, exactly one of them succeeds" {
+  with_server(() => {
+    match_af_with_ba()
+    (withdrawal, confirmation) = simulate(only: [], () => {
+      tasks.all(() => send("AF", "WITHDRAW A8"), () => send("BA", "CONFIRM 1"))
+    })
+
+    if withdrawal == "OK" {
+      expect confirmation == "ERR no_such_match"
+      expect send("AF", "SLOTS") == "OK 2\nA8 8 arrival T1\nD9 9 departure T1"
+    } else {
+      expect withdrawal == "ERR not_your_slot" and confirmation == "OK committed"
+      expect send("AF", "SLOTS") == "OK 2\nA9 9 arrival T1\nD9 9 departure T1"
+    }
+  })
+}
+
+test "when two cycles race for a terminal's last place, exactly one is committed" {
+  with_server(() => {
+    match_af_with_ba()
+    sign_in("BA again", "BA")
+    expect send("KL", "OFFER B8 9 9") == "OK"
+    expect send("BA", "OFFER B9 8 8") == "OK"
+    expect send("KL", "CONFIRM 2") == "OK waiting"
+    replies = simulate(only: [], () => {
+      tasks.map(
+        [("BA", 1), ("BA again", 2)],
+        ((connection, id)) => send(connection, "CONFIRM {id}"),
+      )
+    })
+
+    expect replies.sorted() == ["OK canceled 9 T1 arrival", "OK committed"]
   })
 }
