@@ -1,7 +1,9 @@
 import json
+import random
 import ./airport { Airport, Allowance }
-import ./schedule { Schedule }
-import ./slot { hours_per_day, Name, Slot }
+import ./offer { Window }
+import ./schedule { Schedule, TerminalLimits }
+import ./slot { hours_per_day, Kind, Name, Slot }
 
 pub const example_json: Str = embed "../example/schedule.json"
 
@@ -30,4 +32,72 @@ pub fn airport_of(lines: [Str]) -> Airport {
   }
 
   Airport(slots, allowances)
+}
+
+pub const carriers: List<Name> = ["AF", "BA", "KL", "LH"]
+const busy_hours = 4
+
+// Has 20 slots in the day's first hours. The runway is full, and a terminal has at most one place
+// to spare in an hour.
+pub fn crowded_schedule(edit rng: random.Rng) -> Schedule {
+  no_room = TerminalLimits { arrivals: [0; hours_per_day], departures: [0; hours_per_day] }
+  var schedule = Schedule {
+    runway: [0; hours_per_day],
+    terminals: Map.of_pairs([("T1", no_room), ("T2", no_room)]),
+    slots: Map(),
+  }
+
+  for number in 0..20 {
+    slot = Slot {
+      hour: rng.below(busy_hours),
+      kind: if rng.below(4) == 0 { :departure } else { :arrival },
+      carrier: carriers[rng.below(carriers.size)],
+      terminal: "T{1 + rng.below(2)}",
+    }
+
+    schedule.slots["S{number}"] = slot
+    schedule.runway[slot.hour] += 1
+    edit limits = schedule.terminals[slot.terminal]
+    match slot.kind {
+      :arrival => limits.arrivals[slot.hour] += 1
+      :departure => limits.departures[slot.hour] += 1
+    }
+  }
+
+  for _, edit limits in schedule.terminals {
+    for hour in 0..busy_hours {
+      limits.arrivals[hour] += rng.below(2)
+      limits.departures[hour] += rng.below(2)
+    }
+  }
+
+  schedule
+}
+
+pub fn random_window(edit rng: random.Rng) -> Window {
+  first = rng.below(busy_hours)
+  Window { first, last: first + rng.below(2) }
+}
+
+// Counts the slots afresh, and returns the first of the schedule's limits that they're over.
+pub fn first_excess(schedule: Schedule, slots: Map<Name, Slot>) -> Text? {
+  for hour in 0..hours_per_day {
+    if slots.count((_, slot) => slot.hour == hour) > schedule.runway[hour] {
+      return "{hour} runway"
+    }
+
+    for terminal, limits in schedule.terminals {
+      for (kind, allowed) in [
+        (Kind.arrival, limits.arrivals),
+        (Kind.departure, limits.departures),
+      ] {
+        used = slots.count(
+          (_, slot) => slot.hour == hour and slot.terminal == terminal and slot.kind == kind
+        )
+        if used > allowed[hour] { return "{hour} {terminal} {kind.name}" }
+      }
+    }
+  }
+
+  none
 }

@@ -4,9 +4,9 @@ import settings
 import ./airport { Airport, Allowance }
 import ./slot { hours_per_day, Name, Slot }
 
-type Hourly = [Size; hours_per_day]
+pub type Hourly = [Size; hours_per_day]
 
-data TerminalLimits { arrivals: Hourly, departures: Hourly }
+pub data TerminalLimits { arrivals: Hourly, departures: Hourly }
 
 pub data Schedule is Json {
   runway: Hourly,
