@@ -37,7 +37,7 @@ pub fn find_cycles(
     nodes.push(Node { name, slot, offer, has_room: room[(slot.terminal, slot.kind)] })
   }
 
-  var search = Search {}, cycles = List<Cycle>()
+  var search = Search(nodes), cycles = List<Cycle>()
   for start, node in nodes {
     if search.taken.has(start) or not starts.has(node.name) { continue }
     members = search.shortest_cycle(nodes, start) else continue
@@ -59,44 +59,67 @@ fn room_at_terminals(airport: Airport) -> Map<(Name, Kind), HasRoom> {
   room
 }
 
-// A node is known by its position. `targets` has the nodes that each one can move to. They're only
-// worked out when needed, and kept as bits, so that many starts together don't take cubic time.
-type Search { targets: Map<Size, BitSet> = Map(), taken: BitSet = BitSet.new() }
-
-fn Search.targets_of(edit self, nodes: [Node], from: Size) -> edit BitSet {
-  @targets.get_or_insert_by(
-    from,
-    () => positions_where(nodes, node => nodes[from].can_move_to(node)),
-  )
+// Sets of nodes, by their positions. Trying each pair of nodes in turn would take too long when
+// there are thousands, so these rule out most pairs 64 at a time.
+type Groups {
+  by_hour: [[BitSet; hours_per_day]; 2],  // For each Kind.
+  by_terminal: Map<Name, BitSet> = Map(),
+  by_carrier: Map<Name, BitSet> = Map(),
 }
+
+fn Groups.new(nodes: [Node]) -> Groups {
+  var groups = Groups { by_hour: [[BitSet.new(); hours_per_day]; 2] }
+  for position, node in nodes {
+    groups.by_hour[Int(node.slot.kind)][node.slot.hour].add(position)
+    groups.by_terminal.get_or_insert(node.slot.terminal, BitSet.new()).add(position)
+    groups.by_carrier.get_or_insert(node.slot.carrier, BitSet.new()).add(position)
+  }
+
+  groups
+}
+
+// Includes every node that this one can move to, and others only if they were refused.
+fn Groups.likely_targets(self, node: Node) -> BitSet {
+  var targets = BitSet.new(), in_full_hours = BitSet.new()
+  for hour in node.offer.window.first..=node.offer.window.last {
+    if hour == node.slot.hour { continue }
+    edit group = if node.has_room[hour] { targets } else { in_full_hours }
+    group.add_all(@by_hour[Int(node.slot.kind)][hour])
+  }
+
+  in_full_hours.retain_all(@by_terminal[node.slot.terminal])
+  targets.add_all(in_full_hours)
+  targets.remove_all(@by_carrier[node.slot.carrier])
+  targets
+}
+
+// `targets` saves each node's likely targets for the later starts.
+type Search { groups: Groups, targets: Map<Size, BitSet> = Map(), taken: BitSet = BitSet.new() }
+
+fn Search.new(nodes: [Node]) -> Search { Search { groups: Groups(nodes) } }
 
 // Prefers a cycle of two, and then the oldest offers.
 fn Search.shortest_cycle(edit self, nodes: [Node], start: Size) -> List<Size>? {
-  var seconds = copy @targets_of(nodes, start)
-  var lasts = positions_where(nodes, node => node.can_move_to(nodes[start]))
-  seconds.remove_all(@taken)
-  lasts.remove_all(@taken)
-  if lasts.is_empty() { return none }
-  if first_shared(seconds, lasts) is some(second) { return [start, second] }
+  var seconds = List<Size>(), lasts = BitSet.new()
+  for position, node in nodes {
+    if @taken.has(position) { continue }
+    if nodes[start].can_move_to(node) { seconds.push(position) }
+    if node.can_move_to(nodes[start]) { lasts.add(position) }
+  }
 
-  for second in seconds.iter() {
-    if first_shared(@targets_of(nodes, second), lasts) is some(third) {
-      return [start, second, third]
+  if lasts.is_empty() { return none }
+  if seconds.first_where(second => lasts.has(second)) is some(second) { return [start, second] }
+
+  for second in seconds {
+    edit targets = @targets.get_or_insert_by(second, () => @groups.likely_targets(nodes[second]))
+    if not targets.has_any(lasts) { continue }
+    var thirds = copy targets
+    thirds.retain_all(lasts)
+    for third in thirds.iter() {
+      if nodes[second].can_move_to(nodes[third]) { return [start, second, third] }
+      targets.remove(third)  // So that a refusal doesn't cost each later start again.
     }
   }
 
   none
-}
-
-fn positions_where(nodes: [Node], test: fn(Node) -> Bool) -> BitSet {
-  var positions = BitSet.new()
-  for position, node in nodes {
-    if test(node) { positions.add(position) }
-  }
-
-  positions
-}
-
-fn first_shared(a: BitSet, b: BitSet) -> Size? {
-  if a.has_any(b) { a.iter().first_where(position => b.has(position)) } else { none }
 }
