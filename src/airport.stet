@@ -36,6 +36,14 @@ spec fn flights(slots: Map<Name, Slot>, hour: Hour, limit: Limit) -> Int {
 
 // Fails with the first limit that the slots already break.
 pub fn Airport.new(take slots: Map<Name, Slot>, allowances: [Allowance]) -> Airport {
+  claim if succeeds {
+    result.slots == old slots
+      and result.counts.size == allowances.size
+      and every i, count in result.counts {
+        allowances[i] == Allowance { hour: count.hour, limit: count.limit, allowed: count.allowed }
+      }
+  }
+
   all_slots = slots.values()
   counts = allowances.map(allowance => {
     Allowance { hour, limit, allowed } = allowance
@@ -68,7 +76,7 @@ pub spec fn is_swap(before: Airport, after: Airport, cycle: Cycle) -> Bool {
 
 // Moves each flight to the next slot of the cycle, or fails with the limit that this would break.
 pub fn Airport.trade(edit self, cycle: Cycle) {
-  require @can_trade(cycle)
+  proved require @can_trade(cycle)
 
   // **All or nothing.** Either every carrier gets its slot, or nothing changes.
   claim if fails { identical(self, old self) }
@@ -98,7 +106,7 @@ pub fn Airport.trade(edit self, cycle: Cycle) {
 
 // Returns the slots as the cycle would leave them, and the moves that its flights would make.
 fn Airport.propose(self, cycle: Cycle) -> (Map<Name, Slot>, List<Move>) {
-  require @can_trade(cycle)
+  proved require @can_trade(cycle)
 
   claim every leg in cycle.legs() {
     result.0.get(leg.gets) == @slots[leg.gives].flight_in(@slots[leg.gets])

@@ -170,6 +170,18 @@ pub fn Exchange.confirm(edit self, carrier: Str, id: MatchId) -> Outcome {
     identical(@airport, old @airport) and @trades == old @trades
   }
 
+  // Nobody is moved outside the window that they asked for, or to the wrong kind of slot.
+  claim if is_committed and (old @matches).get(id) is some(pending) {
+    every leg in pending.cycle.legs() {
+      (old @offers).get(leg.gives) is some(offer)
+        and (old @airport).slots.get(leg.gives) is some(given)
+        and @airport.slots.get(leg.gets) is some(received)
+        and received.carrier == given.carrier
+        and received.kind == given.kind
+        and offer.window.first <= received.hour <= offer.window.last
+    }
+  }
+
   // A carrier only confirms its own slot, and only in this match.
   claim every other_id, pending in @matches {
     every name in pending.confirmed {
