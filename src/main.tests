@@ -1,6 +1,6 @@
 // These tests run the real main on a simulated network and clock.
 import tasks
-import server/scenarios { checkpoint, close, send_sigterm, start, write_bytes, write_file }
+import server/scenarios { checkpoint, close, send_sigterm, start, wait, write_bytes, write_file }
 import ./fixtures { example_json }
 
 with scenarios
@@ -56,6 +56,17 @@ test "a line that isn't a command closes the connection, but a bad argument does
     expect_closed_with("AF", "HELLO\nSLOTS\n", "ERR unknown_command\n")
     expect_closed_with("BA", [0xff, '\n'], "ERR unknown_command\n")
     expect_closed_with("KL", "SLOTS{" ".repeat(1_020)}\n", "ERR line_too_long\n")
+  })
+}
+
+test "a carrier may be silent for longer than a stranger" {
+  with_server(() => {
+    expect not write_bytes("stranger", "", 1s).is_closed()
+    wait(29m)
+    expect write_bytes("stranger", "", 1s).is_closed()
+    expect send("AF", "OFFERS") == "OK 0"
+    wait(2m)
+    expect write_bytes("BA", "", 1s).is_closed()
   })
 }
 

@@ -8,6 +8,7 @@ import ./protocol
 import ./rejection { Rejection }
 
 const max_line_size = 1_024
+const signed_in_idle_timeout = 30m  // Before that, the listener's own minute applies.
 
 pub const options: listener.Options = listener.Options {
   files_per_connection: 0,
@@ -16,6 +17,7 @@ pub const options: listener.Options = listener.Options {
 
 pub fn handle_connection(edit connection: listener.Connection, tokens: config.Tokens) {
   carrier = sign_in(edit connection, tokens) else return
+  connection.idle_timeout = signed_in_idle_timeout
   loop {
     connection.mark_idle()  // A shutdown doesn't wait for a connection that is between requests.
     line = connection.read_line(max_line_size)
