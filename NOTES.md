@@ -13,3 +13,17 @@
 4. An offer that I withdrew is never part of a later commit.
 5. My slot is only traded if I offered it and confirmed the cycle, and only for a slot in the window that I asked for.
 6. If two or three open offers make a cycle that fits the limits, and nobody has refused it, the exchange proposes it or another that uses one of them.
+
+## Other rules
+- A slot has one open offer at most. To change its window, withdraw it and post it again.
+- An offer is never matched with a slot in its own hour, even if its window includes that hour.
+- A cycle's carriers are all different, so a carrier can't trade with itself.
+- An offer is in one pending match at a time. When the exchange looks for an offer's match, it prefers a cycle of two, and then the oldest offers.
+- A match is only proposed if it fits the limits then, but it reserves no room. If another commit takes that room, the match is canceled at its last confirmation.
+- When a match is canceled, its other offers stay open, keep their age, and may be matched again at once. Confirmations don't carry over.
+- A match doesn't expire. If a partner stays silent, refuse it, which you can do even after confirming.
+- Refusing a match turns down the slot that you'd have received, in any cycle, until you withdraw that offer.
+- If a cycle would break several limits in its earliest bad hour, the runway's is reported first, and then the terminals' in the schedule's order, arrivals before departures.
+- Offers and confirmations belong to the carrier, and outlast its connections. A carrier may have several at once.
+- A carrier sees nothing of the others, apart from the legs of the cycles that name it.
+- A line may be 1,024 bytes long. A connection is closed after a minute of silence before signing in, or half an hour afterward.
