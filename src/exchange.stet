@@ -38,6 +38,14 @@ pub type Exchange {
       and every id, _ in @matches { (old @matches).has(id) or id > old @last_match_id }
   }
 
+  // A match keeps its cycle, so a carrier that confirms an id agrees to the cycle that it was
+  // shown.
+  claim every method {
+    every id, pending in @matches {
+      if (old @matches).get(id) is some(was) { pending.cycle == was.cycle }
+    }
+  }
+
   // No slot is in two committed cycles.
   claim every trade in @trades {
     every name in trade.cycle.slots { @airport.traded.has(name) }
@@ -100,6 +108,9 @@ pub fn Exchange.post(edit self, carrier: Str, slot: Name, window: Window) {
     other == slot or @offers.get(other) == (old @offers).get(other)
   }
 
+  // A posting never cancels a match, or undoes a confirmation.
+  claim every id, pending in old @matches { @matches.get(id) == pending }
+
   if not @holds(carrier, slot) { fail Rejection.not_your_slot }
   if @airport.traded.has(slot) { fail Rejection.already_traded }
   if @offers.has(slot) { fail Rejection.already_offered }
@@ -114,6 +125,19 @@ pub fn Exchange.withdraw(edit self, carrier: Str, slot: Name) {
   // A carrier can always withdraw its own offer, and never another's.
   claim succeeds == ((old self).holds(carrier, slot) and (old @offers).has(slot))
   claim if succeeds { not @offers.has(slot) } else { identical(self, old self) }
+
+  // Every other offer stays as it was, and so does every match but the one that this offer is in.
+  claim every other: Name {
+    other == slot or @offers.get(other) == (old @offers).get(other)
+  }
+
+  claim every id, pending in old @matches {
+    if succeeds and pending.cycle.slots.has(slot) {
+      not @matches.has(id)
+    } else {
+      @matches.get(id) == pending
+    }
+  }
 
   if not @holds(carrier, slot) { fail Rejection.not_your_slot }
   if not @offers.has(slot) { fail Rejection.no_such_offer }
@@ -145,6 +169,16 @@ pub fn Exchange.refuse(edit self, carrier: Str, id: MatchId) {
     == ((old @matches).get(id) is some(pending)
       and pending.cycle.slots.any(name => (old self).holds(carrier, name)))
   claim if succeeds { not @matches.has(id) } else { identical(self, old self) }
+
+  // Every other match stays as it was. Every offer stays open, and no other carrier's changes.
+  claim every other_id, pending in old @matches {
+    other_id == id or @matches.get(other_id) == pending
+  }
+
+  claim every name, offer in old @offers {
+    @offers.get(name)?.window == offer.window
+      and (@holds(carrier, name) or @offers.get(name) == offer)
+  }
 
   (pending, leg) = @match_naming(carrier, id)
   @matches.retain((other_id, _) => other_id != id)
@@ -244,6 +278,8 @@ fn Exchange.commit(edit self, id: MatchId) -> Outcome {
 // Every command ends with no cycle left among the unmatched offers. So it only has to search from
 // `starts`, as long as each cycle that it has made possible includes one of those slots.
 fn Exchange.propose_matches(edit self, starts: [Name]) {
+  claim every id, pending in old @matches { @matches.get(id) == pending }
+
   matched = Set.of(@matches.values().flat_map(pending => pending.cycle.slots))
   for cycle in search.find_cycles(@airport, @offers, matched, Set.of(starts)) {
     if not suits_everyone(@airport, @offers, cycle) { panic("the search found an unwanted cycle") }
