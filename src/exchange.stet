@@ -1,10 +1,10 @@
 // The open offers and pending matches, and the rules for changing them. Nothing here waits.
 import ./airport { Airport }
-import ./cycle { Cycle, Leg }
+import ./cycle { are_apart, Cycle, Leg }
 import ./limits { Breach }
 import ./offer { Offer, Window }
 import ./rejection { Rejection }
-import ./search
+import ./search { suits_everyone }
 import ./slot { Name }
 
 pub type MatchId = Int
@@ -28,8 +28,14 @@ pub type Exchange {
   // Only a slot that has yet to be traded is on offer.
   claim every name, _ in @offers { @airport.slots.has(name) and not @airport.traded.has(name) }
 
-  // A match is made of open offers, and gives each of them a slot that it asks for.
+  // A match is made of open offers, and gives each of them a slot that it asks for, and hasn't
+  // refused.
   claim every _, pending in @matches { suits_everyone(@airport, @offers, pending.cycle) }
+
+  // An offer is in one match at a time.
+  claim every id, pending in @matches {
+    every other_id, other in @matches { id == other_id or are_apart(pending.cycle, other.cycle) }
+  }
 
   // An id is never used again, so a late answer to one match can't be taken for another's.
   claim every id, _ in @matches { id <= @last_match_id }
@@ -70,15 +76,6 @@ pub type Exchange {
   claim every method except [post] {
     every name, offer in @offers { (old @offers).get(name)?.window == offer.window }
   }
-
-fn suits_everyone(airport: Airport, offers: Map<Name, Offer>, cycle: Cycle) -> Bool {
-  cycle.legs().all(leg => {
-    offers.get(leg.gives) is some(offer)
-      and airport.slots.get(leg.gives) is some(given)
-      and airport.slots.get(leg.gets) is some(received)
-      and offer.accepts(given, received)
-  })
-}
 
 pub fn Exchange.new(take airport: Airport) -> Exchange { Exchange { airport } }
 
@@ -147,7 +144,9 @@ pub fn Exchange.withdraw(edit self, carrier: Str, slot: Name) {
   @offers.retain((name, _) => name != slot)
   prove every _, pending in @matches { suits_everyone(@airport, old @offers, pending.cycle) }
   prove every _, pending in @matches {
-    every leg in pending.cycle.legs() { @offers.get(leg.gives) == (old @offers).get(leg.gives) }
+    every leg in pending.cycle.legs() {
+      identical(@offers.get(leg.gives), (old @offers).get(leg.gives))
+    }
   }
 
   @propose_matches(canceled.flat_map(pending => pending.cycle.slots))
@@ -185,6 +184,13 @@ pub fn Exchange.refuse(edit self, carrier: Str, id: MatchId) {
   @offers[leg.gives].refused.add(leg.gets)
   prove every name, offer in old @offers { @offers.get(name)?.window == offer.window }
   prove every _, other in @matches { suits_everyone(@airport, old @offers, other.cycle) }
+  prove every _, other in @matches { not other.cycle.slots.has(leg.gives) }
+  prove every _, other in @matches {
+    every each in other.cycle.legs() {
+      identical(@offers.get(each.gives), (old @offers).get(each.gives))
+    }
+  }
+
   @propose_matches(pending.cycle.slots)
 }
 
@@ -251,7 +257,7 @@ fn Exchange.commit(edit self, id: MatchId) -> Outcome {
     return :canceled(breach)
   }
 
-  @matches.retain((_, pending) => not pending.cycle.slots.any(name => cycle.slots.has(name)))
+  @matches.retain((other_id, _) => other_id != id)
   @offers.retain((name, _) => not cycle.slots.has(name))
   @trades.push(Trade { id, cycle })
   prove every _, pending in @matches { suits_everyone(old @airport, old @offers, pending.cycle) }
@@ -263,7 +269,7 @@ fn Exchange.commit(edit self, id: MatchId) -> Outcome {
 
   prove every _, pending in @matches {
     every leg in pending.cycle.legs() {
-      @offers.get(leg.gives) == (old @offers).get(leg.gives)
+      identical(@offers.get(leg.gives), (old @offers).get(leg.gives))
         and @airport.slots.get(leg.gives) == (old @airport).slots.get(leg.gives)
         and @airport.slots.get(leg.gets) == (old @airport).slots.get(leg.gets)
     }
@@ -281,8 +287,16 @@ fn Exchange.propose_matches(edit self, starts: [Name]) {
   claim every id, pending in old @matches { @matches.get(id) == pending }
 
   matched = Set.of(@matches.values().flat_map(pending => pending.cycle.slots))
-  for cycle in search.find_cycles(@airport, @offers, matched, Set.of(starts)) {
-    if not suits_everyone(@airport, @offers, cycle) { panic("the search found an unwanted cycle") }
+  prove every _, pending in @matches {
+    every name in pending.cycle.slots { matched.has(name) }
+  }
+
+  cycles = search.find_cycles(@airport, @offers, matched, Set.of(starts))
+  for at, cycle in cycles {
+    invariant every _, pending in @matches {
+      every later in cycles[at..] { are_apart(later, pending.cycle) }
+    }
+
     @last_match_id += 1
     @matches[@last_match_id] = Match { cycle }
   }

@@ -6,7 +6,7 @@
 // and a cycle fits the limits exactly when all of its legs do.
 import bitset { BitSet }
 import ./airport { Airport }
-import ./cycle { Cycle }
+import ./cycle { are_apart, Cycle }
 import ./offer { Offer }
 import ./slot { hours_per_day, Kind, Name, Slot }
 
@@ -21,31 +21,93 @@ fn Node.can_move_to(self, other: Node) -> Bool {
     and not @offer.refused.has(other.name)
 }
 
-// Returns cycles that share no offer, and use none that's in `matched`. Each offer whose slot
-// is in `starts` gets a turn, oldest first, and takes a cycle if there's one left for it.
+// Each slot of the cycle is on offer, and the next is one that its offer asks for and hasn't
+// refused.
+pub spec fn suits_everyone(airport: Airport, offers: Map<Name, Offer>, cycle: Cycle) -> Bool {
+  every leg in cycle.legs() {
+    offers.get(leg.gives) is some(offer)
+      and airport.slots.get(leg.gives) is some(given)
+      and airport.slots.get(leg.gets) is some(received)
+      and offer.accepts(given, received)
+      and not offer.refused.has(leg.gets)
+  }
+}
+
+// Each offer whose slot is in `starts` gets a turn, oldest first, and takes a cycle if there's one
+// left for it.
 pub fn find_cycles(
   airport: Airport,
   offers: Map<Name, Offer>,
   matched: Set<Name>,
   starts: Set<Name>,
 ) -> List<Cycle> {
+  claim every cycle in result { suits_everyone(airport, offers, cycle) }
+
+  // The cycles share no offer, and use none that's in `matched`.
+  claim every cycle in result {
+    every name in cycle.slots { not matched.has(name) }
+  }
+
+  claim every i, cycle in result {
+    every earlier in result[..i] { are_apart(cycle, earlier) }
+  }
+
+  nodes = unmatched_nodes(airport, offers, matched)
+  var search = Search(nodes), cycles = List<Cycle>()
+  for start, node in nodes {
+    invariant every cycle in cycles { suits_everyone(airport, offers, cycle) }
+
+    invariant every cycle in cycles {
+      every name in cycle.slots { not matched.has(name) }
+    }
+
+    invariant every cycle in cycles {
+      every position, other in nodes {
+        search.taken.has(position) or not cycle.slots.has(other.name)
+      }
+    }
+
+    invariant every i, cycle in cycles {
+      every earlier in cycles[..i] { are_apart(cycle, earlier) }
+    }
+
+    if search.taken.has(start) or not starts.has(node.name) { continue }
+    members = search.shortest_cycle(nodes, start) else continue
+    cycle = Cycle { slots: members.map(member => copy nodes[member].name) }
+    prove every position, other in nodes {
+      members.has(position) or not cycle.slots.has(other.name)
+    }
+
+    search.take_all(members)
+    cycles.push(cycle)
+  }
+
+  cycles
+}
+
+fn unmatched_nodes(airport: Airport, offers: Map<Name, Offer>, matched: Set<Name>) -> List<Node> {
+  claim every node in result {
+    not matched.has(node.name)
+      and offers.get(node.name) is some(offer)
+      and identical(offer, node.offer)
+      and airport.slots.get(node.name) == node.slot
+  }
+
+  claim every i, node in result {
+    every earlier in result[..i] { node.name != earlier.name }
+  }
+
   room = room_at_terminals(airport)
   var nodes = List<Node>()
   for name, offer in offers {
+    invariant every node in nodes { not _rest.has(node.name) }
+
     if matched.has(name) { continue }
     slot = airport.slots[name]
     nodes.push(Node { name, slot, offer, has_room: room[(slot.terminal, slot.kind)] })
   }
 
-  var search = Search(nodes), cycles = List<Cycle>()
-  for start, node in nodes {
-    if search.taken.has(start) or not starts.has(node.name) { continue }
-    members = search.shortest_cycle(nodes, start) else continue
-    for member in members { search.taken.add(member) }
-    cycles.push(Cycle { slots: members.map(member => copy nodes[member].name) })
-  }
-
-  cycles
+  nodes
 }
 
 fn room_at_terminals(airport: Airport) -> Map<(Name, Kind), HasRoom> {
@@ -98,10 +160,38 @@ type Search { groups: Groups, targets: Map<Size, BitSet> = Map(), taken: BitSet 
 
 fn Search.new(nodes: [Node]) -> Search { Search { groups: Groups(nodes) } }
 
+fn Search.take_all(edit self, members: [Size]) {
+  claim every position: Size {
+    @taken.has(position) == ((old @taken).has(position) or members.has(position))
+  }
+
+  for member in members { @taken.add(member) }
+}
+
 // Prefers a cycle of two, and then the oldest offers.
 fn Search.shortest_cycle(edit self, nodes: [Node], start: Size) -> List<Size>? {
+  proved require start < nodes.size and not @taken.has(start)
+  claim identical(@taken, old @taken)
+  claim if result is some(members) {
+    2 <= members.size <= 3
+      and (every member in members { member < nodes.size and not @taken.has(member) })
+      and every i, member in members {
+        nodes[member].can_move_to(nodes[members[if i + 1 < members.size { i + 1 } else { 0 }]])
+      }
+  }
+
   var seconds = List<Size>(), lasts = BitSet.new()
   for position, node in nodes {
+    invariant every second in seconds {
+      second < nodes.size and not @taken.has(second) and nodes[start].can_move_to(nodes[second])
+    }
+
+    invariant every last: Int {
+      if lasts.has(last) {
+        0 <= last < nodes.size and not @taken.has(last) and nodes[last].can_move_to(nodes[start])
+      }
+    }
+
     if @taken.has(position) { continue }
     if nodes[start].can_move_to(node) { seconds.push(position) }
     if node.can_move_to(nodes[start]) { lasts.add(position) }
