@@ -1,6 +1,6 @@
 // Who holds each slot, and how full each hour is. Other modules can't write an Airport's fields.
 import ./cycle { Cycle }
-import ./limits { Count, Limit, Move }
+import ./limits { Breach, Count, Limit, Move }
 import ./slot { Hour, Kind, Name, Slot }
 
 // How many flights a limit allows in one hour.
@@ -29,15 +29,18 @@ pub type Airport {
   }
 
 spec fn flights(slots: Map<Name, Slot>, hour: Hour, limit: Limit) -> Int {
-  slots.values().count(slot => {
-    slot.hour == hour and (limit is :runway or limit == :terminal(slot.terminal, slot.kind))
-  })
+  slots.values().count(slot => is_counted(slot, hour, limit))
+}
+
+spec fn is_counted(slot: Slot, hour: Hour, limit: Limit) -> Bool {
+  slot.hour == hour and (limit is :runway or limit == :terminal(slot.terminal, slot.kind))
 }
 
 // Fails with the first limit that the slots already break.
 pub fn Airport.new(take slots: Map<Name, Slot>, allowances: [Allowance]) -> Airport {
   claim if succeeds {
     result.slots == old slots
+      and result.traded.is_empty()
       and result.counts.size == allowances.size
       and every i, count in result.counts {
         allowances[i] == Allowance { hour: count.hour, limit: count.limit, allowed: count.allowed }
@@ -74,6 +77,32 @@ pub spec fn is_swap(before: Airport, after: Airport, cycle: Cycle) -> Bool {
     }
 }
 
+// The count would be over its limit, with each flight of the cycle in its next slot.
+spec fn Airport.would_exceed(self, cycle: Cycle, count: Count) -> Bool {
+  leaving = cycle.legs().count(leg => {
+    @slots.get(leg.gives) is some(given) and is_counted(given, count.hour, count.limit)
+  })
+
+  entering = cycle.legs().count(leg => {
+    @slots.get(leg.gives) is some(given)
+      and @slots.get(leg.gets) is some(received)
+      and is_counted(Slot { ..given, hour: received.hour }, count.hour, count.limit)
+  })
+
+  flights(@slots, count.hour, count.limit) - leaving + entering > count.allowed
+}
+
+pub spec fn Airport.has_room_for(self, cycle: Cycle) -> Bool {
+  every count in @counts { not @would_exceed(cycle, count) }
+}
+
+// The cycle would break this limit, and none in an earlier hour.
+pub spec fn Airport.is_first_breach(self, cycle: Cycle, breach: Breach) -> Bool {
+  (any count in @counts {
+    count.hour == breach.hour and count.limit == breach.limit and @would_exceed(cycle, count)
+  }) and every count in @counts { count.hour >= breach.hour or not @would_exceed(cycle, count) }
+}
+
 // Moves each flight to the next slot of the cycle, or fails with the limit that this would break.
 pub fn Airport.trade(edit self, cycle: Cycle) {
   proved require @can_trade(cycle)
@@ -97,7 +126,16 @@ pub fn Airport.trade(edit self, cycle: Cycle) {
     fails == any count in old @counts { flights(slots, count.hour, count.limit) > count.allowed }
   }
 
+  claim succeeds == (old self).has_room_for(cycle)
+  claim if fails Breach(breach) { (old self).is_first_breach(cycle, breach) }
+
   (slots, moves) = @propose(cycle)
+  prove every count in @counts {
+    @would_exceed(cycle, count) == (count.used_after(moves) > count.allowed)
+  } by {
+    moves_give_excess(self, cycle, moves, count)
+  }
+
   if limits.first_breach(@counts, moves) is some(breach) { fail breach }
   @slots = slots
   @counts = @counts.map(count => Count { ..count, used: count.used_after(moves) })
@@ -121,6 +159,8 @@ fn Airport.propose(self, cycle: Cycle) -> (Map<Name, Slot>, List<Move>) {
     flights(result.0, count.hour, count.limit) == count.used_after(result.1)
   }
 
+  claim @are_moves_of(cycle, result.1)
+
   claim every carrier: Name, kind: Kind {
     held(result.0, carrier, kind) == held(@slots, carrier, kind)
   }
@@ -140,6 +180,28 @@ fn Airport.move(self, edit draft: Map<Name, Slot>, from: Name, to: Name) -> Move
   (given, received) = (@slots[from], @slots[to])
   draft[to] = given.flight_in(received)
   Move { terminal: given.terminal, kind: given.kind, from: given.hour, to: received.hour }
+}
+
+spec fn Airport.are_moves_of(self, cycle: Cycle, moves: [Move]) -> Bool {
+  moves.size == cycle.slots.size and every i, leg in cycle.legs() {
+    @slots.get(leg.gives) is some(given)
+      and @slots.get(leg.gets) is some(received)
+      and moves[i]
+        == Move { terminal: given.terminal, kind: given.kind, from: given.hour, to: received.hour }
+  }
+}
+
+proof fn moves_give_excess(airport: Airport, cycle: Cycle, moves: [Move], count: Count) {
+  require airport.are_moves_of(cycle, moves)
+  require count.used == flights(airport.slots, count.hour, count.limit)
+  claim airport.would_exceed(cycle, count) == (count.used_after(moves) > count.allowed)
+
+  legs = cycle.legs()
+  if moves.size == 2 {
+    prove moves == [moves[0], moves[1]] and legs == [legs[0], legs[1]]
+  } else {
+    prove moves == [moves[0], moves[1], moves[2]] and legs == [legs[0], legs[1], legs[2]]
+  }
 }
 
 spec fn held(slots: Map<Name, Slot>, carrier: Name, kind: Kind) -> Int {

@@ -93,12 +93,38 @@ pub fn Exchange.is_party_to(self, carrier: Str, cycle: Cycle) -> Bool {
   @leg_of(carrier, cycle) is not none
 }
 
+// A pending match has this id, and the carrier holds one of its slots.
+pub spec fn Exchange.can_answer(self, carrier: Str, id: MatchId) -> Bool {
+  @matches.get(id) is some(pending) and pending.cycle.slots.any(name => @holds(carrier, name))
+}
+
+// Every other carrier in the match has confirmed it.
+pub spec fn Exchange.waits_only_for(self, carrier: Str, pending: Match) -> Bool {
+  every name in pending.cycle.slots { pending.confirmed.has(name) or @holds(carrier, name) }
+}
+
 // ## Offers
 
+// Why the offer has to be rejected, or none if it's valid.
+pub spec fn Exchange.objection_to(self, carrier: Str, slot: Name, window: Window) -> Rejection? {
+  held = @airport.slots.get(slot) else return :not_your_slot
+  if held.carrier != carrier { return :not_your_slot }
+  if @airport.traded.has(slot) { return :already_traded }
+  if @offers.has(slot) { return :already_offered }
+  if every hour in window.first..=window.last { hour == held.hour } { return :same_hour }
+  none
+}
+
 pub fn Exchange.post(edit self, carrier: Str, slot: Name, window: Window) {
+  // A valid offer is always accepted.
+  claim succeeds == ((old self).objection_to(carrier, slot, window) is none)
+  claim if fails Rejection(reason) { (old self).objection_to(carrier, slot, window) == reason }
   claim if fails { identical(self, old self) }
   claim if succeeds {
-    (old self).holds(carrier, slot) and @offers.get(slot)?.window == window
+    (old self).holds(carrier, slot)
+      and @offers.get(slot) is some(offer)
+      and offer.window == window
+      and offer.refused.is_empty()
   }
 
   claim every other: Name {
@@ -164,9 +190,7 @@ fn Exchange.match_naming(self, carrier: Str, id: MatchId) -> (Match, Leg) {
 // slot again, whether in this cycle or another.
 pub fn Exchange.refuse(edit self, carrier: Str, id: MatchId) {
   // A carrier can back out of any match that names it, even one that it has confirmed.
-  claim succeeds
-    == ((old @matches).get(id) is some(pending)
-      and pending.cycle.slots.any(name => (old self).holds(carrier, name)))
+  claim succeeds == (old self).can_answer(carrier, id)
   claim if succeeds { not @matches.has(id) } else { identical(self, old self) }
 
   // Every other match stays as it was. Every offer stays open, and no other carrier's changes.
@@ -177,6 +201,18 @@ pub fn Exchange.refuse(edit self, carrier: Str, id: MatchId) {
   claim every name, offer in old @offers {
     @offers.get(name)?.window == offer.window
       and (@holds(carrier, name) or @offers.get(name) == offer)
+  }
+
+  // The carrier turns down the slot that it would have received, and no other.
+  claim if succeeds and (old @matches).get(id) is some(pending) {
+    every name, offer in old @offers {
+      every other: Name {
+        @offers[name].refused.has(other)
+          == (offer.refused.has(other)
+            or (@holds(carrier, name)
+              and pending.cycle.legs().has(Leg { gives: name, gets: other })))
+      }
+    }
   }
 
   (pending, leg) = @match_naming(carrier, id)
@@ -197,6 +233,45 @@ pub fn Exchange.refuse(edit self, carrier: Str, id: MatchId) {
 // The last carrier to confirm commits the match. Confirming twice does no harm.
 pub fn Exchange.confirm(edit self, carrier: Str, id: MatchId) -> Outcome {
   spec is_committed = succeeds and result is :committed
+
+  // A carrier can confirm any match that names it, and no other.
+  claim succeeds == (old self).can_answer(carrier, id)
+  claim if fails { identical(self, old self) }
+
+  // The last confirmation commits a cycle that fits, and cancels one that doesn't.
+  claim if succeeds and (old @matches).get(id) is some(pending) {
+    is_last = (old self).waits_only_for(carrier, pending)
+    match result {
+      :waiting => not is_last
+      :committed => is_last and (old @airport).has_room_for(pending.cycle)
+      :canceled(breach) => is_last and (old @airport).is_first_breach(pending.cycle, breach)
+    }
+  }
+
+  // An earlier one is recorded, and the last one ends the match.
+  claim if succeeds and (old @matches).get(id) is some(was) {
+    if result is :waiting {
+      @matches.get(id) is some(pending) and every name in was.cycle.slots {
+        pending.confirmed.has(name) == (was.confirmed.has(name) or @holds(carrier, name))
+      }
+    } else {
+      not @matches.has(id)
+    }
+  }
+
+  // Every other match stays as it was, and the only offers that close are those that were traded.
+  claim every other_id, pending in old @matches {
+    other_id == id or @matches.get(other_id) == pending
+  }
+
+  claim every name: Name {
+    if is_committed and (old @matches)[id].cycle.slots.has(name) {
+      not @offers.has(name) and @airport.traded.has(name)
+    } else {
+      @offers.get(name) == (old @offers).get(name)
+        and @airport.traded.has(name) == (old @airport).traded.has(name)
+    }
+  }
 
   // **Consent.** A commit needs an open offer for every slot, and its holder's confirmation.
   claim if is_committed {
@@ -248,6 +323,26 @@ fn Exchange.commit(edit self, id: MatchId) -> Outcome {
       and airport.is_swap(old @airport, @airport, (old @matches)[id].cycle)
   } else {
     identical(@airport, old @airport) and @trades == old @trades
+  }
+
+  claim match result {
+    :waiting => false
+    :committed => (old @airport).has_room_for((old @matches)[id].cycle)
+    :canceled(breach) => (old @airport).is_first_breach((old @matches)[id].cycle, breach)
+  }
+
+  claim not @matches.has(id)
+  claim every other_id, pending in old @matches {
+    other_id == id or @matches.get(other_id) == pending
+  }
+
+  claim every name: Name {
+    if result is :committed and (old @matches)[id].cycle.slots.has(name) {
+      not @offers.has(name) and @airport.traded.has(name)
+    } else {
+      @offers.get(name) == (old @offers).get(name)
+        and @airport.traded.has(name) == (old @airport).traded.has(name)
+    }
   }
 
   cycle = copy @matches[id].cycle
