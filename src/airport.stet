@@ -16,10 +16,7 @@ pub type Airport {
   claim every count in @counts { count.used <= count.allowed }
 
   // Trading never changes a limit.
-  claim every method {
-    @counts.size == old @counts.size
-      and every i, count in old @counts { @counts[i] == Count { ..count, used: @counts[i].used } }
-  }
+  claim every method { has_same_limits(old self, self) }
 
   // A slot that has been traded stays with the carrier that got it.
   claim every method {
@@ -28,7 +25,13 @@ pub type Airport {
     }
   }
 
-spec fn flights(slots: Map<Name, Slot>, hour: Hour, limit: Limit) -> Int {
+pub spec fn has_same_limits(before: Airport, after: Airport) -> Bool {
+  after.counts.size == before.counts.size and every i, count in before.counts {
+    after.counts[i] == Count { ..count, used: after.counts[i].used }
+  }
+}
+
+pub spec fn flights(slots: Map<Name, Slot>, hour: Hour, limit: Limit) -> Int {
   slots.values().count(slot => is_counted(slot, hour, limit))
 }
 
@@ -45,6 +48,10 @@ pub fn Airport.new(take slots: Map<Name, Slot>, allowances: [Allowance]) -> Airp
       and every i, count in result.counts {
         allowances[i] == Allowance { hour: count.hour, limit: count.limit, allowed: count.allowed }
       }
+  }
+
+  claim succeeds == every allowance in allowances {
+    flights(old slots, allowance.hour, allowance.limit) <= allowance.allowed
   }
 
   all_slots = slots.values()

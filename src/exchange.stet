@@ -62,6 +62,9 @@ pub type Exchange {
     }
   }
 
+  // The limits stay as the schedule set them.
+  claim every method { airport.has_same_limits(old @airport, @airport) }
+
   // Nothing but confirming moves a slot, or records that a carrier has agreed.
   claim every method except [confirm, commit] {
     identical(@airport, old @airport) and @trades == old @trades
@@ -77,7 +80,12 @@ pub type Exchange {
     every name, offer in @offers { (old @offers).get(name)?.window == offer.window }
   }
 
-pub fn Exchange.new(take airport: Airport) -> Exchange { Exchange { airport } }
+pub fn Exchange.new(take airport: Airport) -> Exchange {
+  claim identical(result.airport, old airport)
+  claim result.offers.is_empty() and result.matches.is_empty() and result.trades.is_empty()
+
+  Exchange { airport }
+}
 
 pub fn Exchange.holds(self, carrier: Str, slot: Name) -> Bool {
   @airport.slots.get(slot) is some(held) and held.carrier == carrier
