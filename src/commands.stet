@@ -1,10 +1,104 @@
 // Carries out a carrier's command, and words the reply.
+import ./airport
 import ./cycle { Leg }
-import ./exchange { Exchange, Trade }
+import ./exchange { Exchange, MatchId, Trade }
+import ./limits { Breach }
 import ./protocol { Command }
+import ./rejection { Rejection }
+import ./slot { Name }
 
 pub fn run(edit exchange: Exchange, carrier: Str, command: Command) -> Text {
+  // A command is only rejected for a true reason, and then nothing changes.
+  claim if objection(old exchange, carrier, command) is some(reason) {
+    result == "ERR {reason.name}" and identical(exchange, old exchange)
+  } else {
+    reports(result, old exchange, exchange, carrier, command)
+  }
+
+  // **It only acts for this carrier.** Another's offer or slot only changes in a cycle that it had
+  // confirmed, and nobody confirms for it.
+  claim every name, slot in (old exchange).airport.slots {
+    slot.carrier == carrier
+      or (exchange.airport.slots.get(name) == slot
+        and exchange.offers.get(name) == (old exchange).offers.get(name))
+      or (command is :confirm(id) and has_confirmed(old exchange, id, name))
+  }
+
+  claim every id, pending in exchange.matches {
+    every name in pending.confirmed {
+      has_confirmed(old exchange, id, name)
+        or (command == :confirm(id) and (old exchange).holds(carrier, name))
+    }
+  }
+
+  // A match that doesn't name the carrier is left as it was.
+  claim every id, pending in (old exchange).matches {
+    (old exchange).can_answer(carrier, id) or exchange.matches.get(id) == pending
+  }
+
   apply(edit exchange, carrier, command) catch reason { "ERR {reason.name}" }
+}
+
+// Why the command has to be rejected, or none if it has to be carried out.
+pub spec fn objection(exchange: Exchange, carrier: Str, command: Command) -> Rejection? {
+  match command {
+    :list_slots | :list_offers | :list_matches | :list_trades => none
+    :post(slot, window) => exchange.objection_to(carrier, slot, window)
+    :withdraw(slot) if not exchange.holds(carrier, slot) => :not_your_slot
+    :withdraw(slot) => if exchange.offers.has(slot) { none } else { :no_such_offer }
+    :confirm(id) | :refuse(id) => if exchange.can_answer(carrier, id) {
+      none
+    } else {
+      :no_such_match
+    }
+  }
+}
+
+// The command was carried out, and the reply says what came of it.
+spec fn reports(
+  reply: Str,
+  before: Exchange,
+  after: Exchange,
+  carrier: Str,
+  command: Command,
+) -> Bool {
+  match command {
+    :list_slots | :list_offers | :list_matches | :list_trades => identical(after, before)
+    :post(slot, window) => reply == "OK" and after.offers.get(slot)?.window == window
+    :withdraw(slot) => reply == "OK" and not after.offers.has(slot)
+    :refuse(id) => reply == "OK" and not after.matches.has(id)
+    :confirm(id) => reports_confirmation(reply, before, after, carrier, id)
+  }
+}
+
+spec fn reports_confirmation(
+  reply: Str,
+  before: Exchange,
+  after: Exchange,
+  carrier: Str,
+  id: MatchId,
+) -> Bool {
+  pending = before.matches.get(id) else return false
+  is_unmoved = identical(after.airport, before.airport) and after.trades == before.trades
+  if not before.waits_only_for(carrier, pending) {
+    reply == "OK waiting" and is_unmoved and every name in pending.cycle.slots {
+      if before.holds(carrier, name) { has_confirmed(after, id, name) }
+    }
+  } else if before.airport.has_room_for(pending.cycle) {
+    reply == "OK committed"
+      and airport.is_swap(before.airport, after.airport, pending.cycle)
+      and after.trades == before.trades + [Trade { id, cycle: pending.cycle }]
+  } else {
+    (any breach: Breach {
+      reply == "OK canceled {breach}" and before.airport.is_first_breach(pending.cycle, breach)
+    })
+      and is_unmoved
+      and not after.matches.has(id)
+  }
+}
+
+spec fn has_confirmed(exchange: Exchange, id: MatchId, slot: Name) -> Bool {
+  exchange.matches.get(id) is some(pending) and pending.confirmed.has(slot)
 }
 
 fn apply(edit exchange: Exchange, carrier: Str, command: Command) -> Text {

@@ -156,6 +156,9 @@ pub fn Exchange.withdraw(edit self, carrier: Str, slot: Name) {
   // A carrier can always withdraw its own offer, and never another's.
   claim succeeds == ((old self).holds(carrier, slot) and (old @offers).has(slot))
   claim if succeeds { not @offers.has(slot) } else { identical(self, old self) }
+  claim if fails Rejection(reason) {
+    reason == if @holds(carrier, slot) { :no_such_offer } else { :not_your_slot }
+  }
 
   // Every other offer stays as it was, and so does every match but the one that this offer is in.
   claim every other: Name {
@@ -199,7 +202,11 @@ fn Exchange.match_naming(self, carrier: Str, id: MatchId) -> (Match, Leg) {
 pub fn Exchange.refuse(edit self, carrier: Str, id: MatchId) {
   // A carrier can back out of any match that names it, even one that it has confirmed.
   claim succeeds == (old self).can_answer(carrier, id)
-  claim if succeeds { not @matches.has(id) } else { identical(self, old self) }
+  claim if succeeds {
+    not @matches.has(id)
+  } else {
+    fails :no_such_match and identical(self, old self)
+  }
 
   // Every other match stays as it was. Every offer stays open, and no other carrier's changes.
   claim every other_id, pending in old @matches {
@@ -244,7 +251,7 @@ pub fn Exchange.confirm(edit self, carrier: Str, id: MatchId) -> Outcome {
 
   // A carrier can confirm any match that names it, and no other.
   claim succeeds == (old self).can_answer(carrier, id)
-  claim if fails { identical(self, old self) }
+  claim if fails { fails :no_such_match and identical(self, old self) }
 
   // The last confirmation commits a cycle that fits, and cancels one that doesn't.
   claim if succeeds and (old @matches).get(id) is some(pending) {
