@@ -1,11 +1,11 @@
 // Carries out a carrier's command, and words the reply.
 import ./airport
-import ./cycle { Leg }
 import ./exchange { Exchange, MatchId, Trade }
 import ./limits { Breach }
 import ./protocol { Command }
 import ./rejection { Rejection }
 import ./slot { Name }
+import ./view { OwnOffer, OwnSlot, PendingLeg, ShownLeg }
 
 pub fn run(edit exchange: Exchange, carrier: Str, command: Command) -> Text {
   // A command is only rejected for a true reason, and then nothing changes.
@@ -13,6 +13,15 @@ pub fn run(edit exchange: Exchange, carrier: Str, command: Command) -> Text {
     result == "ERR {reason.name}" and identical(exchange, old exchange)
   } else {
     reports(result, old exchange, exchange, carrier, command)
+  }
+
+  // A listing has the rows that the carrier may see, and depends on nothing else.
+  claim match command {
+    :list_slots => result == list_slots(view.slots(old exchange, carrier))
+    :list_offers => result == list_offers(view.offers(old exchange, carrier))
+    :list_matches => result == list_matches(view.matches(old exchange, carrier))
+    :list_trades => result == list_trades(view.trades(old exchange, carrier))
+    :post(_, _) | :withdraw(_) | :confirm(_) | :refuse(_) => true
   }
 
   // **It only acts for this carrier.** Another's offer or slot only changes in a cycle that it had
@@ -103,10 +112,10 @@ spec fn has_confirmed(exchange: Exchange, id: MatchId, slot: Name) -> Bool {
 
 fn apply(edit exchange: Exchange, carrier: Str, command: Command) -> Text {
   match command {
-    :list_slots => listing(slot_lines(exchange, carrier))
-    :list_offers => listing(offer_lines(exchange, carrier))
-    :list_matches => listing(match_lines(exchange, carrier))
-    :list_trades => listing(trade_lines(exchange, carrier))
+    :list_slots => list_slots(view.slots(exchange, carrier))
+    :list_offers => list_offers(view.offers(exchange, carrier))
+    :list_matches => list_matches(view.matches(exchange, carrier))
+    :list_trades => list_trades(view.trades(exchange, carrier))
     :post(slot, window) => {
       exchange.post(carrier, slot, window)
       "OK"
@@ -127,62 +136,27 @@ fn apply(edit exchange: Exchange, carrier: Str, command: Command) -> Text {
   }
 }
 
+fn list_slots(rows: [OwnSlot]) -> Text { listing(rows.map(slot_line)) }
+fn list_offers(rows: [OwnOffer]) -> Text { listing(rows.map(offer_line)) }
+fn list_matches(rows: [PendingLeg]) -> Text { listing(rows.map(match_line)) }
+fn list_trades(rows: [ShownLeg]) -> Text { listing(rows.map(leg_line)) }
+
 fn listing(lines: [Text]) -> Text {
   var reply = "OK {lines.size}"
   for line in lines { reply.add("\n{line}") }
   reply
 }
 
-fn slot_lines(exchange: Exchange, carrier: Str) -> List<Text> {
-  var lines = List<Text>()
-  for name, slot in exchange.airport.slots {
-    if slot.carrier == carrier {
-      lines.push("{name} {slot.hour} {slot.kind.name} {slot.terminal}")
-    }
-  }
-
-  lines
+fn slot_line(row: OwnSlot) -> Text {
+  "{row.name} {row.slot.hour} {row.slot.kind.name} {row.slot.terminal}"
 }
 
-fn offer_lines(exchange: Exchange, carrier: Str) -> List<Text> {
-  var lines = List<Text>()
-  for name, offer in exchange.offers {
-    if exchange.holds(carrier, name) {
-      lines.push("{name} {offer.window.first} {offer.window.last}")
-    }
-  }
+fn offer_line(row: OwnOffer) -> Text { "{row.slot} {row.window.first} {row.window.last}" }
 
-  lines
+fn match_line(row: PendingLeg) -> Text {
+  "{leg_line(row.leg)} {if row.is_confirmed { "confirmed" } else { "waiting" }}"
 }
 
-// Has a line for each leg of each match that names the carrier.
-fn match_lines(exchange: Exchange, carrier: Str) -> List<Text> {
-  slots = exchange.airport.slots
-  var lines = List<Text>()
-  for id, pending in exchange.matches {
-    if not exchange.is_party_to(carrier, pending.cycle) { continue }
-    for leg in pending.cycle.legs() {
-      answer = if pending.confirmed.has(leg.gives) { "confirmed" } else { "waiting" }
-      lines.push("{id} {leg_text(exchange, slots[leg.gives].carrier, leg)} {answer}")
-    }
-  }
-
-  lines
-}
-
-fn trade_lines(exchange: Exchange, carrier: Str) -> List<Text> {
-  exchange.trades
-    .filter(trade => exchange.is_party_to(carrier, trade.cycle))
-    .flat_map(trade => describe_trade(exchange, trade))
-}
-
-// Has a line for each leg. A slot is only traded once, so its holder is still the one that got it.
-pub fn describe_trade(exchange: Exchange, trade: Trade) -> List<Text> {
-  trade.cycle.legs().map(leg => {
-    "{trade.id} {leg_text(exchange, exchange.airport.slots[leg.gets].carrier, leg)}"
-  })
-}
-
-fn leg_text(exchange: Exchange, carrier: Str, leg: Leg) -> Text {
-  "{carrier} {leg.gives} {leg.gets} {exchange.airport.slots[leg.gets].hour}"
+pub fn leg_line(leg: ShownLeg) -> Text {
+  "{leg.id} {leg.carrier} {leg.gives} {leg.gets} {leg.hour}"
 }

@@ -6,6 +6,7 @@ import ./airport { Airport }
 import ./commands
 import ./exchange { Exchange }
 import ./protocol { Command }
+import ./view
 
 const max_wait_for_turn = 30s
 
@@ -24,7 +25,8 @@ fn answer(edit exchange: Exchange, request: Request) -> Text {
   earlier_trades = exchange.trades.size
   reply = commands.run(edit exchange, request.carrier, request.command)
   for trade in exchange.trades[earlier_trades..] {
-    Log.line("committed {commands.describe_trade(exchange, trade).join(", ")}")
+    legs = view.legs_of_trade(exchange, trade).map(commands.leg_line)
+    Log.line("committed {legs.join(", ")}")
   }
 
   reply

@@ -1,0 +1,116 @@
+// What a carrier may see of the exchange. A listing is worded from these rows alone.
+import ./cycle { Leg }
+import ./exchange { Exchange, MatchId, Trade }
+import ./offer { Window }
+import ./slot { Hour, Name, Slot }
+
+pub data OwnSlot { name: Name, slot: Slot }
+
+pub data OwnOffer { slot: Name, window: Window }
+
+// One leg of a cycle that names the carrier. The hour is that of the slot that's received.
+pub data ShownLeg { id: MatchId, carrier: Name, gives: Name, gets: Name, hour: Hour }
+
+pub data PendingLeg { leg: ShownLeg, is_confirmed: Bool }
+
+pub fn slots(exchange: Exchange, carrier: Str) -> List<OwnSlot> {
+  // A carrier is shown all of its own slots, and no others.
+  claim every row: OwnSlot {
+    result.has(row)
+      == (exchange.airport.slots.get(row.name) == row.slot and row.slot.carrier == carrier)
+  }
+
+  exchange.airport.slots.filter_map((name, slot) => {
+    if slot.carrier == carrier { OwnSlot { name, slot } } else { none }
+  })
+}
+
+pub fn offers(exchange: Exchange, carrier: Str) -> List<OwnOffer> {
+  // It's shown all of its own offers, and no others.
+  claim every row: OwnOffer {
+    result.has(row)
+      == (exchange.offers.get(row.slot)?.window == row.window and exchange.holds(carrier, row.slot))
+  }
+
+  exchange.offers.filter_map((slot, offer) => {
+    if exchange.holds(carrier, slot) { OwnOffer { slot, window: offer.window } } else { none }
+  })
+}
+
+pub fn matches(exchange: Exchange, carrier: Str) -> List<PendingLeg> {
+  // It's shown every leg of the matches that name it, and no others.
+  claim every row: PendingLeg {
+    result.has(row) == (exchange.can_answer(carrier, row.leg.id) and is_pending(exchange, row))
+  }
+
+  var rows = List<PendingLeg>()
+  for id, pending in exchange.matches {
+    invariant every row: PendingLeg {
+      rows.has(row)
+        == (not _rest.has(row.leg.id)
+          and exchange.can_answer(carrier, row.leg.id)
+          and is_pending(exchange, row))
+    }
+
+    if exchange.is_party_to(carrier, pending.cycle) { rows.append(legs_of_match(exchange, id)) }
+  }
+
+  rows
+}
+
+pub fn trades(exchange: Exchange, carrier: Str) -> List<ShownLeg> {
+  // It's shown every leg of the trades in which it got a slot, and no others.
+  claim every row: ShownLeg {
+    result.has(row) == any trade in exchange.trades {
+      trade.cycle.slots.any(name => exchange.holds(carrier, name))
+        and is_traded(exchange, trade, row)
+    }
+  }
+
+  exchange.trades
+    .filter(trade => exchange.is_party_to(carrier, trade.cycle))
+    .flat_map(trade => legs_of_trade(exchange, trade))
+}
+
+fn legs_of_match(exchange: Exchange, id: MatchId) -> List<PendingLeg> {
+  claim every row: PendingLeg {
+    result.has(row) == (row.leg.id == id and is_pending(exchange, row))
+  }
+
+  (pending, held) = (exchange.matches[id], exchange.airport.slots)
+  pending.cycle.legs().map(leg => {
+    Leg { gives, gets } = leg
+    PendingLeg {
+      leg: ShownLeg { id, carrier: held[gives].carrier, gives, gets, hour: held[gets].hour },
+      is_confirmed: pending.confirmed.has(gives),
+    }
+  })
+}
+
+// A slot is only traded once, so its holder is still the one that got it.
+pub fn legs_of_trade(exchange: Exchange, trade: Trade) -> List<ShownLeg> {
+  claim every row: ShownLeg { result.has(row) == is_traded(exchange, trade, row) }
+
+  trade.cycle.legs().map(leg => {
+    Leg { gives, gets } = leg
+    received = exchange.airport.slots[gets]
+    ShownLeg { id: trade.id, carrier: received.carrier, gives, gets, hour: received.hour }
+  })
+}
+
+// The row is true of a pending match.
+pub spec fn is_pending(exchange: Exchange, row: PendingLeg) -> Bool {
+  exchange.matches.get(row.leg.id) is some(pending)
+    and pending.cycle.legs().has(Leg { gives: row.leg.gives, gets: row.leg.gets })
+    and exchange.holds(row.leg.carrier, row.leg.gives)
+    and exchange.airport.slots.get(row.leg.gets)?.hour == row.leg.hour
+    and row.is_confirmed == pending.confirmed.has(row.leg.gives)
+}
+
+// The row is true of the trade.
+pub spec fn is_traded(exchange: Exchange, trade: Trade, row: ShownLeg) -> Bool {
+  row.id == trade.id
+    and trade.cycle.legs().has(Leg { gives: row.gives, gets: row.gets })
+    and exchange.holds(row.carrier, row.gets)
+    and exchange.airport.slots.get(row.gets)?.hour == row.hour
+}
