@@ -8,6 +8,7 @@ import tasks
 import server/config
 import server/listener
 import server/mailbox
+import ./commands
 import ./owner { Requests }
 import ./schedule { Schedule }
 import ./talk
@@ -16,6 +17,11 @@ data Options is cli.Cli {
   listen: net.Address,  // where carriers connect
   schedule: cli.File,   // the JSON file with the airport's limits and slots
 }
+
+// The only way to the exchange is from a connection, through the owner's mailbox.
+claim never uses owner.ask except [talk.handle_connection]
+claim never uses Requests except [owner.ask, owner.serve]
+claim never uses commands.run except [owner.answer]
 
 fn run_listener(address: net.Address, tokens: config.Tokens) {
   has_listened = listener.serve(
@@ -31,6 +37,11 @@ fn run_listener(address: net.Address, tokens: config.Tokens) {
 
 // The exit code is 2 for a bad option, token list or schedule, and 1 for any other failure.
 fn main() {
+  // Trading starts from the schedule's slots and limits.
+  claim before owner.serve(airport) {
+    any Schedule.to_airport(_) returned start { identical(airport, start) }
+  }
+
   options = cli.read<Options>("slot-exchange")
   tokens = config.tokens_from_env("TOKENS")
   airport = settings.json_file<Schedule>(options.schedule.path()).to_airport()

@@ -50,6 +50,16 @@ test "nothing runs without a valid token" {
   })
 }
 
+test "a connection can't become another carrier, or act for one" {
+  with_server(() => {
+    match_af_with_ba()
+    expect send("KL", "WITHDRAW A8") == "ERR not_your_slot"
+    expect send("KL", "CONFIRM 1") == "ERR no_such_match"
+    expect_closed_with("KL", "LOGIN secret-token-of-BA\nCONFIRM 1\n", "ERR unknown_command\n")
+    expect send("AF", "MATCHES") == "OK 2\n1 BA A9 A8 8 waiting\n1 AF A8 A9 9 confirmed"
+  })
+}
+
 test "a line that isn't a command closes the connection, but a bad argument doesn't" {
   with_server(() => {
     expect send("AF", "SLOTS BA") == "ERR bad_arguments"

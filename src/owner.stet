@@ -22,6 +22,14 @@ pub fn serve(airport: Airport) {
 
 // The log is the operator's record of the session's trades.
 fn answer(edit exchange: Exchange, request: Request) -> Text {
+  // A request is carried out once, for its own carrier, and gets that command's reply.
+  claim before commands.run(_, carrier, command) {
+    carrier == request.carrier and command == request.command
+  }
+
+  claim commands.run.calls.size == 1
+  claim last commands.run returned reply and reply == result
+
   earlier_trades = exchange.trades.size
   reply = commands.run(edit exchange, request.carrier, request.command)
   for trade in exchange.trades[earlier_trades..] {
@@ -35,6 +43,15 @@ fn answer(edit exchange: Exchange, request: Request) -> Text {
 // Returns the owner's reply, or none if the server is stopping or overloaded. A carrier has one
 // request in the mailbox at a time, so it can't crowd out the others by opening more connections.
 pub fn ask(carrier: Str, command: Command) -> Text? {
+  claim before mailbox.call<Request, Text>(_, request, _) {
+    request.carrier == carrier and request.command == command
+  }
+
+  claim mailbox.call.calls.size <= 1
+  claim if result is some(reply) {
+    any mailbox.call<Request, Text>(_, _, _) returned answer { answer == reply }
+  }
+
   slots.run_when_free(carrier, () => 1, max_wait_for_turn, () => {
     mailbox.call(Requests, Request { carrier, command })
   }) catch _ {

@@ -16,27 +16,71 @@ pub const options: listener.Options = listener.Options {
 }
 
 pub fn handle_connection(edit connection: listener.Connection, tokens: config.Tokens) {
+  // A request is only ever made for the carrier that signed in on this connection.
+  claim sign_in.calls.size <= 1
+  claim before owner.ask(asker, _) {
+    last sign_in(_, checked) returned some(signed_in)
+      and signed_in == asker
+      and identical(checked, tokens)
+  }
+
   carrier = sign_in(edit connection, tokens) else return
   connection.idle_timeout = signed_in_idle_timeout
-  loop {
-    connection.mark_idle()  // A shutdown doesn't wait for a connection that is between requests.
-    line = connection.read_line(max_line_size)
-    command = protocol.parse_command(line) catch Rejection(reason) {
-      connection.send("ERR {reason.name}\n")
+  while answer_line(edit connection, carrier) {}
+}
 
-      // The client may be speaking another protocol, so its later lines mustn't run as commands.
-      if reason is :unknown_command { return }
-      continue
-    }
-
-    connection.flush()
-    reply = owner.ask(carrier, command) else return connection.send("ERR unavailable\n")
-    connection.send("{reply}\n")
+// Answers one request. Returns false if the connection should be closed.
+fn answer_line(edit connection: listener.Connection, carrier: Str) -> Bool {
+  // The owner gets the command that's on the line, and gets it once.
+  claim owner.ask.calls.size <= 1
+  claim before owner.ask(_, command) {
+    last listener.Connection.read_line returned line
+      and protocol.parse_command(line) returns parsed
+      and parsed == command
   }
+
+  // The carrier gets the owner's reply as it is, and nothing else.
+  claim listener.Connection.send.calls.size <= 1
+  claim after owner.ask(_, _) returned some(reply) {
+    listener.Connection.send(bytes: "{reply}\n") called
+  }
+
+  connection.mark_idle()  // A shutdown doesn't wait for a connection that is between requests.
+  line = connection.read_line(max_line_size)
+  command = protocol.parse_command(line) catch Rejection(reason) {
+    connection.send("ERR {reason.name}\n")
+
+    // The client may be speaking another protocol, so its later lines mustn't run as commands.
+    return reason is not :unknown_command
+  }
+
+  connection.flush()
+  reply = owner.ask(carrier, command) else {
+    connection.send("ERR unavailable\n")
+    return false
+  }
+
+  connection.send("{reply}\n")
+  true
 }
 
 // Answers the first line. Returns the carrier's name, or none if the connection should be closed.
 fn sign_in(edit connection: listener.Connection, tokens: config.Tokens) -> Text? {
+  // A carrier is signed in exactly when its token was found valid.
+  claim if succeeds {
+    match result {
+      some(carrier) => any auth_throttle.verify_token_text(_, _, checked) returned outcome {
+        outcome == :valid(carrier) and identical(checked, tokens)
+      }
+      none => auth_throttle.verify_token_text never returned :valid(_)
+    }
+  }
+
+  // The token that's checked is the one that this connection sent.
+  claim before auth_throttle.verify_token_text(_, token, _) {
+    last listener.Connection.read_line returned line and protocol.parse_login(line) == token
+  }
+
   connection.mark_idle()
   line = connection.read_line(max_line_size)
   token = protocol.parse_login(line) else {
