@@ -5,6 +5,7 @@
 - **May a slot that was received in a trade be traded again?** "No slot appears in two committed cycles" is taken at its word, so it may not.
 - **When could a cycle break a runway limit?** Every slot that one carrier gives up is taken by another, so a whole cycle leaves each hour's runway count as it was. What changes is the terminal: a flight keeps its terminal when it moves to another hour. The runway limits are checked all the same, at the start and at each commit.
 - **May a takeoff slot be swapped for a landing slot?** No. A flight that gives up a landing slot still has to land.
+- **Should match ids and `OK canceled` give away less?** The spec doesn't say what's private, and asks for the broken limit to be reported. So both are as rule 8 describes. To hide them, ids would have to be random, and the reply would have to leave out a partner's terminal.
 
 ## Rules that must always hold
 1. A cycle is committed in full or not at all. I never give up a slot without getting one.
@@ -13,6 +14,13 @@
 4. An offer that I withdrew is never part of a later commit.
 5. My slot is only traded if I offered it and confirmed the cycle, and only for a slot in the window that I asked for.
 6. If two or three open offers make a cycle that fits the limits, and nobody has refused it, the exchange proposes it or another that uses one of them.
+7. Only I can post or withdraw my offers, or confirm or refuse for me. Another carrier's request can only cancel a match of mine if that match names it too.
+8. I'm shown my own slots and offers, and just this much of the other carriers:
+   - For each leg of a match or a trade that names me: the carrier, the slot that it gives, the slot that it gets and that slot's hour, and whether it has confirmed. I'm not shown its window, or what it has refused.
+   - Those matches' ids. They're counted across all carriers, so a gap tells me how many other matches were proposed, but not whose.
+   - If I'm the last to confirm and the cycle no longer fits: the hour, terminal and kind of the limit. That's the terminal of a flight in the cycle, which may be a partner's, and I learn that it's full in that hour.
+
+   A rejection tells me nothing more: another's slot or match gets the same one as a slot or match that doesn't exist. I can still draw conclusions from which matches come and go, and from how long a reply takes.
 
 ## Other rules
 - A slot has one open offer at most. To change its window, withdraw it and post it again.
@@ -25,5 +33,4 @@
 - Refusing a match turns down the slot that you'd have received, in any cycle, until you withdraw that offer.
 - If a cycle would break several limits in its earliest bad hour, the runway's is reported first, and then the terminals' in the schedule's order, arrivals before departures.
 - Offers and confirmations belong to the carrier, and outlast its connections. A carrier may have several at once.
-- A carrier sees nothing of the others, apart from the legs of the cycles that name it.
 - A line may be 1,024 bytes long. A connection is closed after a minute of silence before signing in, or half an hour afterward.

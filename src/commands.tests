@@ -292,3 +292,37 @@ test "a commit that makes room brings out a cycle that didn't fit before" {
     2 KL c d 8 waiting
     """)
 }
+
+// ## What a carrier does learn of the others
+
+// LH is at T0, and has no part in match 1.
+test "a match's id counts other carriers' matches, and a cancellation may name a partner's terminal" {
+  var exchange = Exchange(fixtures.airport_of([
+    "a AF T1 8",
+    "b BA T0 9",
+    "c KL T1 10",
+    "d LH T0 9",
+  ]))
+  play(edit exchange, """
+    AF> OFFER a 9 9
+    OK
+    BA> OFFER b 8 8
+    OK
+    KL> OFFER c 9 9
+    OK
+    LH> OFFER d 10 10
+    OK
+    LH> MATCHES
+    OK 2
+    2 LH d c 10 waiting
+    2 KL c d 9 waiting
+    AF> CONFIRM 1
+    OK waiting
+    BA> CONFIRM 1
+    OK committed
+    KL> CONFIRM 2
+    OK waiting
+    LH> CONFIRM 2
+    OK canceled 9 T1 arrival
+    """)
+}

@@ -62,6 +62,11 @@ pub type Exchange {
     }
   }
 
+  // Only a committed cycle marks a slot as traded.
+  claim every name in @airport.traded {
+    any trade in @trades { trade.cycle.slots.has(name) }
+  }
+
   // The limits stay as the schedule set them.
   claim every method { airport.has_same_limits(old @airport, @airport) }
 
@@ -81,6 +86,7 @@ pub type Exchange {
   }
 
 pub fn Exchange.new(take airport: Airport) -> Exchange {
+  proved require airport.traded.is_empty()
   claim identical(result.airport, old airport)
   claim result.offers.is_empty() and result.matches.is_empty() and result.trades.is_empty()
 

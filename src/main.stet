@@ -10,6 +10,7 @@ import server/listener
 import server/mailbox
 import ./commands
 import ./owner { Requests }
+import ./privacy  // It only has proofs.
 import ./schedule { Schedule }
 import ./talk
 

@@ -120,6 +120,26 @@ test "offers and confirmations outlast their connection, and a commit is logged"
   })
 }
 
+// Tries all that KL can to learn about AF's and BA's slots and match. None of it changes anything.
+fn pry_as_kl() -> List<Text> {
+  var lines: List<Text> = ["SLOTS", "OFFERS", "MATCHES", "TRADES", "CONFIRM 1", "REFUSE 1"]
+  for slot in ["A8", "A9"] {
+    lines.append(["OFFER {slot} 8 8", "OFFER {slot} 9 9", "WITHDRAW {slot}"])
+  }
+
+  lines.map(line => send("KL", line))
+}
+
+test "a carrier can't tell that two others have offered, matched or traded" {
+  with_server(() => {
+    before = pry_as_kl()
+    match_af_with_ba()
+    expect pry_as_kl() == before
+    expect send("BA", "CONFIRM 1") == "OK committed"
+    expect pry_as_kl() == before
+  })
+}
+
 test "when a withdrawal races the last confirmation, exactly one of them succeeds" {
   with_server(() => {
     match_af_with_ba()

@@ -16,6 +16,8 @@ pub shared port Requests = mailbox.Mailbox<Request, Text>
 
 // Answers requests until this task is canceled.
 pub fn serve(airport: Airport) {
+  proved require airport.traded.is_empty()
+
   var exchange = Exchange(airport)
   mailbox.serve(Requests, request => answer(edit exchange, request))
 }
