@@ -83,6 +83,25 @@ test "any bytes are either a command or rejected" (line: List<u8>) {
   }
 }
 
+test "each command is read from its line" (command: Command) {
+  line = match command {
+    :list_slots => "SLOTS"
+    :list_offers => "OFFERS"
+    :list_matches => "MATCHES"
+    :list_trades => "TRADES"
+    :post(slot, window) => "OFFER {slot} {window.first} {window.last}"
+    :withdraw(slot) => "WITHDRAW {slot}"
+    :confirm(id) => "CONFIRM {id}"
+    :refuse(id) => "REFUSE {id}"
+  }
+
+  if command is :confirm(id) | :refuse(id) and id < 0 {
+    expect protocol.parse_command(line) fails :bad_arguments
+  } else {
+    expect protocol.parse_command(line) == command
+  }
+}
+
 // ## Matches
 
 test "a match is shown only to the carriers that it names" {
@@ -295,7 +314,7 @@ test "a commit that makes room brings out a cycle that didn't fit before" {
 
 // ## What a carrier does learn of the others
 
-// LH is at T0, and has no part in match 1.
+// LH is at T0, and has no part in match 1. T1 is where its partner KL would have landed.
 test "a match's id counts other carriers' matches, and a cancellation may name a partner's terminal" {
   var exchange = Exchange(fixtures.airport_of([
     "a AF T1 8",

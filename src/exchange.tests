@@ -1,17 +1,20 @@
 // Compares the exchange with a slow model, in many small and crowded airports. The model recounts
 // whole schedules and tries every cycle, and calls none of the exchange's rules.
 import random
-import ./fixtures { crowded_schedule, random_window }
+import ./commands
+import ./fixtures { carriers, crowded_schedule, random_window }
+import ./protocol
 import ./schedule { Schedule }
 import ./slot { Kind, Slot }
 
 type Model {
-  schedule: Schedule,  // Its slots change as cycles are committed.
-  windows: Map<Name, Window> = Map(),
+  schedule: Schedule,                  // Its slots change as cycles are committed.
+  windows: Map<Name, Window> = Map(),  // Oldest first.
   refusals: Set<(Name, Name)> = Set(),
   traded: Set<Name> = Set(),
   pending: Map<MatchId, List<Name>> = Map(),
   confirmations: Set<(MatchId, Name)> = Set(),
+  receipts: Map<Name, List<Text>> = Map(),  // Each carrier's lines of TRADES.
 }
 
 fn next_in(cycle: [Name], position: Size) -> Name { cycle[(position + 1) % cycle.size] }
@@ -48,6 +51,53 @@ fn Model.is_matched(self, name: Name) -> Bool { @pending.any((_, cycle) => cycle
 
 fn Model.holder(self, name: Name) -> Name { @schedule.slots[name].carrier }
 
+// A cycle of two if there is one, and then the one with the oldest offers.
+fn Model.best_cycle(self, start: Name) -> List<Name>? {
+  unmatched = @windows.keys().filter(name => not @is_matched(name))
+  for second in unmatched {
+    if @is_possible([start, second]) { return [start, second] }
+  }
+
+  for second in unmatched {
+    for third in unmatched {
+      if @is_possible([start, second, third]) { return [start, second, third] }
+    }
+  }
+
+  none
+}
+
+fn Model.leg_lines(self, id: MatchId, cycle: [Name]) -> List<Text> {
+  List.filled_by(cycle.size, i => {
+    gets = next_in(cycle, i)
+    "{id} {@holder(cycle[i])} {cycle[i]} {gets} {@schedule.slots[gets].hour}"
+  })
+}
+
+// The lines of SLOTS, OFFERS, MATCHES and TRADES.
+fn Model.listings(self, carrier: Name) -> List<List<Text>> {
+  var slots = List<Text>(), offers = List<Text>(), matches = List<Text>()
+  for name, slot in @schedule.slots {
+    if slot.carrier != carrier { continue }
+    slots.push("{name} {slot.hour} {slot.kind.name} {slot.terminal}")
+  }
+
+  for name, window in @windows {
+    if @holder(name) == carrier { offers.push("{name} {window.first} {window.last}") }
+  }
+
+  for id in @pending.keys().sorted() {
+    cycle = @pending[id]
+    if not cycle.any(name => @holder(name) == carrier) { continue }
+    for i, line in @leg_lines(id, cycle) {
+      answer = if @confirmations.has((id, @holder(cycle[i]))) { "confirmed" } else { "waiting" }
+      matches.push("{line} {answer}")
+    }
+  }
+
+  [slots, offers, matches, @receipts.get(carrier) else []]
+}
+
 // Each of these takes a step in the model, and returns the result that the exchange should give.
 
 fn Model.post(edit self, carrier: Str, name: Name, window: Window) -> Text {
@@ -62,7 +112,8 @@ fn Model.post(edit self, carrier: Str, name: Name, window: Window) -> Text {
 
 fn Model.withdraw(edit self, carrier: Str, name: Name) -> Text {
   if @holder(name) != carrier { return "not_your_slot" }
-  if @windows.swap_remove(name) is none { return "no_such_offer" }
+  if not @windows.has(name) { return "no_such_offer" }
+  @windows.retain((other, _) => other != name)
   @refusals.retain(refusal => refusal.0 != name)
   @pending.retain((_, cycle) => not cycle.has(name))
   "ok"
@@ -84,19 +135,22 @@ fn Model.confirm(edit self, carrier: Str, id: MatchId) -> Text {
 
   @pending.swap_remove(id)
   if @breach(cycle) is some(breach) { return "canceled {breach}" }
+  lines = @leg_lines(id, cycle)
+  for name in cycle { @receipts.get_or_insert(@holder(name), []).extend(lines) }
   @schedule.slots = @slots_after(cycle)
   @traded.extend(cycle)
-  for name in cycle { @windows.swap_remove(name) }
+  @windows.retain((name, _) => not cycle.has(name))
   "committed"
 }
 
-// The exchange may choose among cycles, so the model accepts any new match that's possible and
-// shares no offer. But it expects none to be left over.
+// The exchange may choose which offers to search from. But each new match has to be the best cycle
+// for its first offer, and none may be left over.
 fn Model.check(edit self, exchange: Exchange) {
   for id, proposed in exchange.matches {
     if @pending.has(id) { continue }
     cycle = proposed.cycle.slots
     expect @is_possible(cycle) and not cycle.any(name => @is_matched(name))
+    expect @best_cycle(cycle[0]) == cycle
     @pending[id] = cycle
   }
 
@@ -111,6 +165,15 @@ fn Model.check(edit self, exchange: Exchange) {
       expect not @is_possible([a, b])
       for c in unmatched { expect not @is_possible([a, b, c]) }
     }
+  }
+}
+
+fn Model.check_listings(self, edit exchange: Exchange) {
+  for carrier in carriers {
+    replies = [protocol.Command.list_slots, :list_offers, :list_matches, :list_trades].map(
+      command => commands.run(edit exchange, carrier, command)
+    )
+    expect replies == @listings(carrier).map(lines => (["OK {lines.size}"] + lines).join("\n"))
   }
 }
 
@@ -154,27 +217,37 @@ fn confirmation(edit exchange: Exchange, carrier: Str, id: MatchId) -> Text {
   }
 }
 
-test "the exchange agrees with a model, and leaves no possible cycle unmatched" {
-  set_time_limit(120s)
-  var pairs = 0, triples = 0, cancellations = 0
-  for seed in 0..300 {
-    var rng = random.new(seed)
-    var model = Model { schedule: crowded_schedule(edit rng) }
-    var exchange = Exchange(model.schedule.to_airport())
-    for step in 0..80 {
-      // Each run begins with posts, so that several matches compete for the same room.
-      action = if step < 40 { 0 } else { 3 + rng.below(9) }
-      if take_step(edit exchange, edit model, edit rng, action).starts_with("canceled") {
-        cancellations += 1
-      }
+// How often the sessions reached the cases that matter.
+type Tally { pairs: Int = 0, triples: Int = 0, cancellations: Int = 0 }
 
-      model.check(exchange)
+fn check_session(seed: Int, edit tally: Tally) {
+  var rng = random.new(seed)
+  var model = Model { schedule: crowded_schedule(edit rng) }
+  var exchange = Exchange(model.schedule.to_airport())
+  for step in 0..80 {
+    // Each run begins with posts, so that several matches compete for the same room.
+    action = if step < 40 { 0 } else { 3 + rng.below(9) }
+    if take_step(edit exchange, edit model, edit rng, action).starts_with("canceled") {
+      tally.cancellations += 1
     }
 
-    pairs += exchange.trades.count(trade => trade.cycle.slots.size == 2)
-    triples += exchange.trades.count(trade => trade.cycle.slots.size == 3)
+    model.check(exchange)
+    model.check_listings(edit exchange)
   }
 
-  // The runs have to reach the cases that matter.
-  expect pairs > 100 and triples > 20 and cancellations > 5
+  tally.pairs += exchange.trades.count(trade => trade.cycle.slots.size == 2)
+  tally.triples += exchange.trades.count(trade => trade.cycle.slots.size == 3)
+}
+
+test "the exchange agrees with a model, and leaves no possible cycle unmatched" {
+  set_time_limit(120s)
+  var tally = Tally {}
+  for seed in 0..300 { check_session(seed, edit tally) }
+  expect tally.pairs > 100 and tally.triples > 20 and tally.cancellations > 5
+}
+
+// The seeds above never change, so this is the test that `stet test --for` can take further.
+test "the exchange agrees with the model in any session" (seed: Int) {
+  var tally = Tally {}
+  check_session(seed, edit tally)
 }
