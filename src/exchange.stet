@@ -32,6 +32,17 @@ pub type Exchange {
   // refused.
   claim every _, pending in @matches { suits_everyone(@airport, @offers, pending.cycle) }
 
+  // Nobody trades with itself, or uses up a slot's one trade to stay in the same hour.
+  claim every _, pending in @matches {
+    every name in pending.cycle.slots {
+      every other in pending.cycle.slots {
+        name == other
+          or (@airport.slots.get(name)?.carrier != @airport.slots.get(other)?.carrier
+            and @airport.slots.get(name)?.hour != @airport.slots.get(other)?.hour)
+      }
+    }
+  }
+
   // An offer is in one match at a time.
   claim every id, pending in @matches {
     every other_id, other in @matches { id == other_id or are_apart(pending.cycle, other.cycle) }
