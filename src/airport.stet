@@ -1,5 +1,5 @@
 // Who holds each slot, and how full each hour is. Other modules can't write an Airport's fields.
-import ./cycle { Cycle }
+import ./cycle { Cycle, Leg }
 import ./limits { Breach, Count, Limit, Move }
 import ./slot { Hour, Kind, Name, Slot }
 
@@ -110,6 +110,23 @@ pub spec fn Airport.is_first_breach(self, cycle: Cycle, breach: Breach) -> Bool 
   }) and every count in @counts { count.hour >= breach.hour or not @would_exceed(cycle, count) }
 }
 
+// The terminal could take one more flight of this kind in the hour.
+pub spec fn Airport.has_place(self, terminal: Name, kind: Kind, hour: Hour) -> Bool {
+  every count in @counts {
+    if count.hour == hour and count.limit == :terminal(terminal, kind) {
+      count.used < count.allowed
+    }
+  }
+}
+
+// The flight replaces one from its own terminal, or else that terminal has a place for it.
+pub spec fn Airport.has_room_for_leg(self, gives: Name, gets: Name) -> Bool {
+  @slots.get(gives) is some(given)
+    and @slots.get(gets) is some(received)
+    and (given.terminal == received.terminal
+      or @has_place(given.terminal, given.kind, received.hour))
+}
+
 // Moves each flight to the next slot of the cycle, or fails with the limit that this would break.
 pub fn Airport.trade(edit self, cycle: Cycle) {
   proved require @can_trade(cycle)
@@ -208,6 +225,52 @@ proof fn moves_give_excess(airport: Airport, cycle: Cycle, moves: [Move], count:
     prove moves == [moves[0], moves[1]] and legs == [legs[0], legs[1]]
   } else {
     prove moves == [moves[0], moves[1], moves[2]] and legs == [legs[0], legs[1], legs[2]]
+  }
+}
+
+// If a cycle's slots are of one kind and in different hours, it fits exactly when each leg does.
+pub proof fn Airport.legs_decide_room(self, cycle: Cycle) {
+  require every leg in cycle.legs() {
+    @slots.get(leg.gives) is some(given)
+      and @slots.get(leg.gets) is some(received)
+      and given.kind == received.kind
+      and given.hour != received.hour
+  }
+
+  claim @has_room_for(cycle) == every leg in cycle.legs() { @has_room_for_leg(leg.gives, leg.gets) }
+
+  prove every count in @counts {
+    @would_exceed(cycle, count) == any leg in cycle.legs() { @overfills(leg, count) }
+  } by {
+    @one_leg_exceeds(cycle, count)
+  }
+}
+
+spec fn Airport.overfills(self, leg: Leg, count: Count) -> Bool {
+  @slots.get(leg.gives) is some(given)
+    and @slots.get(leg.gets) is some(received)
+    and given.terminal != received.terminal
+    and count.hour == received.hour
+    and count.limit == :terminal(given.terminal, given.kind)
+    and count.used == count.allowed
+}
+
+proof fn Airport.one_leg_exceeds(self, cycle: Cycle, count: Count) {
+  require every leg in cycle.legs() {
+    @slots.get(leg.gives) is some(given)
+      and @slots.get(leg.gets) is some(received)
+      and given.kind == received.kind
+      and given.hour != received.hour
+  }
+
+  require count.used == flights(@slots, count.hour, count.limit) and count.used <= count.allowed
+  claim @would_exceed(cycle, count) == any leg in cycle.legs() { @overfills(leg, count) }
+
+  legs = cycle.legs()
+  if legs.size == 2 {
+    prove legs == [legs[0], legs[1]]
+  } else {
+    prove legs == [legs[0], legs[1], legs[2]]
   }
 }
 

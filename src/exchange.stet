@@ -3,8 +3,9 @@ import ./airport { Airport }
 import ./cycle { are_apart, Cycle, Leg }
 import ./limits { Breach }
 import ./offer { Offer, Window }
+import ./possible { suits_everyone }
 import ./rejection { Rejection }
-import ./search { suits_everyone }
+import ./search
 import ./slot { Name }
 
 pub type MatchId = Int
@@ -60,6 +61,13 @@ pub type Exchange {
   claim every method {
     every id, pending in @matches {
       if (old @matches).get(id) is some(was) { pending.cycle == was.cycle }
+    }
+  }
+
+  // A match fits the limits when it's proposed.
+  claim every method {
+    every id, pending in @matches {
+      (old @matches).has(id) or @airport.has_room_for(pending.cycle)
     }
   }
 

@@ -8,9 +8,12 @@ import bitset { BitSet }
 import ./airport { Airport }
 import ./cycle { are_apart, Cycle }
 import ./offer { Offer }
-import ./slot { hours_per_day, Kind, Name, Slot }
+import ./possible { can_move, is_possible }
+import ./slot { Hour, hours_per_day, Kind, Name, Slot }
 
 type HasRoom = [Bool; hours_per_day]
+
+const unlimited: HasRoom = [true; hours_per_day]
 
 // An offer that isn't in a match. `has_room` says which hours have room for its flight.
 type Node { name: read Name, slot: read Slot, offer: read Offer, has_room: HasRoom }
@@ -21,18 +24,6 @@ fn Node.can_move_to(self, other: Node) -> Bool {
     and not @offer.refused.has(other.name)
 }
 
-// Each slot of the cycle is on offer, and the next is one that its offer asks for and hasn't
-// refused.
-pub spec fn suits_everyone(airport: Airport, offers: Map<Name, Offer>, cycle: Cycle) -> Bool {
-  every leg in cycle.legs() {
-    offers.get(leg.gives) is some(offer)
-      and airport.slots.get(leg.gives) is some(given)
-      and airport.slots.get(leg.gets) is some(received)
-      and offer.accepts(given, received)
-      and not offer.refused.has(leg.gets)
-  }
-}
-
 // Each offer whose slot is in `starts` gets a turn, oldest first, and takes a cycle if there's one
 // left for it.
 pub fn find_cycles(
@@ -41,7 +32,7 @@ pub fn find_cycles(
   matched: Set<Name>,
   starts: Set<Name>,
 ) -> List<Cycle> {
-  claim every cycle in result { suits_everyone(airport, offers, cycle) }
+  claim every cycle in result { is_possible(airport, offers, cycle) }
 
   // The cycles share no offer, and use none that's in `matched`.
   claim every cycle in result {
@@ -55,7 +46,7 @@ pub fn find_cycles(
   nodes = unmatched_nodes(airport, offers, matched)
   var search = Search(nodes), cycles = List<Cycle>()
   for start, node in nodes {
-    invariant every cycle in cycles { suits_everyone(airport, offers, cycle) }
+    invariant every cycle in cycles { is_possible(airport, offers, cycle) }
 
     invariant every cycle in cycles {
       every name in cycle.slots { not matched.has(name) }
@@ -78,6 +69,8 @@ pub fn find_cycles(
       members.has(position) or not cycle.slots.has(other.name)
     }
 
+    prove every leg in cycle.legs() { can_move(airport, offers, leg.gives, leg.gets) }
+    proof possible.legs_decide(airport, offers, cycle)
     search.take_all(members)
     cycles.push(cycle)
   }
@@ -86,11 +79,11 @@ pub fn find_cycles(
 }
 
 fn unmatched_nodes(airport: Airport, offers: Map<Name, Offer>, matched: Set<Name>) -> List<Node> {
+  claim every node in result { not matched.has(node.name) }
   claim every node in result {
-    not matched.has(node.name)
-      and offers.get(node.name) is some(offer)
-      and identical(offer, node.offer)
-      and airport.slots.get(node.name) == node.slot
+    every other in result {
+      node.can_move_to(other) == can_move(airport, offers, node.name, other.name)
+    }
   }
 
   claim every i, node in result {
@@ -101,21 +94,46 @@ fn unmatched_nodes(airport: Airport, offers: Map<Name, Offer>, matched: Set<Name
   var nodes = List<Node>()
   for name, offer in offers {
     invariant every node in nodes { not _rest.has(node.name) }
+    invariant every node in nodes { node.describes(airport, offers) }
 
     if matched.has(name) { continue }
     slot = airport.slots[name]
-    nodes.push(Node { name, slot, offer, has_room: room[(slot.terminal, slot.kind)] })
+    has_room = room.get((slot.terminal, slot.kind)) else unlimited
+    nodes.push(Node { name, slot, offer, has_room })
   }
 
   nodes
 }
 
+spec fn Node.describes(self, airport: Airport, offers: Map<Name, Offer>) -> Bool {
+  offers.get(@name) is some(offer)
+    and identical(offer, @offer)
+    and airport.slots.get(@name) == @slot
+    and every hour: Hour {
+      @has_room[hour] == airport.has_place(@slot.terminal, @slot.kind, hour)
+    }
+}
+
+// Leaves out a terminal that's never full.
 fn room_at_terminals(airport: Airport) -> Map<(Name, Kind), HasRoom> {
+  claim every terminal: Name, kind: Kind, hour: Hour {
+    (result.get((terminal, kind)) else unlimited)[hour] == airport.has_place(terminal, kind, hour)
+  }
+
   var room = Map<(Name, Kind), HasRoom>()
-  for count in airport.counts {
-    :terminal(terminal, kind) = count.limit else continue
-    edit has_room = room.get_or_insert((terminal, kind), [false; hours_per_day])
-    has_room[count.hour] = count.used < count.allowed
+  for at, count in airport.counts {
+    invariant every terminal: Name, kind: Kind, hour: Hour {
+      (room.get((terminal, kind)) else unlimited)[hour] == every done in airport.counts[..at] {
+        if done.hour == hour and done.limit == :terminal(terminal, kind) {
+          done.used < done.allowed
+        }
+      }
+    }
+
+    if count.limit is :terminal(terminal, kind) and count.used >= count.allowed {
+      edit has_room = room.get_or_insert((terminal, kind), unlimited)
+      has_room[count.hour] = false
+    }
   }
 
   room

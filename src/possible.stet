@@ -1,0 +1,35 @@
+// Says which cycles the exchange may propose. These are terms for claims, and nothing here runs.
+import ./airport { Airport }
+import ./cycle { Cycle }
+import ./offer { Offer }
+import ./slot { Name }
+
+pub spec fn is_possible(airport: Airport, offers: Map<Name, Offer>, cycle: Cycle) -> Bool {
+  suits_everyone(airport, offers, cycle) and airport.has_room_for(cycle)
+}
+
+// Each slot of the cycle is on offer, and the next is one that its offer asks for and hasn't
+// refused.
+pub spec fn suits_everyone(airport: Airport, offers: Map<Name, Offer>, cycle: Cycle) -> Bool {
+  every leg in cycle.legs() { wants(airport, offers, leg.gives, leg.gets) }
+}
+
+pub spec fn wants(airport: Airport, offers: Map<Name, Offer>, gives: Name, gets: Name) -> Bool {
+  offers.get(gives) is some(offer)
+    and airport.slots.get(gives) is some(given)
+    and airport.slots.get(gets) is some(received)
+    and offer.accepts(given, received)
+    and not offer.refused.has(gets)
+}
+
+pub spec fn can_move(airport: Airport, offers: Map<Name, Offer>, gives: Name, gets: Name) -> Bool {
+  wants(airport, offers, gives, gets) and airport.has_room_for_leg(gives, gets)
+}
+
+// This is why the search can judge each leg by itself.
+pub proof fn legs_decide(airport: Airport, offers: Map<Name, Offer>, cycle: Cycle) {
+  claim is_possible(airport, offers, cycle)
+    == every leg in cycle.legs() { can_move(airport, offers, leg.gives, leg.gets) }
+
+  if suits_everyone(airport, offers, cycle) { airport.legs_decide_room(cycle) }
+}
