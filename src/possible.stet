@@ -33,3 +33,28 @@ pub proof fn legs_decide(airport: Airport, offers: Map<Name, Offer>, cycle: Cycl
 
   if suits_everyone(airport, offers, cycle) { airport.legs_decide_room(cycle) }
 }
+
+// A possible cycle that goes from `a` to `b` to `c`. For a cycle of two, `b` and `c` are the same.
+pub spec fn is_ring(airport: Airport, offers: Map<Name, Offer>, a: Name, b: Name, c: Name) -> Bool {
+  can_move(airport, offers, a, b)
+    and (b == c or can_move(airport, offers, b, c))
+    and can_move(airport, offers, c, a)
+}
+
+// A possible cycle is a ring, starting from any of its slots.
+pub proof fn has_rings(airport: Airport, offers: Map<Name, Offer>, cycle: Cycle) {
+  require is_possible(airport, offers, cycle)
+  claim match cycle.slots {
+    [a, b] => is_ring(airport, offers, a, b, b) and is_ring(airport, offers, b, a, a)
+    [a, b, c] => is_ring(airport, offers, a, b, c)
+      and is_ring(airport, offers, b, c, a)
+      and is_ring(airport, offers, c, a, b)
+    else => false
+  }
+
+  legs_decide(airport, offers, cycle)
+  legs = cycle.legs()
+  prove can_move(airport, offers, legs[0].gives, legs[0].gets)
+  prove can_move(airport, offers, legs[1].gives, legs[1].gets)
+  prove if legs.size == 3 { can_move(airport, offers, legs[2].gives, legs[2].gets) }
+}

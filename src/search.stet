@@ -8,7 +8,7 @@ import bitset { BitSet }
 import ./airport { Airport }
 import ./cycle { are_apart, Cycle }
 import ./offer { Offer }
-import ./possible { can_move, is_possible }
+import ./possible { can_move, is_possible, is_ring }
 import ./slot { Hour, hours_per_day, Kind, Name, Slot }
 
 type HasRoom = [Bool; hours_per_day]
@@ -43,6 +43,13 @@ pub fn find_cycles(
     every earlier in result[..i] { are_apart(cycle, earlier) }
   }
 
+  // No possible cycle through one of `starts` is left with all of its offers free.
+  claim every cycle: Cycle {
+    if is_possible(airport, offers, cycle) and cycle.slots.any(name => starts.has(name)) {
+      any name in cycle.slots { is_used(matched, result, name) }
+    }
+  }
+
   nodes = unmatched_nodes(airport, offers, matched)
   var search = Search(nodes), cycles = List<Cycle>()
   for start, node in nodes {
@@ -62,6 +69,17 @@ pub fn find_cycles(
       every earlier in cycles[..i] { are_apart(cycle, earlier) }
     }
 
+    invariant search.is_valid(nodes)
+    invariant every position, other in nodes {
+      if search.taken.has(position) { is_used(matched, cycles, other.name) }
+    }
+
+    invariant every done in 0..start {
+      if starts.has(nodes[done].name) {
+        search.taken.has(done) or has_no_cycle(nodes, search.taken, done)
+      }
+    }
+
     if search.taken.has(start) or not starts.has(node.name) { continue }
     members = search.shortest_cycle(nodes, start) else continue
     cycle = Cycle { slots: members.map(member => copy nodes[member].name) }
@@ -75,11 +93,46 @@ pub fn find_cycles(
     cycles.push(cycle)
   }
 
+  prove every a: Name, b: Name, c: Name {
+    if starts.has(a) and is_ring(airport, offers, a, b, c) {
+      is_used(matched, cycles, a) or is_used(matched, cycles, b) or is_used(matched, cycles, c)
+    }
+  }
+
+  prove every cycle: Cycle {
+    if is_possible(airport, offers, cycle) and cycle.slots.any(name => starts.has(name)) {
+      any name in cycle.slots { is_used(matched, cycles, name) }
+    }
+  } by {
+    possible.has_rings(airport, offers, cycle)
+  }
+
   cycles
+}
+
+pub spec fn is_used(matched: Set<Name>, cycles: [Cycle], name: Name) -> Bool {
+  matched.has(name) or any cycle in cycles { cycle.slots.has(name) }
+}
+
+// No cycle goes from `start` through nodes that aren't taken. In one of two, `third` is `second`.
+spec fn has_no_cycle(nodes: [Node], taken: BitSet, start: Int) -> Bool {
+  0 <= start < nodes.size and every second in 0..nodes.size {
+    every third in 0..nodes.size {
+      taken.has(second)
+        or taken.has(third)
+        or not nodes[start].can_move_to(nodes[second])
+        or not (second == third or nodes[second].can_move_to(nodes[third]))
+        or not nodes[third].can_move_to(nodes[start])
+    }
+  }
 }
 
 fn unmatched_nodes(airport: Airport, offers: Map<Name, Offer>, matched: Set<Name>) -> List<Node> {
   claim every node in result { not matched.has(node.name) }
+  claim every name, _ in offers {
+    matched.has(name) or any node in result { node.name == name }
+  }
+
   claim every node in result {
     every other in result {
       node.can_move_to(other) == can_move(airport, offers, node.name, other.name)
@@ -95,6 +148,9 @@ fn unmatched_nodes(airport: Airport, offers: Map<Name, Offer>, matched: Set<Name
   for name, offer in offers {
     invariant every node in nodes { not _rest.has(node.name) }
     invariant every node in nodes { node.describes(airport, offers) }
+    invariant every done, _ in offers {
+      _rest.has(done) or matched.has(done) or any node in nodes { node.name == done }
+    }
 
     if matched.has(name) { continue }
     slot = airport.slots[name]
@@ -147,9 +203,40 @@ type Groups {
   by_carrier: Map<Name, BitSet> = Map(),
 }
 
+spec fn Groups.sorts(self, position: Int, node: Node) -> Bool {
+  @by_hour[Int(node.slot.kind)][node.slot.hour].has(position)
+    and @by_terminal.get(node.slot.terminal) is some(group)
+    and group.has(position)
+}
+
+spec fn Groups.is_valid(self, nodes: [Node]) -> Bool {
+  (every position, node in nodes { @sorts(position, node) })
+    and every carrier, group in @by_carrier {
+      every position, node in nodes {
+        if group.has(position) { node.slot.carrier == carrier }
+      }
+    }
+}
+
+// The set has every node that `node` can move to.
+spec fn has_targets(targets: BitSet, nodes: [Node], node: Node) -> Bool {
+  every position, other in nodes {
+    if node.can_move_to(other) { targets.has(position) }
+  }
+}
+
 fn Groups.new(nodes: [Node]) -> Groups {
+  claim result.is_valid(nodes)
+
   var groups = Groups { by_hour: [[BitSet.new(); hours_per_day]; 2] }
   for position, node in nodes {
+    invariant every done in 0..position { groups.sorts(done, nodes[done]) }
+    invariant every carrier, group in groups.by_carrier {
+      every member, other in nodes {
+        if group.has(member) { other.slot.carrier == carrier }
+      }
+    }
+
     groups.by_hour[Int(node.slot.kind)][node.slot.hour].add(position)
     groups.by_terminal.get_or_insert(node.slot.terminal, BitSet.new()).add(position)
     groups.by_carrier.get_or_insert(node.slot.carrier, BitSet.new()).add(position)
@@ -159,9 +246,22 @@ fn Groups.new(nodes: [Node]) -> Groups {
 }
 
 // Includes every node that this one can move to, and others only if they were refused.
-fn Groups.likely_targets(self, node: Node) -> BitSet {
+fn Groups.likely_targets(self, nodes: [Node], node: Node) -> BitSet {
+  proved require @is_valid(nodes)
+  claim has_targets(result, nodes, node)
+
   var targets = BitSet.new(), in_full_hours = BitSet.new()
-  for hour in node.offer.window.first..=node.offer.window.last {
+  for hour in node.offer.window.first..node.offer.window.last + 1 {
+    invariant every position, other in nodes {
+      if node.can_move_to(other) and other.slot.hour < hour {
+        if node.has_room[other.slot.hour] {
+          targets.has(position)
+        } else {
+          in_full_hours.has(position)
+        }
+      }
+    }
+
     if hour == node.slot.hour { continue }
     edit group = if node.has_room[hour] { targets } else { in_full_hours }
     group.add_all(@by_hour[Int(node.slot.kind)][hour])
@@ -176,6 +276,12 @@ fn Groups.likely_targets(self, node: Node) -> BitSet {
 // `targets` saves each node's likely targets for the later starts.
 type Search { groups: Groups, targets: Map<Size, BitSet> = Map(), taken: BitSet = BitSet.new() }
 
+spec fn Search.is_valid(self, nodes: [Node]) -> Bool {
+  @groups.is_valid(nodes) and every position, targets in @targets {
+    position < nodes.size and has_targets(targets, nodes, nodes[position])
+  }
+}
+
 fn Search.new(nodes: [Node]) -> Search { Search { groups: Groups(nodes) } }
 
 fn Search.take_all(edit self, members: [Size]) {
@@ -189,7 +295,10 @@ fn Search.take_all(edit self, members: [Size]) {
 // Prefers a cycle of two, and then the oldest offers.
 fn Search.shortest_cycle(edit self, nodes: [Node], start: Size) -> List<Size>? {
   proved require start < nodes.size and not @taken.has(start)
-  claim identical(@taken, old @taken)
+  proved require @is_valid(nodes)
+  claim @is_valid(nodes) and identical(@taken, old @taken)
+  claim if result is none { has_no_cycle(nodes, @taken, start) }
+  claim if result is some(members) { members.has(start) }
   claim if result is some(members) {
     2 <= members.size <= 3
       and (every member in members { member < nodes.size and not @taken.has(member) })
@@ -210,6 +319,14 @@ fn Search.shortest_cycle(edit self, nodes: [Node], start: Size) -> List<Size>? {
       }
     }
 
+    invariant every done in 0..position {
+      if not @taken.has(done) and nodes[start].can_move_to(nodes[done]) { seconds.has(done) }
+    }
+
+    invariant every done in 0..position {
+      if not @taken.has(done) and nodes[done].can_move_to(nodes[start]) { lasts.has(done) }
+    }
+
     if @taken.has(position) { continue }
     if nodes[start].can_move_to(node) { seconds.push(position) }
     if node.can_move_to(nodes[start]) { lasts.add(position) }
@@ -218,15 +335,40 @@ fn Search.shortest_cycle(edit self, nodes: [Node], start: Size) -> List<Size>? {
   if lasts.is_empty() { return none }
   if seconds.first_where(second => lasts.has(second)) is some(second) { return [start, second] }
 
-  for second in seconds {
-    edit targets = @targets.get_or_insert_by(second, () => @groups.likely_targets(nodes[second]))
-    if not targets.has_any(lasts) { continue }
-    var thirds = copy targets
-    thirds.retain_all(lasts)
-    for third in thirds.iter() {
-      if nodes[second].can_move_to(nodes[third]) { return [start, second, third] }
-      targets.remove(third)  // So that a refusal doesn't cost each later start again.
+  for at, second in seconds {
+    invariant @is_valid(nodes)
+    invariant every done in seconds[..at] {
+      every last, node in nodes { not (lasts.has(last) and nodes[done].can_move_to(node)) }
     }
+
+    if @first_target(nodes, second, lasts) is some(third) { return [start, second, third] }
+  }
+
+  none
+}
+
+// Returns the oldest node in `among` that the one at `from` can move to.
+fn Search.first_target(edit self, nodes: [Node], from: Size, among: BitSet) -> Size? {
+  proved require from < nodes.size and @is_valid(nodes)
+  claim @is_valid(nodes) and identical(@taken, old @taken)
+  claim match result {
+    some(to) => to < nodes.size and among.has(to) and nodes[from].can_move_to(nodes[to])
+    none => every to, node in nodes { not (among.has(to) and nodes[from].can_move_to(node)) }
+  }
+
+  edit targets = @targets.get_or_insert_by(from, () => @groups.likely_targets(nodes, nodes[from]))
+  if not targets.has_any(among) { return none }
+  var likely = copy targets
+  likely.retain_all(among)
+  candidates = likely.list()
+  for at, to in candidates {
+    invariant has_targets(targets, nodes, nodes[from])
+    invariant every done in candidates[..at] {
+      done < nodes.size and not nodes[from].can_move_to(nodes[done])
+    }
+
+    if nodes[from].can_move_to(nodes[to]) { return to }
+    targets.remove(to)  // So that a refusal doesn't cost each later start again.
   }
 
   none
