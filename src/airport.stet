@@ -119,6 +119,12 @@ pub spec fn Airport.has_place(self, terminal: Name, kind: Kind, hour: Hour) -> B
   }
 }
 
+pub spec fn is_as_full(before: Airport, after: Airport, hour: Hour) -> Bool {
+  every terminal: Name, kind: Kind {
+    after.has_place(terminal, kind, hour) == before.has_place(terminal, kind, hour)
+  }
+}
+
 // The flight replaces one from its own terminal, or else that terminal has a place for it.
 pub spec fn Airport.has_room_for_leg(self, gives: Name, gets: Name) -> Bool {
   @slots.get(gives) is some(given)
@@ -150,6 +156,11 @@ pub fn Airport.trade(edit self, cycle: Cycle) {
     fails == any count in old @counts { flights(slots, count.hour, count.limit) > count.allowed }
   }
 
+  // Only the cycle's own hours get more or less full.
+  claim every hour: Hour {
+    cycle.slots.any(name => (old @slots)[name].hour == hour) or is_as_full(old self, self, hour)
+  }
+
   claim succeeds == (old self).has_room_for(cycle)
   claim if fails Breach(breach) { (old self).is_first_breach(cycle, breach) }
 
@@ -164,6 +175,17 @@ pub fn Airport.trade(edit self, cycle: Cycle) {
   @slots = slots
   @counts = @counts.map(count => Count { ..count, used: count.used_after(moves) })
   @traded.extend(cycle.slots)
+  prove every i, count in old @counts {
+    @counts[i] == count or cycle.slots.any(name => (old @slots)[name].hour == count.hour)
+  }
+
+  prove every hour: Hour {
+    if not cycle.slots.any(name => (old @slots)[name].hour == hour) {
+      is_as_full(old self, self, hour)
+    }
+  } by {
+    same_counts_are_as_full(old self, self, hour)
+  }
 }
 
 // Returns the slots as the cycle would leave them, and the moves that its flights would make.
@@ -272,6 +294,12 @@ proof fn Airport.one_leg_exceeds(self, cycle: Cycle, count: Count) {
   } else {
     prove legs == [legs[0], legs[1], legs[2]]
   }
+}
+
+proof fn same_counts_are_as_full(before: Airport, after: Airport, hour: Hour) {
+  require has_same_limits(before, after)
+  require every i, count in before.counts { count.hour != hour or after.counts[i] == count }
+  claim is_as_full(before, after, hour)
 }
 
 spec fn held(slots: Map<Name, Slot>, carrier: Name, kind: Kind) -> Int {

@@ -3,10 +3,10 @@ import ./airport { Airport }
 import ./cycle { are_apart, Cycle, Leg }
 import ./limits { Breach }
 import ./offer { Offer, Window }
-import ./possible { suits_everyone }
+import ./possible { is_possible, suits_everyone }
 import ./rejection { Rejection }
 import ./search
-import ./slot { Name }
+import ./slot { Hour, Name }
 
 pub type MatchId = Int
 
@@ -71,6 +71,11 @@ pub type Exchange {
     }
   }
 
+  // No possible cycle is left unmatched. That's so at the start, and each command keeps it so.
+  claim every method {
+    if (old self).is_settled() { @is_settled() }
+  }
+
   // No slot is in two committed cycles.
   claim every trade in @trades {
     every name in trade.cycle.slots { @airport.traded.has(name) }
@@ -107,6 +112,7 @@ pub type Exchange {
 pub fn Exchange.new(take airport: Airport) -> Exchange {
   proved require airport.traded.is_empty()
   claim identical(result.airport, old airport)
+  claim result.is_settled()
   claim result.offers.is_empty() and result.matches.is_empty() and result.trades.is_empty()
 
   Exchange { airport }
@@ -134,6 +140,21 @@ pub spec fn Exchange.can_answer(self, carrier: Str, id: MatchId) -> Bool {
 // Every other carrier in the match has confirmed it.
 pub spec fn Exchange.waits_only_for(self, carrier: Str, pending: Match) -> Bool {
   every name in pending.cycle.slots { pending.confirmed.has(name) or @holds(carrier, name) }
+}
+
+// Every possible cycle has an offer that's in a pending match.
+pub spec fn Exchange.is_settled(self) -> Bool { @is_settled_apart_from([]) }
+
+spec fn Exchange.is_settled_apart_from(self, starts: [Name]) -> Bool {
+  every cycle: Cycle {
+    if is_possible(@airport, @offers, cycle) {
+      any name in cycle.slots { starts.has(name) or @is_matched(name) }
+    }
+  }
+}
+
+spec fn Exchange.is_matched(self, name: Name) -> Bool {
+  any _, pending in @matches { pending.cycle.slots.has(name) }
 }
 
 // ## Offers
@@ -173,6 +194,7 @@ pub fn Exchange.post(edit self, carrier: Str, slot: Name, window: Window) {
   if window.first == window.last == @airport.slots[slot].hour { fail Rejection.same_hour }
 
   @offers[slot] = Offer { window }
+  proof stays_settled(old self, self, [slot])
   @propose_matches([slot])
 }
 
@@ -211,7 +233,9 @@ pub fn Exchange.withdraw(edit self, carrier: Str, slot: Name) {
     }
   }
 
-  @propose_matches(canceled.flat_map(pending => pending.cycle.slots))
+  freed = canceled.flat_map(pending => pending.cycle.slots)
+  proof stays_settled(old self, self, freed)
+  @propose_matches(freed)
 }
 
 // ## Matches
@@ -267,6 +291,7 @@ pub fn Exchange.refuse(edit self, carrier: Str, id: MatchId) {
     }
   }
 
+  proof stays_settled(old self, self, pending.cycle.slots)
   @propose_matches(pending.cycle.slots)
 }
 
@@ -352,6 +377,7 @@ pub fn Exchange.confirm(edit self, carrier: Str, id: MatchId) -> Outcome {
   }
 
   @matches[id].confirmed.add(leg.gives)
+  proof stays_settled(old self, self, [])
   :waiting
 }
 
@@ -388,6 +414,7 @@ fn Exchange.commit(edit self, id: MatchId) -> Outcome {
   cycle = copy @matches[id].cycle
   @airport.trade(cycle) catch breach {
     @matches.retain((other_id, _) => other_id != id)
+    proof stays_settled(old self, self, cycle.slots)
     @propose_matches(cycle.slots)
     return :canceled(breach)
   }
@@ -412,7 +439,14 @@ fn Exchange.commit(edit self, id: MatchId) -> Outcome {
 
   // The flights that moved may have left room for others in their hours.
   hours = cycle.slots.map(name => @airport.slots[name].hour)
-  @propose_matches(@offers.keys().filter(name => hours.has(@airport.slots[name].hour)))
+  starts = @offers.keys().filter(name => hours.has(@airport.slots[name].hour))
+  prove every name in cycle.slots { hours.has((old @airport).slots[name].hour) }
+  prove every hour: Hour {
+    hours.has(hour) or airport.is_as_full(old @airport, @airport, hour)
+  }
+
+  proof stays_settled(old self, self, starts)
+  @propose_matches(starts)
   :committed
 }
 
@@ -420,6 +454,7 @@ fn Exchange.commit(edit self, id: MatchId) -> Outcome {
 // `starts`, as long as each cycle that it has made possible includes one of those slots.
 fn Exchange.propose_matches(edit self, starts: [Name]) {
   claim every id, pending in old @matches { @matches.get(id) == pending }
+  claim if (old self).is_settled_apart_from(starts) { @is_settled() }
 
   matched = Set.of(@matches.values().flat_map(pending => pending.cycle.slots))
   prove every _, pending in @matches {
@@ -432,7 +467,42 @@ fn Exchange.propose_matches(edit self, starts: [Name]) {
       every later in cycles[at..] { are_apart(later, pending.cycle) }
     }
 
+    invariant every name: Name {
+      if search.is_used(matched, cycles[..at], name) { @is_matched(name) }
+    }
+
     @last_match_id += 1
     @matches[@last_match_id] = Match { cycle }
+  }
+}
+
+// A change only calls for a search from `starts` if it frees no other offer, and makes no new leg
+// possible between two others.
+proof fn stays_settled(before: Exchange, after: Exchange, starts: [Name]) {
+  require every name, _ in after.offers {
+    starts.has(name) or after.is_matched(name) or not before.is_matched(name)
+  }
+
+  require every gives, _ in after.offers {
+    every gets, _ in after.offers {
+      if not starts.has(gives)
+          and not starts.has(gets)
+          and possible.can_move(after.airport, after.offers, gives, gets) {
+        possible.can_move(before.airport, before.offers, gives, gets)
+      }
+    }
+  }
+
+  claim if before.is_settled() { after.is_settled_apart_from(starts) }
+
+  prove every cycle: Cycle {
+    if is_possible(after.airport, after.offers, cycle)
+        and not cycle.slots.any(name => starts.has(name)) {
+      is_possible(before.airport, before.offers, cycle)
+        and every name in cycle.slots { after.offers.has(name) }
+    }
+  } by {
+    possible.legs_decide(after.airport, after.offers, cycle)
+    possible.legs_decide(before.airport, before.offers, cycle)
   }
 }
