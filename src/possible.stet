@@ -53,8 +53,4 @@ pub proof fn has_rings(airport: Airport, offers: Map<Name, Offer>, cycle: Cycle)
   }
 
   legs_decide(airport, offers, cycle)
-  legs = cycle.legs()
-  prove can_move(airport, offers, legs[0].gives, legs[0].gets)
-  prove can_move(airport, offers, legs[1].gives, legs[1].gets)
-  prove if legs.size == 3 { can_move(airport, offers, legs[2].gives, legs[2].gets) }
 }

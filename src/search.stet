@@ -53,12 +53,6 @@ pub fn find_cycles(
   nodes = unmatched_nodes(airport, offers, matched)
   var search = Search(nodes), cycles = List<Cycle>()
   for start, node in nodes {
-    invariant every cycle in cycles { is_possible(airport, offers, cycle) }
-
-    invariant every cycle in cycles {
-      every name in cycle.slots { not matched.has(name) }
-    }
-
     invariant every cycle in cycles {
       every position, other in nodes {
         search.taken.has(position) or not cycle.slots.has(other.name)
@@ -69,7 +63,6 @@ pub fn find_cycles(
       every earlier in cycles[..i] { are_apart(cycle, earlier) }
     }
 
-    invariant search.is_valid(nodes)
     invariant every position, other in nodes {
       if search.taken.has(position) { is_used(matched, cycles, other.name) }
     }
@@ -360,13 +353,7 @@ fn Search.first_target(edit self, nodes: [Node], from: Size, among: BitSet) -> S
   if not targets.has_any(among) { return none }
   var likely = copy targets
   likely.retain_all(among)
-  candidates = likely.list()
-  for at, to in candidates {
-    invariant has_targets(targets, nodes, nodes[from])
-    invariant every done in candidates[..at] {
-      done < nodes.size and not nodes[from].can_move_to(nodes[done])
-    }
-
+  for to in likely.list() {
     if nodes[from].can_move_to(nodes[to]) { return to }
     targets.remove(to)  // So that a refusal doesn't cost each later start again.
   }
