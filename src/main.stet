@@ -9,6 +9,7 @@ import server/config
 import server/listener
 import server/mailbox
 import ./commands
+import ./exchange { Exchange }
 import ./owner { Requests }
 import ./privacy  // It only has proofs.
 import ./schedule { Schedule }
@@ -23,6 +24,10 @@ data Options is cli.Cli {
 claim never uses owner.ask except [talk.handle_connection]
 claim never uses Requests except [owner.ask, owner.serve]
 claim never uses commands.run except [owner.answer]
+claim never uses Exchange.post except [commands.run]
+claim never uses Exchange.withdraw except [commands.run]
+claim never uses Exchange.confirm except [commands.run]
+claim never uses Exchange.refuse except [commands.run]
 
 fn run_listener(address: net.Address, tokens: config.Tokens) {
   has_listened = listener.serve(

@@ -14,11 +14,15 @@ pub spec fn suits_everyone(airport: Airport, offers: Map<Name, Offer>, cycle: Cy
   every leg in cycle.legs() { wants(airport, offers, leg.gives, leg.gets) }
 }
 
+// This doesn't call `Offer.accepts`, so that a slip there can't change the claims along with it.
 pub spec fn wants(airport: Airport, offers: Map<Name, Offer>, gives: Name, gets: Name) -> Bool {
   offers.get(gives) is some(offer)
     and airport.slots.get(gives) is some(given)
     and airport.slots.get(gets) is some(received)
-    and offer.accepts(given, received)
+    and offer.window.first <= received.hour <= offer.window.last
+    and received.kind == given.kind
+    and received.hour != given.hour
+    and received.carrier != given.carrier
     and not offer.refused.has(gets)
 }
 
