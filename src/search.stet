@@ -11,6 +11,8 @@ import ./offer { Offer }
 import ./possible { can_move, is_possible, is_ring }
 import ./slot { Hour, hours_per_day, Kind, Name, Slot }
 
+part proofs/search
+
 type HasRoom = [Bool; hours_per_day]
 
 const unlimited: HasRoom = [true; hours_per_day]
@@ -107,19 +109,6 @@ pub spec fn is_used(matched: Set<Name>, cycles: [Cycle], name: Name) -> Bool {
   matched.has(name) or any cycle in cycles { cycle.slots.has(name) }
 }
 
-// No cycle goes from `start` through nodes that aren't taken. In one of two, `third` is `second`.
-spec fn has_no_cycle(nodes: [Node], taken: BitSet, start: Int) -> Bool {
-  0 <= start < nodes.size and every second in 0..nodes.size {
-    every third in 0..nodes.size {
-      taken.has(second)
-        or taken.has(third)
-        or not nodes[start].can_move_to(nodes[second])
-        or not (second == third or nodes[second].can_move_to(nodes[third]))
-        or not nodes[third].can_move_to(nodes[start])
-    }
-  }
-}
-
 fn unmatched_nodes(airport: Airport, offers: Map<Name, Offer>, matched: Set<Name>) -> List<Node> {
   claim every node in result { not matched.has(node.name) }
   claim every name, _ in offers {
@@ -154,15 +143,6 @@ fn unmatched_nodes(airport: Airport, offers: Map<Name, Offer>, matched: Set<Name
   nodes
 }
 
-spec fn Node.describes(self, airport: Airport, offers: Map<Name, Offer>) -> Bool {
-  offers.get(@name) is some(offer)
-    and identical(offer, @offer)
-    and airport.slots.get(@name) == @slot
-    and every hour: Hour {
-      @has_room[hour] == airport.has_place(@slot.terminal, @slot.kind, hour)
-    }
-}
-
 // Leaves out a terminal that's never full.
 fn room_at_terminals(airport: Airport) -> Map<(Name, Kind), HasRoom> {
   claim every terminal: Name, kind: Kind, hour: Hour {
@@ -194,28 +174,6 @@ type Groups {
   by_hour: [[BitSet; hours_per_day]; 2],  // For each Kind.
   by_terminal: Map<Name, BitSet> = Map(),
   by_carrier: Map<Name, BitSet> = Map(),
-}
-
-spec fn Groups.sorts(self, position: Int, node: Node) -> Bool {
-  @by_hour[Int(node.slot.kind)][node.slot.hour].has(position)
-    and @by_terminal.get(node.slot.terminal) is some(group)
-    and group.has(position)
-}
-
-spec fn Groups.is_valid(self, nodes: [Node]) -> Bool {
-  (every position, node in nodes { @sorts(position, node) })
-    and every carrier, group in @by_carrier {
-      every position, node in nodes {
-        if group.has(position) { node.slot.carrier == carrier }
-      }
-    }
-}
-
-// The set has every node that `node` can move to.
-spec fn has_targets(targets: BitSet, nodes: [Node], node: Node) -> Bool {
-  every position, other in nodes {
-    if node.can_move_to(other) { targets.has(position) }
-  }
 }
 
 fn Groups.new(nodes: [Node]) -> Groups {
@@ -268,12 +226,6 @@ fn Groups.likely_targets(self, nodes: [Node], node: Node) -> BitSet {
 
 // `targets` saves each node's likely targets for the later starts.
 type Search { groups: Groups, targets: Map<Size, BitSet> = Map(), taken: BitSet = BitSet.new() }
-
-spec fn Search.is_valid(self, nodes: [Node]) -> Bool {
-  @groups.is_valid(nodes) and every position, targets in @targets {
-    position < nodes.size and has_targets(targets, nodes, nodes[position])
-  }
-}
 
 fn Search.new(nodes: [Node]) -> Search { Search { groups: Groups(nodes) } }
 

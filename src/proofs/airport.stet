@@ -1,0 +1,76 @@
+// Lemmas about how a cycle changes the counts.
+part of airport
+
+spec fn Airport.are_moves_of(self, cycle: Cycle, moves: [Move]) -> Bool {
+  moves.size == cycle.slots.size and every i, leg in cycle.legs() {
+    @slots.get(leg.gives) is some(given)
+      and @slots.get(leg.gets) is some(received)
+      and moves[i]
+        == Move { terminal: given.terminal, kind: given.kind, from: given.hour, to: received.hour }
+  }
+}
+
+proof fn moves_give_excess(airport: Airport, cycle: Cycle, moves: [Move], count: Count) {
+  require airport.are_moves_of(cycle, moves)
+  require count.used == flights(airport.slots, count.hour, count.limit)
+  claim airport.would_exceed(cycle, count) == (count.used_after(moves) > count.allowed)
+
+  legs = cycle.legs()
+  if moves.size == 2 {
+    prove moves == [moves[0], moves[1]] and legs == [legs[0], legs[1]]
+  } else {
+    prove moves == [moves[0], moves[1], moves[2]] and legs == [legs[0], legs[1], legs[2]]
+  }
+}
+
+// If a cycle's slots are of one kind and in different hours, it fits exactly when each leg does.
+pub proof fn Airport.legs_decide_room(self, cycle: Cycle) {
+  require every leg in cycle.legs() {
+    @slots.get(leg.gives) is some(given)
+      and @slots.get(leg.gets) is some(received)
+      and given.kind == received.kind
+      and given.hour != received.hour
+  }
+
+  claim @has_room_for(cycle) == every leg in cycle.legs() { @has_room_for_leg(leg.gives, leg.gets) }
+
+  prove every count in @counts {
+    @would_exceed(cycle, count) == any leg in cycle.legs() { @overfills(leg, count) }
+  } by {
+    @one_leg_exceeds(cycle, count)
+  }
+}
+
+spec fn Airport.overfills(self, leg: Leg, count: Count) -> Bool {
+  @slots.get(leg.gives) is some(given)
+    and @slots.get(leg.gets) is some(received)
+    and given.terminal != received.terminal
+    and count.hour == received.hour
+    and count.limit == :terminal(given.terminal, given.kind)
+    and count.used == count.allowed
+}
+
+proof fn Airport.one_leg_exceeds(self, cycle: Cycle, count: Count) {
+  require every leg in cycle.legs() {
+    @slots.get(leg.gives) is some(given)
+      and @slots.get(leg.gets) is some(received)
+      and given.kind == received.kind
+      and given.hour != received.hour
+  }
+
+  require count.used == flights(@slots, count.hour, count.limit) and count.used <= count.allowed
+  claim @would_exceed(cycle, count) == any leg in cycle.legs() { @overfills(leg, count) }
+
+  legs = cycle.legs()
+  if legs.size == 2 {
+    prove legs == [legs[0], legs[1]]
+  } else {
+    prove legs == [legs[0], legs[1], legs[2]]
+  }
+}
+
+proof fn same_counts_are_as_full(before: Airport, after: Airport, hour: Hour) {
+  require has_same_limits(before, after)
+  require every i, count in before.counts { count.hour != hour or after.counts[i] == count }
+  claim is_as_full(before, after, hour)
+}
