@@ -49,19 +49,34 @@ With the example running, on two connections:
 These reasons mean that nothing changed, and you can go on: `bad_arguments`, `not_your_slot`, `already_traded`, `already_offered`, `same_hour`, `no_such_offer` and `no_such_match`. These close the connection: `login_required`, `bad_token`, `unknown_command`, `line_too_long` and `unavailable`. After `unavailable` or no reply, the request may or may not have been carried out, and the listings will tell you which.
 
 ## What's proved
-These are about the exchange's state, in src/exchange.stet, src/airport.stet and src/limits.stet.
-- A cycle is committed in full or not at all. Each of its flights moves to the next slot, no other slot changes, and every carrier keeps as many slots of each kind as it had.
-- Every hour's runway and terminal counts are the real numbers of flights, and are within their limits. Trading never changes a limit. Reading the limits from the schedule is only tested.
-- The limit check reports a broken limit in the earliest hour that has one, and none exactly when there isn't one. A cycle only fails it if it really would be over a limit.
-- No slot is in two committed cycles.
-- A carrier can always withdraw its own offer, and never another's. A commit needs an open offer for every slot, and only a new posting opens one, so a withdrawn offer is never part of a later commit.
-- A commit needs each holder's confirmation of that match, and gives each a slot of the same kind in its window. A carrier can refuse any pending match that names it, and a match that has ended never comes back.
+The proofs are about calls that return. It isn't proved that the server never panics, or that it answers in time.
 
-## What's only checked or tested
-The search isn't proved. Each cycle that it finds is checked against its offers as the server runs, and the server would stop sooner than propose one that doesn't suit them.
+**Limits** (src/schedule.stet, src/airport.stet and src/limits.stet)
+- From the start and after any trading, the real number of flights in every hour is within the schedule's limits for the runway and for each terminal's arrivals and departures. Reading the JSON is only tested.
+- Once it's read, a schedule is refused exactly when it's already over a limit, or has a slot at a terminal that it doesn't list.
+- The limit check reports a broken limit in the earliest hour that has one, and none exactly when there isn't one. Which it names, of several in that hour, is only tested.
 
-The rest is only tested:
-- Against a slow model: that no possible cycle is left unmatched, that an offer is in one match at a time, that a refused slot isn't proposed again, and that the last confirmation commits.
-- In simulations: that concurrent requests match some sequential order, and that the limits hold at every step of trading.
-- By examples: signing in, parsing, the wording of replies and the log.
+**Offers, matches and commits** (src/exchange.stet and src/search.stet)
+- A cycle is committed in full or not at all. Each of its flights moves to the next slot, no other slot changes, and every carrier keeps as many slots of each kind as it had. No slot is in two committed cycles.
+- A valid offer is always accepted. A carrier can always withdraw its own offer, and never another's. A commit needs an open offer for every slot, and only a new posting opens one, so a withdrawn offer is never part of a later commit.
+- A match has different carriers and different hours, and gives each offer a slot of the same kind in its window that it hasn't refused. It fits the limits when it's proposed, and an offer is in one match at a time.
+- After every request, each such cycle of two or three that fits the limits has an offer in a pending match. Which cycle is preferred is only tested.
+- A match keeps the same cycle under its id, and one that has ended never comes back. A carrier can confirm or refuse any pending match that names it, and no other.
+- A commit needs each holder's confirmation of that match. The last confirmation commits the cycle if it fits, and otherwise cancels it and names a limit that it would really break.
+- A posting cancels nothing. A withdrawal closes just that offer and the match that it's in, a refusal ends just that match and closes no offer, and a commit closes just its own match and offers.
+
+**Requests and replies** (src/talk.stet, src/owner.stet and src/commands.stet)
+- A request is made for the carrier whose token was accepted on that connection. It's passed to the exchange once at most, and the exchange's reply is sent as it is. This trusts Stet's token check, listener and mailbox. Parsing the line, and the function that joins the mailbox to the exchange, are only tested.
+- A request only changes another carrier's offer or slot by committing a cycle that this other carrier had confirmed. It never confirms for another, or touches a match that doesn't name its own carrier.
+- The exchange's `OK`, `OK waiting`, `OK committed` and `OK canceled` each mean that this happened. Its `ERR` gives a true reason, and means that nothing changed. How the limit after `OK canceled` is spelled is only tested.
+
+**Privacy** (src/view.stet and src/privacy.stet)
+- A listing is made from just the carrier's own slots, its own offers, or the legs of the matches or trades that name it, and none of those is left out. The rows' order, their wording and that none is repeated are only tested.
+- If a carrier's four listings are the same in two exchanges, so is the reply to any request that it makes, whatever else differs. The exception is a match's last confirmation, which tells whether the cycle fitted. If it didn't, the reply names only an hour of that cycle, and the terminal and kind of the flight that would have moved into it.
+- That's about one reply. It doesn't cover timing, or what can be worked out from match ids and from which matches are proposed. Rule 8 in NOTES.md lists what a carrier is shown.
+
+## What's only tested
+- Against a slow model: that a cycle of two is preferred and then the oldest offers, that offers keep their age, and the exact text of every listing.
+- In simulations: that concurrent requests match some sequential order. They also recount the limits at every step of trading.
+- By examples and generated lines: parsing, reading the schedule, wrong tokens, timeouts, when a connection is closed, and the log.
 - On real sockets: 60 carriers trading 6,000 slots. A request then takes about a millisecond. With offers built to slow the search, a commit took 0.7 s, and other requests wait for it.
