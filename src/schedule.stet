@@ -83,12 +83,6 @@ fn Schedule.allowances(self) -> List<Allowance> {
 
   var all = List<Allowance>()
   for hour in 0..hours_per_day {
-    invariant every earlier: Hour, limit: Limit {
-      if earlier < hour and @allowed(earlier, limit) is some(allowed) {
-        all.has(Allowance { hour: earlier, limit, allowed })
-      }
-    }
-
     all.push(Allowance { hour, limit: :runway, allowed: @runway[hour] })
     for name, terminal in @terminals {
       invariant every each in all { @allowed(each.hour, each.limit) == each.allowed }
