@@ -55,3 +55,58 @@ test "a carrier that never closes its connections can't keep another from withdr
     expect send("AF", "WITHDRAW A8") == "OK"
   })
 }
+
+// How many connections a carrier can count on.
+const share = 32
+
+type Carrier = af | ba | kl
+type Ending = hangs_up | hangs_up_in_a_line | hangs_up_unanswered | unknown_command | long_line
+
+table Burst  | size: Int {
+  one        | 1
+  few        | 5
+  full_share | share
+  flood      | room + 1
+}
+
+data Step { carrier: Carrier, opens: Burst, ends: Burst, ending: Ending }
+
+fn end(connection: Str, ending: Ending) {
+  match ending {
+    :hangs_up => {}
+    :hangs_up_in_a_line => _ = write_bytes(connection, "SLO", 1ms)
+    :hangs_up_unanswered => _ = write_bytes(connection, "SLOTS\n", 0s)
+    :unknown_command => expect send(connection, "HELLO") == "ERR unknown_command"
+    :long_line => expect send(connection, " ".repeat(2_000)) == "ERR line_too_long"
+  }
+
+  scenarios.close(connection)
+}
+
+test "however connections come and go, a carrier can have its share of them" (steps: [Step; 4]) {
+  set_time_limit(120s)
+  with_small_server(() => {
+    var open = Map<Text, List<Text>>()
+    for at, step in steps {
+      carrier = step.carrier.name.upper_ascii()
+      edit own = open.get_or_insert(carrier, [])
+      for number in 0..step.opens.size {
+        connection = "{carrier} {at}.{number}"
+        is_admitted = log_in(connection, carrier) == "OK {carrier}"
+        expect is_admitted or own.size >= share
+        if is_admitted { own.push(connection) }
+      }
+
+      for connection in own.split_off(max(own.size - step.ends.size, 0)) {
+        end(connection, step.ending)
+      }
+
+      scenarios.wait(1s)
+    }
+
+    // No room was made by dropping a connection that had been admitted.
+    for _, own in open {
+      for connection in own { expect send(connection, "OFFERS") == "OK 0" }
+    }
+  })
+}
