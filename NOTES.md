@@ -21,6 +21,7 @@
    - If I'm the last to confirm and the cycle no longer fits: the hour, terminal and kind of the limit. That's the terminal of a flight in the cycle, which may be a partner's, and I learn that it's full in that hour.
 
    A rejection tells me nothing more: another's slot or match gets the same one as a slot or match that doesn't exist. I can still draw conclusions from which matches come and go, and from how long a reply takes.
+9. However many connections another carrier keeps open, I can still sign in.
 
 ## Other rules
 - A slot has one open offer at most. To change its window, withdraw it and post it again.
@@ -32,5 +33,6 @@
 - A match doesn't expire. If a partner stays silent, refuse it, which you can do even after confirming.
 - Refusing a match turns down the slot that you'd have received, in any cycle, until you withdraw that offer.
 - If a cycle would break several limits in its earliest bad hour, the runway's is reported first, and then the terminals' in the schedule's order, arrivals before departures.
-- Offers and confirmations belong to the carrier, and outlast its connections. A carrier may have several at once.
+- Offers and confirmations belong to the carrier, and outlast its connections.
+- A carrier's 33rd connection gets `ERR too_many_connections`, and its others stay open. One that it has abandoned without closing counts until it times out.
 - A line may be 1,024 bytes long. A connection is closed after a minute of silence before signing in, or half an hour afterward.

@@ -8,7 +8,7 @@ A TCP server where airlines swap their hourly takeoff and landing slots at one a
     TOKENS=AF:secret-token-of-AF,BA:secret-token-of-BA,KL:secret-token-of-KL \
       tmp/main --listen 127.0.0.1:7000 --schedule example/schedule.json
 
-`TOKENS` gives each carrier its token. Real ones should be made from 16 random bytes. The connection isn't encrypted, so use a private network or a TLS proxy.
+`TOKENS` gives each carrier its token. Real ones should be made from 16 random bytes. The connection isn't encrypted, so use a private network or a TLS proxy. A carrier may have 32 connections at once. To have room for them all, keep `ulimit -Hn` above 64 for each carrier.
 
 The schedule is JSON, like [example/schedule.json](example/schedule.json). `runway`, and each terminal's `arrivals` and `departures`, list the limits for the hours 0 to 23. Each slot has an hour and a kind, and the carrier and terminal of the flight that uses it. A name is 1 to 32 letters, digits, hyphens or underscores. If the schedule is malformed or already over a limit, the server exits with 2.
 
@@ -46,7 +46,7 @@ With the example running, on two connections:
     AF> CONFIRM 1
     OK committed
 
-These reasons mean that nothing changed, and you can go on: `bad_arguments`, `not_your_slot`, `already_traded`, `already_offered`, `same_hour`, `no_such_offer` and `no_such_match`. These close the connection: `login_required`, `bad_token`, `unknown_command`, `line_too_long` and `unavailable`. After `unavailable` or no reply, the request may or may not have been carried out, and the listings will tell you which.
+These reasons mean that nothing changed, and you can go on: `bad_arguments`, `not_your_slot`, `already_traded`, `already_offered`, `same_hour`, `no_such_offer` and `no_such_match`. These close the connection: `login_required`, `bad_token`, `too_many_connections`, `unknown_command`, `line_too_long` and `unavailable`. After `unavailable` or no reply, the request may or may not have been carried out, and the listings will tell you which.
 
 ## What's proved
 The proofs are about calls that return. It isn't proved that the server never panics, or that it answers in time.
@@ -78,5 +78,6 @@ The proofs are about calls that return. It isn't proved that the server never pa
 ## What's only tested
 - Against a slow model: that a cycle of two is preferred and then the oldest offers, that offers keep their age, and the exact text of every listing.
 - In simulations: that concurrent requests match some sequential order. They also recount the limits at every step of trading.
+- With generated bursts of connections: that each carrier can have its 32, whatever the others open.
 - By examples and generated lines: parsing, reading the schedule, wrong tokens, timeouts, when a connection is closed, and the log.
 - On real sockets: 60 carriers trading 6,000 slots. A request then takes about a millisecond. With offers built to slow the search, a commit took 0.7 s, and other requests wait for it.

@@ -80,6 +80,22 @@ test "a carrier may be silent for longer than a stranger" {
   })
 }
 
+test "a carrier's 33rd connection is refused until one of the others closes or times out" {
+  with_server(() => {
+    for number in 2..=32 { sign_in("AF {number}", "AF") }
+    login = "LOGIN secret-token-of-AF\n"
+    expect_closed_with("extra", "{login}OFFER A8 9 9\n", "ERR too_many_connections\n")
+    expect tasks.map_index(31, i => send("AF {i + 2}", "OFFERS")).all(reply => reply == "OK 0")
+
+    close("AF")
+    replies = simulate(only: [], () => tasks.map_index(3, i => send("rival {i}", login.trim_end())))
+    expect replies.sorted() == ["ERR too_many_connections", "ERR too_many_connections", "OK AF"]
+
+    wait(31m)
+    for number in 1..=32 { sign_in("AF again {number}", "AF") }
+  })
+}
+
 test "a shutdown doesn't wait for an idle carrier" {
   with_server(() => {
     since = checkpoint()

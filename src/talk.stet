@@ -3,12 +3,16 @@ import net
 import server/auth_throttle
 import server/config
 import server/listener
+import server/slots
 import ./owner
 import ./protocol
 import ./rejection { Rejection }
 
 const max_line_size = 1_024
 const signed_in_idle_timeout = 30m  // Before that, the listener's own minute applies.
+
+// The listener only limits an address, and carriers may all share a proxy's.
+const connections_per_carrier = slots.Limit { name: "connections", max_per_key: 32 }
 
 pub const options: listener.Options = listener.Options {
   files_per_connection: 0,
@@ -25,8 +29,11 @@ pub fn handle_connection(edit connection: listener.Connection, tokens: config.To
   }
 
   carrier = sign_in(edit connection, tokens) else return
-  connection.idle_timeout = signed_in_idle_timeout
-  while answer_line(edit connection, carrier) {}
+  slots.try_run(connections_per_carrier, carrier, () => {
+    connection.send("OK {carrier}\n")
+    connection.idle_timeout = signed_in_idle_timeout
+    while answer_line(edit connection, carrier) {}
+  }) else connection.send("ERR too_many_connections\n")
 }
 
 // Answers one request. Returns false if the connection should be closed.
@@ -64,7 +71,7 @@ fn answer_line(edit connection: listener.Connection, carrier: Str) -> Bool {
   true
 }
 
-// Answers the first line. Returns the carrier's name, or none if the connection should be closed.
+// Reads the first line, and returns the carrier that it signs in, or else sends why it doesn't.
 fn sign_in(edit connection: listener.Connection, tokens: config.Tokens) -> Text? {
   // A carrier is signed in exactly when its token was found valid.
   claim if succeeds {
@@ -89,10 +96,7 @@ fn sign_in(edit connection: listener.Connection, tokens: config.Tokens) -> Text?
   }
 
   match auth_throttle.verify_token_text(connection.socket, token, tokens) {
-    :valid(carrier) => {
-      connection.send("OK {carrier}\n")
-      return carrier
-    }
+    :valid(carrier) => return carrier
     :invalid => connection.send("ERR bad_token\n")
     :try_later => connection.send("ERR unavailable\n")
   }
