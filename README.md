@@ -66,7 +66,7 @@ The proofs are about calls that return. It isn't proved that the server never pa
 - A posting cancels nothing. A withdrawal closes just that offer and the match that it's in, a refusal ends just that match and closes no offer, and a commit closes just its own match and offers.
 
 **Requests and replies** (src/talk.stet, src/owner.stet and src/commands.stet)
-- A request is made for the carrier whose token was accepted on that connection. It's passed to the exchange once at most, and the exchange's reply is sent as it is. This trusts Stet's token check, listener and mailbox. Parsing the line, and the function that joins the mailbox to the exchange, are only tested.
+- A request is made for the carrier whose token was accepted on that connection. It's passed to the exchange once at most, and the exchange's reply is sent as it is. Without that reply, a request can only get an `ERR`. This trusts Stet's token check, listener and mailbox. Parsing the line, and the function that joins the mailbox to the exchange, are only tested.
 - A request only changes another carrier's offer or slot by committing a cycle that this other carrier had confirmed. It never confirms for another, or touches a match that doesn't name its own carrier.
 - The exchange's `OK`, `OK waiting`, `OK committed` and `OK canceled` each mean that this happened. Its `ERR` gives a true reason, and means that nothing changed. How the limit after `OK canceled` is spelled is only tested.
 

@@ -46,10 +46,17 @@ fn answer_line(edit connection: listener.Connection, carrier: Str) -> Bool {
       and parsed == command
   }
 
+  claim if succeeds { protocol.parse_command never returned _ or owner.ask called }
+
   // The carrier gets the owner's reply as it is, and nothing else.
   claim listener.Connection.send.calls.size <= 1
   claim after owner.ask(_, _) returned some(reply) {
     listener.Connection.send(bytes: "{reply}\n") called
+  }
+
+  // It's never told "OK" unless the owner said so.
+  claim before listener.Connection.send(_, bytes) {
+    owner.ask returned some(_) or bytes.starts_with("ERR ")
   }
 
   connection.mark_idle()  // A shutdown doesn't wait for a connection that is between requests.

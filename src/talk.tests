@@ -1,4 +1,4 @@
-// Carriers compete for the connections of a small server, on a simulated network and clock.
+// Connections to a server that's short of room or has lost its owner, on a simulated network.
 import tasks
 import server/mailbox
 import server/scenarios { write_bytes }
@@ -12,10 +12,11 @@ const room = 128
 
 const tokens_setting = "TOKENS=AF:secret-token-of-AF,BA:secret-token-of-BA,KL:secret-token-of-KL"
 
-fn small_server() -> u8 {
+fn small_server(has_owner: Bool) -> u8 {
   tokens = config.tokens_from_env("TOKENS") catch _ { never }
   airport = fixtures.example_airport() catch _ { never }
   with Requests = mailbox.new() {
+    if not has_owner { Requests.close() }
     _ = tasks.cancel_when(
       () => listener.serve(
         "127.0.0.1",
@@ -25,15 +26,15 @@ fn small_server() -> u8 {
         connection => handle_connection(edit connection, tokens),
         send_goodbye,
       ),
-      () => owner.serve(airport),
+      () => if has_owner { owner.serve(airport) } else { _ = tasks.sleep(forever) },
     )
   }
 
   0
 }
 
-fn with_small_server(scenario: fn()) {
-  scenarios.run(small_server, settings: [tokens_setting], scenario)
+fn with_small_server(has_owner: Bool = true, scenario: fn()) {
+  scenarios.run(() => small_server(has_owner), settings: [tokens_setting], scenario)
 }
 
 fn send(connection: Str, line: Str) -> Text {
@@ -42,6 +43,14 @@ fn send(connection: Str, line: Str) -> Text {
 
 fn log_in(connection: Str, carrier: Str) -> Text {
   send(connection, "LOGIN secret-token-of-{carrier}")
+}
+
+test "a request that the owner doesn't answer gets an error, and ends the connection" {
+  with_small_server(has_owner: false, () => {
+    expect log_in("AF", "AF") == "OK AF"
+    received = write_bytes("AF", "WITHDRAW A8\nOFFERS\n", 10s)
+    expect received.bytes() == "ERR unavailable\n" and received.is_closed()
+  })
 }
 
 test "a carrier that never closes its connections can't keep another from withdrawing" {
