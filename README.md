@@ -68,6 +68,7 @@ The proofs are about calls that return. It isn't proved that the server never pa
 **Requests and replies** (src/talk.stet, src/owner.stet and src/commands.stet)
 - A request is made for the carrier whose token was accepted on that connection. It's passed to the exchange once at most, and the exchange's reply is sent as it is. Without that reply, a request can only get an `ERR`. This trusts Stet's token check, listener and mailbox. Parsing the line, and the function that joins the mailbox to the exchange, are only tested.
 - A request only changes another carrier's offer or slot by committing a cycle that this other carrier had confirmed. It never confirms for another, or touches a match that doesn't name its own carrier.
+- An offer is only opened by its own `OFFER`, and only closed by its `WITHDRAW` or by being traded. A pending match is only changed by a `CONFIRM` or `REFUSE` of it, or a `WITHDRAW` of one of its offers.
 - The exchange's `OK`, `OK waiting`, `OK committed` and `OK canceled` each mean that this happened. Its `ERR` gives a true reason, and means that nothing changed. How the limit after `OK canceled` is spelled is only tested.
 
 **Privacy** (src/view.stet and src/privacy.stet)

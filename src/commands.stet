@@ -45,6 +45,23 @@ pub fn run(edit exchange: Exchange, carrier: Str, command: Command) -> Text {
     (old exchange).can_answer(carrier, id) or exchange.matches.get(id) == pending
   }
 
+  // **It does no more than was asked,** even to the carrier's own offers and matches. So an offer
+  // that was withdrawn stays closed until its carrier posts it again.
+  claim every name, offer in exchange.offers {
+    (old exchange).offers.get(name)?.window == offer.window or command == :post(name, offer.window)
+  }
+
+  claim every name, _ in (old exchange).offers {
+    exchange.offers.has(name) or command == :withdraw(name) or exchange.airport.traded.has(name)
+  }
+
+  claim every id, pending in (old exchange).matches {
+    exchange.matches.get(id) == pending
+      or command == :confirm(id)
+      or command == :refuse(id)
+      or (command is :withdraw(slot) and pending.cycle.slots.has(slot))
+  }
+
   apply(edit exchange, carrier, command) catch reason { "ERR {reason.name}" }
 }
 
