@@ -79,6 +79,7 @@ The proofs are about calls that return. It isn't proved that the server never pa
 ## What's only tested
 - Against a slow model: that a cycle of two is preferred and then the oldest offers, that offers keep their age, and the exact text of every listing.
 - In simulations: that concurrent requests match some sequential order. They also recount the limits at every step of trading.
+- In generated sessions: that each commit is logged once, and that the schedule and the log give the final slots.
 - With generated bursts of connections: that each carrier can have its 32, whatever the others open.
-- By examples and generated lines: parsing, reading the schedule, wrong tokens, timeouts, when a connection is closed, and the log.
+- By examples and generated lines: parsing, reading the schedule, wrong tokens, timeouts, and when a connection is closed.
 - On real sockets: 60 carriers trading 6,000 slots. A request then takes about a millisecond. With offers built to slow the search, a commit took 0.7 s, and other requests wait for it.
