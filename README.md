@@ -49,7 +49,7 @@ With the example running, on two connections:
 These reasons mean that nothing changed, and you can go on: `bad_arguments`, `not_your_slot`, `already_traded`, `already_offered`, `same_hour`, `no_such_offer` and `no_such_match`. These close the connection: `login_required`, `bad_token`, `too_many_connections`, `unknown_command`, `line_too_long` and `unavailable`. After `unavailable` or no reply, the request may or may not have been carried out, and the listings will tell you which.
 
 ## What's proved
-The proofs are about calls that return. It isn't proved that the server never panics, or that it answers in time.
+The proofs are about calls that return. The server's own code is proved not to panic, short of using up its 2^63 match ids. That doesn't cover Stet's libraries or running out of memory, and it isn't proved that the server answers in time.
 
 **Limits** (src/schedule.stet, src/airport.stet and src/limits.stet)
 - From the start and after any trading, the real number of flights in every hour is within the schedule's limits for the runway and for each terminal's arrivals and departures. Reading the JSON is only tested.

@@ -17,6 +17,9 @@ pub type Airport {
   claim every count in @counts { count.used == flights(@slots, count.hour, count.limit) }
   claim every count in @counts { count.used <= count.allowed }
 
+  // Only its own slots are ever traded.
+  claim every name in @traded { @slots.has(name) }
+
   // Trading never changes a limit.
   claim every method { has_same_limits(old self, self) }
 
@@ -225,6 +228,8 @@ fn Airport.propose(self, cycle: Cycle) -> (Map<Name, Slot>, List<Move>) {
 
 // Puts the flight that now has the slot `from` into the slot `to` of a draft.
 fn Airport.move(self, edit draft: Map<Name, Slot>, from: Name, to: Name) -> Move {
+  proved require @slots.has(from) and @slots.has(to)
+
   (given, received) = (@slots[from], @slots[to])
   draft[to] = given.flight_in(received)
   Move { terminal: given.terminal, kind: given.kind, from: given.hour, to: received.hour }

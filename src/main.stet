@@ -1,6 +1,10 @@
 // TOKENS=CARRIER:TOKEN,… slot-exchange --listen HOST:PORT --schedule FILE
 //
 // An exchange where airlines swap their slots at one airport. README.md describes the protocol.
+
+// A panic in the owner would end the server, and lose the session's trades.
+must only panic explicitly
+
 import cli
 import net
 import settings

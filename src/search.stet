@@ -34,6 +34,7 @@ pub fn find_cycles(
   matched: Set<Name>,
   starts: Set<Name>,
 ) -> List<Cycle> {
+  proved require every name, _ in offers { airport.slots.has(name) }
   claim every cycle in result { is_possible(airport, offers, cycle) }
 
   // The cycles share no offer, and use none that's in `matched`.
@@ -110,6 +111,7 @@ pub spec fn is_used(matched: Set<Name>, cycles: [Cycle], name: Name) -> Bool {
 }
 
 fn unmatched_nodes(airport: Airport, offers: Map<Name, Offer>, matched: Set<Name>) -> List<Node> {
+  proved require every name, _ in offers { airport.slots.has(name) }
   claim every node in result { not matched.has(node.name) }
   claim every name, _ in offers {
     matched.has(name) or any node in result { node.name == name }
@@ -199,6 +201,7 @@ fn Groups.new(nodes: [Node]) -> Groups {
 // Includes every node that this one can move to, and others only if they were refused.
 fn Groups.likely_targets(self, nodes: [Node], node: Node) -> BitSet {
   proved require @is_valid(nodes)
+  proved require @by_terminal.has(node.slot.terminal) and @by_carrier.has(node.slot.carrier)
   claim has_targets(result, nodes, node)
 
   var targets = BitSet.new(), in_full_hours = BitSet.new()
@@ -295,6 +298,7 @@ fn Search.shortest_cycle(edit self, nodes: [Node], start: Size) -> List<Size>? {
 // Returns the oldest node in `among` that the one at `from` can move to.
 fn Search.first_target(edit self, nodes: [Node], from: Size, among: BitSet) -> Size? {
   proved require from < nodes.size and @is_valid(nodes)
+  proved require every to: Size { to < nodes.size or not among.has(to) }
   claim @is_valid(nodes) and identical(@taken, old @taken)
   claim match result {
     some(to) => to < nodes.size and among.has(to) and nodes[from].can_move_to(nodes[to])

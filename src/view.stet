@@ -67,12 +67,23 @@ pub fn trades(exchange: Exchange, carrier: Str) -> List<ShownLeg> {
     }
   }
 
-  exchange.trades
-    .filter(trade => exchange.is_party_to(carrier, trade.cycle))
-    .flat_map(trade => legs_of_trade(exchange, trade))
+  var rows = List<ShownLeg>()
+  for at, trade in exchange.trades {
+    invariant every row: ShownLeg {
+      rows.has(row) == any done in exchange.trades[..at] {
+        done.cycle.slots.any(name => exchange.holds(carrier, name))
+          and is_traded(exchange, done, row)
+      }
+    }
+
+    if exchange.is_party_to(carrier, trade.cycle) { rows.append(legs_of_trade(exchange, trade)) }
+  }
+
+  rows
 }
 
 fn legs_of_match(exchange: Exchange, id: MatchId) -> List<PendingLeg> {
+  proved require exchange.matches.has(id)
   claim every row: PendingLeg {
     result.has(row) == (row.leg.id == id and is_pending(exchange, row))
   }
@@ -89,6 +100,7 @@ fn legs_of_match(exchange: Exchange, id: MatchId) -> List<PendingLeg> {
 
 // A slot is only traded once, so its holder is still the one that got it.
 pub fn legs_of_trade(exchange: Exchange, trade: Trade) -> List<ShownLeg> {
+  proved require every name in trade.cycle.slots { exchange.airport.slots.has(name) }
   claim every row: ShownLeg { result.has(row) == is_traded(exchange, trade, row) }
 
   trade.cycle.legs().map(leg => {

@@ -14,6 +14,7 @@ spec fn Groups.sorts(self, position: Int, node: Node) -> Bool {
   @by_hour[Int(node.slot.kind)][node.slot.hour].has(position)
     and @by_terminal.get(node.slot.terminal) is some(group)
     and group.has(position)
+    and @by_carrier.has(node.slot.carrier)
 }
 
 spec fn Groups.is_valid(self, nodes: [Node]) -> Bool {
