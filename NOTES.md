@@ -2,6 +2,7 @@
 
 ## Open questions about the spec
 - **Should trades outlast a restart?** The spec has one task hold the slots and offers, and names no saved data. So one run of the server is one trading session: a restart goes back to the schedule file, and forgets offers, matches and trades. Each commit is logged, so that the operator can write the next schedule from it.
+- **Should a refusal turn down the slot, or only that cycle?** It turns down the slot. So a carrier that refuses a cycle of three because the third carrier is silent also misses the same slot with a different third, until it withdraws and posts again. If it turned down only the cycle, a slot that it doesn't want would come back with each possible third.
 - **May a slot that was received in a trade be traded again?** "No slot appears in two committed cycles" is taken at its word, so it may not.
 - **When could a cycle break a runway limit?** Every slot that one carrier gives up is taken by another, so a whole cycle leaves each hour's runway count as it was. What changes is the terminal: a flight keeps its terminal when it moves to another hour. The runway limits are checked all the same, at the start and at each commit.
 - **May a takeoff slot be swapped for a landing slot?** No. A flight that gives up a landing slot still has to land.
@@ -13,7 +14,7 @@
 3. No slot is in two committed cycles.
 4. An offer that I withdrew is never part of a later commit.
 5. My slot is only traded if I offered it and confirmed the cycle, and only for a slot in the window that I asked for.
-6. If two or three open offers make a cycle that fits the limits, and nobody has refused it, the exchange proposes it or another that uses one of them.
+6. If two or three open offers make a cycle that fits the limits, and none of them has refused the slot that it would get, the exchange proposes it or another that uses one of them.
 7. Only I can post or withdraw my offers, or confirm or refuse for me. Another carrier's request can only cancel a match of mine if that match names it too.
 8. I'm shown my own slots and offers, and just this much of the other carriers:
    - For each leg of a match or a trade that names me: the carrier, the slot that it gives, the slot that it gets and that slot's hour, and whether it has confirmed. I'm not shown its window, or what it has refused.

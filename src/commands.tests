@@ -186,6 +186,41 @@ test "a refused slot isn't proposed to that offer again, but others are" {
     """)
 }
 
+// KL is silent, so AF refuses. LH could then take KL's place, but AF has turned down BA's slot.
+test "a refusal also rules out a cycle with another third carrier, until the offer is posted again" {
+  var exchange = Exchange(fixtures.airport_of([
+    "a AF T0 8",
+    "b BA T0 9",
+    "c KL T0 10",
+    "d LH T0 10",
+  ]))
+  play(edit exchange, """
+    AF> OFFER a 9 9
+    OK
+    BA> OFFER b 10 10
+    OK
+    KL> OFFER c 8 8
+    OK
+    AF> REFUSE 1
+    OK
+    KL> WITHDRAW c
+    OK
+    LH> OFFER d 8 8
+    OK
+    AF> MATCHES
+    OK 0
+    AF> WITHDRAW a
+    OK
+    AF> OFFER a 9 9
+    OK
+    AF> MATCHES
+    OK 3
+    2 AF a b 9 waiting
+    2 BA b d 10 waiting
+    2 LH d a 8 waiting
+    """)
+}
+
 // ## Commits
 
 test "a cycle of three is committed when the last carrier confirms, and its slots are then final" {
