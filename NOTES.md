@@ -1,11 +1,13 @@
 # Notes
 
 ## Open questions about the spec
-- **Should trades outlast a restart?** The spec has one task hold the slots and offers, and names no saved data. So one run of the server is one trading session: a restart goes back to the schedule file, and forgets offers, matches and trades. Each commit is logged, so that the operator can write the next schedule from it.
+- **Should trades outlast a restart?** The spec has one task hold the slots and offers, and names no saved data. So one run of the server is one trading session: a restart goes back to the schedule file, and forgets offers, matches and trades. So after a crash, a slot that was traded can be traded again by its first holder, and match ids start again from 1. Each commit is logged, so that the operator can write the next schedule from it, but a carrier is told `OK committed` even if that line couldn't be written. The alternative is to save each commit before replying, and replay them at the start.
 - **Should a refusal turn down the slot, or only that cycle?** It turns down the slot. So a carrier that refuses a cycle of three because the third carrier is silent also misses the same slot with a different third, until it withdraws and posts again. If it turned down only the cycle, a slot that it doesn't want would come back with each possible third.
 - **May a slot that was received in a trade be traded again?** "No slot appears in two committed cycles" is taken at its word, so it may not.
 - **When could a cycle break a runway limit?** Every slot that one carrier gives up is taken by another, so a whole cycle leaves each hour's runway count as it was. What changes is the terminal: a flight keeps its terminal when it moves to another hour. The runway limits are checked all the same, at the start and at each commit.
 - **May a takeoff slot be swapped for a landing slot?** No. A flight that gives up a landing slot still has to land.
+- **How many connections does a carrier need?** The spec gives no number, and without a limit one carrier could take them all. It's 32.
+- **Is a second too long for a commit?** The spec gives no sizes or times. Each commit searches again from every offer in its hours, and README.md has the worst that was measured. Searching in the background would keep other requests moving, but a match could then appear some time after the request that made it possible.
 - **Should match ids and `OK canceled` give away less?** The spec doesn't say what's private, and asks for the broken limit to be reported. So both are as rule 8 describes. To hide them, ids would have to be random, and the reply would have to leave out a partner's terminal.
 
 ## Rules that must always hold
@@ -36,4 +38,4 @@
 - If a cycle would break several limits in its earliest bad hour, the runway's is reported first, and then the terminals' in the schedule's order, arrivals before departures.
 - Offers and confirmations belong to the carrier, and outlast its connections.
 - A carrier's 33rd connection gets `ERR too_many_connections`, and its others stay open. One that it has abandoned without closing counts until it times out.
-- A line may be 1,024 bytes long. A connection is closed after a minute of silence before signing in, or half an hour afterward.
+- A line may be 1,024 bytes long, and has to arrive within 30 seconds of its first byte. A connection is closed after a minute of silence before signing in, or half an hour afterward.

@@ -1,7 +1,7 @@
 # Slot swap exchange
 A TCP server where airlines swap their hourly takeoff and landing slots at one airport. A carrier offers a slot for one in a window of hours. The exchange finds cycles of two or three carriers in which each gets a slot that it wants. Once they've all confirmed, it commits the whole cycle, provided that every hour's runway and terminal limits still hold.
 
-**One run is one trading session.** Everything is kept in memory, and a restart goes back to the schedule file. Each commit is logged to standard error, so keep that log.
+**One run is one trading session.** Everything is kept in memory, and a restart goes back to the schedule file. Each commit is logged to standard error, so keep that log. Trading goes on even if it can't be written, so send it to a file on a disk with room. SIGHUP ends the server at once, so don't leave it attached to a terminal.
 
 ## Running it
     stet build
@@ -46,7 +46,7 @@ With the example running, on two connections:
     AF> CONFIRM 1
     OK committed
 
-These reasons mean that nothing changed, and you can go on: `bad_arguments`, `not_your_slot`, `already_traded`, `already_offered`, `same_hour`, `no_such_offer` and `no_such_match`. These close the connection: `login_required`, `bad_token`, `too_many_connections`, `unknown_command`, `line_too_long` and `unavailable`. After `unavailable` or no reply, the request may or may not have been carried out, and the listings will tell you which.
+These reasons mean that nothing changed, and you can go on: `bad_arguments`, `not_your_slot`, `already_traded`, `already_offered`, `same_hour`, `no_such_offer` and `no_such_match`. These close the connection: `login_required`, `bad_token`, `too_many_connections`, `unknown_command`, `line_too_long` and `unavailable`. After `unavailable` or no reply, the request may or may not have been carried out, and the listings will tell you which. But requests that are still queued on an old connection can run after those of a new one.
 
 ## What's proved
 The proofs are about calls that return. The server's own code is proved not to panic, short of using up its 2^63 match ids. That doesn't cover Stet's libraries or running out of memory, and it isn't proved that the server answers in time.
@@ -82,4 +82,4 @@ The proofs are about calls that return. The server's own code is proved not to p
 - In generated sessions: that each commit is logged once, and that the schedule and the log give the final slots.
 - With generated bursts of connections: that each carrier can have its 32, whatever the others open.
 - By examples and generated lines: parsing, reading the schedule, wrong tokens, timeouts, and when a connection is closed.
-- On real sockets: 60 carriers trading 6,000 slots. A request then takes about a millisecond. With offers built to slow the search, a commit took 0.7 s, and other requests wait for it.
+- On real sockets: 60 carriers trading 6,000 slots. A request then takes about a millisecond. With offers built to slow the search, each commit took up to 1.4 s, and other requests wait for it.
