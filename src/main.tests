@@ -1,6 +1,8 @@
 // These tests run the real main on a simulated network and clock.
 import tasks
-import server/scenarios { checkpoint, close, send_sigterm, start, wait, write_bytes, write_file }
+import server/scenarios {
+  checkpoint, close, kill, send_sigterm, start, wait, write_bytes, write_file,
+}
 import ./fixtures { example_json }
 
 with scenarios
@@ -14,10 +16,16 @@ fn with_server(scenario: fn()) {
     settings: ["--listen", "127.0.0.1:8090", "--schedule", "schedule.json", tokens_setting],
     files: [("schedule.json", example_json)],
     () => {
-      for carrier in ["AF", "BA", "KL"] { sign_in(carrier, carrier) }
+      sign_everyone_in()
       scenario()
     },
   )
+}
+
+const carriers: List<Text> = ["AF", "BA", "KL"]
+
+fn sign_everyone_in() {
+  for carrier in carriers { sign_in(carrier, carrier) }
 }
 
 fn sign_in(connection: Str, carrier: Str) {
@@ -188,5 +196,63 @@ test "when two cycles race for a terminal's last place, exactly one is committed
     })
 
     expect replies.sorted() == ["OK canceled 9 T1 arrival", "OK committed"]
+  })
+}
+
+// ## Restarts
+
+fn start_again() {
+  for carrier in carriers { close(carrier) }
+  start([])
+  sign_everyone_in()
+}
+
+fn expect_a8_traded_for_a9() {
+  expect send("AF", "SLOTS") == "OK 2\nA9 9 arrival T1\nD9 9 departure T1"
+  expect send("BA", "SLOTS") == "OK 2\nA8 8 arrival T2\nB9 9 arrival T2"
+  for carrier in ["AF", "BA"] {
+    expect send(carrier, "TRADES") == "OK 2\n1 BA A9 A8 8\n1 AF A8 A9 9"
+  }
+
+  expect send("KL", "TRADES") == "OK 0"
+}
+
+test "a slot that was traded before a kill can't be sold again, and its flight keeps its place" {
+  with_server(() => {
+    expect send("AF", "OFFER A8 9 10") == "OK"
+    expect send("BA", "OFFER A9 8 8") == "OK"
+    expect send("AF", "CONFIRM 1") == "OK waiting"
+    expect send("BA", "CONFIRM 1") == "OK committed"
+    kill()
+    start_again()
+    expect send("AF", "OFFER A8 10 10") == "ERR not_your_slot"
+    expect send("AF", "OFFER A9 10 10") == "ERR already_traded"
+    expect_a8_traded_for_a9()
+
+    // AF's flight has taken T1's one arrival in hour 9.
+    expect send("KL", "OFFER B8 9 9") == "OK"
+    expect send("BA", "OFFER B9 8 8") == "OK"
+    for carrier in ["KL", "BA"] { expect send(carrier, "MATCHES") == "OK 0" }
+  })
+}
+
+test "a cycle of three outlasts two restarts, and isn't logged again" {
+  with_server(() => {
+    expect send("AF", "OFFER A8 9 9") == "OK"
+    expect send("BA", "OFFER A9 10 10") == "OK"
+    expect send("KL", "OFFER A10 8 8") == "OK"
+    expect carriers.map(carrier => send(carrier, "CONFIRM 1")).last() == "OK committed"
+    since = checkpoint()
+    for _ in 0..2 {
+      send_sigterm()
+      start_again()
+    }
+
+    for carrier in carriers {
+      expect send(carrier, "TRADES") == "OK 3\n1 KL A10 A8 8\n1 AF A8 A9 9\n1 BA A9 A10 10"
+    }
+
+    expect send("BA", "SLOTS") == "OK 2\nB9 9 arrival T2\nA10 10 arrival T2"
+    expect not since.was_logged("committed")
   })
 }
