@@ -1,20 +1,23 @@
 // These tests run the real main on a simulated network and clock.
+import json
+import random
 import tasks
 import server/scenarios {
-  checkpoint, close, kill, send_sigterm, start, wait, write_bytes, write_file,
+  checkpoint, close, kill, power_loss, send_sigterm, start, wait, write_bytes, write_file,
 }
 import ./fixtures { example_json }
+import ./slot { Name, Slot }
 
 with scenarios
 
 const tokens_setting = "TOKENS=AF:secret-token-of-AF,BA:secret-token-of-BA,KL:secret-token-of-KL"
 
 // Starts the server, and signs in each carrier on a connection of the same name.
-fn with_server(scenario: fn()) {
+fn with_server(schedule: Str = example_json, scenario: fn()) {
   scenarios.run(
     main,
     settings: ["--listen", "127.0.0.1:8090", "--schedule", "schedule.json", tokens_setting],
-    files: [("schedule.json", example_json)],
+    files: [("schedule.json", schedule)],
     () => {
       sign_everyone_in()
       scenario()
@@ -254,5 +257,126 @@ test "a cycle of three outlasts two restarts, and isn't logged again" {
 
     expect send("BA", "SLOTS") == "OK 2\nB9 9 arrival T2\nA10 10 arrival T2"
     expect not since.was_logged("committed")
+  })
+}
+
+// Returns the words of each line.
+fn rows(carrier: Str, listing: Str) -> List<List<Text>> {
+  send(carrier, listing).lines()[1..].map(line => line.words().map(word => Text(word)))
+}
+
+fn holdings_and_trades() -> List<Text> {
+  carriers.flat_map(carrier => [send(carrier, "SLOTS"), send(carrier, "TRADES")])
+}
+
+// Each carrier offers every slot that the schedule gave it or that it holds now.
+fn offer_everything(schedule: Schedule, edit rng: random.Rng) {
+  for carrier in carriers {
+    names = Set.of(rows(carrier, "SLOTS").map(row => row[0]))
+    for name, slot in schedule.slots {
+      if slot.carrier != carrier and not names.has(name) { continue }
+      window = fixtures.random_window(edit rng)
+      _ = send(carrier, "OFFER {name} {window.first} {window.last}")
+    }
+  }
+}
+
+// Returns the slots of the cycles that were committed.
+fn confirm_some_matches(edit rng: random.Rng) -> List<Text> {
+  var sold = List<Text>()
+  for carrier in carriers {
+    legs = rows(carrier, "MATCHES")
+    for own in legs.filter(leg => leg[1] == carrier) {
+      if rng.below(5) > 0 and send(carrier, "CONFIRM {own[0]}") == "OK committed" {
+        sold.extend(legs.filter(leg => leg[0] == own[0]).map(leg => leg[2]))
+      }
+    }
+  }
+
+  sold
+}
+
+// LH has no token, so its slots stay as they were.
+fn listed_slots(schedule: Schedule) -> Map<Name, Slot> {
+  var slots = schedule.slots.filter((_, slot) => slot.carrier == "LH")
+  for carrier in carriers {
+    for row in rows(carrier, "SLOTS") {
+      expect not slots.has(row[0])
+      slots[row[0]] = Slot { ..schedule.slots[row[0]], carrier, terminal: row[3] }
+    }
+  }
+
+  slots
+}
+
+type Stop = kill | power_loss | sigterm
+
+fn stop_and_start(stop: Stop) {
+  match stop {
+    :kill => kill()
+    :power_loss => power_loss()
+    :sigterm => send_sigterm()
+  }
+
+  start_again()
+}
+
+test "however often the server stops, trades stand, no slot is sold twice and the limits hold" (
+  seed: Int,
+  stops: [Stop; 3],
+) {
+  set_time_limit(120s)
+  var rng = random.new(seed), sold = Set<Text>()
+  schedule = fixtures.crowded_schedule(edit rng)
+  with_server(json.encode(schedule), () => {
+    for stop in stops {
+      offer_everything(schedule, edit rng)
+      for name in confirm_some_matches(edit rng) { expect sold.add(name) }
+
+      before = holdings_and_trades()
+      stop_and_start(stop)
+      expect holdings_and_trades() == before
+
+      slots = listed_slots(schedule)
+      expect slots.size == schedule.slots.size and fixtures.first_excess(schedule, slots) is none
+    }
+  })
+}
+
+// The trade is wholly there or wholly absent. Returns whether it's there.
+fn is_a8_traded_for_a9() -> Bool {
+  if send("AF", "TRADES") != "OK 0" {
+    expect_a8_traded_for_a9()
+    return true
+  }
+
+  expect send("AF", "SLOTS") == "OK 2\nA8 8 arrival T1\nD9 9 departure T1"
+  expect send("BA", "SLOTS") == "OK 2\nA9 9 arrival T2\nB9 9 arrival T2"
+  expect send("BA", "TRADES") == "OK 0"
+  false
+}
+
+test "whatever fails during a commit, it's whole or absent, and stands once anyone is told" {
+  with_server(() => {
+    match_af_with_ba()
+    sign_in("AF again", "AF")
+    (confirmation, trades, slots) = simulate(
+      () => tasks.all(
+        () => send("BA", "CONFIRM 1"),
+        () => send("AF", "TRADES"),
+        () => send("AF again", "SLOTS"),
+      )
+    )
+
+    // A listing after the failure also tells of the trade.
+    close("AF")
+    sign_in("AF", "AF")
+    was_told = confirmation == "OK committed"
+      or trades.contains("1 AF A8 A9")
+      or slots.contains("A9")
+      or send("AF", "TRADES") != "OK 0"
+
+    stop_and_start(:power_loss)
+    expect is_a8_traded_for_a9() or not was_told
   })
 }
