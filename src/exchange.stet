@@ -6,7 +6,7 @@ import ./offer { Offer, Window }
 import ./possible { is_possible, suits_everyone }
 import ./rejection { Rejection }
 import ./search
-import ./slot { Hour, Name }
+import ./slot { Hour, Name, Slot }
 
 part proofs/exchange
 
@@ -118,6 +118,53 @@ pub fn Exchange.new(take airport: Airport) -> Exchange {
   claim result.offers.is_empty() and result.matches.is_empty() and result.trades.is_empty()
 
   Exchange { airport }
+}
+
+// Takes up a session again, from the airport that it started with and the trades that it has made.
+// Returns none if those trades couldn't have been made there.
+pub fn Exchange.resume(start: Airport, trades: [Trade]) -> Exchange? {
+  proved require start.traded.is_empty()
+  claim if result is some(resumed) {
+    resumed.trades == trades
+      and is_after(start.slots, trades, resumed.airport)
+      and airport.has_same_limits(start, resumed.airport)
+  }
+
+  claim if result is some(resumed) {
+    resumed.is_settled() and resumed.offers.is_empty() and resumed.matches.is_empty()
+  }
+
+  var now = copy start
+  for at, trade in trades {
+    invariant is_after(start.slots, trades[..at], now) and airport.has_same_limits(start, now)
+    invariant every name: Name {
+      now.traded.has(name) == any done in trades[..at] { done.cycle.slots.has(name) }
+    }
+
+    invariant every i, done in trades[..at] {
+      every earlier in trades[..i] { are_apart(done.cycle, earlier.cycle) }
+    }
+
+    if not now.can_trade(trade.cycle) { return none }
+    now.trade(trade.cycle) catch _ { return none }
+  }
+
+  Exchange { airport: now, trades }
+}
+
+// Every leg of every trade has moved its flight, and the other slots are as they were at the start.
+pub spec fn is_after(start: Map<Name, Slot>, trades: [Trade], now: Airport) -> Bool {
+  (every trade in trades { has_moved(start, now.slots, trade.cycle) }) and every name: Name {
+    now.traded.has(name) or now.slots.get(name) == start.get(name)
+  }
+}
+
+spec fn has_moved(start: Map<Name, Slot>, now: Map<Name, Slot>, cycle: Cycle) -> Bool {
+  every leg in cycle.legs() {
+    start.get(leg.gives) is some(given)
+      and start.get(leg.gets) is some(received)
+      and now.get(leg.gets) == Slot { ..received, carrier: given.carrier, terminal: given.terminal }
+  }
 }
 
 pub fn Exchange.holds(self, carrier: Str, slot: Name) -> Bool {

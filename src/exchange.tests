@@ -143,6 +143,11 @@ fn Model.confirm(edit self, carrier: Str, id: MatchId) -> Text {
   "committed"
 }
 
+// Only the slots and the trades outlast a restart.
+fn Model.restart(edit self) {
+  self = Model { schedule: @schedule, traded: @traded, receipts: @receipts }
+}
+
 // The exchange may choose which offers to search from. But each new match has to be the best cycle
 // for its first offer, and none may be left over.
 fn Model.check(edit self, exchange: Exchange) {
@@ -220,10 +225,7 @@ fn confirmation(edit exchange: Exchange, carrier: Str, id: MatchId) -> Text {
 // How often the sessions reached the cases that matter.
 type Tally { pairs: Int = 0, triples: Int = 0, cancellations: Int = 0 }
 
-fn check_session(seed: Int, edit tally: Tally) {
-  var rng = random.new(seed)
-  var model = Model { schedule: crowded_schedule(edit rng) }
-  var exchange = Exchange(model.schedule.to_airport())
+fn check_run(edit exchange: Exchange, edit model: Model, edit rng: random.Rng, edit tally: Tally) {
   for step in 0..80 {
     // Each run begins with posts, so that several matches compete for the same room.
     action = if step < 40 { 0 } else { 3 + rng.below(9) }
@@ -233,6 +235,19 @@ fn check_session(seed: Int, edit tally: Tally) {
 
     model.check(exchange)
     model.check_listings(edit exchange)
+  }
+}
+
+fn check_session(seed: Int, edit tally: Tally, restarts: Int = 0) {
+  var rng = random.new(seed)
+  var model = Model { schedule: crowded_schedule(edit rng) }
+  start = model.schedule.to_airport()
+  var exchange = Exchange(start)
+  check_run(edit exchange, edit model, edit rng, edit tally)
+  for _ in 0..restarts {
+    exchange = Exchange.resume(start, exchange.trades) else panic("its own trades were refused")
+    model.restart()
+    check_run(edit exchange, edit model, edit rng, edit tally)
   }
 
   tally.pairs += exchange.trades.count(trade => trade.cycle.slots.size == 2)
@@ -247,7 +262,21 @@ test "the exchange agrees with a model, and leaves no possible cycle unmatched" 
 }
 
 // The seeds above never change, so this is the test that `stet test --for` can take further.
-test "the exchange agrees with the model in any session" (seed: Int) {
+test "the exchange agrees with the model in any session, through restarts" (seed: Int) {
+  set_time_limit(120s)
   var tally = Tally {}
-  check_session(seed, edit tally)
+  check_session(seed, edit tally, restarts: 2)
+}
+
+fn resume_example(cycles: [List<Name>]) -> Exchange? {
+  trades = List.filled_by(cycles.size, i => Trade { id: i + 1, cycle: Cycle { slots: cycles[i] } })
+  Exchange.resume(fixtures.example_airport(), trades)
+}
+
+test "a session isn't resumed from trades that couldn't have been made" {
+  expect resume_example([["A8", "A9"]]) is not none
+  expect resume_example([["A8", "Z1"]]) is none
+  expect resume_example([["A8", "D9"]]) is none
+  expect resume_example([["A8", "A9"], ["A8", "A10"]]) is none
+  expect resume_example([["A8", "A9"], ["B8", "B9"]]) is none  // T1 has one place in hour 9.
 }
