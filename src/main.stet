@@ -1,8 +1,8 @@
-// TOKENS=CARRIER:TOKEN,… slot-exchange --listen HOST:PORT --schedule FILE
+// TOKENS=CARRIER:TOKEN,… slot-exchange --listen HOST:PORT --schedule FILE --data FOLDER
 //
 // An exchange where airlines swap their slots at one airport. README.md describes the protocol.
 
-// A panic in the owner would end the server, and lose the session's trades.
+// A panic in the owner would end the server, and with it every open offer and pending match.
 must only panic explicitly
 
 import cli
@@ -17,17 +17,20 @@ import ./exchange { Exchange }
 import ./owner { Requests }
 import ./privacy  // It only has proofs.
 import ./schedule { Schedule }
+import ./session { Session }
 import ./talk
 
 data Options is cli.Cli {
   listen: net.Address,  // where carriers connect
   schedule: cli.File,   // the JSON file with the airport's limits and slots
+  data: cli.File,       // the folder that keeps this session's trades
 }
 
 // The only way to the exchange is from a connection, through the owner's mailbox.
 claim never uses owner.ask except [talk.handle_connection]
 claim never uses Requests except [owner.ask, owner.serve]
-claim never uses commands.run except [owner.answer]
+claim never uses Session.run except [owner.answer]
+claim never uses commands.run except [Session.run]
 claim never uses Exchange.post except [commands.run]
 claim never uses Exchange.withdraw except [commands.run]
 claim never uses Exchange.confirm except [commands.run]
@@ -48,14 +51,15 @@ fn run_listener(address: net.Address, tokens: config.Tokens) {
 // The exit code is 2 for a bad option, token list or schedule, and 1 for any other failure.
 fn main() {
   // Trading starts from the schedule's slots and limits.
-  claim before owner.serve(airport) {
-    any Schedule.to_airport(_) returned start { identical(airport, start) }
+  claim before owner.serve(session) {
+    any settings.json_file<Schedule>(_, _) returned given { session.saved.schedule == given }
   }
 
   options = cli.read<Options>("slot-exchange")
   tokens = config.tokens_from_env("TOKENS")
-  airport = settings.json_file<Schedule>(options.schedule.path()).to_airport()
+  schedule = settings.json_file<Schedule>(options.schedule.path())
+  var session = Session.open(options.data.path(), schedule)
   with Requests = mailbox.new() {
-    tasks.cancel_when(() => run_listener(options.listen, tokens), () => owner.serve(airport))
+    tasks.cancel_when_with(edit session, () => run_listener(options.listen, tokens), owner.serve)
   }
 }

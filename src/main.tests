@@ -3,20 +3,22 @@ import json
 import random
 import tasks
 import server/scenarios {
-  checkpoint, close, kill, power_loss, send_sigterm, start, wait, write_bytes, write_file,
+  checkpoint, close, kill, power_loss, send_sigterm, set_disk_fault, start, wait, write_bytes,
+  write_file,
 }
 import ./fixtures { example_json }
 import ./slot { Name, Slot }
 
 with scenarios
 
+const arguments = "--listen 127.0.0.1:8090 --schedule schedule.json --data data"
 const tokens_setting = "TOKENS=AF:secret-token-of-AF,BA:secret-token-of-BA,KL:secret-token-of-KL"
 
 // Starts the server, and signs in each carrier on a connection of the same name.
 fn with_server(schedule: Str = example_json, scenario: fn()) {
   scenarios.run(
     main,
-    settings: ["--listen", "127.0.0.1:8090", "--schedule", "schedule.json", tokens_setting],
+    settings: arguments.words().list() + [tokens_setting],
     files: [("schedule.json", schedule)],
     () => {
       sign_everyone_in()
@@ -378,5 +380,23 @@ test "whatever fails during a commit, it's whole or absent, and stands once anyo
 
     stop_and_start(:power_loss)
     expect is_a8_traded_for_a9() or not was_told
+  })
+}
+
+test "a commit that can't be saved isn't reported or logged, and the server exits with 1" {
+  with_server(() => {
+    match_af_with_ba()
+    since = checkpoint()
+    set_disk_fault(each(:full, :error, :error_after(1)))
+    expect send("BA", "CONFIRM 1") is "" | "ERR unavailable"
+    expect since.exit_codes() == [1]
+    expect since.was_logged("can't be saved") and not since.was_logged("committed")
+
+    // What the next run finds, a power cut can't undo.
+    set_disk_fault(:ok)
+    start_again()
+    was_traded = is_a8_traded_for_a9()
+    stop_and_start(:power_loss)
+    expect is_a8_traded_for_a9() == was_traded
   })
 }

@@ -2,10 +2,9 @@
 // so no carrier can see a command that's half done.
 import server/mailbox
 import server/slots
-import ./airport { Airport }
 import ./commands
-import ./exchange { Exchange }
 import ./protocol { Command }
+import ./session { Session }
 import ./view
 
 const max_wait_for_turn = 30s
@@ -15,15 +14,12 @@ pub data Request { carrier: Text, command: Command }
 pub shared port Requests = mailbox.Mailbox<Request, Text>
 
 // Answers requests until this task is canceled.
-pub fn serve(airport: Airport) {
-  proved require airport.traded.is_empty()
-
-  var exchange = Exchange(airport)
-  mailbox.serve(Requests, request => answer(edit exchange, request))
+pub fn serve(edit session: Session) {
+  mailbox.serve(Requests, request => answer(edit session, request))
 }
 
 // The log is the operator's record of the session's trades.
-fn answer(edit exchange: Exchange, request: Request) -> Text {
+fn answer(edit session: Session, request: Request) -> Text {
   // A request is carried out once, for its own carrier, and gets that command's reply.
   claim before commands.run(_, carrier, command) {
     carrier == request.carrier and command == request.command
@@ -32,10 +28,10 @@ fn answer(edit exchange: Exchange, request: Request) -> Text {
   claim commands.run.calls.size == 1
   claim last commands.run returned reply and reply == result
 
-  earlier_trades = exchange.trades.size
-  reply = commands.run(edit exchange, request.carrier, request.command)
-  for trade in exchange.trades[earlier_trades..] {
-    legs = view.legs_of_trade(exchange, trade).map(commands.leg_line)
+  earlier_trades = session.exchange.trades.size
+  reply = session.run(request.carrier, request.command)
+  for trade in session.exchange.trades[earlier_trades..] {
+    legs = view.legs_of_trade(session.exchange, trade).map(commands.leg_line)
     Log.line("committed {legs.join(", ")}")
   }
 

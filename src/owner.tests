@@ -2,11 +2,15 @@
 import concurrency_check { Call, Timing }
 import random
 import sim
+import system { FakeDisk }
 import tasks
+import ./exchange { Exchange }
 import ./fixtures { carriers, crowded_schedule, first_excess, random_window }
 import ./offer
 import ./schedule { Schedule }
 import ./slot { Name, Slot }
+
+with Fs, Disk, FileInfo, FileControl = FakeDisk.new()
 
 fn random_slot_of(schedule: Schedule, carrier: Str, edit rng: random.Rng) -> Name {
   own = schedule.slots.filter((_, slot) => slot.carrier == carrier).keys()
@@ -38,25 +42,26 @@ fn Sequential.gives_same_reply(edit self, call: Call<Request, Text>) -> Bool {
 }
 
 test "concurrent postings, withdrawals and confirmations match some sequential order" {
-  airport = fixtures.example_airport()
+  var session = Session.open("data", fixtures.example_schedule())
   timing = Timing { gaps: [0s, 1ms], cancel_one_in: 10, cancel_within: 1ms }
   with Requests = mailbox.new() {
     calls = simulate(
       only: [],
-      () => tasks.cancel_when(
+      () => tasks.cancel_when_with(
+        edit session,
         () => concurrency_check.merge(tasks.map_index(4, _ => List.filled_by(6, _ => {
           concurrency_check.call_or_unknown(random_request(), timing, request => {
             ask(request.carrier, request.command)
           })
         }))),
-        () => serve(airport),
+        serve,
       ),
     )
 
     // A call only goes unanswered if its caller gave up.
     expect calls.any(call => call.result is not none)
     violation = concurrency_check.find_violation(
-      Sequential { exchange: Exchange(airport) },
+      Sequential { exchange: Exchange(fixtures.example_airport()) },
       calls,
       (model, call) => model.gives_same_reply(call),
     )
@@ -98,10 +103,10 @@ fn trade_as(carrier: Str, schedule: Schedule, seed: Int) {
 
 // Does what `serve` does, and shows the slots after each request.
 fn serve_in_view(schedule: Schedule) {
-  var exchange = Exchange(schedule.to_airport() catch _ { never })
+  var session = Session.open("data", schedule) catch _ { never }
   mailbox.serve(Requests, request => {
-    reply = answer(edit exchange, request)
-    Tower.inspect(exchange.airport.slots)
+    reply = answer(edit session, request)
+    Tower.inspect(session.exchange.airport.slots)
     reply
   })
 }
@@ -141,21 +146,22 @@ fn replay(schedule: Schedule, log: [Text]) -> Map<Name, Slot> {
 test "the log has each commit once, and is enough to write the next schedule" (seed: Int) {
   var rng = random.new(seed)
   schedule = crowded_schedule(edit rng)
-  var exchange = Exchange(schedule.to_airport())
+  var session = Session.open("data", schedule)
   for name, slot in schedule.slots {
     command: Command = :post(name, random_window(edit rng))
-    _ = answer(edit exchange, Request { carrier: slot.carrier, command })
+    _ = answer(edit session, Request { carrier: slot.carrier, command })
   }
 
   var commits = 0
-  while rng.choice(exchange.matches.keys()) is some(id) {
+  while rng.choice(session.exchange.matches.keys()) is some(id) {
     carrier = rng.choice(carriers) else never
-    if answer(edit exchange, Request { carrier, command: :confirm(id) }) == "OK committed" {
+    if answer(edit session, Request { carrier, command: :confirm(id) }) == "OK committed" {
       commits += 1
     }
 
     expect Log.line.calls.size == commits
   }
 
-  expect replay(schedule, Log.line.calls.map(call => "{call.args.s}")) == exchange.airport.slots
+  expect replay(schedule, Log.line.calls.map(call => "{call.args.s}"))
+    == session.exchange.airport.slots
 }

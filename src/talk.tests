@@ -4,6 +4,7 @@ import server/mailbox
 import server/scenarios { write_bytes }
 import ./fixtures
 import ./owner { Requests }
+import ./session { Session }
 
 with scenarios
 
@@ -14,10 +15,11 @@ const tokens_setting = "TOKENS=AF:secret-token-of-AF,BA:secret-token-of-BA,KL:se
 
 fn small_server(has_owner: Bool) -> u8 {
   tokens = config.tokens_from_env("TOKENS") catch _ { never }
-  airport = fixtures.example_airport() catch _ { never }
+  var session = Session.open("data", fixtures.example_schedule()) catch _ { never }
   with Requests = mailbox.new() {
     if not has_owner { Requests.close() }
-    _ = tasks.cancel_when(
+    _ = tasks.cancel_when_with(
+      edit session,
       () => listener.serve(
         "127.0.0.1",
         scenarios.port,
@@ -26,7 +28,7 @@ fn small_server(has_owner: Bool) -> u8 {
         connection => handle_connection(edit connection, tokens),
         send_goodbye,
       ),
-      () => if has_owner { owner.serve(airport) } else { _ = tasks.sleep(forever) },
+      lent => if has_owner { owner.serve(edit lent) } else { _ = tasks.sleep(forever) },
     )
   }
 

@@ -54,12 +54,18 @@ fn make_schedule(hours: Int) -> Schedule {
 
 fn token(carrier: Str) -> Text { "secret-test-token-{carrier}" }
 
-fn with_server<E>(port: net.Port, schedule: Schedule, work: fn() fails E) {
+fn with_server<E>(port: net.Port, folder: Str, schedule: Schedule, work: fn() fails E) {
   io.save("schedule.json", json.encode(schedule))
   program = Env.get("PROGRAM") else panic("PROGRAM isn't set")
   tokens = List.filled_by(carrier_count, i => "C{i}:{token("C{i}")}").join(",")
-  command =
-    exec.any_program(program, ["--listen", "127.0.0.1:{port}", "--schedule", "schedule.json"])
+  command = exec.any_program(program, [
+    "--listen",
+    "127.0.0.1:{port}",
+    "--schedule",
+    "schedule.json",
+    "--data",
+    folder,
+  ])
   :started(server) = exec.start(command, exec.Start {
     output: :pipe,
     env: [exec.Variable { name: "TOKENS", value: tokens }],
@@ -160,7 +166,7 @@ fn check_holdings(port: net.Port, schedule: Schedule) {
 // Every slot is offered for one in the next third of the day, which makes only cycles of three.
 fn busy_day(port: net.Port) {
   schedule = make_schedule(24)
-  with_server(port, schedule, () => {
+  with_server(port, "busy_day", schedule, () => {
     offer_everything(port, schedule, hour => {
       first = (hour / 8 + 1) % 3 * 8
       "{first} {first + 7}"
@@ -175,7 +181,7 @@ fn busy_day(port: net.Port) {
 // after which it starts again from half of the offers.
 fn ring_of_four(port: net.Port) {
   schedule = make_schedule(4)
-  with_server(port, schedule, () => {
+  with_server(port, "ring_of_four", schedule, () => {
     offer_everything(port, schedule, hour => "{(hour + 1) % 4} {(hour + 1) % 4}")
     check(confirm_everything(port) == 0, "nothing was matched")
     as_carrier(port, schedule.slots["S1"].carrier, connection => {

@@ -1,0 +1,67 @@
+// A trading session: the exchange, and the folder that keeps its trades through a restart.
+//
+// The folder has one file, which each save replaces whole. So a crash leaves the old snapshot or
+// the new one, and there's no torn end that would have to be told apart from damage.
+import error
+import io
+import tasks
+import ./commands
+import ./exchange { Exchange, is_after }
+import ./protocol { Command }
+import ./schedule { Schedule }
+import ./snapshot { Snapshot }
+
+const file_name = "session"
+
+pub type Session {
+  pub readonly exchange: Exchange,
+  pub readonly saved: Snapshot,
+  folder: io.Folder,
+}
+  // Every trade has been saved.
+  claim @saved.trades == @exchange.trades
+
+  // What's saved says who holds each slot, and what the limits are.
+  claim is_after(@saved.schedule.slots, @saved.trades, @exchange.airport)
+  claim @saved.schedule.sets_limits_of(@exchange.airport)
+
+// Resumes the folder's session, or starts one if it has none.
+pub fn Session.open(path: Path, schedule: Schedule) -> Session {
+  // A bad schedule mustn't become a new folder's.
+  _ = schedule.to_airport()
+
+  folder = io.Folder.open_or_create(path)
+  saved = load(folder) else Snapshot { schedule, trades: [] }
+  exchange = Exchange.resume(saved.schedule.to_airport(), saved.trades) else fail unreadable(folder)
+
+  // The last run may have ended partway through a save, which a power cut could still undo.
+  save(folder, saved)
+  Session { exchange, saved, folder }
+}
+
+// Carries out a command, and returns its reply once that would stay true after a power cut.
+pub fn Session.run(edit self, carrier: Str, command: Command) -> Text {
+  reply = commands.run(edit @exchange, carrier, command)
+  if @exchange.trades.size == @saved.trades.size { return reply }
+
+  @saved.trades = @exchange.trades
+  save(@folder, @saved) catch e {
+    // Nobody knows whether it was saved, so no reply could be trusted until a restart.
+    Log.line("error: the session can't be saved: {e}")
+    tasks.quit(1)
+  }
+
+  reply
+}
+
+// Returns none if nothing has been saved in the folder.
+fn load(folder: io.Folder) -> Snapshot? {
+  contents = folder.read(file_name) catch io.Error { reason: :missing, .. } { return none }
+  snapshot.decode(contents) else fail unreadable(folder)
+}
+
+fn save(folder: io.Folder, saved: Snapshot) { folder.save(file_name, snapshot.encode(saved)) }
+
+fn unreadable(folder: io.Folder) -> error.Error {
+  error.other("the session that's saved in {folder.name} can't be read")
+}
