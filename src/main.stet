@@ -48,7 +48,8 @@ fn run_listener(address: net.Address, tokens: config.Tokens) {
   if not has_listened { tasks.quit(1) }
 }
 
-// The exit code is 2 for a bad option, token list or schedule, and 1 for any other failure.
+// The exit code is 2 for a bad option, token list or schedule, or for a schedule that isn't the
+// folder's. It's 1 for any other failure.
 fn main() {
   // Trading starts from the schedule's slots and limits.
   claim before owner.serve(session) {

@@ -3,8 +3,8 @@ import json
 import random
 import tasks
 import server/scenarios {
-  checkpoint, close, kill, power_loss, send_sigterm, set_disk_fault, start, wait, write_bytes,
-  write_file,
+  checkpoint, close, kill, power_loss, read_file, run_command, send_sigterm, set_disk_fault, start,
+  wait, write_bytes, write_file,
 }
 import ./fixtures { example_json }
 import ./slot { Name, Slot }
@@ -398,5 +398,103 @@ test "a commit that can't be saved isn't reported or logged, and the server exit
     was_traded = is_a8_traded_for_a9()
     stop_and_start(:power_loss)
     expect is_a8_traded_for_a9() == was_traded
+  })
+}
+
+// ## Starts that are refused
+
+fn with_trade(scenario: fn()) {
+  with_server(() => {
+    match_af_with_ba()
+    expect send("BA", "CONFIRM 1") == "OK committed"
+    scenario()
+  })
+}
+
+fn expect_refusal(command_line: Str, exit_code: Int, reason: Str) {
+  before = read_file("data/session")
+  refusal = run_command(command_line)
+  expect refusal.exit_code == exit_code and refusal.stderr.contains(reason)
+  expect read_file("data/session") == before
+}
+
+test "a second server can't use the folder, and the first goes on" {
+  with_trade(() => {
+    expect_refusal(arguments.replace("8090", "8091"), 1, "another server is using")
+    expect_a8_traded_for_a9()
+  })
+}
+
+test "the server doesn't start without a folder" {
+  with_trade(() => {
+    send_sigterm()
+    expect_refusal(arguments.trim_suffix(" --data data"), 2, "--data")
+  })
+}
+
+fn changed_schedules() -> List<Schedule> {
+  var schedules = List.filled(10, fixtures.example_schedule())
+  schedules[0].terminals["T1"].arrivals[9] = 2
+  schedules[1].terminals["T2"].departures[23] = 1
+  schedules[2].runway[0] = 1
+  schedules[3].terminals["T3"] = schedules[3].terminals["T2"]
+  schedules[4].slots["A10"].hour = 11
+  schedules[5].slots["A10"].kind = :departure
+  schedules[6].slots["A10"].carrier = "AF"
+  schedules[7].slots["A10"].terminal = "T2"
+  schedules[8].slots["B10"] = schedules[8].slots["A10"]
+  schedules[9].slots.swap_remove("A10")
+  schedules
+}
+
+test "a folder refuses a schedule in which any limit, terminal or slot differs" {
+  with_trade(() => {
+    send_sigterm()
+    for schedule in changed_schedules() {
+      write_file("schedule.json", json.encode(schedule))
+      expect_refusal(arguments, 2, "began with a different one")
+    }
+
+    write_file("schedule.json", example_json.replace("\n", ""))
+    start_again()
+    expect_a8_traded_for_a9()
+  })
+}
+
+test "the schedule's order doesn't count, and doesn't change the listings" {
+  with_trade(() => {
+    schedule = fixtures.example_schedule()
+    write_file("schedule.json", json.encode(Schedule {
+      ..schedule,
+      terminals: Map.of(schedule.terminals.entry_list().reversed(), each => (each.key, each.value)),
+      slots: Map.of(schedule.slots.entry_list().reversed(), each => (each.key, each.value)),
+    }))
+
+    start_again()
+    expect_a8_traded_for_a9()
+  })
+}
+
+test "a bad schedule doesn't become a new folder's" {
+  with_server(() => {
+    send_sigterm()
+    write_file("bad.json", example_json.replace(`"hour": 10`, `"hour": 9`))
+    expect_refusal("--listen 127.0.0.1:8090 --schedule bad.json --data new", 2, "9 runway")
+    expect read_file("new/session") is none
+  })
+}
+
+test "a damaged session is refused, and is left for the operator to mend" {
+  with_trade(() => {
+    send_sigterm()
+    saved = read_file("data/session") else panic("nothing was saved")
+    for damaged in ["", saved[..saved.size - 1], saved.replace(`["A9","A8"]`, `["B9","A8"]`)] {
+      write_file("data/session", damaged)
+      expect_refusal(arguments, 1, "can't be read")
+    }
+
+    write_file("data/session", saved)
+    start_again()
+    expect_a8_traded_for_a9()
   })
 }

@@ -4,6 +4,7 @@
 // the new one, and there's no torn end that would have to be told apart from damage.
 import error
 import io
+import settings
 import tasks
 import ./commands
 import ./exchange { Exchange, is_after }
@@ -17,6 +18,7 @@ pub type Session {
   pub readonly exchange: Exchange,
   pub readonly saved: Snapshot,
   folder: io.Folder,
+  lock: io.Lock,  // Keeps other servers out of the folder.
 }
   // Every trade has been saved.
   claim @saved.trades == @exchange.trades
@@ -27,16 +29,26 @@ pub type Session {
 
 // Resumes the folder's session, or starts one if it has none.
 pub fn Session.open(path: Path, schedule: Schedule) -> Session {
+  claim if succeeds { result.saved.schedule == schedule }
+
   // A bad schedule mustn't become a new folder's.
   _ = schedule.to_airport()
 
   folder = io.Folder.open_or_create(path)
+  lock = folder.lock(0s) catch io.Error { reason: :busy, .. } {
+    fail error.other("another server is using {folder.name}")
+  }
+
   saved = load(folder) else Snapshot { schedule, trades: [] }
+  if saved.schedule != schedule {
+    fail settings.invalid("--schedule", "the session in {folder.name} began with a different one")
+  }
+
   exchange = Exchange.resume(saved.schedule.to_airport(), saved.trades) else fail unreadable(folder)
 
   // The last run may have ended partway through a save, which a power cut could still undo.
   save(folder, saved)
-  Session { exchange, saved, folder }
+  Session { exchange, saved, folder, lock }
 }
 
 // Carries out a command, and returns its reply once that would stay true after a power cut.

@@ -1,4 +1,6 @@
-// All that outlasts a restart, and how it's written in a file.
+// All that outlasts a restart, and how it's written in a file: a line with a checksum, and then
+// the snapshot as JSON.
+import crc
 import json { Json }
 import ./exchange { Trade }
 import ./schedule { Schedule }
@@ -10,9 +12,16 @@ pub data Snapshot {
 
 Snapshot is Json { is_saved = true }
 
-pub fn encode(snapshot: Snapshot) -> Text { json.encode(snapshot) }
+pub fn encode(snapshot: Snapshot) -> Text {
+  body = json.encode(snapshot)
+  "{checksum(body)}\n{body}"
+}
 
 // Returns none if the bytes are damaged.
 pub fn decode(contents: [u8]) -> Snapshot? {
-  json.decode_saved<Snapshot>(contents) catch _ { none }
+  (sum, some(body)) = contents.cut('\n') else return none
+  if sum != checksum(body) { return none }
+  json.decode_saved<Snapshot>(body) catch _ { none }
 }
+
+fn checksum(body: [u8]) -> Text { crc.crc32(0, body).hex(8) }
