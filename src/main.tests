@@ -262,6 +262,28 @@ test "a cycle of three outlasts two restarts, and isn't logged again" {
   })
 }
 
+test "a restart ends offers and matches, and a late confirmation can't agree to another cycle" {
+  with_server(() => {
+    expect send("AF", "OFFER A8 9 10") == "OK"
+    expect send("BA", "OFFER A9 8 8") == "OK"
+    expect send("BA", "CONFIRM 1") == "OK waiting"
+    kill()
+    start_again()
+    for carrier in ["AF", "BA"] {
+      for listing in ["OFFERS", "MATCHES", "TRADES"] { expect send(carrier, listing) == "OK 0" }
+    }
+
+    expect send("AF", "OFFER A8 10 10") == "OK"
+    expect send("KL", "OFFER A10 8 8") == "OK"
+    expect send("AF", "CONFIRM 1") == "ERR no_such_match"
+    expect match_ids("AF") is [id] and id > 1
+  })
+}
+
+fn match_ids(carrier: Str) -> List<Int> {
+  Set.of(rows(carrier, "MATCHES").map(leg => leg[0].to_int() else panic("not an id"))).keys()
+}
+
 // Returns the words of each line.
 fn rows(carrier: Str, listing: Str) -> List<List<Text>> {
   send(carrier, listing).lines()[1..].map(line => line.words().map(word => Text(word)))
