@@ -367,6 +367,41 @@ test "however often the server stops, trades stand, no slot is sold twice and th
   })
 }
 
+test "however often the server stops, a new id is above all that were shown" (
+  seed: Int,
+  stops: [Stop; 3],
+) {
+  set_time_limit(120s)
+  var rng = random.new(seed), highest = 0
+  schedule = fixtures.crowded_schedule(edit rng)
+  with_server(json.encode(schedule), () => {
+    for stop in stops {
+      offer_everything(schedule, edit rng)
+      var shown = carriers.flat_map(match_ids)
+      if rng.below(2) == 0 { _ = confirm_some_matches(edit rng) }
+      shown.append(carriers.flat_map(match_ids))
+
+      expect shown.all(id => id > highest)
+      highest = shown.max() else highest
+      stop_and_start(stop)
+    }
+  })
+}
+
+test "whatever fails as a match is proposed, an id that was shown isn't used again" {
+  with_server(() => {
+    expect send("AF", "OFFER A8 9 10") == "OK"
+    (_, matches) = simulate(() => {
+      tasks.all(() => send("BA", "OFFER A9 8 8"), () => send("AF", "MATCHES"))
+    })
+
+    stop_and_start(:power_loss)
+    expect send("AF", "OFFER A8 10 10") == "OK"
+    expect send("KL", "OFFER A10 8 8") == "OK"
+    expect match_ids("AF") is [id] and (id > 1 or not matches.contains("1 AF A8 A9"))
+  })
+}
+
 // The trade is wholly there or wholly absent. Returns whether it's there.
 fn is_a8_traded_for_a9() -> Bool {
   if send("AF", "TRADES") != "OK 0" {
