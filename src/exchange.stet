@@ -26,7 +26,7 @@ pub type Exchange {
   pub readonly offers: Map<Name, Offer> = Map(),  // By the slot that's offered, oldest first.
   pub readonly matches: Map<MatchId, Match> = Map(),
   pub readonly trades: List<Trade> = [],
-  last_match_id: MatchId = 0,
+  pub readonly last_match_id: MatchId = 0,
 }
   // Only a slot that has yet to be traded is on offer.
   claim every name, _ in @offers { @airport.slots.has(name) and not @airport.traded.has(name) }
@@ -53,6 +53,7 @@ pub type Exchange {
 
   // An id is never used again, so a late answer to one match can't be taken for another's.
   claim every id, _ in @matches { id <= @last_match_id }
+  claim every trade in @trades { trade.id <= @last_match_id }
   claim every method {
     @last_match_id >= old @last_match_id
       and every id, _ in @matches { (old @matches).has(id) or id > old @last_match_id }
@@ -121,11 +122,12 @@ pub fn Exchange.new(take airport: Airport) -> Exchange {
 }
 
 // Takes up a session again, from the airport that it started with and the trades that it has made.
-// Returns none if those trades couldn't have been made there.
-pub fn Exchange.resume(start: Airport, trades: [Trade]) -> Exchange? {
+// New ids will be above `last_match_id`. Returns none if those trades couldn't have been made.
+pub fn Exchange.resume(start: Airport, trades: [Trade], last_match_id: MatchId) -> Exchange? {
   proved require start.traded.is_empty()
   claim if result is some(resumed) {
     resumed.trades == trades
+      and resumed.last_match_id == last_match_id
       and is_after(start.slots, trades, resumed.airport)
       and airport.has_same_limits(start, resumed.airport)
   }
@@ -133,6 +135,8 @@ pub fn Exchange.resume(start: Airport, trades: [Trade]) -> Exchange? {
   claim if result is some(resumed) {
     resumed.is_settled() and resumed.offers.is_empty() and resumed.matches.is_empty()
   }
+
+  if trades.any(trade => trade.id > last_match_id) { return none }
 
   var now = copy start
   for at, trade in trades {
@@ -149,7 +153,7 @@ pub fn Exchange.resume(start: Airport, trades: [Trade]) -> Exchange? {
     now.trade(trade.cycle) catch _ { return none }
   }
 
-  Exchange { airport: now, trades }
+  Exchange { airport: now, trades, last_match_id }
 }
 
 // Every leg of every trade has moved its flight, and the other slots are as they were at the start.

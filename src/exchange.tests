@@ -245,7 +245,8 @@ fn check_session(seed: Int, edit tally: Tally, restarts: Int = 0) {
   var exchange = Exchange(start)
   check_run(edit exchange, edit model, edit rng, edit tally)
   for _ in 0..restarts {
-    exchange = Exchange.resume(start, exchange.trades) else panic("its own trades were refused")
+    exchange = Exchange.resume(start, exchange.trades, exchange.last_match_id)
+      else panic("its own trades were refused")
     model.restart()
     check_run(edit exchange, edit model, edit rng, edit tally)
   }
@@ -268,13 +269,14 @@ test "the exchange agrees with the model in any session, through restarts" (seed
   check_session(seed, edit tally, restarts: 2)
 }
 
-fn resume_example(cycles: [List<Name>]) -> Exchange? {
+fn resume_example(cycles: [List<Name>], last_match_id: MatchId = 2) -> Exchange? {
   trades = List.filled_by(cycles.size, i => Trade { id: i + 1, cycle: Cycle { slots: cycles[i] } })
-  Exchange.resume(fixtures.example_airport(), trades)
+  Exchange.resume(fixtures.example_airport(), trades, last_match_id)
 }
 
 test "a session isn't resumed from trades that couldn't have been made" {
   expect resume_example([["A8", "A9"]]) is not none
+  expect resume_example([["A8", "A9"]], last_match_id: 0) is none
   expect resume_example([["A8", "Z1"]]) is none
   expect resume_example([["A8", "D9"]]) is none
   expect resume_example([["A8", "A9"], ["A8", "A10"]]) is none

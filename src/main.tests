@@ -458,6 +458,16 @@ test "a commit that can't be saved isn't reported or logged, and the server exit
   })
 }
 
+test "a match whose id can't be saved isn't shown, and the server exits with 1" {
+  with_server(() => {
+    expect send("AF", "OFFER A8 9 9") == "OK"
+    since = checkpoint()
+    set_disk_fault(:full)
+    expect send("BA", "OFFER A9 8 8") is "" | "ERR unavailable"
+    expect since.exit_codes() == [1]
+  })
+}
+
 // ## Starts that are refused
 
 fn with_trade(scenario: fn()) {

@@ -14,14 +14,19 @@ import ./snapshot { Snapshot }
 
 const file_name = "session"
 
+// Each save sets this many match ids aside, so that a new match seldom has to wait for the disk.
+// A restart skips those that are left.
+const spare_ids = 1_000
+
 pub type Session {
   pub readonly exchange: Exchange,
   pub readonly saved: Snapshot,
   folder: io.Folder,
   lock: io.Lock,  // Keeps other servers out of the folder.
 }
-  // Every trade has been saved.
+  // Every trade has been saved, and a restart would begin above every id that has been used.
   claim @saved.trades == @exchange.trades
+  claim @saved.highest_id >= @exchange.last_match_id
 
   // What's saved says who holds each slot, and what the limits are.
   claim is_after(@saved.schedule.slots, @saved.trades, @exchange.airport)
@@ -39,12 +44,13 @@ pub fn Session.open(path: Path, schedule: Schedule) -> Session {
     fail error.other("another server is using {folder.name}")
   }
 
-  saved = load(folder) else Snapshot { schedule, trades: [] }
+  saved = load(folder) else Snapshot { schedule, trades: [], highest_id: 0 }
   if saved.schedule != schedule {
     fail settings.invalid("--schedule", "the session in {folder.name} began with a different one")
   }
 
-  exchange = Exchange.resume(saved.schedule.to_airport(), saved.trades) else fail unreadable(folder)
+  start = saved.schedule.to_airport()
+  exchange = Exchange.resume(start, saved.trades, saved.highest_id) else fail unreadable(folder)
 
   // The last run may have ended partway through a save, which a power cut could still undo.
   save(folder, saved)
@@ -54,9 +60,12 @@ pub fn Session.open(path: Path, schedule: Schedule) -> Session {
 // Carries out a command, and returns its reply once that would stay true after a power cut.
 pub fn Session.run(edit self, carrier: Str, command: Command) -> Text {
   reply = commands.run(edit @exchange, carrier, command)
-  if @exchange.trades.size == @saved.trades.size { return reply }
+  if @exchange.trades.size == @saved.trades.size and @exchange.last_match_id <= @saved.highest_id {
+    return reply
+  }
 
   @saved.trades = @exchange.trades
+  @saved.highest_id = @exchange.last_match_id.checked_add(spare_ids) else panic("no ids are left")
   save(@folder, @saved) catch e {
     // Nobody knows whether it was saved, so no reply could be trusted until a restart.
     Log.line("error: the session can't be saved: {e}")

@@ -2,12 +2,13 @@
 // the snapshot as JSON.
 import crc
 import json { Json }
-import ./exchange { Trade }
+import ./exchange { MatchId, Trade }
 import ./schedule { Schedule }
 
 pub data Snapshot {
   schedule: Schedule,  // As it was first given, since its order is the order of SLOTS.
   trades: List<Trade>,
+  highest_id: MatchId,  // No match has had an id above this.
 }
 
 Snapshot is Json { is_saved = true }

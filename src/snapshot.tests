@@ -3,7 +3,7 @@ import ./fixtures
 
 fn example() -> Snapshot {
   trade = Trade { id: 1, cycle: Cycle { slots: ["A9", "A8"] } }
-  Snapshot { schedule: fixtures.example_schedule(), trades: [trade] }
+  Snapshot { schedule: fixtures.example_schedule(), trades: [trade], highest_id: 1 }
 }
 
 test "a snapshot reads back, with its slots in the same order" (snapshot: Snapshot) {
