@@ -565,3 +565,23 @@ test "a damaged session is refused, and is left for the operator to mend" {
     expect_a8_traded_for_a9()
   })
 }
+
+// ## Tokens that don't fit the schedule
+
+// Starts the server with a token for each name, and returns its warnings.
+fn warnings_with_tokens_for(names: [Text]) -> List<Text> {
+  since = checkpoint()
+  start(["TOKENS={names.map(name => "{name}:secret-token-of-{name}").join(",")}"])
+  sign_in("newcomer", names[0])
+  close("newcomer")
+  expect not since.was_logged("secret")
+  since.log_lines().filter(line => line.starts_with("warning:"))
+}
+
+test "a mistyped carrier gets two warnings, and the server still starts" {
+  with_server(() => {
+    warnings = warnings_with_tokens_for(["Af", "BA", "KL"])
+    expect warnings is [first, second] and first.contains(" Af ") and second.contains(" AF ")
+    expect warnings_with_tokens_for(["AF", "BA", "KL"]).is_empty()
+  })
+}
