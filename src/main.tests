@@ -585,3 +585,17 @@ test "a mistyped carrier gets two warnings, and the server still starts" {
     expect warnings_with_tokens_for(["AF", "BA", "KL"]).is_empty()
   })
 }
+
+test "each name that has only a token or only slots gets one warning, and no other does" {
+  names: List<Text> = ["AF", "BA", "KL", "Af", "LH"]
+  with_token = names.filter(_ => each(true, false))
+  if with_token.is_empty() { return }
+  with_server(() => {
+    warnings = warnings_with_tokens_for(with_token)
+    strays = names.filter(name => with_token.has(name) != carriers.has(name))
+    expect warnings.size == strays.size
+    for name in strays {
+      expect warnings.count(line => line.contains(" {name} ")) == 1
+    }
+  })
+}
