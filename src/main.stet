@@ -48,6 +48,18 @@ fn run_listener(address: net.Address, tokens: config.Tokens) {
   if not has_listened { tasks.quit(1) }
 }
 
+// One list of tokens may serve many schedules, so neither of these stops the server.
+fn warn_of_stray_names(tokens: config.Tokens, schedule: Schedule) {
+  holders = Set.of(schedule.slots.map((_, slot) => Text(slot.carrier)))
+  for name in tokens.names() {
+    if not holders.has(name) { Log.line("warning: {name} has a token but holds no slot") }
+  }
+
+  for name in holders {
+    if not tokens.has(name) { Log.line("warning: {name} holds slots but has no token") }
+  }
+}
+
 // The exit code is 2 for a bad option, token list or schedule, or for a schedule that isn't the
 // folder's. It's 1 for any other failure.
 fn main() {
@@ -60,6 +72,7 @@ fn main() {
   tokens = config.tokens_from_env("TOKENS")
   schedule = settings.json_file<Schedule>(options.schedule.path())
   var session = Session.open(options.data.path(), schedule)
+  warn_of_stray_names(tokens, schedule)
   with Requests = mailbox.new() {
     tasks.cancel_when_with(edit session, () => run_listener(options.listen, tokens), owner.serve)
   }
