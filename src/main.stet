@@ -6,6 +6,7 @@
 must only panic explicitly
 
 import cli
+import io
 import net
 import settings
 import tasks
@@ -35,6 +36,9 @@ claim never uses Exchange.post except [commands.run]
 claim never uses Exchange.withdraw except [commands.run]
 claim never uses Exchange.confirm except [commands.run]
 claim never uses Exchange.refuse except [commands.run]
+
+// The only file that's written is the session's.
+claim never uses files except [files.read, io.Folder.open_or_create, io.Folder.lock, session.save]
 
 fn run_listener(address: net.Address, tokens: config.Tokens) {
   has_listened = listener.serve(

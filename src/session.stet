@@ -36,6 +36,27 @@ pub type Session {
 pub fn Session.open(path: Path, schedule: Schedule) -> Session {
   claim if succeeds { result.saved.schedule == schedule }
 
+  // It goes on from just what was saved, with no offers or matches, and above every earlier id.
+  claim if succeeds {
+    last load returned found and identical(result.saved, found else new_snapshot(schedule))
+  }
+
+  claim if succeeds {
+    result.exchange.last_match_id == result.saved.highest_id
+      and result.exchange.offers.is_empty()
+      and result.exchange.matches.is_empty()
+      and result.exchange.is_settled()
+  }
+
+  // A start loses nothing, since it only writes what it found, and only once it has the lock.
+  claim before save(_, written) {
+    io.Folder.lock returned _
+      and last load returned found
+      and identical(written, found else new_snapshot(schedule))
+  }
+
+  claim if succeeds { save returned _ }
+
   // A bad schedule mustn't become a new folder's.
   _ = schedule.to_airport()
 
@@ -44,7 +65,7 @@ pub fn Session.open(path: Path, schedule: Schedule) -> Session {
     fail error.other("another server is using {folder.name}")
   }
 
-  saved = load(folder) else Snapshot { schedule, trades: [], highest_id: 0 }
+  saved = load(folder) else new_snapshot(schedule)
   if saved.schedule != schedule {
     fail settings.invalid("--schedule", "the session in {folder.name} began with a different one")
   }
@@ -59,6 +80,22 @@ pub fn Session.open(path: Path, schedule: Schedule) -> Session {
 
 // Carries out a command, and returns its reply once that would stay true after a power cut.
 pub fn Session.run(edit self, carrier: Str, command: Command) -> Text {
+  // **No reply comes before its save.**
+  claim identical(@saved, old @saved)
+    or last save(_, written) returned _ and identical(written, @saved)
+
+  // No save drops or changes a trade, or the schedule.
+  claim before save(_, written) {
+    written.trades.starts_with(old @saved.trades)
+      and identical(written.schedule, old @saved.schedule)
+  }
+
+  // A new match has an id that's above all earlier ones.
+  claim @exchange.last_match_id >= old @exchange.last_match_id
+  claim every id, _ in @exchange.matches {
+    (old @exchange.matches).has(id) or id > old @exchange.last_match_id
+  }
+
   reply = commands.run(edit @exchange, carrier, command)
   if @exchange.trades.size == @saved.trades.size and @exchange.last_match_id <= @saved.highest_id {
     return reply
@@ -75,13 +112,31 @@ pub fn Session.run(edit self, carrier: Str, command: Command) -> Text {
   reply
 }
 
+fn new_snapshot(schedule: Schedule) -> Snapshot { Snapshot { schedule, trades: [], highest_id: 0 } }
+
 // Returns none if nothing has been saved in the folder.
 fn load(folder: io.Folder) -> Snapshot? {
+  // A file that can't be read is never taken for a new session.
+  claim if succeeds and result is none { io.Folder.read failed io.Error { reason: :missing, .. } }
+  claim if succeeds and result is some(found) {
+    any io.Folder.read(_, name, _) returned contents {
+      name == file_name and snapshot.decode(contents) == found
+    }
+  }
+
   contents = folder.read(file_name) catch io.Error { reason: :missing, .. } { return none }
   snapshot.decode(contents) else fail unreadable(folder)
 }
 
-fn save(folder: io.Folder, saved: Snapshot) { folder.save(file_name, snapshot.encode(saved)) }
+fn save(folder: io.Folder, saved: Snapshot) {
+  claim if succeeds {
+    any io.Folder.save(_, name, contents, _, is_durable) returned _ {
+      name == file_name and contents == snapshot.encode(saved) and is_durable
+    }
+  }
+
+  folder.save(file_name, snapshot.encode(saved))
+}
 
 fn unreadable(folder: io.Folder) -> error.Error {
   error.other("the session that's saved in {folder.name} can't be read")

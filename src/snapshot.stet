@@ -25,4 +25,6 @@ pub fn decode(contents: [u8]) -> Snapshot? {
   json.decode_saved<Snapshot>(body) catch _ { none }
 }
 
+pub proof fn reads_back(snapshot: Snapshot) { claim decode(encode(snapshot)) == snapshot }
+
 fn checksum(body: [u8]) -> Text { crc.crc32(0, body).hex(8) }
