@@ -458,6 +458,28 @@ test "a commit that can't be saved isn't reported or logged, and the server exit
   })
 }
 
+// The listener gives a request 2 s to finish, and a save has several syncs.
+test "a commit that's being saved at a shutdown stands, even if it's too slow to be answered" {
+  (sync_time, reply) = each((400ms, "OK committed"), (2s, "ERR unavailable"))
+  with_server(() => {
+    match_af_with_ba()
+    since = checkpoint()
+    set_disk_fault(:slow(sync_time))
+    (confirmation, _) = tasks.all(
+      () => send("BA", "CONFIRM 1"),
+      () => {
+        wait(sync_time / 2)
+        send_sigterm()
+      },
+    )
+
+    expect confirmation == reply and since.exit_codes() == [0] and since.was_logged("committed")
+    set_disk_fault(:ok)
+    start_again()
+    expect_a8_traded_for_a9()
+  })
+}
+
 test "a match whose id can't be saved isn't shown, and the server exits with 1" {
   with_server(() => {
     expect send("AF", "OFFER A8 9 9") == "OK"

@@ -161,11 +161,19 @@ fn check_holdings(port: net.Port, schedule: Schedule) {
   }
 }
 
+fn holdings_and_trades(port: net.Port) -> List<List<List<Text>>> {
+  as_everyone(port, (connection, _) => {
+    list(edit connection, "SLOTS") + list(edit connection, "TRADES")
+  })
+}
+
 // ## Sessions
 
 // Every slot is offered for one in the next third of the day, which makes only cycles of three.
+// Then the server is started again.
 fn busy_day(port: net.Port) {
   schedule = make_schedule(24)
+  var listings = List<List<List<Text>>>()
   with_server(port, "busy_day", schedule, () => {
     offer_everything(port, schedule, hour => {
       first = (hour / 8 + 1) % 3 * 8
@@ -174,6 +182,11 @@ fn busy_day(port: net.Port) {
 
     check(confirm_everything(port) > slot_count / 4, "most slots were traded")
     check_holdings(port, schedule)
+    listings = holdings_and_trades(port)
+  })
+
+  with_server(port, "busy_day", schedule, () => {
+    check(holdings_and_trades(port) == listings, "a restart changed no slot or trade")
   })
 }
 
