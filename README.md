@@ -1,16 +1,26 @@
 # Slot swap exchange
 A TCP server where airlines swap their hourly takeoff and landing slots at one airport. A carrier offers a slot for one in a window of hours. The exchange finds cycles of two or three carriers in which each gets a slot that it wants. Once they've all confirmed, it commits the whole cycle, provided that every hour's runway and terminal limits still hold.
 
-**One run is one trading session.** Everything is kept in memory, and a restart goes back to the schedule file. Each commit is logged to standard error, so keep that log. Trading goes on even if it can't be written, so send it to a file on a disk with room. SIGHUP ends the server at once, so don't leave it attached to a terminal.
+**One data folder is one trading session.** A commit is saved there before any carrier is told of it, so trades outlast a restart, a kill or a power cut. **Open offers, refusals, pending matches and confirmations all end at a restart, and carriers have to post again.** A match id is never used twice in a session, though ids may skip at a restart.
+
+Each commit is also logged to standard error when it happens. Trading goes on even if the log can't be written. SIGHUP ends the server at once, so don't leave it attached to a terminal.
 
 ## Running it
     stet build
     TOKENS=AF:secret-token-of-AF,BA:secret-token-of-BA,KL:secret-token-of-KL \
-      tmp/main --listen 127.0.0.1:7000 --schedule example/schedule.json
+      tmp/main --listen 127.0.0.1:7000 --schedule example/schedule.json --data data
 
-`TOKENS` gives each carrier its token. Real ones should be made from 16 random bytes. The connection isn't encrypted, so use a private network or a TLS proxy. A carrier may have 32 connections at once. To have room for them all, keep `ulimit -Hn` above 64 for each carrier.
+`TOKENS` gives each carrier its token. Real ones should be made from 16 random bytes. At the start, a `warning:` line on standard error names each carrier that has a token but no slots, or slots but no token. The connection isn't encrypted, so use a private network or a TLS proxy. A carrier may have 32 connections at once. To have room for them all, keep `ulimit -Hn` above 64 for each carrier.
 
 The schedule is JSON, like [example/schedule.json](example/schedule.json). `runway`, and each terminal's `arrivals` and `departures`, list the limits for the hours 0 to 23. Each slot has an hour and a kind, and the carrier and terminal of the flight that uses it. A name is 1 to 32 letters, digits, hyphens or underscores. If the schedule is malformed or already over a limit, the server exits with 2.
+
+`--data` is required, and the folder is created if it's missing. For a new session, give a new folder. Everything is in its one file, `session`, which has a checksum and mustn't be edited. Use a local disk, since the lock on the folder may not keep out other machines. A start that's refused changes nothing that was saved.
+
+| If | The server says so, and exits with |
+|-|-|
+| Any limit, terminal or slot differs from the schedule that the folder was first started with. Spacing and order don't count | 2 |
+| Another server is using the folder, or what's saved can't be read | 1 |
+| Something can't be saved, at the start or later. That request gets no reply | 1 |
 
 ## The protocol
 A request is one line of words, and the reply is `OK …` or `ERR reason`. A listing is `OK n`, followed by n lines. The server only speaks when asked, so poll `MATCHES`.
@@ -65,6 +75,12 @@ The proofs are about calls that return. The server's own code is proved not to p
 - A commit needs each holder's confirmation of that match. The last confirmation commits the cycle if it fits, and otherwise cancels it and names a limit that it would really break.
 - A posting cancels nothing. A withdrawal closes just that offer and the match that it's in, a refusal ends just that match and closes no offer, and a commit closes just its own match and offers.
 
+**Restarts** (src/session.stet and src/snapshot.stet)
+- The exchange gives no reply until all of its trades have been saved, along with an id that's at least as high as any it has used. No save drops or changes a trade. This trusts Stet's file library to make a save whole and durable, and crashes are only tested.
+- What's saved reads back with the same schedule, trades and id. A start goes on from just those, with no offers or matches, and gives new matches higher ids. That it accepts all that an earlier run saved, and keeps the order of `SLOTS`, is only tested.
+- Before and after a restart, the slots are those of the schedule with every saved trade made in full. The limits still hold, and no slot is in two trades.
+- A start only succeeds with the folder's own schedule. It writes nothing until it has the folder's lock, and then only what it read. It only begins a new session if the file is missing. The exit codes, and that the lock is kept, are only tested.
+
 **Requests and replies** (src/talk.stet, src/owner.stet and src/commands.stet)
 - A request is made for the carrier whose token was accepted on that connection. It's passed to the exchange once at most, and the exchange's reply is sent as it is. Without that reply, a request can only get an `ERR`. This trusts Stet's token check, listener and mailbox. Parsing the line, and the function that joins the mailbox to the exchange, are only tested.
 - A request only changes another carrier's offer or slot by committing a cycle that this other carrier had confirmed. It never confirms for another, or touches a match that doesn't name its own carrier.
@@ -77,9 +93,10 @@ The proofs are about calls that return. The server's own code is proved not to p
 - That's about one reply. It doesn't cover timing, or what can be worked out from match ids and from which matches are proposed. Rule 8 in NOTES.md lists what a carrier is shown.
 
 ## What's only tested
-- Against a slow model: that a cycle of two is preferred and then the oldest offers, that offers keep their age, and the exact text of every listing.
+- Against a slow model: that a cycle of two is preferred and then the oldest offers, that offers keep their age, and the exact text of every listing, through restarts too.
 - In simulations: that concurrent requests match some sequential order. They also recount the limits at every step of trading.
-- In generated sessions: that each commit is logged once, and that the schedule and the log give the final slots.
+- With simulated kills, power cuts and disk failures during a save: that a commit is whole or absent, and that a trade or an id that anyone was shown stands.
+- In generated sessions: that each commit is logged once, that the schedule and the log give the final slots, and that `SLOTS` and `TRADES` are the same after each restart, line for line.
 - With generated bursts of connections: that each carrier can have its 32, whatever the others open.
-- By examples and generated lines: parsing, reading the schedule, wrong tokens, timeouts, and when a connection is closed.
-- On real sockets: 60 carriers trading 6,000 slots. A request then takes about a millisecond. With offers built to slow the search, each commit took up to 1.4 s, and other requests wait for it.
+- By examples and generated lines: parsing, reading the schedule, the warnings, damaged files, wrong tokens, timeouts, and when a connection is closed.
+- On real sockets: 60 carriers trading 6,000 slots, and a restart. A request then takes about a millisecond, saving adds about 4 ms to a commit on a fast disk, and a start with 3,000 trades takes 0.8 s. With offers built to slow the search, each commit took up to 1.4 s, and other requests wait for it.

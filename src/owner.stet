@@ -18,7 +18,7 @@ pub fn serve(edit session: Session) {
   mailbox.serve(Requests, request => answer(edit session, request))
 }
 
-// The log is the operator's record of the session's trades.
+// Each commit is logged once it has been saved.
 fn answer(edit session: Session, request: Request) -> Text {
   // A request is carried out once, for its own carrier, and gets that command's reply.
   claim before commands.run(_, carrier, command) {
