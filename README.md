@@ -79,7 +79,7 @@ The proofs are about calls that return. The server's own code is proved not to p
 - The exchange gives no reply until all of its trades have been saved, along with an id that's at least as high as any it has used. No save drops or changes a trade. This trusts Stet's file library to make a save whole and durable, and crashes are only tested.
 - What's saved reads back with the same schedule, trades and id. A start goes on from just those, with no offers or matches, and gives new matches higher ids. That it accepts all that an earlier run saved, and keeps the order of `SLOTS`, is only tested.
 - Before and after a restart, the slots are those of the schedule with every saved trade made in full. The limits still hold, and no slot is in two trades.
-- A start only succeeds with the folder's own schedule. It writes nothing until it has the folder's lock, and then only what it read. It only begins a new session if the file is missing. The exit codes, and that the lock is kept, are only tested.
+- A start only succeeds with the folder's own schedule. It saves nothing until it has the folder's lock, and then only what it read, or a new session. It only begins a new session if the file is missing. The exit codes, and that the lock is kept, are only tested.
 
 **Requests and replies** (src/talk.stet, src/owner.stet and src/commands.stet)
 - A request is made for the carrier whose token was accepted on that connection. It's passed to the exchange once at most, and the exchange's reply is sent as it is. Without that reply, a request can only get an `ERR`. This trusts Stet's token check, listener and mailbox. Parsing the line, and the function that joins the mailbox to the exchange, are only tested.
