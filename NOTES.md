@@ -11,33 +11,40 @@ None is open. The owner has decided these:
 - Match ids and `OK canceled` show what rule 8 lists.
 
 ## Rules that must always hold
-1. A cycle is committed in full or not at all. I never give up a slot without getting one.
+1. A match is committed in full or not at all. I never give up a slot without getting one.
 2. After every commit, each hour's runway count and each terminal's arrivals and departures are within their limits, across any number of restarts.
 3. Within one folder, no slot is in two committed cycles, across any number of restarts.
 4. An offer that I withdrew is never part of a later commit.
-5. My slot is only traded if I offered it and confirmed the cycle, and only for a slot in the window that I asked for.
-6. If two or three open offers make a cycle that fits the limits, and none of them has refused the slot that it would get, the exchange proposes it or another that uses one of them.
+5. My slot is only traded if I offered it and confirmed the match, and only for a slot in the window that I asked for.
+6. If open offers make a match that's allowed and fits the limits, and none of them has refused a slot that it would get, the exchange proposes it or another that uses one of them. Two kinds are allowed:
+   - A cycle of two or three single offers.
+   - A cycle of two or three arrivals and one of two or three departures, which share at least one pair. Every pair in them has a slot in each, and gets its ground time.
 7. Only I can post or withdraw my offers, or confirm or refuse for me. Another carrier's request can only cancel a match of mine if that match names it too.
 8. I'm shown my own slots and offers, and just this much of the other carriers:
-   - For each leg of a match or a trade that names me: the carrier, the slot that it gives, the slot that it gets and that slot's hour, and whether it has confirmed. I'm not shown its window, or what it has refused.
+   - For each leg of a match or a trade that names me: the carrier, the slot that it gives, the slot that it gets and that slot's hour, and whether it has confirmed. I'm not shown its windows, its ground time or what it has refused. A match of two cycles names the carriers of both, and each cycle begins with its newest pair.
    - Those matches' ids. They're counted across all carriers, so a gap tells me how many other matches were proposed, but not whose. A restart may leave a gap too.
-   - If I'm the last to confirm and the cycle no longer fits: the hour, terminal and kind of the limit. That's the terminal of a flight in the cycle, which may be a partner's, and I learn that it's full in that hour.
+   - If I'm the last to confirm and the match no longer fits: the hour, terminal and kind of the limit. That's the terminal of a flight in the match, which may be a partner's, and I learn that it's full in that hour.
 
    A rejection tells me nothing more: another's slot or match gets the same one as a slot or match that doesn't exist. I can still draw conclusions from which matches come and go, and from how long a reply takes.
 9. However many connections another carrier keeps open, I can still sign in.
 10. Once any carrier has been told of a trade, by any reply or listing, it stands in full, however and whenever the server stops. After a restart, my `SLOTS` and `TRADES` are as they were, line for line.
-11. Within one folder, a match id that I've been shown never comes to mean another cycle. After a restart, each new id is greater than any that was shown before.
+11. Within one folder, a match id that I've been shown never comes to mean another match. After a restart, each new id is greater than any that was shown before.
+12. Both slots of my pair are traded in one commit, or neither is, however and whenever the server stops.
+13. My pair only moves to hours that are in its windows and leave its ground time.
 
 ## Other rules
-- A slot has one open offer at most. To change its window, withdraw it and post it again.
+- A slot has one open offer at most. To change a window or a ground time, withdraw the offer and post it again.
 - An offer is never matched with a slot in its own hour, even if its window includes that hour.
-- A cycle's carriers are all different, so a carrier can't trade with itself.
-- An offer is in one pending match at a time. When the exchange looks for an offer's match, it prefers a cycle of two, and then the oldest offers.
+- A cycle's carriers are all different, so a carrier can't trade with itself. It may have a slot in each cycle of a match, whether as a pair or as two single offers.
+- Only a pair's new hours have to leave its ground time. The slots that it gives up may be in any hours, and at different terminals.
+- An offer is in one pending match at a time. After each request, matches are proposed in this order, until none is left:
+  1. Cycles of single offers. Each single offer that the request posted or freed, or that's in an hour of its commit, gets a turn, oldest first. It prefers a cycle of two, then the oldest offer to get a slot from, and then the oldest to give its own to.
+  2. Matches with pairs, those with the fewest legs first. Of these, the first is the one whose newest pair is oldest. Ties go to the oldest offer for that pair to get its arrival from, then to give its arrival to, then to get its departure from, and then to give its departure to.
 - A match is only proposed if it fits the limits then, but it reserves no room. If another commit takes that room, the match is canceled at its last confirmation.
 - When a match is canceled, its other offers stay open, keep their age, and may be matched again at once. Confirmations don't carry over.
 - A match doesn't expire. If a partner stays silent, refuse it, which you can do even after confirming.
-- Refusing a match turns down the slot that you'd have received, in any cycle, until you withdraw that offer.
-- If a cycle would break several limits in its earliest bad hour, the runway's is reported first, and then the terminals' in the schedule's order, arrivals before departures.
+- When you refuse a match, each slot that you'd have given turns down the slot that it would have received, in any match, until you withdraw that offer.
+- If a match would break several limits in its earliest bad hour, the runway's is reported first, and then the terminals' in the schedule's order, arrivals before departures.
 - Offers and confirmations belong to the carrier, and outlast its connections, but not a restart.
 - Match ids start from 1 in a new folder, and a restart skips up to 1,000 of them.
 - A request that commits nothing isn't saved, unless it makes a run's first match or uses up the 1,000 ids that each save sets aside. All requests wait while a save is under way.
