@@ -2,6 +2,7 @@
 import ./cycle { Cycle, Leg }
 import ./limits { Breach, Count, Limit, Move }
 import ./slot { Hour, Kind, Name, Slot }
+import ./swap { Swap }
 
 part proofs/airport
 
@@ -70,27 +71,34 @@ pub fn Airport.new(take slots: Map<Name, Slot>, allowances: [Allowance]) -> Airp
   Airport { slots, counts }
 }
 
-// Returns whether the cycle's slots are all of one kind, and have yet to be traded.
-pub fn Airport.can_trade(self, cycle: Cycle) -> Bool {
-  cycle.slots.all(name => @slots.has(name) and not @traded.has(name))
-    and cycle.slots.all(name => @slots[name].kind == @slots[cycle.slots[0]].kind)
+// Returns whether the slots have yet to be traded, and each cycle's are all of its kind.
+pub fn Airport.can_trade(self, swap: Swap) -> Bool {
+  match swap {
+    :single(cycle) => @can_trade_as(cycle, :arrival) or @can_trade_as(cycle, :departure)
+    :paired(arrivals, departures) =>
+      @can_trade_as(arrivals, :arrival) and @can_trade_as(departures, :departure)
+  }
 }
 
-// Every flight of the cycle has moved to its next slot, and no other slot has changed.
-pub spec fn is_swap(before: Airport, after: Airport, cycle: Cycle) -> Bool {
-  (every leg in cycle.legs() {
+fn Airport.can_trade_as(self, cycle: Cycle, kind: Kind) -> Bool {
+  cycle.slots.all(name => @slots.get(name)?.kind == kind and not @traded.has(name))
+}
+
+// Every flight of the swap has moved to its next slot, and no other slot has changed.
+pub spec fn is_swap(before: Airport, after: Airport, swap: Swap) -> Bool {
+  (every leg in swap.legs() {
     before.slots.get(leg.gives) is some(given)
       and before.slots.get(leg.gets) is some(received)
       and after.slots.get(leg.gets)
         == Slot { ..received, carrier: given.carrier, terminal: given.terminal }
   })
     and every other: Name {
-      cycle.slots.has(other) or after.slots.get(other) == before.slots.get(other)
+      swap.has(other) or after.slots.get(other) == before.slots.get(other)
     }
 }
 
-// The count would be over its limit, with each flight of the cycle in its next slot.
-spec fn Airport.would_exceed(self, cycle: Cycle, count: Count) -> Bool {
+// How many more flights the count would cover, with each flight of the cycle in its next slot.
+spec fn Airport.gain(self, cycle: Cycle, count: Count) -> Int {
   leaving = cycle.legs().count(leg => {
     @slots.get(leg.gives) is some(given) and is_counted(given, count.hour, count.limit)
   })
@@ -101,18 +109,28 @@ spec fn Airport.would_exceed(self, cycle: Cycle, count: Count) -> Bool {
       and is_counted(Slot { ..given, hour: received.hour }, count.hour, count.limit)
   })
 
-  flights(@slots, count.hour, count.limit) - leaving + entering > count.allowed
+  entering - leaving
 }
 
-pub spec fn Airport.has_room_for(self, cycle: Cycle) -> Bool {
-  every count in @counts { not @would_exceed(cycle, count) }
+// The count would be over its limit, once all of the swap's flights had moved.
+spec fn Airport.would_exceed(self, swap: Swap, count: Count) -> Bool {
+  gain = match swap {
+    :single(cycle) => @gain(cycle, count)
+    :paired(arrivals, departures) => @gain(arrivals, count) + @gain(departures, count)
+  }
+
+  flights(@slots, count.hour, count.limit) + gain > count.allowed
 }
 
-// The cycle would break this limit, and none in an earlier hour.
-pub spec fn Airport.is_first_breach(self, cycle: Cycle, breach: Breach) -> Bool {
+pub spec fn Airport.has_room_for(self, swap: Swap) -> Bool {
+  every count in @counts { not @would_exceed(swap, count) }
+}
+
+// The swap would break this limit, and none in an earlier hour.
+pub spec fn Airport.is_first_breach(self, swap: Swap, breach: Breach) -> Bool {
   (any count in @counts {
-    count.hour == breach.hour and count.limit == breach.limit and @would_exceed(cycle, count)
-  }) and every count in @counts { count.hour >= breach.hour or not @would_exceed(cycle, count) }
+    count.hour == breach.hour and count.limit == breach.limit and @would_exceed(swap, count)
+  }) and every count in @counts { count.hour >= breach.hour or not @would_exceed(swap, count) }
 }
 
 // The terminal could take one more flight of this kind in the hour.
@@ -138,16 +156,16 @@ pub spec fn Airport.has_room_for_leg(self, gives: Name, gets: Name) -> Bool {
       or @has_place(given.terminal, given.kind, received.hour))
 }
 
-// Moves each flight to the next slot of the cycle, or fails with the limit that this would break.
-pub fn Airport.trade(edit self, cycle: Cycle) {
-  proved require @can_trade(cycle)
+// Moves each flight to the next slot of its cycle, or fails with the limit that this would break.
+pub fn Airport.trade(edit self, swap: Swap) {
+  proved require @can_trade(swap)
 
-  // **All or nothing.** Either every carrier gets its slot, or nothing changes.
+  // **All or nothing.** Either every carrier gets its slots, or nothing changes.
   claim if fails { identical(self, old self) }
-  claim if succeeds { is_swap(old self, self, cycle) }
+  claim if succeeds { is_swap(old self, self, swap) }
   claim if succeeds {
     every name: Name {
-      @traded.has(name) == ((old @traded).has(name) or cycle.slots.has(name))
+      @traded.has(name) == ((old @traded).has(name) or swap.has(name))
     }
   }
 
@@ -156,36 +174,30 @@ pub fn Airport.trade(edit self, cycle: Cycle) {
     held(@slots, carrier, kind) == held(old @slots, carrier, kind)
   }
 
-  // A cycle is only refused if, counted afresh, some hour really would be over a limit.
-  claim if (old self).propose(cycle) returns (slots, _) {
+  // A swap is only refused if, counted afresh, some hour really would be over a limit.
+  claim if (old self).propose(swap) returns (slots, _) {
     fails == any count in old @counts { flights(slots, count.hour, count.limit) > count.allowed }
   }
 
-  // Only the cycle's own hours get more or less full.
+  // Only the swap's own hours get more or less full.
   claim every hour: Hour {
-    cycle.slots.any(name => (old @slots)[name].hour == hour) or is_as_full(old self, self, hour)
+    swap.slots().any(name => (old @slots)[name].hour == hour) or is_as_full(old self, self, hour)
   }
 
-  claim succeeds == (old self).has_room_for(cycle)
-  claim if fails Breach(breach) { (old self).is_first_breach(cycle, breach) }
+  claim succeeds == (old self).has_room_for(swap)
+  claim if fails Breach(breach) { (old self).is_first_breach(swap, breach) }
 
-  (slots, moves) = @propose(cycle)
-  prove every count in @counts {
-    @would_exceed(cycle, count) == (count.used_after(moves) > count.allowed)
-  } by {
-    moves_give_excess(self, cycle, moves, count)
-  }
-
+  (slots, moves) = @propose(swap)
   if limits.first_breach(@counts, moves) is some(breach) { fail breach }
   @slots = slots
   @counts = @counts.map(count => Count { ..count, used: count.used_after(moves) })
-  @traded.extend(cycle.slots)
+  @traded.extend(swap.slots())
   prove every i, count in old @counts {
-    @counts[i] == count or cycle.slots.any(name => (old @slots)[name].hour == count.hour)
+    @counts[i] == count or swap.slots().any(name => (old @slots)[name].hour == count.hour)
   }
 
   prove every hour: Hour {
-    if not cycle.slots.any(name => (old @slots)[name].hour == hour) {
+    if not swap.slots().any(name => (old @slots)[name].hour == hour) {
       is_as_full(old self, self, hour)
     }
   } by {
@@ -193,37 +205,73 @@ pub fn Airport.trade(edit self, cycle: Cycle) {
   }
 }
 
-// Returns the slots as the cycle would leave them, and the moves that its flights would make.
-fn Airport.propose(self, cycle: Cycle) -> (Map<Name, Slot>, List<Move>) {
-  proved require @can_trade(cycle)
+// Returns the slots as the swap would leave them, and the moves that its flights would make.
+fn Airport.propose(self, swap: Swap) -> (Map<Name, Slot>, List<Move>) {
+  proved require @can_trade(swap)
 
-  claim every leg in cycle.legs() {
+  claim every leg in swap.legs() {
     result.0.get(leg.gets) == @slots[leg.gives].flight_in(@slots[leg.gets])
   }
 
-  claim every other: Name {
-    cycle.slots.has(other) or result.0.get(other) == @slots.get(other)
-  }
+  claim every other: Name { swap.has(other) or result.0.get(other) == @slots.get(other) }
 
   // The limit check works from the moves alone, and this says that it gets the real counts.
   claim every count in @counts {
     flights(result.0, count.hour, count.limit) == count.used_after(result.1)
+      and @would_exceed(swap, count) == (count.used_after(result.1) > count.allowed)
   }
 
-  claim @are_moves_of(cycle, result.1)
+  claim every count in @counts {
+    count.used_after(result.1) == count.used
+      or swap.slots().any(name => @slots[name].hour == count.hour)
+  }
 
   claim every carrier: Name, kind: Kind {
     held(result.0, carrier, kind) == held(@slots, carrier, kind)
   }
 
   var slots = copy @slots
-  moves: List<Move> = match cycle.slots {
-    [a, b] => [@move(edit slots, a, b), @move(edit slots, b, a)]
-    [a, b, c] => [@move(edit slots, a, b), @move(edit slots, b, c), @move(edit slots, c, a)]
-    else => never
+  moves = match swap {
+    :single(cycle) => @move_all(edit slots, cycle)
+    :paired(arrivals, departures) =>
+      @move_all(edit slots, arrivals) + @move_all(edit slots, departures)
   }
 
   (slots, moves)
+}
+
+// Moves each flight of the cycle, in a draft in which none of them has moved yet.
+fn Airport.move_all(self, edit draft: Map<Name, Slot>, cycle: Cycle) -> List<Move> {
+  proved require @can_trade(:single(cycle))
+  proved require every name in cycle.slots { draft.get(name) == @slots.get(name) }
+
+  claim every leg in cycle.legs() {
+    draft.get(leg.gets) == @slots[leg.gives].flight_in(@slots[leg.gets])
+  }
+
+  claim every other: Name {
+    cycle.slots.has(other) or draft.get(other) == (old draft).get(other)
+  }
+
+  claim every count in @counts { @gain(cycle, count) == count.used_after(result) - count.used } by {
+    moves_give_gain(self, cycle, result, count)
+  }
+
+  claim @are_moves_of(cycle, result)
+  claim every count in @counts {
+    flights(draft, count.hour, count.limit) - flights(old draft, count.hour, count.limit)
+      == count.used_after(result) - count.used
+  }
+
+  claim every carrier: Name, kind: Kind {
+    held(draft, carrier, kind) == held(old draft, carrier, kind)
+  }
+
+  match cycle.slots {
+    [a, b] => [@move(edit draft, a, b), @move(edit draft, b, a)]
+    [a, b, c] => [@move(edit draft, a, b), @move(edit draft, b, c), @move(edit draft, c, a)]
+    else => never
+  }
 }
 
 // Puts the flight that now has the slot `from` into the slot `to` of a draft.

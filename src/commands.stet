@@ -110,13 +110,14 @@ spec fn reports_confirmation(
     reply == "OK waiting" and is_unmoved and every name in pending.cycle.slots {
       if before.holds(carrier, name) { has_confirmed(after, id, name) }
     }
-  } else if before.airport.has_room_for(pending.cycle) {
+  } else if before.airport.has_room_for(:single(pending.cycle)) {
     reply == "OK committed"
-      and airport.is_swap(before.airport, after.airport, pending.cycle)
+      and airport.is_swap(before.airport, after.airport, :single(pending.cycle))
       and after.trades == before.trades + [Trade { id, cycle: pending.cycle }]
   } else {
     (any breach: Breach {
-      reply == "OK canceled {breach}" and before.airport.is_first_breach(pending.cycle, breach)
+      reply == "OK canceled {breach}"
+        and before.airport.is_first_breach(:single(pending.cycle), breach)
     })
       and is_unmoved
       and not after.matches.has(id)

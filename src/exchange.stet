@@ -70,7 +70,7 @@ pub type Exchange {
   // A match fits the limits when it's proposed.
   claim every method {
     every id, pending in @matches {
-      (old @matches).has(id) or @airport.has_room_for(pending.cycle)
+      (old @matches).has(id) or @airport.has_room_for(:single(pending.cycle))
     }
   }
 
@@ -149,8 +149,8 @@ pub fn Exchange.resume(start: Airport, trades: [Trade], last_match_id: MatchId) 
       every earlier in trades[..i] { are_apart(done.cycle, earlier.cycle) }
     }
 
-    if not now.can_trade(trade.cycle) { return none }
-    now.trade(trade.cycle) catch _ { return none }
+    if not now.can_trade(:single(trade.cycle)) { return none }
+    now.trade(:single(trade.cycle)) catch _ { return none }
   }
 
   Exchange { airport: now, trades, last_match_id }
@@ -361,8 +361,9 @@ pub fn Exchange.confirm(edit self, carrier: Str, id: MatchId) -> Outcome {
     is_last = (old self).waits_only_for(carrier, pending)
     match result {
       :waiting => not is_last
-      :committed => is_last and (old @airport).has_room_for(pending.cycle)
-      :canceled(breach) => is_last and (old @airport).is_first_breach(pending.cycle, breach)
+      :committed => is_last and (old @airport).has_room_for(:single(pending.cycle))
+      :canceled(breach) =>
+        is_last and (old @airport).is_first_breach(:single(pending.cycle), breach)
     }
   }
 
@@ -395,7 +396,7 @@ pub fn Exchange.confirm(edit self, carrier: Str, id: MatchId) -> Outcome {
   claim if is_committed {
     (old @matches).get(id) is some(pending)
       and @trades == old @trades + [Trade { id, cycle: pending.cycle }]
-      and airport.is_swap(old @airport, @airport, pending.cycle)
+      and airport.is_swap(old @airport, @airport, :single(pending.cycle))
       and every name in pending.cycle.slots {
         (old @offers).has(name) and (pending.confirmed.has(name) or (old self).holds(carrier, name))
       }
@@ -439,15 +440,15 @@ fn Exchange.commit(edit self, id: MatchId) -> Outcome {
   proved require @matches.has(id)
   claim if result is :committed {
     @trades == old @trades + [Trade { id, cycle: (old @matches)[id].cycle }]
-      and airport.is_swap(old @airport, @airport, (old @matches)[id].cycle)
+      and airport.is_swap(old @airport, @airport, :single((old @matches)[id].cycle))
   } else {
     identical(@airport, old @airport) and @trades == old @trades
   }
 
   claim match result {
     :waiting => false
-    :committed => (old @airport).has_room_for((old @matches)[id].cycle)
-    :canceled(breach) => (old @airport).is_first_breach((old @matches)[id].cycle, breach)
+    :committed => (old @airport).has_room_for(:single((old @matches)[id].cycle))
+    :canceled(breach) => (old @airport).is_first_breach(:single((old @matches)[id].cycle), breach)
   }
 
   claim not @matches.has(id)
@@ -465,7 +466,7 @@ fn Exchange.commit(edit self, id: MatchId) -> Outcome {
   }
 
   cycle = copy @matches[id].cycle
-  @airport.trade(cycle) catch breach {
+  @airport.trade(:single(cycle)) catch breach {
     @matches.retain((other_id, _) => other_id != id)
     proof stays_settled(old self, self, cycle.slots)
     @propose_matches(cycle.slots)

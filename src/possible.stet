@@ -5,7 +5,7 @@ import ./offer { Offer }
 import ./slot { Name }
 
 pub spec fn is_possible(airport: Airport, offers: Map<Name, Offer>, cycle: Cycle) -> Bool {
-  suits_everyone(airport, offers, cycle) and airport.has_room_for(cycle)
+  suits_everyone(airport, offers, cycle) and airport.has_room_for(:single(cycle))
 }
 
 // Each slot of the cycle is on offer, and the next is one that its offer asks for and hasn't

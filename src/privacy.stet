@@ -38,7 +38,7 @@ pub fn reply_hides_the_others(
 // would have moved into it. So it never names the runway, or a terminal outside the cycle.
 pub proof fn cancellation_names_one_leg(exchange: Exchange, id: MatchId, breach: Breach) {
   require exchange.matches.has(id)
-  require exchange.airport.is_first_breach(exchange.matches[id].cycle, breach)
+  require exchange.airport.is_first_breach(:single(exchange.matches[id].cycle), breach)
   claim any leg in exchange.matches[id].cycle.legs() {
     exchange.airport.slots.get(leg.gives) is some(given)
       and exchange.airport.slots.get(leg.gets)?.hour == breach.hour

@@ -10,10 +10,9 @@ spec fn Airport.are_moves_of(self, cycle: Cycle, moves: [Move]) -> Bool {
   }
 }
 
-proof fn moves_give_excess(airport: Airport, cycle: Cycle, moves: [Move], count: Count) {
+proof fn moves_give_gain(airport: Airport, cycle: Cycle, moves: [Move], count: Count) {
   require airport.are_moves_of(cycle, moves)
-  require count.used == flights(airport.slots, count.hour, count.limit)
-  claim airport.would_exceed(cycle, count) == (count.used_after(moves) > count.allowed)
+  claim airport.gain(cycle, count) == count.used_after(moves) - count.used
 
   legs = cycle.legs()
   if moves.size == 2 {
@@ -32,10 +31,11 @@ pub proof fn Airport.legs_decide_room(self, cycle: Cycle) {
       and given.hour != received.hour
   }
 
-  claim @has_room_for(cycle) == every leg in cycle.legs() { @has_room_for_leg(leg.gives, leg.gets) }
+  claim @has_room_for(:single(cycle))
+    == every leg in cycle.legs() { @has_room_for_leg(leg.gives, leg.gets) }
 
   prove every count in @counts {
-    @would_exceed(cycle, count) == any leg in cycle.legs() { @overfills(leg, count) }
+    @would_exceed(:single(cycle), count) == any leg in cycle.legs() { @overfills(leg, count) }
   } by {
     @one_leg_exceeds(cycle, count)
   }
@@ -59,7 +59,7 @@ proof fn Airport.one_leg_exceeds(self, cycle: Cycle, count: Count) {
   }
 
   require count.used == flights(@slots, count.hour, count.limit) and count.used <= count.allowed
-  claim @would_exceed(cycle, count) == any leg in cycle.legs() { @overfills(leg, count) }
+  claim @would_exceed(:single(cycle), count) == any leg in cycle.legs() { @overfills(leg, count) }
 
   legs = cycle.legs()
   if legs.size == 2 {

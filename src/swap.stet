@@ -1,0 +1,34 @@
+// All that one match moves.
+import ./cycle { Cycle, Leg }
+import ./slot { Name }
+
+// A match with a pair in it has a cycle of each kind.
+pub type Swap = single(Cycle) | paired(arrivals: Cycle, departures: Cycle)
+
+pub fn Swap.cycles(self) -> List<Cycle> {
+  match self {
+    :single(cycle) => [cycle]
+    :paired(arrivals, departures) => [arrivals, departures]
+  }
+}
+
+pub fn Swap.legs(self) -> List<Leg> {
+  match self {
+    :single(cycle) => cycle.legs()
+    :paired(arrivals, departures) => arrivals.legs() + departures.legs()
+  }
+}
+
+pub fn Swap.slots(self) -> List<Name> {
+  match self {
+    :single(cycle) => cycle.slots
+    :paired(arrivals, departures) => arrivals.slots + departures.slots
+  }
+}
+
+pub fn Swap.has(self, name: Name) -> Bool {
+  match self {
+    :single(cycle) => cycle.slots.has(name)
+    :paired(arrivals, departures) => arrivals.slots.has(name) or departures.slots.has(name)
+  }
+}
