@@ -1,7 +1,8 @@
 // Carries out a carrier's command, and words the reply.
 import ./airport
-import ./exchange { Exchange, MatchId, Trade }
+import ./exchange { Exchange, has_terms, MatchId, Trade }
 import ./limits { Breach }
+import ./offer { Window }
 import ./protocol { Command }
 import ./rejection { Rejection }
 import ./slot { Name }
@@ -21,7 +22,7 @@ pub fn run(edit exchange: Exchange, carrier: Str, command: Command) -> Text {
     :list_offers => result == list_offers(view.offers(old exchange, carrier))
     :list_matches => result == list_matches(view.matches(old exchange, carrier))
     :list_trades => result == list_trades(view.trades(old exchange, carrier))
-    :post(_, _) | :withdraw(_) | :confirm(_) | :refuse(_) => true
+    :post(_, _) | :post_pair(_) | :withdraw(_) | :confirm(_) | :refuse(_) => true
   }
 
   // **It only acts for this carrier.** Another's offer or slot only changes in a cycle that it had
@@ -48,11 +49,16 @@ pub fn run(edit exchange: Exchange, carrier: Str, command: Command) -> Text {
   // **It does no more than was asked,** even to the carrier's own offers and matches. So an offer
   // that was withdrawn stays closed until its carrier posts it again.
   claim every name, offer in exchange.offers {
-    (old exchange).offers.get(name)?.window == offer.window or command == :post(name, offer.window)
+    has_terms((old exchange).offers, name, offer.window, offer.pair) or match offer.pair {
+      some(pair) => command == :post_pair(pair)
+      none => command == :post(name, offer.window)
+    }
   }
 
   claim every name, _ in (old exchange).offers {
-    exchange.offers.has(name) or command == :withdraw(name) or exchange.airport.traded.has(name)
+    exchange.offers.has(name)
+      or (command is :withdraw(slot) and (old exchange).are_one_offer(slot, name))
+      or exchange.airport.traded.has(name)
   }
 
   claim every id, pending in (old exchange).matches {
@@ -70,6 +76,7 @@ pub spec fn objection(exchange: Exchange, carrier: Str, command: Command) -> Rej
   match command {
     :list_slots | :list_offers | :list_matches | :list_trades => none
     :post(slot, window) => exchange.objection_to(carrier, slot, window)
+    :post_pair(pair) => exchange.objection_to_pair(carrier, pair)
     :withdraw(slot) if not exchange.holds(carrier, slot) => :not_your_slot
     :withdraw(slot) => if exchange.offers.has(slot) { none } else { :no_such_offer }
     :confirm(id) | :refuse(id) => if exchange.can_answer(carrier, id) {
@@ -90,8 +97,12 @@ spec fn reports(
 ) -> Bool {
   match command {
     :list_slots | :list_offers | :list_matches | :list_trades => identical(after, before)
-    :post(slot, window) => reply == "OK" and after.offers.get(slot)?.window == window
-    :withdraw(slot) => reply == "OK" and not after.offers.has(slot)
+    :post(slot, window) => reply == "OK" and has_terms(after.offers, slot, window, none)
+    :post_pair(pair) => reply == "OK"
+      and has_terms(after.offers, pair.arrival, pair.arrival_window, pair)
+      and has_terms(after.offers, pair.departure, pair.departure_window, pair)
+    :withdraw(slot) => reply == "OK"
+      and every name, _ in after.offers { not before.are_one_offer(slot, name) }
     :refuse(id) => reply == "OK" and not after.matches.has(id)
     :confirm(id) => reports_confirmation(reply, before, after, carrier, id)
   }
@@ -138,6 +149,10 @@ fn apply(edit exchange: Exchange, carrier: Str, command: Command) -> Text {
       exchange.post(carrier, slot, window)
       "OK"
     }
+    :post_pair(pair) => {
+      exchange.post_pair(carrier, pair)
+      "OK"
+    }
     :withdraw(slot) => {
       exchange.withdraw(carrier, slot)
       "OK"
@@ -155,7 +170,7 @@ fn apply(edit exchange: Exchange, carrier: Str, command: Command) -> Text {
 }
 
 fn list_slots(rows: [OwnSlot]) -> Text { listing(rows.map(slot_line)) }
-fn list_offers(rows: [OwnOffer]) -> Text { listing(rows.map(offer_line)) }
+fn list_offers(rows: [OwnOffer]) -> Text { listing(rows.filter_map(offer_line)) }
 fn list_matches(rows: [PendingLeg]) -> Text { listing(rows.map(match_line)) }
 fn list_trades(rows: [ShownLeg]) -> Text { listing(rows.map(leg_line)) }
 
@@ -169,7 +184,15 @@ fn slot_line(row: OwnSlot) -> Text {
   "{row.name} {row.slot.hour} {row.slot.kind.name} {row.slot.terminal}"
 }
 
-fn offer_line(row: OwnOffer) -> Text { "{row.slot} {row.window.first} {row.window.last}" }
+// A pair has one line, which takes the place of its arrival's.
+fn offer_line(row: OwnOffer) -> Text? {
+  pair = row.pair else return terms(row.slot, row.window)
+  if row.slot != pair.arrival { return none }
+  arrival = terms(pair.arrival, pair.arrival_window)
+  "{arrival} {terms(pair.departure, pair.departure_window)} {pair.ground}"
+}
+
+fn terms(slot: Name, window: Window) -> Text { "{slot} {window.first} {window.last}" }
 
 fn match_line(row: PendingLeg) -> Text {
   "{leg_line(row.leg)} {if row.is_confirmed { "confirmed" } else { "waiting" }}"

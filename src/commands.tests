@@ -90,6 +90,11 @@ test "each command is read from its line" (command: Command) {
     :list_matches => "MATCHES"
     :list_trades => "TRADES"
     :post(slot, window) => "OFFER {slot} {window.first} {window.last}"
+    :post_pair(pair) => {
+      (landing, takeoff) = (pair.arrival_window, pair.departure_window)
+      "PAIR {pair.arrival} {landing.first} {landing.last} "
+        + "{pair.departure} {takeoff.first} {takeoff.last} {pair.ground}"
+    }
     :withdraw(slot) => "WITHDRAW {slot}"
     :confirm(id) => "CONFIRM {id}"
     :refuse(id) => "REFUSE {id}"
@@ -378,5 +383,88 @@ test "a match's id counts other carriers' matches, and a cancellation may name a
     OK waiting
     LH> CONFIRM 2
     OK canceled 9 T1 arrival
+    """)
+}
+
+// ## Pairs
+
+fn turnaround_exchange() -> Exchange { Exchange(fixtures.turnaround_schedule().to_airport()) }
+
+fn play_turnarounds(dialogue: Str) {
+  var exchange = turnaround_exchange()
+  play(edit exchange, dialogue)
+}
+
+test "a rejected pair is told the first reason that applies, and changes nothing" {
+  var exchange = turnaround_exchange()
+  for (line, reason) in [
+    ("PAIR A8 10 10 D9 11 11", "bad_arguments"),
+    ("PAIR A8 10 10 D9 11 11 24", "bad_arguments"),
+    ("PAIR A8 10 10 D9 11 11 -1", "bad_arguments"),
+    ("PAIR A8 10 10 D9 11 11 1 1", "bad_arguments"),
+    ("PAIR A10 10 10 D9 12 11 1", "bad_arguments"),
+    ("PAIR A8 10 10 A10 12 12 1", "not_your_slot"),
+    ("PAIR A10 8 8 D9 9 9 1", "not_your_slot"),
+    ("PAIR A8 8 8 D11 9 9 1", "same_hour"),
+    ("PAIR A8 10 10 D9 9 9 0", "same_hour"),
+    ("PAIR D9 10 10 A8 11 11 1", "wrong_kind"),
+    ("PAIR D9 10 10 A8 1 1 1", "wrong_kind"),
+    ("PAIR A8 10 10 A8 11 11 1", "wrong_kind"),
+    ("PAIR A8 8 9 D9 8 9 0", "no_ground_time"),
+    ("PAIR A8 0 23 D9 0 22 23", "no_ground_time"),
+  ] {
+    expect send(edit exchange, "AF", line) == "ERR {reason}"
+    expect exchange == turnaround_exchange()
+  }
+
+  play(edit exchange, """
+    AF> OFFER D9 11 11
+    OK
+    AF> PAIR A8 10 10 D9 11 11 1
+    ERR already_offered
+    AF> OFFERS
+    OK 1
+    D9 11 11
+    """)
+}
+
+test "a pair is listed on one line by its age, and either slot withdraws it" {
+  slot = each("A8", "D9")
+  var schedule = fixtures.turnaround_schedule()
+  for name in ["E10", "E11"] { schedule.slots[name].carrier = "AF" }
+  var exchange = Exchange(schedule.to_airport())
+  play(edit exchange, """
+    AF> OFFER E11 1 2
+    OK
+    AF> PAIR A8 0 23 D9 03 23 23
+    OK
+    AF> OFFER E10 3 4
+    OK
+    AF> OFFERS
+    OK 3
+    E11 1 2
+    A8 0 23 D9 3 23 23
+    E10 3 4
+    AF> OFFER {slot} 1 1
+    ERR already_offered
+    BA> WITHDRAW {slot}
+    ERR not_your_slot
+    AF> WITHDRAW {slot}
+    OK
+    AF> OFFERS
+    OK 2
+    E11 1 2
+    E10 3 4
+    """)
+}
+
+test "half of a pair is never matched" {
+  play_turnarounds("""
+    AF> PAIR A8 10 10 D9 11 11 1
+    OK
+    BA> {each("OFFER A10 8 8", "OFFER D11 9 9", "PAIR A10 8 8 D11 13 13 1")}
+    OK
+    AF> MATCHES
+    OK 0
     """)
 }

@@ -2,8 +2,8 @@
 import ./airport { Airport }
 import ./cycle { are_apart, Cycle, Leg }
 import ./limits { Breach }
-import ./offer { Offer, Window }
-import ./possible { is_possible, suits_everyone }
+import ./offer { Offer, Pair, Window }
+import ./possible { has_whole_pairs, is_possible, suits_everyone }
 import ./rejection { Rejection }
 import ./search
 import ./slot { Hour, Name, Slot }
@@ -30,6 +30,10 @@ pub type Exchange {
 }
   // Only a slot that has yet to be traded is on offer.
   claim every name, _ in @offers { @airport.slots.has(name) and not @airport.traded.has(name) }
+
+  // A pair's two slots are on offer together, with the windows that were posted. They're one
+  // carrier's arrival and departure.
+  claim has_whole_pairs(@airport, @offers)
 
   // A match is made of open offers, and gives each of them a slot that it asks for, and hasn't
   // refused.
@@ -107,9 +111,9 @@ pub type Exchange {
     }
   }
 
-  // Nothing but posting opens an offer or changes its window, so a withdrawn one can't come back.
-  claim every method except [post] {
-    every name, offer in @offers { (old @offers).get(name)?.window == offer.window }
+  // Nothing but posting opens an offer or changes its terms, so a withdrawn one can't come back.
+  claim every method except [post, post_pair] {
+    every name, offer in @offers { has_terms(old @offers, name, offer.window, offer.pair) }
   }
 
 pub fn Exchange.new(take airport: Airport) -> Exchange {
@@ -200,7 +204,8 @@ pub spec fn Exchange.is_settled(self) -> Bool { @is_settled_apart_from([]) }
 
 spec fn Exchange.is_settled_apart_from(self, starts: [Name]) -> Bool {
   every cycle: Cycle {
-    if is_possible(@airport, @offers, cycle) {
+    if is_possible(@airport, @offers, cycle)
+        and cycle.slots.all(name => @offers[name].pair is none) {
       any name in cycle.slots { starts.has(name) or @is_matched(name) }
     }
   }
@@ -211,6 +216,11 @@ spec fn Exchange.is_matched(self, name: Name) -> Bool {
 }
 
 // ## Offers
+
+// The slot is on offer with this window, and as a part of this pair or of none.
+pub spec fn has_terms(offers: Map<Name, Offer>, slot: Name, window: Window, pair: Pair?) -> Bool {
+  offers.get(slot) is some(offer) and offer.window == window and offer.pair == pair
+}
 
 // Why the offer has to be rejected, or none if it's valid.
 pub spec fn Exchange.objection_to(self, carrier: Str, slot: Name, window: Window) -> Rejection? {
@@ -229,9 +239,8 @@ pub fn Exchange.post(edit self, carrier: Str, slot: Name, window: Window) {
   claim if fails { identical(self, old self) }
   claim if succeeds {
     (old self).holds(carrier, slot)
-      and @offers.get(slot) is some(offer)
-      and offer.window == window
-      and offer.refused.is_empty()
+      and has_terms(@offers, slot, window, none)
+      and @offers[slot].refused.is_empty()
   }
 
   claim every other: Name {
@@ -241,28 +250,86 @@ pub fn Exchange.post(edit self, carrier: Str, slot: Name, window: Window) {
   // A posting never cancels a match, or undoes a confirmation.
   claim every id, pending in old @matches { @matches.get(id) == pending }
 
-  if not @holds(carrier, slot) { fail Rejection.not_your_slot }
-  if @airport.traded.has(slot) { fail Rejection.already_traded }
-  if @offers.has(slot) { fail Rejection.already_offered }
-  if window.first == window.last == @airport.slots[slot].hour { fail Rejection.same_hour }
-
+  @check_offer(carrier, slot, window)
   @offers[slot] = Offer { window }
   proof stays_settled(old self, self, [slot])
   @propose_matches([slot])
 }
 
-// This also cancels the match that the offer is in.
+fn Exchange.check_offer(self, carrier: Str, slot: Name, window: Window) {
+  if not @holds(carrier, slot) { fail Rejection.not_your_slot }
+  if @airport.traded.has(slot) { fail Rejection.already_traded }
+  if @offers.has(slot) { fail Rejection.already_offered }
+  if window.first == window.last == @airport.slots[slot].hour { fail Rejection.same_hour }
+}
+
+// Why the pair has to be rejected, or none if it's valid.
+pub spec fn Exchange.objection_to_pair(self, carrier: Str, pair: Pair) -> Rejection? {
+  if @objection_to(carrier, pair.arrival, pair.arrival_window) is some(reason) { return reason }
+  if @objection_to(carrier, pair.departure, pair.departure_window) is some(reason) { return reason }
+  (arrival, departure) = (@airport.slots[pair.arrival], @airport.slots[pair.departure])
+  if arrival.kind != :arrival or departure.kind != :departure { return :wrong_kind }
+  has_time = any lands in pair.arrival_window.first..=pair.arrival_window.last {
+    any leaves in pair.departure_window.first..=pair.departure_window.last {
+      lands != arrival.hour and leaves != departure.hour and leaves - lands >= pair.ground
+    }
+  }
+
+  if has_time { none } else { :no_ground_time }
+}
+
+pub fn Exchange.post_pair(edit self, carrier: Str, pair: Pair) {
+  // A valid pair is always accepted.
+  claim succeeds == ((old self).objection_to_pair(carrier, pair) is none)
+  claim if fails Rejection(reason) { (old self).objection_to_pair(carrier, pair) == reason }
+  claim if fails { identical(self, old self) }
+  claim if succeeds {
+    has_terms(@offers, pair.arrival, pair.arrival_window, pair)
+      and has_terms(@offers, pair.departure, pair.departure_window, pair)
+      and @offers[pair.arrival].refused.is_empty()
+      and @offers[pair.departure].refused.is_empty()
+  }
+
+  claim every other: Name {
+    pair.has(other) or @offers.get(other) == (old @offers).get(other)
+  }
+
+  claim every id, pending in old @matches { @matches.get(id) == pending }
+
+  @check_offer(carrier, pair.arrival, pair.arrival_window)
+  @check_offer(carrier, pair.departure, pair.departure_window)
+  (arrival, departure) = (@airport.slots[pair.arrival], @airport.slots[pair.departure])
+  if arrival.kind != :arrival or departure.kind != :departure { fail Rejection.wrong_kind }
+  if not pair.can_leave_ground_time(arrival.hour, departure.hour) { fail Rejection.no_ground_time }
+
+  @offers[pair.arrival] = Offer { window: pair.arrival_window, pair }
+  @offers[pair.departure] = Offer { window: pair.departure_window, pair }
+  proof stays_settled(old self, self, [pair.arrival, pair.departure])
+  @propose_matches([pair.arrival, pair.departure])
+}
+
+// The two slots are the same, or are offered as a pair.
+pub spec fn Exchange.are_one_offer(self, slot: Name, other: Name) -> Bool {
+  other == slot
+    or (@offers.get(slot) is some(offer) and offer.pair is some(pair) and pair.has(other))
+}
+
+// Either slot of a pair withdraws both. This also cancels the match that the offer is in.
 pub fn Exchange.withdraw(edit self, carrier: Str, slot: Name) {
   // A carrier can always withdraw its own offer, and never another's.
   claim succeeds == ((old self).holds(carrier, slot) and (old @offers).has(slot))
-  claim if succeeds { not @offers.has(slot) } else { identical(self, old self) }
+  claim if fails { identical(self, old self) }
   claim if fails Rejection(reason) {
     reason == if @holds(carrier, slot) { :no_such_offer } else { :not_your_slot }
   }
 
-  // Every other offer stays as it was, and so does every match but the one that this offer is in.
+  // The whole offer closes. Every other stays as it was, and so does every match but this offer's.
   claim every other: Name {
-    other == slot or @offers.get(other) == (old @offers).get(other)
+    if succeeds and (old self).are_one_offer(slot, other) {
+      not @offers.has(other)
+    } else {
+      @offers.get(other) == (old @offers).get(other)
+    }
   }
 
   claim every id, pending in old @matches {
@@ -274,11 +341,11 @@ pub fn Exchange.withdraw(edit self, carrier: Str, slot: Name) {
   }
 
   if not @holds(carrier, slot) { fail Rejection.not_your_slot }
-  if not @offers.has(slot) { fail Rejection.no_such_offer }
+  pair = copy (@offers.get(slot) else fail Rejection.no_such_offer).pair
 
   canceled = @matches.values().filter(pending => pending.cycle.slots.has(slot))
   @matches.retain((_, pending) => not pending.cycle.slots.has(slot))
-  @offers.retain((name, _) => name != slot)
+  @offers.retain((name, _) => name != slot and not (pair is some(both) and both.has(name)))
   prove every _, pending in @matches { suits_everyone(@airport, old @offers, pending.cycle) }
   prove every _, pending in @matches {
     every leg in pending.cycle.legs() {
@@ -515,7 +582,12 @@ fn Exchange.propose_matches(edit self, starts: [Name]) {
     every name in pending.cycle.slots { matched.has(name) }
   }
 
-  cycles = search.find_cycles(@airport, @offers, matched, Set.of(starts))
+  var unavailable = copy matched
+  for name, offer in @offers {
+    if offer.pair is not none { unavailable.add(name) }
+  }
+
+  cycles = search.find_cycles(@airport, @offers, unavailable, Set.of(starts))
   for at, cycle in cycles {
     invariant every _, pending in @matches {
       every later in cycles[at..] { are_apart(later, pending.cycle) }

@@ -33,6 +33,7 @@ claim never uses Requests except [owner.ask, owner.serve]
 claim never uses Session.run except [owner.answer]
 claim never uses commands.run except [Session.run]
 claim never uses Exchange.post except [commands.run]
+claim never uses Exchange.post_pair except [commands.run]
 claim never uses Exchange.withdraw except [commands.run]
 claim never uses Exchange.confirm except [commands.run]
 claim never uses Exchange.refuse except [commands.run]

@@ -4,8 +4,29 @@ import ./slot { Hour, Name, Slot }
 // Both hours are included.
 pub data Window { first: Hour, last: Hour } where first <= last
 
-// `refused` has the slots that the carrier was offered in return, and turned down.
-pub data Offer { window: Window, refused: Set<Name> = Set() }
+// One offer of an aircraft's two slots, as it was posted. Its new departure has to be at least
+// `ground` hours after its new arrival.
+pub data Pair {
+  arrival: Name,
+  arrival_window: Window,
+  departure: Name,
+  departure_window: Window,
+  ground: Hour,
+}
+
+// What's asked for one slot. `refused` has the slots that the carrier was offered in return, and
+// turned down. Each slot of a pair has an Offer of its own.
+pub data Offer { window: Window, refused: Set<Name> = Set(), pair: Pair? = none }
+
+pub fn Pair.has(self, slot: Name) -> Bool { slot == @arrival or slot == @departure }
+
+// Returns whether any two hours in the windows, apart from the slots' own, leave the ground time.
+pub fn Pair.can_leave_ground_time(self, arrival_hour: Hour, departure_hour: Hour) -> Bool {
+  (landing, takeoff) = (@arrival_window, @departure_window)
+  earliest: Int = if landing.first == arrival_hour { landing.first + 1 } else { landing.first }
+  latest: Int = if takeoff.last == departure_hour { takeoff.last - 1 } else { takeoff.last }
+  earliest <= landing.last and latest >= takeoff.first and latest - earliest >= @ground
+}
 
 // Returns whether `received` is what this offer of `given` asks for. A slot in the same
 // hour would use up the one trade that each slot has, and move nothing.

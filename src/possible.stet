@@ -1,11 +1,32 @@
 // Says which cycles the exchange may propose. These are terms for claims, and nothing here runs.
 import ./airport { Airport }
 import ./cycle { Cycle }
-import ./offer { Offer }
+import ./offer { Offer, Pair }
 import ./slot { Name }
 
 pub spec fn is_possible(airport: Airport, offers: Map<Name, Offer>, cycle: Cycle) -> Bool {
   suits_everyone(airport, offers, cycle) and airport.has_room_for(:single(cycle))
+}
+
+// Each pair is one carrier's arrival and departure, which are both on offer as that pair.
+pub spec fn has_whole_pairs(airport: Airport, offers: Map<Name, Offer>) -> Bool {
+  every name, offer in offers {
+    if offer.pair is some(pair) { pair.has(name) and is_posted(airport, offers, pair) }
+  }
+}
+
+spec fn is_posted(airport: Airport, offers: Map<Name, Offer>, pair: Pair) -> Bool {
+  offers.get(pair.arrival) is some(landing)
+    and offers.get(pair.departure) is some(takeoff)
+    and landing.pair == pair
+    and takeoff.pair == pair
+    and landing.window == pair.arrival_window
+    and takeoff.window == pair.departure_window
+    and airport.slots.get(pair.arrival) is some(arrival)
+    and airport.slots.get(pair.departure) is some(departure)
+    and arrival.kind == :arrival
+    and departure.kind == :departure
+    and arrival.carrier == departure.carrier
 }
 
 // Each slot of the cycle is on offer, and the next is one that its offer asks for and hasn't

@@ -67,6 +67,12 @@ proof fn listings_decide(one: Exchange, other: Exchange, carrier: Str, command: 
       slot_is_shown(one, other, carrier, slot)
       slot_is_shown(other, one, carrier, slot)
     }
+    :post_pair(pair) => {
+      slot_is_shown(one, other, carrier, pair.arrival)
+      slot_is_shown(other, one, carrier, pair.arrival)
+      slot_is_shown(one, other, carrier, pair.departure)
+      slot_is_shown(other, one, carrier, pair.departure)
+    }
     :confirm(id) | :refuse(id) => {
       match_is_shown(one, other, carrier, id)
       match_is_shown(other, one, carrier, id)
@@ -89,7 +95,8 @@ proof fn slot_is_shown(one: Exchange, other: Exchange, carrier: Str, name: Name)
   if slot.carrier != carrier { return }
   prove view.slots(other, carrier).has(OwnSlot { name, slot })
   if one.offers.get(name) is some(offer) {
-    prove view.offers(other, carrier).has(OwnOffer { slot: name, window: offer.window })
+    prove view.offers(other, carrier)
+      .has(OwnOffer { slot: name, window: offer.window, pair: offer.pair })
   }
 
   if not one.airport.traded.has(name) { return }

@@ -1,6 +1,6 @@
 // Parses the lines that carriers send. README.md lists the commands.
 import ./exchange { MatchId }
-import ./offer { Window }
+import ./offer { Pair, Window }
 import ./rejection { Rejection }
 import ./slot { Hour, Name }
 
@@ -10,6 +10,7 @@ pub type Command =
   | list_matches
   | list_trades
   | post(slot: Name, window: Window)
+  | post_pair(Pair)
   | withdraw(slot: Name)
   | confirm(id: MatchId)
   | refuse(id: MatchId)
@@ -25,6 +26,14 @@ pub fn parse_command(line: [u8]) -> Command {
     ["MATCHES"] => :list_matches
     ["TRADES"] => :list_trades
     ["OFFER", slot, first, last] => :post(parse_name(slot), parse_window(first, last))
+    ["PAIR", arrival, first, last, departure, departure_first, departure_last, ground] =>
+      :post_pair(Pair {
+        arrival: parse_name(arrival),
+        arrival_window: parse_window(first, last),
+        departure: parse_name(departure),
+        departure_window: parse_window(departure_first, departure_last),
+        ground: parse_hour(ground),
+      })
     ["WITHDRAW", slot] => :withdraw(parse_name(slot))
     ["CONFIRM", id] => :confirm(parse_number(id))
     ["REFUSE", id] => :refuse(parse_number(id))
@@ -34,7 +43,8 @@ pub fn parse_command(line: [u8]) -> Command {
 }
 
 fn is_command(word: Str) -> Bool {
-  word is "SLOTS" | "OFFERS" | "MATCHES" | "TRADES" | "OFFER" | "WITHDRAW" | "CONFIRM" | "REFUSE"
+  word is "SLOTS" | "OFFERS" | "MATCHES" | "TRADES"
+    or word is "OFFER" | "PAIR" | "WITHDRAW" | "CONFIRM" | "REFUSE"
 }
 
 fn parse_name(word: Str) -> Name { Name.of(word) else fail Rejection.bad_arguments }

@@ -6,5 +6,7 @@ pub type Rejection =
   | already_traded   // The slot has been in a committed cycle.
   | already_offered  // The slot has an open offer.
   | same_hour        // The window has no hour but the slot's own.
+  | wrong_kind       // A pair isn't an arrival and then a departure.
+  | no_ground_time   // No hours that a pair could move to would leave its ground time.
   | no_such_offer    // The slot has no open offer.
   | no_such_match    // No pending match with that id names the carrier.

@@ -1,12 +1,12 @@
 // What a carrier may see of the exchange. A listing is worded from these rows alone.
 import ./cycle { Leg }
-import ./exchange { Exchange, MatchId, Trade }
-import ./offer { Window }
+import ./exchange { Exchange, has_terms, MatchId, Trade }
+import ./offer { Pair, Window }
 import ./slot { Hour, Name, Slot }
 
 pub data OwnSlot { name: Name, slot: Slot }
 
-pub data OwnOffer { slot: Name, window: Window }
+pub data OwnOffer { slot: Name, window: Window, pair: Pair? }
 
 // One leg of a cycle that names the carrier. The hour is that of the slot that's received.
 pub data ShownLeg { id: MatchId, carrier: Name, gives: Name, gets: Name, hour: Hour }
@@ -29,11 +29,16 @@ pub fn offers(exchange: Exchange, carrier: Str) -> List<OwnOffer> {
   // It's shown all of its own offers, and no others.
   claim every row: OwnOffer {
     result.has(row)
-      == (exchange.offers.get(row.slot)?.window == row.window and exchange.holds(carrier, row.slot))
+      == (has_terms(exchange.offers, row.slot, row.window, row.pair)
+        and exchange.holds(carrier, row.slot))
   }
 
   exchange.offers.filter_map((slot, offer) => {
-    if exchange.holds(carrier, slot) { OwnOffer { slot, window: offer.window } } else { none }
+    if exchange.holds(carrier, slot) {
+      OwnOffer { slot, window: offer.window, pair: offer.pair }
+    } else {
+      none
+    }
   })
 }
 
