@@ -7,24 +7,12 @@
 import bitset { BitSet }
 import ./airport { Airport }
 import ./cycle { are_apart, Cycle }
+import ./node { Node, room_at_terminals }
 import ./offer { Offer }
 import ./possible { can_move, is_possible, is_ring }
-import ./slot { Hour, hours_per_day, Kind, Name, Slot }
+import ./slot { hours_per_day, Name }
 
 part proofs/search
-
-type HasRoom = [Bool; hours_per_day]
-
-const unlimited: HasRoom = [true; hours_per_day]
-
-// An offer that isn't in a match. `has_room` says which hours have room for its flight.
-type Node { name: read Name, slot: read Slot, offer: read Offer, has_room: HasRoom }
-
-fn Node.can_move_to(self, other: Node) -> Bool {
-  @offer.accepts(@slot, other.slot)
-    and (@has_room[other.slot.hour] or other.slot.terminal == @slot.terminal)
-    and not @offer.refused.has(other.name)
-}
 
 // Each offer whose slot is in `starts` gets a turn, oldest first, and takes a cycle if there's one
 // left for it.
@@ -137,37 +125,10 @@ fn unmatched_nodes(airport: Airport, offers: Map<Name, Offer>, matched: Set<Name
     }
 
     if matched.has(name) { continue }
-    slot = airport.slots[name]
-    has_room = room.get((slot.terminal, slot.kind)) else unlimited
-    nodes.push(Node { name, slot, offer, has_room })
+    nodes.push(Node(airport, room, name, offer))
   }
 
   nodes
-}
-
-// Leaves out a terminal that's never full.
-fn room_at_terminals(airport: Airport) -> Map<(Name, Kind), HasRoom> {
-  claim every terminal: Name, kind: Kind, hour: Hour {
-    (result.get((terminal, kind)) else unlimited)[hour] == airport.has_place(terminal, kind, hour)
-  }
-
-  var room = Map<(Name, Kind), HasRoom>()
-  for at, count in airport.counts {
-    invariant every terminal: Name, kind: Kind, hour: Hour {
-      (room.get((terminal, kind)) else unlimited)[hour] == every done in airport.counts[..at] {
-        if done.hour == hour and done.limit == :terminal(terminal, kind) {
-          done.used < done.allowed
-        }
-      }
-    }
-
-    if count.limit is :terminal(terminal, kind) and count.used >= count.allowed {
-      edit has_room = room.get_or_insert((terminal, kind), unlimited)
-      has_room[count.hour] = false
-    }
-  }
-
-  room
 }
 
 // Sets of nodes, by their positions. Trying each pair of nodes in turn would take too long when

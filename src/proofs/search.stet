@@ -1,15 +1,6 @@
 // What the search's own data means, for its helpers' claims and its invariants.
 part of search
 
-spec fn Node.describes(self, airport: Airport, offers: Map<Name, Offer>) -> Bool {
-  offers.get(@name) is some(offer)
-    and identical(offer, @offer)
-    and airport.slots.get(@name) == @slot
-    and every hour: Hour {
-      @has_room[hour] == airport.has_place(@slot.terminal, @slot.kind, hour)
-    }
-}
-
 spec fn Groups.sorts(self, position: Int, node: Node) -> Bool {
   @by_hour[Int(node.slot.kind)][node.slot.hour].has(position)
     and @by_terminal.get(node.slot.terminal) is some(group)
