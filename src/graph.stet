@@ -34,6 +34,11 @@ pub fn Graph.new(nodes: [Node?]) -> Graph {
   }
 }
 
+// Returns whether either offer can move to the other's slot, as any two in a cycle have to.
+pub fn Graph.links(self, one: Size, other: Size) -> Bool {
+  @targets[one].has(other) or @sources[one].has(other)
+}
+
 // Returns the route whose first offer is the oldest in `firsts`, and then whose last is oldest.
 pub fn Graph.route(
   self,
