@@ -1,6 +1,6 @@
 // Carries out a carrier's command, and words the reply.
 import ./airport
-import ./exchange { Exchange, has_terms, MatchId, Trade }
+import ./exchange { Exchange, has_terms, MatchId, trades_of }
 import ./limits { Breach }
 import ./offer { Window }
 import ./protocol { Command }
@@ -25,7 +25,7 @@ pub fn run(edit exchange: Exchange, carrier: Str, command: Command) -> Text {
     :post(_, _) | :post_pair(_) | :withdraw(_) | :confirm(_) | :refuse(_) => true
   }
 
-  // **It only acts for this carrier.** Another's offer or slot only changes in a cycle that it had
+  // **It only acts for this carrier.** Another's offer or slot only changes in a match that it had
   // confirmed, and nobody confirms for it.
   claim every name, slot in (old exchange).airport.slots {
     slot.carrier == carrier
@@ -65,7 +65,7 @@ pub fn run(edit exchange: Exchange, carrier: Str, command: Command) -> Text {
     exchange.matches.get(id) == pending
       or command == :confirm(id)
       or command == :refuse(id)
-      or (command is :withdraw(slot) and pending.cycle.slots.has(slot))
+      or (command is :withdraw(slot) and pending.swap.has(slot))
   }
 
   apply(edit exchange, carrier, command) catch reason { "ERR {reason.name}" }
@@ -118,17 +118,16 @@ spec fn reports_confirmation(
   pending = before.matches.get(id) else return false
   is_unmoved = identical(after.airport, before.airport) and after.trades == before.trades
   if not before.waits_only_for(carrier, pending) {
-    reply == "OK waiting" and is_unmoved and every name in pending.cycle.slots {
+    reply == "OK waiting" and is_unmoved and every name in pending.swap.slots() {
       if before.holds(carrier, name) { has_confirmed(after, id, name) }
     }
-  } else if before.airport.has_room_for(:single(pending.cycle)) {
+  } else if before.airport.has_room_for(pending.swap) {
     reply == "OK committed"
-      and airport.is_swap(before.airport, after.airport, :single(pending.cycle))
-      and after.trades == before.trades + [Trade { id, cycle: pending.cycle }]
+      and airport.is_swap(before.airport, after.airport, pending.swap)
+      and after.trades == before.trades + trades_of(id, pending.swap)
   } else {
     (any breach: Breach {
-      reply == "OK canceled {breach}"
-        and before.airport.is_first_breach(:single(pending.cycle), breach)
+      reply == "OK canceled {breach}" and before.airport.is_first_breach(pending.swap, breach)
     })
       and is_unmoved
       and not after.matches.has(id)

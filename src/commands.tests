@@ -468,3 +468,135 @@ test "half of a pair is never matched" {
     OK 0
     """)
 }
+
+// Each step is like "AF OFFER A8 9 9", and has to get "OK".
+fn accept(edit exchange: Exchange, steps: [Str]) {
+  for step in steps {
+    (carrier, some(line)) = step.cut(' ') else never
+    expect send(edit exchange, carrier, line) == "OK"
+  }
+}
+
+// The carriers that the legs name are shown them all, as waiting, and the others are shown nothing.
+fn expect_match(edit exchange: Exchange, legs: [Str]) {
+  for carrier in fixtures.carriers {
+    is_named = legs.any(leg => leg.contains(" {carrier} "))
+    expect send(edit exchange, carrier, "MATCHES")
+      == listing(if is_named { legs.map(leg => "{leg} waiting") } else { [] })
+  }
+}
+
+test "single offers complete a pair's match, and withdrawing one cancels all of it" {
+  var exchange = turnaround_exchange()
+  accept(edit exchange, ["AF PAIR A8 10 10 D9 11 11 1", "BA OFFER A10 8 8"])
+  expect_match(edit exchange, [])
+  accept(edit exchange, ["LH OFFER E11 9 9"])
+  expect_match(edit exchange, [
+    "1 AF A8 A10 10", "1 BA A10 A8 8", "1 AF D9 E11 11", "1 LH E11 D9 9",
+  ])
+  for carrier in ["AF", "BA"] {
+    expect send(edit exchange, carrier, "CONFIRM 1") == "OK waiting"
+  }
+
+  accept(edit exchange, ["LH WITHDRAW E11"])
+  expect_match(edit exchange, [])
+  for carrier in fixtures.carriers { expect send(edit exchange, carrier, "TRADES") == "OK 0" }
+
+  accept(edit exchange, ["BA OFFER D11 9 9"])
+  expect_match(edit exchange, [
+    "2 AF A8 A10 10", "2 BA A10 A8 8", "2 AF D9 D11 11", "2 BA D11 D9 9",
+  ])
+  expect send(edit exchange, "BA", "CONFIRM 2") == "OK waiting"
+  expect send(edit exchange, "AF", "CONFIRM 2") == "OK committed"
+}
+
+test "a pair gets its ground time, and a refusal turns down both of the slots that it would get" {
+  var exchange = turnaround_exchange()
+  accept(edit exchange, [
+    "AF PAIR A8 10 12 D9 10 13 1",
+    "KL OFFER A12 8 8",
+    "LH OFFER E10 9 9",
+    "BA OFFER D11 9 9",
+  ])
+  expect_match(edit exchange, [])
+  accept(edit exchange, ["BA OFFER A10 8 8"])
+  expect_match(edit exchange, [
+    "1 AF A8 A10 10", "1 BA A10 A8 8", "1 AF D9 D11 11", "1 BA D11 D9 9",
+  ])
+  accept(edit exchange, ["AF REFUSE 1"])
+  expect_match(edit exchange, [])
+  accept(edit exchange, ["LH OFFER E11 9 9"])
+  expect_match(edit exchange, [])
+  accept(edit exchange, ["KL OFFER D13 9 9"])
+  expect_match(edit exchange, [
+    "2 AF A8 A12 12", "2 KL A12 A8 8", "2 AF D9 D13 13", "2 KL D13 D9 9",
+  ])
+}
+
+test "three pairs make a match, which ends when one of them is withdrawn by its departure" {
+  var exchange = turnaround_exchange()
+  accept(edit exchange, [
+    "AF PAIR A8 10 10 D9 11 11 1",
+    "BA PAIR A10 12 12 D11 13 13 1",
+    "KL PAIR A12 8 8 D13 9 9 1",
+  ])
+  expect_match(edit exchange, [
+    "1 KL A12 A8 8", "1 AF A8 A10 10", "1 BA A10 A12 12", "1 KL D13 D9 9", "1 AF D9 D11 11",
+    "1 BA D11 D13 13",
+  ])
+  expect send(edit exchange, "BA", "OFFER A10 8 8") == "ERR already_offered"
+  accept(edit exchange, ["BA WITHDRAW D11"])
+  expect_match(edit exchange, [])
+  expect send(edit exchange, "BA", "OFFERS") == "OK 0"
+  expect send(edit exchange, "BA", "WITHDRAW A10") == "ERR no_such_offer"
+}
+
+test "the cycles may differ in length, and a carrier that's in one is shown both" {
+  var exchange = turnaround_exchange()
+  accept(edit exchange, [
+    "AF PAIR A8 10 10 D9 11 11 1",
+    "BA PAIR A10 8 8 D11 13 13 1",
+    "LH OFFER E11 9 9",
+  ])
+  expect_match(edit exchange, [])
+  accept(edit exchange, ["KL OFFER D13 9 9"])
+  legs = ["1 BA A10 A8 8", "1 AF A8 A10 10", "1 BA D11 D13 13", "1 KL D13 D9 9", "1 AF D9 D11 11"]
+  expect_match(edit exchange, legs)
+
+  for carrier in ["AF", "BA", "KL"] { _ = send(edit exchange, carrier, "CONFIRM 1") }
+  expect send(edit exchange, "KL", "TRADES") == "OK 5\n{legs.join("\n")}"
+  expect send(edit exchange, "LH", "TRADES") == "OK 0"
+}
+
+test "if the departures no longer fit, the arrivals don't move either" {
+  play_turnarounds("""
+    AF> PAIR A8 10 10 D9 11 11 1
+    OK
+    BA> PAIR A10 8 8 D11 9 9 1
+    OK
+    KL> OFFER D13 11 11
+    OK
+    LH> OFFER E11 13 13
+    OK
+    KL> CONFIRM 2
+    OK waiting
+    LH> CONFIRM 2
+    OK committed
+    BA> CONFIRM 1
+    OK waiting
+    AF> CONFIRM 1
+    OK canceled 11 T1 departure
+    AF> SLOTS
+    OK 2
+    A8 8 arrival T1
+    D9 9 departure T1
+    AF> OFFERS
+    OK 1
+    A8 10 10 D9 11 11 1
+    BA> OFFERS
+    OK 1
+    A10 8 8 D11 9 9 1
+    AF> MATCHES
+    OK 0
+    """)
+}

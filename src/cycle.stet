@@ -20,8 +20,3 @@ pub fn Cycle.legs(self) -> List<Leg> {
   c = @slots.get(2) else return [Leg { gives: a, gets: b }, Leg { gives: b, gets: a }]
   [Leg { gives: a, gets: b }, Leg { gives: b, gets: c }, Leg { gives: c, gets: a }]
 }
-
-// No slot is in both.
-pub spec fn are_apart(one: Cycle, other: Cycle) -> Bool {
-  every name in one.slots { not other.slots.has(name) }
-}

@@ -1,21 +1,23 @@
 // The open offers and pending matches, and the rules for changing them. Nothing here waits.
 import ./airport { Airport }
-import ./cycle { are_apart, Cycle, Leg }
+import ./cycle { Cycle, Leg }
 import ./limits { Breach }
 import ./offer { Offer, Pair, Window }
-import ./possible { has_whole_pairs, is_possible, suits_everyone }
+import ./pair_search
+import ./possible { has_whole_pairs, is_allowed, keeps_pairs, suits_everyone }
 import ./rejection { Rejection }
 import ./search
 import ./slot { Hour, Name, Slot }
+import ./swap { are_apart, Swap }
 
 part proofs/exchange
 
 pub type MatchId = Int
 
-// A cycle that has been proposed to its carriers, and the slots whose holders have agreed to it.
-pub data Match { cycle: Cycle, confirmed: Set<Name> = Set() }
+// A swap that has been proposed to its carriers, and the slots whose holders have agreed to it.
+pub data Match { swap: Swap, confirmed: Set<Name> = Set() }
 
-// A match that was committed.
+// A cycle that was committed. A match with pairs leaves two, one after the other, under its id.
 pub data Trade { id: MatchId, cycle: Cycle }
 
 // What a confirmation led to.
@@ -37,48 +39,52 @@ pub type Exchange {
 
   // A match is made of open offers, and gives each of them a slot that it asks for, and hasn't
   // refused.
-  claim every _, pending in @matches { suits_everyone(@airport, @offers, pending.cycle) }
+  claim every _, pending in @matches { suits_everyone(@airport, @offers, pending.swap) }
+
+  // It has both slots of a pair or neither, and leaves each pair its ground time.
+  claim every _, pending in @matches { keeps_pairs(@airport, @offers, pending.swap) }
 
   // Nobody trades with itself, or uses up a slot's one trade to stay in the same hour.
   claim every _, pending in @matches {
-    every name in pending.cycle.slots {
-      every other in pending.cycle.slots {
-        name == other
-          or (@airport.slots.get(name)?.carrier != @airport.slots.get(other)?.carrier
-            and @airport.slots.get(name)?.hour != @airport.slots.get(other)?.hour)
+    every cycle in pending.swap.cycles() {
+      every name in cycle.slots {
+        every other in cycle.slots {
+          name == other
+            or (@airport.slots.get(name)?.carrier != @airport.slots.get(other)?.carrier
+              and @airport.slots.get(name)?.hour != @airport.slots.get(other)?.hour)
+        }
       }
     }
   }
 
   // An offer is in one match at a time.
   claim every id, pending in @matches {
-    every other_id, other in @matches { id == other_id or are_apart(pending.cycle, other.cycle) }
+    every other_id, other in @matches { id == other_id or are_apart(pending.swap, other.swap) }
   }
 
   // An id is never used again, so a late answer to one match can't be taken for another's.
   claim every id, _ in @matches { id <= @last_match_id }
-  claim every trade in @trades { trade.id <= @last_match_id }
+  claim every trade in @trades { trade.id <= @last_match_id and not @matches.has(trade.id) }
   claim every method {
     @last_match_id >= old @last_match_id
       and every id, _ in @matches { (old @matches).has(id) or id > old @last_match_id }
   }
 
-  // A match keeps its cycle, so a carrier that confirms an id agrees to the cycle that it was
-  // shown.
+  // A match keeps its legs, so a carrier that confirms an id agrees to those that it was shown.
   claim every method {
     every id, pending in @matches {
-      if (old @matches).get(id) is some(was) { pending.cycle == was.cycle }
+      if (old @matches).get(id) is some(was) { pending.swap == was.swap }
     }
   }
 
   // A match fits the limits when it's proposed.
   claim every method {
     every id, pending in @matches {
-      (old @matches).has(id) or @airport.has_room_for(:single(pending.cycle))
+      (old @matches).has(id) or @airport.has_room_for(pending.swap)
     }
   }
 
-  // No possible cycle is left unmatched. That's so at the start, and each command keeps it so.
+  // No possible match is left unmatched. That's so at the start, and each command keeps it so.
   claim every method {
     if (old self).is_settled() { @is_settled() }
   }
@@ -150,7 +156,7 @@ pub fn Exchange.resume(start: Airport, trades: [Trade], last_match_id: MatchId) 
     }
 
     invariant every i, done in trades[..at] {
-      every earlier in trades[..i] { are_apart(done.cycle, earlier.cycle) }
+      every earlier in trades[..i] { are_apart(:single(done.cycle), :single(earlier.cycle)) }
     }
 
     if not now.can_trade(:single(trade.cycle)) { return none }
@@ -179,40 +185,33 @@ pub fn Exchange.holds(self, carrier: Str, slot: Name) -> Bool {
   @airport.slots.get(slot) is some(held) and held.carrier == carrier
 }
 
-// Returns the leg in which the carrier gives up a slot that it holds, or none if there isn't one.
-fn Exchange.leg_of(self, carrier: Str, cycle: Cycle) -> Leg? {
-  legs = cycle.legs()
-  copy try legs.first_where(leg => @holds(carrier, leg.gives))
-}
-
-pub fn Exchange.is_party_to(self, carrier: Str, cycle: Cycle) -> Bool {
-  @leg_of(carrier, cycle) is not none
+pub fn Exchange.holds_any(self, carrier: Str, slots: [Name]) -> Bool {
+  slots.any(name => @holds(carrier, name))
 }
 
 // A pending match has this id, and the carrier holds one of its slots.
 pub spec fn Exchange.can_answer(self, carrier: Str, id: MatchId) -> Bool {
-  @matches.get(id) is some(pending) and pending.cycle.slots.any(name => @holds(carrier, name))
+  @matches.get(id) is some(pending) and pending.swap.slots().any(name => @holds(carrier, name))
 }
 
 // Every other carrier in the match has confirmed it.
 pub spec fn Exchange.waits_only_for(self, carrier: Str, pending: Match) -> Bool {
-  every name in pending.cycle.slots { pending.confirmed.has(name) or @holds(carrier, name) }
+  every name in pending.swap.slots() { pending.confirmed.has(name) or @holds(carrier, name) }
 }
 
-// Every possible cycle has an offer that's in a pending match.
+// Every possible match has an offer that's in a pending one.
 pub spec fn Exchange.is_settled(self) -> Bool { @is_settled_apart_from([]) }
 
 spec fn Exchange.is_settled_apart_from(self, starts: [Name]) -> Bool {
-  every cycle: Cycle {
-    if is_possible(@airport, @offers, cycle)
-        and cycle.slots.all(name => @offers[name].pair is none) {
-      any name in cycle.slots { starts.has(name) or @is_matched(name) }
+  every swap: Swap {
+    if is_allowed(@airport, @offers, swap) {
+      any name in swap.slots() { starts.has(name) or @is_matched(name) }
     }
   }
 }
 
 spec fn Exchange.is_matched(self, name: Name) -> Bool {
-  any _, pending in @matches { pending.cycle.slots.has(name) }
+  any _, pending in @matches { pending.swap.has(name) }
 }
 
 // ## Offers
@@ -333,7 +332,7 @@ pub fn Exchange.withdraw(edit self, carrier: Str, slot: Name) {
   }
 
   claim every id, pending in old @matches {
-    if succeeds and pending.cycle.slots.has(slot) {
+    if succeeds and pending.swap.has(slot) {
       not @matches.has(id)
     } else {
       @matches.get(id) == pending
@@ -343,31 +342,33 @@ pub fn Exchange.withdraw(edit self, carrier: Str, slot: Name) {
   if not @holds(carrier, slot) { fail Rejection.not_your_slot }
   pair = copy (@offers.get(slot) else fail Rejection.no_such_offer).pair
 
-  canceled = @matches.values().filter(pending => pending.cycle.slots.has(slot))
-  @matches.retain((_, pending) => not pending.cycle.slots.has(slot))
+  canceled = @matches.values().filter(pending => pending.swap.has(slot))
+  @matches.retain((_, pending) => not pending.swap.has(slot))
   @offers.retain((name, _) => name != slot and not (pair is some(both) and both.has(name)))
-  prove every _, pending in @matches { suits_everyone(@airport, old @offers, pending.cycle) }
+  prove every _, pending in @matches { suits_everyone(@airport, old @offers, pending.swap) }
   prove every _, pending in @matches {
-    every leg in pending.cycle.legs() {
+    every leg in pending.swap.legs() {
       identical(@offers.get(leg.gives), (old @offers).get(leg.gives))
     }
   }
 
-  freed = canceled.flat_map(pending => pending.cycle.slots)
+  freed = canceled.flat_map(pending => pending.swap.slots())
   proof stays_settled(old self, self, freed)
   @propose_matches(freed)
 }
 
 // ## Matches
 
-// Returns the match, and the carrier's leg of it.
-fn Exchange.match_naming(self, carrier: Str, id: MatchId) -> (Match, Leg) {
+// Returns the match, and the legs in which the carrier gives up a slot.
+fn Exchange.match_naming(self, carrier: Str, id: MatchId) -> (Match, List<Leg>) {
   pending = @matches.get(id) else fail Rejection.no_such_match
-  (pending, @leg_of(carrier, pending.cycle) else fail Rejection.no_such_match)
+  own = pending.swap.legs().filter(leg => @holds(carrier, leg.gives))
+  if own.is_empty() { fail Rejection.no_such_match }
+  (pending, own)
 }
 
-// Cancels the match, and leaves its offers open. The carrier's offer won't be matched with the same
-// slot again, whether in this cycle or another.
+// Cancels the match, and leaves its offers open. The carrier's slots won't be offered the same
+// ones again, whether in this match or another.
 pub fn Exchange.refuse(edit self, carrier: Str, id: MatchId) {
   // A carrier can back out of any match that names it, even one that it has confirmed.
   claim succeeds == (old self).can_answer(carrier, id)
@@ -387,32 +388,31 @@ pub fn Exchange.refuse(edit self, carrier: Str, id: MatchId) {
       and (@holds(carrier, name) or @offers.get(name) == offer)
   }
 
-  // The carrier turns down the slot that it would have received, and no other.
+  // The carrier turns down the slots that it would have received, and no others.
   claim if succeeds and (old @matches).get(id) is some(pending) {
     every name, offer in old @offers {
       every other: Name {
         @offers[name].refused.has(other)
           == (offer.refused.has(other)
             or (@holds(carrier, name)
-              and pending.cycle.legs().has(Leg { gives: name, gets: other })))
+              and pending.swap.legs().has(Leg { gives: name, gets: other })))
       }
     }
   }
 
-  (pending, leg) = @match_naming(carrier, id)
+  (pending, own) = @match_naming(carrier, id)
   @matches.retain((other_id, _) => other_id != id)
-  @offers[leg.gives].refused.add(leg.gets)
+  for leg in own { @offers[leg.gives].refused.add(leg.gets) }
   prove every name, offer in old @offers { @offers.get(name)?.window == offer.window }
-  prove every _, other in @matches { suits_everyone(@airport, old @offers, other.cycle) }
-  prove every _, other in @matches { not other.cycle.slots.has(leg.gives) }
+  prove every _, other in @matches { suits_everyone(@airport, old @offers, other.swap) }
   prove every _, other in @matches {
-    every each in other.cycle.legs() {
+    every each in other.swap.legs() {
       identical(@offers.get(each.gives), (old @offers).get(each.gives))
     }
   }
 
-  proof stays_settled(old self, self, pending.cycle.slots)
-  @propose_matches(pending.cycle.slots)
+  proof stays_settled(old self, self, pending.swap.slots())
+  @propose_matches(pending.swap.slots())
 }
 
 // The last carrier to confirm commits the match. Confirming twice does no harm.
@@ -423,21 +423,20 @@ pub fn Exchange.confirm(edit self, carrier: Str, id: MatchId) -> Outcome {
   claim succeeds == (old self).can_answer(carrier, id)
   claim if fails { fails :no_such_match and identical(self, old self) }
 
-  // The last confirmation commits a cycle that fits, and cancels one that doesn't.
+  // The last confirmation commits a match that fits, and cancels one that doesn't.
   claim if succeeds and (old @matches).get(id) is some(pending) {
     is_last = (old self).waits_only_for(carrier, pending)
     match result {
       :waiting => not is_last
-      :committed => is_last and (old @airport).has_room_for(:single(pending.cycle))
-      :canceled(breach) =>
-        is_last and (old @airport).is_first_breach(:single(pending.cycle), breach)
+      :committed => is_last and (old @airport).has_room_for(pending.swap)
+      :canceled(breach) => is_last and (old @airport).is_first_breach(pending.swap, breach)
     }
   }
 
   // An earlier one is recorded, and the last one ends the match.
   claim if succeeds and (old @matches).get(id) is some(was) {
     if result is :waiting {
-      @matches.get(id) is some(pending) and every name in was.cycle.slots {
+      @matches.get(id) is some(pending) and every name in was.swap.slots() {
         pending.confirmed.has(name) == (was.confirmed.has(name) or @holds(carrier, name))
       }
     } else {
@@ -451,7 +450,7 @@ pub fn Exchange.confirm(edit self, carrier: Str, id: MatchId) -> Outcome {
   }
 
   claim every name: Name {
-    if is_committed and (old @matches)[id].cycle.slots.has(name) {
+    if is_committed and (old @matches)[id].swap.has(name) {
       not @offers.has(name) and @airport.traded.has(name)
     } else {
       @offers.get(name) == (old @offers).get(name)
@@ -462,9 +461,9 @@ pub fn Exchange.confirm(edit self, carrier: Str, id: MatchId) -> Outcome {
   // **Consent.** A commit needs an open offer for every slot, and its holder's confirmation.
   claim if is_committed {
     (old @matches).get(id) is some(pending)
-      and @trades == old @trades + [Trade { id, cycle: pending.cycle }]
-      and airport.is_swap(old @airport, @airport, :single(pending.cycle))
-      and every name in pending.cycle.slots {
+      and @trades == old @trades + trades_of(id, pending.swap)
+      and airport.is_swap(old @airport, @airport, pending.swap)
+      and every name in pending.swap.slots() {
         (old @offers).has(name) and (pending.confirmed.has(name) or (old self).holds(carrier, name))
       }
   } else {
@@ -473,7 +472,7 @@ pub fn Exchange.confirm(edit self, carrier: Str, id: MatchId) -> Outcome {
 
   // Nobody is moved outside the window that they asked for, or to the wrong kind of slot.
   claim if is_committed and (old @matches).get(id) is some(pending) {
-    every leg in pending.cycle.legs() {
+    every leg in pending.swap.legs() {
       (old @offers).get(leg.gives) is some(offer)
         and (old @airport).slots.get(leg.gives) is some(given)
         and @airport.slots.get(leg.gets) is some(received)
@@ -483,39 +482,74 @@ pub fn Exchange.confirm(edit self, carrier: Str, id: MatchId) -> Outcome {
     }
   }
 
-  // A carrier only confirms its own slot, and only in this match.
+  // **A pair moves whole.** If either of its slots is traded, the carrier gets an arrival and a
+  // departure in their place, with its ground time between them.
+  claim every name, offer in old @offers {
+    if offer.pair is some(pair) and @airport.traded.has(name) {
+      is_committed and has_turned_around(old @airport, @airport, (old @matches)[id].swap, pair)
+    }
+  }
+
+  // A carrier only confirms its own slots, and only in this match.
   claim every other_id, pending in @matches {
     every name in pending.confirmed {
       (old @matches).get(other_id) is some(was)
-        and was.cycle == pending.cycle
+        and was.swap == pending.swap
         and (was.confirmed.has(name) or (other_id == id and (old self).holds(carrier, name)))
     }
   }
 
-  (pending, leg) = @match_naming(carrier, id)
-  if pending.cycle.slots.all(name => name == leg.gives or pending.confirmed.has(name)) {
+  (pending, own) = @match_naming(carrier, id)
+  if pending.swap.slots().all(name => @holds(carrier, name) or pending.confirmed.has(name)) {
     return @commit(id)
   }
 
-  @matches[id].confirmed.add(leg.gives)
+  @matches[id].confirmed.extend(own.map(leg => leg.gives))
   proof stays_settled(old self, self, [])
   :waiting
+}
+
+// The swap has moved both of the pair's flights, to hours that it asked for.
+spec fn has_turned_around(before: Airport, after: Airport, swap: Swap, pair: Pair) -> Bool {
+  any landing in swap.legs() {
+    any takeoff in swap.legs() {
+      landing.gives == pair.arrival
+        and takeoff.gives == pair.departure
+        and after.slots.get(landing.gets) is some(arrival)
+        and after.slots.get(takeoff.gets) is some(departure)
+        and before.slots.get(pair.arrival)?.carrier == arrival.carrier
+        and departure.carrier == arrival.carrier
+        and pair.arrival_window.first <= arrival.hour <= pair.arrival_window.last
+        and pair.departure_window.first <= departure.hour <= pair.departure_window.last
+        and arrival.hour + pair.ground <= departure.hour
+    }
+  }
+}
+
+pub fn trades_of(id: MatchId, swap: Swap) -> List<Trade> {
+  match swap {
+    :single(cycle) => [Trade { id, cycle }]
+    :paired(arrivals, departures) => [
+      Trade { id, cycle: arrivals },
+      Trade { id, cycle: departures },
+    ]
+  }
 }
 
 // The match fitted the limits when it was proposed, but another may have taken its room since.
 fn Exchange.commit(edit self, id: MatchId) -> Outcome {
   proved require @matches.has(id)
   claim if result is :committed {
-    @trades == old @trades + [Trade { id, cycle: (old @matches)[id].cycle }]
-      and airport.is_swap(old @airport, @airport, :single((old @matches)[id].cycle))
+    @trades == old @trades + trades_of(id, (old @matches)[id].swap)
+      and airport.is_swap(old @airport, @airport, (old @matches)[id].swap)
   } else {
     identical(@airport, old @airport) and @trades == old @trades
   }
 
   claim match result {
     :waiting => false
-    :committed => (old @airport).has_room_for(:single((old @matches)[id].cycle))
-    :canceled(breach) => (old @airport).is_first_breach(:single((old @matches)[id].cycle), breach)
+    :committed => (old @airport).has_room_for((old @matches)[id].swap)
+    :canceled(breach) => (old @airport).is_first_breach((old @matches)[id].swap, breach)
   }
 
   claim not @matches.has(id)
@@ -524,7 +558,7 @@ fn Exchange.commit(edit self, id: MatchId) -> Outcome {
   }
 
   claim every name: Name {
-    if result is :committed and (old @matches)[id].cycle.slots.has(name) {
+    if result is :committed and (old @matches)[id].swap.has(name) {
       not @offers.has(name) and @airport.traded.has(name)
     } else {
       @offers.get(name) == (old @offers).get(name)
@@ -532,26 +566,25 @@ fn Exchange.commit(edit self, id: MatchId) -> Outcome {
     }
   }
 
-  cycle = copy @matches[id].cycle
-  @airport.trade(:single(cycle)) catch breach {
+  swap = copy @matches[id].swap
+  slots = swap.slots()
+  @airport.trade(swap) catch breach {
     @matches.retain((other_id, _) => other_id != id)
-    proof stays_settled(old self, self, cycle.slots)
-    @propose_matches(cycle.slots)
+    proof stays_settled(old self, self, slots)
+    @propose_matches(slots)
     return :canceled(breach)
   }
 
   @matches.retain((other_id, _) => other_id != id)
-  @offers.retain((name, _) => not cycle.slots.has(name))
-  @trades.push(Trade { id, cycle })
-  prove every _, pending in @matches { suits_everyone(old @airport, old @offers, pending.cycle) }
+  @offers.retain((name, _) => not swap.has(name))
+  @trades.append(trades_of(id, swap))
+  prove every _, pending in @matches { suits_everyone(old @airport, old @offers, pending.swap) }
   prove every _, pending in @matches {
-    every leg in pending.cycle.legs() {
-      not cycle.slots.has(leg.gives) and not cycle.slots.has(leg.gets)
-    }
+    every leg in pending.swap.legs() { not swap.has(leg.gives) and not swap.has(leg.gets) }
   }
 
   prove every _, pending in @matches {
-    every leg in pending.cycle.legs() {
+    every leg in pending.swap.legs() {
       identical(@offers.get(leg.gives), (old @offers).get(leg.gives))
         and @airport.slots.get(leg.gives) == (old @airport).slots.get(leg.gives)
         and @airport.slots.get(leg.gets) == (old @airport).slots.get(leg.gets)
@@ -559,9 +592,9 @@ fn Exchange.commit(edit self, id: MatchId) -> Outcome {
   }
 
   // The flights that moved may have left room for others in their hours.
-  hours = cycle.slots.map(name => @airport.slots[name].hour)
+  hours = slots.map(name => @airport.slots[name].hour)
   starts = @offers.keys().filter(name => hours.has(@airport.slots[name].hour))
-  prove every name in cycle.slots { hours.has((old @airport).slots[name].hour) }
+  prove every name in slots { hours.has((old @airport).slots[name].hour) }
   prove every hour: Hour {
     hours.has(hour) or airport.is_as_full(old @airport, @airport, hour)
   }
@@ -571,33 +604,32 @@ fn Exchange.commit(edit self, id: MatchId) -> Outcome {
   :committed
 }
 
-// Every command ends with no cycle left among the unmatched offers. So it only has to search from
-// `starts`, as long as each cycle that it has made possible includes one of those slots.
+// Every command ends with no match left among the unmatched offers. So it only has to search from
+// `starts`, as long as each match that it has made possible includes one of those slots.
 fn Exchange.propose_matches(edit self, starts: [Name]) {
   claim every id, pending in old @matches { @matches.get(id) == pending }
   claim if (old self).is_settled_apart_from(starts) { @is_settled() }
 
-  matched = Set.of(@matches.values().flat_map(pending => pending.cycle.slots))
-  prove every _, pending in @matches {
-    every name in pending.cycle.slots { matched.has(name) }
-  }
-
-  var unavailable = copy matched
-  for name, offer in @offers {
-    if offer.pair is not none { unavailable.add(name) }
-  }
-
+  // Cycles of single offers have the fewest legs, so they come first.
+  paired = @offers.filter_map((name, offer) => if offer.pair is none { none } else { copy name })
+  var unavailable = @matched_slots()
+  unavailable.extend(paired)
   cycles = search.find_cycles(@airport, @offers, unavailable, Set.of(starts))
-  for at, cycle in cycles {
-    invariant every _, pending in @matches {
-      every later in cycles[at..] { are_apart(later, pending.cycle) }
-    }
+  @propose(cycles.map(cycle => Swap.single(cycle)))
 
-    invariant every name: Name {
-      if search.is_used(matched, cycles[..at], name) { @is_matched(name) }
-    }
+  if paired.is_empty() { return }
+  @propose(pair_search.find_swaps(@airport, @offers, @matched_slots(), Set.of(starts)))
+}
 
+fn Exchange.matched_slots(self) -> Set<Name> {
+  claim every name: Name { result.has(name) == @is_matched(name) }
+
+  Set.of(@matches.values().flat_map(pending => pending.swap.slots()))
+}
+
+fn Exchange.propose(edit self, swaps: [Swap]) {
+  for swap in swaps {
     @last_match_id += 1
-    @matches[@last_match_id] = Match { cycle }
+    @matches[@last_match_id] = Match { swap }
   }
 }

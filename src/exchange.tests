@@ -153,13 +153,13 @@ fn Model.restart(edit self) {
 fn Model.check(edit self, exchange: Exchange) {
   for id, proposed in exchange.matches {
     if @pending.has(id) { continue }
-    cycle = proposed.cycle.slots
+    cycle = proposed.swap.slots()
     expect @is_possible(cycle) and not cycle.any(name => @is_matched(name))
     expect @best_cycle(cycle[0]) == cycle
     @pending[id] = cycle
   }
 
-  expect Map.of(exchange.matches.entry_list(), entry => (entry.key, entry.value.cycle.slots))
+  expect Map.of(exchange.matches.entry_list(), entry => (entry.key, entry.value.swap.slots()))
     == @pending
   expect Map.of(exchange.offers.entry_list(), entry => (entry.key, entry.value.window)) == @windows
   expect exchange.airport.slots == @schedule.slots

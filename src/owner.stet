@@ -30,9 +30,10 @@ fn answer(edit session: Session, request: Request) -> Text {
 
   earlier_trades = session.exchange.trades.size
   reply = session.run(request.carrier, request.command)
-  for trade in session.exchange.trades[earlier_trades..] {
-    legs = view.legs_of_trade(session.exchange, trade).map(commands.leg_line)
-    Log.line("committed {legs.join(", ")}")
+  committed = session.exchange.trades[earlier_trades..]
+  legs = committed.flat_map(trade => view.legs_of_trade(session.exchange, trade))
+  if not legs.is_empty() {
+    Log.line("committed {legs.map(commands.leg_line).join(", ")}")
   }
 
   reply

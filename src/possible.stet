@@ -1,11 +1,56 @@
-// Says which cycles the exchange may propose. These are terms for claims, and nothing here runs.
+// Says which matches the exchange may propose. These are terms for claims, and nothing here runs.
 import ./airport { Airport }
 import ./cycle { Cycle }
 import ./offer { Offer, Pair }
 import ./slot { Name }
+import ./swap { Swap }
 
+pub spec fn is_allowed(airport: Airport, offers: Map<Name, Offer>, swap: Swap) -> Bool {
+  suits_everyone(airport, offers, swap)
+    and keeps_pairs(airport, offers, swap)
+    and airport.has_room_for(swap)
+}
+
+// A cycle by itself has no pair. Two have at least one, and each has a leg in both cycles and gets
+// its ground time.
+pub spec fn keeps_pairs(airport: Airport, offers: Map<Name, Offer>, swap: Swap) -> Bool {
+  match swap {
+    :single(cycle) => every name in cycle.slots { pair_of(offers, name) is none }
+    :paired(arrivals, departures) => (any name in arrivals.slots {
+      pair_of(offers, name) is not none
+    })
+      and every name in swap.slots() {
+        if pair_of(offers, name) is some(pair) {
+          has_ground_time(airport, arrivals, departures, pair)
+        }
+      }
+  }
+}
+
+pub spec fn pair_of(offers: Map<Name, Offer>, name: Name) -> Pair? { (try offers.get(name)).pair }
+
+spec fn has_ground_time(airport: Airport, arrivals: Cycle, departures: Cycle, pair: Pair) -> Bool {
+  new_hour(airport, arrivals, pair.arrival) is some(lands)
+    and new_hour(airport, departures, pair.departure) is some(leaves)
+    and leaves - lands >= pair.ground
+}
+
+// The hour that the cycle moves the slot's flight to, or none if it isn't in the cycle.
+spec fn new_hour(airport: Airport, cycle: Cycle, name: Name) -> Int? {
+  gets = match cycle.slots {
+    [a, b, ..] if name == a => b
+    [a, b] if name == b => a
+    [_, b, c] if name == b => c
+    [a, _, c] if name == c => a
+    else => return none
+  }
+
+  (try airport.slots.get(gets)).hour
+}
+
+// The cycle would be allowed, if all of its offers were single.
 pub spec fn is_possible(airport: Airport, offers: Map<Name, Offer>, cycle: Cycle) -> Bool {
-  suits_everyone(airport, offers, cycle) and airport.has_room_for(:single(cycle))
+  suits_everyone(airport, offers, :single(cycle)) and airport.has_room_for(:single(cycle))
 }
 
 // Each pair is one carrier's arrival and departure, which are both on offer as that pair.
@@ -29,10 +74,10 @@ spec fn is_posted(airport: Airport, offers: Map<Name, Offer>, pair: Pair) -> Boo
     and arrival.carrier == departure.carrier
 }
 
-// Each slot of the cycle is on offer, and the next is one that its offer asks for and hasn't
+// Each slot of the swap is on offer, and the next is one that its offer asks for and hasn't
 // refused.
-pub spec fn suits_everyone(airport: Airport, offers: Map<Name, Offer>, cycle: Cycle) -> Bool {
-  every leg in cycle.legs() { wants(airport, offers, leg.gives, leg.gets) }
+pub spec fn suits_everyone(airport: Airport, offers: Map<Name, Offer>, swap: Swap) -> Bool {
+  every leg in swap.legs() { wants(airport, offers, leg.gives, leg.gets) }
 }
 
 // This doesn't call `Offer.accepts`, so that a slip there can't change the claims along with it.
@@ -56,7 +101,7 @@ pub proof fn legs_decide(airport: Airport, offers: Map<Name, Offer>, cycle: Cycl
   claim is_possible(airport, offers, cycle)
     == every leg in cycle.legs() { can_move(airport, offers, leg.gives, leg.gets) }
 
-  if suits_everyone(airport, offers, cycle) { airport.legs_decide_room(cycle) }
+  if suits_everyone(airport, offers, :single(cycle)) { airport.legs_decide_room(cycle) }
 }
 
 // A possible cycle that goes from `a` to `b` to `c`. For a cycle of two, `b` and `c` are the same.

@@ -11,7 +11,7 @@ import ./view { OwnOffer, OwnSlot, PendingLeg, ShownLeg }
 
 // If a carrier's four listings are the same in two exchanges, so is the reply to any command of
 // its own, however the other carriers' slots, offers, matches and trades differ. The one exception
-// is a match's last confirmation, which has to tell whether the cycle fitted.
+// is a match's last confirmation, which has to tell whether the match fitted.
 pub fn reply_hides_the_others(
   edit one: Exchange,
   edit other: Exchange,
@@ -34,12 +34,12 @@ pub fn reply_hides_the_others(
   proof_only(reply == other_reply or is_last)
 }
 
-// "OK canceled" names the hour of one of the cycle's slots, and the terminal of the flight that
-// would have moved into it. So it never names the runway, or a terminal outside the cycle.
+// "OK canceled" names the hour of one of the match's slots, and the terminal of the flight that
+// would have moved into it. So it never names the runway, or a terminal outside the match.
 pub proof fn cancellation_names_one_leg(exchange: Exchange, id: MatchId, breach: Breach) {
   require exchange.matches.has(id)
-  require exchange.airport.is_first_breach(:single(exchange.matches[id].cycle), breach)
-  claim any leg in exchange.matches[id].cycle.legs() {
+  require exchange.airport.is_first_breach(exchange.matches[id].swap, breach)
+  claim any leg in exchange.matches[id].swap.legs() {
     exchange.airport.slots.get(leg.gives) is some(given)
       and exchange.airport.slots.get(leg.gets)?.hour == breach.hour
       and breach.limit == :terminal(given.terminal, given.kind)
@@ -124,7 +124,7 @@ proof fn match_is_shown(one: Exchange, other: Exchange, carrier: Str, id: MatchI
 
   if not one.can_answer(carrier, id) { return }
   (pending, held) = (one.matches[id], one.airport.slots)
-  legs = pending.cycle.legs()
+  legs = pending.swap.legs()
   awaited = legs.first_where(
     leg => not pending.confirmed.has(leg.gives) and not one.holds(carrier, leg.gives)
   )

@@ -6,11 +6,12 @@
 // and a cycle fits the limits exactly when all of its legs do.
 import bitset { BitSet }
 import ./airport { Airport }
-import ./cycle { are_apart, Cycle }
+import ./cycle { Cycle }
 import ./node { Node, room_at_terminals }
 import ./offer { Offer }
 import ./possible { can_move, is_possible, is_ring }
 import ./slot { hours_per_day, Name }
+import ./swap { are_apart }
 
 part proofs/search
 
@@ -31,7 +32,7 @@ pub fn find_cycles(
   }
 
   claim every i, cycle in result {
-    every earlier in result[..i] { are_apart(cycle, earlier) }
+    every earlier in result[..i] { are_apart(:single(cycle), :single(earlier)) }
   }
 
   // No possible cycle through one of `starts` is left with all of its offers free.
@@ -51,7 +52,7 @@ pub fn find_cycles(
     }
 
     invariant every i, cycle in cycles {
-      every earlier in cycles[..i] { are_apart(cycle, earlier) }
+      every earlier in cycles[..i] { are_apart(:single(cycle), :single(earlier)) }
     }
 
     invariant every position, other in nodes {

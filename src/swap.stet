@@ -32,3 +32,8 @@ pub fn Swap.has(self, name: Name) -> Bool {
     :paired(arrivals, departures) => arrivals.slots.has(name) or departures.slots.has(name)
   }
 }
+
+// No slot is in both.
+pub spec fn are_apart(one: Swap, other: Swap) -> Bool {
+  every name in one.slots() { not other.has(name) }
+}

@@ -8,7 +8,7 @@ pub data OwnSlot { name: Name, slot: Slot }
 
 pub data OwnOffer { slot: Name, window: Window, pair: Pair? }
 
-// One leg of a cycle that names the carrier. The hour is that of the slot that's received.
+// One leg of a match that names the carrier. The hour is that of the slot that's received.
 pub data ShownLeg { id: MatchId, carrier: Name, gives: Name, gets: Name, hour: Hour }
 
 pub data PendingLeg { leg: ShownLeg, is_confirmed: Bool }
@@ -57,34 +57,45 @@ pub fn matches(exchange: Exchange, carrier: Str) -> List<PendingLeg> {
           and is_pending(exchange, row))
     }
 
-    if exchange.is_party_to(carrier, pending.cycle) { rows.append(legs_of_match(exchange, id)) }
+    if exchange.holds_any(carrier, pending.swap.slots()) {
+      rows.append(legs_of_match(exchange, id))
+    }
   }
 
   rows
 }
 
 pub fn trades(exchange: Exchange, carrier: Str) -> List<ShownLeg> {
-  // It's shown every leg of the trades in which it got a slot, and no others.
+  // It's shown every leg of the committed matches in which it got a slot, and no others.
   claim every row: ShownLeg {
-    result.has(row) == any trade in exchange.trades {
-      trade.cycle.slots.any(name => exchange.holds(carrier, name))
-        and is_traded(exchange, trade, row)
-    }
+    result.has(row)
+      == (has_traded_in(exchange, carrier, row.id)
+        and any trade in exchange.trades { is_traded(exchange, trade, row) })
   }
+
+  // The carrier may be in only one of a match's cycles.
+  own_ids = Set.of(exchange.trades.filter_map(trade => {
+    if exchange.holds_any(carrier, trade.cycle.slots) { trade.id } else { none }
+  }))
 
   var rows = List<ShownLeg>()
   for at, trade in exchange.trades {
     invariant every row: ShownLeg {
-      rows.has(row) == any done in exchange.trades[..at] {
-        done.cycle.slots.any(name => exchange.holds(carrier, name))
-          and is_traded(exchange, done, row)
-      }
+      rows.has(row)
+        == (own_ids.has(row.id)
+          and any done in exchange.trades[..at] { is_traded(exchange, done, row) })
     }
 
-    if exchange.is_party_to(carrier, trade.cycle) { rows.append(legs_of_trade(exchange, trade)) }
+    if own_ids.has(trade.id) { rows.append(legs_of_trade(exchange, trade)) }
   }
 
   rows
+}
+
+spec fn has_traded_in(exchange: Exchange, carrier: Str, id: MatchId) -> Bool {
+  any trade in exchange.trades {
+    trade.id == id and trade.cycle.slots.any(name => exchange.holds(carrier, name))
+  }
 }
 
 fn legs_of_match(exchange: Exchange, id: MatchId) -> List<PendingLeg> {
@@ -94,7 +105,7 @@ fn legs_of_match(exchange: Exchange, id: MatchId) -> List<PendingLeg> {
   }
 
   (pending, held) = (exchange.matches[id], exchange.airport.slots)
-  pending.cycle.legs().map(leg => {
+  pending.swap.legs().map(leg => {
     Leg { gives, gets } = leg
     PendingLeg {
       leg: ShownLeg { id, carrier: held[gives].carrier, gives, gets, hour: held[gets].hour },
@@ -118,7 +129,7 @@ pub fn legs_of_trade(exchange: Exchange, trade: Trade) -> List<ShownLeg> {
 // The row is true of a pending match.
 pub spec fn is_pending(exchange: Exchange, row: PendingLeg) -> Bool {
   exchange.matches.get(row.leg.id) is some(pending)
-    and pending.cycle.legs().has(Leg { gives: row.leg.gives, gets: row.leg.gets })
+    and pending.swap.legs().has(Leg { gives: row.leg.gives, gets: row.leg.gets })
     and exchange.holds(row.leg.carrier, row.leg.gives)
     and exchange.airport.slots.get(row.leg.gets)?.hour == row.leg.hour
     and row.is_confirmed == pending.confirmed.has(row.leg.gives)

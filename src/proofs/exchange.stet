@@ -19,15 +19,4 @@ proof fn stays_settled(before: Exchange, after: Exchange, starts: [Name]) {
   }
 
   claim if before.is_settled() { after.is_settled_apart_from(starts) }
-
-  prove every cycle: Cycle {
-    if is_possible(after.airport, after.offers, cycle)
-        and not cycle.slots.any(name => starts.has(name)) {
-      is_possible(before.airport, before.offers, cycle)
-        and every name in cycle.slots { after.offers.has(name) }
-    }
-  } by {
-    possible.legs_decide(after.airport, after.offers, cycle)
-    possible.legs_decide(before.airport, before.offers, cycle)
-  }
 }
