@@ -7,23 +7,34 @@ import ./protocol
 import ./schedule { Schedule }
 import ./slot { Kind, Slot }
 
+// A match's cycles, arrivals first.
+type Cycles = List<List<Name>>
+
 type Model {
-  schedule: Schedule,                  // Its slots change as cycles are committed.
+  schedule: Schedule,                  // Its slots change as matches are committed.
   windows: Map<Name, Window> = Map(),  // Oldest first.
+  pairs: List<Pair> = [],              // Oldest first.
   refusals: Set<(Name, Name)> = Set(),
   traded: Set<Name> = Set(),
-  pending: Map<MatchId, List<Name>> = Map(),
+  pending: Map<MatchId, Cycles> = Map(),
   confirmations: Set<(MatchId, Name)> = Set(),
   receipts: Map<Name, List<Text>> = Map(),  // Each carrier's lines of TRADES.
 }
 
 fn next_in(cycle: [Name], position: Size) -> Name { cycle[(position + 1) % cycle.size] }
 
-fn Model.slots_after(self, cycle: [Name]) -> Map<Name, Slot> {
+// Each slot that's given, and the one that's received for it.
+fn legs_in(cycles: [List<Name>]) -> List<(Name, Name)> {
+  cycles.flat_map(cycle => List.filled_by(cycle.size, i => (cycle[i], next_in(cycle, i))))
+}
+
+fn is_in(cycles: [List<Name>], name: Name) -> Bool { cycles.any(cycle => cycle.has(name)) }
+
+fn Model.slots_after(self, cycles: [List<Name>]) -> Map<Name, Slot> {
   var slots = copy @schedule.slots
-  for i, name in cycle {
-    slots[next_in(cycle, i)].carrier = @schedule.slots[name].carrier
-    slots[next_in(cycle, i)].terminal = @schedule.slots[name].terminal
+  for (gives, gets) in legs_in(cycles) {
+    slots[gets].carrier = @schedule.slots[gives].carrier
+    slots[gets].terminal = @schedule.slots[gives].terminal
   }
 
   slots
@@ -41,19 +52,28 @@ fn Model.is_wanted(self, cycle: [Name]) -> Bool {
   Set.of(cycle.map(name => @schedule.slots[name].carrier)).size == cycle.size
 }
 
-fn Model.breach(self, cycle: [Name]) -> Text? {
-  fixtures.first_excess(@schedule, @slots_after(cycle))
+fn Model.breach(self, cycles: [List<Name>]) -> Text? {
+  fixtures.first_excess(@schedule, @slots_after(cycles))
 }
 
-fn Model.is_possible(self, cycle: [Name]) -> Bool { @is_wanted(cycle) and @breach(cycle) is none }
+fn Model.pair_with(self, name: Name) -> Pair? {
+  copy try @pairs.first_where(pair => pair.arrival == name or pair.departure == name)
+}
 
-fn Model.is_matched(self, name: Name) -> Bool { @pending.any((_, cycle) => cycle.has(name)) }
+// As a match by itself.
+fn Model.is_possible(self, cycle: [Name]) -> Bool {
+  @is_wanted(cycle) and cycle.all(name => @pair_with(name) is none) and @breach([cycle]) is none
+}
+
+fn Model.is_matched(self, name: Name) -> Bool { @pending.any((_, cycles) => is_in(cycles, name)) }
+
+fn Model.unmatched(self) -> List<Name> { @windows.keys().filter(name => not @is_matched(name)) }
 
 fn Model.holder(self, name: Name) -> Name { @schedule.slots[name].carrier }
 
 // A cycle of two if there is one, and then the one with the oldest offers.
 fn Model.best_cycle(self, start: Name) -> List<Name>? {
-  unmatched = @windows.keys().filter(name => not @is_matched(name))
+  unmatched = @unmatched()
   for second in unmatched {
     if @is_possible([start, second]) { return [start, second] }
   }
@@ -67,11 +87,85 @@ fn Model.best_cycle(self, start: Name) -> List<Name>? {
   none
 }
 
-fn Model.leg_lines(self, id: MatchId, cycle: [Name]) -> List<Text> {
-  List.filled_by(cycle.size, i => {
-    gets = next_in(cycle, i)
-    "{id} {@holder(cycle[i])} {cycle[i]} {gets} {@schedule.slots[gets].hour}"
-  })
+// Every cycle that its carriers want, written from this slot.
+fn Model.wanted_cycles(self, start: Name) -> List<List<Name>> {
+  var cycles = List<List<Name>>()
+  unmatched = @unmatched().filter(name => @schedule.slots[name].kind == @schedule.slots[start].kind)
+  for second in unmatched {
+    if @is_wanted([start, second]) { cycles.push([start, second]) }
+    for third in unmatched {
+      if @is_wanted([start, second, third]) { cycles.push([start, second, third]) }
+    }
+  }
+
+  cycles
+}
+
+fn Model.serves(self, pair: Pair, cycles: Cycles) -> Bool {
+  legs = legs_in(cycles)
+  (_, arrival) = legs.first_where(leg => leg.0 == pair.arrival) else return false
+  (_, departure) = legs.first_where(leg => leg.0 == pair.departure) else return false
+  @schedule.slots[departure].hour >= @schedule.slots[arrival].hour + pair.ground
+}
+
+// Every possible match with pairs, written from its newest pair.
+fn Model.matches_with_pairs(self) -> List<Cycles> {
+  var found = List<Cycles>()
+  for newest in @pairs.filter(pair => not @is_matched(pair.arrival)) {
+    departure_cycles = @wanted_cycles(newest.departure)
+    for arrivals in @wanted_cycles(newest.arrival) {
+      for departures in departure_cycles {
+        cycles: Cycles = [arrivals, departures]
+        pairs = @pairs.filter(pair => is_in(cycles, pair.arrival) or is_in(cycles, pair.departure))
+        if pairs.last() == newest
+            and pairs.all(pair => @serves(pair, cycles))
+            and @breach(cycles) is none {
+          found.push(cycles)
+        }
+      }
+    }
+  }
+
+  found
+}
+
+// The order of preference, as NOTES.md gives it.
+fn Model.rank(self, cycles: Cycles) -> List<Int> {
+  (arrivals, departures) = (cycles[0], cycles[1])
+  deciders: List<Name> = [
+    arrivals[0],
+    arrivals[1],
+    arrivals[arrivals.size - 1],
+    departures[1],
+    departures[departures.size - 1],
+  ]
+  ages: List<Int> = deciders.map(name => Int(@windows.keys().find(name) else never))
+  [arrivals.size + departures.size] + ages
+}
+
+// As in "PQs PsQ", for two pairs with a single offer in each cycle.
+fn Model.shape(self, cycles: Cycles) -> Text {
+  pairs = cycles[0].filter_map(name => @pair_with(name))
+  cycles
+    .map(
+      cycle => cycle
+        .map(name => {
+          if @pair_with(name) is some(pair) {
+            ["P", "Q", "R"][pairs.find(pair) else never]
+          } else {
+            "s"
+          }
+        })
+        .join("")
+    )
+    .join(" ")
+}
+
+fn Model.holders(self, cycles: Cycles) -> List<Name> { legs_in(cycles).map(leg => @holder(leg.0)) }
+
+fn Model.leg_lines(self, id: MatchId, cycles: Cycles) -> List<Text> {
+  legs_in(cycles)
+    .map(((gives, gets)) => "{id} {@holder(gives)} {gives} {gets} {@schedule.slots[gets].hour}")
 }
 
 // The lines of SLOTS, OFFERS, MATCHES and TRADES.
@@ -83,14 +177,19 @@ fn Model.listings(self, carrier: Name) -> List<List<Text>> {
   }
 
   for name, window in @windows {
-    if @holder(name) == carrier { offers.push("{name} {window.first} {window.last}") }
+    if @holder(name) != carrier { continue }
+    words = "{name} {window.first} {window.last}"
+    match @pair_with(name) {
+      some(pair) if pair.departure == name => offers[offers.size - 1].add(" {words} {pair.ground}")
+      else => offers.push(words)
+    }
   }
 
   for id in @pending.keys().sorted() {
-    cycle = @pending[id]
-    if not cycle.any(name => @holder(name) == carrier) { continue }
-    for i, line in @leg_lines(id, cycle) {
-      answer = if @confirmations.has((id, @holder(cycle[i]))) { "confirmed" } else { "waiting" }
+    holders = @holders(@pending[id])
+    if not holders.has(carrier) { continue }
+    for i, line in @leg_lines(id, @pending[id]) {
+      answer = if @confirmations.has((id, holders[i])) { "confirmed" } else { "waiting" }
       matches.push("{line} {answer}")
     }
   }
@@ -101,45 +200,89 @@ fn Model.listings(self, carrier: Name) -> List<List<Text>> {
 // Each of these takes a step in the model, and returns the result that the exchange should give.
 
 fn Model.post(edit self, carrier: Str, name: Name, window: Window) -> Text {
+  if @objection(carrier, name, window) is some(reason) { return reason }
+  @windows[name] = window
+  "ok"
+}
+
+fn Model.objection(self, carrier: Str, name: Name, window: Window) -> Text? {
   if @holder(name) != carrier { return "not_your_slot" }
   if @traded.has(name) { return "already_traded" }
   if @windows.has(name) { return "already_offered" }
-  hour = @schedule.slots[name].hour
-  if window.first == hour and window.last == hour { return "same_hour" }
-  @windows[name] = window
+  if @new_hours(name, window).is_empty() { "same_hour" } else { none }
+}
+
+fn Model.new_hours(self, name: Name, window: Window) -> List<Int> {
+  List
+    .filled_by(24, hour => Int(hour))
+    .filter(hour => window.first <= hour <= window.last and hour != @schedule.slots[name].hour)
+}
+
+fn Model.post_pair(edit self, carrier: Str, pair: Pair) -> Text {
+  Pair { arrival, arrival_window, departure, departure_window, ground } = pair
+  if @objection(carrier, arrival, arrival_window) is some(reason) { return reason }
+  if @objection(carrier, departure, departure_window) is some(reason) { return reason }
+  if (@schedule.slots[arrival].kind, @schedule.slots[departure].kind)
+      != (Kind.arrival, Kind.departure) {
+    return "wrong_kind"
+  }
+
+  (landings, takeoffs) =
+    (@new_hours(arrival, arrival_window), @new_hours(departure, departure_window))
+  if not landings.any(lands => takeoffs.any(leaves => leaves >= lands + ground)) {
+    return "no_ground_time"
+  }
+
+  @windows[arrival] = arrival_window
+  @windows[departure] = departure_window
+  @pairs.push(pair)
   "ok"
+}
+
+fn Model.close(edit self, names: [Name]) {
+  @windows.retain((name, _) => not names.has(name))
+  @pairs.retain(pair => not names.has(pair.arrival))
+  @refusals.retain(refusal => not names.has(refusal.0))
 }
 
 fn Model.withdraw(edit self, carrier: Str, name: Name) -> Text {
   if @holder(name) != carrier { return "not_your_slot" }
   if not @windows.has(name) { return "no_such_offer" }
-  @windows.retain((other, _) => other != name)
-  @refusals.retain(refusal => refusal.0 != name)
-  @pending.retain((_, cycle) => not cycle.has(name))
+  names: List<Name> = if @pair_with(name) is some(pair) {
+    [pair.arrival, pair.departure]
+  } else {
+    [name]
+  }
+
+  @close(names)
+  @pending.retain((_, cycles) => not is_in(cycles, name))
   "ok"
 }
 
 fn Model.refuse(edit self, carrier: Str, id: MatchId) -> Text {
-  cycle = copy @pending.get(id) else return "no_such_match"
-  position = cycle.find_where(name => @holder(name) == carrier) else return "no_such_match"
-  @refusals.add((cycle[position], next_in(cycle, position)))
+  cycles = copy @pending.get(id) else return "no_such_match"
+  own = legs_in(cycles).filter(leg => @holder(leg.0) == carrier)
+  if own.is_empty() { return "no_such_match" }
+  @refusals.extend(own)
   @pending.swap_remove(id)
   "ok"
 }
 
 fn Model.confirm(edit self, carrier: Str, id: MatchId) -> Text {
-  cycle = copy @pending.get(id) else return "no_such_match"
-  if not cycle.any(name => @holder(name) == carrier) { return "no_such_match" }
+  cycles = copy @pending.get(id) else return "no_such_match"
+  holders = Set.of(@holders(cycles))
+  if not holders.has(carrier) { return "no_such_match" }
   @confirmations.add((id, carrier))
-  if not cycle.all(name => @confirmations.has((id, @holder(name)))) { return "waiting" }
+  if not holders.all(holder => @confirmations.has((id, holder))) { return "waiting" }
 
   @pending.swap_remove(id)
-  if @breach(cycle) is some(breach) { return "canceled {breach}" }
-  lines = @leg_lines(id, cycle)
-  for name in cycle { @receipts.get_or_insert(@holder(name), []).extend(lines) }
-  @schedule.slots = @slots_after(cycle)
-  @traded.extend(cycle)
-  @windows.retain((name, _) => not cycle.has(name))
+  if @breach(cycles) is some(breach) { return "canceled {breach}" }
+  lines = @leg_lines(id, cycles)
+  for holder in holders { @receipts.get_or_insert(holder, []).extend(lines) }
+  @schedule.slots = @slots_after(cycles)
+  names = cycles.flat_map(cycle => cycle)
+  @traded.extend(names)
+  @close(names)
   "committed"
 }
 
@@ -148,29 +291,33 @@ fn Model.restart(edit self) {
   self = Model { schedule: @schedule, traded: @traded, receipts: @receipts }
 }
 
-// The exchange may choose which offers to search from. But each new match has to be the best cycle
-// for its first offer, and none may be left over.
-fn Model.check(edit self, exchange: Exchange) {
+fn cycles_of(pending: Match) -> Cycles { pending.swap.cycles().map(cycle => cycle.slots) }
+
+// The exchange may choose which single offers to search from. But each new cycle of them has to be
+// the best for its first offer, and each match with pairs the best of all. None may be left over.
+fn Model.check(edit self, exchange: Exchange, edit tally: Tally) {
   for id, proposed in exchange.matches {
     if @pending.has(id) { continue }
-    cycle = proposed.swap.slots()
-    expect @is_possible(cycle) and not cycle.any(name => @is_matched(name))
-    expect @best_cycle(cycle[0]) == cycle
-    @pending[id] = cycle
+    cycles = cycles_of(proposed)
+    if cycles is [cycle] {
+      expect @is_possible(cycle) and not cycle.any(name => @is_matched(name))
+      expect @best_cycle(cycle[0]) == cycle
+    } else {
+      expect @unmatched().all(name => @best_cycle(name) is none)
+      expect @matches_with_pairs().min_by(each => @rank(each)) == cycles
+      tally.shapes.add(@shape(cycles))
+    }
+
+    @pending[id] = cycles
   }
 
-  expect Map.of(exchange.matches.entry_list(), entry => (entry.key, entry.value.swap.slots()))
+  expect Map.of(exchange.matches.entry_list(), entry => (entry.key, cycles_of(entry.value)))
     == @pending
   expect Map.of(exchange.offers.entry_list(), entry => (entry.key, entry.value.window)) == @windows
   expect exchange.airport.slots == @schedule.slots
 
-  unmatched = @windows.keys().filter(name => not @is_matched(name))
-  for a in unmatched {
-    for b in unmatched {
-      expect not @is_possible([a, b])
-      for c in unmatched { expect not @is_possible([a, b, c]) }
-    }
-  }
+  expect @unmatched().all(name => @best_cycle(name) is none)
+  expect @matches_with_pairs() == []
 }
 
 fn Model.check_listings(self, edit exchange: Exchange) {
@@ -197,7 +344,11 @@ fn take_step(
   names = model.schedule.slots.keys()
   id = rng.choice(model.pending.keys()) else 0
   name = rng.choice(
-    if action >= 5 and model.pending.get(id) is some(cycle) { cycle } else { names }
+    if action >= 5 and model.pending.get(id) is some(cycles) {
+      cycles.flat_map(cycle => cycle)
+    } else {
+      names
+    }
   ) else never
   carrier = model.holder(if rng.below(10) == 0 { rng.choice(names) else never } else { name })
   window = random_window(edit rng)
@@ -213,6 +364,35 @@ fn take_step(
   actual
 }
 
+// Most of these are one carrier's arrival and departure.
+fn post_random_pair(edit exchange: Exchange, edit model: Model, edit rng: random.Rng) -> Text {
+  carrier = rng.choice(carriers) else never
+  [arrival, departure] = Kind.all.map(kind => {
+    own = model.schedule.slots.filter((name, slot) => {
+      (slot.carrier == carrier and slot.kind == kind and not model.windows.has(name))
+        or rng.below(200) == 0
+    })
+
+    rng.choice(own.keys()) else "S0"
+  }) else never
+
+  pair = Pair {
+    arrival,
+    arrival_window: Window { first: rng.below(2), last: 1 + rng.below(3) },
+    departure,
+    departure_window: Window { first: rng.below(3), last: 2 + rng.below(2) },
+    ground: rng.below(5) / 2,
+  }
+
+  post_pair_in_both(edit exchange, edit model, carrier, pair)
+}
+
+fn post_pair_in_both(edit exchange: Exchange, edit model: Model, carrier: Str, pair: Pair) -> Text {
+  result = model.post_pair(carrier, pair)
+  expect result_of(() => exchange.post_pair(carrier, pair)) == result
+  result
+}
+
 fn confirmation(edit exchange: Exchange, carrier: Str, id: MatchId) -> Text {
   outcome = exchange.confirm(carrier, id) catch reason { return reason.name }
   match outcome {
@@ -223,43 +403,65 @@ fn confirmation(edit exchange: Exchange, carrier: Str, id: MatchId) -> Text {
 }
 
 // How often the sessions reached the cases that matter.
-type Tally { pairs: Int = 0, triples: Int = 0, cancellations: Int = 0 }
+type Tally {
+  twos: Int = 0,
+  threes: Int = 0,
+  cancellations: Int = 0,
+  shapes: Set<Text> = Set(),  // Of the matches with pairs.
+}
 
-fn check_run(edit exchange: Exchange, edit model: Model, edit rng: random.Rng, edit tally: Tally) {
+fn check_run(
+  edit exchange: Exchange,
+  edit model: Model,
+  edit rng: random.Rng,
+  edit tally: Tally,
+  pair_share: Int,
+) {
   for step in 0..80 {
     // Each run begins with posts, so that several matches compete for the same room.
     action = if step < 40 { 0 } else { 3 + rng.below(9) }
-    if take_step(edit exchange, edit model, edit rng, action).starts_with("canceled") {
-      tally.cancellations += 1
+    result = if action <= 3 and pair_share > 0 and rng.below(100) < pair_share {
+      post_random_pair(edit exchange, edit model, edit rng)
+    } else {
+      take_step(edit exchange, edit model, edit rng, action)
     }
 
-    model.check(exchange)
+    if result.starts_with("canceled") { tally.cancellations += 1 }
+    model.check(exchange, edit tally)
     model.check_listings(edit exchange)
   }
 }
 
-fn check_session(seed: Int, edit tally: Tally, restarts: Int = 0) {
+// `pair_share` is the percentage of postings that are pairs.
+fn check_session(seed: Int, edit tally: Tally, restarts: Int = 0, pair_share: Int = 0) {
   var rng = random.new(seed)
-  var model = Model { schedule: crowded_schedule(edit rng) }
+  var model = Model {
+    schedule: if pair_share == 0 {
+      crowded_schedule(edit rng)
+    } else {
+      fixtures.crowded_turnarounds(edit rng)
+    },
+  }
+
   start = model.schedule.to_airport()
   var exchange = Exchange(start)
-  check_run(edit exchange, edit model, edit rng, edit tally)
+  check_run(edit exchange, edit model, edit rng, edit tally, pair_share)
   for _ in 0..restarts {
     exchange = Exchange.resume(start, exchange.trades, exchange.last_match_id)
       else panic("its own trades were refused")
     model.restart()
-    check_run(edit exchange, edit model, edit rng, edit tally)
+    check_run(edit exchange, edit model, edit rng, edit tally, pair_share)
   }
 
-  tally.pairs += exchange.trades.count(trade => trade.cycle.slots.size == 2)
-  tally.triples += exchange.trades.count(trade => trade.cycle.slots.size == 3)
+  tally.twos += exchange.trades.count(trade => trade.cycle.slots.size == 2)
+  tally.threes += exchange.trades.count(trade => trade.cycle.slots.size == 3)
 }
 
 test "the exchange agrees with a model, and leaves no possible cycle unmatched" {
   set_time_limit(120s)
   var tally = Tally {}
   for seed in 0..300 { check_session(seed, edit tally) }
-  expect tally.pairs > 100 and tally.triples > 20 and tally.cancellations > 5
+  expect tally.twos > 100 and tally.threes > 20 and tally.cancellations > 5
 }
 
 // The seeds above never change, so this is the test that `stet test --for` can take further.
@@ -268,6 +470,125 @@ test "the exchange agrees with the model in any session, through restarts" (seed
   var tally = Tally {}
   check_session(seed, edit tally, restarts: 2)
 }
+
+test "with pairs, the exchange agrees with the model in any session, through restarts" (seed: Int) {
+  set_time_limit(120s)
+  var tally = Tally {}
+  check_session(seed, edit tally, restarts: 1, pair_share: 10 + seed.floor_mod(90))
+}
+
+// ## Matches that are planted
+//
+// Random offers seldom make a match of six legs. So these sessions have three that were made to
+// fit, or to miss by an hour or a place, and that compete for the same offers.
+
+type Planting { slots: Map<Name, Slot> = Map(), postings: List<protocol.Command> = [] }
+
+// Adds a slot for each carrier, and returns it with the hour of the next.
+fn Planting.add_cycle(
+  edit self,
+  kind: Kind,
+  holders: [Name],
+  hours: [Hour],
+  edit rng: random.Rng,
+) -> Map<Name, (Name, Hour)> {
+  var order = copy holders, times = copy hours, legs = Map<Name, (Name, Hour)>()
+  rng.shuffle(edit order)
+  rng.shuffle(edit times)
+  for i, carrier in order {
+    name: Name = "S{@slots.size}"
+    @slots[name] = Slot {
+      hour: times[i],
+      kind,
+      carrier,
+      terminal: if rng.below(6) == 0 { "T2" } else { "T1" },
+    }
+
+    legs[carrier] = (name, times[(i + 1) % order.size])
+  }
+
+  legs
+}
+
+fn window_around(hour: Hour, edit rng: random.Rng) -> Window {
+  Window { first: max(hour - rng.below(5) / 3, 0), last: min(hour + rng.below(5) / 3, 23) }
+}
+
+fn Planting.add_match(edit self, landings: [Hour], takeoffs: [Hour], edit rng: random.Rng) {
+  var holders = copy carriers
+  rng.shuffle(edit holders)
+  paired = holders[..1 + rng.below(3)]
+  arrivals = @add_cycle(:arrival, holders[..max(paired.size, 2 + rng.below(2))], landings, edit rng)
+  departures =
+    @add_cycle(:departure, holders[..max(paired.size, 2 + rng.below(2))], takeoffs, edit rng)
+  for carrier, (name, hour) in arrivals {
+    if not paired.has(carrier) { @postings.push(:post(name, window_around(hour, edit rng))) }
+  }
+
+  for carrier, (name, hour) in departures {
+    if not paired.has(carrier) { @postings.push(:post(name, window_around(hour, edit rng))) }
+  }
+
+  for carrier in paired {
+    ((arrival, lands), (departure, leaves)) = (arrivals[carrier], departures[carrier])
+    @postings.push(:post_pair(Pair {
+      arrival,
+      arrival_window: window_around(lands, edit rng),
+      departure,
+      departure_window: window_around(leaves, edit rng),
+      ground: (leaves - lands + [1, 0, 0, 0, -1, -2][rng.below(6)]).clamp(0, 23),
+    }))
+  }
+}
+
+fn check_planted_session(seed: Int, edit tally: Tally) {
+  var rng = random.new(seed), planting = Planting {}
+  landings: List<Hour> = if rng.below(2) == 0 { [0, 1, 2, 3] } else { [18, 19, 20, 21] }
+  for _ in 0..3 { planting.add_match(landings, [20, 21, 22, 23], edit rng) }
+  rng.shuffle(edit planting.postings)
+
+  var model = Model { schedule: fixtures.tight_schedule(planting.slots, 24, edit rng) }
+  var exchange = Exchange(model.schedule.to_airport())
+  for posting in planting.postings {
+    match posting {
+      :post(name, window) => {
+        expect model.post(planting.slots[name].carrier, name, window) == "ok"
+        exchange.post(planting.slots[name].carrier, name, window)
+      }
+      :post_pair(pair) =>
+        _ = post_pair_in_both(edit exchange, edit model, planting.slots[pair.arrival].carrier, pair)
+      else => never
+    }
+
+    model.check(exchange, edit tally)
+  }
+
+  for _ in 0..16 {
+    if take_step(edit exchange, edit model, edit rng, 4 + rng.below(12)).starts_with("canceled") {
+      tally.cancellations += 1
+    }
+
+    model.check(exchange, edit tally)
+    model.check_listings(edit exchange)
+  }
+}
+
+test "the exchange agrees with the model on matches of every shape" {
+  set_time_limit(120s)
+  var tally = Tally {}
+  for seed in 0..500 { check_planted_session(seed, edit tally) }
+
+  // There are four shapes with one pair, nine with two and two with three.
+  expect tally.shapes.size == 15 and tally.cancellations > 0
+}
+
+test "the exchange agrees with the model on any planted matches" (seed: Int) {
+  set_time_limit(120s)
+  var tally = Tally {}
+  check_planted_session(seed, edit tally)
+}
+
+// ## Restarts
 
 fn resume_example(cycles: [List<Name>], last_match_id: MatchId = 2) -> Exchange? {
   trades = List.filled_by(cycles.size, i => Trade { id: i + 1, cycle: Cycle { slots: cycles[i] } })

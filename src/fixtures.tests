@@ -41,23 +41,35 @@ const busy_hours = 4
 
 // Has 20 slots in the day's first hours. The runway is full, and a terminal has at most one place
 // to spare in an hour.
-pub fn crowded_schedule(edit rng: random.Rng) -> Schedule {
+pub fn crowded_schedule(edit rng: random.Rng) -> Schedule { crowded(edit rng, 20, 4) }
+
+// The same, but with 28 slots, about half of which are departures.
+pub fn crowded_turnarounds(edit rng: random.Rng) -> Schedule { crowded(edit rng, 28, 2) }
+
+fn crowded(edit rng: random.Rng, size: Int, slots_per_departure: Int) -> Schedule {
+  var slots = Map<Name, Slot>()
+  for number in 0..size {
+    slots["S{number}"] = Slot {
+      hour: rng.below(busy_hours),
+      kind: if rng.below(slots_per_departure) == 0 { :departure } else { :arrival },
+      carrier: carriers[rng.below(carriers.size)],
+      terminal: "T{1 + rng.below(2)}",
+    }
+  }
+
+  tight_schedule(slots, busy_hours, edit rng)
+}
+
+// Leaves each terminal a place to spare in about half of the day's first `hours`.
+pub fn tight_schedule(slots: Map<Name, Slot>, hours: Int, edit rng: random.Rng) -> Schedule {
   no_room = TerminalLimits { arrivals: [0; hours_per_day], departures: [0; hours_per_day] }
   var schedule = Schedule {
     runway: [0; hours_per_day],
     terminals: Map.of_pairs([("T1", no_room), ("T2", no_room)]),
-    slots: Map(),
+    slots,
   }
 
-  for number in 0..20 {
-    slot = Slot {
-      hour: rng.below(busy_hours),
-      kind: if rng.below(4) == 0 { :departure } else { :arrival },
-      carrier: carriers[rng.below(carriers.size)],
-      terminal: "T{1 + rng.below(2)}",
-    }
-
-    schedule.slots["S{number}"] = slot
+  for _, slot in slots {
     schedule.runway[slot.hour] += 1
     edit limits = schedule.terminals[slot.terminal]
     match slot.kind {
@@ -67,7 +79,7 @@ pub fn crowded_schedule(edit rng: random.Rng) -> Schedule {
   }
 
   for _, edit limits in schedule.terminals {
-    for hour in 0..busy_hours {
+    for hour in 0..hours {
       limits.arrivals[hour] += rng.below(2)
       limits.departures[hour] += rng.below(2)
     }
