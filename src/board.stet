@@ -129,13 +129,13 @@ fn Board.with_two_pairs(self, pair: Size, other: Size, legs: Int, singles: BitSe
 // Returns a route in each cycle from one pair to the next, such that the former gets its ground
 // time. The arrivals' is the oldest that can be used, and the departures' the oldest to go with it.
 fn Board.routes(self, from: Size, to: Size, detour: Detour, singles: BitSet) -> (Route, Route)? {
-  var latest = hours_per_day - 1
+  last_departure = if detour.departures == 0 { @departures.hours[to] } else { hours_per_day - 1 }
+  var latest = last_departure - @grounds[from]
   while latest >= 0 {
     arrivals = try @arrivals.route(from, to, detour.arrivals, singles, @arriving_by[latest])
     lands = @arrivals.hours[arrivals.first]
-    if @leaving_from.get(lands + @grounds[from]) is some(late_enough)
-        and @departures.route(from, to, detour.departures, singles, late_enough)
-          is some(departures) {
+    late_enough = @leaving_from[lands + @grounds[from]]
+    if @departures.route(from, to, detour.departures, singles, late_enough) is some(departures) {
       return (arrivals, departures)
     }
 

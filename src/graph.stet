@@ -58,9 +58,10 @@ pub fn Graph.route(
     return Route { first: stop, last: stop }
   }
 
-  if not singles.has_any(@sources[to]) { return none }
-  for first in targets.list() {
-    if not singles.has(first) or not firsts.has(first) { continue }
+  var candidates = copy singles
+  candidates.retain_all(targets)
+  candidates.retain_all(firsts)
+  for first in candidates.list() {
     last = first_in_all([singles, @targets[first], @sources[to]]) else continue
     return Route { first, last }
   }
