@@ -1,34 +1,14 @@
 // Runs the built server on real sockets, with 6,000 slots, which is over twice as many as the
 // busiest airport has in a day.
-import exec
-import io
-import json
 import net
 import random
 import settings
-import tasks
-import server/listener
+import ./support/rig {
+  arrivals, as_carrier, as_everyone, ask, carrier_count, check, check_holdings, confirm_everything,
+  holdings_and_trades, Schedule, Slot, slot_count, Terminal, with_server,
+}
 
-const slot_count = 6_000
-const carrier_count = 60
 const terminal_count = 4
-
-data Slot is json.Json { hour: Int, kind: Text, carrier: Text, terminal: Text }
-data Terminal is json.Json { arrivals: List<Int>, departures: List<Int> }
-
-data Schedule is json.Json {
-  runway: List<Int>,
-  terminals: Map<Text, Terminal>,
-  slots: Map<Text, Slot>,
-}
-
-fn check(holds: Bool, what: Str) {
-  if not holds { panic("expected that {what}") }
-}
-
-fn arrivals(slots: Map<Text, Slot>, terminal: Str, hour: Int) -> Int {
-  slots.count((_, slot) => slot.terminal == terminal and slot.hour == hour)
-}
 
 // Spreads arrivals over the first `hours` of the day. A terminal has two places to spare in each.
 fn make_schedule(hours: Int) -> Schedule {
@@ -52,68 +32,6 @@ fn make_schedule(hours: Int) -> Schedule {
   Schedule { runway: List.filled(24, slot_count / hours), terminals, slots }
 }
 
-fn token(carrier: Str) -> Text { "secret-test-token-{carrier}" }
-
-fn with_server<E>(port: net.Port, folder: Str, schedule: Schedule, work: fn() fails E) {
-  io.save("schedule.json", json.encode(schedule))
-  program = Env.get("PROGRAM") else panic("PROGRAM isn't set")
-  tokens = List.filled_by(carrier_count, i => "C{i}:{token("C{i}")}").join(",")
-  command = exec.any_program(program, [
-    "--listen",
-    "127.0.0.1:{port}",
-    "--schedule",
-    "schedule.json",
-    "--data",
-    folder,
-  ])
-  :started(server) = exec.start(command, exec.Start {
-    output: :pipe,
-    env: [exec.Variable { name: "TOKENS", value: tokens }],
-  }) else panic("the server didn't start")
-
-  check(Exec.stream(server, :output)?.next() is not none, "the server would listen")
-  work()
-  check(exec.stop(server, :term, 10s) is :exited(0), "the server would stop cleanly")
-}
-
-// ## A carrier's side of the protocol
-
-fn ask(edit connection: listener.Connection, line: Str) -> Text {
-  connection.send("{line}\n")
-  connection.read_line(1_024).utf8_lossy()
-}
-
-// Returns the words of each line.
-fn list(edit connection: listener.Connection, command: Str) -> List<List<Text>> {
-  count = ask(edit connection, command).trim_prefix("OK ").to_int() else panic("not a listing")
-  List.filled_by(
-    count,
-    _ => connection.read_line(1_024).utf8_lossy().words().map(word => Text(word)),
-  )
-}
-
-fn as_carrier<T: Owned, E>(
-  port: net.Port,
-  carrier: Str,
-  work: fn(edit listener.Connection) -> T fails E,
-) -> T {
-  socket = net.connect("127.0.0.1", port)
-  var connection = listener.wrap_outgoing(socket.id(), 60s)
-  check(ask(edit connection, "LOGIN {token(carrier)}") == "OK {carrier}", "{carrier} could sign in")
-  work(edit connection)
-}
-
-// Has all the carriers work at once, and returns their results.
-fn as_everyone<T: Owned, E>(
-  port: net.Port,
-  work: concurrent fn(edit listener.Connection, Str) -> T fails E,
-) -> List<T> {
-  tasks.map_index(
-    carrier_count,
-    i => as_carrier(port, "C{i}", connection => work(edit connection, "C{i}")),
-  )
-}
-
 fn offer_everything(port: net.Port, schedule: Schedule, window: concurrent fn(Int) -> Text) {
   _ = as_everyone(port, (connection, carrier) => {
     for name, slot in schedule.slots {
@@ -123,47 +41,6 @@ fn offer_everything(port: net.Port, schedule: Schedule, window: concurrent fn(In
         "{name} could be offered",
       )
     }
-  })
-}
-
-// Confirms matches until there are none left, and returns how many were committed.
-fn confirm_everything(port: net.Port) -> Int {
-  var commits = 0
-  loop {
-    replies = as_everyone(port, (connection, carrier) => {
-      own_legs = list(edit connection, "MATCHES").filter(leg => leg[1] == carrier)
-      own_legs.map(leg => ask(edit connection, "CONFIRM {leg[0]}"))
-    }).flat_map(each_reply => each_reply)
-
-    if replies.is_empty() { return commits }
-    commits += replies.count(reply => reply == "OK committed")
-  }
-}
-
-fn check_holdings(port: net.Port, schedule: Schedule) {
-  var slots = Map<Text, Slot>()
-  for i, lines in as_everyone(port, (connection, _) => list(edit connection, "SLOTS")) {
-    check(
-      lines.size == schedule.slots.count((_, slot) => slot.carrier == "C{i}"),
-      "C{i} kept its share",
-    )
-    for line in lines {
-      hour = line[1].to_int() else panic("not an hour")
-      slots[line[0]] = Slot { hour, kind: line[2], carrier: "C{i}", terminal: line[3] }
-    }
-  }
-
-  check(slots.size == slot_count, "each slot has one holder")
-  for name, terminal in schedule.terminals {
-    for hour, allowed in terminal.arrivals {
-      check(arrivals(slots, name, hour) <= allowed, "{name} is within its limit in hour {hour}")
-    }
-  }
-}
-
-fn holdings_and_trades(port: net.Port) -> List<List<List<Text>>> {
-  as_everyone(port, (connection, _) => {
-    list(edit connection, "SLOTS") + list(edit connection, "TRADES")
   })
 }
 

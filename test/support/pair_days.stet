@@ -1,0 +1,119 @@
+// Sessions in which pairs are traded.
+import net
+import random
+import ./rig {
+  as_carrier, as_everyone, ask, carrier_count, check, check_holdings, confirm_everything,
+  holdings_and_trades, Schedule, Slot, slot_count, Terminal, with_server,
+}
+
+// A schedule whose limits are never reached, and the lines that offer its slots.
+type Day { slots: Map<Text, Slot> = Map(), postings: List<(Text, Text)> = [] }
+
+fn Day.add_slot(edit self, carrier: Str, kind: Str, hour: Int) -> Text {
+  name = "S{@slots.size}"
+  @slots[name] = Slot { hour, kind, carrier, terminal: "T0" }
+  name
+}
+
+fn Day.add_single(edit self, carrier: Str, kind: Str, hour: Int, window: Str) {
+  slot = @add_slot(carrier, kind, hour)
+  @postings.push((carrier, "OFFER {slot} {window}"))
+}
+
+// The aircraft now stays for an hour.
+fn Day.add_pair(edit self, carrier: Str, lands: Int, windows: (Str, Str), ground: Int) {
+  arrival = @add_slot(carrier, "arrival", lands)
+  departure = @add_slot(carrier, "departure", lands + 1)
+  @postings.push((carrier, "PAIR {arrival} {windows.0} {departure} {windows.1} {ground}"))
+}
+
+// Adds slots that aren't offered, until there are `size` in all.
+fn Day.schedule(edit self, size: Int) -> Schedule {
+  while @slots.size < size { _ = @add_slot("C0", "arrival", @slots.size % 24) }
+  limits = List.filled(24, size)
+  terminals: Map<Text, Terminal> =
+    Map.of_pairs([("T0", Terminal { arrivals: limits, departures: limits })])
+  Schedule { runway: limits, terminals, slots: @slots }
+}
+
+// Returns how long the reply took.
+fn time_request(port: net.Port, carrier: Str, line: Str, reply: Str = "OK") -> Duration {
+  as_carrier(port, carrier, connection => {
+    started = Clock.monotonic()
+    check(ask(edit connection, line) == reply, "{line} got {reply}")
+    Clock.monotonic() - started
+  })
+}
+
+fn post_all(port: net.Port, postings: [(Text, Text)]) {
+  _ = as_everyone(port, (connection, carrier) => {
+    for (poster, line) in postings {
+      if poster == carrier { check(ask(edit connection, line) == "OK", line) }
+    }
+  })
+}
+
+// Every aircraft asks to move by an hour or two. Then the server is started again.
+pub fn busy_day_of_pairs(port: net.Port) {
+  var rng = random.new(2), day = Day {}
+  for number in 0..slot_count / 2 {
+    lands = 5 + rng.below(15)
+    first = if rng.below(2) == 0 { lands + 1 } else { lands - 2 }
+    day.add_pair(
+      "C{number % carrier_count}",
+      lands,
+      ("{first} {first + 1}", "{first + 1} {first + 2}"),
+      1,
+    )
+  }
+
+  schedule = day.schedule(slot_count)
+  var listings = List<List<List<Text>>>()
+  with_server(port, "busy_day_of_pairs", schedule, () => {
+    post_all(port, day.postings)
+    check(confirm_everything(port) > slot_count / 8, "most pairs were traded")
+    check_holdings(port, schedule)
+    listings = holdings_and_trades(port)
+  })
+
+  with_server(port, "busy_day_of_pairs", schedule, () => {
+    check(holdings_and_trades(port) == listings, "a restart changed no slot or trade")
+  })
+}
+
+// The worst case for pairs. Each takes any hours, so nearly any two or three make both cycles, but
+// they all ask for more ground time than they have, and no single offer has any to spare. Then two
+// more offers make a cycle, and both the first of them and its commit have to rule out every match
+// again. Returns how long those two requests took.
+pub fn short_of_ground_time(port: net.Port, pairs: Int, singles: Int, size: Int) -> List<Duration> {
+  var day = Day {}
+  for number in 0..singles {
+    (kind, hour) = if number % 2 == 0 {
+      ("arrival", 23 - number / 2 % 10)
+    } else {
+      ("departure", 0)
+    }
+
+    day.add_single("C0", kind, hour, "0 23")
+  }
+
+  for number in 0..pairs {
+    day.add_pair("C{1 + number % 59}", 1 + number % 12, ("0 23", "0 23"), 2)
+  }
+
+  (one, other) = (day.add_slot("C1", "arrival", 5), day.add_slot("C2", "arrival", 6))
+
+  var times = List<Duration>()
+  with_server(port, "short_of_ground_time_{pairs}", day.schedule(size), () => {
+    post_all(port, day.postings[..singles])
+    post_all(port, day.postings[singles..])
+    times.push(time_request(port, "C1", "OFFER {one} 6 6"))
+    _ = time_request(port, "C2", "OFFER {other} 5 5")
+    _ = time_request(port, "C1", "CONFIRM 1", "OK waiting")
+    times.push(time_request(port, "C2", "CONFIRM 1", "OK committed"))
+    check(confirm_everything(port) == 0, "no pair was matched")
+  })
+
+  Console.print("With {pairs} pairs, an offer and a commit took {times}.")
+  times
+}
