@@ -187,6 +187,7 @@ pub fn Airport.trade(edit self, swap: Swap) {
   claim succeeds == (old self).has_room_for(swap)
   claim if fails Breach(breach) { (old self).is_first_breach(swap, breach) }
 
+  prove every name in swap.slots() { @slots.has(name) }
   (slots, moves) = @propose(swap)
   if limits.first_breach(@counts, moves) is some(breach) { fail breach }
   @slots = slots

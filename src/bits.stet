@@ -4,6 +4,8 @@ import bitset { BitSet }
 
 // Returns the set of the numbers below `size` that pass the test.
 pub fn select(size: Size, is_member: fn(Size) -> Bool) -> BitSet {
+  claim every n: Int { result.has(n) == (0 <= n < size and is_member(n)) }
+
   var set = BitSet.new()
   for number in 0..size {
     invariant every n: Int { set.has(n) == (0 <= n < number and is_member(n)) }

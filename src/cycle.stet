@@ -20,3 +20,25 @@ pub fn Cycle.legs(self) -> List<Leg> {
   c = @slots.get(2) else return [Leg { gives: a, gets: b }, Leg { gives: b, gets: a }]
   [Leg { gives: a, gets: b }, Leg { gives: b, gets: c }, Leg { gives: c, gets: a }]
 }
+
+// The slot that this one's holder gets.
+pub spec fn Cycle.next(self, name: Name) -> Name {
+  if name == @slots[0] {
+    @slots[1]
+  } else if name == @slots[@slots.size - 1] {
+    @slots[0]
+  } else {
+    @slots[2 % @slots.size]
+  }
+}
+
+// The slot whose holder gets this one.
+pub spec fn Cycle.previous(self, name: Name) -> Name {
+  if name == @slots[0] {
+    @slots[@slots.size - 1]
+  } else if name == @slots[1] {
+    @slots[0]
+  } else {
+    @slots[1]
+  }
+}

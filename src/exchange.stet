@@ -4,7 +4,7 @@ import ./cycle { Cycle, Leg }
 import ./limits { Breach }
 import ./offer { Offer, Pair, Window }
 import ./pair_search
-import ./possible { has_whole_pairs, is_allowed, keeps_pairs, suits_everyone }
+import ./possible { has_whole_pairs, is_allowed, keeps_pairs, pair_of, suits_everyone }
 import ./rejection { Rejection }
 import ./search
 import ./slot { Hour, Name, Slot }
@@ -45,17 +45,7 @@ pub type Exchange {
   claim every _, pending in @matches { keeps_pairs(@airport, @offers, pending.swap) }
 
   // Nobody trades with itself, or uses up a slot's one trade to stay in the same hour.
-  claim every _, pending in @matches {
-    every cycle in pending.swap.cycles() {
-      every name in cycle.slots {
-        every other in cycle.slots {
-          name == other
-            or (@airport.slots.get(name)?.carrier != @airport.slots.get(other)?.carrier
-              and @airport.slots.get(name)?.hour != @airport.slots.get(other)?.hour)
-        }
-      }
-    }
-  }
+  claim every _, pending in @matches { has_different_parties(@airport, pending.swap) }
 
   // An offer is in one match at a time.
   claim every id, pending in @matches {
@@ -121,6 +111,19 @@ pub type Exchange {
   claim every method except [post, post_pair] {
     every name, offer in @offers { has_terms(old @offers, name, offer.window, offer.pair) }
   }
+
+// In each cycle, no two slots have the same carrier or the same hour.
+spec fn has_different_parties(airport: Airport, swap: Swap) -> Bool {
+  every cycle in swap.cycles() {
+    every name in cycle.slots {
+      every other in cycle.slots {
+        name == other
+          or (airport.slots.get(name)?.carrier != airport.slots.get(other)?.carrier
+            and airport.slots.get(name)?.hour != airport.slots.get(other)?.hour)
+      }
+    }
+  }
+}
 
 pub fn Exchange.new(take airport: Airport) -> Exchange {
   proved require airport.traded.is_empty()
@@ -250,7 +253,9 @@ pub fn Exchange.post(edit self, carrier: Str, slot: Name, window: Window) {
   claim every id, pending in old @matches { @matches.get(id) == pending }
 
   @check_offer(carrier, slot, window)
+  proof @has_whole_offers()
   @offers[slot] = Offer { window }
+  proof stay_valid(old self, @airport, @offers, @matches)
   proof stays_settled(old self, self, [slot])
   @propose_matches([slot])
 }
@@ -301,8 +306,10 @@ pub fn Exchange.post_pair(edit self, carrier: Str, pair: Pair) {
   if arrival.kind != :arrival or departure.kind != :departure { fail Rejection.wrong_kind }
   if not pair.can_leave_ground_time(arrival.hour, departure.hour) { fail Rejection.no_ground_time }
 
+  proof @has_whole_offers()
   @offers[pair.arrival] = Offer { window: pair.arrival_window, pair }
   @offers[pair.departure] = Offer { window: pair.departure_window, pair }
+  proof stay_valid(old self, @airport, @offers, @matches)
   proof stays_settled(old self, self, [pair.arrival, pair.departure])
   @propose_matches([pair.arrival, pair.departure])
 }
@@ -342,17 +349,24 @@ pub fn Exchange.withdraw(edit self, carrier: Str, slot: Name) {
   if not @holds(carrier, slot) { fail Rejection.not_your_slot }
   pair = copy (@offers.get(slot) else fail Rejection.no_such_offer).pair
 
+  proof @has_whole_offers()
+  proof @pairs_are_apart(slot)
   canceled = @matches.values().filter(pending => pending.swap.has(slot))
   @matches.retain((_, pending) => not pending.swap.has(slot))
   @offers.retain((name, _) => name != slot and not (pair is some(both) and both.has(name)))
-  prove every _, pending in @matches { suits_everyone(@airport, old @offers, pending.swap) }
-  prove every _, pending in @matches {
-    every leg in pending.swap.legs() {
-      identical(@offers.get(leg.gives), (old @offers).get(leg.gives))
-    }
-  }
+  proof pairs_stay_whole(old self, @airport, @offers)
+  proof stay_valid(old self, @airport, @offers, @matches)
 
   freed = canceled.flat_map(pending => pending.swap.slots())
+  prove every pending in canceled {
+    every name in pending.swap.slots() { freed.has(name) }
+  }
+
+  prove every id, pending in old @matches { @matches.get(id) == pending or canceled.has(pending) }
+  prove every name: Name {
+    freed.has(name) or @is_matched(name) or not (old self).is_matched(name)
+  }
+
   proof stays_settled(old self, self, freed)
   @propose_matches(freed)
 }
@@ -361,7 +375,23 @@ pub fn Exchange.withdraw(edit self, carrier: Str, slot: Name) {
 
 // Returns the match, and the legs in which the carrier gives up a slot.
 fn Exchange.match_naming(self, carrier: Str, id: MatchId) -> (Match, List<Leg>) {
+  claim succeeds == @can_answer(carrier, id)
+  claim if fails { fails :no_such_match }
+  claim if succeeds {
+    identical(@matches.get(id), result.0)
+      and (every leg: Leg {
+        result.1.has(leg) == (result.0.swap.legs().has(leg) and @holds(carrier, leg.gives))
+      })
+      and (every leg in result.1 {
+        result.0.swap.has(leg.gives) and @offers.has(leg.gives) and @holds(carrier, leg.gives)
+      })
+      and every name in result.0.swap.slots() {
+        @holds(carrier, name) == result.1.any(leg => leg.gives == name)
+      }
+  }
+
   pending = @matches.get(id) else fail Rejection.no_such_match
+  proof pending.swap.legs_have_its_slots()
   own = pending.swap.legs().filter(leg => @holds(carrier, leg.gives))
   if own.is_empty() { fail Rejection.no_such_match }
   (pending, own)
@@ -402,17 +432,23 @@ pub fn Exchange.refuse(edit self, carrier: Str, id: MatchId) {
 
   (pending, own) = @match_naming(carrier, id)
   @matches.retain((other_id, _) => other_id != id)
-  for leg in own { @offers[leg.gives].refused.add(leg.gets) }
-  prove every name, offer in old @offers { @offers.get(name)?.window == offer.window }
-  prove every _, other in @matches { suits_everyone(@airport, old @offers, other.swap) }
-  prove every _, other in @matches {
-    every each in other.swap.legs() {
-      identical(@offers.get(each.gives), (old @offers).get(each.gives))
-    }
-  }
-
+  turn_down(edit @offers, own)
+  prove every name, offer in old @offers { has_terms(@offers, name, offer.window, offer.pair) }
+  proof others_stay_valid(old self, id, @airport, @offers, @matches)
+  proof refusal_keeps_pairs_whole(old self, @offers, own)
   proof stays_settled(old self, self, pending.swap.slots())
   @propose_matches(pending.swap.slots())
+}
+
+fn turn_down(edit offers: Map<Name, Offer>, legs: [Leg]) {
+  proved require every leg in legs { offers.has(leg.gives) }
+  claim has_turned_down(old offers, offers, legs)
+
+  for at, leg in legs {
+    invariant has_turned_down(old offers, offers, legs[..at])
+
+    offers[leg.gives].refused.add(leg.gets)
+  }
 }
 
 // The last carrier to confirm commits the match. Confirming twice does no harm.
@@ -500,11 +536,14 @@ pub fn Exchange.confirm(edit self, carrier: Str, id: MatchId) -> Outcome {
   }
 
   (pending, own) = @match_naming(carrier, id)
+  proof @has_whole_offers()
   if pending.swap.slots().all(name => @holds(carrier, name) or pending.confirmed.has(name)) {
     return @commit(id)
   }
 
-  @matches[id].confirmed.extend(own.map(leg => leg.gives))
+  slots = own.map(leg => leg.gives)
+  prove every name in pending.swap.slots() { slots.has(name) == @holds(carrier, name) }
+  @matches[id].confirmed.extend(slots)
   proof stays_settled(old self, self, [])
   :waiting
 }
@@ -552,6 +591,13 @@ fn Exchange.commit(edit self, id: MatchId) -> Outcome {
     :canceled(breach) => (old @airport).is_first_breach((old @matches)[id].swap, breach)
   }
 
+  claim every name, offer in old @offers {
+    if offer.pair is some(pair) and @airport.traded.has(name) {
+      result is :committed
+        and has_turned_around(old @airport, @airport, (old @matches)[id].swap, pair)
+    }
+  }
+
   claim not @matches.has(id)
   claim every other_id, pending in old @matches {
     other_id == id or @matches.get(other_id) == pending
@@ -568,6 +614,9 @@ fn Exchange.commit(edit self, id: MatchId) -> Outcome {
 
   swap = copy @matches[id].swap
   slots = swap.slots()
+  proof can_be_traded(self, id)
+  proof @has_whole_offers()
+  proof swap.legs_have_its_slots()
   @airport.trade(swap) catch breach {
     @matches.retain((other_id, _) => other_id != id)
     proof stays_settled(old self, self, slots)
@@ -578,17 +627,14 @@ fn Exchange.commit(edit self, id: MatchId) -> Outcome {
   @matches.retain((other_id, _) => other_id != id)
   @offers.retain((name, _) => not swap.has(name))
   @trades.append(trades_of(id, swap))
-  prove every _, pending in @matches { suits_everyone(old @airport, old @offers, pending.swap) }
-  prove every _, pending in @matches {
-    every leg in pending.swap.legs() { not swap.has(leg.gives) and not swap.has(leg.gets) }
-  }
+  proof commit_keeps_pairs_whole(old self, id, @airport, @offers)
+  proof others_stay_valid(old self, id, @airport, @offers, @matches)
+  proof trades_stay_apart(old self, id, swap, @trades, @airport.traded)
+  proof turns_around(old @airport, @airport, old @offers, swap)
 
-  prove every _, pending in @matches {
-    every leg in pending.swap.legs() {
-      identical(@offers.get(leg.gives), (old @offers).get(leg.gives))
-        and @airport.slots.get(leg.gives) == (old @airport).slots.get(leg.gives)
-        and @airport.slots.get(leg.gets) == (old @airport).slots.get(leg.gets)
-    }
+  prove every name in slots {
+    @airport.slots.has(name)
+      and @airport.slots.get(name)?.hour == (old @airport).slots.get(name)?.hour
   }
 
   // The flights that moved may have left room for others in their hours.
@@ -612,12 +658,39 @@ fn Exchange.propose_matches(edit self, starts: [Name]) {
 
   // Cycles of single offers have the fewest legs, so they come first.
   paired = @offers.filter_map((name, offer) => if offer.pair is none { none } else { copy name })
+  prove every name: Name { paired.has(name) == (pair_of(@offers, name) is not none) }
+  @propose_cycles(starts, paired)
+  if not paired.is_empty() { @propose_with_pairs(starts) }
+}
+
+fn Exchange.propose_cycles(edit self, starts: [Name], paired: [Name]) {
+  proved require every name: Name { paired.has(name) == (pair_of(@offers, name) is not none) }
+  claim every id, pending in old @matches { @matches.get(id) == pending }
+  claim identical(@offers, old @offers)
+  claim every swap: Swap {
+    if swap is :single(_) { @has_seen_to(swap, starts) }
+  }
+
   var unavailable = @matched_slots()
   unavailable.extend(paired)
   cycles = search.find_cycles(@airport, @offers, unavailable, Set.of(starts))
-  @propose(cycles.map(cycle => Swap.single(cycle)))
+  swaps = cycles.map(cycle => Swap.single(cycle))
+  @propose(swaps)
+  prove every name: Name {
+    if search.is_used(unavailable, cycles, name) { paired.has(name) or @is_matched(name) }
+  }
 
-  if paired.is_empty() { return }
+  prove every cycle: Cycle { @has_seen_to(:single(cycle), starts) }
+}
+
+fn Exchange.propose_with_pairs(edit self, starts: [Name]) {
+  claim every id, pending in old @matches { @matches.get(id) == pending }
+  claim identical(@offers, old @offers)
+  claim every swap: Swap {
+    if swap is :paired(_, _) { @has_seen_to(swap, starts) }
+  }
+
+  proof @has_whole_offers()
   @propose(pair_search.find_swaps(@airport, @offers, @matched_slots(), Set.of(starts)))
 }
 
@@ -628,7 +701,33 @@ fn Exchange.matched_slots(self) -> Set<Name> {
 }
 
 fn Exchange.propose(edit self, swaps: [Swap]) {
-  for swap in swaps {
+  proved require every swap in swaps { is_allowed(@airport, @offers, swap) }
+  proved require every swap in swaps {
+    every name in swap.slots() { not @is_matched(name) }
+  }
+
+  proved require every i, swap in swaps {
+    every earlier in swaps[..i] { are_apart(swap, earlier) }
+  }
+
+  claim every id, pending in old @matches { @matches.get(id) == pending }
+  claim identical(@offers, old @offers)
+  claim every name: Name {
+    if (old self).is_matched(name) or swaps.any(swap => swap.has(name)) { @is_matched(name) }
+  }
+
+  for at, swap in swaps {
+    invariant every _, pending in @matches {
+      every later in swaps[at..] { are_apart(later, pending.swap) }
+    }
+
+    invariant every name: Name {
+      if (old self).is_matched(name) or swaps[..at].any(done => done.has(name)) {
+        @is_matched(name)
+      }
+    }
+
+    proof parties_differ(@airport, @offers, swap)
     @last_match_id += 1
     @matches[@last_match_id] = Match { swap }
   }

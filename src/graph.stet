@@ -6,10 +6,58 @@ import ./bits { first_in_all, select }
 import ./node { Node }
 import ./slot { Hour, hours_per_day, Name, Slot }
 
+part proofs/graph
+
 pub type Graph {
   pub readonly hours: List<Hour>,      // Of each offer's own slot, or 0 if it has none.
   pub readonly targets: List<BitSet>,  // For each offer, those whose slots it can move to.
   pub readonly sources: List<BitSet>,  // And those that can move to its slot.
+}
+  claim @targets.size == @hours.size and @sources.size == @hours.size
+  claim every from: Int, to: Int {
+    (0 <= from < @targets.size and @targets[from].has(to))
+      == (0 <= to < @sources.size and @sources[to].has(from))
+  }
+
+  claim every at, own in @targets { not own.has(at) }
+
+pub spec fn Graph.leads(self, from: Int, to: Int) -> Bool {
+  0 <= from < @targets.size and @targets[from].has(to)
+}
+
+// The graph has the nodes' hours, and exactly the legs that they allow.
+pub spec fn Graph.describes(self, nodes: [Node?]) -> Bool {
+  @hours.size == nodes.size
+    and (every at, entry in nodes {
+      if entry is some(node) { @hours[at] == node.slot.hour }
+    })
+    and every from: Int, to: Int { @leads(from, to) == can_move(nodes, from, to) }
+}
+
+pub spec fn can_move(nodes: [Node?], from: Int, to: Int) -> Bool {
+  node_at(nodes, from) is some(giver)
+    and node_at(nodes, to) is some(next)
+    and giver.can_move_to(next)
+}
+
+pub spec fn node_at(nodes: [Node?], at: Int) -> Node? {
+  if 0 <= at < nodes.size { nodes[at] } else { none }
+}
+
+pub spec fn are_of_one_kind(nodes: [Node?]) -> Bool {
+  every one in nodes {
+    every other in nodes {
+      if one is some(a) and other is some(b) { a.slot.kind == b.slot.kind }
+    }
+  }
+}
+
+pub spec fn are_distinct(nodes: [Node?]) -> Bool {
+  every i, one in nodes {
+    every j, other in nodes {
+      if one is some(a) and other is some(b) and a.name == b.name { i == j }
+    }
+  }
 }
 
 // A chain of legs from one offer to another. The former gets the slot of `first`, and `last` gets
@@ -22,21 +70,48 @@ pub type Stops = Int where 0 <= it <= 2
 // Trying every two nodes in turn would take too long when there are thousands, so this works on
 // groups of them.
 pub fn Graph.new(nodes: [Node?]) -> Graph {
+  proved require are_distinct(nodes) and are_of_one_kind(nodes)
+  claim result.describes(nodes)
+
   groups = Groups(nodes)
   Graph {
     hours: nodes.map(node => node?.slot.hour else 0),
     targets: nodes.map(node => if node is some(from) {
-      groups.targets(from)
+      groups.targets(nodes, from)
     } else {
       BitSet.new()
     }),
-    sources: nodes.map(node => if node is some(to) { groups.sources(to) } else { BitSet.new() }),
+    sources: nodes.map(node => if node is some(to) {
+      groups.sources(nodes, to)
+    } else {
+      BitSet.new()
+    }),
   }
 }
 
 // Returns whether either offer can move to the other's slot, as any two in a cycle have to.
 pub fn Graph.links(self, one: Size, other: Size) -> Bool {
+  proved require one < @hours.size
+  claim result == (@leads(one, other) or @leads(other, one))
+
   @targets[one].has(other) or @sources[one].has(other)
+}
+
+pub spec fn Graph.is_route(
+  self,
+  from: Int,
+  to: Int,
+  stops: Int,
+  singles: BitSet,
+  route: Route,
+) -> Bool {
+  Route { first, last } = route
+  if stops == 0 { return first == to and last == from and @leads(from, to) }
+  singles.has(first)
+    and singles.has(last)
+    and @leads(from, first)
+    and (if stops == 1 { first == last } else { @leads(first, last) })
+    and @leads(last, to)
 }
 
 // Returns the route whose first offer is the oldest in `firsts`, and then whose last is oldest.
@@ -48,6 +123,14 @@ pub fn Graph.route(
   singles: BitSet,
   firsts: BitSet,
 ) -> Route? {
+  proved require from < @hours.size and to < @hours.size
+  claim match result {
+    some(route) => @is_route(from, to, stops, singles, route) and firsts.has(route.first)
+    none => every route: Route {
+      not (@is_route(from, to, stops, singles, route) and firsts.has(route.first))
+    }
+  }
+
   targets = @targets[from]
   if stops == 0 {
     return if targets.has(to) and firsts.has(to) { Route { first: to, last: from } } else { none }
@@ -61,7 +144,14 @@ pub fn Graph.route(
   var candidates = copy singles
   candidates.retain_all(targets)
   candidates.retain_all(firsts)
-  for first in candidates.list() {
+  listed = candidates.list()
+  for at, first in listed {
+    invariant every done in listed[..at] {
+      every last: Int {
+        not (singles.has(last) and @leads(done, last) and @leads(last, to))
+      }
+    }
+
     last = first_in_all([singles, @targets[first], @sources[to]]) else continue
     return Route { first, last }
   }
@@ -80,6 +170,10 @@ type Groups {
 }
 
 fn by_hour(nodes: [Node?], is_member: fn(Node, Hour) -> Bool) -> List<BitSet> {
+  claim result.size == hours_per_day and every hour: Hour, at: Int {
+    result[hour].has(at) == (node_at(nodes, at) is some(node) and is_member(node, hour))
+  }
+
   List.filled_by(hours_per_day, hour => {
     select(nodes.size, position => nodes[position] is some(node) and is_member(node, hour))
   })
@@ -90,6 +184,9 @@ fn wants_hour(node: Node, hour: Hour) -> Bool {
 }
 
 fn Groups.new(nodes: [Node?]) -> Groups {
+  proved require are_distinct(nodes)
+  claim result.has_hours(nodes) and result.has_names(nodes, nodes.size)
+
   var groups = Groups {
     in_hour: by_hour(nodes, (node, hour) => node.slot.hour == hour),
     wanting: by_hour(nodes, (node, hour) => wants_hour(node, hour)),
@@ -97,10 +194,12 @@ fn Groups.new(nodes: [Node?]) -> Groups {
   }
 
   for position, entry in nodes {
+    invariant groups.has_names(nodes, position) and groups.has_hours(nodes)
+
     node = entry else continue
     join(edit groups.by_terminal, node.slot.terminal, position)
     join(edit groups.by_carrier, node.slot.carrier, position)
-    for name in node.offer.refused { join(edit groups.by_refused_slot, name, position) }
+    join_all(edit groups.by_refused_slot, node.offer.refused, position)
     groups.positions[node.name] = position
   }
 
@@ -108,26 +207,84 @@ fn Groups.new(nodes: [Node?]) -> Groups {
 }
 
 fn join(edit groups: Map<Name, BitSet>, name: Name, position: Size) {
+  claim every key: Name, at: Int {
+    is_in(groups, key, at) == (is_in(old groups, key, at) or (key == name and at == position))
+  }
+
   groups.get_or_insert(name, BitSet.new()).add(position)
 }
 
-fn Groups.targets(self, from: Node) -> BitSet {
+fn join_all(edit groups: Map<Name, BitSet>, names: Set<Name>, position: Size) {
+  claim every key: Name, at: Int {
+    is_in(groups, key, at) == (is_in(old groups, key, at) or (names.has(key) and at == position))
+  }
+
+  for name in names {
+    invariant every key: Name, at: Int {
+      is_in(groups, key, at)
+        == (is_in(old groups, key, at)
+          or (names.has(key) and not _rest.has(key) and at == position))
+    }
+
+    join(edit groups, name, position)
+  }
+}
+
+fn Groups.targets(self, nodes: [Node?], from: Node) -> BitSet {
+  proved require @has_hours(nodes) and @has_names(nodes, nodes.size)
+  proved require every entry in nodes {
+    if entry is some(node) { node.slot.kind == from.slot.kind }
+  }
+
+  claim every at: Int {
+    result.has(at) == (node_at(nodes, at) is some(to) and from.can_move_to(to))
+  }
+
   var wanted = BitSet.new(), with_room = BitSet.new()
   for hour in 0..hours_per_day {
+    invariant every at: Int {
+      wanted.has(at)
+        == (node_at(nodes, at) is some(to)
+          and to.slot.hour < hour
+          and wants_hour(from, to.slot.hour))
+    }
+
+    invariant every at: Int {
+      with_room.has(at)
+        == (wanted.has(at) and node_at(nodes, at) is some(to) and from.has_room[to.slot.hour])
+    }
+
     if not wants_hour(from, hour) { continue }
     wanted.add_all(@in_hour[hour])
     if from.has_room[hour] { with_room.add_all(@in_hour[hour]) }
   }
 
   var targets = @narrow(wanted, with_room, from.slot)
+  spec unrefused = targets
   for name in from.offer.refused {
+    invariant every at: Int {
+      targets.has(at)
+        == (unrefused.has(at)
+          and node_at(nodes, at) is some(to)
+          and (_rest.has(to.name) or not from.offer.refused.has(to.name)))
+    }
+
     if @positions.get(name) is some(position) { targets.remove(position) }
   }
 
   targets
 }
 
-fn Groups.sources(self, to: Node) -> BitSet {
+fn Groups.sources(self, nodes: [Node?], to: Node) -> BitSet {
+  proved require @has_hours(nodes) and @has_names(nodes, nodes.size)
+  proved require every entry in nodes {
+    if entry is some(node) { node.slot.kind == to.slot.kind }
+  }
+
+  claim every at: Int {
+    result.has(at) == (node_at(nodes, at) is some(from) and from.can_move_to(to))
+  }
+
   var sources = @narrow(@wanting[to.slot.hour], @with_room[to.slot.hour], to.slot)
   if @by_refused_slot.get(to.name) is some(refusers) { sources.remove_all(refusers) }
   sources
@@ -135,6 +292,13 @@ fn Groups.sources(self, to: Node) -> BitSet {
 
 // A leg is between two carriers, and only needs room if it's between two terminals.
 fn Groups.narrow(self, others: BitSet, with_room: BitSet, slot: Slot) -> BitSet {
+  claim every at: Int {
+    result.has(at)
+      == (others.has(at)
+        and (with_room.has(at) or is_in(@by_terminal, slot.terminal, at))
+        and not is_in(@by_carrier, slot.carrier, at))
+  }
+
   var kept = copy with_room
   if @by_terminal.get(slot.terminal) is some(same) { kept.add_all(same) }
   kept.retain_all(others)

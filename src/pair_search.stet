@@ -1,18 +1,26 @@
 // Finds matches with pairs among the open offers. As in search.stet, each leg is judged by itself,
 // which still works for two cycles, since no terminal's limit covers both kinds of flight.
-import bitset { BitSet }
 import ./airport { Airport }
 import ./bits { select }
-import ./board { Board, Plan, Pool }
+import ./board { after, Board, is_cycle, passes, Plan }
 import ./cycle { Cycle }
 import ./graph { Graph, Route }
 import ./node { Node, room_at_terminals }
-import ./offer { Offer }
-import ./slot { Hour, Name }
-import ./swap { Swap }
+import ./offer { Offer, Pair }
+import ./possible { can_move, has_whole_pairs, is_allowed, keeps_pairs, pair_of }
+import ./slot { Hour, Kind, Name }
+import ./swap { are_apart, Swap }
+
+part proofs/pair_search
 
 // An offer that isn't in a match. A pair has both slots, and a single offer has one.
 data Entry { arrival: Node?, departure: Node?, ground: Hour = 0 }
+
+fn Entry.node(self, kind: Kind) -> Node? {
+  if kind is :arrival { @arrival } else { @departure }
+}
+
+fn Entry.is_pair(self) -> Bool { @arrival is not none and @departure is not none }
 
 // Takes matches in the order that NOTES.md gives, until none is left that has a slot in `starts`.
 pub fn find_swaps(
@@ -21,38 +29,70 @@ pub fn find_swaps(
   matched: Set<Name>,
   starts: Set<Name>,
 ) -> List<Swap> {
-  entries = unmatched_entries(airport, offers, matched)
-  leaders = possible_leaders(entries, starts)
-  if leaders.is_empty() { return [] }
+  proved require every name, _ in offers { airport.slots.has(name) }
+  proved require has_whole_pairs(airport, offers) and splits_no_pair(offers, matched)
+  claim every swap in result { is_allowed(airport, offers, swap) }
 
-  (arrivals, departures) =
-    (entries.map(entry => entry.arrival), entries.map(entry => entry.departure))
-  board = Board(Graph(arrivals), Graph(departures), entries.map(entry => entry.ground))
-  var taken = BitSet.new(), swaps = List<Swap>()
-  for legs in 4..7 {
-    for pair in leaders {
-      if taken.has(pair) { continue }
-      plan = board.best_plan(pair, legs, pool_for(entries, taken, pair)) else continue
-      for member in [
-        pair,
-        plan.arrivals.first,
-        plan.arrivals.last,
-        plan.departures.first,
-        plan.departures.last,
-      ] {
-        taken.add(member)
+  // The matches share no offer, and use none that's in `matched`.
+  claim every swap in result {
+    every name in swap.slots() { not matched.has(name) }
+  }
+
+  claim every i, swap in result {
+    every earlier in result[..i] { are_apart(swap, earlier) }
+  }
+
+  // No possible match with a pair and one of `starts` is left with all of its offers free.
+  claim every swap: Swap {
+    if swap is :paired(_, _)
+        and is_allowed(airport, offers, swap)
+        and swap.slots().any(name => starts.has(name)) {
+      any name in swap.slots() {
+        matched.has(name) or any found in result { found.has(name) }
       }
-
-      swaps.push(
-        :paired(
-          cycle_of(arrivals, pair, plan.arrivals),
-          cycle_of(departures, pair, plan.departures),
-        )
-      )
     }
   }
 
+  entries = unmatched_entries(airport, offers, matched)
+  leaders = possible_leaders(entries, starts)
+  prove every swap: Swap {
+    if is_wanted(airport, offers, matched, starts, swap) { not leaders.is_empty() }
+  } by {
+    has_leader(airport, offers, matched, starts, entries, leaders, swap)
+  }
+
+  if leaders.is_empty() { return [] }
+
+  board = board_of(airport, offers, entries)
+  plans = board.take_plans(leaders)
+  var swaps = List<Swap>()
+  for at, plan in plans {
+    invariant swaps.size == at
+    invariant every i, swap in swaps {
+      is_allowed(airport, offers, swap) and is_made_of(entries, plans[i], swap)
+    }
+
+    swaps.push(swap_of(airport, offers, entries, board, plan))
+  }
+
+  proof are_apart_too(entries, matched, plans, swaps)
+  prove every swap: Swap {
+    if is_wanted(airport, offers, matched, starts, swap) {
+      any name in swap.slots() {
+        any found in swaps { found.has(name) }
+      }
+    }
+  } by {
+    none_is_left(airport, offers, matched, starts, entries, leaders, board, plans, swaps, swap)
+  }
+
   swaps
+}
+
+pub spec fn splits_no_pair(offers: Map<Name, Offer>, matched: Set<Name>) -> Bool {
+  every _, offer in offers {
+    if offer.pair is some(pair) { matched.has(pair.arrival) == matched.has(pair.departure) }
+  }
 }
 
 fn unmatched_entries(
@@ -60,9 +100,28 @@ fn unmatched_entries(
   offers: Map<Name, Offer>,
   matched: Set<Name>,
 ) -> List<Entry> {
+  proved require every name, _ in offers { airport.slots.has(name) }
+  proved require has_whole_pairs(airport, offers) and splits_no_pair(offers, matched)
+  claim are_true(airport, offers, result) and are_the_unmatched(offers, matched, result)
+
   room = room_at_terminals(airport)
   var entries = List<Entry>()
   for name, offer in offers {
+    invariant every entry in entries {
+      entry.is_true(airport, offers) and not _rest.has(entry.key()) and not matched.has(entry.key())
+    }
+
+    invariant every i, entry in entries {
+      every earlier in entries[..i] { entry.key() != earlier.key() }
+    }
+
+    invariant every done, _ in offers {
+      _rest.has(done)
+        or matched.has(done)
+        or key_of(offers, done) != done
+        or any entry in entries { entry.key() == done }
+    }
+
     if matched.has(name) { continue }
     node = Node(airport, room, name, offer)
     match offer.pair {
@@ -77,50 +136,109 @@ fn unmatched_entries(
     }
   }
 
+  proof keys_decide(airport, offers, matched, entries)
   entries
 }
-
-fn Entry.is_pair(self) -> Bool { @arrival is not none and @departure is not none }
 
 // Returns the pairs that could be the newest in a match that has a slot in `starts`. In a cycle of
 // two or three, any two offers are next to each other.
 fn possible_leaders(entries: [Entry], starts: Set<Name>) -> List<Size> {
-  started = select(entries.size, at => {
-    Entry { arrival, departure, .. } = entries[at]
-    (arrival is some(node) and starts.has(node.name))
-      or (departure is some(node) and starts.has(node.name))
-  }).list()
+  claim are_leaders(entries, starts, result)
 
-  select(entries.size, at => {
-    entries[at].is_pair() and started.any(start => {
-      start == at
-        or ((start < at or not entries[start].is_pair()) and entries[at].links(entries[start]))
-    })
-  }).list()
+  started = select(entries.size, at => entries[at].has_any(starts)).list()
+  var leaders = List<Size>()
+  for at, entry in entries {
+    invariant every pair in leaders { pair < entries.size and entries[pair].is_pair() }
+    invariant every done in 0..at {
+      every start in started {
+        if entries[done].is_pair() and may_lead(entries, done, start) { leaders.has(done) }
+      }
+    }
+
+    if entry.is_pair() and started.any(start => may_lead(entries, at, start)) { leaders.push(at) }
+  }
+
+  leaders
 }
 
-fn Entry.links(self, other: Entry) -> Bool {
-  are_linked(@arrival, other.arrival) or are_linked(@departure, other.departure)
+fn Entry.has_any(self, names: Set<Name>) -> Bool {
+  (@arrival is some(node) and names.has(node.name))
+    or (@departure is some(node) and names.has(node.name))
+}
+
+fn may_lead(entries: [Entry], pair: Size, other: Size) -> Bool {
+  proved require pair < entries.size and other < entries.size
+
+  if other == pair { return true }
+  if other > pair and entries[other].is_pair() { return false }
+  are_linked(entries[pair].arrival, entries[other].arrival)
+    or are_linked(entries[pair].departure, entries[other].departure)
 }
 
 fn are_linked(one: Node?, other: Node?) -> Bool {
   one is some(a) and other is some(b) and (a.can_move_to(b) or b.can_move_to(a))
 }
 
-// A match is only looked for from its newest pair.
-fn pool_for(entries: [Entry], taken: BitSet, pair: Size) -> Pool {
-  Pool {
-    singles: select(entries.size, at => not taken.has(at) and not entries[at].is_pair()),
-    pairs: select(pair, at => not taken.has(at) and entries[at].is_pair()),
-  }
+fn board_of(airport: Airport, offers: Map<Name, Offer>, entries: [Entry]) -> Board {
+  proved require are_true(airport, offers, entries)
+  claim is_board_of(airport, offers, entries, result)
+
+  Board(
+    graph_of(airport, offers, entries, :arrival),
+    graph_of(airport, offers, entries, :departure),
+    select(entries.size, at => entries[at].is_pair()),
+    entries.map(entry => entry.ground),
+  )
 }
 
-fn cycle_of(nodes: [Node?], pair: Size, route: Route) -> Cycle {
-  members: List<Size> = if route.first == route.last {
-    [pair, route.first]
-  } else {
-    [pair, route.first, route.last]
+fn graph_of(airport: Airport, offers: Map<Name, Offer>, entries: [Entry], kind: Kind) -> Graph {
+  proved require are_true(airport, offers, entries)
+  claim is_graph_of(airport, offers, entries, kind, result)
+
+  nodes = entries.map(entry => entry.node(kind))
+  prove every at, node in nodes { node?.name == name_at(entries, kind, at) }
+  prove every from: Int, to: Int {
+    graph.can_move(nodes, from, to) == has_leg(airport, offers, entries, kind, from, to)
+  } by {
+    nodes_decide(airport, offers, entries, kind, from, to)
   }
 
-  Cycle { slots: members.map(member => copy (nodes[member] else never).name) }
+  Graph(nodes)
+}
+
+fn swap_of(
+  airport: Airport,
+  offers: Map<Name, Offer>,
+  entries: [Entry],
+  board: Board,
+  plan: Plan,
+) -> Swap {
+  proved require has_whole_pairs(airport, offers) and are_true(airport, offers, entries)
+  proved require is_board_of(airport, offers, entries, board) and board.is_plan(plan)
+  claim is_allowed(airport, offers, result) and is_made_of(entries, plan, result)
+
+  arrivals = cycle_of(entries, :arrival, plan.pair, plan.arrivals)
+  departures = cycle_of(entries, :departure, plan.pair, plan.departures)
+  proof plan_is_allowed(airport, offers, entries, board, plan, arrivals, departures)
+  :paired(arrivals, departures)
+}
+
+fn cycle_of(entries: [Entry], kind: Kind, pair: Size, route: Route) -> Cycle {
+  proved require name_at(entries, kind, pair) is some(a)
+    and name_at(entries, kind, route.first) is some(b)
+    and name_at(entries, kind, route.last) is some(c)
+    and a != b
+    and a != c
+    and (b != c or route.first == route.last)
+  claim follows(entries, kind, pair, route, result)
+
+  (own, first) = (slot_name(entries[pair], kind), slot_name(entries[route.first], kind))
+  if route.first == route.last { return Cycle { slots: [own, first] } }
+  Cycle { slots: [own, first, slot_name(entries[route.last], kind)] }
+}
+
+fn slot_name(entry: Entry, kind: Kind) -> Name {
+  proved require entry.node(kind) is not none
+
+  (entry.node(kind) else never).name
 }

@@ -29,7 +29,12 @@ pub spec fn keeps_pairs(airport: Airport, offers: Map<Name, Offer>, swap: Swap) 
 
 pub spec fn pair_of(offers: Map<Name, Offer>, name: Name) -> Pair? { (try offers.get(name)).pair }
 
-spec fn has_ground_time(airport: Airport, arrivals: Cycle, departures: Cycle, pair: Pair) -> Bool {
+pub spec fn has_ground_time(
+  airport: Airport,
+  arrivals: Cycle,
+  departures: Cycle,
+  pair: Pair,
+) -> Bool {
   new_hour(airport, arrivals, pair.arrival) is some(lands)
     and new_hour(airport, departures, pair.departure) is some(leaves)
     and leaves - lands >= pair.ground
@@ -37,15 +42,8 @@ spec fn has_ground_time(airport: Airport, arrivals: Cycle, departures: Cycle, pa
 
 // The hour that the cycle moves the slot's flight to, or none if it isn't in the cycle.
 spec fn new_hour(airport: Airport, cycle: Cycle, name: Name) -> Int? {
-  gets = match cycle.slots {
-    [a, b, ..] if name == a => b
-    [a, b] if name == b => a
-    [_, b, c] if name == b => c
-    [a, _, c] if name == c => a
-    else => return none
-  }
-
-  (try airport.slots.get(gets)).hour
+  if not cycle.slots.has(name) { return none }
+  (try airport.slots.get(cycle.next(name))).hour
 }
 
 // The cycle would be allowed, if all of its offers were single.
@@ -123,4 +121,79 @@ pub proof fn has_rings(airport: Airport, offers: Map<Name, Offer>, cycle: Cycle)
   }
 
   legs_decide(airport, offers, cycle)
+}
+
+// Each leg of a whole swap can be judged by itself too.
+pub proof fn legs_decide_swap(airport: Airport, offers: Map<Name, Offer>, swap: Swap) {
+  require has_whole_pairs(airport, offers) and keeps_pairs(airport, offers, swap)
+  claim is_allowed(airport, offers, swap)
+    == every leg in swap.legs() { can_move(airport, offers, leg.gives, leg.gets) }
+
+  match swap {
+    :single(cycle) => legs_decide(airport, offers, cycle)
+    :paired(arrivals, departures) => {
+      legs_decide(airport, offers, arrivals)
+      legs_decide(airport, offers, departures)
+      if suits_everyone(airport, offers, swap) {
+        has_its_kinds(airport, offers, arrivals, departures)
+        airport.cycles_decide_room(arrivals, departures)
+      }
+    }
+  }
+}
+
+// A pair in both cycles makes the first one of arrivals, and the second one of departures.
+pub proof fn has_its_kinds(
+  airport: Airport,
+  offers: Map<Name, Offer>,
+  arrivals: Cycle,
+  departures: Cycle,
+) {
+  require has_whole_pairs(airport, offers)
+  require keeps_pairs(airport, offers, :paired(arrivals, departures))
+  require suits_everyone(airport, offers, :paired(arrivals, departures))
+  claim every name in arrivals.slots { airport.slots.get(name)?.kind == :arrival }
+  claim every name in departures.slots { airport.slots.get(name)?.kind == :departure }
+
+  name = arrivals.slots.first_where(each => pair_of(offers, each) is not none) else never
+  pair = pair_of(offers, name) else never
+  prove arrivals.slots.has(pair.arrival) and departures.slots.has(pair.departure)
+  has_one_kind(airport, offers, arrivals)
+  has_one_kind(airport, offers, departures)
+}
+
+pub proof fn has_one_kind(airport: Airport, offers: Map<Name, Offer>, cycle: Cycle) {
+  require suits_everyone(airport, offers, :single(cycle))
+  claim every name in cycle.slots {
+    airport.slots.has(name)
+      and airport.slots.get(name)?.kind == airport.slots.get(cycle.slots[0])?.kind
+  }
+}
+
+// Whether a swap keeps its pairs only depends on its own slots' hours and pairs.
+pub proof fn still_keeps_pairs(
+  before: Airport,
+  offers_before: Map<Name, Offer>,
+  after: Airport,
+  offers_after: Map<Name, Offer>,
+  swap: Swap,
+) {
+  require keeps_pairs(before, offers_before, swap)
+  require every name in swap.slots() {
+    pair_of(offers_after, name) == pair_of(offers_before, name)
+      and after.slots.get(name)?.hour == before.slots.get(name)?.hour
+  }
+
+  claim keeps_pairs(after, offers_after, swap)
+
+  swap.legs_have_its_slots()
+  if swap is :paired(arrivals, departures) {
+    prove every name: Name {
+      new_hour(after, arrivals, name) == new_hour(before, arrivals, name)
+    }
+
+    prove every name: Name {
+      new_hour(after, departures, name) == new_hour(before, departures, name)
+    }
+  }
 }

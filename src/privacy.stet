@@ -124,6 +124,7 @@ proof fn match_is_shown(one: Exchange, other: Exchange, carrier: Str, id: MatchI
 
   if not one.can_answer(carrier, id) { return }
   (pending, held) = (one.matches[id], one.airport.slots)
+  pending.swap.legs_have_its_slots()
   legs = pending.swap.legs()
   awaited = legs.first_where(
     leg => not pending.confirmed.has(leg.gives) and not one.holds(carrier, leg.gives)
@@ -136,4 +137,7 @@ proof fn match_is_shown(one: Exchange, other: Exchange, carrier: Str, id: MatchI
 
   prove view.is_pending(one, row)
   prove view.matches(other, carrier).has(row)
+  prove other.matches.has(id) and view.is_pending(other, row)
+  other.matches[id].swap.legs_have_its_slots()
+  prove other.matches[id].swap.slots().has(gives)
 }

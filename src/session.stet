@@ -7,7 +7,7 @@ import io
 import settings
 import tasks
 import ./commands
-import ./exchange { Exchange, is_after }
+import ./exchange { Exchange, is_after, stays_after }
 import ./protocol { Command }
 import ./schedule { Schedule }
 import ./snapshot { Snapshot }
@@ -97,6 +97,10 @@ pub fn Session.run(edit self, carrier: Str, command: Command) -> Text {
   }
 
   reply = commands.run(edit @exchange, carrier, command)
+  if command is :confirm(id) {
+    proof stays_after(@saved.schedule.slots, old @exchange, @exchange, id)
+  }
+
   if @exchange.trades.size == @saved.trades.size and @exchange.last_match_id <= @saved.highest_id {
     return reply
   }

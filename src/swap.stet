@@ -20,6 +20,8 @@ pub fn Swap.legs(self) -> List<Leg> {
 }
 
 pub fn Swap.slots(self) -> List<Name> {
+  claim every name: Name { result.has(name) == @has(name) }
+
   match self {
     :single(cycle) => cycle.slots
     :paired(arrivals, departures) => arrivals.slots + departures.slots
@@ -35,5 +37,17 @@ pub fn Swap.has(self, name: Name) -> Bool {
 
 // No slot is in both.
 pub spec fn are_apart(one: Swap, other: Swap) -> Bool {
-  every name in one.slots() { not other.has(name) }
+  every name: Name { not (one.has(name) and other.has(name)) }
+}
+
+pub proof fn Swap.legs_have_its_slots(self) {
+  claim every name: Name { @slots().has(name) == @has(name) }
+  claim every leg in @legs() { @has(leg.gives) and @has(leg.gets) }
+  claim every name in @slots() {
+    any leg in @legs() { leg.gives == name }
+  }
+
+  claim every name in @slots() {
+    any leg in @legs() { leg.gets == name }
+  }
 }

@@ -74,3 +74,28 @@ proof fn same_counts_are_as_full(before: Airport, after: Airport, hour: Hour) {
   require every i, count in before.counts { count.hour != hour or after.counts[i] == count }
   claim is_as_full(before, after, hour)
 }
+
+// Arrivals and departures only share the runway's count, which a cycle doesn't change.
+pub proof fn Airport.cycles_decide_room(self, arrivals: Cycle, departures: Cycle) {
+  require every name in arrivals.slots { @slots.get(name)?.kind == :arrival }
+  require every name in departures.slots { @slots.get(name)?.kind == :departure }
+  claim @has_room_for(:paired(arrivals, departures))
+    == (@has_room_for(:single(arrivals)) and @has_room_for(:single(departures)))
+
+  prove every count in @counts { @gain(arrivals, count) == 0 or @gain(departures, count) == 0 } by {
+    @only_gains_own_kind(arrivals, :arrival, count)
+    @only_gains_own_kind(departures, :departure, count)
+  }
+}
+
+proof fn Airport.only_gains_own_kind(self, cycle: Cycle, kind: Kind, count: Count) {
+  require every name in cycle.slots { @slots.get(name)?.kind == kind }
+  claim @gain(cycle, count) == 0 or (count.limit is :terminal(_, limited) and limited == kind)
+
+  legs = cycle.legs()
+  if legs.size == 2 {
+    prove legs == [legs[0], legs[1]]
+  } else {
+    prove legs == [legs[0], legs[1], legs[2]]
+  }
+}

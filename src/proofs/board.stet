@@ -1,0 +1,111 @@
+// The parts of a plan, and the shapes that the search divides plans into.
+part of board
+
+spec fn length(route: Route) -> Int {
+  if route.first == route.last { 2 } else { 3 }
+}
+
+pub spec fn is_cycle(graph: Graph, pair: Int, route: Route) -> Bool {
+  graph.leads(pair, route.first)
+    and (route.first == route.last or graph.leads(route.first, route.last))
+    and graph.leads(route.last, pair)
+}
+
+// The pair would get its ground time with one offer's arrival and another's departure.
+spec fn Board.has_time(self, pair: Int, arrival: Int, departure: Int) -> Bool {
+  0 <= pair < @grounds.size
+    and 0 <= arrival < @grounds.size
+    and 0 <= departure < @grounds.size
+    and @departures.hours[departure] - @arrivals.hours[arrival] >= @grounds[pair]
+}
+
+// The offer whose slot this one gets, in a cycle that it's in.
+pub spec fn after(pair: Int, route: Route, offer: Int) -> Int {
+  if offer == pair { route.first } else if offer == route.last { pair } else { route.last }
+}
+
+// The pair is in both cycles, and gets its ground time.
+pub spec fn Board.has_its_time(self, plan: Plan, offer: Int) -> Bool {
+  Plan { pair, arrivals, departures } = plan
+  (offer == pair or (passes(arrivals, offer) and passes(departures, offer)))
+    and @has_time(offer, after(pair, arrivals, offer), after(pair, departures, offer))
+}
+
+spec fn Board.serves(self, plan: Plan, offer: Int) -> Bool {
+  not @pairs.has(offer) or (offer < plan.pair and @has_its_time(plan, offer))
+}
+
+// A plan with this newest pair and this many legs, whose single offers are all in `singles`.
+spec fn Board.is_candidate(self, plan: Plan, pair: Int, legs: Int, singles: BitSet) -> Bool {
+  Plan { arrivals, departures, .. } = plan
+  @is_plan(plan)
+    and plan.pair == pair
+    and plan.legs() == legs
+    and (@pairs.has(arrivals.first) or singles.has(arrivals.first))
+    and (@pairs.has(arrivals.last) or singles.has(arrivals.last))
+    and (@pairs.has(departures.first) or singles.has(departures.first))
+    and (@pairs.has(departures.last) or singles.has(departures.last))
+}
+
+// The next pair in the cycle of arrivals, or none if the plan has only one.
+spec fn Board.second_pair(self, plan: Plan) -> Size? {
+  Route { first, last } = plan.arrivals
+  if @pairs.has(first) { first } else if @pairs.has(last) { last } else { none }
+}
+
+spec fn Board.has_two_pairs(self, plan: Plan, other: Int) -> Bool {
+  Route { first, last } = plan.arrivals
+  passes(plan.arrivals, other) and (first == last or not (@pairs.has(first) and @pairs.has(last)))
+}
+
+spec fn place_in(route: Route, other: Int) -> Place {
+  if route.first != other { :way_out } else if route.last != other { :way_back } else { :nowhere }
+}
+
+// The two halves of a cycle of two pairs.
+spec fn outward(route: Route, pair: Size, other: Size) -> Route {
+  Route { first: route.first, last: if route.first == other { pair } else { route.first } }
+}
+
+spec fn homeward(route: Route, pair: Size, other: Size) -> Route {
+  Route { first: if route.last == other { pair } else { route.last }, last: route.last }
+}
+
+spec fn Board.are_routes(
+  self,
+  from: Int,
+  to: Int,
+  detour: Detour,
+  singles: BitSet,
+  arrivals: Route,
+  departures: Route,
+) -> Bool {
+  @arrivals.is_route(from, to, detour.arrivals, singles, arrivals)
+    and @departures.is_route(from, to, detour.departures, singles, departures)
+    and @has_time(from, arrivals.first, departures.first)
+}
+
+spec fn Board.are_older_pairs(self, pairs: BitSet, pair: Int) -> Bool {
+  @pairs.has(pair) and every offer: Int {
+    if pairs.has(offer) { @pairs.has(offer) and offer < pair }
+  }
+}
+
+spec fn Board.has_three_pairs(self, plan: Plan, pair: Int, second: Int, pairs: BitSet) -> Bool {
+  @is_plan(plan)
+    and plan.pair == pair
+    and plan.arrivals.first == second
+    and plan.arrivals.last != second
+    and pairs.has(plan.arrivals.last)
+}
+
+// The plans share no offer, and `taken` has just their offers.
+spec fn Board.are_taken(self, plans: [Plan], taken: BitSet) -> Bool {
+  (every plan in plans { @is_plan(plan) })
+    and (every i, plan in plans {
+      every earlier in plans[..i] { not plan.meets(earlier) }
+    })
+    and every offer: Int {
+      taken.has(offer) == any plan in plans { plan.has(offer) }
+    }
+}
