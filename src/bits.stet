@@ -8,8 +8,6 @@ pub fn select(size: Size, is_member: fn(Size) -> Bool) -> BitSet {
 
   var set = BitSet.new()
   for number in 0..size {
-    invariant every n: Int { set.has(n) == (0 <= n < number and is_member(n)) }
-
     if is_member(number) { set.add(number) }
   }
 

@@ -378,7 +378,6 @@ fn Board.routes(self, from: Size, to: Size, detour: Detour, singles: BitSet) -> 
   last_departure = if detour.departures == 0 { @departures.hours[to] } else { hours_per_day - 1 }
   var latest = last_departure - @grounds[from]
   while latest >= 0 {
-    invariant latest + @grounds[from] < hours_per_day
     invariant every arrivals: Route, departures: Route {
       if @are_routes(from, to, detour, singles, arrivals, departures) {
         @arrivals.hours[arrivals.first] <= latest

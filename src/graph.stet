@@ -145,13 +145,7 @@ pub fn Graph.route(
   candidates.retain_all(targets)
   candidates.retain_all(firsts)
   listed = candidates.list()
-  for at, first in listed {
-    invariant every done in listed[..at] {
-      every last: Int {
-        not (singles.has(last) and @leads(done, last) and @leads(last, to))
-      }
-    }
-
+  for first in listed {
     last = first_in_all([singles, @targets[first], @sources[to]]) else continue
     return Route { first, last }
   }

@@ -68,9 +68,6 @@ pub fn find_swaps(
   var swaps = List<Swap>()
   for at, plan in plans {
     invariant swaps.size == at
-    invariant every i, swap in swaps {
-      is_allowed(airport, offers, swap) and is_made_of(entries, plans[i], swap)
-    }
 
     swaps.push(swap_of(airport, offers, entries, board, plan))
   }
@@ -148,7 +145,6 @@ fn possible_leaders(entries: [Entry], starts: Set<Name>) -> List<Size> {
   started = select(entries.size, at => entries[at].has_any(starts)).list()
   var leaders = List<Size>()
   for at, entry in entries {
-    invariant every pair in leaders { pair < entries.size and entries[pair].is_pair() }
     invariant every done in 0..at {
       every start in started {
         if entries[done].is_pair() and may_lead(entries, done, start) { leaders.has(done) }
@@ -196,11 +192,8 @@ fn graph_of(airport: Airport, offers: Map<Name, Offer>, entries: [Entry], kind: 
   claim is_graph_of(airport, offers, entries, kind, result)
 
   nodes = entries.map(entry => entry.node(kind))
-  prove every at, node in nodes { node?.name == name_at(entries, kind, at) }
   prove every from: Int, to: Int {
     graph.can_move(nodes, from, to) == has_leg(airport, offers, entries, kind, from, to)
-  } by {
-    nodes_decide(airport, offers, entries, kind, from, to)
   }
 
   Graph(nodes)

@@ -135,7 +135,6 @@ proof fn match_is_shown(one: Exchange, other: Exchange, carrier: Str, id: MatchI
     is_confirmed: pending.confirmed.has(gives),
   }
 
-  prove view.is_pending(one, row)
   prove view.matches(other, carrier).has(row)
   prove other.matches.has(id) and view.is_pending(other, row)
   other.matches[id].swap.legs_have_its_slots()

@@ -40,8 +40,6 @@ proof fn stays_settled(before: Exchange, after: Exchange, starts: [Name]) {
     prove every leg in swap.legs() {
       possible.can_move(before.airport, before.offers, leg.gives, leg.gets)
     }
-
-    possible.legs_decide_swap(before.airport, before.offers, swap)
   }
 }
 
@@ -143,7 +141,6 @@ proof fn turns_around(before: Airport, after: Airport, offers: Map<Name, Offer>,
   prove every name, offer in offers {
     if offer.pair is some(pair) and swap.has(name) { has_turned_around(before, after, swap, pair) }
   } by {
-    swap.legs_have_its_slots()
     pair = offer.pair else never
     prove pair_of(offers, name) == pair
     :paired(arrivals, departures) = swap else never
@@ -229,17 +226,7 @@ pub proof fn stays_after(start: Map<Name, Slot>, before: Exchange, after: Exchan
     }
   }
 
-  prove every trade in before.trades { has_moved(start, after.airport.slots, trade.cycle) } by {
-    prove every leg in trade.cycle.legs() {
-      before.airport.traded.has(leg.gets) and not swap.has(leg.gets)
-    }
-  }
-
-  prove every trade in trades_of(id, swap) {
-    has_moved(start, after.airport.slots, trade.cycle)
-  } by {
-    prove every leg in trade.cycle.legs() { swap.legs().has(leg) }
-  }
+  prove every trade in before.trades { has_moved(start, after.airport.slots, trade.cycle) }
 
   prove every trade in before.trades { after.trades.has(trade) }
   prove every trade in trades_of(id, swap) { after.trades.has(trade) }
@@ -271,8 +258,6 @@ proof fn others_stay_valid(
   claim every _, pending in matches { keeps_pairs(airport, offers, pending.swap) }
   claim every _, pending in matches { has_different_parties(airport, pending.swap) }
 
-  prove every _, pending in matches { are_apart(pending.swap, before.matches[id].swap) }
-
   stay_valid(before, airport, offers, matches)
 }
 
@@ -302,7 +287,6 @@ proof fn commit_keeps_pairs_whole(
   } by {
     pair = offer.pair else never
     prove not swap.has(name) and pair_of(before.offers, name) == pair and pair.has(name)
-    prove swap.has(pair.arrival) == swap.has(pair.departure)
   }
 
   pairs_stay_whole(before, airport, offers)
@@ -315,8 +299,6 @@ proof fn refusal_keeps_pairs_whole(before: Exchange, offers: Map<Name, Offer>, l
   prove every name, offer in offers {
     before.offers.get(name)?.window == offer.window and pair_of(before.offers, name) == offer.pair
   }
-
-  pairs_stay_whole(before, before.airport, offers)
 }
 
 // With a commit's trades, no slot is in two, and the slots in them are just those that are traded.

@@ -93,20 +93,6 @@ proof fn keys_decide(
   }
 
   claim are_distinct(entries) and are_the_unmatched(offers, matched, entries)
-
-  prove every at: Int, name: Name {
-    if is_at(entries, at, name) { entries[at].key() == key_of(offers, name) }
-  }
-
-  prove every name, _ in offers {
-    matched.has(name) or any at in 0..entries.size { is_at(entries, at, name) }
-  } by {
-    key = key_of(offers, name)
-    prove offers.has(key) and key_of(offers, key) == key and matched.has(key) == matched.has(name)
-    if entries.find_where(entry => entry.key() == key) is some(at) {
-      prove is_at(entries, at, name)
-    }
-  }
 }
 
 spec fn are_leaders(entries: [Entry], starts: Set<Name>, leaders: [Size]) -> Bool {
@@ -218,10 +204,6 @@ proof fn legs_of_round(
   require is_round(cycle, own, first, last)
   claim (every leg in cycle.legs() { can_move(airport, offers, leg.gives, leg.gets) })
     == possible.is_ring(airport, offers, own, first, last)
-
-  prove every i, leg in cycle.legs() {
-    leg.gives == cycle.slots[i] and leg.gets == cycle.next(leg.gives)
-  }
 }
 
 // The swap has the slots of the plan's offers, and no others.
@@ -290,7 +272,6 @@ proof fn plan_is_allowed(
     time_decides(airport, offers, entries, board, plan, arrivals, departures, at, pair)
   }
 
-  prove keeps_pairs(airport, offers, :paired(arrivals, departures))
   possible.legs_decide_swap(airport, offers, :paired(arrivals, departures))
 }
 
@@ -337,7 +318,6 @@ proof fn time_decides(
     == board.has_its_time(plan, at)
 
   next_decides(entries, :arrival, plan.pair, plan.arrivals, arrivals, at, pair.arrival)
-  next_decides(entries, :departure, plan.pair, plan.departures, departures, at, pair.departure)
 }
 
 proof fn next_decides(
@@ -424,8 +404,6 @@ proof fn has_route(entries: [Entry], kind: Kind, cycle: Cycle, at: Int, name: Na
     and cycle.slots.has(name)
     and name_at(entries, kind, at) == name
   claim follows(entries, kind, at, route_from(entries, cycle, name), cycle)
-
-  prove is_round(cycle, name, cycle.next(name), cycle.previous(name))
 }
 
 // The plan goes round both cycles from their newest pair.
@@ -467,7 +445,6 @@ proof fn has_plan(
     and name_at(entries, :departure, at) == pair.departure
   prove arrivals.slots.has(pair.arrival) and departures.slots.has(pair.departure)
   has_route(entries, :arrival, arrivals, at, pair.arrival)
-  has_route(entries, :departure, departures, at, pair.departure)
   plan = Plan {
     pair: at,
     arrivals: route_from(entries, arrivals, pair.arrival),
@@ -505,13 +482,9 @@ proof fn pair_is_in_arrivals(
 
   landing = name_at(entries, :arrival, at) else never
   takeoff = name_at(entries, :departure, at) else never
-  pair = pair_of(offers, landing) else never
-  prove pair.arrival == landing and pair_of(offers, takeoff) == pair
   prove arrivals.slots.has(landing) or departures.slots.has(takeoff)
   prove Swap.paired(arrivals, departures).slots().has(landing)
     or Swap.paired(arrivals, departures).slots().has(takeoff)
-  prove possible.has_ground_time(airport, arrivals, departures, pair)
-  prove is_at(entries, at, landing)
 }
 
 proof fn plan_has_leader(
@@ -575,8 +548,6 @@ proof fn start_has_leader(
   legs_of_round(airport, offers, cycle, own, first, last)
   nodes_decide(airport, offers, entries, kind, plan.pair, route.first)
   nodes_decide(airport, offers, entries, kind, route.last, plan.pair)
-  start = if name == own { plan.pair } else if name == first { route.first } else { route.last }
-  prove entries[start].has_any(starts) and may_lead(entries, plan.pair, start)
 }
 
 proof fn has_leader(
@@ -635,7 +606,6 @@ proof fn plan_is_on_board(
     time_decides(airport, offers, entries, board, plan, arrivals, departures, at, pair)
   }
 
-  prove board.is_plan(plan)
   plan_makes_swap(entries, board, plan, arrivals, departures)
 }
 
@@ -687,6 +657,4 @@ proof fn swaps_meet(entries: [Entry], plan: Plan, swap: Swap, other_plan: Plan, 
     and is_made_of(entries, other_plan, other)
     and plan.meets(other_plan)
   claim any name in swap.slots() { other.has(name) }
-
-  prove any at: Int { plan.has(at) and other_plan.has(at) }
 }
