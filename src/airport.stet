@@ -260,6 +260,11 @@ fn Airport.move_all(self, edit draft: Map<Name, Slot>, cycle: Cycle) -> List<Mov
 
   claim @are_moves_of(cycle, result)
   claim every count in @counts {
+    count.used_after(result) == count.used
+      or cycle.slots.any(name => @slots[name].hour == count.hour)
+  }
+
+  claim every count in @counts {
     flights(draft, count.hour, count.limit) - flights(old draft, count.hour, count.limit)
       == count.used_after(result) - count.used
   }

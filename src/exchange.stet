@@ -273,13 +273,7 @@ pub spec fn Exchange.objection_to_pair(self, carrier: Str, pair: Pair) -> Reject
   if @objection_to(carrier, pair.departure, pair.departure_window) is some(reason) { return reason }
   (arrival, departure) = (@airport.slots[pair.arrival], @airport.slots[pair.departure])
   if arrival.kind != :arrival or departure.kind != :departure { return :wrong_kind }
-  has_time = any lands in pair.arrival_window.first..=pair.arrival_window.last {
-    any leaves in pair.departure_window.first..=pair.departure_window.last {
-      lands != arrival.hour and leaves != departure.hour and leaves - lands >= pair.ground
-    }
-  }
-
-  if has_time { none } else { :no_ground_time }
+  if pair.allows_ground_time(arrival.hour, departure.hour) { none } else { :no_ground_time }
 }
 
 pub fn Exchange.post_pair(edit self, carrier: Str, pair: Pair) {

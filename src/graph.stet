@@ -144,8 +144,7 @@ pub fn Graph.route(
   var candidates = copy singles
   candidates.retain_all(targets)
   candidates.retain_all(firsts)
-  listed = candidates.list()
-  for first in listed {
+  for first in candidates.list() {
     last = first_in_all([singles, @targets[first], @sources[to]]) else continue
     return Route { first, last }
   }

@@ -20,11 +20,24 @@ pub data Offer { window: Window, refused: Set<Name> = Set(), pair: Pair? = none 
 
 pub fn Pair.has(self, slot: Name) -> Bool { slot == @arrival or slot == @departure }
 
-// Returns whether any two hours in the windows, apart from the slots' own, leave the ground time.
+// Some two hours in the windows, apart from the slots' own, leave the ground time.
+pub spec fn Pair.allows_ground_time(self, arrival_hour: Hour, departure_hour: Hour) -> Bool {
+  any lands in @arrival_window.first..=@arrival_window.last {
+    any leaves in @departure_window.first..=@departure_window.last {
+      lands != arrival_hour and leaves != departure_hour and @has_time_between(lands, leaves)
+    }
+  }
+}
+
+spec fn Pair.has_time_between(self, lands: Int, leaves: Int) -> Bool { leaves - lands >= @ground }
+
 pub fn Pair.can_leave_ground_time(self, arrival_hour: Hour, departure_hour: Hour) -> Bool {
+  claim result == @allows_ground_time(arrival_hour, departure_hour)
+
   (landing, takeoff) = (@arrival_window, @departure_window)
   earliest: Int = if landing.first == arrival_hour { landing.first + 1 } else { landing.first }
   latest: Int = if takeoff.last == departure_hour { takeoff.last - 1 } else { takeoff.last }
+  prove @has_time_between(earliest, latest) == (latest - earliest >= @ground)
   earliest <= landing.last and latest >= takeoff.first and latest - earliest >= @ground
 }
 

@@ -65,13 +65,7 @@ pub fn find_swaps(
 
   board = board_of(airport, offers, entries)
   plans = board.take_plans(leaders)
-  var swaps = List<Swap>()
-  for at, plan in plans {
-    invariant swaps.size == at
-
-    swaps.push(swap_of(airport, offers, entries, board, plan))
-  }
-
+  swaps = plans.map(plan => swap_of(airport, offers, entries, board, plan))
   proof are_apart_too(entries, matched, plans, swaps)
   prove every swap: Swap {
     if is_wanted(airport, offers, matched, starts, swap) {
