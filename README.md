@@ -1,5 +1,5 @@
 # Slot swap exchange
-A TCP server where airlines swap their hourly takeoff and landing slots at one airport. A carrier offers a slot for one in a window of hours. The exchange finds cycles of two or three carriers in which each gets a slot that it wants. Once they've all confirmed, it commits the whole cycle, provided that every hour's runway and terminal limits still hold.
+A TCP server where airlines swap their hourly takeoff and landing slots at one airport. A carrier offers a slot for one in a window of hours. The exchange finds cycles of two or three carriers in which each gets a slot that it wants. Once they've all confirmed, it commits the whole cycle, provided that every hour's runway and terminal limits still hold. An aircraft's landing and takeoff can be offered as a pair, and are then traded together or not at all.
 
 **One data folder is one trading session.** A commit is saved there before any carrier is told of it, so trades outlast a restart, a kill or a power cut. **Open offers, refusals, pending matches and confirmations all end at a restart, and carriers have to post again.** A match id is never used twice in a session, though ids may skip at a restart.
 
@@ -30,12 +30,13 @@ A request is one line of words, and the reply is `OK …` or `ERR reason`. A lis
 | `LOGIN token` | `OK carrier`. This has to be the first line |
 | `SLOTS` | Your slots, as `slot hour kind terminal` |
 | `OFFER slot first last` | `OK`. You'll give up the slot for one of the same kind, in the hours from first to last |
-| `OFFERS` | Your open offers, as `slot first last` |
-| `WITHDRAW slot` | `OK`. This also cancels the match that the offer is in |
+| `PAIR arrival first last departure first last ground` | `OK`. You'll give up both slots, each for one in its own window, if the new departure is at least `ground` hours (0 to 23) after the new arrival |
+| `OFFERS` | Your open offers, oldest first, as `slot first last` or a pair's seven values |
+| `WITHDRAW slot` | `OK`. Either slot of a pair withdraws both. This also cancels the match that the offer is in |
 | `MATCHES` | Each leg of the pending matches that name you, as `id carrier gives gets new-hour` and then `waiting` or `confirmed` |
-| `CONFIRM id` | `OK waiting` for the others, `OK committed`, or `OK canceled` and the limit that the cycle would now break, as in `9 T1 arrival` or `9 runway` |
+| `CONFIRM id` | `OK waiting` for the others, `OK committed`, or `OK canceled` and the limit that the match would now break, as in `9 T1 arrival` or `9 runway`. This confirms all of your legs in the match |
 | `REFUSE id` | `OK`. This cancels the match |
-| `TRADES` | Each leg of your committed cycles, as `id carrier gives gets new-hour` |
+| `TRADES` | Each leg of your committed matches, as `id carrier gives gets new-hour` |
 
 With the example running, on two connections:
 
@@ -56,7 +57,33 @@ With the example running, on two connections:
     AF> CONFIRM 1
     OK committed
 
-These reasons mean that nothing changed, and you can go on: `bad_arguments`, `not_your_slot`, `already_traded`, `already_offered`, `same_hour`, `no_such_offer` and `no_such_match`. These close the connection: `login_required`, `bad_token`, `too_many_connections`, `unknown_command`, `line_too_long` and `unavailable`. After `unavailable` or no reply, the request may or may not have been carried out, and the listings will tell you which. But requests that are still queued on an old connection can run after those of a new one.
+These reasons mean that nothing changed, and you can go on: `bad_arguments`, `not_your_slot`, `already_traded`, `already_offered`, `same_hour`, `wrong_kind`, `no_ground_time`, `no_such_offer` and `no_such_match`. These close the connection: `login_required`, `bad_token`, `too_many_connections`, `unknown_command`, `line_too_long` and `unavailable`. After `unavailable` or no reply, the request may or may not have been carried out, and the listings will tell you which. But requests that are still queued on an old connection can run after those of a new one.
+
+### Pairs
+A match with a pair in it is two cycles under one id, one of arrivals and one of departures. Each has two or three slots, and may have single offers as well as pairs. Every pair has a slot in both. The arrivals' legs are listed first, each cycle begins with the match's newest pair, and a carrier in either cycle is shown both. NOTES.md gives the order in which matches are preferred.
+
+With the server started on [example/turnarounds.json](example/turnarounds.json) and a new folder, two aircraft change places, and each keeps an hour on the ground:
+
+    AF> PAIR A8 10 10 D9 11 11 1
+    OK
+    BA> PAIR A10 8 8 D11 9 9 1
+    OK
+    BA> MATCHES
+    OK 4
+    1 BA A10 A8 8 waiting
+    1 AF A8 A10 10 waiting
+    1 BA D11 D9 9 waiting
+    1 AF D9 D11 11 waiting
+    BA> CONFIRM 1
+    OK waiting
+    AF> CONFIRM 1
+    OK committed
+    AF> SLOTS
+    OK 2
+    A10 10 arrival T1
+    D11 11 departure T1
+
+A rejected pair gets the first reason that applies: `bad_arguments`, what `OFFER` would say of the first slot and then of the second, `wrong_kind` unless they're an arrival and then a departure, or `no_ground_time` if no hours that it could move to leave enough.
 
 ## What's proved
 The proofs are about calls that return. The server's own code is proved not to panic, short of using up its 2^63 match ids. That doesn't cover Stet's libraries or running out of memory, and it isn't proved that the server answers in time.
@@ -66,14 +93,15 @@ The proofs are about calls that return. The server's own code is proved not to p
 - Once it's read, a schedule is refused exactly when it's already over a limit, or has a slot at a terminal that it doesn't list.
 - The limit check reports a broken limit in the earliest hour that has one, and none exactly when there isn't one. Which it names, of several in that hour, is only tested.
 
-**Offers, matches and commits** (src/exchange.stet and src/search.stet)
-- A cycle is committed in full or not at all. Each of its flights moves to the next slot, no other slot changes, and every carrier keeps as many slots of each kind as it had. No slot is in two committed cycles.
-- A valid offer is always accepted. A carrier can always withdraw its own offer, and never another's. A commit needs an open offer for every slot, and only a new posting opens one, so a withdrawn offer is never part of a later commit.
-- A match has different carriers and different hours, and gives each offer a slot of the same kind in its window that it hasn't refused. It fits the limits when it's proposed, and an offer is in one match at a time.
-- After every request, each such cycle of two or three that fits the limits has an offer in a pending match. Which cycle is preferred is only tested.
-- A match keeps the same cycle under its id, and one that has ended never comes back. A carrier can confirm or refuse any pending match that names it, and no other.
-- A commit needs each holder's confirmation of that match. The last confirmation commits the cycle if it fits, and otherwise cancels it and names a limit that it would really break.
-- A posting cancels nothing. A withdrawal closes just that offer and the match that it's in, a refusal ends just that match and closes no offer, and a commit closes just its own match and offers.
+**Offers, matches and commits** (src/exchange.stet, src/search.stet and src/pair_search.stet)
+- A match is committed in full or not at all. Each of its flights moves to the next slot of its cycle, no other slot changes, and every carrier keeps as many slots of each kind as it had. No slot is in two committed cycles.
+- If either slot of a pair is traded, both are, in the same commit. Its flights move to hours that are in its windows and leave its ground time.
+- A valid offer or pair is always accepted. A carrier can always withdraw its own offer, and never another's. A commit needs an open offer for every slot, and only a new posting opens one, so a withdrawn offer is never part of a later commit.
+- A cycle has different carriers and different hours, and gives each offer a slot of the same kind in its window that it hasn't refused. A match is one cycle of single offers, or two that share a pair, in which every pair has both of its slots and its ground time. It fits the limits when it's proposed, and an offer is in one match at a time.
+- After every request, each such match that fits the limits has an offer in a pending one. Which is preferred, and which leg comes first, are only tested.
+- A match keeps the same legs under its id, and one that has ended never comes back. A carrier can confirm or refuse any pending match that names it, and no other.
+- A commit needs each holder's confirmation of that match. The last confirmation commits the match if it fits, and otherwise cancels it and names a limit that it would really break.
+- A posting cancels nothing. A withdrawal closes just that offer, or its whole pair, and the match that it's in, a refusal ends just that match and closes no offer, and a commit closes just its own match and offers.
 
 **Restarts** (src/session.stet and src/snapshot.stet)
 - The exchange gives no reply until all of its trades have been saved, along with an id that's at least as high as any it has used. No save drops or changes a trade. This trusts Stet's file library to make a save whole and durable, and crashes are only tested.
@@ -83,20 +111,21 @@ The proofs are about calls that return. The server's own code is proved not to p
 
 **Requests and replies** (src/talk.stet, src/owner.stet and src/commands.stet)
 - A request is made for the carrier whose token was accepted on that connection. It's passed to the exchange once at most, and the exchange's reply is sent as it is. Without that reply, a request can only get an `ERR`. This trusts Stet's token check, listener and mailbox. Parsing the line, and the function that joins the mailbox to the exchange, are only tested.
-- A request only changes another carrier's offer or slot by committing a cycle that this other carrier had confirmed. It never confirms for another, or touches a match that doesn't name its own carrier.
-- An offer is only opened by its own `OFFER`, and only closed by its `WITHDRAW` or by being traded. A pending match is only changed by a `CONFIRM` or `REFUSE` of it, or a `WITHDRAW` of one of its offers.
+- A request only changes another carrier's offer or slot by committing a match that this other carrier had confirmed. It never confirms for another, or touches a match that doesn't name its own carrier.
+- An offer is only opened by its own `OFFER` or `PAIR`, and only closed by its `WITHDRAW` or by being traded. A pending match is only changed by a `CONFIRM` or `REFUSE` of it, or a `WITHDRAW` of one of its offers.
 - The exchange's `OK`, `OK waiting`, `OK committed` and `OK canceled` each mean that this happened. Its `ERR` gives a true reason, and means that nothing changed. How the limit after `OK canceled` is spelled is only tested.
 
 **Privacy** (src/view.stet and src/privacy.stet)
 - A listing is made from just the carrier's own slots, its own offers, or the legs of the matches or trades that name it, and none of those is left out. The rows' order, their wording and that none is repeated are only tested.
-- If a carrier's four listings are the same in two exchanges, so is the reply to any request that it makes, whatever else differs. The exception is a match's last confirmation, which tells whether the cycle fitted. If it didn't, the reply names only an hour of that cycle, and the terminal and kind of the flight that would have moved into it.
+- If a carrier's four listings are the same in two exchanges, so is the reply to any request that it makes, whatever else differs. The exception is a match's last confirmation, which tells whether the match fitted. If it didn't, the reply names only an hour of that match, and the terminal and kind of the flight that would have moved into it.
 - That's about one reply. It doesn't cover timing, or what can be worked out from match ids and from which matches are proposed. Rule 8 in NOTES.md lists what a carrier is shown.
 
 ## What's only tested
-- Against a slow model: that a cycle of two is preferred and then the oldest offers, that offers keep their age, and the exact text of every listing, through restarts too.
-- In simulations: that concurrent requests match some sequential order. They also recount the limits at every step of trading.
-- With simulated kills, power cuts and disk failures during a save: that a commit is whole or absent, and that a trade or an id that anyone was shown stands.
+- Against a slow model: that the fewest legs are preferred and then the oldest offers, in matches of every shape, that offers keep their age, and the exact text of every listing, through restarts too.
+- In simulations: that concurrent requests for single offers match some sequential order, and that a pair whose withdrawal races its commit is traded whole or not at all. They also recount the limits at every step of trading.
+- With simulated kills, power cuts and disk failures during a save: that a commit is whole or absent, with pairs too, and that a trade or an id that anyone was shown stands.
 - In generated sessions: that each commit is logged once, that the schedule and the log give the final slots, and that `SLOTS` and `TRADES` are the same after each restart, line for line.
 - With generated bursts of connections: that each carrier can have its 32, whatever the others open.
-- By examples and generated lines: parsing, reading the schedule, the warnings, damaged files, wrong tokens, timeouts, and when a connection is closed.
+- By examples and generated lines: parsing, reading the schedule, the warnings, damaged files, a folder from before there were pairs, a pair's one log line, wrong tokens, timeouts, and when a connection is closed.
 - On real sockets: 60 carriers trading 6,000 slots, and a restart. A request then takes about a millisecond, saving adds about 4 ms to a commit on a fast disk, and a start with 3,000 trades takes 0.8 s. With offers built to slow the search, each commit took up to 1.4 s, and other requests wait for it.
+- With pairs, on real sockets: with 1,300 slots and 400 offers, half of them pairs, the slowest request took 16 ms, with offers built to slow the search. With 3,000 ordinary pairs, it took 34 ms. **The slowest request measured with thousands of pairs took 3.6 s,** and other requests wait for it. That was a single offer among 2,950 pairs that each take any hour, but all want more ground time than they have (slow/many_pairs.stet). A commit then took 2.3 s.

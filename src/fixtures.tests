@@ -116,28 +116,8 @@ pub fn first_excess(schedule: Schedule, slots: Map<Name, Slot>) -> Text? {
   none
 }
 
-// The schedule of the ticket that added pairs. A slot's number is its hour, and those that begin
-// with A are arrivals. T1 has room for only one departure in hour 11.
-pub fn turnaround_schedule() -> Schedule {
-  three = TerminalLimits { arrivals: [3; hours_per_day], departures: [3; hours_per_day] }
-  var schedule = Schedule {
-    runway: [9; hours_per_day],
-    terminals: Map.of_pairs([("T1", three), ("T2", three)]),
-    slots: Map(),
-  }
+const turnarounds_json: Str = embed "../example/turnarounds.json"
 
-  schedule.terminals["T1"].departures[11] = 1
-  for line in ["AF T1 A8 D9", "BA T2 A10 D11", "KL T1 A12 D13", "LH T2 E10 E11"] {
-    words = line.words().list()
-    for name in words[2..] {
-      schedule.slots[name] = Slot {
-        hour: name[1..].to_int() else never,
-        kind: if name.starts_with("A") { :arrival } else { :departure },
-        carrier: words[0],
-        terminal: words[1],
-      }
-    }
-  }
-
-  schedule
-}
+// A slot's number is its hour, and those that begin with A are arrivals. T1 has room for only one
+// departure in hour 11.
+pub fn turnaround_schedule() -> Schedule { json.decode<Schedule>(turnarounds_json) }
