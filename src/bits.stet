@@ -1,5 +1,4 @@
 // What the search for pairs needs of bit sets, beyond their own methods.
-import arrays
 import bitset { BitSet }
 
 // Returns the set of the numbers below `size` that pass the test.
@@ -25,7 +24,15 @@ pub fn first_in_all<n>(sets: [read BitSet; n]) -> Size? {
     }
   }
 
-  rows = arrays.map(sets, set => words_of(set))
+  var rows = [words_of(sets[0]); n]
+  for k in 1..n {
+    invariant every done in 0..k {
+      every number: Int { sets[done].has(number) == has_number(rows[done], number) }
+    }
+
+    rows[k] = words_of(sets[k])
+  }
+
   for at, first in rows[0] {
     invariant every number in 0..64 * at {
       any row in rows { not has_number(row, number) }
