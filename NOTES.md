@@ -1,7 +1,9 @@
 # Notes
 
 ## Open questions about the spec
-None is open. The owner has decided these:
+**What should happen when I amend an offer so that its window leaves out the hour that its pending match would give me?** The ticket for `AMEND` says that an amended offer keeps its match and the confirmations. But a partner's confirmation could then move me to an hour that I no longer ask for, against rules 5 and 13. Those rules stand, so in just that case the amendment gets `OK` and cancels the match. The other way to keep them would be to reject the amendment, with a new reason.
+
+The owner has decided these:
 - A refusal turns down the slot, in every cycle.
 - A slot that was received in a trade can't be traded again.
 - Takeoffs swap only with takeoffs, and landings with landings.
@@ -9,6 +11,8 @@ None is open. The owner has decided these:
 - A carrier has 32 connections.
 - The slow commit under offers built to slow the search is accepted. README.md has the worst that was measured.
 - Match ids and `OK canceled` show what rule 8 lists.
+- Cycles of single offers go first, even where an older pair could have used one of their slots.
+- The slowest request measured with thousands of pairs built to slow the search, 3.6 seconds, is accepted.
 
 ## Rules that must always hold
 1. A match is committed in full or not at all. I never give up a slot without getting one.
@@ -19,7 +23,7 @@ None is open. The owner has decided these:
 6. If open offers make a match that's allowed and fits the limits, and none of them has refused a slot that it would get, the exchange proposes it or another that uses one of them. Two kinds are allowed:
    - A cycle of two or three single offers.
    - A cycle of two or three arrivals and one of two or three departures, which share at least one pair. Every pair in them has a slot in each, and gets its ground time.
-7. Only I can post or withdraw my offers, or confirm or refuse for me. Another carrier's request can only cancel a match of mine if that match names it too.
+7. Only I can post, amend or withdraw my offers, or confirm or refuse for me. Another carrier's request can only cancel a match of mine if that match names it too.
 8. I'm shown my own slots and offers, and just this much of the other carriers:
    - For each leg of a match or a trade that names me: the carrier, the slot that it gives, the slot that it gets and that slot's hour, and whether it has confirmed. I'm not shown its windows, its ground time or what it has refused. A match of two cycles names the carriers of both, and each cycle begins with its newest pair.
    - Those matches' ids. They're counted across all carriers, so a gap tells me how many other matches were proposed, but not whose. A restart may leave a gap too.
@@ -31,14 +35,17 @@ None is open. The owner has decided these:
 11. Within one folder, a match id that I've been shown never comes to mean another match. After a restart, each new id is greater than any that was shown before.
 12. Both slots of my pair are traded in one commit, or neither is, however and whenever the server stops.
 13. My pair only moves to hours that are in its windows and leave its ground time.
+14. Amending never changes an offer's age, or makes it forget a refusal.
+15. An amendment changes only the one window that I named, and no slot changes hands.
 
 ## Other rules
-- A slot has one open offer at most. To change a window or a ground time, withdraw the offer and post it again.
+- A slot has one open offer at most. To change a window, amend it. To change a ground time, withdraw the pair and post it again.
+- An amended offer keeps its pending match and the confirmations, if the new window includes the hour that the match would give that slot. Otherwise the whole match is canceled, which frees all of its offers and refuses nothing.
 - An offer is never matched with a slot in its own hour, even if its window includes that hour.
 - A cycle's carriers are all different, so a carrier can't trade with itself. It may have a slot in each cycle of a match, whether as a pair or as two single offers.
 - Only a pair's new hours have to leave its ground time. The slots that it gives up may be in any hours, and at different terminals.
 - An offer is in one pending match at a time. After each request, matches are proposed in this order, until none is left:
-  1. Cycles of single offers. Each single offer that the request posted or freed, or that's in an hour of its commit, gets a turn, oldest first. It prefers a cycle of two, then the oldest offer to get a slot from, and then the oldest to give its own to.
+  1. Cycles of single offers. Each single offer that the request posted, amended or freed, or that's in an hour of its commit, gets a turn, oldest first, and a cycle begins with the offer whose turn it was. It prefers a cycle of two, then the oldest offer to get a slot from, and then the oldest to give its own to.
   2. Matches with pairs, those with the fewest legs first. Of these, the first is the one whose newest pair is oldest. Ties go to the oldest offer for that pair to get its arrival from, then to give its arrival to, then to get its departure from, and then to give its departure to.
 - A match is only proposed if it fits the limits then, but it reserves no room. If another commit takes that room, the match is canceled at its last confirmation.
 - When a match is canceled, its other offers stay open, keep their age, and may be matched again at once. Confirmations don't carry over.
