@@ -22,7 +22,7 @@ pub fn run(edit exchange: Exchange, carrier: Str, command: Command) -> Text {
     :list_offers => result == list_offers(view.offers(old exchange, carrier))
     :list_matches => result == list_matches(view.matches(old exchange, carrier))
     :list_trades => result == list_trades(view.trades(old exchange, carrier))
-    :post(_, _) | :post_pair(_) | :withdraw(_) | :confirm(_) | :refuse(_) => true
+    :post(_, _) | :post_pair(_) | :amend(_, _) | :withdraw(_) | :confirm(_) | :refuse(_) => true
   }
 
   // **It only acts for this carrier.** Another's offer or slot only changes in a match that it had
@@ -77,6 +77,7 @@ pub spec fn objection(exchange: Exchange, carrier: Str, command: Command) -> Rej
     :list_slots | :list_offers | :list_matches | :list_trades => none
     :post(slot, window) => exchange.objection_to(carrier, slot, window)
     :post_pair(pair) => exchange.objection_to_pair(carrier, pair)
+    :amend(slot, window) => exchange.objection_to_amending(carrier, slot, window)
     :withdraw(slot) if not exchange.holds(carrier, slot) => :not_your_slot
     :withdraw(slot) => if exchange.offers.has(slot) { none } else { :no_such_offer }
     :confirm(id) | :refuse(id) => if exchange.can_answer(carrier, id) {
@@ -101,6 +102,7 @@ spec fn reports(
     :post_pair(pair) => reply == "OK"
       and has_terms(after.offers, pair.arrival, pair.arrival_window, pair)
       and has_terms(after.offers, pair.departure, pair.departure_window, pair)
+    :amend(slot, window) => reply == "OK" and after.offers.get(slot)?.window == window
     :withdraw(slot) => reply == "OK"
       and every name, _ in after.offers { not before.are_one_offer(slot, name) }
     :refuse(id) => reply == "OK" and not after.matches.has(id)
@@ -150,6 +152,10 @@ fn apply(edit exchange: Exchange, carrier: Str, command: Command) -> Text {
     }
     :post_pair(pair) => {
       exchange.post_pair(carrier, pair)
+      "OK"
+    }
+    :amend(slot, window) => {
+      exchange.amend(carrier, slot, window)
       "OK"
     }
     :withdraw(slot) => {

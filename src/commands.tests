@@ -95,6 +95,7 @@ test "each command is read from its line" (command: Command) {
       "PAIR {pair.arrival} {landing.first} {landing.last} "
         + "{pair.departure} {takeoff.first} {takeoff.last} {pair.ground}"
     }
+    :amend(slot, window) => "AMEND {slot} {window.first} {window.last}"
     :withdraw(slot) => "WITHDRAW {slot}"
     :confirm(id) => "CONFIRM {id}"
     :refuse(id) => "REFUSE {id}"
@@ -599,4 +600,140 @@ test "if the departures no longer fit, the arrivals don't move either" {
     AF> MATCHES
     OK 0
     """)
+}
+
+// ## Amendments
+
+test "an amended offer is matched at once, begins its cycle, and is listed in its old place" {
+  var exchange = turnaround_exchange()
+  accept(edit exchange, ["AF OFFER A8 9 9", "AF OFFER D9 13 13", "BA OFFER A10 8 8"])
+  expect_match(edit exchange, [])
+  accept(edit exchange, ["AF AMEND A8 9 10"])
+  expect_match(edit exchange, ["1 AF A8 A10 10", "1 BA A10 A8 8"])
+  expect send(edit exchange, "AF", "OFFERS") == "OK 2\nA8 9 10\nD9 13 13"
+}
+
+test "an amended offer is still preferred to a newer one" {
+  var exchange = turnaround_exchange()
+  accept(edit exchange, [
+    "BA OFFER D11 10 10",
+    "LH OFFER E11 9 9",
+    "BA AMEND D11 9 9",
+    "AF OFFER D9 11 11",
+  ])
+  expect_match(edit exchange, ["1 AF D9 D11 11", "1 BA D11 D9 9"])
+}
+
+test "an amended offer keeps its refusals" {
+  var exchange = turnaround_exchange()
+  accept(edit exchange, ["AF OFFER A8 10 10", "BA OFFER A10 8 8", "AF REFUSE 1"])
+  accept(edit exchange, ["AF AMEND A8 10 12", "AF AMEND A8 10 12"])
+  expect_match(edit exchange, [])
+  accept(edit exchange, ["KL OFFER A12 8 8"])
+  expect_match(edit exchange, ["2 KL A12 A8 8", "2 AF A8 A12 12"])
+}
+
+test "an amended offer keeps its match and the confirmations, until it's traded" {
+  play_turnarounds("""
+    AF> OFFER A8 10 10
+    OK
+    BA> OFFER A10 8 8
+    OK
+    BA> CONFIRM 1
+    OK waiting
+    BA> AMEND A10 6 9
+    OK
+    AF> AMEND A8 10 12
+    OK
+    AF> MATCHES
+    OK 2
+    1 BA A10 A8 8 confirmed
+    1 AF A8 A10 10 waiting
+    BA> MATCHES
+    OK 2
+    1 BA A10 A8 8 confirmed
+    1 AF A8 A10 10 waiting
+    AF> CONFIRM 1
+    OK committed
+    AF> AMEND A10 8 8
+    ERR no_such_offer
+    AF> AMEND A8 9 9
+    ERR not_your_slot
+    """)
+}
+
+test "amending a pair replaces one window, and doesn't make it newer" {
+  var exchange = turnaround_exchange()
+  accept(edit exchange, ["AF PAIR A8 10 10 D9 13 13 1", "BA PAIR A10 8 8 D11 9 9 1"])
+  expect_match(edit exchange, [])
+  accept(edit exchange, ["AF AMEND D9 11 13"])
+  expect send(edit exchange, "AF", "OFFERS") == "OK 1\nA8 10 10 D9 11 13 1"
+  expect_match(edit exchange, [
+    "1 BA A10 A8 8", "1 AF A8 A10 10", "1 BA D11 D9 9", "1 AF D9 D11 11",
+  ])
+}
+
+test "a rejected amendment is told the first reason that applies, and changes nothing" {
+  var exchange = turnaround_exchange()
+  accept(edit exchange, ["AF PAIR A8 10 10 D9 11 11 1"])
+  before = copy exchange
+  for (carrier, line, reason) in [
+    ("AF", "AMEND A8 10", "bad_arguments"),
+    ("AF", "AMEND A8 11 10", "bad_arguments"),
+    ("AF", "AMEND A8 10 10 10", "bad_arguments"),
+    ("AF", "AMEND A10 8 24", "bad_arguments"),
+    ("AF", "AMEND A10 8 8", "not_your_slot"),
+    ("AF", "AMEND Z1 8 8", "not_your_slot"),
+    ("BA", "AMEND A8 8 8", "not_your_slot"),
+    ("BA", "AMEND A10 10 10", "no_such_offer"),
+    ("AF", "AMEND D9 9 9", "same_hour"),
+    ("AF", "AMEND A8 11 12", "no_ground_time"),
+    ("AF", "AMEND D9 9 10", "no_ground_time"),
+  ] {
+    expect send(edit exchange, carrier, line) == "ERR {reason}"
+    expect exchange == before
+    expect send(edit exchange, "AF", "OFFERS") == "OK 1\nA8 10 10 D9 11 11 1"
+  }
+}
+
+// If match 1 stood, BA's confirmation would move AF to hour 10, which it no longer asks for.
+test "a window that leaves out the match's hour cancels the match, and refuses nothing" {
+  var exchange = turnaround_exchange()
+  accept(edit exchange, ["AF OFFER A8 9 11", "BA OFFER A10 8 8"])
+  expect send(edit exchange, "AF", "CONFIRM 1") == "OK waiting"
+  accept(edit exchange, ["AF AMEND A8 {each("9 9", "11 11")}"])
+  expect_match(edit exchange, [])
+  expect send(edit exchange, "BA", "CONFIRM 1") == "ERR no_such_match"
+
+  accept(edit exchange, ["AF AMEND A8 10 10"])
+  expect_match(edit exchange, ["2 AF A8 A10 10", "2 BA A10 A8 8"])
+}
+
+test "the offers that an amendment frees get their turns, oldest first" {
+  var exchange = turnaround_exchange()
+  accept(edit exchange, [
+    "BA OFFER D11 9 10",
+    "AF OFFER D9 11 11",
+    "LH OFFER E10 11 11",
+    "KL OFFER D13 9 9",
+    "AF AMEND D9 13 13",
+  ])
+  expect send(edit exchange, "LH", "MATCHES")
+    == "OK 2\n2 BA D11 E10 10 waiting\n2 LH E10 D11 11 waiting"
+  expect send(edit exchange, "AF", "MATCHES")
+    == "OK 2\n3 AF D9 D13 13 waiting\n3 KL D13 D9 9 waiting"
+}
+
+test "a pair's match stands while each window includes its own new hour, and otherwise all ends" {
+  var exchange = turnaround_exchange()
+  accept(edit exchange, ["AF PAIR A8 10 10 D9 11 11 1", "BA PAIR A10 8 8 D11 9 9 1"])
+  expect send(edit exchange, "AF", "CONFIRM 1") == "OK waiting"
+  matches = send(edit exchange, "BA", "MATCHES")
+  accept(edit exchange, ["AF AMEND A8 9 10", "AF AMEND D9 11 13"])
+  expect send(edit exchange, "AF", "AMEND A8 13 13") == "ERR no_ground_time"
+  expect send(edit exchange, "BA", "MATCHES") == matches
+
+  accept(edit exchange, ["AF AMEND {each("A8 11 11", "D9 10 10")}"])
+  expect_match(edit exchange, [])
+  expect send(edit exchange, "BA", "CONFIRM 1") == "ERR no_such_match"
 }

@@ -33,8 +33,8 @@ pub type Exchange {
   // Only a slot that has yet to be traded is on offer.
   claim every name, _ in @offers { @airport.slots.has(name) and not @airport.traded.has(name) }
 
-  // A pair's two slots are on offer together, with the windows that were posted. They're one
-  // carrier's arrival and departure.
+  // A pair's two slots are on offer together, and agree on its terms. They're one carrier's
+  // arrival and departure.
   claim has_whole_pairs(@airport, @offers)
 
   // A match is made of open offers, and gives each of them a slot that it asks for, and hasn't
@@ -107,8 +107,12 @@ pub type Exchange {
     }
   }
 
-  // Nothing but posting opens an offer or changes its terms, so a withdrawn one can't come back.
+  // Nothing but posting opens an offer, so a withdrawn one can't come back. And nothing else but
+  // amending changes its terms.
   claim every method except [post, post_pair] {
+    every name, _ in @offers { (old @offers).has(name) }
+  }
+  claim every method except [post, post_pair, amend] {
     every name, offer in @offers { has_terms(old @offers, name, offer.window, offer.pair) }
   }
 
@@ -306,6 +310,62 @@ pub fn Exchange.post_pair(edit self, carrier: Str, pair: Pair) {
   proof stay_valid(old self, @airport, @offers, @matches)
   proof stays_settled(old self, self, [pair.arrival, pair.departure])
   @propose_matches([pair.arrival, pair.departure])
+}
+
+// Why the amendment has to be rejected, or none if it's valid.
+pub spec fn Exchange.objection_to_amending(
+  self,
+  carrier: Str,
+  slot: Name,
+  window: Window,
+) -> Rejection? {
+  held = @airport.slots.get(slot) else return :not_your_slot
+  if held.carrier != carrier { return :not_your_slot }
+  offer = @offers.get(slot) else return :no_such_offer
+  if every hour in window.first..=window.last { hour == held.hour } { return :same_hour }
+  pair = (try offer.pair).with_window(slot, window)
+  (arrival, departure) = (@airport.slots[pair.arrival], @airport.slots[pair.departure])
+  if pair.allows_ground_time(arrival.hour, departure.hour) { none } else { :no_ground_time }
+}
+
+// Replaces the window of an open offer. Its match stands, unless that would now move the slot's
+// flight to an hour that the carrier doesn't ask for.
+pub fn Exchange.amend(edit self, carrier: Str, slot: Name, window: Window) {
+  @check_amendment(carrier, slot, window)
+
+  canceled =
+    @matches.values().filter(pending => leaves_window(@airport, pending.swap, slot, window))
+  @matches.retain((_, pending) => not leaves_window(@airport, pending.swap, slot, window))
+  amended = set_window(edit @offers, slot, window)
+  freed = canceled.flat_map(pending => pending.swap.slots())
+  @propose_matches(amended + freed)
+}
+
+fn Exchange.check_amendment(self, carrier: Str, slot: Name, window: Window) {
+  if not @holds(carrier, slot) { fail Rejection.not_your_slot }
+  offer = @offers.get(slot) else fail Rejection.no_such_offer
+  if window.first == window.last == @airport.slots[slot].hour { fail Rejection.same_hour }
+  pair = offer.pair else return
+  (arrival, departure) = (@airport.slots[pair.arrival], @airport.slots[pair.departure])
+  if not pair.with_window(slot, window).can_leave_ground_time(arrival.hour, departure.hour) {
+    fail Rejection.no_ground_time
+  }
+}
+
+// Returns whether the swap would move the slot's flight to an hour outside the window.
+fn leaves_window(airport: Airport, swap: Swap, slot: Name, window: Window) -> Bool {
+  swap.has(slot)
+    and swap.legs()
+      .any(leg => leg.gives == slot and not window.includes(airport.slots[leg.gets].hour))
+}
+
+// Returns the slots of the offer. Each is edited where it is, since its place is its age.
+fn set_window(edit offers: Map<Name, Offer>, slot: Name, window: Window) -> List<Name> {
+  offers[slot].window = window
+  pair = (offers[slot].pair else return [slot]).with_window(slot, window)
+  offers[pair.arrival].pair = pair
+  offers[pair.departure].pair = pair
+  [pair.arrival, pair.departure]
 }
 
 // The two slots are the same, or are offered as a pair.

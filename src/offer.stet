@@ -4,8 +4,10 @@ import ./slot { Hour, Name, Slot }
 // Both hours are included.
 pub data Window { first: Hour, last: Hour } where first <= last
 
-// One offer of an aircraft's two slots, as it was posted. Its new departure has to be at least
-// `ground` hours after its new arrival.
+pub fn Window.includes(self, hour: Hour) -> Bool { @first <= hour <= @last }
+
+// One offer of an aircraft's two slots. Its new departure has to be at least `ground` hours after
+// its new arrival.
 pub data Pair {
   arrival: Name,
   arrival_window: Window,
@@ -19,6 +21,15 @@ pub data Pair {
 pub data Offer { window: Window, refused: Set<Name> = Set(), pair: Pair? = none }
 
 pub fn Pair.has(self, slot: Name) -> Bool { slot == @arrival or slot == @departure }
+
+// Returns the pair with a new window for one of its slots.
+pub fn Pair.with_window(self, slot: Name, window: Window) -> Pair {
+  if slot == @arrival {
+    Pair { ..self, arrival_window: window }
+  } else {
+    Pair { ..self, departure_window: window }
+  }
+}
 
 // Some two hours in the windows, apart from the slots' own, leave the ground time.
 pub spec fn Pair.allows_ground_time(self, arrival_hour: Hour, departure_hour: Hour) -> Bool {

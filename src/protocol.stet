@@ -11,6 +11,7 @@ pub type Command =
   | list_trades
   | post(slot: Name, window: Window)
   | post_pair(Pair)
+  | amend(slot: Name, window: Window)
   | withdraw(slot: Name)
   | confirm(id: MatchId)
   | refuse(id: MatchId)
@@ -34,6 +35,7 @@ pub fn parse_command(line: [u8]) -> Command {
         departure_window: parse_window(departure_first, departure_last),
         ground: parse_hour(ground),
       })
+    ["AMEND", slot, first, last] => :amend(parse_name(slot), parse_window(first, last))
     ["WITHDRAW", slot] => :withdraw(parse_name(slot))
     ["CONFIRM", id] => :confirm(parse_number(id))
     ["REFUSE", id] => :refuse(parse_number(id))
@@ -44,7 +46,7 @@ pub fn parse_command(line: [u8]) -> Command {
 
 fn is_command(word: Str) -> Bool {
   word is "SLOTS" | "OFFERS" | "MATCHES" | "TRADES"
-    or word is "OFFER" | "PAIR" | "WITHDRAW" | "CONFIRM" | "REFUSE"
+    or word is "OFFER" | "PAIR" | "AMEND" | "WITHDRAW" | "CONFIRM" | "REFUSE"
 }
 
 fn parse_name(word: Str) -> Name { Name.of(word) else fail Rejection.bad_arguments }
