@@ -219,7 +219,7 @@ fn Model.new_hours(self, name: Name, window: Window) -> List<Int> {
 }
 
 fn Model.post_pair(edit self, carrier: Str, pair: Pair) -> Text {
-  Pair { arrival, arrival_window, departure, departure_window, ground } = pair
+  Pair { arrival, arrival_window, departure, departure_window, .. } = pair
   if @objection(carrier, arrival, arrival_window) is some(reason) { return reason }
   if @objection(carrier, departure, departure_window) is some(reason) { return reason }
   if (@schedule.slots[arrival].kind, @schedule.slots[departure].kind)
@@ -227,15 +227,36 @@ fn Model.post_pair(edit self, carrier: Str, pair: Pair) -> Text {
     return "wrong_kind"
   }
 
-  (landings, takeoffs) =
-    (@new_hours(arrival, arrival_window), @new_hours(departure, departure_window))
-  if not landings.any(lands => takeoffs.any(leaves => leaves >= lands + ground)) {
-    return "no_ground_time"
-  }
-
+  if not @leaves_ground_time(pair) { return "no_ground_time" }
   @windows[arrival] = arrival_window
   @windows[departure] = departure_window
   @pairs.push(pair)
+  "ok"
+}
+
+fn Model.leaves_ground_time(self, pair: Pair) -> Bool {
+  landings = @new_hours(pair.arrival, pair.arrival_window)
+  takeoffs = @new_hours(pair.departure, pair.departure_window)
+  landings.any(lands => takeoffs.any(leaves => leaves >= lands + pair.ground))
+}
+
+fn Model.amend(edit self, carrier: Str, name: Name, window: Window) -> Text {
+  if @holder(name) != carrier { return "not_your_slot" }
+  if not @windows.has(name) { return "no_such_offer" }
+  if @new_hours(name, window).is_empty() { return "same_hour" }
+
+  var pairs = copy @pairs
+  for edit pair in pairs {
+    if pair.arrival == name { pair.arrival_window = window }
+    if pair.departure == name { pair.departure_window = window }
+  }
+
+  if not pairs.all(pair => @leaves_ground_time(pair)) { return "no_ground_time" }
+  @pairs = pairs
+  @windows[name] = window
+
+  // Nobody may be traded to a slot outside its window.
+  @pending = @pending.filter((_, cycles) => cycles.all(cycle => @is_wanted(cycle)))
   "ok"
 }
 
@@ -314,6 +335,7 @@ fn Model.check(edit self, exchange: Exchange, edit tally: Tally) {
   expect Map.of(exchange.matches.entry_list(), entry => (entry.key, cycles_of(entry.value)))
     == @pending
   expect Map.of(exchange.offers.entry_list(), entry => (entry.key, entry.value.window)) == @windows
+  expect exchange.offers.keys() == @windows.keys()
   expect exchange.airport.slots == @schedule.slots
 
   expect @unmatched().all(name => @best_cycle(name) is none)
@@ -407,7 +429,45 @@ type Tally {
   twos: Int = 0,
   threes: Int = 0,
   cancellations: Int = 0,
-  shapes: Set<Text> = Set(),  // Of the matches with pairs.
+  shapes: Set<Text> = Set(),      // Of the matches with pairs.
+  amendments: Set<Text> = Set(),  // What came of them, as in "pair kept its match".
+}
+
+// Most of these are of an open offer, by the right carrier. The window is near the present one.
+fn amend_at_random(
+  edit exchange: Exchange,
+  edit model: Model,
+  edit rng: random.Rng,
+  edit tally: Tally,
+) {
+  any_slot = rng.choice(model.schedule.slots.keys()) else never
+  name = if rng.below(10) == 0 { any_slot } else { rng.choice(model.windows.keys()) else any_slot }
+  carrier = model.holder(if rng.below(10) == 0 { any_slot } else { name })
+  first = ((model.windows.get(name)?.first else 0) + rng.below(4) - 2).clamp(0, 23)
+  window = Window { first, last: min(first + rng.below(3), 23) }
+
+  (was_matched, last_id) = (model.is_matched(name), exchange.last_match_id)
+  result = model.amend(carrier, name, window)
+  expect result_of(() => exchange.amend(carrier, name, window)) == result
+
+  proposed = exchange.matches.filter((id, _) => id > last_id).values()
+  if not was_matched {
+    expect proposed.all(each => cycles_of(each) is not [cycle] or cycle[0] == name)
+  }
+
+  outcome = if result != "ok" {
+    result
+  } else if was_matched {
+    if model.is_matched(name) { "kept its match" } else { "lost its match" }
+  } else if proposed.is_empty() {
+    "found no match"
+  } else {
+    "found a match"
+  }
+
+  tally.amendments.add("{if model.pair_with(name) is none { "single" } else { "pair" }} {outcome}")
+  model.check(exchange, edit tally)
+  model.check_listings(edit exchange)
 }
 
 fn check_run(
@@ -416,6 +476,7 @@ fn check_run(
   edit rng: random.Rng,
   edit tally: Tally,
   pair_share: Int,
+  amends: Bool,
 ) {
   for step in 0..80 {
     // Each run begins with posts, so that several matches compete for the same room.
@@ -429,11 +490,20 @@ fn check_run(
     if result.starts_with("canceled") { tally.cancellations += 1 }
     model.check(exchange, edit tally)
     model.check_listings(edit exchange)
+    if amends and rng.below(2) == 0 {
+      amend_at_random(edit exchange, edit model, edit rng, edit tally)
+    }
   }
 }
 
 // `pair_share` is the percentage of postings that are pairs.
-fn check_session(seed: Int, edit tally: Tally, restarts: Int = 0, pair_share: Int = 0) {
+fn check_session(
+  seed: Int,
+  edit tally: Tally,
+  restarts: Int = 0,
+  pair_share: Int = 0,
+  amends: Bool = false,
+) {
   var rng = random.new(seed)
   var model = Model {
     schedule: if pair_share == 0 {
@@ -445,12 +515,12 @@ fn check_session(seed: Int, edit tally: Tally, restarts: Int = 0, pair_share: In
 
   start = model.schedule.to_airport()
   var exchange = Exchange(start)
-  check_run(edit exchange, edit model, edit rng, edit tally, pair_share)
+  check_run(edit exchange, edit model, edit rng, edit tally, pair_share, amends)
   for _ in 0..restarts {
     exchange = Exchange.resume(start, exchange.trades, exchange.last_match_id)
       else panic("its own trades were refused")
     model.restart()
-    check_run(edit exchange, edit model, edit rng, edit tally, pair_share)
+    check_run(edit exchange, edit model, edit rng, edit tally, pair_share, amends)
   }
 
   tally.twos += exchange.trades.count(trade => trade.cycle.slots.size == 2)
@@ -475,6 +545,12 @@ test "with pairs, the exchange agrees with the model in any session, through res
   set_time_limit(120s)
   var tally = Tally {}
   check_session(seed, edit tally, restarts: 1, pair_share: 10 + seed.floor_mod(90))
+}
+
+test "with amendments, the exchange agrees with the model in any session" (seed: Int) {
+  set_time_limit(120s)
+  var tally = Tally {}
+  check_session(seed, edit tally, pair_share: seed.floor_mod(4) * 25, amends: true)
 }
 
 // ## Matches that are planted
@@ -541,7 +617,7 @@ fn Planting.add_match(edit self, landings: [Hour], takeoffs: [Hour], edit rng: r
   }
 }
 
-fn check_planted_session(seed: Int, edit tally: Tally) {
+fn check_planted_session(seed: Int, edit tally: Tally, amends: Bool = false) {
   var rng = random.new(seed), planting = Planting {}
   landings: List<Hour> = if rng.below(2) == 0 { [0, 1, 2, 3] } else { [18, 19, 20, 21] }
   for _ in 0..3 { planting.add_match(landings, [20, 21, 22, 23], edit rng) }
@@ -564,6 +640,10 @@ fn check_planted_session(seed: Int, edit tally: Tally) {
   }
 
   for _ in 0..16 {
+    if amends {
+      amend_at_random(edit exchange, edit model, edit rng, edit tally)
+    }
+
     if take_step(edit exchange, edit model, edit rng, 4 + rng.below(12)).starts_with("canceled") {
       tally.cancellations += 1
     }
@@ -586,6 +666,22 @@ test "the exchange agrees with the model on any planted matches" (seed: Int) {
   set_time_limit(120s)
   var tally = Tally {}
   check_planted_session(seed, edit tally)
+}
+
+test "the exchange agrees with the model on each thing that can come of an amendment" {
+  set_time_limit(120s)
+  var tally = Tally {}
+  for seed in 0..200 { check_planted_session(seed, edit tally, amends: true) }
+
+  for outcome in [
+    "kept its match", "lost its match", "found a match", "found no match", "same_hour",
+    "not_your_slot",
+  ] {
+    expect tally.amendments.has("single {outcome}") and tally.amendments.has("pair {outcome}")
+  }
+
+  expect tally.amendments.has("single no_such_offer")
+    and tally.amendments.has("pair no_ground_time")
 }
 
 // ## Restarts
