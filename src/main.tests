@@ -154,6 +154,7 @@ fn pry_as_kl() -> List<Text> {
   var lines: List<Text> = ["SLOTS", "OFFERS", "MATCHES", "TRADES", "CONFIRM 1", "REFUSE 1"]
   for slot in ["A8", "A9"] {
     lines.append(["OFFER {slot} 8 8", "OFFER {slot} 9 9", "WITHDRAW {slot}"])
+    lines.append(["AMEND {slot} 8 8", "AMEND {slot} 9 9"])
   }
 
   lines.map(line => send("KL", line))
@@ -599,6 +600,48 @@ test "a folder from before pairs opens, with its trades" {
     }
 
     expect send("AF", "PAIR A10 8 8 D9 11 11 1") == "ERR already_traded"
+  })
+}
+
+// ## Amendments
+
+test "a rejected amendment leaves the connection open, and an amended offer ends at a restart" {
+  with_two_pairs(() => {
+    expect send("AF", "AMEND A8 10") == "ERR bad_arguments"
+    expect send("AF", "AMEND A8 11 12") == "ERR no_ground_time"
+    expect send("AF", "AMEND D9 11 13") == "OK"
+    expect_pairs_pending("confirmed")
+    stop_and_start(each(Stop.all))
+    for listing in ["OFFERS", "MATCHES"] { expect send("AF", listing) == "OK 0" }
+    expect send("AF", "AMEND D9 11 13") == "ERR no_such_offer"
+  })
+}
+
+test "the id of a match that an amendment found isn't used again" {
+  with_server(() => {
+    expect send("AF", "OFFER A8 10 10") == "OK"
+    expect send("BA", "OFFER A9 8 8") == "OK"
+    expect send("AF", "AMEND A8 9 9") == "OK"
+    expect match_ids("AF") == [1]
+    stop_and_start(:power_loss)
+    expect send("AF", "OFFER A8 10 10") == "OK"
+    expect send("KL", "OFFER A10 8 8") == "OK"
+    expect match_ids("AF") is [id] and id > 1
+  })
+}
+
+test "when an amendment races the last confirmation, nobody is moved outside its window" {
+  (window, includes_new_hour) = each(("7 9", true), ("10 12", false))
+  with_two_pairs(() => {
+    replies = simulate(only: [], () => {
+      tasks.all(() => send("BA", "AMEND D11 {window}"), () => send("AF", "CONFIRM 1"))
+    })
+
+    was_amended = replies.0 == "OK"
+    is_traded = includes_new_hour or not was_amended
+    expect was_amended or replies.0 == "ERR not_your_slot"
+    expect replies.1 == if is_traded { "OK committed" } else { "ERR no_such_match" }
+    expect are_pairs_traded() == is_traded
   })
 }
 

@@ -20,11 +20,12 @@ fn random_slot_of(schedule: Schedule, carrier: Str, edit rng: random.Rng) -> Nam
 // The example has few enough slots that these often collide.
 fn random_request() -> Request {
   (carrier, slot, hour) = sim.one_of([("AF", "A8", 9), ("BA", "A9", 8), ("KL", "B8", 9)])
-  command: Command = match Sim.below(8) {
+  command: Command = match Sim.below(9) {
     0..=2 => :post(slot, offer.Window { first: hour, last: hour })
     3 => :withdraw(slot)
     4 | 5 => :confirm(1 + Sim.below(2))
     6 => :list_offers
+    7 => :amend(slot, offer.Window { first: sim.one_of([hour, 10]), last: 10 })
     else => :list_matches
   }
 
@@ -41,7 +42,7 @@ fn Sequential.gives_same_reply(edit self, call: Call<Request, Text>) -> Bool {
   call.result == reply
 }
 
-test "concurrent postings, withdrawals and confirmations match some sequential order" {
+test "concurrent postings, amendments, withdrawals and confirmations match some sequential order" {
   var session = Session.open("data", fixtures.example_schedule())
   timing = Timing { gaps: [0s, 1ms], cancel_one_in: 10, cancel_within: 1ms }
   with Requests = mailbox.new() {
