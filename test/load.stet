@@ -75,7 +75,8 @@ fn ring_of_four(port: net.Port) {
     offer_everything(port, schedule, hour => "{(hour + 1) % 4} {(hour + 1) % 4}")
     check(confirm_everything(port) == 0, "nothing was matched")
     as_carrier(port, schedule.slots["S1"].carrier, connection => {
-      for line in ["WITHDRAW S1", "OFFER S1 0 0"] {
+      // The first amendment cancels the match, and the second finds one again.
+      for line in ["WITHDRAW S1", "OFFER S1 0 0", "AMEND S1 2 2", "AMEND S1 0 0"] {
         check(ask(edit connection, line) == "OK", line)
       }
     })

@@ -7,7 +7,8 @@ fn main() {
   port = settings.port("PORT") else panic("PORT isn't set")
   pair_days.busy_day_of_pairs(port)
 
-  // Both requests make the same search. The faster is judged, since the machine may be busy.
+  // The offer and the commit make the same search. The faster is judged, since the machine may be
+  // busy.
   times = pair_days.short_of_ground_time(port, pairs: 200, singles: 198, size: 1_300)
-  check(times.any(time => time < 100ms), "400 offers were searched in a tenth of a second")
+  check(times[..2].any(time => time < 100ms), "400 offers were searched in a tenth of a second")
 }

@@ -84,7 +84,7 @@ pub fn busy_day_of_pairs(port: net.Port) {
 // The worst case for pairs. Each takes any hours, so nearly any two or three make both cycles, but
 // they all ask for more ground time than they have, and no single offer has any to spare. Then two
 // more offers make a cycle, and both the first of them and its commit have to rule out every match
-// again. Returns how long those two requests took.
+// again, as does an amendment of the oldest pair. Returns how long those three requests took.
 pub fn short_of_ground_time(port: net.Port, pairs: Int, singles: Int, size: Int) -> List<Duration> {
   var day = Day {}
   for number in 0..singles {
@@ -111,9 +111,10 @@ pub fn short_of_ground_time(port: net.Port, pairs: Int, singles: Int, size: Int)
     _ = time_request(port, "C2", "OFFER {other} 5 5")
     _ = time_request(port, "C1", "CONFIRM 1", "OK waiting")
     times.push(time_request(port, "C2", "CONFIRM 1", "OK committed"))
+    times.push(time_request(port, "C1", "AMEND S{singles} 0 22"))
     check(confirm_everything(port) == 0, "no pair was matched")
   })
 
-  Console.print("With {pairs} pairs, an offer and a commit took {times}.")
+  Console.print("With {pairs} pairs, an offer, a commit and an amendment took {times}.")
   times
 }
