@@ -1,6 +1,6 @@
 // Carries out a carrier's command, and words the reply.
 import ./airport
-import ./exchange { Exchange, has_terms, MatchId, trades_of }
+import ./exchange { Exchange, has_terms, is_amended, MatchId, moves_outside, trades_of }
 import ./limits { Breach }
 import ./offer { Window }
 import ./protocol { Command }
@@ -49,10 +49,13 @@ pub fn run(edit exchange: Exchange, carrier: Str, command: Command) -> Text {
   // **It does no more than was asked,** even to the carrier's own offers and matches. So an offer
   // that was withdrawn stays closed until its carrier posts it again.
   claim every name, offer in exchange.offers {
-    has_terms((old exchange).offers, name, offer.window, offer.pair) or match offer.pair {
-      some(pair) => command == :post_pair(pair)
-      none => command == :post(name, offer.window)
-    }
+    has_terms((old exchange).offers, name, offer.window, offer.pair)
+      or (command is :amend(slot, window)
+        and is_amended((old exchange).offers, exchange.offers, slot, window))
+      or match offer.pair {
+        some(pair) => command == :post_pair(pair)
+        none => command == :post(name, offer.window)
+      }
   }
 
   claim every name, _ in (old exchange).offers {
@@ -66,6 +69,8 @@ pub fn run(edit exchange: Exchange, carrier: Str, command: Command) -> Text {
       or command == :confirm(id)
       or command == :refuse(id)
       or (command is :withdraw(slot) and pending.swap.has(slot))
+      or (command is :amend(slot, window)
+        and moves_outside(exchange.airport, pending.swap, slot, window))
   }
 
   apply(edit exchange, carrier, command) catch reason { "ERR {reason.name}" }
@@ -102,7 +107,11 @@ spec fn reports(
     :post_pair(pair) => reply == "OK"
       and has_terms(after.offers, pair.arrival, pair.arrival_window, pair)
       and has_terms(after.offers, pair.departure, pair.departure_window, pair)
-    :amend(slot, window) => reply == "OK" and after.offers.get(slot)?.window == window
+    :amend(slot, window) => reply == "OK"
+      and is_amended(before.offers, after.offers, slot, window)
+      and after.offers.keys() == before.offers.keys()
+      and identical(after.airport, before.airport)
+      and after.trades == before.trades
     :withdraw(slot) => reply == "OK"
       and every name, _ in after.offers { not before.are_one_offer(slot, name) }
     :refuse(id) => reply == "OK" and not after.matches.has(id)

@@ -323,22 +323,87 @@ pub spec fn Exchange.objection_to_amending(
   if held.carrier != carrier { return :not_your_slot }
   offer = @offers.get(slot) else return :no_such_offer
   if every hour in window.first..=window.last { hour == held.hour } { return :same_hour }
-  pair = (try offer.pair).with_window(slot, window)
+  pair = try amended_pair(offer.pair, slot, window)
   (arrival, departure) = (@airport.slots[pair.arrival], @airport.slots[pair.departure])
   if pair.allows_ground_time(arrival.hour, departure.hour) { none } else { :no_ground_time }
+}
+
+// The same slots are on offer, with the same refusals and terms, but for this slot's window.
+pub spec fn is_amended(
+  before: Map<Name, Offer>,
+  after: Map<Name, Offer>,
+  slot: Name,
+  window: Window,
+) -> Bool {
+  (every name: Name { after.has(name) == before.has(name) }) and every name, was in before {
+    after.get(name) is some(now)
+      and identical(now.refused, was.refused)
+      and now.window == (if name == slot { window } else { was.window })
+      and now.pair == amended_pair(was.pair, slot, window)
+  }
+}
+
+// This doesn't call `Pair.with_window`, so that a slip there can't change the claims along with it.
+spec fn amended_pair(pair: Pair?, slot: Name, window: Window) -> Pair? {
+  was = try pair
+  Pair {
+    ..was,
+    arrival_window: if slot == was.arrival { window } else { was.arrival_window },
+    departure_window: if slot == was.departure { window } else { was.departure_window },
+  }
+}
+
+// The swap would move the slot's flight to an hour outside the window.
+pub spec fn moves_outside(airport: Airport, swap: Swap, slot: Name, window: Window) -> Bool {
+  any leg in swap.legs() {
+    leg.gives == slot
+      and airport.slots.get(leg.gets) is some(received)
+      and not (window.first <= received.hour <= window.last)
+  }
 }
 
 // Replaces the window of an open offer. Its match stands, unless that would now move the slot's
 // flight to an hour that the carrier doesn't ask for.
 pub fn Exchange.amend(edit self, carrier: Str, slot: Name, window: Window) {
+  // A valid amendment is always accepted.
+  claim succeeds == ((old self).objection_to_amending(carrier, slot, window) is none)
+  claim if fails Rejection(reason) {
+    (old self).objection_to_amending(carrier, slot, window) == reason
+  }
+
+  claim if fails { identical(self, old self) }
+
+  // **Every offer keeps its age and its refusals,** and only this one window changes.
+  claim @offers.keys() == (old @offers).keys()
+  claim if succeeds { is_amended(old @offers, @offers, slot, window) }
+
+  // A match is canceled if it would move the slot's flight outside the new window. Every other
+  // stays as it was, with its confirmations.
+  claim every id, pending in old @matches {
+    if succeeds and moves_outside(@airport, pending.swap, slot, window) {
+      not @matches.has(id)
+    } else {
+      @matches.get(id) == pending
+    }
+  }
+
   @check_amendment(carrier, slot, window)
 
-  canceled =
-    @matches.values().filter(pending => leaves_window(@airport, pending.swap, slot, window))
-  @matches.retain((_, pending) => not leaves_window(@airport, pending.swap, slot, window))
+  proof @has_whole_offers()
+  canceled = @match_outside(slot, window)
+  freed: List<Name> = if canceled is some(id) { @matches[id].swap.slots() } else { [] }
+  @matches.retain((id, _) => canceled != id)
   amended = set_window(edit @offers, slot, window)
-  freed = canceled.flat_map(pending => pending.swap.slots())
-  @propose_matches(amended + freed)
+  proof amendment_keeps_pairs_whole(old self, @offers, slot, window)
+  proof amendment_keeps_matches_valid(old self, @offers, @matches, slot, window)
+
+  prove every name: Name {
+    freed.has(name) or @is_matched(name) or not (old self).is_matched(name)
+  }
+
+  starts = amended + freed
+  proof stays_settled(old self, self, starts)
+  @propose_matches(starts)
 }
 
 fn Exchange.check_amendment(self, carrier: Str, slot: Name, window: Window) {
@@ -352,15 +417,56 @@ fn Exchange.check_amendment(self, carrier: Str, slot: Name, window: Window) {
   }
 }
 
-// Returns whether the swap would move the slot's flight to an hour outside the window.
-fn leaves_window(airport: Airport, swap: Swap, slot: Name, window: Window) -> Bool {
-  swap.has(slot)
-    and swap.legs()
-      .any(leg => leg.gives == slot and not window.includes(airport.slots[leg.gets].hour))
+// Returns the pending match that would move the slot's flight outside the window, if there is one.
+fn Exchange.match_outside(self, slot: Name, window: Window) -> MatchId? {
+  claim if result is some(id) { @matches.has(id) }
+  claim every id, pending in @matches {
+    (result == id) == moves_outside(@airport, pending.swap, slot, window)
+  }
+
+  proof @has_whole_offers()
+  prove every _, pending in @matches {
+    pending.swap.has(slot) or not moves_outside(@airport, pending.swap, slot, window)
+  } by {
+    pending.swap.legs_have_its_slots()
+  }
+
+  for id, pending in @matches {
+    invariant every done, was in @matches {
+      _rest.has(done) or not moves_outside(@airport, was.swap, slot, window)
+    }
+
+    proof pending.swap.legs_have_its_slots()
+    if not pending.swap.has(slot) { continue }
+    own = pending.swap.legs().filter(leg => leg.gives == slot)
+    if own.any(leg => not window.includes(@airport.slots[leg.gets].hour)) {
+      prove moves_outside(@airport, pending.swap, slot, window)
+      prove every other_id, other in @matches { other_id == id or not other.swap.has(slot) }
+      return id
+    }
+  }
+
+  none
 }
 
 // Returns the slots of the offer. Each is edited where it is, since its place is its age.
 fn set_window(edit offers: Map<Name, Offer>, slot: Name, window: Window) -> List<Name> {
+  proved require offers.has(slot)
+  proved require every name, offer in offers {
+    if offer.pair is some(pair) {
+      pair.has(name)
+        and pair.arrival != pair.departure
+        and pair_of(offers, pair.arrival) == pair
+        and pair_of(offers, pair.departure) == pair
+    }
+  }
+
+  claim offers.keys() == (old offers).keys()
+  claim is_amended(old offers, offers, slot, window)
+  claim every name: Name {
+    result.has(name) or identical(offers.get(name), (old offers).get(name))
+  }
+
   offers[slot].window = window
   pair = (offers[slot].pair else return [slot]).with_window(slot, window)
   offers[pair.arrival].pair = pair
@@ -708,6 +814,7 @@ fn Exchange.commit(edit self, id: MatchId) -> Outcome {
 // `starts`, as long as each match that it has made possible includes one of those slots.
 fn Exchange.propose_matches(edit self, starts: [Name]) {
   claim every id, pending in old @matches { @matches.get(id) == pending }
+  claim identical(@offers, old @offers)
   claim if (old self).is_settled_apart_from(starts) { @is_settled() }
 
   // Cycles of single offers have the fewest legs, so they come first.

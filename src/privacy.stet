@@ -5,6 +5,7 @@ import ./commands { objection }
 import ./cycle { Leg }
 import ./exchange { Exchange, MatchId }
 import ./limits { Breach }
+import ./possible { pair_of }
 import ./protocol { Command }
 import ./slot { Name }
 import ./view { OwnOffer, OwnSlot, PendingLeg, ShownLeg }
@@ -63,9 +64,19 @@ proof fn listings_decide(one: Exchange, other: Exchange, carrier: Str, command: 
   claim is_last_confirmation(one, carrier, command) == is_last_confirmation(other, carrier, command)
 
   match command {
-    :post(slot, _) | :amend(slot, _) | :withdraw(slot) => {
+    :post(slot, _) | :withdraw(slot) => {
       slot_is_shown(one, other, carrier, slot)
       slot_is_shown(other, one, carrier, slot)
+    }
+    :amend(slot, _) => {
+      slot_is_shown(one, other, carrier, slot)
+      slot_is_shown(other, one, carrier, slot)
+      if one.holds(carrier, slot)
+          and one.offers.get(slot) is some(offer)
+          and offer.pair is some(pair) {
+        slot_is_shown(one, other, carrier, pair.arrival)
+        slot_is_shown(one, other, carrier, pair.departure)
+      }
     }
     :post_pair(pair) => {
       slot_is_shown(one, other, carrier, pair.arrival)
@@ -88,6 +99,7 @@ proof fn slot_is_shown(one: Exchange, other: Exchange, carrier: Str, name: Name)
   claim if one.holds(carrier, name) {
     other.airport.slots.get(name) == one.airport.slots.get(name)
       and (other.offers.has(name) or not one.offers.has(name))
+      and (pair_of(other.offers, name) == pair_of(one.offers, name) or not one.offers.has(name))
       and (other.airport.traded.has(name) or not one.airport.traded.has(name))
   }
 

@@ -337,3 +337,40 @@ proof fn trades_stay_apart(
   prove new.size == 1
     or (new.size == 2 and every name in new[1].cycle.slots { not new[0].cycle.slots.has(name) })
 }
+
+// An amendment gives both slots of a pair the same new terms.
+proof fn amendment_keeps_pairs_whole(
+  before: Exchange,
+  offers: Map<Name, Offer>,
+  slot: Name,
+  window: Window,
+) {
+  require is_amended(before.offers, offers, slot, window)
+  claim has_whole_pairs(before.airport, offers)
+}
+
+// An amendment leaves a match valid, unless that moves the slot's flight outside the new window.
+proof fn amendment_keeps_matches_valid(
+  before: Exchange,
+  offers: Map<Name, Offer>,
+  matches: Map<MatchId, Match>,
+  slot: Name,
+  window: Window,
+) {
+  require is_amended(before.offers, offers, slot, window)
+  require every id, pending in matches {
+    before.matches.get(id)?.swap == pending.swap
+      and not moves_outside(before.airport, pending.swap, slot, window)
+  }
+
+  claim every _, pending in matches { suits_everyone(before.airport, offers, pending.swap) }
+  claim every _, pending in matches { keeps_pairs(before.airport, offers, pending.swap) }
+
+  prove every _, pending in matches { suits_everyone(before.airport, offers, pending.swap) } by {
+    prove suits_everyone(before.airport, before.offers, pending.swap)
+  }
+
+  prove every _, pending in matches { keeps_pairs(before.airport, offers, pending.swap) } by {
+    prove keeps_pairs(before.airport, before.offers, pending.swap)
+  }
+}
