@@ -228,7 +228,6 @@ pub proof fn stays_after(start: Map<Name, Slot>, before: Exchange, after: Exchan
 
   prove every trade in before.trades { has_moved(start, after.airport.slots, trade.cycle) }
 
-  prove every trade in before.trades { after.trades.has(trade) }
   prove every trade in trades_of(id, swap) { after.trades.has(trade) }
   prove every name: Name {
     if swap.has(name) or before.airport.traded.has(name) { after.airport.traded.has(name) }

@@ -482,7 +482,6 @@ proof fn pair_is_in_arrivals(
 
   landing = name_at(entries, :arrival, at) else never
   takeoff = name_at(entries, :departure, at) else never
-  prove arrivals.slots.has(landing) or departures.slots.has(takeoff)
   prove Swap.paired(arrivals, departures).slots().has(landing)
     or Swap.paired(arrivals, departures).slots().has(takeoff)
 }
