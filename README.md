@@ -31,6 +31,7 @@ A request is one line of words, and the reply is `OK …` or `ERR reason`. A lis
 | `SLOTS` | Your slots, as `slot hour kind terminal` |
 | `OFFER slot first last` | `OK`. You'll give up the slot for one of the same kind, in the hours from first to last |
 | `PAIR arrival first last departure first last ground` | `OK`. You'll give up both slots, each for one in its own window, if the new departure is at least `ground` hours (0 to 23) after the new arrival |
+| `AMEND slot first last` | `OK`. This replaces the window of your open offer of that slot, which keeps its place |
 | `OFFERS` | Your open offers, oldest first, as `slot first last` or a pair's seven values |
 | `WITHDRAW slot` | `OK`. Either slot of a pair withdraws both. This also cancels the match that the offer is in |
 | `MATCHES` | Each leg of the pending matches that name you, as `id carrier gives gets new-hour` and then `waiting` or `confirmed` |
@@ -85,6 +86,24 @@ With the server started on [example/turnarounds.json](example/turnarounds.json) 
 
 A rejected pair gets the first reason that applies: `bad_arguments`, what `OFFER` would say of the first slot and then of the second, `wrong_kind` unless they're an arrival and then a departure, or `no_ground_time` if no hours that it could move to leave enough.
 
+### Amendments
+An amended offer keeps its age and its refusals. For a pair, only the named slot's window changes. If the offer isn't in a match, the exchange looks for one at once:
+
+    AF> OFFER A8 9 9
+    OK
+    BA> OFFER A10 8 8
+    OK
+    AF> AMEND A8 9 10
+    OK
+    AF> MATCHES
+    OK 2
+    1 AF A8 A10 10 waiting
+    1 BA A10 A8 8 waiting
+
+A pending match stands, with its confirmations, if the new window includes the hour that it would give that slot. **Otherwise the amendment cancels the match,** even one that you've confirmed, so that you're never moved outside your window. Its offers stay open, and nothing is refused.
+
+A rejected amendment gets the first reason that applies: `bad_arguments`, `not_your_slot`, `no_such_offer`, `same_hour`, or `no_ground_time` if `PAIR` would say so of the two windows that you'd then have.
+
 ## What's proved
 The proofs are about calls that return. The server's own code is proved not to panic, short of using up its 2^63 match ids. That doesn't cover Stet's libraries or running out of memory, and it isn't proved that the server answers in time.
 
@@ -102,6 +121,7 @@ The proofs are about calls that return. The server's own code is proved not to p
 - A match keeps the same legs under its id, and one that has ended never comes back. A carrier can confirm or refuse any pending match that names it, and no other.
 - A commit needs each holder's confirmation of that match. The last confirmation commits the match if it fits, and otherwise cancels it and names a limit that it would really break.
 - A posting cancels nothing. A withdrawal closes just that offer, or its whole pair, and the match that it's in, a refusal ends just that match and closes no offer, and a commit closes just its own match and offers.
+- A valid amendment is always accepted. It changes just the one window that it names, every offer keeps its age and its refusals, and no slot changes hands. It cancels a match exactly when that would move the slot's flight outside the new window, and the others keep their confirmations.
 
 **Restarts** (src/session.stet and src/snapshot.stet)
 - The exchange gives no reply until all of its trades have been saved, along with an id that's at least as high as any it has used. No save drops or changes a trade. This trusts Stet's file library to make a save whole and durable, and crashes are only tested.
@@ -112,7 +132,7 @@ The proofs are about calls that return. The server's own code is proved not to p
 **Requests and replies** (src/talk.stet, src/owner.stet and src/commands.stet)
 - A request is made for the carrier whose token was accepted on that connection. It's passed to the exchange once at most, and the exchange's reply is sent as it is. Without that reply, a request can only get an `ERR`. This trusts Stet's token check, listener and mailbox. Parsing the line, and the function that joins the mailbox to the exchange, are only tested.
 - A request only changes another carrier's offer or slot by committing a match that this other carrier had confirmed. It never confirms for another, or touches a match that doesn't name its own carrier.
-- An offer is only opened by its own `OFFER` or `PAIR`, and only closed by its `WITHDRAW` or by being traded. A pending match is only changed by a `CONFIRM` or `REFUSE` of it, or a `WITHDRAW` of one of its offers.
+- An offer is only opened by its own `OFFER` or `PAIR`, and only closed by its `WITHDRAW` or by being traded. Its window is only changed by its `AMEND`. A pending match is only changed by a `CONFIRM` or `REFUSE` of it, a `WITHDRAW` of one of its offers, or an `AMEND` that leaves out the hour that it would give.
 - The exchange's `OK`, `OK waiting`, `OK committed` and `OK canceled` each mean that this happened. Its `ERR` gives a true reason, and means that nothing changed. How the limit after `OK canceled` is spelled is only tested.
 
 **Privacy** (src/view.stet and src/privacy.stet)
@@ -121,11 +141,11 @@ The proofs are about calls that return. The server's own code is proved not to p
 - That's about one reply. It doesn't cover timing, or what can be worked out from match ids and from which matches are proposed. Rule 8 in NOTES.md lists what a carrier is shown.
 
 ## What's only tested
-- Against a slow model: that the fewest legs are preferred and then the oldest offers, in matches of every shape, that offers keep their age, and the exact text of every listing, through restarts too.
-- In simulations: that concurrent requests for single offers match some sequential order, and that a pair whose withdrawal races its commit is traded whole or not at all. They also recount the limits at every step of trading.
+- Against a slow model: that the fewest legs are preferred and then the oldest offers, in matches of every shape, that offers keep their age through the other requests, that a cycle found for an amended offer begins with it, and the exact text of every listing, through restarts too.
+- In simulations: that concurrent requests for single offers match some sequential order, and that a pair whose withdrawal or amendment races its commit is traded whole or not at all. They also recount the limits at every step of trading.
 - With simulated kills, power cuts and disk failures during a save: that a commit is whole or absent, with pairs too, and that a trade or an id that anyone was shown stands.
 - In generated sessions: that each commit is logged once, that the schedule and the log give the final slots, and that `SLOTS` and `TRADES` are the same after each restart, line for line.
 - With generated bursts of connections: that each carrier can have its 32, whatever the others open.
 - By examples and generated lines: parsing, reading the schedule, the warnings, damaged files, a folder from before there were pairs, a pair's one log line, wrong tokens, timeouts, and when a connection is closed.
 - On real sockets: 60 carriers trading 6,000 slots, and a restart. A request then takes about a millisecond, saving adds about 4 ms to a commit on a fast disk, and a start with 3,000 trades takes 0.8 s. With offers built to slow the search, each commit took up to 1.4 s, and other requests wait for it.
-- With pairs, on real sockets: with 1,300 slots and 400 offers, half of them pairs, the slowest request took 16 ms, with offers built to slow the search. With 3,000 ordinary pairs, it took 34 ms. **The slowest request measured with thousands of pairs took 3.6 s,** and other requests wait for it. That was a single offer among 2,950 pairs that each take any hour, but all want more ground time than they have (slow/many_pairs.stet). A commit then took 2.3 s.
+- With pairs, on real sockets: with 1,300 slots and 400 offers, half of them pairs, the slowest request took 16 ms, with offers built to slow the search. With 3,000 ordinary pairs, it took 34 ms. **The slowest request measured with thousands of pairs took 3.6 s,** and other requests wait for it. That was a single offer among 2,950 pairs that each take any hour, but all want more ground time than they have (slow/many_pairs.stet). A commit then took 2.3 s. In a later run, an amendment of the oldest pair took as long as that offer did.
