@@ -148,4 +148,4 @@ The proofs are about calls that return. The server's own code is proved not to p
 - With generated bursts of connections: that each carrier can have its 32, whatever the others open.
 - By examples and generated lines: parsing, reading the schedule, the warnings, damaged files, a folder from before there were pairs, a pair's one log line, wrong tokens, timeouts, and when a connection is closed.
 - On real sockets: 60 carriers trading 6,000 slots, and a restart. A request then takes about a millisecond, saving adds about 4 ms to a commit on a fast disk, and a start with 3,000 trades takes 0.8 s. With offers built to slow the search, each commit took up to 1.4 s, and other requests wait for it.
-- With pairs, on real sockets: with 1,300 slots and 400 offers, half of them pairs, the slowest request took 16 ms, with offers built to slow the search. With 3,000 ordinary pairs, it took 34 ms. **The slowest request measured with thousands of pairs took 3.6 s,** and other requests wait for it. That was a single offer among 2,950 pairs that each take any hour, but all want more ground time than they have (slow/many_pairs.stet). A commit then took 2.3 s. In a later run, an amendment of the oldest pair took as long as that offer did.
+- With pairs, on real sockets: with 1,300 slots and 400 offers, half of them pairs, the slowest request took 16 ms, with offers built to slow the search. With 3,000 ordinary pairs, it took 34 ms. **The slowest request with thousands of pairs took 3.6 s when first measured,** and other requests wait for it. That was a single offer among 2,950 pairs that each take any hour, but all want more ground time than they have (slow/many_pairs.stet). A commit then took 2.3 s. In later runs on a machine whose speed varied, that offer took 2.5 to 4.7 s (2.5 to 4.4 s with the build before `AMEND`), and an amendment of the oldest pair took 1.5 to 2.6 s.
