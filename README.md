@@ -117,11 +117,11 @@ The proofs are about calls that return. The server's own code is proved not to p
 - If either slot of a pair is traded, both are, in the same commit. Its flights move to hours that are in its windows and leave its ground time.
 - A valid offer or pair is always accepted. A carrier can always withdraw its own offer, and never another's. A commit needs an open offer for every slot, and only a new posting opens one, so a withdrawn offer is never part of a later commit.
 - A cycle has different carriers and different hours, and gives each offer a slot of the same kind in its window that it hasn't refused. A match is one cycle of single offers, or two that share a pair, in which every pair has both of its slots and its ground time. It fits the limits when it's proposed, and an offer is in one match at a time.
-- After every request, each such match that fits the limits has an offer in a pending one. Which is preferred, and which leg comes first, are only tested.
-- A match keeps the same legs under its id, and one that has ended never comes back. A carrier can confirm or refuse any pending match that names it, and no other.
+- No match is missed: after every request, the offers that aren't in a match can't make one that fits the limits. Which match is preferred, and which leg comes first, are only tested.
+- A match keeps the same legs under its id. Once it has ended, that id is never used again, though the same legs may be proposed under a new one. A carrier can confirm or refuse any pending match that names it, and no other.
 - A commit needs each holder's confirmation of that match. The last confirmation commits the match if it fits, and otherwise cancels it and names a limit that it would really break.
-- A posting cancels nothing. A withdrawal closes just that offer, or its whole pair, and the match that it's in, a refusal ends just that match and closes no offer, and a commit closes just its own match and offers.
-- A valid amendment is always accepted. It changes just the one window that it names, every offer keeps its age and its refusals, and no slot changes hands. It cancels a match exactly when that would move the slot's flight outside the new window, and the others keep their confirmations.
+- A posting cancels nothing. A withdrawal closes just that offer, or its whole pair, and the match that it's in. A refusal ends just that match, and closes no offer. A commit closes just its own match and offers.
+- A valid amendment is always accepted. It changes just the one window that it names, every offer keeps its age and its refusals, and no slot changes hands. It cancels a match that would move the slot's flight outside the new window. Every other match stands, with its confirmations.
 
 **Restarts** (src/session.stet and src/snapshot.stet)
 - The exchange gives no reply until all of its trades have been saved, along with an id that's at least as high as any it has used. No save drops or changes a trade. This trusts Stet's file library to make a save whole and durable, and crashes are only tested.
@@ -131,12 +131,13 @@ The proofs are about calls that return. The server's own code is proved not to p
 
 **Requests and replies** (src/talk.stet, src/owner.stet and src/commands.stet)
 - A request is made for the carrier whose token was accepted on that connection. It's passed to the exchange once at most, and the exchange's reply is sent as it is. Without that reply, a request can only get an `ERR`. This trusts Stet's token check, listener and mailbox. Parsing the line, and the function that joins the mailbox to the exchange, are only tested.
-- A request only changes another carrier's offer or slot by committing a match that this other carrier had confirmed. It never confirms for another, or touches a match that doesn't name its own carrier.
-- An offer is only opened by its own `OFFER` or `PAIR`, and only closed by its `WITHDRAW` or by being traded. Its window is only changed by its `AMEND`. A pending match is only changed by a `CONFIRM` or `REFUSE` of it, a `WITHDRAW` of one of its offers, or an `AMEND` that leaves out the hour that it would give.
-- The exchange's `OK`, `OK waiting`, `OK committed` and `OK canceled` each mean that this happened. Its `ERR` gives a true reason, and means that nothing changed. How the limit after `OK canceled` is spelled is only tested.
+- These rules are proved of the code that carries out a request. That the code around it, which saves and logs, leaves offers and matches alone is only tested.
+  - A request only changes another carrier's offer or slot by committing a match that this other carrier had confirmed. It never confirms for another, or touches a match that doesn't name its own carrier.
+  - An offer is only opened by its own `OFFER` or `PAIR`, and only closed by its `WITHDRAW` or by being traded. Its window is only changed by its `AMEND`. A pending match is only changed by a `CONFIRM` or `REFUSE` of it, a `WITHDRAW` of one of its offers, or an `AMEND` that leaves out the hour that it would give.
+  - `OK`, `OK waiting`, `OK committed` and `OK canceled` each mean that this happened. The exchange's `ERR` gives a true reason, and means that nothing changed. `ERR unavailable` isn't from the exchange, and the request may still have been carried out. How the limit after `OK canceled` is spelled is only tested.
 
 **Privacy** (src/view.stet and src/privacy.stet)
-- A listing is made from just the carrier's own slots, its own offers, or the legs of the matches or trades that name it, and none of those is left out. The rows' order, their wording and that none is repeated are only tested.
+- A listing is made from all of the carrier's own slots, its own offers, or the legs of the matches or trades that name it, and from nothing else. Turning those into lines is only tested: that each is shown once, in order and with the right values.
 - If a carrier's four listings are the same in two exchanges, so is the reply to any request that it makes, whatever else differs. The exception is a match's last confirmation, which tells whether the match fitted. If it didn't, the reply names only an hour of that match, and the terminal and kind of the flight that would have moved into it.
 - That's about one reply. It doesn't cover timing, or what can be worked out from match ids and from which matches are proposed. Rule 8 in NOTES.md lists what a carrier is shown.
 
