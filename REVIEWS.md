@@ -38,3 +38,30 @@ Each of these was seen. None breaks a stated rule in ordinary use, but each coul
 Two slips were planted in a scratch copy, and all 316 claims were still proved. The committed program has neither, but README.md called both rules proved.
 - The owner task also carried out each `AMEND` as AF. BA's `AMEND A8 1 2` then got `ERR not_your_slot`, and changed AF's window. src/main.stet says who may call `post`, `post_pair`, `withdraw`, `confirm` and `refuse`, but leaves out `amend`.
 - `OFFERS` left out each pair with a ground time of 0. The claim about listings shares with the code the functions that turn rows into lines.
+
+## 2027-01-07, a second review, at 7763606
+**No bug was found.** This one looked where the first didn't, and left out the check of what's called proved.
+
+### What was tried
+All of it ran against the built server, on real sockets.
+- `TOKENS` that are empty, reversed, repeated, oddly separated or JSON, and tokens that resemble a URL or hold a colon, with 256 in base64.
+- About 40 odd schedules, with a restart if they were accepted: a byte order mark, fractions, limits above 2^53, 23 or 25 hours, unknown keys, escaped duplicates, and names like `OK`, `0` and `runway`.
+- One data folder inside another, and other spellings of one path. Four first starts at once, 60 times, of which just one ever ran. 400 kills around a start, and a real write failure at a commit.
+- A half-closed connection with 4,000 requests queued, one that never reads its listings, lines that resemble commands or replies, and the timeout of half an hour.
+- Twelve whole days of 2,800 and 6,000 slots, with a hub carrier, pairs and single offers, refusals and full terminals. The limits held on a recount, each commit was logged, and `SLOTS` and `TRADES` were the same after a kill. No request took over 44 ms.
+- A sign-in and a SIGTERM during a slow search, and carriers that set out to hinder another.
+
+### For the owner to decide
+Each of these was seen, and they're in addition to the seven above.
+
+1. **By amending, one carrier can keep another's offer from being traded, and dodge its refusals.** AF has V in hour 8. BA has X and Y, and KL has K, all arrivals in hour 10. BA sends `OFFER X 8 8` and `OFFER Y 8 8`, KL sends `OFFER K 8 8`, and AF sends `OFFER V 10 10`, which makes match 1 with X. BA never confirms. It sends `AMEND X 7 7` and `AMEND X 8 8`, which makes match 2 with Y, and then does the same with Y, and so on.
+   - AF's `REFUSE` of the id that it was shown gets `ERR no_such_match`, and refuses nothing. That happened 500 times out of 500, with 20 ms between `MATCHES` and `REFUSE`. KL was never shown a match.
+   - Withdrawing and posting again doesn't help AF, since BA's offers stay older than KL's. When BA withdrew and posted in place of amending, AF was matched with KL.
+
+   Each step follows NOTES.md, but its remedy for a silent partner fails. This bears on the open question there, since BA relies on an amendment that cancels a match.
+2. **A flood of rejected connections can turn a carrier's sign-in away.** `ulimit -Hn` is 1,024, for four carriers. KL opens 900 connections, sends its `LOGIN` on each and then `MATCHES` four times a second, and replaces each that's closed. AF's `LOGIN` got `ERR unavailable` in 13 and 14 of 60 tries, and in 52 of 60 when KL sent 20 times a second. A stranger with a wrong token did as well as KL. Silent connections didn't have this effect, and a carrier that was already signed in was still answered. It's the listener's way of holding off callers when it's full, and the connections are replaced rather than kept open, so it isn't counted as a bug. But a carrier would read rule 9 as ruling it out.
+3. **A request can take 13 to 15 s, four times what was accepted.** There are 2,985 pairs, and the limits are never reached. Aircraft i belongs to carrier i mod 59, lands in hour h = 5 + i mod 16 and leaves an hour later. It asks to land in `0 23` and leave from h + 2 to 23, with a ground time of 0. Another carrier then offers an arrival in each hour from 23 down to 0, for `0 23`.
+   - Those 24 offers took about 3 minutes in all, and the last took 12.9 and 14.6 s in two runs. With 2,800 slots it took 1.8 s, and with 1,300 it took 0.3 s.
+   - Two other carriers' commit of departures in hours 0 and 1 then took 12.9 s.
+   - While the last offer's `AMEND` was repeated, another carrier's `TRADES` took 40 s, a sign-in took 12 s, and a SIGTERM took 13 s.
+4. **At a nearly full airport, most matches can be canceled after everyone has confirmed.** NOTES.md says that a match reserves no room. In six of the days above, each terminal had one spare place of each kind in each hour, and all offers were posted before any was confirmed, as they might be after a restart. Of the last confirmations, 61% to 74% got `OK canceled`, such as 1,303 of 1,943 with 2,800 slots and windows of up to three hours. The carriers that confirmed earlier only see the match vanish. With no spare places, none was canceled.
