@@ -1,4 +1,5 @@
 // These tests run the real main on a simulated network and clock.
+import io
 import json
 import random
 import tasks
@@ -740,6 +741,60 @@ test "a damaged session is refused, and is left for the operator to mend" {
     write_file("data/session", saved)
     start_again()
     expect_a8_traded_for_a9()
+  })
+}
+
+// ## Slips with the folder
+
+// Leaves the sale of A8 for A10 waiting for only BA's confirmation.
+fn with_sale_pending(scenario: fn()) {
+  with_server(json.encode(fixtures.turnaround_schedule()), () => {
+    expect send("AF", "OFFER A8 10 10") == "OK"
+    expect send("BA", "OFFER A10 8 8") == "OK"
+    expect send("AF", "CONFIRM 1") == "OK waiting"
+    scenario()
+  })
+}
+
+fn rename(from: Path, to: Path) {
+  scenarios.main_host().run_function(() => io.rename(from, to) catch e { panic("{e}") })
+}
+
+fn replace_folder_with_copy() {
+  rename("data", "aside")
+  write_file("data/session", read_file("aside/session") else panic("nothing was saved"))
+}
+
+test "a restart that doesn't find the session is refused" {
+  with_sale_pending(() => {
+    expect send("BA", "CONFIRM 1") == "OK committed"
+    send_sigterm()
+    rename("data/session", "data/renamed")
+    for folder in ["dtaa", "data"] {
+      since = checkpoint()
+      start(arguments.replace(" data", " {folder}").words().map(word => Text(word)))
+      expect since.exit_codes() == [2] and since.was_logged("no session")
+      expect read_file("{folder}/session") is none
+    }
+
+    rename("data/renamed", "data/session")
+    start_again()
+    expect send("AF", "TRADES") == "OK 2\n1 BA A10 A8 8\n1 AF A8 A10 10"
+  })
+}
+
+test "a commit isn't reported once the folder has been replaced with a copy" {
+  with_sale_pending(() => {
+    replace_folder_with_copy()
+    since = checkpoint()
+    expect send("BA", "CONFIRM 1") == ""
+    expect since.exit_codes() == [1] and since.was_logged("no longer leads to the folder")
+    expect not since.was_logged("committed")
+    expect read_file("aside/session") == read_file("data/session")
+
+    start_again()
+    expect send("AF", "TRADES") == "OK 0"
+    expect send("AF", "SLOTS") == "OK 2\nA8 8 arrival T1\nD9 9 departure T1"
   })
 }
 
