@@ -757,7 +757,11 @@ fn with_sale_pending(scenario: fn()) {
 }
 
 fn rename(from: Path, to: Path) {
-  scenarios.main_host().run_function(() => io.rename(from, to) catch e { panic("{e}") })
+  scenarios.main_host().run_function(() => io.rename(from, to, durable: false) catch _ { never })
+}
+
+fn make_folder(path: Path) {
+  scenarios.main_host().run_function(() => io.make_folders(path, durable: false) catch _ { never })
 }
 
 fn replace_folder_with_copy() {
@@ -795,6 +799,47 @@ test "a commit isn't reported once the folder has been replaced with a copy" {
     start_again()
     expect send("AF", "TRADES") == "OK 0"
     expect send("AF", "SLOTS") == "OK 2\nA8 8 arrival T1\nD9 9 departure T1"
+  })
+}
+
+type Slip = renames_session | removes_session | moves_folder | leaves_empty_folder | leaves_copy
+
+fn make_slip(slip: Slip) {
+  match slip {
+    :renames_session => rename("data/session", "data/renamed")
+    :removes_session => scenarios.remove_file("data/session")
+    :moves_folder => rename("data", "aside")
+    :leaves_empty_folder => {
+      rename("data", "aside")
+      make_folder("data")
+    }
+    :leaves_copy => replace_folder_with_copy()
+  }
+}
+
+// The slip comes before the commit's save, during one of its syncs, or after it.
+test "whatever is done to the folder, the server never trades without a sale that it reported" {
+  (slip, delay) = (each(Slip.all), each(0s, 1.5s, 2.5s, 9s))
+  with_sale_pending(() => {
+    set_disk_fault(:slow(1s), optional: true)
+    (reply, _) = tasks.all(
+      () => {
+        wait(1s)
+        send("BA", "CONFIRM 1")
+      },
+      () => {
+        wait(delay)
+        make_slip(slip)
+      },
+    )
+
+    set_disk_fault(:ok)
+    kill()
+    since = checkpoint()
+    start([])
+    if since.exit_codes() == [2] { return }
+    sign_in("AF again", "AF")
+    expect reply != "OK committed" or send("AF again", "TRADES").contains("1 AF A8 A10 10")
   })
 }
 
