@@ -37,6 +37,7 @@ The owner has decided these:
 13. My pair only moves to hours that are in its windows and leave its ground time.
 14. Amending never changes an offer's age, or makes it forget a refusal.
 15. An amendment changes only the one window that I named, and no slot changes hands.
+16. A start never begins a session unless the operator asked for one, and never replaces one.
 
 ## Other rules
 - A slot has one open offer at most. To change a window, amend it. To change a ground time, withdraw the pair and post it again.
@@ -57,7 +58,8 @@ The owner has decided these:
 - A request that commits nothing isn't saved, unless it makes a run's first match or uses up the 1,000 ids that each save sets aside. All requests wait while a save is under way.
 - A commit is logged once it's saved, and not again at a start. So one that a crash interrupts may stand without a line in the log.
 - `SLOTS` keeps the order of the schedule that the folder was first started with, and so do the terminals.
-- A folder takes its schedule at the first start that finds the schedule valid, even if that start then can't listen.
-- A folder with no `session` file is a new session, whatever else is in it.
+- A start with `--new` and a valid schedule begins the session, even if it then can't listen. The next start is a restart.
+- A folder holds a session if anything in it is named `session`. Whatever else is in it doesn't count.
+- A folder that's moved aside isn't written again, but for a save that was already under way. If only `session` is renamed or removed while the server runs, the next save writes it again, in full.
 - A carrier's 33rd connection gets `ERR too_many_connections`, and its others stay open. One that it has abandoned without closing counts until it times out.
 - A line may be 1,024 bytes long, and has to arrive within 30 seconds of its first byte. A connection is closed after a minute of silence before signing in, or half an hour afterward.

@@ -8,19 +8,23 @@ Each commit is also logged to standard error when it happens. Trading goes on ev
 ## Running it
     stet build
     TOKENS=AF:secret-token-of-AF,BA:secret-token-of-BA,KL:secret-token-of-KL \
-      tmp/main --listen 127.0.0.1:7000 --schedule example/schedule.json --data data
+      tmp/main --listen 127.0.0.1:7000 --schedule example/schedule.json --data data --new
 
 `TOKENS` gives each carrier its token. Real ones should be made from 16 random bytes. At the start, a `warning:` line on standard error names each carrier that has a token but no slots, or slots but no token. The connection isn't encrypted, so use a private network or a TLS proxy. A carrier may have 32 connections at once. To have room for them all, keep `ulimit -Hn` above 64 for each carrier.
 
 The schedule is JSON, like [example/schedule.json](example/schedule.json). `runway`, and each terminal's `arrivals` and `departures`, list the limits for the hours 0 to 23. Each slot has an hour and a kind, and the carrier and terminal of the flight that uses it. A name is 1 to 32 letters, digits, hyphens or underscores. If the schedule is malformed or already over a limit, the server exits with 2.
 
-`--data` is required, and the folder is created if it's missing. For a new session, give a new folder. Everything is in its one file, `session`, which has a checksum and mustn't be edited. Use a local disk, since the lock on the folder may not keep out other machines. A start that's refused changes nothing that was saved.
+`--data` is required. A session only begins with `--new`, which creates the folder if it's missing. Leave `--new` out to restart. Everything is in the folder's one file, `session`, which has a checksum and mustn't be edited. Use a local disk, since the lock on the folder may not keep out other machines. A start that's refused changes nothing that was saved.
+
+**An old copy of the folder or its file that's put back after the last save can't be recognized.** The server goes on from that copy, and the slots that were traded since can be sold again.
 
 | If | The server says so, and exits with |
 |-|-|
+| Without `--new`, the folder is missing or holds no session. Nothing is created | 2 |
+| With `--new`, the folder already holds a session, even one that's damaged or in use | 2 |
 | Any limit, terminal or slot differs from the schedule that the folder was first started with. Spacing and order don't count | 2 |
 | Another server is using the folder, or what's saved can't be read | 1 |
-| Something can't be saved, at the start or later. That request gets no reply | 1 |
+| Something can't be saved, at the start or later, or at a save the `--data` path no longer leads to the folder in use. That request gets no reply | 1 |
 
 ## The protocol
 A request is one line of words, and the reply is `OK …` or `ERR reason`. A listing is `OK n`, followed by n lines. The server only speaks when asked, so poll `MATCHES`.
@@ -63,7 +67,7 @@ These reasons mean that nothing changed, and you can go on: `bad_arguments`, `no
 ### Pairs
 A match with a pair in it is two cycles under one id, one of arrivals and one of departures. Each has two or three slots, and may have single offers as well as pairs. Every pair has a slot in both. The arrivals' legs are listed first, each cycle begins with the match's newest pair, and a carrier in either cycle is shown both. NOTES.md gives the order in which matches are preferred.
 
-With the server started on [example/turnarounds.json](example/turnarounds.json) and a new folder, two aircraft change places, and each keeps an hour on the ground:
+With the server started on [example/turnarounds.json](example/turnarounds.json) and a new session, two aircraft change places, and each keeps an hour on the ground:
 
     AF> PAIR A8 10 10 D9 11 11 1
     OK
@@ -127,7 +131,8 @@ The proofs are about calls that return. The server's own code is proved not to p
 - The exchange gives no reply until all of its trades have been saved, along with an id that's at least as high as any it has used. No save drops or changes a trade. This trusts Stet's file library to make a save whole and durable, and crashes are only tested.
 - What's saved reads back with the same schedule, trades and id. A start goes on from just those, with no offers or matches, and gives new matches higher ids. That it accepts all that an earlier run saved, and keeps the order of `SLOTS`, is only tested.
 - Before and after a restart, the slots are those of the schedule with every saved trade made in full. The limits still hold, and no slot is in two trades.
-- A start only succeeds with the folder's own schedule. It saves nothing until it has the folder's lock, and then only what it read, or a new session. It only begins a new session if the file is missing. The exit codes, and that the lock is kept, are only tested.
+- A start only succeeds with the folder's own schedule. It saves nothing until it has the folder's lock, and then only what it read, or a new session. It only begins a session with `--new`, and with `--new` it only saves if the file is missing. The exit codes, and that the lock is kept, are only tested.
+- A save only counts once the `--data` path has been checked after it. That the check notices a folder that was moved or replaced is only tested.
 
 **Requests and replies** (src/talk.stet, src/owner.stet and src/commands.stet)
 - A request is made for the carrier whose token was accepted on that connection. It's passed to the exchange once at most, and the exchange's reply is sent as it is. Without that reply, a request can only get an `ERR`. This trusts Stet's token check, listener and mailbox. Parsing the line, and the function that joins the mailbox to the exchange, are only tested.
@@ -147,6 +152,6 @@ The proofs are about calls that return. The server's own code is proved not to p
 - With simulated kills, power cuts and disk failures during a save: that a commit is whole or absent, with pairs too, and that a trade or an id that anyone was shown stands.
 - In generated sessions: that each commit is logged once, that the schedule and the log give the final slots, and that `SLOTS` and `TRADES` are the same after each restart, line for line.
 - With generated bursts of connections: that each carrier can have its 32, whatever the others open.
-- By examples and generated lines: parsing, reading the schedule, the warnings, damaged files, a folder from before there were pairs, a pair's one log line, wrong tokens, timeouts, and when a connection is closed.
+- By examples and generated lines: parsing, reading the schedule, the warnings, damaged files, folders from before there were pairs or `--new`, a pair's one log line, wrong tokens, timeouts, and when a connection is closed.
 - On real sockets: 60 carriers trading 6,000 slots, and a restart. A request then takes about a millisecond, saving adds about 4 ms to a commit on a fast disk, and a start with 3,000 trades takes 0.8 s. With offers built to slow the search, each commit took up to 1.4 s, and other requests wait for it.
 - With pairs, on real sockets: with 1,300 slots and 400 offers, half of them pairs, the slowest request took 16 ms, with offers built to slow the search. With 3,000 ordinary pairs, it took 34 ms. **The slowest request with thousands of pairs took 3.6 s when first measured,** and other requests wait for it. That was a single offer among 2,950 pairs that each take any hour, but all want more ground time than they have (slow/many_pairs.stet). A commit then took 2.3 s. In later runs on a machine whose speed varied, that offer took 2.5 to 4.7 s (2.5 to 4.4 s with the build before `AMEND`), and an amendment of the oldest pair took 1.5 to 2.6 s.

@@ -1,4 +1,4 @@
-// TOKENS=CARRIER:TOKEN,… slot-exchange --listen HOST:PORT --schedule FILE --data FOLDER
+// TOKENS=CARRIER:TOKEN,… slot-exchange --listen HOST:PORT --schedule FILE --data FOLDER [--new]
 //
 // An exchange where airlines swap their slots at one airport. README.md describes the protocol.
 
@@ -25,6 +25,7 @@ data Options is cli.Cli {
   listen: net.Address,  // where carriers connect
   schedule: cli.File,   // the JSON file with the airport's limits and slots
   data: cli.File,       // the folder that keeps this session's trades
+  new: Bool = false,    // begin a session, in a folder that holds none
 }
 
 // The only way to the exchange is from a connection, through the owner's mailbox.
@@ -39,7 +40,13 @@ claim never uses Exchange.confirm except [commands.run]
 claim never uses Exchange.refuse except [commands.run]
 
 // The only file that's written is the session's.
-claim never uses files except [files.read, io.Folder.open_or_create, io.Folder.lock, session.save]
+claim never uses files except [
+  files.read,
+  io.Folder.open_or_create,
+  io.Folder.open_to_edit,
+  io.Folder.lock,
+  session.save,
+]
 
 fn run_listener(address: net.Address, tokens: config.Tokens) {
   has_listened = listener.serve(
@@ -65,18 +72,24 @@ fn warn_of_stray_names(tokens: config.Tokens, schedule: Schedule) {
   }
 }
 
-// The exit code is 2 for a bad option, token list or schedule, or for a schedule that isn't the
-// folder's. It's 1 for any other failure.
+// The exit code is 2 for a bad option, token list or schedule, for a schedule that isn't the
+// folder's, or for a folder that has no session, or with --new has one. It's 1 for any other
+// failure.
 fn main() {
   // Trading starts from the schedule's slots and limits.
   claim before owner.serve(session) {
     any settings.json_file<Schedule>(_, _) returned given { session.saved.schedule == given }
   }
 
+  // Only --new asks for a new session.
+  claim before Session.open(_, _, is_new) {
+    last cli.read<Options> returned given and is_new == given.new
+  }
+
   options = cli.read<Options>("slot-exchange")
   tokens = config.tokens_from_env("TOKENS")
   schedule = settings.json_file<Schedule>(options.schedule.path())
-  var session = Session.open(options.data.path(), schedule)
+  var session = Session.open(options.data.path(), schedule, is_new: options.new)
   warn_of_stray_names(tokens, schedule)
   with Requests = mailbox.new() {
     tasks.cancel_when_with(edit session, () => run_listener(options.listen, tokens), owner.serve)

@@ -15,13 +15,14 @@ with scenarios
 const arguments = "--listen 127.0.0.1:8090 --schedule schedule.json --data data"
 const tokens_setting = "TOKENS=AF:secret-token-of-AF,BA:secret-token-of-BA,KL:secret-token-of-KL"
 
-// Starts the server, and signs in each carrier on a connection of the same name.
+// Begins a session, and signs in each carrier on a connection of the same name.
 fn with_server(schedule: Str = example_json, scenario: fn()) {
   scenarios.run(
     main,
-    settings: arguments.words().list() + [tokens_setting],
+    settings: arguments.words().list() + ["--new", tokens_setting],
     files: [("schedule.json", schedule)],
     () => {
+      restart()  // A simulation repeats the latest start, which mustn't have --new.
       sign_everyone_in()
       scenario()
     },
@@ -124,7 +125,7 @@ test "the server doesn't start on a schedule that breaks a limit" {
     send_sigterm()
     write_file("schedule.json", example_json.replace(`"hour": 10`, `"hour": 9`))
     since = checkpoint()
-    start([])
+    restart()
     expect since.exit_codes() == [2]
     expect since.was_logged("9 runway")
   })
@@ -208,9 +209,11 @@ test "when two cycles race for a terminal's last place, exactly one is committed
 
 // ## Restarts
 
+fn restart(command_line: Str = arguments) { start(command_line.words().map(word => Text(word))) }
+
 fn start_again() {
   for carrier in carriers { close(carrier) }
-  start([])
+  restart()
   sign_everyone_in()
 }
 
@@ -604,6 +607,18 @@ test "a folder from before pairs opens, with its trades" {
   })
 }
 
+// And the last that had no --new wrote this, once their pairs had been traded.
+const session_before_new: Str = embed "testdata/session-before-new"
+
+test "a folder from before --new opens, with its trades" {
+  with_server(json.encode(fixtures.turnaround_schedule()), () => {
+    send_sigterm()
+    write_file("data/session", session_before_new)
+    start_again()
+    expect are_pairs_traded()
+  })
+}
+
 // ## Amendments
 
 test "a rejected amendment leaves the connection open, and an amended offer ends at a restart" {
@@ -666,6 +681,7 @@ fn expect_refusal(command_line: Str, exit_code: Int, reason: Str) {
 test "a second server can't use the folder, and the first goes on" {
   with_trade(() => {
     expect_refusal(arguments.replace("8090", "8091"), 1, "another server is using")
+    expect_refusal("{arguments.replace("8090", "8091")} --new", 2, "already holds a session")
     expect_a8_traded_for_a9()
   })
 }
@@ -724,7 +740,7 @@ test "a bad schedule doesn't become a new folder's" {
   with_server(() => {
     send_sigterm()
     write_file("bad.json", example_json.replace(`"hour": 10`, `"hour": 9`))
-    expect_refusal("--listen 127.0.0.1:8090 --schedule bad.json --data new", 2, "9 runway")
+    expect_refusal("--listen 127.0.0.1:8090 --schedule bad.json --data new --new", 2, "9 runway")
     expect read_file("new/session") is none
   })
 }
@@ -736,6 +752,7 @@ test "a damaged session is refused, and is left for the operator to mend" {
     for damaged in ["", saved[..saved.size - 1], saved.replace(`["A9","A8"]`, `["B9","A8"]`)] {
       write_file("data/session", damaged)
       expect_refusal(arguments, 1, "can't be read")
+      expect_refusal("{arguments} --new", 2, "already holds a session")
     }
 
     write_file("data/session", saved)
@@ -769,19 +786,22 @@ fn replace_folder_with_copy() {
   write_file("data/session", read_file("aside/session") else panic("nothing was saved"))
 }
 
-test "a restart that doesn't find the session is refused" {
+test "a restart that doesn't find the session is refused, and so is a new session in its place" {
   with_sale_pending(() => {
     expect send("BA", "CONFIRM 1") == "OK committed"
     send_sigterm()
     rename("data/session", "data/renamed")
-    for folder in ["dtaa", "data"] {
+    make_folder("empty")
+    for folder in ["dtaa", "empty", "data", "schedule.json"] {
       since = checkpoint()
-      start(arguments.replace(" data", " {folder}").words().map(word => Text(word)))
+      restart(arguments.replace(" data", " {folder}"))
       expect since.exit_codes() == [2] and since.was_logged("no session")
       expect read_file("{folder}/session") is none
     }
 
+    expect not scenarios.main_host().edit_disk(disk => disk.is_folder("dtaa"))
     rename("data/renamed", "data/session")
+    expect_refusal("{arguments} --new", 2, "already holds a session")
     start_again()
     expect send("AF", "TRADES") == "OK 2\n1 BA A10 A8 8\n1 AF A8 A10 10"
   })
@@ -821,6 +841,7 @@ fn make_slip(slip: Slip) {
 test "whatever is done to the folder, the server never trades without a sale that it reported" {
   (slip, delay) = (each(Slip.all), each(0s, 1.5s, 2.5s, 9s))
   with_sale_pending(() => {
+    first_run = checkpoint()
     set_disk_fault(:slow(1s), optional: true)
     (reply, _) = tasks.all(
       () => {
@@ -834,9 +855,9 @@ test "whatever is done to the folder, the server never trades without a sale tha
     )
 
     set_disk_fault(:ok)
-    kill()
+    if scenarios.program_is_running() { kill() } else { expect first_run.exit_codes() == [1] }
     since = checkpoint()
-    start([])
+    restart()
     if since.exit_codes() == [2] { return }
     sign_in("AF again", "AF")
     expect reply != "OK committed" or send("AF again", "TRADES").contains("1 AF A8 A10 10")
@@ -848,7 +869,7 @@ test "whatever is done to the folder, the server never trades without a sale tha
 // Starts the server with a token for each name, and returns its warnings.
 fn warnings_with_tokens_for(names: [Text]) -> List<Text> {
   since = checkpoint()
-  start(["TOKENS={names.map(name => "{name}:secret-token-of-{name}").join(",")}"])
+  restart("{arguments} TOKENS={names.map(name => "{name}:secret-token-of-{name}").join(",")}")
   sign_in("newcomer", names[0])
   close("newcomer")
   expect not since.was_logged("secret")

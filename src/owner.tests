@@ -43,7 +43,7 @@ fn Sequential.gives_same_reply(edit self, call: Call<Request, Text>) -> Bool {
 }
 
 test "concurrent postings, amendments, withdrawals and confirmations match some sequential order" {
-  var session = Session.open("data", fixtures.example_schedule())
+  var session = Session.open("data", fixtures.example_schedule(), is_new: true)
   timing = Timing { gaps: [0s, 1ms], cancel_one_in: 10, cancel_within: 1ms }
   with Requests = mailbox.new() {
     calls = simulate(
@@ -104,7 +104,7 @@ fn trade_as(carrier: Str, schedule: Schedule, seed: Int) {
 
 // Does what `serve` does, and shows the slots after each request.
 fn serve_in_view(schedule: Schedule) {
-  var session = Session.open("data", schedule) catch _ { never }
+  var session = Session.open("data", schedule, is_new: true) catch _ { never }
   mailbox.serve(Requests, request => {
     reply = answer(edit session, request)
     Tower.inspect(session.exchange.airport.slots)
@@ -147,7 +147,7 @@ fn replay(schedule: Schedule, log: [Text]) -> Map<Name, Slot> {
 test "the log has each commit once, and is enough to write the next schedule" (seed: Int) {
   var rng = random.new(seed)
   schedule = crowded_schedule(edit rng)
-  var session = Session.open("data", schedule)
+  var session = Session.open("data", schedule, is_new: true)
   for name, slot in schedule.slots {
     command: Command = :post(name, random_window(edit rng))
     _ = answer(edit session, Request { carrier: slot.carrier, command })

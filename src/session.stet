@@ -21,6 +21,7 @@ const spare_ids = 1_000
 pub type Session {
   pub readonly exchange: Exchange,
   pub readonly saved: Snapshot,
+  path: Path,
   folder: io.Folder,
   lock: io.Lock,  // Keeps other servers out of the folder.
 }
@@ -32,9 +33,13 @@ pub type Session {
   claim is_after(@saved.schedule.slots, @saved.trades, @exchange.airport)
   claim @saved.schedule.sets_limits_of(@exchange.airport)
 
-// Resumes the folder's session, or starts one if it has none.
-pub fn Session.open(path: Path, schedule: Schedule) -> Session {
+// Resumes the folder's session, or begins one if `is_new`.
+pub fn Session.open(path: Path, schedule: Schedule, is_new: Bool) -> Session {
   claim if succeeds { result.saved.schedule == schedule }
+
+  // **A session only begins if that was asked for, and never takes another's place.**
+  claim before save(_, _, _) { last load returned found and (found is none) == is_new }
+  claim if not is_new { io.Folder.open_or_create never called }
 
   // It goes on from just what was saved, with no offers or matches, and above every earlier id.
   claim if succeeds {
@@ -49,7 +54,7 @@ pub fn Session.open(path: Path, schedule: Schedule) -> Session {
   }
 
   // A start loses nothing, since it only writes what it found, and only once it has the lock.
-  claim before save(_, written) {
+  claim before save(_, _, written) {
     io.Folder.lock returned _
       and last load returned found
       and identical(written, found else new_snapshot(schedule))
@@ -60,12 +65,24 @@ pub fn Session.open(path: Path, schedule: Schedule) -> Session {
   // A bad schedule mustn't become a new folder's.
   _ = schedule.to_airport()
 
-  folder = io.Folder.open_or_create(path)
+  folder = if is_new {
+    io.Folder.open_or_create(path)
+  } else {
+    io.Folder.open_to_edit(path) catch io.Error { reason: :missing | :not_folder, .. } {
+      fail wrong_folder(path, is_new)
+    }
+  }
+
+  // A session counts even if it's damaged, or another server is using it.
+  if folder.exists(file_name) == is_new { fail wrong_folder(path, is_new) }
   lock = folder.lock(0s) catch io.Error { reason: :busy, .. } {
     fail error.other("another server is using {folder.name}")
   }
 
-  saved = load(folder) else new_snapshot(schedule)
+  // Another server may have begun one before this had the lock.
+  loaded = load(folder)
+  if (loaded is none) != is_new { fail wrong_folder(path, is_new) }
+  saved = loaded else new_snapshot(schedule)
   if saved.schedule != schedule {
     fail settings.invalid("--schedule", "the session in {folder.name} began with a different one")
   }
@@ -74,18 +91,18 @@ pub fn Session.open(path: Path, schedule: Schedule) -> Session {
   exchange = Exchange.resume(start, saved.trades, saved.highest_id) else fail unreadable(folder)
 
   // The last run may have ended partway through a save, which a power cut could still undo.
-  save(folder, saved)
-  Session { exchange, saved, folder, lock }
+  save(path, folder, saved)
+  Session { exchange, saved, path, folder, lock }
 }
 
 // Carries out a command, and returns its reply once that would stay true after a power cut.
 pub fn Session.run(edit self, carrier: Str, command: Command) -> Text {
   // **No reply comes before its save.**
   claim identical(@saved, old @saved)
-    or last save(_, written) returned _ and identical(written, @saved)
+    or last save(_, _, written) returned _ and identical(written, @saved)
 
   // No save drops or changes a trade, or the schedule.
-  claim before save(_, written) {
+  claim before save(_, _, written) {
     written.trades.starts_with(old @saved.trades)
       and identical(written.schedule, old @saved.schedule)
   }
@@ -107,7 +124,7 @@ pub fn Session.run(edit self, carrier: Str, command: Command) -> Text {
 
   @saved.trades = @exchange.trades
   @saved.highest_id = @exchange.last_match_id.checked_add(spare_ids) else panic("no ids are left")
-  save(@folder, @saved) catch e {
+  save(@path, @folder, @saved) catch e {
     // Nobody knows whether it was saved, so no reply could be trusted until a restart.
     Log.line("error: the session can't be saved: {e}")
     tasks.quit(1)
@@ -132,14 +149,38 @@ fn load(folder: io.Folder) -> Snapshot? {
   snapshot.decode(contents) else fail unreadable(folder)
 }
 
-fn save(folder: io.Folder, saved: Snapshot) {
+fn save(path: Path, folder: io.Folder, saved: Snapshot) {
   claim if succeeds {
     any io.Folder.save(_, name, contents, _, is_durable) returned _ {
       name == file_name and contents == snapshot.encode(saved) and is_durable
     }
   }
 
+  // A save only counts if a restart would find it.
+  claim if succeeds {
+    after io.Folder.save(_, _, _, _, _) returned _ { check_path returned _ }
+  }
+
+  check_path(path, folder)
   folder.save(file_name, snapshot.encode(saved))
+  check_path(path, folder)
+}
+
+// An open folder can still be written after it has been moved, but a restart goes by its path.
+fn check_path(path: Path, folder: io.Folder) {
+  if io.stat(path) is some(named) and folder.stat() is some(held) and named.is_same_file(held) {
+    return
+  }
+
+  fail error.other("{path} no longer leads to the folder in use")
+}
+
+fn wrong_folder(path: Path, is_new: Bool) -> settings.Invalid {
+  if is_new {
+    settings.invalid("--new", "{path} already holds a session")
+  } else {
+    settings.invalid("--data", "there's no session in {path}, and only --new begins one")
+  }
 }
 
 fn unreadable(folder: io.Folder) -> error.Error {

@@ -14,16 +14,16 @@ fn match_again(edit session: Session) -> Int {
 
 test "ids count from 1, and are never used again when the spare ones run out" {
   matches = each(1, spare_ids, spare_ids + 1, spare_ids + 2, 2 * spare_ids + 3)
-  var session = Session.open("data", example_schedule())
+  var session = Session.open("data", example_schedule(), is_new: true)
   for id in 1..=matches { expect match_again(edit session) == id }
   _ = take session
 
-  var resumed = Session.open("data", example_schedule())
+  var resumed = Session.open("data", example_schedule(), is_new: false)
   expect match_again(edit resumed) > matches
 }
 
 test "requests that commit nothing seldom wait for the disk" {
-  var session = Session.open("data", example_schedule())
+  var session = Session.open("data", example_schedule(), is_new: true)
   var waits = 0
   for _ in 0..2_000 {
     changes = Disk.changes_tried

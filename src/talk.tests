@@ -15,7 +15,7 @@ const tokens_setting = "TOKENS=AF:secret-token-of-AF,BA:secret-token-of-BA,KL:se
 
 fn small_server(has_owner: Bool) -> u8 {
   tokens = config.tokens_from_env("TOKENS") catch _ { never }
-  var session = Session.open("data", fixtures.example_schedule()) catch _ { never }
+  var session = Session.open("data", fixtures.example_schedule(), is_new: true) catch _ { never }
   with Requests = mailbox.new() {
     if not has_owner { Requests.close() }
     _ = tasks.cancel_when_with(

@@ -62,7 +62,7 @@ fn busy_day(port: net.Port) {
     listings = holdings_and_trades(port)
   })
 
-  with_server(port, "busy_day", schedule, () => {
+  with_server(port, "busy_day", schedule, is_new: false, () => {
     check(holdings_and_trades(port) == listings, "a restart changed no slot or trade")
   })
 }

@@ -76,7 +76,7 @@ pub fn busy_day_of_pairs(port: net.Port) {
     listings = holdings_and_trades(port)
   })
 
-  with_server(port, "busy_day_of_pairs", schedule, () => {
+  with_server(port, "busy_day_of_pairs", schedule, is_new: false, () => {
     check(holdings_and_trades(port) == listings, "a restart changed no slot or trade")
   })
 }

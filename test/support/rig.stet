@@ -28,18 +28,26 @@ pub fn arrivals(slots: Map<Text, Slot>, terminal: Str, hour: Int) -> Int {
 
 fn token(carrier: Str) -> Text { "secret-test-token-{carrier}" }
 
-pub fn with_server<E>(port: net.Port, folder: Str, schedule: Schedule, work: fn() fails E) {
+pub fn with_server<E>(
+  port: net.Port,
+  folder: Str,
+  schedule: Schedule,
+  is_new: Bool = true,
+  work: fn() fails E,
+) {
   io.save("schedule.json", json.encode(schedule))
   program = Env.get("PROGRAM") else panic("PROGRAM isn't set")
   tokens = List.filled_by(carrier_count, i => "C{i}:{token("C{i}")}").join(",")
-  command = exec.any_program(program, [
+  var arguments: List<Text> = [
     "--listen",
     "127.0.0.1:{port}",
     "--schedule",
     "schedule.json",
     "--data",
     folder,
-  ])
+  ]
+  if is_new { arguments.push("--new") }
+  command = exec.any_program(program, arguments)
   :started(server) = exec.start(command, exec.Start {
     output: :pipe,
     env: [exec.Variable { name: "TOKENS", value: tokens }],
