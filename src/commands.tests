@@ -737,3 +737,18 @@ test "a pair's match stands while each window includes its own new hour, and oth
   expect_match(edit exchange, [])
   expect send(edit exchange, "BA", "CONFIRM 1") == "ERR no_such_match"
 }
+
+// ## Refusing a slot by its name
+
+test "a carrier that keeps changing a match's id can't hold another's offer" {
+  var exchange =
+    Exchange(fixtures.airport_of(["V AF T0 8", "X BA T0 10", "Y BA T0 10", "K KL T0 10"]))
+  accept(edit exchange, ["BA OFFER X 8 8", "BA OFFER Y 8 8", "KL OFFER K 8 8", "AF OFFER V 10 10"])
+  expect_match(edit exchange, ["1 AF V X 10", "1 BA X V 8"])
+  accept(edit exchange, ["BA AMEND X 7 7", "BA AMEND X 8 8"])
+  expect send(edit exchange, "AF", "REFUSE 1") == "ERR no_such_match"
+  accept(edit exchange, ["AF REFUSE V X"])
+  expect_match(edit exchange, ["2 AF V Y 10", "2 BA Y V 8"])
+  accept(edit exchange, ["AF REFUSE V Y"])
+  expect_match(edit exchange, ["3 AF V K 10", "3 KL K V 8"])
+}
