@@ -1,3 +1,4 @@
+import random
 import ./fixtures { example_airport }
 
 // Handles a line as the server does, but without a network.
@@ -751,4 +752,47 @@ test "a carrier that keeps changing a match's id can't hold another's offer" {
   expect_match(edit exchange, ["2 AF V Y 10", "2 BA Y V 8"])
   accept(edit exchange, ["AF REFUSE V Y"])
   expect_match(edit exchange, ["3 AF V K 10", "3 KL K V 8"])
+}
+
+// One of the others posts, amends, withdraws, confirms or refuses.
+fn act_against(edit exchange: Exchange, victim: Str, edit rng: random.Rng) {
+  carrier = rng.choice(fixtures.carriers.filter(other => other != victim)) else never
+  own = view.slots(exchange, carrier)
+  [(slot, window), (second, _)] = List.filled_by(2, _ => {
+    (rng.choice(own)?.name else "none", fixtures.random_window(edit rng))
+  }) else never
+
+  id = rng.choice(exchange.matches.keys()) else 0
+  _ = send(edit exchange, carrier, match rng.below(8) {
+    0..=2 => "OFFER {terms(slot, window)}"
+    3 => "PAIR {slot} 0 3 {second} 0 3 0"
+    4 => "AMEND {terms(slot, window)}"
+    5 => "WITHDRAW {slot}"
+    6 => "CONFIRM {id}"
+    else => "REFUSE {id}"
+  })
+}
+
+test "whatever the others do, a slot that was shown can be refused, and isn't given again" (
+  seed: Int,
+) {
+  var rng = random.new(seed), refused = Set<(Name, Name)>()
+  var exchange = Exchange(fixtures.crowded_turnarounds(edit rng).to_airport())
+  own = view.slots(exchange, "AF").map(row => row.name)
+  for slot in own {
+    _ = send(edit exchange, "AF", "PAIR {slot} 0 3 {rng.choice(own) else never} 0 3 0")
+    _ = send(edit exchange, "AF", "OFFER {slot} 0 3")
+  }
+
+  for _ in 0..20 {
+    shown = view.matches(exchange, "AF").filter(row => row.leg.carrier == "AF")
+    for _ in 0..5 {
+      act_against(edit exchange, "AF", edit rng)
+      expect view.matches(exchange, "AF").all(row => not refused.has((row.leg.gives, row.leg.gets)))
+    }
+
+    ShownLeg { gives, gets, .. } = (rng.choice(shown) else continue).leg
+    expect send(edit exchange, "AF", "REFUSE {gives} {gets}") == "OK"
+    refused.add((gives, gets))
+  }
 }
