@@ -1,7 +1,7 @@
 # Notes
 
 ## Open questions about the spec
-**What should happen when I amend an offer so that its window leaves out the hour that its pending match would give me?** The ticket for `AMEND` says that an amended offer keeps its match and the confirmations. But a partner's confirmation could then move me to an hour that I no longer ask for, against rules 5 and 13. Those rules stand, so in just that case the amendment gets `OK` and cancels the match. The other way to keep them would be to reject the amendment, with a new reason.
+There are none.
 
 The owner has decided these:
 - A refusal turns down the slot, in every cycle.
@@ -13,6 +13,7 @@ The owner has decided these:
 - Match ids and `OK canceled` show what rule 8 lists.
 - Cycles of single offers go first, even where an older pair could have used one of their slots.
 - The slowest request measured with thousands of pairs built to slow the search, 3.6 seconds, is accepted.
+- An amendment that leaves out its match's hour gets `OK`, cancels that match and refuses nothing.
 
 ## Rules that must always hold
 1. A match is committed in full or not at all. I never give up a slot without getting one.
@@ -38,6 +39,7 @@ The owner has decided these:
 14. Amending never changes an offer's age, or makes it forget a refusal.
 15. An amendment changes only the one window that I named, and no slot changes hands.
 16. A start never begins a session unless the operator asked for one, and never replaces one.
+17. Once my `REFUSE mine theirs` gets `OK`, no match gives that offer that slot, whatever other carriers do.
 
 ## Other rules
 - A slot has one open offer at most. To change a window, amend it. To change a ground time, withdraw the pair and post it again.
@@ -50,7 +52,7 @@ The owner has decided these:
   2. Matches with pairs, those with the fewest legs first. Of these, the first is the one whose newest pair is oldest. Ties go to the oldest offer for that pair to get its arrival from, then to give its arrival to, then to get its departure from, and then to give its departure to.
 - A match is only proposed if it fits the limits then, but it reserves no room. If another commit takes that room, the match is canceled at its last confirmation.
 - When a match is canceled, its other offers stay open, keep their age, and may be matched again at once. Confirmations don't carry over.
-- A match doesn't expire. If a partner stays silent, refuse it, which you can do even after confirming.
+- A match doesn't expire. If a partner stays silent, refuse it, which you can do even after confirming. If its id keeps changing, refuse the slot by name.
 - When you refuse a match, each slot that you'd have given turns down the slot that it would have received, in any match, until you withdraw that offer.
 - If a match would break several limits in its earliest bad hour, the runway's is reported first, and then the terminals' in the schedule's order, arrivals before departures.
 - Offers and confirmations belong to the carrier, and outlast its connections, but not a restart.

@@ -41,6 +41,7 @@ A request is one line of words, and the reply is `OK …` or `ERR reason`. A lis
 | `MATCHES` | Each leg of the pending matches that name you, as `id carrier gives gets new-hour` and then `waiting` or `confirmed` |
 | `CONFIRM id` | `OK waiting` for the others, `OK committed`, or `OK canceled` and the limit that the match would now break, as in `9 T1 arrival` or `9 runway`. This confirms all of your legs in the match |
 | `REFUSE id` | `OK`. This cancels the match |
+| `REFUSE mine theirs` | `OK`, whether or not `theirs` exists or is on offer. Your offer of `mine` turns down `theirs` until you withdraw it. This cancels a match that would give you `theirs` for `mine`, and no other. In a pair, only the named slot turns it down. The rejections, in order, are `bad_arguments`, and `not_your_slot` and `no_such_offer` for `mine` |
 | `TRADES` | Each leg of your committed matches, as `id carrier gives gets new-hour` |
 
 With the example running, on two connections:
@@ -126,6 +127,7 @@ The proofs are about calls that return. The server's own code is proved not to p
 - A commit needs each holder's confirmation of that match. The last confirmation commits the match if it fits, and otherwise cancels it and names a limit that it would really break.
 - A posting cancels nothing. A withdrawal closes just that offer, or its whole pair, and the match that it's in. A refusal ends just that match, and closes no offer. A commit closes just its own match and offers.
 - A valid amendment is always accepted. It changes just the one window that it names, every offer keeps its age and its refusals, and no slot changes hands. It cancels a match that would move the slot's flight outside the new window. Every other match stands, with its confirmations.
+- A carrier can always have its own offer turn down a slot by name. That changes no other offer, and cancels just a match that would give the one slot for the other. No other carrier's request can undo it.
 
 **Restarts** (src/session.stet and src/snapshot.stet)
 - The exchange gives no reply until all of its trades have been saved, along with an id that's at least as high as any it has used. No save drops or changes a trade. This trusts Stet's file library to make a save whole and durable, and crashes are only tested.
@@ -138,7 +140,7 @@ The proofs are about calls that return. The server's own code is proved not to p
 - A request is made for the carrier whose token was accepted on that connection. It's passed to the exchange once at most, and the exchange's reply is sent as it is. Without that reply, a request can only get an `ERR`. This trusts Stet's token check, listener and mailbox. Parsing the line, and the function that joins the mailbox to the exchange, are only tested.
 - These rules are proved of the code that carries out a request. That the code around it, which saves and logs, leaves offers and matches alone is only tested.
   - A request only changes another carrier's offer or slot by committing a match that this other carrier had confirmed. It never confirms for another, or touches a match that doesn't name its own carrier.
-  - An offer is only opened by its own `OFFER` or `PAIR`, and only closed by its `WITHDRAW` or by being traded. Its window is only changed by its `AMEND`. A pending match is only changed by a `CONFIRM` or `REFUSE` of it, a `WITHDRAW` of one of its offers, or an `AMEND` that leaves out the hour that it would give.
+  - An offer is only opened by its own `OFFER` or `PAIR`, and only closed by its `WITHDRAW` or by being traded. Its window is only changed by its `AMEND`. A pending match is only changed by a `CONFIRM` or `REFUSE` of it, a `REFUSE` of a slot that it would give, a `WITHDRAW` of one of its offers, or an `AMEND` that leaves out the hour that it would give.
   - `OK`, `OK waiting`, `OK committed` and `OK canceled` each mean that this happened. The exchange's `ERR` gives a true reason, and means that nothing changed. `ERR unavailable` isn't from the exchange, and the request may still have been carried out. How the limit after `OK canceled` is spelled is only tested.
 
 **Privacy** (src/view.stet and src/privacy.stet)

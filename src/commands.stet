@@ -22,7 +22,8 @@ pub fn run(edit exchange: Exchange, carrier: Str, command: Command) -> Text {
     :list_offers => result == list_offers(view.offers(old exchange, carrier))
     :list_matches => result == list_matches(view.matches(old exchange, carrier))
     :list_trades => result == list_trades(view.trades(old exchange, carrier))
-    :post(_, _) | :post_pair(_) | :amend(_, _) | :withdraw(_) | :confirm(_) | :refuse(_) => true
+    :post(_, _) | :post_pair(_) | :amend(_, _) | :withdraw(_) => true
+    :confirm(_) | :refuse(_) | :refuse_slot(_, _) => true
   }
 
   // **It only acts for this carrier.** Another's offer or slot only changes in a match that it had
@@ -68,6 +69,7 @@ pub fn run(edit exchange: Exchange, carrier: Str, command: Command) -> Text {
     exchange.matches.get(id) == pending
       or command == :confirm(id)
       or command == :refuse(id)
+      or (command is :refuse_slot(slot, unwanted) and pending.swap.gives(slot, unwanted))
       or (command is :withdraw(slot) and pending.swap.has(slot))
       or (command is :amend(slot, window)
         and moves_outside(exchange.airport, pending.swap, slot, window))
@@ -83,8 +85,12 @@ pub spec fn objection(exchange: Exchange, carrier: Str, command: Command) -> Rej
     :post(slot, window) => exchange.objection_to(carrier, slot, window)
     :post_pair(pair) => exchange.objection_to_pair(carrier, pair)
     :amend(slot, window) => exchange.objection_to_amending(carrier, slot, window)
-    :withdraw(slot) if not exchange.holds(carrier, slot) => :not_your_slot
-    :withdraw(slot) => if exchange.offers.has(slot) { none } else { :no_such_offer }
+    :withdraw(slot) | :refuse_slot(slot, _) if not exchange.holds(carrier, slot) => :not_your_slot
+    :withdraw(slot) | :refuse_slot(slot, _) => if exchange.offers.has(slot) {
+      none
+    } else {
+      :no_such_offer
+    }
     :confirm(id) | :refuse(id) => if exchange.can_answer(carrier, id) {
       none
     } else {
@@ -115,6 +121,9 @@ spec fn reports(
     :withdraw(slot) => reply == "OK"
       and every name, _ in after.offers { not before.are_one_offer(slot, name) }
     :refuse(id) => reply == "OK" and not after.matches.has(id)
+    :refuse_slot(slot, unwanted) => reply == "OK"
+      and after.offers.get(slot) is some(offer)
+      and (offer.refused.has(unwanted) or not after.airport.slots.has(unwanted))
     :confirm(id) => reports_confirmation(reply, before, after, carrier, id)
   }
 }
@@ -173,6 +182,10 @@ fn apply(edit exchange: Exchange, carrier: Str, command: Command) -> Text {
     }
     :refuse(id) => {
       exchange.refuse(carrier, id)
+      "OK"
+    }
+    :refuse_slot(slot, unwanted) => {
+      exchange.refuse_slot(carrier, slot, unwanted)
       "OK"
     }
     :confirm(id) => match exchange.confirm(carrier, id) {

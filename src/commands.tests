@@ -100,6 +100,7 @@ test "each command is read from its line" (command: Command) {
     :withdraw(slot) => "WITHDRAW {slot}"
     :confirm(id) => "CONFIRM {id}"
     :refuse(id) => "REFUSE {id}"
+    :refuse_slot(slot, unwanted) => "REFUSE {slot} {unwanted}"
   }
 
   if command is :confirm(id) | :refuse(id) and id < 0 {
@@ -795,4 +796,52 @@ test "whatever the others do, a slot that was shown can be refused, and isn't gi
     expect send(edit exchange, "AF", "REFUSE {gives} {gets}") == "OK"
     refused.add((gives, gets))
   }
+}
+
+test "only the named slot of a pair turns a slot down, and only a match that gives it that ends" {
+  var exchange = turnaround_exchange()
+  accept(edit exchange, [
+    "AF PAIR A8 10 10 D9 11 11 1",
+    "BA OFFER A10 8 8",
+    "BA OFFER D11 9 9",
+    "LH OFFER E11 9 9",
+  ])
+  play(edit exchange, """
+    AF> CONFIRM 1
+    OK waiting
+    AF> REFUSE D9 NONE
+    OK
+    AF> REFUSE A8 D11
+    OK
+    AF> REFUSE D9 a!b
+    ERR bad_arguments
+    KL> REFUSE D9 a!b
+    ERR bad_arguments
+    AF> REFUSE D9 D11 E11
+    ERR bad_arguments
+    KL> REFUSE D9 D11
+    ERR not_your_slot
+    KL> REFUSE D13 D11
+    ERR no_such_offer
+    AF> MATCHES
+    OK 4
+    1 AF A8 A10 10 confirmed
+    1 BA A10 A8 8 waiting
+    1 AF D9 D11 11 confirmed
+    1 BA D11 D9 9 waiting
+    AF> REFUSE D9 D11
+    OK
+    """)
+  expect_match(edit exchange, [
+    "2 AF A8 A10 10", "2 BA A10 A8 8", "2 AF D9 E11 11", "2 LH E11 D9 9",
+  ])
+}
+
+test "a slot can be refused before it's offered, and until the refusing offer is withdrawn" {
+  var exchange = turnaround_exchange()
+  accept(edit exchange, ["AF OFFER A8 10 10", "AF REFUSE A8 A10", "BA OFFER A10 8 8"])
+  accept(edit exchange, ["BA WITHDRAW A10", "BA OFFER A10 8 8", "AF AMEND A8 9 11"])
+  expect_match(edit exchange, [])
+  accept(edit exchange, ["AF WITHDRAW A8", "AF OFFER A8 10 10"])
+  expect_match(edit exchange, ["1 AF A8 A10 10", "1 BA A10 A8 8"])
 }

@@ -600,6 +600,47 @@ pub fn Exchange.refuse(edit self, carrier: Str, id: MatchId) {
   @propose_matches(pending.swap.slots())
 }
 
+// The offer of `slot` turns down `unwanted`. This needs no match's id, which other carriers can
+// keep changing.
+pub fn Exchange.refuse_slot(edit self, carrier: Str, slot: Name, unwanted: Name) {
+  // A carrier can always do this for its own offer, and never for another's.
+  claim succeeds == ((old self).holds(carrier, slot) and (old @offers).has(slot))
+  claim if fails { identical(self, old self) }
+  claim if fails Rejection(reason) {
+    reason == if @holds(carrier, slot) { :no_such_offer } else { :not_your_slot }
+  }
+
+  // Just this one slot turns down just that one, even in a pair.
+  claim if succeeds and @airport.slots.has(unwanted) {
+    has_turned_down(old @offers, @offers, [Leg { gives: slot, gets: unwanted }])
+  } else {
+    identical(@offers, old @offers)
+  }
+
+  // A match is canceled if it would give the one for the other. Every other stays as it was, with
+  // its confirmations.
+  claim every id, pending in old @matches {
+    if succeeds and pending.swap.gives(slot, unwanted) {
+      not @matches.has(id)
+    } else {
+      @matches.get(id) == pending
+    }
+  }
+
+  if not @holds(carrier, slot) { fail Rejection.not_your_slot }
+  if not @offers.has(slot) { fail Rejection.no_such_offer }
+
+  // A session never gains a slot, so a name that was made up would only take up memory.
+  if not @airport.slots.has(unwanted) { return }
+
+  canceled = @matches.values().filter(pending => pending.swap.gives(slot, unwanted))
+  @matches.retain((_, pending) => not pending.swap.gives(slot, unwanted))
+  leg = Leg { gives: slot, gets: unwanted }
+  turn_down(edit @offers, [leg])
+  freed = canceled.flat_map(pending => pending.swap.slots())
+  @propose_matches(freed)
+}
+
 fn turn_down(edit offers: Map<Name, Offer>, legs: [Leg]) {
   proved require every leg in legs { offers.has(leg.gives) }
   claim has_turned_down(old offers, offers, legs)

@@ -289,6 +289,14 @@ fn Model.refuse(edit self, carrier: Str, id: MatchId) -> Text {
   "ok"
 }
 
+fn Model.refuse_slot(edit self, carrier: Str, mine: Name, theirs: Name) -> Text {
+  if @holder(mine) != carrier { return "not_your_slot" }
+  if not @windows.has(mine) { return "no_such_offer" }
+  @refusals.add((mine, theirs))
+  @pending.retain((_, cycles) => not legs_in(cycles).has((mine, theirs)))
+  "ok"
+}
+
 fn Model.confirm(edit self, carrier: Str, id: MatchId) -> Text {
   cycles = copy @pending.get(id) else return "no_such_match"
   holders = Set.of(@holders(cycles))
@@ -470,6 +478,30 @@ fn amend_at_random(
   model.check_listings(edit exchange)
 }
 
+// Half of these name a leg of a pending match, if there is one. Most are by the right carrier.
+fn refuse_at_random(
+  edit exchange: Exchange,
+  edit model: Model,
+  edit rng: random.Rng,
+  edit tally: Tally,
+) {
+  any_slot = rng.choice(model.schedule.slots.keys()) else never
+  legs = model.pending.values().flat_map(cycles => legs_in(cycles))
+  leg = rng.choice(legs) else (any_slot, any_slot)
+  mine = if rng.below(4) == 0 { any_slot } else { leg.0 }
+  theirs: Name = if rng.below(3) == 0 {
+    "S{rng.below(model.schedule.slots.size + 2)}"
+  } else {
+    leg.1
+  }
+
+  carrier = model.holder(if rng.below(10) == 0 { any_slot } else { mine })
+  expect result_of(() => exchange.refuse_slot(carrier, mine, theirs))
+    == model.refuse_slot(carrier, mine, theirs)
+  model.check(exchange, edit tally)
+  model.check_listings(edit exchange)
+}
+
 fn check_run(
   edit exchange: Exchange,
   edit model: Model,
@@ -617,7 +649,12 @@ fn Planting.add_match(edit self, landings: [Hour], takeoffs: [Hour], edit rng: r
   }
 }
 
-fn check_planted_session(seed: Int, edit tally: Tally, amends: Bool = false) {
+fn check_planted_session(
+  seed: Int,
+  edit tally: Tally,
+  amends: Bool = false,
+  refuses_slots: Bool = false,
+) {
   var rng = random.new(seed), planting = Planting {}
   landings: List<Hour> = if rng.below(2) == 0 { [0, 1, 2, 3] } else { [18, 19, 20, 21] }
   for _ in 0..3 { planting.add_match(landings, [20, 21, 22, 23], edit rng) }
@@ -642,6 +679,10 @@ fn check_planted_session(seed: Int, edit tally: Tally, amends: Bool = false) {
   for _ in 0..16 {
     if amends {
       amend_at_random(edit exchange, edit model, edit rng, edit tally)
+    }
+
+    if refuses_slots {
+      refuse_at_random(edit exchange, edit model, edit rng, edit tally)
     }
 
     if take_step(edit exchange, edit model, edit rng, 4 + rng.below(12)).starts_with("canceled") {
@@ -682,6 +723,12 @@ test "the exchange agrees with the model on each thing that can come of an amend
 
   expect tally.amendments.has("single no_such_offer")
     and tally.amendments.has("pair no_ground_time")
+}
+
+test "the exchange agrees with the model when slots are refused by name" (seed: Int, amends: Bool) {
+  set_time_limit(120s)
+  var tally = Tally {}
+  check_planted_session(seed, edit tally, amends, refuses_slots: true)
 }
 
 // ## Restarts

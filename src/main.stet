@@ -35,9 +35,11 @@ claim never uses Session.run except [owner.answer]
 claim never uses commands.run except [Session.run]
 claim never uses Exchange.post except [commands.run]
 claim never uses Exchange.post_pair except [commands.run]
+claim never uses Exchange.amend except [commands.run]
 claim never uses Exchange.withdraw except [commands.run]
 claim never uses Exchange.confirm except [commands.run]
 claim never uses Exchange.refuse except [commands.run]
+claim never uses Exchange.refuse_slot except [commands.run]
 
 // The only file that's written is the session's.
 claim never uses files except [

@@ -156,7 +156,7 @@ fn pry_as_kl() -> List<Text> {
   var lines: List<Text> = ["SLOTS", "OFFERS", "MATCHES", "TRADES", "CONFIRM 1", "REFUSE 1"]
   for slot in ["A8", "A9"] {
     lines.append(["OFFER {slot} 8 8", "OFFER {slot} 9 9", "WITHDRAW {slot}"])
-    lines.append(["AMEND {slot} 8 8", "AMEND {slot} 9 9"])
+    lines.append(["AMEND {slot} 8 8", "AMEND {slot} 9 9", "REFUSE {slot} A9", "REFUSE B8 {slot}"])
   }
 
   lines.map(line => send("KL", line))

@@ -64,7 +64,7 @@ proof fn listings_decide(one: Exchange, other: Exchange, carrier: Str, command: 
   claim is_last_confirmation(one, carrier, command) == is_last_confirmation(other, carrier, command)
 
   match command {
-    :post(slot, _) | :withdraw(slot) => {
+    :post(slot, _) | :withdraw(slot) | :refuse_slot(slot, _) => {
       slot_is_shown(one, other, carrier, slot)
       slot_is_shown(other, one, carrier, slot)
     }

@@ -15,6 +15,7 @@ pub type Command =
   | withdraw(slot: Name)
   | confirm(id: MatchId)
   | refuse(id: MatchId)
+  | refuse_slot(slot: Name, unwanted: Name)
 
 // Returns the token, or none if this isn't a LOGIN line.
 pub fn parse_login(line: [u8]) -> Str? { (try line.utf8()).strip_prefix("LOGIN ") }
@@ -39,6 +40,7 @@ pub fn parse_command(line: [u8]) -> Command {
     ["WITHDRAW", slot] => :withdraw(parse_name(slot))
     ["CONFIRM", id] => :confirm(parse_number(id))
     ["REFUSE", id] => :refuse(parse_number(id))
+    ["REFUSE", slot, unwanted] => :refuse_slot(parse_name(slot), parse_name(unwanted))
     [word, ..] if is_command(word) => fail Rejection.bad_arguments
     else => fail Rejection.unknown_command
   }

@@ -35,6 +35,11 @@ pub fn Swap.has(self, name: Name) -> Bool {
   }
 }
 
+// The holder of `slot` would give it up for `received`.
+pub fn Swap.gives(self, slot: Name, received: Name) -> Bool {
+  @legs().has(Leg { gives: slot, gets: received })
+}
+
 // No slot is in both.
 pub spec fn are_apart(one: Swap, other: Swap) -> Bool {
   every name: Name { not (one.has(name) and other.has(name)) }
