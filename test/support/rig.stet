@@ -26,18 +26,20 @@ pub fn arrivals(slots: Map<Text, Slot>, terminal: Str, hour: Int) -> Int {
   slots.count((_, slot) => slot.terminal == terminal and slot.hour == hour)
 }
 
-fn token(carrier: Str) -> Text { "secret-test-token-{carrier}" }
+pub fn token(carrier: Str) -> Text { "secret-test-token-{carrier}" }
 
 pub fn with_server<E>(
   port: net.Port,
   folder: Str,
   schedule: Schedule,
   is_new: Bool = true,
+  carriers: Size = carrier_count,
+  max_files: Int? = none,
   work: fn() fails E,
 ) {
   io.save("schedule.json", json.encode(schedule))
   program = Env.get("PROGRAM") else panic("PROGRAM isn't set")
-  tokens = List.filled_by(carrier_count, i => "C{i}:{token("C{i}")}").join(",")
+  tokens = List.filled_by(carriers, i => "C{i}:{token("C{i}")}").join(",")
   var arguments: List<Text> = [
     "--listen",
     "127.0.0.1:{port}",
@@ -51,6 +53,11 @@ pub fn with_server<E>(
   :started(server) = exec.start(command, exec.Start {
     output: :pipe,
     env: [exec.Variable { name: "TOKENS", value: tokens }],
+    limits: if max_files is some(most) {
+      [exec.ResourceLimit { resource: :files, soft: most, hard: most }]
+    } else {
+      []
+    },
   }) else panic("the server didn't start")
 
   check(Exec.stream(server, :output)?.next() is not none, "the server would listen")
