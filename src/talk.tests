@@ -121,3 +121,46 @@ test "however connections come and go, a carrier can have its share of them" (st
     }
   })
 }
+
+// What a flood's connections begin with, and then keep sending.
+fn floods() -> List<(Text, Text)> {
+  login = "LOGIN secret-token-of-KL\n"
+  long_line = "x".repeat(2_000)
+  [
+    (login, "MATCHES\n"),
+    ("{login}HELLO\n", "MATCHES\n"),
+    ("{login}{long_line}", "x"),
+    ("LOGIN wrong\n", "MATCHES\n"),
+    ("MATCHES\n", "MATCHES\n"),
+    ("GET / HTTP/1.1\r\n", "a: b\r\n"),
+    (long_line, "x"),
+    ("L", "O"),
+    ("", ""),
+  ]
+}
+
+// Goes on sending whatever the replies, and connects again whenever it's closed.
+fn pester(opening: Str, more: Str) {
+  while not tasks.is_canceled() {
+    socket = net.connect("127.0.0.1", scenarios.port) catch _ { continue }
+    _ = Net.write(socket, opening)
+    while tasks.sleep(50ms) is :woke and Net.write(socket, more) is :sent {}
+  }
+}
+
+test "whatever a flood sends, a carrier can sign in, and a client is told why it's closed" {
+  set_time_limit(120s)
+  ((opening, more), delay) = (each(floods()), each(0s, 800ms))
+  with_small_server(() => {
+    _ = tasks.cancel_when(
+      () => tasks.map_index(8, i => {
+        scenarios.wait(330ms * i)
+        if delay > 0s { _ = write_bytes("AF {i}", "", delay) }
+        expect log_in("AF {i}", "AF") == "OK AF"
+        end("AF {i}", if i % 2 == 0 { :unknown_command } else { :long_line })
+        expect send("stranger {i}", "LOGIN wrong") == "ERR bad_token"
+      }),
+      () => { _ = tasks.map_index(2 * room, _ => pester(opening, more)) },
+    )
+  })
+}
