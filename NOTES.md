@@ -31,7 +31,7 @@ The owner has decided these:
    - If I'm the last to confirm and the match no longer fits: the hour, terminal and kind of the limit. That's the terminal of a flight in the match, which may be a partner's, and I learn that it's full in that hour.
 
    A rejection tells me nothing more: another's slot or match gets the same one as a slot or match that doesn't exist. I can still draw conclusions from which matches come and go, and from how long a reply takes.
-9. However many connections another carrier keeps open, I can still sign in.
+9. However many connections another carrier or a stranger keeps open, and whatever they send, I can still sign in. README.md gives the limit that the system's queue sets.
 10. Once any carrier has been told of a trade, by any reply or listing, it stands in full, however and whenever the server stops. After a restart, my `SLOTS` and `TRADES` are as they were, line for line.
 11. Within one folder, a match id that I've been shown never comes to mean another match. After a restart, each new id is greater than any that was shown before.
 12. Both slots of my pair are traded in one commit, or neither is, however and whenever the server stops.
@@ -64,4 +64,5 @@ The owner has decided these:
 - A folder holds a session if anything in it is named `session`. Whatever else is in it doesn't count.
 - A folder that's moved aside isn't written again, but for a save that was already under way. If only `session` is renamed or removed while the server runs, the next save writes it again, in full.
 - A carrier's 33rd connection gets `ERR too_many_connections`, and its others stay open. One that it has abandoned without closing counts until it times out.
-- A line may be 1,024 bytes long, and has to arrive within 30 seconds of its first byte. A connection is closed after a minute of silence before signing in, or half an hour afterward.
+- A line may be 1,024 bytes long, and has to arrive within 30 seconds of its first byte. A connection is closed after a minute of silence before signing in, or half an hour afterward. While the server is full, one that has taken over half a second to send its first line may be closed.
+- After a reply that closes a connection, the server discards what still arrives for up to 8 seconds, so that a reset doesn't lose the reply. A flood cuts that short, so a client that sends without waiting for replies may not learn why it was closed.

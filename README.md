@@ -12,6 +12,8 @@ Each commit is also logged to standard error when it happens. Trading goes on ev
 
 `TOKENS` gives each carrier its token. Real ones should be made from 16 random bytes. At the start, a `warning:` line on standard error names each carrier that has a token but no slots, or slots but no token. The connection isn't encrypted, so use a private network or a TLS proxy. A carrier may have 32 connections at once. To have room for them all, keep `ulimit -Hn` above 64 for each carrier.
 
+In a flood, new connections wait their turn in the system's queue. With four carriers and 1,024 files, a sign-in took up to 0.3 s behind 900 connections that kept being rejected, and 3.5 s behind 4,000 silent ones. **A flood that overflows that queue can still keep a carrier out,** since the system then drops attempts to connect. On Linux it holds `net.core.somaxconn`, usually 4,096. With 10,000 silent connections, a sign-in took up to 8 s. Send `LOGIN` within half a second of connecting, or a full server may close the connection.
+
 The schedule is JSON, like [example/schedule.json](example/schedule.json). `runway`, and each terminal's `arrivals` and `departures`, list the limits for the hours 0 to 23. Each slot has an hour and a kind, and the carrier and terminal of the flight that uses it. A name is 1 to 32 letters, digits, hyphens or underscores. If the schedule is malformed or already over a limit, the server exits with 2.
 
 `--data` is required. A session only begins with `--new`, which creates the folder if it's missing. Leave `--new` out to restart. Everything is in the folder's one file, `session`, which has a checksum and mustn't be edited. Use a local disk, since the lock on the folder may not keep out other machines. A start that's refused changes nothing that was saved.
@@ -153,7 +155,7 @@ The proofs are about calls that return. The server's own code is proved not to p
 - In simulations: that concurrent requests for single offers match some sequential order, and that a pair whose withdrawal or amendment races its commit is traded whole or not at all. They also recount the limits at every step of trading.
 - With simulated kills, power cuts and disk failures during a save: that a commit is whole or absent, with pairs too, and that a trade or an id that anyone was shown stands.
 - In generated sessions: that each commit is logged once, that the schedule and the log give the final slots, and that `SLOTS` and `TRADES` are the same after each restart, line for line.
-- With generated bursts of connections: that each carrier can have its 32, whatever the others open.
+- With generated bursts of connections: that each carrier can have its 32, whatever the others open. With simulated floods of each kind, and 900 real connections: that a carrier can still sign in.
 - By examples and generated lines: parsing, reading the schedule, the warnings, damaged files, folders from before there were pairs or `--new`, a pair's one log line, wrong tokens, timeouts, and when a connection is closed.
 - On real sockets: 60 carriers trading 6,000 slots, and a restart. A request then takes about a millisecond, saving adds about 4 ms to a commit on a fast disk, and a start with 3,000 trades takes 0.8 s. With offers built to slow the search, each commit took up to 1.4 s, and other requests wait for it.
 - With pairs, on real sockets: with 1,300 slots and 400 offers, half of them pairs, the slowest request took 16 ms, with offers built to slow the search. With 3,000 ordinary pairs, it took 34 ms. **The slowest request with thousands of pairs took 3.6 s when first measured,** and other requests wait for it. That was a single offer among 2,950 pairs that each take any hour, but all want more ground time than they have (slow/many_pairs.stet). A commit then took 2.3 s. In later runs on a machine whose speed varied, that offer took 2.5 to 4.7 s (2.5 to 4.4 s with the build before `AMEND`), and an amendment of the oldest pair took 1.5 to 2.6 s.

@@ -8,10 +8,10 @@ must only panic explicitly
 import cli
 import io
 import net
+import serving
 import settings
 import tasks
 import server/config
-import server/listener
 import server/mailbox
 import ./commands
 import ./exchange { Exchange }
@@ -51,15 +51,11 @@ claim never uses files except [
 ]
 
 fn run_listener(address: net.Address, tokens: config.Tokens) {
-  has_listened = listener.serve(
-    address.host,
-    address.port,
-    talk.options,
-    port => Console.line("listening on {address.line_with_port(port)}"),
-    connection => talk.handle_connection(edit connection, tokens),
-    talk.send_goodbye,
-  )
-  if not has_listened { tasks.quit(1) }
+  _serving = serving.begin()
+  socket = net.listen(address.host, address.port)
+  port = net.LocalPort.of_conn(socket) else address.port.number()
+  Console.line("listening on {address.line_with_port(port)}")
+  talk.serve(socket, tokens)
 }
 
 // One list of tokens may serve many schedules, so neither of these stops the server.

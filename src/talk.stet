@@ -1,9 +1,10 @@
-// Handles one connection: it signs the carrier in, and then passes each command to the owner.
+// Handles each connection: it signs the carrier in, and then passes each command to the owner.
 import net
 import server/auth_throttle
 import server/config
 import server/listener
 import server/slots
+import ./lobby { Lobby }
 import ./owner
 import ./protocol
 import ./rejection { Rejection }
@@ -14,12 +15,37 @@ const signed_in_idle_timeout = 30m  // Before that, the listener's own minute ap
 // The listener only limits an address, and carriers may all share a proxy's.
 const connections_per_carrier = slots.Limit { name: "connections", max_per_key: 32 }
 
-pub const options: listener.Options = listener.Options {
+const options: listener.Options = listener.Options {
   files_per_connection: 0,
   request_read_timeout: 30s,
+  first_byte_timeout_when_full: lobby.time_to_sign_in,
+  accept_queue_timeout: forever,  // A carrier may be queued behind a flood.
 }
 
-pub fn handle_connection(edit connection: listener.Connection, tokens: config.Tokens) {
+pub fn serve(socket: net.Conn, tokens: config.Tokens, max_connections: Int? = none) {
+  limited = listener.Options { ..options, max_connections }
+  room = limited.effective_max_connections()
+
+  // With as many files as README.md asks for, a third of the room is spare at the least.
+  spare = max(room - connections_per_carrier.max_per_key * tokens.names().size, room / 3)
+  with Lobby = lobby.Places(spare) {
+    listener.serve_on(
+      socket,
+      limited,
+      () => lobby.accept(socket),
+      connection => {
+        handle_connection(edit connection, tokens)
+        lobby.see_out(connection.socket)
+      },
+      (client, reason) => {
+        lobby.see_out(client.id())
+        send_goodbye(client, reason)
+      },
+    )
+  }
+}
+
+fn handle_connection(edit connection: listener.Connection, tokens: config.Tokens) {
   // A request is only ever made for the carrier that signed in on this connection.
   claim sign_in.calls.size <= 1
   claim before owner.ask(asker, _) {
@@ -30,6 +56,7 @@ pub fn handle_connection(edit connection: listener.Connection, tokens: config.To
 
   carrier = sign_in(edit connection, tokens) else return
   slots.try_run(connections_per_carrier, carrier, () => {
+    Lobby.sign_in(connection.socket)
     connection.send("OK {carrier}\n")
     connection.idle_timeout = signed_in_idle_timeout
     while answer_line(edit connection, carrier) {}
@@ -112,7 +139,7 @@ fn sign_in(edit connection: listener.Connection, tokens: config.Tokens) -> Text?
 }
 
 // The listener calls this whenever a connection ends, unless handle_connection returned normally.
-pub fn send_goodbye(socket: net.Conn, reason: listener.EndReason) {
+fn send_goodbye(socket: net.Conn, reason: listener.EndReason) {
   match reason {
     :full => _ = Net.write(socket, "ERR unavailable\n")
     :too_long => _ = Net.write(socket, "ERR line_too_long\n")

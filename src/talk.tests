@@ -16,18 +16,12 @@ const tokens_setting = "TOKENS=AF:secret-token-of-AF,BA:secret-token-of-BA,KL:se
 fn small_server(has_owner: Bool) -> u8 {
   tokens = config.tokens_from_env("TOKENS") catch _ { never }
   var session = Session.open("data", fixtures.example_schedule(), is_new: true) catch _ { never }
+  socket = net.listen("127.0.0.1", scenarios.port) catch _ { never }
   with Requests = mailbox.new() {
     if not has_owner { Requests.close() }
-    _ = tasks.cancel_when_with(
+    tasks.cancel_when_with(
       edit session,
-      () => listener.serve(
-        "127.0.0.1",
-        scenarios.port,
-        listener.Options { ..options, max_connections: room },
-        _ => {},
-        connection => handle_connection(edit connection, tokens),
-        send_goodbye,
-      ),
+      () => serve(socket, tokens, max_connections: room),
       lent => if has_owner { owner.serve(edit lent) } else { _ = tasks.sleep(forever) },
     )
   }
@@ -150,7 +144,7 @@ fn pester(opening: Str, more: Str) {
 
 test "whatever a flood sends, a carrier can sign in, and a client is told why it's closed" {
   set_time_limit(120s)
-  ((opening, more), delay) = (each(floods()), each(0s, 800ms))
+  ((opening, more), delay) = (each(floods()), each(0s, 400ms))
   with_small_server(() => {
     _ = tasks.cancel_when(
       () => tasks.map_index(8, i => {
