@@ -552,6 +552,18 @@ test "two pairs are traded in one commit, which has one log line and outlasts a 
   })
 }
 
+test "each restart logs a saved match on one line, as standing" {
+  with_two_pairs(() => {
+    expect send("AF", "CONFIRM 1") == "OK committed"
+    for _ in 0..2 {
+      since = checkpoint()
+      stop_and_start(:kill)
+      expect since.log_lines().filter(line => not line.starts_with("warning:"))
+        == [`standing "1 BA A10 A8 8, 1 AF A8 A10 10, 1 BA D11 D9 9, 1 AF D9 D11 11"`]
+    }
+  })
+}
+
 test "a rejected pair leaves the connection open, and an open pair ends at a restart" {
   with_two_pairs(() => {
     expect send("KL", "PAIR A12 10 10 D13 11 11") == "ERR bad_arguments"
