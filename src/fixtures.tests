@@ -121,3 +121,18 @@ const turnarounds_json: Str = embed "../example/turnarounds.json"
 // A slot's number is its hour, and those that begin with A are arrivals. T1 has room for only one
 // departure in hour 11.
 pub fn turnaround_schedule() -> Schedule { json.decode<Schedule>(turnarounds_json) }
+
+// Moves the flights as the operator would, from lines like `committed "1 BA A9 A8 8, 1 AF …"`.
+pub fn replay(schedule: Schedule, log: [Text]) -> Map<Name, Slot> {
+  var slots = copy schedule.slots
+  for line in log {
+    ("committed" | "standing", some(legs)) = line.cut(' ') else continue
+    for leg in legs.trim_chars(`"`).split_text(", ") {
+      [_, carrier, gives, gets, hour] = leg.words().list() else panic("not a leg: {leg}")
+      hour_now = hour.to_int() else panic("not an hour: {hour}")
+      slots[gets] = Slot { ..schedule.slots[gives], carrier, hour: hour_now }
+    }
+  }
+
+  slots
+}

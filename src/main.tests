@@ -393,6 +393,39 @@ test "however often the server stops, a new id is above all that were shown" (
   })
 }
 
+test "however often the server stops, each run's log has every trade, in order" (
+  seed: Int,
+  stops: [Stop; 3],
+) {
+  set_time_limit(120s)
+  var rng = random.new(seed), standing = List<Text>()
+  schedule = fixtures.crowded_schedule(edit rng)
+  with_server(json.encode(schedule), () => {
+    for stop in stops {
+      since = checkpoint()
+      stop_and_start(stop)
+      offer_everything(schedule, edit rng)
+      _ = confirm_some_matches(edit rng)
+
+      log = since.log_lines().filter(line => not line.starts_with("warning:"))
+      expect fixtures.replay(schedule, log) == listed_slots(schedule)
+      expect log.starts_with(standing)
+      standing = log.map(line => line.replace("committed", "standing"))
+    }
+  })
+}
+
+test "whatever fails during a commit, the next run's log gives every slot's holder" {
+  schedule = fixtures.example_schedule()
+  with_server(() => {
+    match_af_with_ba()
+    _ = simulate(() => send("BA", "CONFIRM 1"))
+    since = checkpoint()
+    stop_and_start(:kill)
+    expect fixtures.replay(schedule, since.log_lines()) == listed_slots(schedule)
+  })
+}
+
 test "whatever fails as a match is proposed, an id that was shown isn't used again" {
   with_server(() => {
     expect send("AF", "OFFER A8 9 10") == "OK"

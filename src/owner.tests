@@ -130,20 +130,6 @@ test "at every step of trading, the hourly limits hold and every flight has a sl
   })
 }
 
-// Moves the flights as the operator would, from lines like `committed "1 BA A9 A8 8, 1 AF …"`.
-fn replay(schedule: Schedule, log: [Text]) -> Map<Name, Slot> {
-  var slots = copy schedule.slots
-  for line in log {
-    for leg in line.trim_prefix("committed ").trim_chars(`"`).split_text(", ") {
-      [_, carrier, gives, gets, hour] = leg.words().list() else panic("not a leg: {leg}")
-      hour_now = hour.to_int() else panic("not an hour: {hour}")
-      slots[gets] = Slot { ..schedule.slots[gives], carrier, hour: hour_now }
-    }
-  }
-
-  slots
-}
-
 test "the log has each commit once, and is enough to write the next schedule" (seed: Int) {
   var rng = random.new(seed)
   schedule = crowded_schedule(edit rng)
@@ -163,6 +149,6 @@ test "the log has each commit once, and is enough to write the next schedule" (s
     expect Log.line.calls.size == commits
   }
 
-  expect replay(schedule, Log.line.calls.map(call => "{call.args.s}"))
+  expect fixtures.replay(schedule, Log.line.calls.map(call => "{call.args.s}"))
     == session.exchange.airport.slots
 }
