@@ -40,6 +40,7 @@ The owner has decided these:
 15. An amendment changes only the one window that I named, and no slot changes hands.
 16. A start never begins a session unless the operator asked for one, and never replaces one.
 17. Once my `REFUSE mine theirs` gets `OK`, no match gives that offer that slot, whatever other carriers do.
+18. After any restart, the schedule and that run's log alone give every slot's holder.
 
 ## Other rules
 - A slot has one open offer at most. To change a window, amend it. To change a ground time, withdraw the pair and post it again.
@@ -58,7 +59,7 @@ The owner has decided these:
 - Offers and confirmations belong to the carrier, and outlast its connections, but not a restart.
 - Match ids start from 1 in a new folder, and a restart skips up to 1,000 of them.
 - A request that commits nothing isn't saved, unless it makes a run's first match or uses up the 1,000 ids that each save sets aside. All requests wait while a save is under way.
-- A commit is logged once it's saved, and not again at a start. So one that a crash interrupts may stand without a line in the log.
+- A commit is logged once it's saved, so one that a crash interrupts may only be in later runs' logs. `standing` lines are in the order of the commits, as `TRADES` is, which needn't be that of their ids.
 - `SLOTS` keeps the order of the schedule that the folder was first started with, and so do the terminals.
 - A start with `--new` and a valid schedule begins the session, even if it then can't listen. The next start is a restart.
 - A folder holds a session if anything in it is named `session`. Whatever else is in it doesn't count.

@@ -3,7 +3,7 @@ A TCP server where airlines swap their hourly takeoff and landing slots at one a
 
 **One data folder is one trading session.** A commit is saved there before any carrier is told of it, so trades outlast a restart, a kill or a power cut. **Open offers, refusals, pending matches and confirmations all end at a restart, and carriers have to post again.** A match id is never used twice in a session, though ids may skip at a restart.
 
-Each commit is also logged to standard error when it happens. Trading goes on even if the log can't be written. SIGHUP ends the server at once, so don't leave it attached to a terminal.
+Each commit is also logged to standard error when it happens, as in `committed "1 BA A10 A8 8, 1 AF A8 A10 10"`. A restart first logs every saved match in the same way, with `standing` as the first word, so the schedule and that run's log give every slot's holder. After a crash, restart before you go by the log. Trading goes on even if the log can't be written or isn't read. If a pipe's reader falls 1 MB behind, which takes over 8,000 traded slots, lines are dropped, and a line says how many. SIGHUP ends the server at once, so don't leave it attached to a terminal.
 
 ## Running it
     stet build
@@ -154,7 +154,7 @@ The proofs are about calls that return. The server's own code is proved not to p
 - Against a slow model: that the fewest legs are preferred and then the oldest offers, in matches of every shape, that offers keep their age through the other requests, that a cycle found for an amended offer begins with it, and the exact text of every listing, through restarts too.
 - In simulations: that concurrent requests for single offers match some sequential order, and that a pair whose withdrawal or amendment races its commit is traded whole or not at all. They also recount the limits at every step of trading.
 - With simulated kills, power cuts and disk failures during a save: that a commit is whole or absent, with pairs too, and that a trade or an id that anyone was shown stands.
-- In generated sessions: that each commit is logged once, that the schedule and the log give the final slots, and that `SLOTS` and `TRADES` are the same after each restart, line for line.
+- In generated sessions: that each commit is logged once, that the schedule and any one run's log give the slots at its end, and that `SLOTS` and `TRADES` are the same after each restart, line for line.
 - With generated bursts of connections: that each carrier can have its 32, whatever the others open. With simulated floods of each kind, and 900 real connections: that a carrier can still sign in.
 - By examples and generated lines: parsing, reading the schedule, the warnings, damaged files, folders from before there were pairs or `--new`, a pair's one log line, wrong tokens, timeouts, and when a connection is closed.
 - On real sockets: 60 carriers trading 6,000 slots, and a restart. A request then takes about a millisecond, saving adds about 4 ms to a commit on a fast disk, and a start with 3,000 trades takes 0.8 s. With offers built to slow the search, each commit took up to 1.4 s, and other requests wait for it.

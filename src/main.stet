@@ -51,7 +51,6 @@ claim never uses files except [
 ]
 
 fn run_listener(address: net.Address, tokens: config.Tokens) {
-  _serving = serving.begin()
   socket = net.listen(address.host, address.port)
   port = net.LocalPort.of_conn(socket) else address.port.number()
   Console.line("listening on {address.line_with_port(port)}")
@@ -88,7 +87,11 @@ fn main() {
   tokens = config.tokens_from_env("TOKENS")
   schedule = settings.json_file<Schedule>(options.schedule.path())
   var session = Session.open(options.data.path(), schedule, is_new: options.new)
+
+  // From here on, a log that's closed or unread can't end the server or hold it up.
+  _serving = serving.begin()
   warn_of_stray_names(tokens, schedule)
+  owner.log_standing_trades(session.exchange)
   with Requests = mailbox.new() {
     tasks.cancel_when_with(edit session, () => run_listener(options.listen, tokens), owner.serve)
   }

@@ -246,7 +246,7 @@ test "a slot that was traded before a kill can't be sold again, and its flight k
   })
 }
 
-test "a cycle of three outlasts two restarts, and isn't logged again" {
+test "a cycle of three outlasts two restarts, and isn't logged as a new commit" {
   with_server(() => {
     expect send("AF", "OFFER A8 9 9") == "OK"
     expect send("BA", "OFFER A9 10 10") == "OK"

@@ -3,6 +3,7 @@
 import server/mailbox
 import server/slots
 import ./commands
+import ./exchange { Exchange }
 import ./protocol { Command }
 import ./session { Session }
 import ./view
@@ -30,13 +31,21 @@ fn answer(edit session: Session, request: Request) -> Text {
 
   earlier_trades = session.exchange.trades.size
   reply = session.run(request.carrier, request.command)
-  committed = session.exchange.trades[earlier_trades..]
-  legs = committed.flat_map(trade => view.legs_of_trade(session.exchange, trade))
-  if not legs.is_empty() {
-    Log.line("committed {legs.map(commands.leg_line).join(", ")}")
-  }
-
+  for legs in traded_matches(session.exchange, earlier_trades) { Log.line("committed {legs}") }
   reply
+}
+
+// A crash may have come between a commit's save and its line, so each run logs them all again.
+pub fn log_standing_trades(exchange: Exchange) {
+  for legs in traded_matches(exchange, 0) { Log.line("standing {legs}") }
+}
+
+// Words each match that was committed after the earlier trades. Its cycles are next to each other.
+fn traded_matches(exchange: Exchange, earlier_trades: Size) -> List<Text> {
+  proved require earlier_trades <= exchange.trades.size
+
+  legs = exchange.trades[earlier_trades..].flat_map(trade => view.legs_of_trade(exchange, trade))
+  legs.chunks_by(leg => leg.id).map(own => own.map(commands.leg_line).join(", "))
 }
 
 // Returns the owner's reply, or none if the server is stopping or overloaded. A carrier has one

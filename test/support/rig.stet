@@ -52,6 +52,7 @@ pub fn with_server<E>(
   command = exec.any_program(program, arguments)
   :started(server) = exec.start(command, exec.Start {
     output: :pipe,
+    error: :pipe,  // This is never read, which mustn't hold up a restart or a commit.
     env: [exec.Variable { name: "TOKENS", value: tokens }],
     limits: if max_files is some(most) {
       [exec.ResourceLimit { resource: :files, soft: most, hard: most }]
