@@ -118,3 +118,32 @@ pub fn short_of_ground_time(port: net.Port, pairs: Int, singles: Int, size: Int)
   Console.print("With {pairs} pairs, an offer, a commit and an amendment took {times}.")
   times
 }
+
+// The slowest request that the owner has accepted.
+pub const accepted_time = 3.6s
+
+// Every aircraft asks to leave later, so no departures make a cycle, though any two pairs' arrivals
+// make one with any of the single offers. Returns how long the slowest request took.
+pub fn all_leaving_later(port: net.Port) -> Duration {
+  var day = Day {}
+  pairs = 2_985
+  for number in 0..pairs {
+    lands = 5 + number % 16
+    day.add_pair("C{number % 59}", lands, ("0 23", "{lands + 2} 23"), 0)
+  }
+
+  for hour in reverse 0..24 { day.add_single("C59", "arrival", hour, "0 23") }
+  day.postings.push(("C59", "AMEND S{day.slots.size - 1} 0 23"))
+
+  var slowest = 0s
+  with_server(port, "all_leaving_later", day.schedule(slot_count), () => {
+    for (carrier, line) in day.postings {
+      slowest = max(slowest, time_request(port, carrier, line))
+    }
+
+    check(confirm_everything(port) == 0, "nothing was matched")
+  })
+
+  Console.print("With every aircraft leaving later, the slowest request took {slowest}.")
+  slowest
+}
