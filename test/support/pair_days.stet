@@ -147,3 +147,46 @@ pub fn all_leaving_later(port: net.Port) -> Duration {
   Console.print("With every aircraft leaving later, the slowest request took {slowest}.")
   slowest
 }
+
+// Draws a day on which the flights of one kind take any hour, and those of
+// the other only move one way, so they make no cycle. The last offer is next to nearly every pair,
+// and has to rule out every match again. Returns how long it took.
+pub fn one_way_day(port: net.Port, seed: Int) -> Duration {
+  var rng = random.new(seed), day = Day {}
+  (free, one_way) = if rng.below(2) == 0 {
+    ("arrival", "departure")
+  } else {
+    ("departure", "arrival")
+  }
+
+  (is_later, singles) = (rng.below(2) == 0, [40, 400, 3_000][rng.below(3)])
+  is_latest_oldest = rng.below(2) == 0
+  for number in 0..singles {
+    hour = if is_latest_oldest { 22 - number / 2 % 22 } else { 1 + rng.below(22) }
+    kind = if number % 2 == 0 { free } else { one_way }
+    day.add_single("C59", kind, hour, window_from(hour, kind == free, is_later))
+  }
+
+  for number in 0..(slot_count - singles) / 2 - 1 {
+    lands = 3 + rng.below(17)
+    landing = window_from(lands, free == "arrival", is_later)
+    takeoff = window_from(lands + 1, free == "departure", is_later)
+    day.add_pair("C{number % 59}", lands, (landing, takeoff), rng.below(3))
+  }
+
+  last = day.add_slot("C59", free, 0)
+  var time = 0s
+  with_server(port, "one_way_day_{seed}", day.schedule(slot_count), () => {
+    post_all(port, day.postings[..singles])
+    post_all(port, day.postings[singles..])
+    time = time_request(port, "C59", "OFFER {last} 0 23")
+    check(confirm_everything(port) == 0, "nothing was matched")
+  })
+
+  Console.print("On day {seed}, with {singles} single offers, an offer took {time}.")
+  time
+}
+
+fn window_from(hour: Int, is_free: Bool, is_later: Bool) -> Text {
+  if is_free { "0 23" } else if is_later { "{hour + 1} 23" } else { "0 {hour - 1}" }
+}
