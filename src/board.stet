@@ -6,7 +6,7 @@
 // long. So this only loops over two of the pairs, and finds the other offers in bit sets.
 import bitset { BitSet }
 import ./bits { first_in_all, select }
-import ./graph { Graph, Route, Stops }
+import ./graph { Graph, Reach, Route, Stops }
 import ./slot { Hour, hours_per_day }
 
 part proofs/board
@@ -180,8 +180,16 @@ fn Board.best_plan(self, pair: Size, legs: Int, taken: BitSet) -> Plan? {
 
   var singles = copy @singles
   singles.remove_all(taken)
-  pairs = select(pair, offer => @pairs.has(offer) and not taken.has(offer))
-  others = pairs.list()
+  var pairs = taken.complement(pair)
+  pairs.retain_all(@pairs)
+  var linked = @arrivals.neighbors(pair)
+  linked.retain_all(@departures.neighbors(pair))
+  linked.retain_all(pairs)
+  others = linked.list()
+
+  // In four legs, two pairs leave no room for a single offer.
+  stops = if legs == 4 or others.is_empty() { BitSet.new() } else { copy singles }
+  reach = (@arrivals.reach(pair, stops), @departures.reach(pair, stops))
 
   var best = @with_one_pair(pair, legs, singles)
   for at, other in others {
@@ -192,8 +200,7 @@ fn Board.best_plan(self, pair: Size, legs: Int, taken: BitSet) -> Plan? {
       }
     }
 
-    if not @arrivals.links(pair, other) or not @departures.links(pair, other) { continue }
-    best = older(best, @with_two_pairs(pair, other, legs, singles))
+    best = older(best, @with_two_pairs(pair, other, legs, singles, reach))
     if legs == 6 and @arrivals.targets[pair].has(other) {
       best = older(best, @with_three_in_step(pair, other, pairs))
       best = older(best, @with_three_opposed(pair, other, pairs))
@@ -264,7 +271,14 @@ table Place | out: Stops | back: Stops {
   way_back  | 0          | 1
 }
 
-fn Board.with_two_pairs(self, pair: Size, other: Size, legs: Int, singles: BitSet) -> Plan? {
+fn Board.with_two_pairs(
+  self,
+  pair: Size,
+  other: Size,
+  legs: Int,
+  singles: BitSet,
+  reach: (Reach, Reach),
+) -> Plan? {
   proved require @pairs.has(pair)
     and @pairs.has(other)
     and other < pair
@@ -276,6 +290,8 @@ fn Board.with_two_pairs(self, pair: Size, other: Size, legs: Int, singles: BitSe
     }
   }
 
+  out = @best_hours(pair, other, reach.0.out, reach.1.out, other)
+  back = @best_hours(other, pair, reach.0.back, reach.1.back, other)
   var best: Plan? = none
   for i, arrival in Place.all {
     invariant match best {
@@ -299,11 +315,46 @@ fn Board.with_two_pairs(self, pair: Size, other: Size, legs: Int, singles: BitSe
       }
 
       if 4 + arrival.out + arrival.back + departure.out + departure.back != legs { continue }
+
+      // There may be millions of these, so only those that have a plan search the single offers.
+      if not out.leave_time(arrival.out, departure.out, @grounds[pair]) { continue }
+      if not back.leave_time(arrival.back, departure.back, @grounds[other]) { continue }
       best = older(best, @with_places(pair, other, arrival, departure, singles))
     }
   }
 
   best
+}
+
+// The earliest arrival and the latest departure that a pair could get on its way to another, with
+// no stop and with one.
+data BestHours { lands: [Size?; 2], leaves: [Size?; 2] }
+
+fn Board.best_hours(
+  self,
+  from: Size,
+  to: Size,
+  landings: [BitSet],
+  takeoffs: [BitSet],
+  other: Size,
+) -> BestHours {
+  proved require from < @grounds.size and to < @grounds.size
+
+  BestHours {
+    lands: [@arrivals.new_hour(from, to), landings.find_where(reached => reached.has(other))],
+    leaves: [
+      @departures.new_hour(from, to),
+      takeoffs.find_last_where(reached => reached.has(other)),
+    ],
+  }
+}
+
+fn BestHours.leave_time(self, arrival_stops: Size, departure_stops: Size, ground: Hour) -> Bool {
+  proved require arrival_stops < 2 and departure_stops < 2
+
+  @lands[arrival_stops] is some(lands)
+    and @leaves[departure_stops] is some(leaves)
+    and lands + ground <= leaves
 }
 
 fn Board.with_places(
@@ -377,6 +428,7 @@ fn Board.routes(self, from: Size, to: Size, detour: Detour, singles: BitSet) -> 
 
   last_departure = if detour.departures == 0 { @departures.hours[to] } else { hours_per_day - 1 }
   var latest = last_departure - @grounds[from]
+  var dead_arrivals = BitSet.new(), dead_departures = BitSet.new()
   while latest >= 0 {
     invariant every arrivals: Route, departures: Route {
       if @are_routes(from, to, detour, singles, arrivals, departures) {
@@ -384,10 +436,18 @@ fn Board.routes(self, from: Size, to: Size, detour: Detour, singles: BitSet) -> 
       }
     }
 
-    arrivals = try @arrivals.route(from, to, detour.arrivals, singles, @arriving_by[latest])
+    arrivals = try @arrivals.route(
+      from,
+      to,
+      detour.arrivals,
+      singles,
+      @arriving_by[latest],
+      edit dead_arrivals,
+    )
     lands = @arrivals.hours[arrivals.first]
     late_enough = @leaving_from[lands + @grounds[from]]
-    if @departures.route(from, to, detour.departures, singles, late_enough) is some(departures) {
+    if @departures.route(from, to, detour.departures, singles, late_enough, edit dead_departures)
+        is some(departures) {
       return (arrivals, departures)
     }
 

@@ -89,12 +89,23 @@ pub fn Graph.new(nodes: [Node?]) -> Graph {
   }
 }
 
-// Returns whether either offer can move to the other's slot, as any two in a cycle have to.
-pub fn Graph.links(self, one: Size, other: Size) -> Bool {
+// Returns the offers that have a leg to or from this one, as all in a cycle with it have to.
+pub fn Graph.neighbors(self, one: Size) -> BitSet {
   proved require one < @hours.size
-  claim result == (@leads(one, other) or @leads(other, one))
+  claim every other: Int {
+    result.has(other) == (@leads(one, other) or @leads(other, one))
+  }
 
-  @targets[one].has(other) or @sources[one].has(other)
+  var neighbors = copy @targets[one]
+  neighbors.add_all(@sources[one])
+  neighbors
+}
+
+// Returns the hour that a leg moves its flight to, or none if there's no such leg.
+pub fn Graph.new_hour(self, from: Size, to: Size) -> Size? {
+  proved require from < @hours.size and to < @hours.size
+
+  if @targets[from].has(to) { @hours[to] } else { none }
 }
 
 pub spec fn Graph.is_route(
@@ -115,6 +126,7 @@ pub spec fn Graph.is_route(
 }
 
 // Returns the route whose first offer is the oldest in `firsts`, and then whose last is oldest.
+// `dead_ends` keeps the offers that begin no route, so that a call with other `firsts` skips them.
 pub fn Graph.route(
   self,
   from: Size,
@@ -122,8 +134,11 @@ pub fn Graph.route(
   stops: Stops,
   singles: BitSet,
   firsts: BitSet,
+  edit dead_ends: BitSet,
 ) -> Route? {
   proved require from < @hours.size and to < @hours.size
+  proved require @are_dead_ends(from, to, stops, singles, dead_ends)
+  claim @are_dead_ends(from, to, stops, singles, dead_ends)
   claim match result {
     some(route) => @is_route(from, to, stops, singles, route) and firsts.has(route.first)
     none => every route: Route {
@@ -144,12 +159,51 @@ pub fn Graph.route(
   var candidates = copy singles
   candidates.retain_all(targets)
   candidates.retain_all(firsts)
+  candidates.remove_all(dead_ends)
   for first in candidates.list() {
-    last = first_in_all([singles, @targets[first], @sources[to]]) else continue
-    return Route { first, last }
+    if first_in_all([singles, @targets[first], @sources[to]]) is some(last) {
+      return Route { first, last }
+    }
+
+    dead_ends.add(first)
   }
 
   none
+}
+
+pub spec fn Graph.are_dead_ends(
+  self,
+  from: Int,
+  to: Int,
+  stops: Int,
+  singles: BitSet,
+  offers: BitSet,
+) -> Bool {
+  every route: Route {
+    not (@is_route(from, to, stops, singles, route) and offers.has(route.first))
+  }
+}
+
+// For each hour, the offers that one offer has a route out to, or back from, whose only stop is in
+// that hour.
+pub data Reach { out: List<BitSet>, back: List<BitSet> }
+
+pub fn Graph.reach(self, offer: Size, singles: BitSet) -> Reach {
+  proved require offer < @hours.size
+
+  Reach {
+    out: @beyond_stops(@targets, offer, singles),
+    back: @beyond_stops(@sources, offer, singles),
+  }
+}
+
+fn Graph.beyond_stops(self, legs: [BitSet], offer: Size, singles: BitSet) -> List<BitSet> {
+  proved require offer < legs.size and legs.size == @hours.size
+
+  var stops = copy singles, by_hour = List.filled(hours_per_day, BitSet.new())
+  stops.retain_all(legs[offer])
+  for stop in stops.list() { by_hour[@hours[stop]].add_all(legs[stop]) }
+  by_hour
 }
 
 type Groups {

@@ -35,10 +35,11 @@ test "a route passes through the oldest single offers that it may" {
   for name, _ in airport.slots { nodes.push(Node(airport, room, name, offer)) }
 
   (graph, all, newer) = (Graph(nodes), BitSet.of([1, 2, 3]), BitSet.of([2, 3]))
-  expect graph.route(0, 1, 0, all, all) == Route { first: 1, last: 0 }
-  expect graph.route(0, 1, 0, all, newer) is none
-  expect graph.route(0, 1, 1, all, all) == Route { first: 2, last: 2 }
-  expect graph.route(0, 0, 2, all, newer) == Route { first: 2, last: 1 }
-  expect graph.route(0, 0, 2, newer, all) == Route { first: 2, last: 3 }
-  expect graph.route(0, 0, 2, BitSet.of([3]), all) is none
+  var dead_ends = BitSet.new()
+  expect graph.route(0, 1, 0, all, all, edit dead_ends) == Route { first: 1, last: 0 }
+  expect graph.route(0, 1, 0, all, newer, edit dead_ends) is none
+  expect graph.route(0, 1, 1, all, all, edit dead_ends) == Route { first: 2, last: 2 }
+  expect graph.route(0, 0, 2, all, newer, edit dead_ends) == Route { first: 2, last: 1 }
+  expect graph.route(0, 0, 2, newer, all, edit dead_ends) == Route { first: 2, last: 3 }
+  expect graph.route(0, 0, 2, BitSet.of([3]), all, edit dead_ends) is none
 }
