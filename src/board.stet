@@ -283,6 +283,9 @@ fn Board.with_two_pairs(
     and @pairs.has(other)
     and other < pair
     and @singles.has_all(singles)
+  spec stops = if legs == 4 { BitSet.new() } else { singles }
+  proved require @arrivals.is_reach(pair, stops, reach.0)
+    and @departures.is_reach(pair, stops, reach.1)
   claim match result {
     some(plan) => @is_candidate(plan, pair, legs, singles) and @has_two_pairs(plan, other)
     none => every plan: Plan {
@@ -292,6 +295,7 @@ fn Board.with_two_pairs(
 
   out = @best_hours(pair, other, reach.0.out, reach.1.out, other)
   back = @best_hours(other, pair, reach.0.back, reach.1.back, other)
+  prove @are_best_hours(pair, other, stops, out) and @are_best_hours(other, pair, stops, back)
   var best: Plan? = none
   for i, arrival in Place.all {
     invariant match best {
@@ -317,6 +321,7 @@ fn Board.with_two_pairs(
       if 4 + arrival.out + arrival.back + departure.out + departure.back != legs { continue }
 
       // There may be millions of these, so only those that have a plan search the single offers.
+      proof @splits_into_routes(pair, other, arrival, departure, singles)
       if not out.leave_time(arrival.out, departure.out, @grounds[pair]) { continue }
       if not back.leave_time(arrival.back, departure.back, @grounds[other]) { continue }
       best = older(best, @with_places(pair, other, arrival, departure, singles))
@@ -339,6 +344,12 @@ fn Board.best_hours(
   other: Size,
 ) -> BestHours {
   proved require from < @grounds.size and to < @grounds.size
+  claim every singles: BitSet {
+    if @arrivals.has_stops(from, to, singles, landings, other)
+        and @departures.has_stops(from, to, singles, takeoffs, other) {
+      @are_best_hours(from, to, singles, result)
+    }
+  }
 
   BestHours {
     lands: [@arrivals.new_hour(from, to), landings.find_where(reached => reached.has(other))],
@@ -382,30 +393,7 @@ fn Board.with_places(
 
   way_out = Detour { arrivals: arrival.out, departures: departure.out }
   way_back = Detour { arrivals: arrival.back, departures: departure.back }
-  prove every plan: Plan {
-    if @is_candidate(plan, pair, legs, singles)
-        and @has_two_pairs(plan, other)
-        and place_in(plan.arrivals, other) == arrival
-        and place_in(plan.departures, other) == departure {
-      @are_routes(
-        pair,
-        other,
-        way_out,
-        singles,
-        outward(plan.arrivals, pair, other),
-        outward(plan.departures, pair, other),
-      )
-        and @are_routes(
-          other,
-          pair,
-          way_back,
-          singles,
-          homeward(plan.arrivals, pair, other),
-          homeward(plan.departures, pair, other),
-        )
-    }
-  }
-
+  proof @splits_into_routes(pair, other, arrival, departure, singles)
   out = try @routes(pair, other, way_out, singles)
   back = try @routes(other, pair, way_back, singles)
   Plan {

@@ -635,9 +635,23 @@ pub fn Exchange.refuse_slot(edit self, carrier: Str, slot: Name, unwanted: Name)
 
   canceled = @matches.values().filter(pending => pending.swap.gives(slot, unwanted))
   @matches.retain((_, pending) => not pending.swap.gives(slot, unwanted))
-  leg = Leg { gives: slot, gets: unwanted }
-  turn_down(edit @offers, [leg])
+  refused: List<Leg> = [Leg { gives: slot, gets: unwanted }]
+  turn_down(edit @offers, refused)
+  prove every name, offer in old @offers { has_terms(@offers, name, offer.window, offer.pair) }
+  proof refusal_keeps_pairs_whole(old self, @offers, refused)
+  proof refusal_keeps_matches_valid(old self, @offers, @matches, refused)
+
   freed = canceled.flat_map(pending => pending.swap.slots())
+  prove every pending in canceled {
+    every name in pending.swap.slots() { freed.has(name) }
+  }
+
+  prove every id, pending in old @matches { @matches.get(id) == pending or canceled.has(pending) }
+  prove every name: Name {
+    freed.has(name) or @is_matched(name) or not (old self).is_matched(name)
+  }
+
+  proof stays_settled(old self, self, freed)
   @propose_matches(freed)
 }
 

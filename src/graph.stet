@@ -160,7 +160,11 @@ pub fn Graph.route(
   candidates.retain_all(targets)
   candidates.retain_all(firsts)
   candidates.remove_all(dead_ends)
-  for first in candidates.list() {
+  untried = candidates.list()
+  for at, first in untried {
+    invariant @are_dead_ends(from, to, stops, singles, dead_ends)
+    invariant every done in untried[..at] { dead_ends.has(done) }
+
     if first_in_all([singles, @targets[first], @sources[to]]) is some(last) {
       return Route { first, last }
     }
@@ -188,8 +192,32 @@ pub spec fn Graph.are_dead_ends(
 // that hour.
 pub data Reach { out: List<BitSet>, back: List<BitSet> }
 
+pub spec fn Graph.is_reach(self, offer: Int, singles: BitSet, reach: Reach) -> Bool {
+  every other: Int {
+    @has_stops(offer, other, singles, reach.out, other)
+      and @has_stops(other, offer, singles, reach.back, other)
+  }
+}
+
+// Each hour that has a stop between the two offers has `other` in its set.
+pub spec fn Graph.has_stops(
+  self,
+  from: Int,
+  to: Int,
+  singles: BitSet,
+  by_hour: [BitSet],
+  other: Int,
+) -> Bool {
+  by_hour.size == hours_per_day and every stop: Int {
+    if singles.has(stop) and @leads(from, stop) and @leads(stop, to) {
+      by_hour[@hours[stop]].has(other)
+    }
+  }
+}
+
 pub fn Graph.reach(self, offer: Size, singles: BitSet) -> Reach {
   proved require offer < @hours.size
+  claim @is_reach(offer, singles, result)
 
   Reach {
     out: @beyond_stops(@targets, offer, singles),
@@ -199,10 +227,29 @@ pub fn Graph.reach(self, offer: Size, singles: BitSet) -> Reach {
 
 fn Graph.beyond_stops(self, legs: [BitSet], offer: Size, singles: BitSet) -> List<BitSet> {
   proved require offer < legs.size and legs.size == @hours.size
+  proved require every stop: Int {
+    if legs[offer].has(stop) { 0 <= stop < legs.size }
+  }
+
+  claim result.size == hours_per_day and every stop: Int, other: Int {
+    if singles.has(stop) and legs[offer].has(stop) and legs[stop].has(other) {
+      result[@hours[stop]].has(other)
+    }
+  }
 
   var stops = copy singles, by_hour = List.filled(hours_per_day, BitSet.new())
   stops.retain_all(legs[offer])
-  for stop in stops.list() { by_hour[@hours[stop]].add_all(legs[stop]) }
+  listed = stops.list()
+  for at, stop in listed {
+    invariant by_hour.size == hours_per_day and every done in listed[..at] {
+      every other: Int {
+        if legs[done].has(other) { by_hour[@hours[done]].has(other) }
+      }
+    }
+
+    by_hour[@hours[stop]].add_all(legs[stop])
+  }
+
   by_hour
 }
 

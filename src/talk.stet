@@ -26,9 +26,9 @@ pub fn serve(socket: net.Conn, tokens: config.Tokens, max_connections: Int? = no
   limited = listener.Options { ..options, max_connections }
   room = limited.effective_max_connections()
 
-  // With as many files as README.md asks for, a third of the room is spare at the least.
-  spare = max(room - connections_per_carrier.max_per_key * tokens.names().size, room / 3)
-  with Lobby = lobby.Places(spare) {
+  // With as many files as README.md asks for, the carriers need two thirds of the room at most.
+  reserved = min(connections_per_carrier.max_per_key * tokens.names().size, room / 3 * 2)
+  with Lobby = lobby.Places(spare: room - reserved) {
     listener.serve_on(
       socket,
       limited,

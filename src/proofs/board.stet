@@ -85,6 +85,56 @@ spec fn Board.are_routes(
     and @has_time(from, arrivals.first, departures.first)
 }
 
+// A plan of two pairs is made of routes out to the other pair, and routes back.
+proof fn Board.splits_into_routes(
+  self,
+  pair: Size,
+  other: Size,
+  arrival: Place,
+  departure: Place,
+  singles: BitSet,
+) {
+  require @pairs.has(pair) and @pairs.has(other) and other < pair and @singles.has_all(singles)
+
+  spec legs = 4 + arrival.out + arrival.back + departure.out + departure.back
+  spec way_out = Detour { arrivals: arrival.out, departures: departure.out }
+  spec way_back = Detour { arrivals: arrival.back, departures: departure.back }
+  claim every plan: Plan {
+    if @is_candidate(plan, pair, legs, singles)
+        and @has_two_pairs(plan, other)
+        and place_in(plan.arrivals, other) == arrival
+        and place_in(plan.departures, other) == departure {
+      @are_routes(
+        pair,
+        other,
+        way_out,
+        singles,
+        outward(plan.arrivals, pair, other),
+        outward(plan.departures, pair, other),
+      )
+        and @are_routes(
+          other,
+          pair,
+          way_back,
+          singles,
+          homeward(plan.arrivals, pair, other),
+          homeward(plan.departures, pair, other),
+        )
+    }
+  }
+}
+
+// The best hours leave time wherever there are routes that do.
+spec fn Board.are_best_hours(self, from: Size, to: Size, singles: BitSet, best: BestHours) -> Bool {
+  every detour: Detour, arrivals: Route, departures: Route {
+    if detour.arrivals < 2
+        and detour.departures < 2
+        and @are_routes(from, to, detour, singles, arrivals, departures) {
+      best.leave_time(detour.arrivals, detour.departures, @grounds[from])
+    }
+  }
+}
+
 spec fn Board.are_older_pairs(self, pairs: BitSet, pair: Int) -> Bool {
   @pairs.has(pair) and every offer: Int {
     if pairs.has(offer) { @pairs.has(offer) and offer < pair }

@@ -300,6 +300,31 @@ proof fn refusal_keeps_pairs_whole(before: Exchange, offers: Map<Name, Offer>, l
   }
 }
 
+// A refusal leaves a match valid, unless that has one of the legs that were turned down.
+proof fn refusal_keeps_matches_valid(
+  before: Exchange,
+  offers: Map<Name, Offer>,
+  matches: Map<MatchId, Match>,
+  legs: [Leg],
+) {
+  require has_turned_down(before.offers, offers, legs)
+  require every id, pending in matches {
+    before.matches.get(id)?.swap == pending.swap
+      and every leg in pending.swap.legs() { not legs.has(leg) }
+  }
+
+  claim every _, pending in matches { suits_everyone(before.airport, offers, pending.swap) }
+  claim every _, pending in matches { keeps_pairs(before.airport, offers, pending.swap) }
+
+  prove every _, pending in matches { suits_everyone(before.airport, offers, pending.swap) } by {
+    prove suits_everyone(before.airport, before.offers, pending.swap)
+  }
+
+  prove every _, pending in matches { keeps_pairs(before.airport, offers, pending.swap) } by {
+    possible.still_keeps_pairs(before.airport, before.offers, before.airport, offers, pending.swap)
+  }
+}
+
 // With a commit's trades, no slot is in two, and the slots in them are just those that are traded.
 proof fn trades_stay_apart(
   before: Exchange,
