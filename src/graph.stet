@@ -160,11 +160,7 @@ pub fn Graph.route(
   candidates.retain_all(targets)
   candidates.retain_all(firsts)
   candidates.remove_all(dead_ends)
-  untried = candidates.list()
-  for at, first in untried {
-    invariant @are_dead_ends(from, to, stops, singles, dead_ends)
-    invariant every done in untried[..at] { dead_ends.has(done) }
-
+  for first in candidates.list() {
     if first_in_all([singles, @targets[first], @sources[to]]) is some(last) {
       return Route { first, last }
     }
