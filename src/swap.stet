@@ -37,6 +37,8 @@ pub fn Swap.has(self, name: Name) -> Bool {
 
 // The holder of `slot` would give it up for `received`.
 pub fn Swap.gives(self, slot: Name, received: Name) -> Bool {
+  claim result == any leg in @legs() { leg.gives == slot and leg.gets == received }
+
   @legs().has(Leg { gives: slot, gets: received })
 }
 
