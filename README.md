@@ -3,7 +3,7 @@ A TCP server where airlines swap their hourly takeoff and landing slots at one a
 
 **One data folder is one trading session.** A commit is saved there before any carrier is told of it, so trades outlast a restart, a kill or a power cut. **Open offers, refusals, pending matches and confirmations all end at a restart, and carriers have to post again.** A match id is never used twice in a session, though ids may skip at a restart.
 
-Each commit is also logged to standard error when it happens, as in `committed "1 BA A10 A8 8, 1 AF A8 A10 10"`. A restart first logs every saved match in the same way, with `standing` as the first word, so the schedule and that run's log give every slot's holder. After a crash, restart before you go by the log. Trading goes on even if the log can't be written or isn't read. If a pipe's reader falls 1 MB behind, which takes over 8,000 traded slots, lines are dropped, and a line says how many. SIGHUP ends the server at once, so don't leave it attached to a terminal.
+Each commit is also logged to standard error when it happens, as in `committed "1 BA A10 A8 8, 1 AF A8 A10 10"`. A restart first logs every saved match in the same way, with `standing` as the first word, so the schedule and that run's log give every slot's holder. After a crash, restart before you go by the log. Trading goes on even if the log can't be written or isn't read. But if a pipe's reader falls 1 MB behind, which takes over 8,000 traded slots, lines are dropped, and a line says how many. SIGHUP ends the server at once, so don't leave it attached to a terminal.
 
 ## Running it
     stet build
@@ -158,4 +158,5 @@ The proofs are about calls that return. The server's own code is proved not to p
 - With generated bursts of connections: that each carrier can have its 32, whatever the others open. With simulated floods of each kind, and 900 real connections: that a carrier can still sign in.
 - By examples and generated lines: parsing, reading the schedule, the warnings, damaged files, folders from before there were pairs or `--new`, a pair's one log line, wrong tokens, timeouts, and when a connection is closed.
 - On real sockets: 60 carriers trading 6,000 slots, and a restart. A request then takes about a millisecond, saving adds about 4 ms to a commit on a fast disk, and a start with 3,000 trades takes 0.8 s. With offers built to slow the search, each commit took up to 1.4 s, and other requests wait for it.
-- With pairs, on real sockets: with 1,300 slots and 400 offers, half of them pairs, the slowest request took 16 ms, with offers built to slow the search. With 3,000 ordinary pairs, it took 34 ms. **The slowest request with thousands of pairs took 3.6 s when first measured,** and other requests wait for it. That was a single offer among 2,950 pairs that each take any hour, but all want more ground time than they have (slow/many_pairs.stet). A commit then took 2.3 s. In later runs on a machine whose speed varied, that offer took 2.5 to 4.7 s (2.5 to 4.4 s with the build before `AMEND`), and an amendment of the oldest pair took 1.5 to 2.6 s.
+- With pairs, on real sockets: with 1,300 slots and 400 offers, half of them pairs, the slowest request took 16 ms, with offers built to slow the search. With 3,000 ordinary pairs, it took 34 ms.
+- **The slowest request that's known took 1.4 s,** and is the commit above, among 6,000 single offers that only close in cycles of four. With pairs, the slowest took 1.0 s. That was a single offer among nearly 3,000 pairs that can't match, since they all ask to leave later (test/pairs.stet) or all want more ground time than they have (slow/many_pairs.stet). Other requests wait for these, and a carrier can repeat the offer. Larger schedules weren't timed.
