@@ -67,6 +67,11 @@ With the example running, on two connections:
 
 These reasons mean that nothing changed, and you can go on: `bad_arguments`, `not_your_slot`, `already_traded`, `already_offered`, `same_hour`, `wrong_kind`, `no_ground_time`, `no_such_offer` and `no_such_match`. These close the connection: `login_required`, `bad_token`, `too_many_connections`, `unknown_command`, `line_too_long` and `unavailable`. After `unavailable` or no reply, the request may or may not have been carried out, and the listings will tell you which. But requests that are still queued on an old connection can run after those of a new one.
 
+### Matches
+**A match reserves no room.** It's only proposed if it fits the limits, but if another commit then takes that room, it's canceled at its last confirmation. At a nearly full airport, most matches may be canceled after everyone has confirmed.
+
+**A match never expires,** so a silent partner holds your offer until you act. You can refuse the match, even after confirming it. If its id keeps changing, refuse the slot by name.
+
 ### Pairs
 A match with a pair in it is two cycles under one id, one of arrivals and one of departures. Each has two or three slots, and may have single offers as well as pairs. Every pair has a slot in both. The arrivals' legs are listed first, each cycle begins with the match's newest pair, and a carrier in either cycle is shown both. NOTES.md gives the order in which matches are preferred.
 
@@ -159,4 +164,5 @@ The proofs are about calls that return. The server's own code is proved not to p
 - By examples and generated lines: parsing, reading the schedule, the warnings, damaged files, folders from before there were pairs or `--new`, a pair's one log line, wrong tokens, timeouts, and when a connection is closed.
 - On real sockets: 60 carriers trading 6,000 slots, and a restart. A request then takes about a millisecond, saving adds about 4 ms to a commit on a fast disk, and a start with 3,000 trades takes 0.8 s. With offers built to slow the search, each commit took up to 1.4 s, and other requests wait for it.
 - With pairs, on real sockets: with 1,300 slots and 400 offers, half of them pairs, the slowest request took 16 ms, with offers built to slow the search. With 3,000 ordinary pairs, it took 34 ms.
-- **The slowest request that's known took 1.4 s,** and is the commit above, among 6,000 single offers that only close in cycles of four. With pairs, the slowest took 1.0 s. That was a single offer among nearly 3,000 pairs that can't match, since they all ask to leave later (test/pairs.stet) or all want more ground time than they have (slow/many_pairs.stet). Other requests wait for these, and a carrier can repeat the offer. Larger schedules weren't timed.
+- **The slowest request that's known took 1.4 s,** and is the commit above, among 6,000 single offers that only close in cycles of four. With pairs, the slowest took 1.0 s. That was a single offer among nearly 3,000 pairs that can't match, since they all ask to leave later (test/pairs.stet) or all want more ground time than they have (slow/many_pairs.stet). Other requests wait for these, and a carrier can repeat the offer. Larger schedules weren't timed. The owner accepts that slow commit, and up to 3.6 s for a request among thousands of pairs that were built to slow the search.
+- A mix of pairs and single offers that can't match is slow to post: about 37 s for 2,800 slots.
