@@ -7,42 +7,101 @@ import server/scenarios {
   checkpoint, close, kill, power_loss, read_file, run_command, send_sigterm, set_disk_fault, start,
   wait, write_bytes, write_file,
 }
+import ./client { carriers, send, sign_in, tokens_setting }
 import ./fixtures { example_json }
 import ./slot { Name, Slot }
 
 with scenarios
 
 const arguments = "--listen 127.0.0.1:8090 --schedule schedule.json --data data"
-const tokens_setting = "TOKENS=AF:secret-token-of-AF,BA:secret-token-of-BA,KL:secret-token-of-KL"
 
 // Begins a session, and signs in each carrier on a connection of the same name.
 fn with_server(schedule: Str = example_json, scenario: fn()) {
   scenarios.run(
     main,
-    settings: arguments.words().list() + ["--new", tokens_setting],
+    settings: arguments.words().list() + ["--new", tokens_setting(carriers)],
     files: [("schedule.json", schedule)],
     () => {
-      restart()  // A simulation repeats the latest start, which mustn't have --new.
+      start_with(arguments)  // A simulation repeats the latest start, which mustn't have --new.
       sign_everyone_in()
       scenario()
     },
   )
 }
 
-const carriers: List<Text> = ["AF", "BA", "KL"]
-
 fn sign_everyone_in() {
   for carrier in carriers { sign_in(carrier, carrier) }
 }
 
-fn sign_in(connection: Str, carrier: Str) {
-  expect send(connection, "LOGIN secret-token-of-{carrier}") == "OK {carrier}"
+// Signs nobody in, so it suits a start that may be refused.
+fn start_with(command_line: Str) { start(command_line.words().map(word => Text(word))) }
+
+// Starts the server on its saved session, and gives each carrier a new connection.
+fn start_and_sign_in() {
+  for carrier in carriers { close(carrier) }
+  start_with(arguments)
+  sign_everyone_in()
 }
 
-// Sends a line on the named connection, which stays open, and returns the reply.
-fn send(connection: Str, line: Str) -> Text {
-  write_bytes(connection, "{line}\n", 10s).bytes().utf8_lossy().trim_end()
+type Stop = kill | power_loss | sigterm
+
+fn restart_after(stop: Stop) {
+  match stop {
+    :kill => kill()
+    :power_loss => power_loss()
+    :sigterm => send_sigterm()
+  }
+
+  start_and_sign_in()
 }
+
+// ## The stock sale, in which AF trades A8 for BA's A9
+
+// Leaves match 1 waiting for only BA's confirmation.
+fn begin_sale() {
+  expect send("AF", "OFFER A8 9 9") == "OK"
+  expect send("BA", "OFFER A9 8 8") == "OK"
+  expect send("AF", "CONFIRM 1") == "OK waiting"
+}
+
+fn with_sale_pending(scenario: fn()) {
+  with_server(() => {
+    begin_sale()
+    scenario()
+  })
+}
+
+fn with_sale_made(scenario: fn()) {
+  with_sale_pending(() => {
+    expect send("BA", "CONFIRM 1") == "OK committed"
+    scenario()
+  })
+}
+
+fn expect_sale_made() {
+  expect send("AF", "SLOTS") == "OK 2\nA9 9 arrival T1\nD9 9 departure T1"
+  expect send("BA", "SLOTS") == "OK 2\nA8 8 arrival T2\nB9 9 arrival T2"
+  for carrier in ["AF", "BA"] {
+    expect send(carrier, "TRADES") == "OK 2\n1 BA A9 A8 8\n1 AF A8 A9 9"
+  }
+
+  expect send("KL", "TRADES") == "OK 0"
+}
+
+// The sale is wholly there or wholly absent. Returns whether it's there.
+fn is_sale_made() -> Bool {
+  if send("AF", "TRADES") != "OK 0" {
+    expect_sale_made()
+    return true
+  }
+
+  expect send("AF", "SLOTS") == "OK 2\nA8 8 arrival T1\nD9 9 departure T1"
+  expect send("BA", "SLOTS") == "OK 2\nA9 9 arrival T2\nB9 9 arrival T2"
+  expect send("BA", "TRADES") == "OK 0"
+  false
+}
+
+// ## Connections
 
 fn expect_closed_with(connection: Str, lines: [u8], reply: Str) {
   received = write_bytes(connection, lines, 1s)
@@ -66,8 +125,7 @@ test "nothing runs without a valid token" {
 }
 
 test "a connection can't become another carrier, or act for one" {
-  with_server(() => {
-    match_af_with_ba()
+  with_sale_pending(() => {
     expect send("KL", "WITHDRAW A8") == "ERR not_your_slot"
     expect send("KL", "CONFIRM 1") == "ERR no_such_match"
     expect_closed_with("KL", "LOGIN secret-token-of-BA\nCONFIRM 1\n", "ERR unknown_command\n")
@@ -125,22 +183,14 @@ test "the server doesn't start on a schedule that breaks a limit" {
     send_sigterm()
     write_file("schedule.json", example_json.replace(`"hour": 10`, `"hour": 9`))
     since = checkpoint()
-    restart()
+    start_with(arguments)
     expect since.exit_codes() == [2]
     expect since.was_logged("9 runway")
   })
 }
 
-// Leaves match 1 waiting for only BA's confirmation.
-fn match_af_with_ba() {
-  expect send("AF", "OFFER A8 9 9") == "OK"
-  expect send("BA", "OFFER A9 8 8") == "OK"
-  expect send("AF", "CONFIRM 1") == "OK waiting"
-}
-
 test "offers and confirmations outlast their connection, and a commit is logged" {
-  with_server(() => {
-    match_af_with_ba()
+  with_sale_pending(() => {
     close("AF")
     since = checkpoint()
     expect send("BA", "CONFIRM 1") == "OK committed"
@@ -165,7 +215,7 @@ fn pry_as_kl() -> List<Text> {
 test "a carrier can't tell that two others have offered, matched or traded" {
   with_server(() => {
     before = pry_as_kl()
-    match_af_with_ba()
+    begin_sale()
     expect pry_as_kl() == before
     expect send("BA", "CONFIRM 1") == "OK committed"
     expect pry_as_kl() == before
@@ -173,8 +223,7 @@ test "a carrier can't tell that two others have offered, matched or traded" {
 }
 
 test "when a withdrawal races the last confirmation, exactly one of them succeeds" {
-  with_server(() => {
-    match_af_with_ba()
+  with_sale_pending(() => {
     (withdrawal, confirmation) = simulate(only: [], () => {
       tasks.all(() => send("AF", "WITHDRAW A8"), () => send("BA", "CONFIRM 1"))
     })
@@ -190,8 +239,7 @@ test "when a withdrawal races the last confirmation, exactly one of them succeed
 }
 
 test "when two cycles race for a terminal's last place, exactly one is committed" {
-  with_server(() => {
-    match_af_with_ba()
+  with_sale_pending(() => {
     sign_in("BA again", "BA")
     expect send("KL", "OFFER B8 9 9") == "OK"
     expect send("BA", "OFFER B9 8 8") == "OK"
@@ -209,24 +257,6 @@ test "when two cycles race for a terminal's last place, exactly one is committed
 
 // ## Restarts
 
-fn restart(command_line: Str = arguments) { start(command_line.words().map(word => Text(word))) }
-
-fn start_again() {
-  for carrier in carriers { close(carrier) }
-  restart()
-  sign_everyone_in()
-}
-
-fn expect_a8_traded_for_a9() {
-  expect send("AF", "SLOTS") == "OK 2\nA9 9 arrival T1\nD9 9 departure T1"
-  expect send("BA", "SLOTS") == "OK 2\nA8 8 arrival T2\nB9 9 arrival T2"
-  for carrier in ["AF", "BA"] {
-    expect send(carrier, "TRADES") == "OK 2\n1 BA A9 A8 8\n1 AF A8 A9 9"
-  }
-
-  expect send("KL", "TRADES") == "OK 0"
-}
-
 test "a slot that was traded before a kill can't be sold again, and its flight keeps its place" {
   with_server(() => {
     expect send("AF", "OFFER A8 9 10") == "OK"
@@ -234,10 +264,10 @@ test "a slot that was traded before a kill can't be sold again, and its flight k
     expect send("AF", "CONFIRM 1") == "OK waiting"
     expect send("BA", "CONFIRM 1") == "OK committed"
     kill()
-    start_again()
+    start_and_sign_in()
     expect send("AF", "OFFER A8 10 10") == "ERR not_your_slot"
     expect send("AF", "OFFER A9 10 10") == "ERR already_traded"
-    expect_a8_traded_for_a9()
+    expect_sale_made()
 
     // AF's flight has taken T1's one arrival in hour 9.
     expect send("KL", "OFFER B8 9 9") == "OK"
@@ -255,7 +285,7 @@ test "a cycle of three outlasts two restarts, and isn't logged as a new commit" 
     since = checkpoint()
     for _ in 0..2 {
       send_sigterm()
-      start_again()
+      start_and_sign_in()
     }
 
     for carrier in carriers {
@@ -273,7 +303,7 @@ test "a restart ends offers and matches, and a late confirmation can't agree to 
     expect send("BA", "OFFER A9 8 8") == "OK"
     expect send("BA", "CONFIRM 1") == "OK waiting"
     kill()
-    start_again()
+    start_and_sign_in()
     for carrier in ["AF", "BA"] {
       for listing in ["OFFERS", "MATCHES", "TRADES"] { expect send(carrier, listing) == "OK 0" }
     }
@@ -338,18 +368,6 @@ fn listed_slots(schedule: Schedule) -> Map<Name, Slot> {
   slots
 }
 
-type Stop = kill | power_loss | sigterm
-
-fn stop_and_start(stop: Stop) {
-  match stop {
-    :kill => kill()
-    :power_loss => power_loss()
-    :sigterm => send_sigterm()
-  }
-
-  start_again()
-}
-
 test "however often the server stops, trades stand, no slot is sold twice and the limits hold" (
   seed: Int,
   stops: [Stop; 3],
@@ -363,7 +381,7 @@ test "however often the server stops, trades stand, no slot is sold twice and th
       for name in confirm_some_matches(edit rng) { expect sold.add(name) }
 
       before = holdings_and_trades()
-      stop_and_start(stop)
+      restart_after(stop)
       expect holdings_and_trades() == before
 
       slots = listed_slots(schedule)
@@ -388,7 +406,7 @@ test "however often the server stops, a new id is above all that were shown" (
 
       expect shown.all(id => id > highest)
       highest = shown.max() else highest
-      stop_and_start(stop)
+      restart_after(stop)
     }
   })
 }
@@ -403,7 +421,7 @@ test "however often the server stops, each run's log has every trade, in order" 
   with_server(json.encode(schedule), () => {
     for stop in stops {
       since = checkpoint()
-      stop_and_start(stop)
+      restart_after(stop)
       offer_everything(schedule, edit rng)
       _ = confirm_some_matches(edit rng)
 
@@ -417,11 +435,10 @@ test "however often the server stops, each run's log has every trade, in order" 
 
 test "whatever fails during a commit, the next run's log gives every slot's holder" {
   schedule = fixtures.example_schedule()
-  with_server(() => {
-    match_af_with_ba()
+  with_sale_pending(() => {
     _ = simulate(() => send("BA", "CONFIRM 1"))
     since = checkpoint()
-    stop_and_start(:kill)
+    restart_after(:kill)
     expect fixtures.replay(schedule, since.log_lines()) == listed_slots(schedule)
   })
 }
@@ -433,29 +450,15 @@ test "whatever fails as a match is proposed, an id that was shown isn't used aga
       tasks.all(() => send("BA", "OFFER A9 8 8"), () => send("AF", "MATCHES"))
     })
 
-    stop_and_start(:power_loss)
+    restart_after(:power_loss)
     expect send("AF", "OFFER A8 10 10") == "OK"
     expect send("KL", "OFFER A10 8 8") == "OK"
     expect match_ids("AF") is [id] and (id > 1 or not matches.contains("1 AF A8 A9"))
   })
 }
 
-// The trade is wholly there or wholly absent. Returns whether it's there.
-fn is_a8_traded_for_a9() -> Bool {
-  if send("AF", "TRADES") != "OK 0" {
-    expect_a8_traded_for_a9()
-    return true
-  }
-
-  expect send("AF", "SLOTS") == "OK 2\nA8 8 arrival T1\nD9 9 departure T1"
-  expect send("BA", "SLOTS") == "OK 2\nA9 9 arrival T2\nB9 9 arrival T2"
-  expect send("BA", "TRADES") == "OK 0"
-  false
-}
-
 test "whatever fails during a commit, it's whole or absent, and stands once anyone is told" {
-  with_server(() => {
-    match_af_with_ba()
+  with_sale_pending(() => {
     sign_in("AF again", "AF")
     (confirmation, trades, slots) = simulate(
       () => tasks.all(
@@ -473,14 +476,13 @@ test "whatever fails during a commit, it's whole or absent, and stands once anyo
       or slots.contains("A9")
       or send("AF", "TRADES") != "OK 0"
 
-    stop_and_start(:power_loss)
-    expect is_a8_traded_for_a9() or not was_told
+    restart_after(:power_loss)
+    expect is_sale_made() or not was_told
   })
 }
 
 test "a commit that can't be saved isn't reported or logged, and the server exits with 1" {
-  with_server(() => {
-    match_af_with_ba()
+  with_sale_pending(() => {
     since = checkpoint()
     set_disk_fault(each(:full, :error, :error_after(1)))
     expect send("BA", "CONFIRM 1") is "" | "ERR unavailable"
@@ -489,18 +491,17 @@ test "a commit that can't be saved isn't reported or logged, and the server exit
 
     // What the next run finds, a power cut can't undo.
     set_disk_fault(:ok)
-    start_again()
-    was_traded = is_a8_traded_for_a9()
-    stop_and_start(:power_loss)
-    expect is_a8_traded_for_a9() == was_traded
+    start_and_sign_in()
+    was_traded = is_sale_made()
+    restart_after(:power_loss)
+    expect is_sale_made() == was_traded
   })
 }
 
 // The listener gives a request 2 s to finish, and a save has several syncs.
 test "a commit that's being saved at a shutdown stands, even if it's too slow to be answered" {
   (sync_time, reply) = each((400ms, "OK committed"), (2s, "ERR unavailable"))
-  with_server(() => {
-    match_af_with_ba()
+  with_sale_pending(() => {
     since = checkpoint()
     set_disk_fault(:slow(sync_time))
     (confirmation, _) = tasks.all(
@@ -513,8 +514,8 @@ test "a commit that's being saved at a shutdown stands, even if it's too slow to
 
     expect confirmation == reply and since.exit_codes() == [0] and since.was_logged("committed")
     set_disk_fault(:ok)
-    start_again()
-    expect_a8_traded_for_a9()
+    start_and_sign_in()
+    expect_sale_made()
   })
 }
 
@@ -579,7 +580,7 @@ test "two pairs are traded in one commit, which has one log line and outlasts a 
     expect send("AF", "CONFIRM 1") == "OK committed"
     expect since.log_lines()
       == [`committed "1 BA A10 A8 8, 1 AF A8 A10 10, 1 BA D11 D9 9, 1 AF D9 D11 11"`]
-    stop_and_start(:kill)
+    restart_after(:kill)
     expect are_pairs_traded()
     expect send("KL", "TRADES") == "OK 0"
   })
@@ -590,7 +591,7 @@ test "each restart logs a saved match on one line, as standing" {
     expect send("AF", "CONFIRM 1") == "OK committed"
     for _ in 0..2 {
       since = checkpoint()
-      stop_and_start(:kill)
+      restart_after(:kill)
       expect since.log_lines().filter(line => not line.starts_with("warning:"))
         == [`standing "1 BA A10 A8 8, 1 AF A8 A10 10, 1 BA D11 D9 9, 1 AF D9 D11 11"`]
     }
@@ -602,7 +603,7 @@ test "a rejected pair leaves the connection open, and an open pair ends at a res
     expect send("KL", "PAIR A12 10 10 D13 11 11") == "ERR bad_arguments"
     expect send("KL", "PAIR D13 10 10 A12 11 11 1") == "ERR wrong_kind"
     expect send("KL", "PAIR A12 10 10 D13 11 11 2") == "ERR no_ground_time"
-    stop_and_start(each(Stop.all))
+    restart_after(each(Stop.all))
     for listing in ["OFFERS", "MATCHES"] { expect send("AF", listing) == "OK 0" }
     expect not are_pairs_traded()
   })
@@ -613,7 +614,7 @@ test "whatever fails during a commit, both slots of a pair are traded or neither
     (confirmation, trades) =
       simulate(() => tasks.all(() => send("AF", "CONFIRM 1"), () => send("BA", "TRADES")))
 
-    stop_and_start(:power_loss)
+    restart_after(:power_loss)
     expect are_pairs_traded() or not (confirmation == "OK committed" or trades.contains("1 AF"))
   })
 }
@@ -643,7 +644,7 @@ test "a folder from before pairs opens, with its trades" {
   with_server(json.encode(fixtures.turnaround_schedule()), () => {
     send_sigterm()
     write_file("data/session", session_before_pairs)
-    start_again()
+    start_and_sign_in()
     for carrier in ["AF", "BA"] {
       expect send(carrier, "TRADES") == "OK 2\n1 BA A10 A8 8\n1 AF A8 A10 10"
     }
@@ -659,7 +660,7 @@ test "a folder from before --new opens, with its trades" {
   with_server(json.encode(fixtures.turnaround_schedule()), () => {
     send_sigterm()
     write_file("data/session", session_before_new)
-    start_again()
+    start_and_sign_in()
     expect are_pairs_traded()
   })
 }
@@ -672,7 +673,7 @@ test "a rejected amendment leaves the connection open, and an amended offer ends
     expect send("AF", "AMEND A8 11 12") == "ERR no_ground_time"
     expect send("AF", "AMEND D9 11 13") == "OK"
     expect_pairs_pending("confirmed")
-    stop_and_start(each(Stop.all))
+    restart_after(each(Stop.all))
     for listing in ["OFFERS", "MATCHES"] { expect send("AF", listing) == "OK 0" }
     expect send("AF", "AMEND D9 11 13") == "ERR no_such_offer"
   })
@@ -684,7 +685,7 @@ test "the id of a match that an amendment found isn't used again" {
     expect send("BA", "OFFER A9 8 8") == "OK"
     expect send("AF", "AMEND A8 9 9") == "OK"
     expect match_ids("AF") == [1]
-    stop_and_start(:power_loss)
+    restart_after(:power_loss)
     expect send("AF", "OFFER A8 10 10") == "OK"
     expect send("KL", "OFFER A10 8 8") == "OK"
     expect match_ids("AF") is [id] and id > 1
@@ -708,14 +709,6 @@ test "when an amendment races the last confirmation, nobody is moved outside its
 
 // ## Starts that are refused
 
-fn with_trade(scenario: fn()) {
-  with_server(() => {
-    match_af_with_ba()
-    expect send("BA", "CONFIRM 1") == "OK committed"
-    scenario()
-  })
-}
-
 fn expect_refusal(command_line: Str, exit_code: Int, reason: Str) {
   before = read_file("data/session")
   refusal = run_command(command_line)
@@ -724,15 +717,15 @@ fn expect_refusal(command_line: Str, exit_code: Int, reason: Str) {
 }
 
 test "a second server can't use the folder, and the first goes on" {
-  with_trade(() => {
+  with_sale_made(() => {
     expect_refusal(arguments.replace("8090", "8091"), 1, "another server is using")
     expect_refusal("{arguments.replace("8090", "8091")} --new", 2, "already holds a session")
-    expect_a8_traded_for_a9()
+    expect_sale_made()
   })
 }
 
 test "the server doesn't start without a folder" {
-  with_trade(() => {
+  with_sale_made(() => {
     send_sigterm()
     expect_refusal(arguments.trim_suffix(" --data data"), 2, "--data")
   })
@@ -754,7 +747,7 @@ fn changed_schedules() -> List<Schedule> {
 }
 
 test "a folder refuses a schedule in which any limit, terminal or slot differs" {
-  with_trade(() => {
+  with_sale_made(() => {
     send_sigterm()
     for schedule in changed_schedules() {
       write_file("schedule.json", json.encode(schedule))
@@ -762,13 +755,13 @@ test "a folder refuses a schedule in which any limit, terminal or slot differs" 
     }
 
     write_file("schedule.json", example_json.replace("\n", ""))
-    start_again()
-    expect_a8_traded_for_a9()
+    start_and_sign_in()
+    expect_sale_made()
   })
 }
 
 test "the schedule's order doesn't count, and doesn't change the listings" {
-  with_trade(() => {
+  with_sale_made(() => {
     schedule = fixtures.example_schedule()
     write_file("schedule.json", json.encode(Schedule {
       ..schedule,
@@ -776,8 +769,8 @@ test "the schedule's order doesn't count, and doesn't change the listings" {
       slots: Map.of(schedule.slots.entry_list().reversed(), each => (each.key, each.value)),
     }))
 
-    start_again()
-    expect_a8_traded_for_a9()
+    start_and_sign_in()
+    expect_sale_made()
   })
 }
 
@@ -791,7 +784,7 @@ test "a bad schedule doesn't become a new folder's" {
 }
 
 test "a damaged session is refused, and is left for the operator to mend" {
-  with_trade(() => {
+  with_sale_made(() => {
     send_sigterm()
     saved = read_file("data/session") else panic("nothing was saved")
     for damaged in ["", saved[..saved.size - 1], saved.replace(`["A9","A8"]`, `["B9","A8"]`)] {
@@ -801,22 +794,12 @@ test "a damaged session is refused, and is left for the operator to mend" {
     }
 
     write_file("data/session", saved)
-    start_again()
-    expect_a8_traded_for_a9()
+    start_and_sign_in()
+    expect_sale_made()
   })
 }
 
 // ## Slips with the folder
-
-// Leaves the sale of A8 for A10 waiting for only BA's confirmation.
-fn with_sale_pending(scenario: fn()) {
-  with_server(json.encode(fixtures.turnaround_schedule()), () => {
-    expect send("AF", "OFFER A8 10 10") == "OK"
-    expect send("BA", "OFFER A10 8 8") == "OK"
-    expect send("AF", "CONFIRM 1") == "OK waiting"
-    scenario()
-  })
-}
 
 fn rename(from: Path, to: Path) {
   scenarios.main_host().run_function(() => io.rename(from, to, durable: false) catch _ { never })
@@ -832,14 +815,13 @@ fn replace_folder_with_copy() {
 }
 
 test "a restart that doesn't find the session is refused, and so is a new session in its place" {
-  with_sale_pending(() => {
-    expect send("BA", "CONFIRM 1") == "OK committed"
+  with_sale_made(() => {
     send_sigterm()
     rename("data/session", "data/renamed")
     make_folder("empty")
     for folder in ["dtaa", "empty", "data", "schedule.json"] {
       since = checkpoint()
-      restart(arguments.replace(" data", " {folder}"))
+      start_with(arguments.replace(" data", " {folder}"))
       expect since.exit_codes() == [2] and since.was_logged("no session")
       expect read_file("{folder}/session") is none
     }
@@ -847,8 +829,8 @@ test "a restart that doesn't find the session is refused, and so is a new sessio
     expect not scenarios.main_host().edit_disk(disk => disk.is_folder("dtaa"))
     rename("data/renamed", "data/session")
     expect_refusal("{arguments} --new", 2, "already holds a session")
-    start_again()
-    expect send("AF", "TRADES") == "OK 2\n1 BA A10 A8 8\n1 AF A8 A10 10"
+    start_and_sign_in()
+    expect_sale_made()
   })
 }
 
@@ -861,7 +843,7 @@ test "a commit isn't reported once the folder has been replaced with a copy" {
     expect not since.was_logged("committed")
     expect read_file("aside/session") == read_file("data/session")
 
-    start_again()
+    start_and_sign_in()
     expect send("AF", "TRADES") == "OK 0"
     expect send("AF", "SLOTS") == "OK 2\nA8 8 arrival T1\nD9 9 departure T1"
   })
@@ -902,10 +884,10 @@ test "whatever is done to the folder, the server never trades without a sale tha
     set_disk_fault(:ok)
     if scenarios.program_is_running() { kill() } else { expect first_run.exit_codes() == [1] }
     since = checkpoint()
-    restart()
+    start_with(arguments)
     if since.exit_codes() == [2] { return }
     sign_in("AF again", "AF")
-    expect reply != "OK committed" or send("AF again", "TRADES").contains("1 AF A8 A10 10")
+    expect reply != "OK committed" or send("AF again", "TRADES").contains("1 AF A8 A9 9")
   })
 }
 
@@ -914,7 +896,7 @@ test "whatever is done to the folder, the server never trades without a sale tha
 // Starts the server with a token for each name, and returns its warnings.
 fn warnings_with_tokens_for(names: [Text]) -> List<Text> {
   since = checkpoint()
-  restart("{arguments} TOKENS={names.map(name => "{name}:secret-token-of-{name}").join(",")}")
+  start_with("{arguments} {tokens_setting(names)}")
   sign_in("newcomer", names[0])
   close("newcomer")
   expect not since.was_logged("secret")

@@ -2,6 +2,7 @@
 import tasks
 import server/mailbox
 import server/scenarios { write_bytes }
+import ./client { carriers, send, send_login, tokens_setting }
 import ./fixtures
 import ./owner { Requests }
 import ./session { Session }
@@ -10,8 +11,6 @@ with scenarios
 
 // The real server has room for as many as its file descriptors and memory allow.
 const room = 128
-
-const tokens_setting = "TOKENS=AF:secret-token-of-AF,BA:secret-token-of-BA,KL:secret-token-of-KL"
 
 fn small_server(has_owner: Bool) -> u8 {
   tokens = config.tokens_from_env("TOKENS") catch _ { never }
@@ -30,20 +29,12 @@ fn small_server(has_owner: Bool) -> u8 {
 }
 
 fn with_small_server(has_owner: Bool = true, scenario: fn()) {
-  scenarios.run(() => small_server(has_owner), settings: [tokens_setting], scenario)
-}
-
-fn send(connection: Str, line: Str) -> Text {
-  write_bytes(connection, "{line}\n", 10s).bytes().utf8_lossy().trim_end()
-}
-
-fn log_in(connection: Str, carrier: Str) -> Text {
-  send(connection, "LOGIN secret-token-of-{carrier}")
+  scenarios.run(() => small_server(has_owner), settings: [tokens_setting(carriers)], scenario)
 }
 
 test "a request that the owner doesn't answer gets an error, and ends the connection" {
   with_small_server(has_owner: false, () => {
-    expect log_in("AF", "AF") == "OK AF"
+    expect send_login("AF", "AF") == "OK AF"
     received = write_bytes("AF", "WITHDRAW A8\nOFFERS\n", 10s)
     expect received.bytes() == "ERR unavailable\n" and received.is_closed()
   })
@@ -51,12 +42,12 @@ test "a request that the owner doesn't answer gets an error, and ends the connec
 
 test "a carrier that never closes its connections can't keep another from withdrawing" {
   with_small_server(() => {
-    expect log_in("AF", "AF") == "OK AF"
+    expect send_login("AF", "AF") == "OK AF"
     expect send("AF", "OFFER A8 9 9") == "OK"
     scenarios.close("AF")
-    for number in 0..2 * room { _ = log_in("KL {number}", "KL") }
+    for number in 0..2 * room { _ = send_login("KL {number}", "KL") }
 
-    expect log_in("AF", "AF") == "OK AF"
+    expect send_login("AF", "AF") == "OK AF"
     expect send("AF", "WITHDRAW A8") == "OK"
   })
 }
@@ -97,7 +88,7 @@ test "however connections come and go, a carrier can have its share of them" (st
       edit own = open.get_or_insert(carrier, [])
       for number in 0..step.opens.size {
         connection = "{carrier} {at}.{number}"
-        is_admitted = log_in(connection, carrier) == "OK {carrier}"
+        is_admitted = send_login(connection, carrier) == "OK {carrier}"
         expect is_admitted or own.size >= share
         if is_admitted { own.push(connection) }
       }
@@ -150,7 +141,7 @@ test "whatever a flood sends, a carrier can sign in, and a client is told why it
       () => tasks.map_index(8, i => {
         scenarios.wait(330ms * i)
         if delay > 0s { _ = write_bytes("AF {i}", "", delay) }
-        expect log_in("AF {i}", "AF") == "OK AF"
+        expect send_login("AF {i}", "AF") == "OK AF"
         end("AF {i}", if i % 2 == 0 { :unknown_command } else { :long_line })
         expect send("stranger {i}", "LOGIN wrong") == "ERR bad_token"
       }),
