@@ -52,7 +52,10 @@ test "a carrier posts, lists and withdraws its own offers" {
 
 test "a rejected line is told why, and changes nothing" {
   var exchange = Exchange(example_airport())
-  expect send(edit exchange, "AF", "OFFER A8 9 9") == "OK"
+  play(edit exchange, """
+    AF> OFFER A8 9 9
+    OK
+    """)
   before = copy exchange
   for (line, reason) in [
     ("", "unknown_command"),
@@ -472,14 +475,6 @@ test "half of a pair is never matched" {
     """)
 }
 
-// Each step is like "AF OFFER A8 9 9", and has to get "OK".
-fn accept(edit exchange: Exchange, steps: [Str]) {
-  for step in steps {
-    (carrier, some(line)) = step.cut(' ') else never
-    expect send(edit exchange, carrier, line) == "OK"
-  }
-}
-
 // The carriers that the legs name are shown them all, as waiting, and the others are shown nothing.
 fn expect_match(edit exchange: Exchange, legs: [Str]) {
   for carrier in fixtures.carriers {
@@ -491,46 +486,80 @@ fn expect_match(edit exchange: Exchange, legs: [Str]) {
 
 test "single offers complete a pair's match, and withdrawing one cancels all of it" {
   var exchange = turnaround_exchange()
-  accept(edit exchange, ["AF PAIR A8 10 10 D9 11 11 1", "BA OFFER A10 8 8"])
+  play(edit exchange, """
+    AF> PAIR A8 10 10 D9 11 11 1
+    OK
+    BA> OFFER A10 8 8
+    OK
+    """)
   expect_match(edit exchange, [])
-  accept(edit exchange, ["LH OFFER E11 9 9"])
+  play(edit exchange, """
+    LH> OFFER E11 9 9
+    OK
+    """)
   expect_match(edit exchange, [
     "1 AF A8 A10 10", "1 BA A10 A8 8", "1 AF D9 E11 11", "1 LH E11 D9 9",
   ])
-  for carrier in ["AF", "BA"] {
-    expect send(edit exchange, carrier, "CONFIRM 1") == "OK waiting"
-  }
-
-  accept(edit exchange, ["LH WITHDRAW E11"])
+  play(edit exchange, """
+    AF> CONFIRM 1
+    OK waiting
+    BA> CONFIRM 1
+    OK waiting
+    LH> WITHDRAW E11
+    OK
+    """)
   expect_match(edit exchange, [])
   for carrier in fixtures.carriers { expect send(edit exchange, carrier, "TRADES") == "OK 0" }
 
-  accept(edit exchange, ["BA OFFER D11 9 9"])
+  play(edit exchange, """
+    BA> OFFER D11 9 9
+    OK
+    """)
   expect_match(edit exchange, [
     "2 AF A8 A10 10", "2 BA A10 A8 8", "2 AF D9 D11 11", "2 BA D11 D9 9",
   ])
-  expect send(edit exchange, "BA", "CONFIRM 2") == "OK waiting"
-  expect send(edit exchange, "AF", "CONFIRM 2") == "OK committed"
+  play(edit exchange, """
+    BA> CONFIRM 2
+    OK waiting
+    AF> CONFIRM 2
+    OK committed
+    """)
 }
 
 test "a pair gets its ground time, and a refusal turns down both of the slots that it would get" {
   var exchange = turnaround_exchange()
-  accept(edit exchange, [
-    "AF PAIR A8 10 12 D9 10 13 1",
-    "KL OFFER A12 8 8",
-    "LH OFFER E10 9 9",
-    "BA OFFER D11 9 9",
-  ])
+  play(edit exchange, """
+    AF> PAIR A8 10 12 D9 10 13 1
+    OK
+    KL> OFFER A12 8 8
+    OK
+    LH> OFFER E10 9 9
+    OK
+    BA> OFFER D11 9 9
+    OK
+    """)
   expect_match(edit exchange, [])
-  accept(edit exchange, ["BA OFFER A10 8 8"])
+  play(edit exchange, """
+    BA> OFFER A10 8 8
+    OK
+    """)
   expect_match(edit exchange, [
     "1 AF A8 A10 10", "1 BA A10 A8 8", "1 AF D9 D11 11", "1 BA D11 D9 9",
   ])
-  accept(edit exchange, ["AF REFUSE 1"])
+  play(edit exchange, """
+    AF> REFUSE 1
+    OK
+    """)
   expect_match(edit exchange, [])
-  accept(edit exchange, ["LH OFFER E11 9 9"])
+  play(edit exchange, """
+    LH> OFFER E11 9 9
+    OK
+    """)
   expect_match(edit exchange, [])
-  accept(edit exchange, ["KL OFFER D13 9 9"])
+  play(edit exchange, """
+    KL> OFFER D13 9 9
+    OK
+    """)
   expect_match(edit exchange, [
     "2 AF A8 A12 12", "2 KL A12 A8 8", "2 AF D9 D13 13", "2 KL D13 D9 9",
   ])
@@ -538,37 +567,57 @@ test "a pair gets its ground time, and a refusal turns down both of the slots th
 
 test "three pairs make a match, which ends when one of them is withdrawn by its departure" {
   var exchange = turnaround_exchange()
-  accept(edit exchange, [
-    "AF PAIR A8 10 10 D9 11 11 1",
-    "BA PAIR A10 12 12 D11 13 13 1",
-    "KL PAIR A12 8 8 D13 9 9 1",
-  ])
+  play(edit exchange, """
+    AF> PAIR A8 10 10 D9 11 11 1
+    OK
+    BA> PAIR A10 12 12 D11 13 13 1
+    OK
+    KL> PAIR A12 8 8 D13 9 9 1
+    OK
+    """)
   expect_match(edit exchange, [
     "1 KL A12 A8 8", "1 AF A8 A10 10", "1 BA A10 A12 12", "1 KL D13 D9 9", "1 AF D9 D11 11",
     "1 BA D11 D13 13",
   ])
-  expect send(edit exchange, "BA", "OFFER A10 8 8") == "ERR already_offered"
-  accept(edit exchange, ["BA WITHDRAW D11"])
+  play(edit exchange, """
+    BA> OFFER A10 8 8
+    ERR already_offered
+    BA> WITHDRAW D11
+    OK
+    """)
   expect_match(edit exchange, [])
-  expect send(edit exchange, "BA", "OFFERS") == "OK 0"
-  expect send(edit exchange, "BA", "WITHDRAW A10") == "ERR no_such_offer"
+  play(edit exchange, """
+    BA> OFFERS
+    OK 0
+    BA> WITHDRAW A10
+    ERR no_such_offer
+    """)
 }
 
 test "the cycles may differ in length, and a carrier that's in one is shown both" {
   var exchange = turnaround_exchange()
-  accept(edit exchange, [
-    "AF PAIR A8 10 10 D9 11 11 1",
-    "BA PAIR A10 8 8 D11 13 13 1",
-    "LH OFFER E11 9 9",
-  ])
+  play(edit exchange, """
+    AF> PAIR A8 10 10 D9 11 11 1
+    OK
+    BA> PAIR A10 8 8 D11 13 13 1
+    OK
+    LH> OFFER E11 9 9
+    OK
+    """)
   expect_match(edit exchange, [])
-  accept(edit exchange, ["KL OFFER D13 9 9"])
+  play(edit exchange, """
+    KL> OFFER D13 9 9
+    OK
+    """)
   legs = ["1 BA A10 A8 8", "1 AF A8 A10 10", "1 BA D11 D13 13", "1 KL D13 D9 9", "1 AF D9 D11 11"]
   expect_match(edit exchange, legs)
 
   for carrier in ["AF", "BA", "KL"] { _ = send(edit exchange, carrier, "CONFIRM 1") }
   expect send(edit exchange, "KL", "TRADES") == "OK 5\n{legs.join("\n")}"
-  expect send(edit exchange, "LH", "TRADES") == "OK 0"
+  play(edit exchange, """
+    LH> TRADES
+    OK 0
+    """)
 }
 
 test "if the departures no longer fit, the arrivals don't move either" {
@@ -608,30 +657,62 @@ test "if the departures no longer fit, the arrivals don't move either" {
 
 test "an amended offer is matched at once, begins its cycle, and is listed in its old place" {
   var exchange = turnaround_exchange()
-  accept(edit exchange, ["AF OFFER A8 9 9", "AF OFFER D9 13 13", "BA OFFER A10 8 8"])
+  play(edit exchange, """
+    AF> OFFER A8 9 9
+    OK
+    AF> OFFER D9 13 13
+    OK
+    BA> OFFER A10 8 8
+    OK
+    """)
   expect_match(edit exchange, [])
-  accept(edit exchange, ["AF AMEND A8 9 10"])
+  play(edit exchange, """
+    AF> AMEND A8 9 10
+    OK
+    """)
   expect_match(edit exchange, ["1 AF A8 A10 10", "1 BA A10 A8 8"])
-  expect send(edit exchange, "AF", "OFFERS") == "OK 2\nA8 9 10\nD9 13 13"
+  play(edit exchange, """
+    AF> OFFERS
+    OK 2
+    A8 9 10
+    D9 13 13
+    """)
 }
 
 test "an amended offer is still preferred to a newer one" {
   var exchange = turnaround_exchange()
-  accept(edit exchange, [
-    "BA OFFER D11 10 10",
-    "LH OFFER E11 9 9",
-    "BA AMEND D11 9 9",
-    "AF OFFER D9 11 11",
-  ])
+  play(edit exchange, """
+    BA> OFFER D11 10 10
+    OK
+    LH> OFFER E11 9 9
+    OK
+    BA> AMEND D11 9 9
+    OK
+    AF> OFFER D9 11 11
+    OK
+    """)
   expect_match(edit exchange, ["1 AF D9 D11 11", "1 BA D11 D9 9"])
 }
 
 test "an amended offer keeps its refusals" {
   var exchange = turnaround_exchange()
-  accept(edit exchange, ["AF OFFER A8 10 10", "BA OFFER A10 8 8", "AF REFUSE 1"])
-  accept(edit exchange, ["AF AMEND A8 10 12", "AF AMEND A8 10 12"])
+  play(edit exchange, """
+    AF> OFFER A8 10 10
+    OK
+    BA> OFFER A10 8 8
+    OK
+    AF> REFUSE 1
+    OK
+    AF> AMEND A8 10 12
+    OK
+    AF> AMEND A8 10 12
+    OK
+    """)
   expect_match(edit exchange, [])
-  accept(edit exchange, ["KL OFFER A12 8 8"])
+  play(edit exchange, """
+    KL> OFFER A12 8 8
+    OK
+    """)
   expect_match(edit exchange, ["2 KL A12 A8 8", "2 AF A8 A12 12"])
 }
 
@@ -666,10 +747,20 @@ test "an amended offer keeps its match and the confirmations, until it's traded"
 
 test "amending a pair replaces one window, and doesn't make it newer" {
   var exchange = turnaround_exchange()
-  accept(edit exchange, ["AF PAIR A8 10 10 D9 13 13 1", "BA PAIR A10 8 8 D11 9 9 1"])
+  play(edit exchange, """
+    AF> PAIR A8 10 10 D9 13 13 1
+    OK
+    BA> PAIR A10 8 8 D11 9 9 1
+    OK
+    """)
   expect_match(edit exchange, [])
-  accept(edit exchange, ["AF AMEND D9 11 13"])
-  expect send(edit exchange, "AF", "OFFERS") == "OK 1\nA8 10 10 D9 11 13 1"
+  play(edit exchange, """
+    AF> AMEND D9 11 13
+    OK
+    AF> OFFERS
+    OK 1
+    A8 10 10 D9 11 13 1
+    """)
   expect_match(edit exchange, [
     "1 BA A10 A8 8", "1 AF A8 A10 10", "1 BA D11 D9 9", "1 AF D9 D11 11",
   ])
@@ -677,7 +768,10 @@ test "amending a pair replaces one window, and doesn't make it newer" {
 
 test "a rejected amendment is told the first reason that applies, and changes nothing" {
   var exchange = turnaround_exchange()
-  accept(edit exchange, ["AF PAIR A8 10 10 D9 11 11 1"])
+  play(edit exchange, """
+    AF> PAIR A8 10 10 D9 11 11 1
+    OK
+    """)
   before = copy exchange
   for (carrier, line, reason) in [
     ("AF", "AMEND A8 10", "bad_arguments"),
@@ -701,43 +795,83 @@ test "a rejected amendment is told the first reason that applies, and changes no
 // If match 1 stood, BA's confirmation would move AF to hour 10, which it no longer asks for.
 test "a window that leaves out the match's hour cancels the match, and refuses nothing" {
   var exchange = turnaround_exchange()
-  accept(edit exchange, ["AF OFFER A8 9 11", "BA OFFER A10 8 8"])
-  expect send(edit exchange, "AF", "CONFIRM 1") == "OK waiting"
-  accept(edit exchange, ["AF AMEND A8 {each("9 9", "11 11")}"])
+  play(edit exchange, """
+    AF> OFFER A8 9 11
+    OK
+    BA> OFFER A10 8 8
+    OK
+    AF> CONFIRM 1
+    OK waiting
+    AF> AMEND A8 {each("9 9", "11 11")}
+    OK
+    """)
   expect_match(edit exchange, [])
-  expect send(edit exchange, "BA", "CONFIRM 1") == "ERR no_such_match"
+  play(edit exchange, """
+    BA> CONFIRM 1
+    ERR no_such_match
+    """)
 
-  accept(edit exchange, ["AF AMEND A8 10 10"])
+  play(edit exchange, """
+    AF> AMEND A8 10 10
+    OK
+    """)
   expect_match(edit exchange, ["2 AF A8 A10 10", "2 BA A10 A8 8"])
 }
 
 test "the offers that an amendment frees get their turns, oldest first" {
   var exchange = turnaround_exchange()
-  accept(edit exchange, [
-    "BA OFFER D11 9 10",
-    "AF OFFER D9 11 11",
-    "LH OFFER E10 11 11",
-    "KL OFFER D13 9 9",
-    "AF AMEND D9 13 13",
-  ])
-  expect send(edit exchange, "LH", "MATCHES")
-    == "OK 2\n2 BA D11 E10 10 waiting\n2 LH E10 D11 11 waiting"
-  expect send(edit exchange, "AF", "MATCHES")
-    == "OK 2\n3 AF D9 D13 13 waiting\n3 KL D13 D9 9 waiting"
+  play(edit exchange, """
+    BA> OFFER D11 9 10
+    OK
+    AF> OFFER D9 11 11
+    OK
+    LH> OFFER E10 11 11
+    OK
+    KL> OFFER D13 9 9
+    OK
+    AF> AMEND D9 13 13
+    OK
+    LH> MATCHES
+    OK 2
+    2 BA D11 E10 10 waiting
+    2 LH E10 D11 11 waiting
+    AF> MATCHES
+    OK 2
+    3 AF D9 D13 13 waiting
+    3 KL D13 D9 9 waiting
+    """)
 }
 
 test "a pair's match stands while each window includes its own new hour, and otherwise all ends" {
   var exchange = turnaround_exchange()
-  accept(edit exchange, ["AF PAIR A8 10 10 D9 11 11 1", "BA PAIR A10 8 8 D11 9 9 1"])
-  expect send(edit exchange, "AF", "CONFIRM 1") == "OK waiting"
+  play(edit exchange, """
+    AF> PAIR A8 10 10 D9 11 11 1
+    OK
+    BA> PAIR A10 8 8 D11 9 9 1
+    OK
+    AF> CONFIRM 1
+    OK waiting
+    """)
   matches = send(edit exchange, "BA", "MATCHES")
-  accept(edit exchange, ["AF AMEND A8 9 10", "AF AMEND D9 11 13"])
-  expect send(edit exchange, "AF", "AMEND A8 13 13") == "ERR no_ground_time"
+  play(edit exchange, """
+    AF> AMEND A8 9 10
+    OK
+    AF> AMEND D9 11 13
+    OK
+    AF> AMEND A8 13 13
+    ERR no_ground_time
+    """)
   expect send(edit exchange, "BA", "MATCHES") == matches
 
-  accept(edit exchange, ["AF AMEND {each("A8 11 11", "D9 10 10")}"])
+  play(edit exchange, """
+    AF> AMEND {each("A8 11 11", "D9 10 10")}
+    OK
+    """)
   expect_match(edit exchange, [])
-  expect send(edit exchange, "BA", "CONFIRM 1") == "ERR no_such_match"
+  play(edit exchange, """
+    BA> CONFIRM 1
+    ERR no_such_match
+    """)
 }
 
 // ## Refusing a slot by its name
@@ -745,13 +879,32 @@ test "a pair's match stands while each window includes its own new hour, and oth
 test "a carrier that keeps changing a match's id can't hold another's offer" {
   var exchange =
     Exchange(fixtures.airport_of(["V AF T0 8", "X BA T0 10", "Y BA T0 10", "K KL T0 10"]))
-  accept(edit exchange, ["BA OFFER X 8 8", "BA OFFER Y 8 8", "KL OFFER K 8 8", "AF OFFER V 10 10"])
+  play(edit exchange, """
+    BA> OFFER X 8 8
+    OK
+    BA> OFFER Y 8 8
+    OK
+    KL> OFFER K 8 8
+    OK
+    AF> OFFER V 10 10
+    OK
+    """)
   expect_match(edit exchange, ["1 AF V X 10", "1 BA X V 8"])
-  accept(edit exchange, ["BA AMEND X 7 7", "BA AMEND X 8 8"])
-  expect send(edit exchange, "AF", "REFUSE 1") == "ERR no_such_match"
-  accept(edit exchange, ["AF REFUSE V X"])
+  play(edit exchange, """
+    BA> AMEND X 7 7
+    OK
+    BA> AMEND X 8 8
+    OK
+    AF> REFUSE 1
+    ERR no_such_match
+    AF> REFUSE V X
+    OK
+    """)
   expect_match(edit exchange, ["2 AF V Y 10", "2 BA Y V 8"])
-  accept(edit exchange, ["AF REFUSE V Y"])
+  play(edit exchange, """
+    AF> REFUSE V Y
+    OK
+    """)
   expect_match(edit exchange, ["3 AF V K 10", "3 KL K V 8"])
 }
 
@@ -800,13 +953,15 @@ test "whatever the others do, a slot that was shown can be refused, and isn't gi
 
 test "only the named slot of a pair turns a slot down, and only a match that gives it that ends" {
   var exchange = turnaround_exchange()
-  accept(edit exchange, [
-    "AF PAIR A8 10 10 D9 11 11 1",
-    "BA OFFER A10 8 8",
-    "BA OFFER D11 9 9",
-    "LH OFFER E11 9 9",
-  ])
   play(edit exchange, """
+    AF> PAIR A8 10 10 D9 11 11 1
+    OK
+    BA> OFFER A10 8 8
+    OK
+    BA> OFFER D11 9 9
+    OK
+    LH> OFFER E11 9 9
+    OK
     AF> CONFIRM 1
     OK waiting
     AF> REFUSE D9 NONE
@@ -839,9 +994,26 @@ test "only the named slot of a pair turns a slot down, and only a match that giv
 
 test "a slot can be refused before it's offered, and until the refusing offer is withdrawn" {
   var exchange = turnaround_exchange()
-  accept(edit exchange, ["AF OFFER A8 10 10", "AF REFUSE A8 A10", "BA OFFER A10 8 8"])
-  accept(edit exchange, ["BA WITHDRAW A10", "BA OFFER A10 8 8", "AF AMEND A8 9 11"])
+  play(edit exchange, """
+    AF> OFFER A8 10 10
+    OK
+    AF> REFUSE A8 A10
+    OK
+    BA> OFFER A10 8 8
+    OK
+    BA> WITHDRAW A10
+    OK
+    BA> OFFER A10 8 8
+    OK
+    AF> AMEND A8 9 11
+    OK
+    """)
   expect_match(edit exchange, [])
-  accept(edit exchange, ["AF WITHDRAW A8", "AF OFFER A8 10 10"])
+  play(edit exchange, """
+    AF> WITHDRAW A8
+    OK
+    AF> OFFER A8 10 10
+    OK
+    """)
   expect_match(edit exchange, ["1 AF A8 A10 10", "1 BA A10 A8 8"])
 }
