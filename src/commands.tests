@@ -1017,3 +1017,78 @@ test "a slot can be refused before it's offered, and until the refusing offer is
     """)
   expect_match(edit exchange, ["1 AF A8 A10 10", "1 BA A10 A8 8"])
 }
+
+test "refusing slots that a match doesn't give leaves it standing, and a traded slot refuses none" {
+  play_turnarounds("""
+    AF> OFFER A8 10 10
+    OK
+    BA> OFFER A10 12 12
+    OK
+    KL> OFFER A12 8 8
+    OK
+    BA> CONFIRM 1
+    OK waiting
+    AF> REFUSE A8 A12
+    OK
+    AF> REFUSE A8 A8
+    OK
+    AF> MATCHES
+    OK 3
+    1 KL A12 A8 8 waiting
+    1 AF A8 A10 10 waiting
+    1 BA A10 A12 12 confirmed
+    KL> CONFIRM 1
+    OK waiting
+    AF> CONFIRM 1
+    OK committed
+    AF> REFUSE A10 A12
+    ERR no_such_offer
+    AF> REFUSE A8 A10
+    ERR not_your_slot
+    """)
+}
+
+test "the offers that a refusal by name frees get their turns, oldest first" {
+  play_turnarounds("""
+    BA> OFFER D11 9 10
+    OK
+    AF> OFFER D9 11 13
+    OK
+    LH> OFFER E10 11 11
+    OK
+    KL> OFFER D13 9 9
+    OK
+    AF> REFUSE D9 D11
+    OK
+    BA> MATCHES
+    OK 2
+    2 BA D11 E10 10 waiting
+    2 LH E10 D11 11 waiting
+    AF> MATCHES
+    OK 2
+    3 AF D9 D13 13 waiting
+    3 KL D13 D9 9 waiting
+    """)
+}
+
+test "withdrawing a pair by one slot forgets the other's refusals" {
+  var exchange = turnaround_exchange()
+  play(edit exchange, """
+    AF> PAIR A8 10 10 D9 11 11 1
+    OK
+    AF> REFUSE A8 A10
+    OK
+    BA> PAIR A10 8 8 D11 9 9 1
+    OK
+    """)
+  expect_match(edit exchange, [])
+  play(edit exchange, """
+    AF> WITHDRAW D9
+    OK
+    AF> PAIR A8 10 10 D9 11 11 1
+    OK
+    """)
+  expect_match(edit exchange, [
+    "1 AF A8 A10 10", "1 BA A10 A8 8", "1 AF D9 D11 11", "1 BA D11 D9 9",
+  ])
+}

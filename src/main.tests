@@ -1,4 +1,5 @@
 // Runs the real main on a simulated network and clock, for the tests in scenes/.
+import json
 import server/scenarios { close, kill, power_loss, send_sigterm, start }
 import ./client { carriers, send, sign_in, tokens_setting }
 import ./fixtures { example_json }
@@ -17,6 +18,10 @@ pub fn with_server(schedule: Str = example_json, scenario: fn()) {
       scenario()
     },
   )
+}
+
+pub fn with_turnarounds(scenario: fn()) {
+  with_server(json.encode(fixtures.turnaround_schedule()), scenario)
 }
 
 fn sign_everyone_in() {

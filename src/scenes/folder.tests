@@ -8,8 +8,8 @@ import server/scenarios {
 import ../client { send, sign_in }
 import ../fixtures { example_json }
 import ../main {
-  arguments, expect_sale_made, start_and_sign_in, start_with, with_sale_made, with_sale_pending,
-  with_server,
+  arguments, expect_sale_made, restart_after, start_and_sign_in, start_with, with_sale_made,
+  with_sale_pending, with_server, with_turnarounds,
 }
 import ../schedule { Schedule }
 
@@ -118,6 +118,22 @@ test "a damaged session is refused, and is left for the operator to mend" {
   })
 }
 
+test "a new session that can't listen has still begun, and leaves the folder's other files alone" {
+  with_turnarounds(() => {  // This server has the port.
+    write_file("other/notes.txt", "notes")
+    in_other = arguments.replace(" data", " other")
+    expect run_command("{in_other} --new").exit_code == 1
+    expect run_command("{in_other} --new").exit_code == 2
+
+    send_sigterm()
+    start_with(in_other)
+    sign_in("AF again", "AF")
+    expect send("AF again", "SLOTS") == "OK 2\nA8 8 arrival T1\nD9 9 departure T1"
+    expect send("AF again", "TRADES") == "OK 0"
+    expect read_file("other/notes.txt") == "notes"
+  })
+}
+
 // ## Slips with the folder
 
 fn rename(from: Path, to: Path) {
@@ -165,6 +181,24 @@ test "a commit isn't reported once the folder has been replaced with a copy" {
     start_and_sign_in()
     expect send("AF", "TRADES") == "OK 0"
     expect send("AF", "SLOTS") == "OK 2\nA8 8 arrival T1\nD9 9 departure T1"
+  })
+}
+
+test "if only the file is removed, the next save writes it again in full" {
+  with_turnarounds(() => {
+    expect send("AF", "OFFER A8 10 10") == "OK"
+    expect send("BA", "OFFER A10 8 8") == "OK"
+    expect send("AF", "CONFIRM 1") == "OK waiting"
+    expect send("BA", "CONFIRM 1") == "OK committed"
+    scenarios.remove_file("data/session")
+    expect send("AF", "OFFER D9 11 11") == "OK"
+    expect send("BA", "OFFER D11 9 9") == "OK"
+    expect send("AF", "CONFIRM 2") == "OK waiting"
+    expect send("BA", "CONFIRM 2") == "OK committed"
+
+    restart_after(:sigterm)
+    expect send("AF", "TRADES")
+      == "OK 4\n1 BA A10 A8 8\n1 AF A8 A10 10\n2 BA D11 D9 9\n2 AF D9 D11 11"
   })
 }
 

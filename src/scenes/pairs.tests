@@ -1,16 +1,14 @@
 // Pairs are traded whole, through races and restarts.
-import json
 import tasks
 import server/scenarios { checkpoint, send_sigterm, write_file }
 import ../client { send }
-import ../fixtures
-import ../main { restart_after, start_and_sign_in, Stop, with_server }
+import ../main { restart_after, start_and_sign_in, Stop, with_turnarounds }
 
 with scenarios
 
 // Leaves match 1 waiting for only AF's confirmation.
 fn with_two_pairs(scenario: fn()) {
-  with_server(json.encode(fixtures.turnaround_schedule()), () => {
+  with_turnarounds(() => {
     expect send("AF", "PAIR A8 10 10 D9 11 11 1") == "OK"
     expect send("AF", "OFFERS") == "OK 1\nA8 10 10 D9 11 11 1"
     expect send("BA", "PAIR A10 8 8 D11 9 9 1") == "OK"
@@ -147,7 +145,7 @@ test "when an amendment races the last confirmation, nobody is moved outside its
 const session_before_pairs: Str = embed "../testdata/session-before-pairs"
 
 test "a folder from before pairs opens, with its trades" {
-  with_server(json.encode(fixtures.turnaround_schedule()), () => {
+  with_turnarounds(() => {
     send_sigterm()
     write_file("data/session", session_before_pairs)
     start_and_sign_in()
@@ -163,7 +161,7 @@ test "a folder from before pairs opens, with its trades" {
 const session_before_new: Str = embed "../testdata/session-before-new"
 
 test "a folder from before --new opens, with its trades" {
-  with_server(json.encode(fixtures.turnaround_schedule()), () => {
+  with_turnarounds(() => {
     send_sigterm()
     write_file("data/session", session_before_new)
     start_and_sign_in()

@@ -7,7 +7,7 @@ import ../client { carriers, send, sign_in }
 import ../fixtures
 import ../main {
   expect_sale_made, is_sale_made, restart_after, start_and_sign_in, Stop, with_sale_pending,
-  with_server,
+  with_server, with_turnarounds,
 }
 import ../schedule { Schedule }
 import ../slot { Name, Slot }
@@ -51,6 +51,26 @@ test "a cycle of three outlasts two restarts, and isn't logged as a new commit" 
 
     expect send("BA", "SLOTS") == "OK 2\nB9 9 arrival T2\nA10 10 arrival T2"
     expect not since.was_logged("committed")
+  })
+}
+
+test "trades are listed and logged in the order of their commits, and not of their ids" {
+  with_turnarounds(() => {
+    expect send("AF", "OFFER A8 10 10") == "OK"
+    expect send("BA", "OFFER A10 8 8") == "OK"
+    expect send("AF", "OFFER D9 11 11") == "OK"
+    expect send("BA", "OFFER D11 9 9") == "OK"
+    for id in [2, 1] {
+      expect send("AF", "CONFIRM {id}") == "OK waiting"
+      expect send("BA", "CONFIRM {id}") == "OK committed"
+    }
+
+    expect send("AF", "TRADES")
+      == "OK 4\n2 BA D11 D9 9\n2 AF D9 D11 11\n1 BA A10 A8 8\n1 AF A8 A10 10"
+    since = checkpoint()
+    restart_after(:sigterm)
+    expect since.log_lines().filter(line => not line.starts_with("warning:"))
+      == [`standing "2 BA D11 D9 9, 2 AF D9 D11 11"`, `standing "1 BA A10 A8 8, 1 AF A8 A10 10"`]
   })
 }
 
