@@ -3,7 +3,7 @@
 import random
 import ./commands
 import ./fixtures { carriers, crowded_schedule, random_window }
-import ./protocol
+import ./protocol { Command }
 import ./schedule { Schedule }
 import ./slot { Kind, Slot }
 
@@ -197,19 +197,31 @@ fn Model.listings(self, carrier: Name) -> List<List<Text>> {
   [slots, offers, matches, @receipts.get(carrier) else []]
 }
 
-// Each of these takes a step in the model, and returns the result that the exchange should give.
+// Carries out a request in the model, and returns the reply that the exchange should give.
+fn Model.run(edit self, carrier: Str, command: Command) -> Text {
+  match command {
+    :post(name, window) => @post(carrier, name, window)
+    :post_pair(pair) => @post_pair(carrier, pair)
+    :amend(name, window) => @amend(carrier, name, window)
+    :withdraw(name) => @withdraw(carrier, name)
+    :refuse(id) => @refuse(carrier, id)
+    :refuse_slot(mine, theirs) => @refuse_slot(carrier, mine, theirs)
+    :confirm(id) => @confirm(carrier, id)
+    :list_slots | :list_offers | :list_matches | :list_trades => panic("see `check_listings`")
+  }
+}
 
 fn Model.post(edit self, carrier: Str, name: Name, window: Window) -> Text {
   if @objection(carrier, name, window) is some(reason) { return reason }
   @windows[name] = window
-  "ok"
+  "OK"
 }
 
 fn Model.objection(self, carrier: Str, name: Name, window: Window) -> Text? {
-  if @holder(name) != carrier { return "not_your_slot" }
-  if @traded.has(name) { return "already_traded" }
-  if @windows.has(name) { return "already_offered" }
-  if @new_hours(name, window).is_empty() { "same_hour" } else { none }
+  if @holder(name) != carrier { return "ERR not_your_slot" }
+  if @traded.has(name) { return "ERR already_traded" }
+  if @windows.has(name) { return "ERR already_offered" }
+  if @new_hours(name, window).is_empty() { "ERR same_hour" } else { none }
 }
 
 fn Model.new_hours(self, name: Name, window: Window) -> List<Int> {
@@ -224,14 +236,14 @@ fn Model.post_pair(edit self, carrier: Str, pair: Pair) -> Text {
   if @objection(carrier, departure, departure_window) is some(reason) { return reason }
   if (@schedule.slots[arrival].kind, @schedule.slots[departure].kind)
       != (Kind.arrival, Kind.departure) {
-    return "wrong_kind"
+    return "ERR wrong_kind"
   }
 
-  if not @leaves_ground_time(pair) { return "no_ground_time" }
+  if not @leaves_ground_time(pair) { return "ERR no_ground_time" }
   @windows[arrival] = arrival_window
   @windows[departure] = departure_window
   @pairs.push(pair)
-  "ok"
+  "OK"
 }
 
 fn Model.leaves_ground_time(self, pair: Pair) -> Bool {
@@ -241,9 +253,9 @@ fn Model.leaves_ground_time(self, pair: Pair) -> Bool {
 }
 
 fn Model.amend(edit self, carrier: Str, name: Name, window: Window) -> Text {
-  if @holder(name) != carrier { return "not_your_slot" }
-  if not @windows.has(name) { return "no_such_offer" }
-  if @new_hours(name, window).is_empty() { return "same_hour" }
+  if @holder(name) != carrier { return "ERR not_your_slot" }
+  if not @windows.has(name) { return "ERR no_such_offer" }
+  if @new_hours(name, window).is_empty() { return "ERR same_hour" }
 
   var pairs = copy @pairs
   for edit pair in pairs {
@@ -251,13 +263,13 @@ fn Model.amend(edit self, carrier: Str, name: Name, window: Window) -> Text {
     if pair.departure == name { pair.departure_window = window }
   }
 
-  if not pairs.all(pair => @leaves_ground_time(pair)) { return "no_ground_time" }
+  if not pairs.all(pair => @leaves_ground_time(pair)) { return "ERR no_ground_time" }
   @pairs = pairs
   @windows[name] = window
 
   // Nobody may be traded to a slot outside its window.
   @pending = @pending.filter((_, cycles) => cycles.all(cycle => @is_wanted(cycle)))
-  "ok"
+  "OK"
 }
 
 fn Model.close(edit self, names: [Name]) {
@@ -267,8 +279,8 @@ fn Model.close(edit self, names: [Name]) {
 }
 
 fn Model.withdraw(edit self, carrier: Str, name: Name) -> Text {
-  if @holder(name) != carrier { return "not_your_slot" }
-  if not @windows.has(name) { return "no_such_offer" }
+  if @holder(name) != carrier { return "ERR not_your_slot" }
+  if not @windows.has(name) { return "ERR no_such_offer" }
   names: List<Name> = if @pair_with(name) is some(pair) {
     [pair.arrival, pair.departure]
   } else {
@@ -277,42 +289,42 @@ fn Model.withdraw(edit self, carrier: Str, name: Name) -> Text {
 
   @close(names)
   @pending.retain((_, cycles) => not is_in(cycles, name))
-  "ok"
+  "OK"
 }
 
 fn Model.refuse(edit self, carrier: Str, id: MatchId) -> Text {
-  cycles = copy @pending.get(id) else return "no_such_match"
+  cycles = copy @pending.get(id) else return "ERR no_such_match"
   own = legs_in(cycles).filter(leg => @holder(leg.0) == carrier)
-  if own.is_empty() { return "no_such_match" }
+  if own.is_empty() { return "ERR no_such_match" }
   @refusals.extend(own)
   @pending.swap_remove(id)
-  "ok"
+  "OK"
 }
 
 fn Model.refuse_slot(edit self, carrier: Str, mine: Name, theirs: Name) -> Text {
-  if @holder(mine) != carrier { return "not_your_slot" }
-  if not @windows.has(mine) { return "no_such_offer" }
+  if @holder(mine) != carrier { return "ERR not_your_slot" }
+  if not @windows.has(mine) { return "ERR no_such_offer" }
   @refusals.add((mine, theirs))
   @pending.retain((_, cycles) => not legs_in(cycles).has((mine, theirs)))
-  "ok"
+  "OK"
 }
 
 fn Model.confirm(edit self, carrier: Str, id: MatchId) -> Text {
-  cycles = copy @pending.get(id) else return "no_such_match"
+  cycles = copy @pending.get(id) else return "ERR no_such_match"
   holders = Set.of(@holders(cycles))
-  if not holders.has(carrier) { return "no_such_match" }
+  if not holders.has(carrier) { return "ERR no_such_match" }
   @confirmations.add((id, carrier))
-  if not holders.all(holder => @confirmations.has((id, holder))) { return "waiting" }
+  if not holders.all(holder => @confirmations.has((id, holder))) { return "OK waiting" }
 
   @pending.swap_remove(id)
-  if @breach(cycles) is some(breach) { return "canceled {breach}" }
+  if @breach(cycles) is some(breach) { return "OK canceled {breach}" }
   lines = @leg_lines(id, cycles)
   for holder in holders { @receipts.get_or_insert(holder, []).extend(lines) }
   @schedule.slots = @slots_after(cycles)
   names = cycles.flat_map(cycle => cycle)
   @traded.extend(names)
   @close(names)
-  "committed"
+  "OK committed"
 }
 
 // Only the slots and the trades outlast a restart.
@@ -352,218 +364,217 @@ fn Model.check(edit self, exchange: Exchange, edit tally: Tally) {
 
 fn Model.check_listings(self, edit exchange: Exchange) {
   for carrier in carriers {
-    replies = [protocol.Command.list_slots, :list_offers, :list_matches, :list_trades].map(
+    replies = [Command.list_slots, :list_offers, :list_matches, :list_trades].map(
       command => commands.run(edit exchange, carrier, command)
     )
     expect replies == @listings(carrier).map(lines => (["OK {lines.size}"] + lines).join("\n"))
   }
 }
 
-fn result_of(action: fn() fails Rejection) -> Text {
-  action() catch reason { return reason.name }
-  "ok"
-}
-
-// Takes a step in both, and returns its result. Most steps are by the right carrier.
-fn take_step(
-  edit exchange: Exchange,
-  edit model: Model,
-  edit rng: random.Rng,
-  action: Int,
-) -> Text {
-  names = model.schedule.slots.keys()
-  id = rng.choice(model.pending.keys()) else 0
-  name = rng.choice(
-    if action >= 5 and model.pending.get(id) is some(cycles) {
-      cycles.flat_map(cycle => cycle)
-    } else {
-      names
-    }
-  ) else never
-  carrier = model.holder(if rng.below(10) == 0 { rng.choice(names) else never } else { name })
-  window = random_window(edit rng)
-  (actual, expected) = match action {
-    0..=3 =>
-      (result_of(() => exchange.post(carrier, name, window)), model.post(carrier, name, window))
-    4 => (result_of(() => exchange.withdraw(carrier, name)), model.withdraw(carrier, name))
-    5 => (result_of(() => exchange.refuse(carrier, id)), model.refuse(carrier, id))
-    else => (confirmation(edit exchange, carrier, id), model.confirm(carrier, id))
-  }
-
-  expect actual == expected
-  actual
-}
-
-// Most of these are one carrier's arrival and departure.
-fn post_random_pair(edit exchange: Exchange, edit model: Model, edit rng: random.Rng) -> Text {
-  carrier = rng.choice(carriers) else never
-  [arrival, departure] = Kind.all.map(kind => {
-    own = model.schedule.slots.filter((name, slot) => {
-      (slot.carrier == carrier and slot.kind == kind and not model.windows.has(name))
-        or rng.below(200) == 0
-    })
-
-    rng.choice(own.keys()) else "S0"
-  }) else never
-
-  pair = Pair {
-    arrival,
-    arrival_window: Window { first: rng.below(2), last: 1 + rng.below(3) },
-    departure,
-    departure_window: Window { first: rng.below(3), last: 2 + rng.below(2) },
-    ground: rng.below(5) / 2,
-  }
-
-  post_pair_in_both(edit exchange, edit model, carrier, pair)
-}
-
-fn post_pair_in_both(edit exchange: Exchange, edit model: Model, carrier: Str, pair: Pair) -> Text {
-  result = model.post_pair(carrier, pair)
-  expect result_of(() => exchange.post_pair(carrier, pair)) == result
-  result
-}
-
-fn confirmation(edit exchange: Exchange, carrier: Str, id: MatchId) -> Text {
-  outcome = exchange.confirm(carrier, id) catch reason { return reason.name }
-  match outcome {
-    :waiting => "waiting"
-    :committed => "committed"
-    :canceled(breach) => "canceled {breach}"
-  }
-}
+// ## Random requests
 
 // How often the sessions reached the cases that matter.
 type Tally {
   twos: Int = 0,
   threes: Int = 0,
   cancellations: Int = 0,
+  refusals_by_name: Int = 0,      // Those that ended a match.
   shapes: Set<Text> = Set(),      // Of the matches with pairs.
   amendments: Set<Text> = Set(),  // What came of them, as in "pair kept its match".
 }
 
-// Most of these are of an open offer, by the right carrier. The window is near the present one.
-fn amend_at_random(
-  edit exchange: Exchange,
-  edit model: Model,
-  edit rng: random.Rng,
-  edit tally: Tally,
-) {
-  any_slot = rng.choice(model.schedule.slots.keys()) else never
-  name = if rng.below(10) == 0 { any_slot } else { rng.choice(model.windows.keys()) else any_slot }
-  carrier = model.holder(if rng.below(10) == 0 { any_slot } else { name })
-  first = ((model.windows.get(name)?.first else 0) + rng.below(4) - 2).clamp(0, 23)
-  window = Window { first, last: min(first + rng.below(3), 23) }
-
-  (was_matched, last_id) = (model.is_matched(name), exchange.last_match_id)
-  result = model.amend(carrier, name, window)
-  expect result_of(() => exchange.amend(carrier, name, window)) == result
-
-  proposed = exchange.matches.filter((id, _) => id > last_id).values()
-  if not was_matched {
-    expect proposed.all(each => cycles_of(each) is not [cycle] or cycle[0] == name)
-  }
-
-  outcome = if result != "ok" {
-    result
-  } else if was_matched {
-    if model.is_matched(name) { "kept its match" } else { "lost its match" }
-  } else if proposed.is_empty() {
-    "found no match"
-  } else {
-    "found a match"
-  }
-
-  tally.amendments.add("{if model.pair_with(name) is none { "single" } else { "pair" }} {outcome}")
-  model.check(exchange, edit tally)
-  model.check_listings(edit exchange)
+// An exchange and a model that get the same requests.
+type Trial {
+  exchange: Exchange,
+  model: Model,
+  rng: random.Rng,
+  pair_share: Int,  // The percentage of random postings that are pairs.
 }
 
-// Half of these name a leg of a pending match, if there is one. Most are by the right carrier.
-fn refuse_at_random(
-  edit exchange: Exchange,
-  edit model: Model,
-  edit rng: random.Rng,
-  edit tally: Tally,
-) {
-  any_slot = rng.choice(model.schedule.slots.keys()) else never
-  legs = model.pending.values().flat_map(cycles => legs_in(cycles))
-  leg = rng.choice(legs) else (any_slot, any_slot)
-  mine = if rng.below(4) == 0 { any_slot } else { leg.0 }
-  theirs: Name = if rng.below(3) == 0 {
-    "S{rng.below(model.schedule.slots.size + 2)}"
-  } else {
-    leg.1
-  }
-
-  carrier = model.holder(if rng.below(10) == 0 { any_slot } else { mine })
-  expect result_of(() => exchange.refuse_slot(carrier, mine, theirs))
-    == model.refuse_slot(carrier, mine, theirs)
-  model.check(exchange, edit tally)
-  model.check_listings(edit exchange)
+fn Trial.new(schedule: Schedule, take rng: random.Rng, pair_share: Int) -> Trial {
+  Trial { exchange: Exchange(schedule.to_airport()), model: Model { schedule }, rng, pair_share }
 }
 
-fn check_run(
-  edit exchange: Exchange,
-  edit model: Model,
-  edit rng: random.Rng,
+// Makes the request of both, and compares their replies, their states and their listings.
+fn Trial.ask(edit self, carrier: Str, command: Command, edit tally: Tally) -> Text {
+  (was_pending, last_id) = (@model.pending.values(), @exchange.last_match_id)
+  reply = @model.run(carrier, command)
+  expect commands.run(edit @exchange, carrier, command) == reply
+
+  if reply.starts_with("OK canceled") { tally.cancellations += 1 }
+  if command is :refuse_slot(_, _) {
+    tally.refusals_by_name += was_pending.size - @model.pending.size
+  }
+
+  if command is :amend(name, _) {
+    was_matched = was_pending.any(cycles => is_in(cycles, name))
+    outcome = if reply == "OK" { @check_amendment(name, was_matched, last_id) } else { reply }
+    kind = if @model.pair_with(name) is none { "single" } else { "pair" }
+    tally.amendments.add("{kind} {outcome}")
+  }
+
+  @model.check(@exchange, edit tally)
+  @model.check_listings(edit @exchange)
+  reply
+}
+
+// A cycle that's found for an amended offer has to begin with it. Returns what came of the offer.
+fn Trial.check_amendment(self, name: Name, was_matched: Bool, last_id: MatchId) -> Text {
+  if was_matched {
+    return if @model.is_matched(name) { "kept its match" } else { "lost its match" }
+  }
+
+  proposed = @exchange.matches.filter((id, _) => id > last_id).values()
+  expect proposed.all(each => cycles_of(each) is not [cycle] or cycle[0] == name)
+  if proposed.is_empty() { "found no match" } else { "found a match" }
+}
+
+// How likely each kind of request is: at the opening of a run, once trading is under way, and among
+// planted matches, which are few, and would otherwise seldom last until they're confirmed.
+table Action  | opening: Size | trading: Size | planted: Size {
+  post        | 18            | 1             | 1
+  amend       | 1             | 1             | 1
+  refuse_slot | 1             | 1             | 1
+  withdraw    | 0             | 1             | 2
+  refuse      | 0             | 1             | 2
+  confirm     | 0             | 9             | 30
+}
+
+// Takes `steps` random actions. Each of the `stressed` ones also comes before about half of those.
+fn Trial.play(
+  edit self,
+  steps: Int,
+  weight: fn(Action) -> Size,
+  stressed: [Action],
   edit tally: Tally,
-  pair_share: Int,
-  amends: Bool,
 ) {
-  for step in 0..80 {
-    // Each run begins with posts, so that several matches compete for the same room.
-    action = if step < 40 { 0 } else { 3 + rng.below(9) }
-    result = if action <= 3 and pair_share > 0 and rng.below(100) < pair_share {
-      post_random_pair(edit exchange, edit model, edit rng)
-    } else {
-      take_step(edit exchange, edit model, edit rng, action)
+  choices = Action.all.flat_map(action => List.filled(weight(action), action))
+  for _ in 0..steps {
+    for action in stressed {
+      if @rng.below(2) == 0 { @act(action, edit tally) }
     }
 
-    if result.starts_with("canceled") { tally.cancellations += 1 }
-    model.check(exchange, edit tally)
-    model.check_listings(edit exchange)
-    if amends and rng.below(2) == 0 {
-      amend_at_random(edit exchange, edit model, edit rng, edit tally)
-    }
+    @act(@rng.choice(choices) else never, edit tally)
   }
 }
 
-// `pair_share` is the percentage of postings that are pairs.
+// Most requests are made by the carrier that holds the slot that they're about.
+fn Trial.act(edit self, action: Action, edit tally: Tally) {
+  (slot, command) = match action {
+    :post => if @rng.below(100) < @pair_share { @draw_pair() } else { @draw_offer() }
+    :amend => @draw_amendment()
+    :refuse_slot => @draw_refusal_by_name()
+    :withdraw => @draw_withdrawal()
+    :refuse => @draw_answer(id => :refuse(id))
+    :confirm => @draw_answer(id => :confirm(id))
+  }
+
+  held = if @rng.below(10) == 0 { @any_slot() } else { slot }
+  _ = @ask(@model.holder(held), command, edit tally)
+}
+
+fn Trial.any_slot(edit self) -> Name { @rng.choice(@model.schedule.slots.keys()) else never }
+
+// Each of these draws a request, and returns it after the slot that it's about.
+
+fn Trial.draw_offer(edit self) -> (Name, Command) {
+  name = @any_slot()
+  (name, :post(name, random_window(edit @rng)))
+}
+
+// Most of these are one carrier's arrival and departure.
+fn Trial.draw_pair(edit self) -> (Name, Command) {
+  carrier = @rng.choice(carriers) else never
+  [arrival, departure] = Kind.all.map(kind => {
+    own = @model.schedule.slots.filter((name, slot) => {
+      (slot.carrier == carrier and slot.kind == kind and not @model.windows.has(name))
+        or @rng.below(200) == 0
+    })
+
+    @rng.choice(own.keys()) else "S0"
+  }) else never
+
+  pair = Pair {
+    arrival,
+    arrival_window: Window { first: @rng.below(2), last: 1 + @rng.below(3) },
+    departure,
+    departure_window: Window { first: @rng.below(3), last: 2 + @rng.below(2) },
+    ground: @rng.below(5) / 2,
+  }
+
+  (arrival, :post_pair(pair))
+}
+
+// Most of these are of an open offer. The window is near the present one.
+fn Trial.draw_amendment(edit self) -> (Name, Command) {
+  other = @any_slot()
+  name = if @rng.below(10) == 0 { other } else { @rng.choice(@model.windows.keys()) else other }
+  first = ((@model.windows.get(name)?.first else 0) + @rng.below(4) - 2).clamp(0, 23)
+  (name, :amend(name, Window { first, last: min(first + @rng.below(3), 23) }))
+}
+
+// Half of these name a leg of a pending match, if there is one.
+fn Trial.draw_refusal_by_name(edit self) -> (Name, Command) {
+  other = @any_slot()
+  legs = @model.pending.values().flat_map(cycles => legs_in(cycles))
+  (gives, gets) = @rng.choice(legs) else (other, other)
+  mine = if @rng.below(4) == 0 { other } else { gives }
+  perhaps_unknown: Name = "S{@rng.below(@model.schedule.slots.size + 2)}"
+  (mine, :refuse_slot(mine, if @rng.below(3) == 0 { perhaps_unknown } else { gets }))
+}
+
+fn Trial.draw_withdrawal(edit self) -> (Name, Command) {
+  name = @any_slot()
+  (name, :withdraw(name))
+}
+
+fn Trial.draw_answer(edit self, answer: fn(MatchId) -> Command) -> (Name, Command) {
+  id = @rng.choice(@model.pending.keys()) else return (@any_slot(), answer(0))
+  (@rng.choice(@model.pending[id].flat_map(cycle => cycle)) else never, answer(id))
+}
+
+// ## Sessions in a crowded airport
+
 fn check_session(
   seed: Int,
   edit tally: Tally,
   restarts: Int = 0,
   pair_share: Int = 0,
-  amends: Bool = false,
+  stressed: [Action] = [],
 ) {
   var rng = random.new(seed)
-  var model = Model {
-    schedule: if pair_share == 0 {
-      crowded_schedule(edit rng)
-    } else {
-      fixtures.crowded_turnarounds(edit rng)
-    },
+  schedule = if pair_share == 0 {
+    crowded_schedule(edit rng)
+  } else {
+    fixtures.crowded_turnarounds(edit rng)
   }
 
-  start = model.schedule.to_airport()
-  var exchange = Exchange(start)
-  check_run(edit exchange, edit model, edit rng, edit tally, pair_share, amends)
-  for _ in 0..restarts {
-    exchange = Exchange.resume(start, exchange.trades, exchange.last_match_id)
-      else panic("its own trades were refused")
-    model.restart()
-    check_run(edit exchange, edit model, edit rng, edit tally, pair_share, amends)
+  var trial = Trial(schedule, rng, pair_share)
+  for run in 0..=restarts {
+    if run > 0 { trial.restart(schedule) }
+
+    // Each run opens with postings, so that several matches compete for the same room.
+    trial.play(50, action => action.opening, stressed, edit tally)
+    trial.play(60, action => action.trading, stressed, edit tally)
   }
 
-  tally.twos += exchange.trades.count(trade => trade.cycle.slots.size == 2)
-  tally.threes += exchange.trades.count(trade => trade.cycle.slots.size == 3)
+  tally.twos += trial.exchange.trades.count(trade => trade.cycle.slots.size == 2)
+  tally.threes += trial.exchange.trades.count(trade => trade.cycle.slots.size == 3)
+}
+
+fn Trial.restart(edit self, schedule: Schedule) {
+  @exchange = Exchange.resume(schedule.to_airport(), @exchange.trades, @exchange.last_match_id)
+    else panic("its own trades were refused")
+  @model.restart()
 }
 
 test "the exchange agrees with a model, and leaves no possible cycle unmatched" {
   set_time_limit(120s)
   var tally = Tally {}
   for seed in 0..300 { check_session(seed, edit tally) }
+
   expect tally.twos > 100 and tally.threes > 20 and tally.cancellations > 5
+  expect tally.refusals_by_name > 100
 }
 
 // The seeds above never change, so this is the test that `stet test --for` can take further.
@@ -582,7 +593,7 @@ test "with pairs, the exchange agrees with the model in any session, through res
 test "with amendments, the exchange agrees with the model in any session" (seed: Int) {
   set_time_limit(120s)
   var tally = Tally {}
-  check_session(seed, edit tally, pair_share: seed.floor_mod(4) * 25, amends: true)
+  check_session(seed, edit tally, pair_share: seed.floor_mod(4) * 25, stressed: [:amend])
 }
 
 // ## Matches that are planted
@@ -590,7 +601,7 @@ test "with amendments, the exchange agrees with the model in any session" (seed:
 // Random offers seldom make a match of six legs. So these sessions have three that were made to
 // fit, or to miss by an hour or a place, and that compete for the same offers.
 
-type Planting { slots: Map<Name, Slot> = Map(), postings: List<protocol.Command> = [] }
+type Planting { slots: Map<Name, Slot> = Map(), postings: List<(Name, Command)> = [] }
 
 // Adds a slot for each carrier, and returns it with the hour of the next.
 fn Planting.add_cycle(
@@ -630,68 +641,50 @@ fn Planting.add_match(edit self, landings: [Hour], takeoffs: [Hour], edit rng: r
   departures =
     @add_cycle(:departure, holders[..max(paired.size, 2 + rng.below(2))], takeoffs, edit rng)
   for carrier, (name, hour) in arrivals {
-    if not paired.has(carrier) { @postings.push(:post(name, window_around(hour, edit rng))) }
+    if not paired.has(carrier) {
+      @postings.push((carrier, :post(name, window_around(hour, edit rng))))
+    }
   }
 
   for carrier, (name, hour) in departures {
-    if not paired.has(carrier) { @postings.push(:post(name, window_around(hour, edit rng))) }
+    if not paired.has(carrier) {
+      @postings.push((carrier, :post(name, window_around(hour, edit rng))))
+    }
   }
 
   for carrier in paired {
     ((arrival, lands), (departure, leaves)) = (arrivals[carrier], departures[carrier])
-    @postings.push(:post_pair(Pair {
+    pair = Pair {
       arrival,
       arrival_window: window_around(lands, edit rng),
       departure,
       departure_window: window_around(leaves, edit rng),
       ground: (leaves - lands + [1, 0, 0, 0, -1, -2][rng.below(6)]).clamp(0, 23),
-    }))
+    }
+
+    @postings.push((carrier, :post_pair(pair)))
   }
 }
 
-fn check_planted_session(
-  seed: Int,
-  edit tally: Tally,
-  amends: Bool = false,
-  refuses_slots: Bool = false,
-) {
+fn check_planted_session(seed: Int, edit tally: Tally, stressed: [Action] = []) {
   var rng = random.new(seed), planting = Planting {}
   landings: List<Hour> = if rng.below(2) == 0 { [0, 1, 2, 3] } else { [18, 19, 20, 21] }
-  for _ in 0..3 { planting.add_match(landings, [20, 21, 22, 23], edit rng) }
+  takeoffs: List<Hour> = [20, 21, 22, 23]
+  var first_draws = copy rng
+  for _ in 0..3 { planting.add_match(landings, takeoffs, edit rng) }
+
+  // A twin of the first match needs the same places, so that one of them may be canceled.
+  if rng.below(4) == 0 { planting.add_match(landings, takeoffs, edit first_draws) }
   rng.shuffle(edit planting.postings)
 
-  var model = Model { schedule: fixtures.tight_schedule(planting.slots, 24, edit rng) }
-  var exchange = Exchange(model.schedule.to_airport())
-  for posting in planting.postings {
-    match posting {
-      :post(name, window) => {
-        expect model.post(planting.slots[name].carrier, name, window) == "ok"
-        exchange.post(planting.slots[name].carrier, name, window)
-      }
-      :post_pair(pair) =>
-        _ = post_pair_in_both(edit exchange, edit model, planting.slots[pair.arrival].carrier, pair)
-      else => never
-    }
-
-    model.check(exchange, edit tally)
+  schedule = fixtures.tight_schedule(planting.slots, 24, edit rng)
+  var trial = Trial(schedule, rng, pair_share: 0)
+  for (carrier, posting) in planting.postings {
+    reply = trial.ask(carrier, posting, edit tally)
+    expect reply == "OK" or posting is :post_pair(_)  // A pair may have been made to miss.
   }
 
-  for _ in 0..16 {
-    if amends {
-      amend_at_random(edit exchange, edit model, edit rng, edit tally)
-    }
-
-    if refuses_slots {
-      refuse_at_random(edit exchange, edit model, edit rng, edit tally)
-    }
-
-    if take_step(edit exchange, edit model, edit rng, 4 + rng.below(12)).starts_with("canceled") {
-      tally.cancellations += 1
-    }
-
-    model.check(exchange, edit tally)
-    model.check_listings(edit exchange)
-  }
+  trial.play(32, action => action.planted, stressed, edit tally)
 }
 
 test "the exchange agrees with the model on matches of every shape" {
@@ -712,23 +705,24 @@ test "the exchange agrees with the model on any planted matches" (seed: Int) {
 test "the exchange agrees with the model on each thing that can come of an amendment" {
   set_time_limit(120s)
   var tally = Tally {}
-  for seed in 0..200 { check_planted_session(seed, edit tally, amends: true) }
+  for seed in 0..200 { check_planted_session(seed, edit tally, stressed: [:amend]) }
 
   for outcome in [
-    "kept its match", "lost its match", "found a match", "found no match", "same_hour",
-    "not_your_slot",
+    "kept its match", "lost its match", "found a match", "found no match", "ERR same_hour",
+    "ERR not_your_slot",
   ] {
     expect tally.amendments.has("single {outcome}") and tally.amendments.has("pair {outcome}")
   }
 
-  expect tally.amendments.has("single no_such_offer")
-    and tally.amendments.has("pair no_ground_time")
+  expect tally.amendments.has("single ERR no_such_offer")
+    and tally.amendments.has("pair ERR no_ground_time")
 }
 
 test "the exchange agrees with the model when slots are refused by name" (seed: Int, amends: Bool) {
   set_time_limit(120s)
   var tally = Tally {}
-  check_planted_session(seed, edit tally, amends, refuses_slots: true)
+  stressed: List<Action> = if amends { [:amend, :refuse_slot] } else { [:refuse_slot] }
+  check_planted_session(seed, edit tally, stressed)
 }
 
 // ## Restarts
