@@ -6,7 +6,8 @@ import ../test/support/rig { check, slot_count }
 
 fn main() {
   port = settings.port("PORT") else panic("PORT isn't set")
-  var times = pair_days.short_of_ground_time(port, pairs: 2_950, singles: 98, size: slot_count)
+  short = pair_days.short_of_ground_time(port, pairs: 2_950, singles: 98, size: slot_count)
+  var times: List<Duration> = [short.offer, short.commit, short.amendment]
   for seed in 0..12 { times.push(pair_days.one_way_day(port, seed)) }
   check(times.all(time => time <= pair_days.accepted_time), "no request was too slow")
 }

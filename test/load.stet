@@ -4,8 +4,8 @@ import net
 import random
 import settings
 import ./support/rig {
-  arrivals, as_carrier, as_everyone, ask, carrier_count, check, check_holdings, confirm_everything,
-  holdings_and_trades, Schedule, Slot, slot_count, Terminal, with_server,
+  as_carrier, ask, carrier_count, check, check_holdings, confirm_everything, flights, post_all,
+  Schedule, Slot, slot_count, Terminal, trade_and_restart, with_server,
 }
 
 const terminal_count = 4
@@ -24,7 +24,7 @@ fn make_schedule(hours: Int) -> Schedule {
 
   for number in 0..terminal_count {
     terminals["T{number}"] = Terminal {
-      arrivals: List.filled_by(24, hour => arrivals(slots, "T{number}", hour) + 2),
+      arrivals: List.filled_by(24, hour => flights(slots, "T{number}", "arrival", hour) + 2),
       departures: List.filled(24, 0),
     }
   }
@@ -32,16 +32,8 @@ fn make_schedule(hours: Int) -> Schedule {
   Schedule { runway: List.filled(24, slot_count / hours), terminals, slots }
 }
 
-fn offer_everything(port: net.Port, schedule: Schedule, window: concurrent fn(Int) -> Text) {
-  _ = as_everyone(port, (connection, carrier) => {
-    for name, slot in schedule.slots {
-      if slot.carrier != carrier { continue }
-      check(
-        ask(edit connection, "OFFER {name} {window(slot.hour)}") == "OK",
-        "{name} could be offered",
-      )
-    }
-  })
+fn offers_of_every_slot(schedule: Schedule, window: fn(Int) -> Text) -> List<(Text, Text)> {
+  schedule.slots.map((name, slot) => (slot.carrier, "OFFER {name} {window(slot.hour)}"))
 }
 
 // ## Sessions
@@ -50,21 +42,13 @@ fn offer_everything(port: net.Port, schedule: Schedule, window: concurrent fn(In
 // Then the server is started again.
 fn busy_day(port: net.Port) {
   schedule = make_schedule(24)
-  var listings = List<List<List<Text>>>()
-  with_server(port, "busy_day", schedule, () => {
-    offer_everything(port, schedule, hour => {
-      first = (hour / 8 + 1) % 3 * 8
-      "{first} {first + 7}"
-    })
-
-    check(confirm_everything(port) > slot_count / 4, "most slots were traded")
-    check_holdings(port, schedule)
-    listings = holdings_and_trades(port)
+  postings = offers_of_every_slot(schedule, hour => {
+    first = (hour / 8 + 1) % 3 * 8
+    "{first} {first + 7}"
   })
 
-  with_server(port, "busy_day", schedule, is_new: false, () => {
-    check(holdings_and_trades(port) == listings, "a restart changed no slot or trade")
-  })
+  commits = trade_and_restart(port, "busy_day", schedule, postings)
+  check(commits > slot_count / 4, "most slots were traded")
 }
 
 // The search's worst case: millions of legs that only close in cycles of four, and then a commit,
@@ -72,7 +56,7 @@ fn busy_day(port: net.Port) {
 fn ring_of_four(port: net.Port) {
   schedule = make_schedule(4)
   with_server(port, "ring_of_four", schedule, () => {
-    offer_everything(port, schedule, hour => "{(hour + 1) % 4} {(hour + 1) % 4}")
+    post_all(port, offers_of_every_slot(schedule, hour => "{(hour + 1) % 4} {(hour + 1) % 4}"))
     check(confirm_everything(port) == 0, "nothing was matched")
     as_carrier(port, schedule.slots["S1"].carrier, connection => {
       // The first amendment cancels the match, and the second finds one again.

@@ -2,8 +2,8 @@
 import net
 import random
 import ./rig {
-  as_carrier, as_everyone, ask, carrier_count, check, check_holdings, confirm_everything,
-  holdings_and_trades, Schedule, Slot, slot_count, Terminal, with_server,
+  as_carrier, ask, carrier_count, check, confirm_everything, post_all, Schedule, Slot, slot_count,
+  Terminal, trade_and_restart, with_server,
 }
 
 // A schedule whose limits are never reached, and the lines that offer its slots.
@@ -45,14 +45,6 @@ fn time_request(port: net.Port, carrier: Str, line: Str, reply: Str = "OK") -> D
   })
 }
 
-fn post_all(port: net.Port, postings: [(Text, Text)]) {
-  _ = as_everyone(port, (connection, carrier) => {
-    for (poster, line) in postings {
-      if poster == carrier { check(ask(edit connection, line) == "OK", line) }
-    }
-  })
-}
-
 // Every aircraft asks to move by an hour or two. Then the server is started again.
 pub fn busy_day_of_pairs(port: net.Port) {
   var rng = random.new(2), day = Day {}
@@ -67,25 +59,17 @@ pub fn busy_day_of_pairs(port: net.Port) {
     )
   }
 
-  schedule = day.schedule(slot_count)
-  var listings = List<List<List<Text>>>()
-  with_server(port, "busy_day_of_pairs", schedule, () => {
-    post_all(port, day.postings)
-    check(confirm_everything(port) > slot_count / 8, "most pairs were traded")
-    check_holdings(port, schedule)
-    listings = holdings_and_trades(port)
-  })
-
-  with_server(port, "busy_day_of_pairs", schedule, is_new: false, () => {
-    check(holdings_and_trades(port) == listings, "a restart changed no slot or trade")
-  })
+  commits = trade_and_restart(port, "busy_day_of_pairs", day.schedule(slot_count), day.postings)
+  check(commits > slot_count / 8, "most pairs were traded")
 }
+
+pub data RequestTimes { offer: Duration = 0s, commit: Duration = 0s, amendment: Duration = 0s }
 
 // The worst case for pairs. Each takes any hours, so nearly any two or three make both cycles, but
 // they all ask for more ground time than they have, and no single offer has any to spare. Then two
 // more offers make a cycle, and both the first of them and its commit have to rule out every match
 // again, as does an amendment of the oldest pair. Returns how long those three requests took.
-pub fn short_of_ground_time(port: net.Port, pairs: Int, singles: Int, size: Int) -> List<Duration> {
+pub fn short_of_ground_time(port: net.Port, pairs: Int, singles: Int, size: Int) -> RequestTimes {
   var day = Day {}
   for number in 0..singles {
     (kind, hour) = if number % 2 == 0 {
@@ -103,19 +87,19 @@ pub fn short_of_ground_time(port: net.Port, pairs: Int, singles: Int, size: Int)
 
   (one, other) = (day.add_slot("C1", "arrival", 5), day.add_slot("C2", "arrival", 6))
 
-  var times = List<Duration>()
+  var times = RequestTimes {}
   with_server(port, "short_of_ground_time_{pairs}", day.schedule(size), () => {
     post_all(port, day.postings[..singles])
     post_all(port, day.postings[singles..])
-    times.push(time_request(port, "C1", "OFFER {one} 6 6"))
+    times.offer = time_request(port, "C1", "OFFER {one} 6 6")
     _ = time_request(port, "C2", "OFFER {other} 5 5")
     _ = time_request(port, "C1", "CONFIRM 1", "OK waiting")
-    times.push(time_request(port, "C2", "CONFIRM 1", "OK committed"))
-    times.push(time_request(port, "C1", "AMEND S{singles} 0 22"))
+    times.commit = time_request(port, "C2", "CONFIRM 1", "OK committed")
+    times.amendment = time_request(port, "C1", "AMEND S{singles} 0 22")
     check(confirm_everything(port) == 0, "no pair was matched")
   })
 
-  Console.print("With {pairs} pairs, an offer, a commit and an amendment took {times}.")
+  Console.print("With {pairs} pairs: {times}")
   times
 }
 

@@ -22,8 +22,8 @@ pub fn check(holds: Bool, what: Str) {
   if not holds { panic("expected that {what}") }
 }
 
-pub fn arrivals(slots: Map<Text, Slot>, terminal: Str, hour: Int) -> Int {
-  slots.count((_, slot) => slot.terminal == terminal and slot.hour == hour)
+pub fn flights(slots: Map<Text, Slot>, terminal: Str, kind: Str, hour: Int) -> Int {
+  slots.count((_, slot) => slot.terminal == terminal and slot.kind == kind and slot.hour == hour)
 }
 
 pub fn token(carrier: Str) -> Text { "secret-test-token-{carrier}" }
@@ -104,6 +104,15 @@ pub fn as_everyone<T: Owned, E>(
   )
 }
 
+// Each posting is a carrier and its line.
+pub fn post_all(port: net.Port, postings: [(Text, Text)]) {
+  _ = as_everyone(port, (connection, carrier) => {
+    for (poster, line) in postings {
+      if poster == carrier { check(ask(edit connection, line) == "OK", line) }
+    }
+  })
+}
+
 // Confirms matches until there are none left, and returns how many were committed.
 pub fn confirm_everything(port: net.Port) -> Int {
   var commits = 0
@@ -133,14 +142,42 @@ pub fn check_holdings(port: net.Port, schedule: Schedule) {
 
   check(slots.size == slot_count, "each slot has one holder")
   for name, terminal in schedule.terminals {
-    for hour, allowed in terminal.arrivals {
-      check(arrivals(slots, name, hour) <= allowed, "{name} is within its limit in hour {hour}")
+    for (kind, limits) in [("arrival", terminal.arrivals), ("departure", terminal.departures)] {
+      for hour, allowed in limits {
+        check(
+          flights(slots, name, kind, hour) <= allowed,
+          "{name} is within its {kind} limit in hour {hour}",
+        )
+      }
     }
   }
 }
 
-pub fn holdings_and_trades(port: net.Port) -> List<List<List<Text>>> {
+fn holdings_and_trades(port: net.Port) -> List<List<List<Text>>> {
   as_everyone(port, (connection, _) => {
     list(edit connection, "SLOTS") + list(edit connection, "TRADES")
   })
+}
+
+// Makes the postings in a new session, confirms every match, and checks the holdings, which a
+// restart then mustn't change. Returns how many matches were committed.
+pub fn trade_and_restart(
+  port: net.Port,
+  folder: Str,
+  schedule: Schedule,
+  postings: [(Text, Text)],
+) -> Int {
+  var commits = 0, listings = List<List<List<Text>>>()
+  with_server(port, folder, schedule, () => {
+    post_all(port, postings)
+    commits = confirm_everything(port)
+    check_holdings(port, schedule)
+    listings = holdings_and_trades(port)
+  })
+
+  with_server(port, folder, schedule, is_new: false, () => {
+    check(holdings_and_trades(port) == listings, "a restart changed no slot or trade")
+  })
+
+  commits
 }
