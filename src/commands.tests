@@ -1,5 +1,5 @@
 import random
-import ./fixtures { example_airport }
+import ./fixtures { example_airport, new_exchange }
 
 // Handles a line as the server does, but without a network.
 fn send(edit exchange: Exchange, carrier: Str, line: Str) -> Text {
@@ -20,7 +20,7 @@ fn play(edit exchange: Exchange, dialogue: Str) {
 }
 
 fn play_example(dialogue: Str) {
-  var exchange = Exchange(example_airport())
+  var exchange = new_exchange(example_airport())
   play(edit exchange, dialogue)
 }
 
@@ -51,7 +51,7 @@ test "a carrier posts, lists and withdraws its own offers" {
 }
 
 test "a rejected line is told why, and changes nothing" {
-  var exchange = Exchange(example_airport())
+  var exchange = new_exchange(example_airport())
   play(edit exchange, """
     AF> OFFER A8 9 9
     OK
@@ -199,7 +199,7 @@ test "a refused slot isn't proposed to that offer again, but others are" {
 
 // KL is silent, so AF refuses. LH could then take KL's place, but AF has turned down BA's slot.
 test "a refusal also rules out a cycle with another third carrier, until the offer is posted again" {
-  var exchange = Exchange(fixtures.airport_of([
+  var exchange = new_exchange(fixtures.airport_of([
     "a AF T0 8",
     "b BA T0 9",
     "c KL T0 10",
@@ -330,7 +330,7 @@ test "when two matches need the same room, the second is canceled and its offers
 
 // BA's flight takes an hour 8 slot from T1, and that makes room for KL's flight from hour 10.
 test "a commit that makes room brings out a cycle that didn't fit before" {
-  var exchange = Exchange(fixtures.airport_of([
+  var exchange = new_exchange(fixtures.airport_of([
     "a AF T1 8",
     "b BA T2 9",
     "c KL T1 10",
@@ -362,7 +362,7 @@ test "a commit that makes room brings out a cycle that didn't fit before" {
 
 // LH is at T0, and has no part in match 1. T1 is where its partner KL would have landed.
 test "a match's id counts other carriers' matches, and a cancellation may name a partner's terminal" {
-  var exchange = Exchange(fixtures.airport_of([
+  var exchange = new_exchange(fixtures.airport_of([
     "a AF T1 8",
     "b BA T0 9",
     "c KL T1 10",
@@ -394,7 +394,7 @@ test "a match's id counts other carriers' matches, and a cancellation may name a
 
 // ## Pairs
 
-fn turnaround_exchange() -> Exchange { Exchange(fixtures.turnaround_schedule().to_airport()) }
+fn turnaround_exchange() -> Exchange { new_exchange(fixtures.turnaround_schedule().to_airport()) }
 
 fn play_turnarounds(dialogue: Str) {
   var exchange = turnaround_exchange()
@@ -438,7 +438,7 @@ test "a pair is listed on one line by its age, and either slot withdraws it" {
   slot = each("A8", "D9")
   var schedule = fixtures.turnaround_schedule()
   for name in ["E10", "E11"] { schedule.slots[name].carrier = "AF" }
-  var exchange = Exchange(schedule.to_airport())
+  var exchange = new_exchange(schedule.to_airport())
   play(edit exchange, """
     AF> OFFER E11 1 2
     OK
@@ -878,7 +878,7 @@ test "a pair's match stands while each window includes its own new hour, and oth
 
 test "a carrier that keeps changing a match's id can't hold another's offer" {
   var exchange =
-    Exchange(fixtures.airport_of(["V AF T0 8", "X BA T0 10", "Y BA T0 10", "K KL T0 10"]))
+    new_exchange(fixtures.airport_of(["V AF T0 8", "X BA T0 10", "Y BA T0 10", "K KL T0 10"]))
   play(edit exchange, """
     BA> OFFER X 8 8
     OK
@@ -931,7 +931,7 @@ test "whatever the others do, a slot that was shown can be refused, and isn't gi
   seed: Int,
 ) {
   var rng = random.new(seed), refused = Set<(Name, Name)>()
-  var exchange = Exchange(fixtures.crowded_turnarounds(edit rng).to_airport())
+  var exchange = new_exchange(fixtures.crowded_turnarounds(edit rng).to_airport())
   own = view.slots(exchange, "AF").map(row => row.name)
   for slot in own {
     _ = send(edit exchange, "AF", "PAIR {slot} 0 3 {rng.choice(own) else never} 0 3 0")

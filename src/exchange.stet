@@ -129,17 +129,9 @@ spec fn has_different_parties(airport: Airport, swap: Swap) -> Bool {
   }
 }
 
-pub fn Exchange.new(take airport: Airport) -> Exchange {
-  proved require airport.traded.is_empty()
-  claim identical(result.airport, old airport)
-  claim result.is_settled()
-  claim result.offers.is_empty() and result.matches.is_empty() and result.trades.is_empty()
-
-  Exchange { airport }
-}
-
-// Takes up a session again, from the airport that it started with and the trades that it has made.
-// New ids will be above `last_match_id`. Returns none if those trades couldn't have been made.
+// Every start comes through here, with the airport that the session began with and the trades that
+// it has made, if any. New ids will be above `last_match_id`. Returns none if those trades couldn't
+// have been made.
 pub fn Exchange.resume(start: Airport, trades: [Trade], last_match_id: MatchId) -> Exchange? {
   proved require start.traded.is_empty()
   claim if result is some(resumed) {
@@ -153,11 +145,17 @@ pub fn Exchange.resume(start: Airport, trades: [Trade], last_match_id: MatchId) 
     resumed.is_settled() and resumed.offers.is_empty() and resumed.matches.is_empty()
   }
 
+  // A new session always starts, from the airport as it is.
+  claim if trades.is_empty() {
+    result is some(resumed) and identical(resumed.airport, start)
+  }
+
   if trades.any(trade => trade.id > last_match_id) { return none }
 
   var now = copy start
   for at, trade in trades {
     invariant is_after(start.slots, trades[..at], now) and airport.has_same_limits(start, now)
+    invariant at > 0 or identical(now, start)
     invariant every name: Name {
       now.traded.has(name) == any done in trades[..at] { done.cycle.slots.has(name) }
     }

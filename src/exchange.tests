@@ -2,7 +2,7 @@
 // whole schedules and tries every cycle, and calls none of the exchange's rules.
 import random
 import ./commands
-import ./fixtures { carriers, crowded_schedule, random_window }
+import ./fixtures { carriers, crowded_schedule, new_exchange, random_window }
 import ./protocol { Command }
 import ./schedule { Schedule }
 import ./slot { Kind, Slot }
@@ -392,7 +392,12 @@ type Trial {
 }
 
 fn Trial.new(schedule: Schedule, take rng: random.Rng, pair_share: Int) -> Trial {
-  Trial { exchange: Exchange(schedule.to_airport()), model: Model { schedule }, rng, pair_share }
+  Trial {
+    exchange: new_exchange(schedule.to_airport()),
+    model: Model { schedule },
+    rng,
+    pair_share,
+  }
 }
 
 // Makes the request of both, and compares their replies, their states and their listings.

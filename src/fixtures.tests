@@ -1,6 +1,7 @@
 import json
 import random
 import ./airport { Airport, Allowance }
+import ./exchange { Exchange }
 import ./offer { Window }
 import ./schedule { Schedule, TerminalLimits }
 import ./slot { hours_per_day, Kind, Name, Slot }
@@ -11,6 +12,9 @@ pub const example_json: Str = embed "../example/schedule.json"
 pub fn example_schedule() -> Schedule { json.decode<Schedule>(example_json) }
 
 pub fn example_airport() -> Airport { example_schedule().to_airport() }
+
+// As the server begins a session.
+pub fn new_exchange(airport: Airport) -> Exchange { Exchange.resume(airport, [], 0) else never }
 
 // Lists who has each slot, and at which terminal, as in "A8:AF:T1 A9:BA:T2".
 pub fn holders(airport: Airport, names: [Str]) -> Text {

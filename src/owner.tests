@@ -5,7 +5,7 @@ import sim
 import system { FakeDisk }
 import tasks
 import ./exchange { Exchange }
-import ./fixtures { carriers, crowded_schedule, first_excess, random_window }
+import ./fixtures { carriers, crowded_schedule, first_excess, new_exchange, random_window }
 import ./offer
 import ./schedule { Schedule }
 import ./slot { Name, Slot }
@@ -62,7 +62,7 @@ test "concurrent postings, amendments, withdrawals and confirmations match some 
     // A call only goes unanswered if its caller gave up.
     expect calls.any(call => call.result is not none)
     violation = concurrency_check.find_violation(
-      Sequential { exchange: Exchange(fixtures.example_airport()) },
+      Sequential { exchange: new_exchange(fixtures.example_airport()) },
       calls,
       (model, call) => model.gives_same_reply(call),
     )
