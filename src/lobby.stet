@@ -19,7 +19,10 @@ pub type Places {
   leavers: Deque<net.ConnId> = Deque(),  // Oldest first. Most have already closed.
 }
 
-// `spare` is how many of the listener's places the signed-in carriers don't need.
+// `spare` is how many of the listener's places the signed-in carriers don't need. Newcomers get
+// most of them, since the more can wait at once, the sooner a carrier gets past a silent flood.
+// Leavers only need enough to outlast their last reply, so they get a quarter, which isn't
+// critical.
 pub fn Places.new(spare: Int) -> Places {
   Places { max_newcomers: max(spare - spare / 4, 1), max_leavers: max(spare / 4, 1) }
 }

@@ -69,19 +69,19 @@ pub fn Session.open(path: Path, schedule: Schedule, is_new: Bool) -> Session {
     io.Folder.open_or_create(path)
   } else {
     io.Folder.open_to_edit(path) catch io.Error { reason: :missing | :not_folder, .. } {
-      fail wrong_folder(path, is_new)
+      fail no_session(path)
     }
   }
 
   // A session counts even if it's damaged, or another server is using it.
-  if folder.exists(file_name) == is_new { fail wrong_folder(path, is_new) }
+  check_start(path, is_new, has_session: folder.exists(file_name))
   lock = folder.lock(0s) catch io.Error { reason: :busy, .. } {
     fail error.other("another server is using {folder.name}")
   }
 
   // Another server may have begun one before this had the lock.
   loaded = load(folder)
-  if (loaded is none) != is_new { fail wrong_folder(path, is_new) }
+  check_start(path, is_new, has_session: loaded is not none)
   saved = loaded else new_snapshot(schedule)
   if saved.schedule != schedule {
     fail settings.invalid("--schedule", "the session in {folder.name} began with a different one")
@@ -175,12 +175,16 @@ fn check_path(path: Path, folder: io.Folder) {
   fail error.other("{path} no longer leads to the folder in use")
 }
 
-fn wrong_folder(path: Path, is_new: Bool) -> settings.Invalid {
-  if is_new {
-    settings.invalid("--new", "{path} already holds a session")
-  } else {
-    settings.invalid("--data", "there's no session in {path}, and only --new begins one")
+fn check_start(path: Path, is_new: Bool, has_session: Bool) {
+  if is_new and has_session {
+    fail settings.invalid("--new", "{path} already holds a session")
   }
+
+  if not is_new and not has_session { fail no_session(path) }
+}
+
+fn no_session(path: Path) -> settings.Invalid {
+  settings.invalid("--data", "there's no session in {path}, and only --new begins one")
 }
 
 fn unreadable(folder: io.Folder) -> error.Error {
