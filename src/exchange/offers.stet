@@ -1,0 +1,230 @@
+// The requests that open, amend and close an offer.
+part of exchange
+
+pub fn Exchange.post(edit self, carrier: Str, slot: Name, window: Window) {
+  // A valid offer is always accepted.
+  claim succeeds == ((old self).objection_to(carrier, slot, window) is none)
+  claim if fails Rejection(reason) { (old self).objection_to(carrier, slot, window) == reason }
+  claim if fails { identical(self, old self) }
+  claim if succeeds {
+    (old self).holds(carrier, slot)
+      and has_terms(@offers, slot, window, none)
+      and @offers[slot].refused.is_empty()
+  }
+
+  claim every other: Name {
+    other == slot or @offers.get(other) == (old @offers).get(other)
+  }
+
+  // A posting never cancels a match, or undoes a confirmation.
+  claim every id, pending in old @matches { @matches.get(id) == pending }
+
+  @check_offer(carrier, slot, window)
+  proof @has_whole_offers()
+  @offers[slot] = Offer { window }
+  proof stay_valid(old self, @airport, @offers, @matches)
+  proof stays_settled(old self, self, [slot])
+  @propose_matches([slot])
+}
+
+pub fn Exchange.post_pair(edit self, carrier: Str, pair: Pair) {
+  // A valid pair is always accepted.
+  claim succeeds == ((old self).objection_to_pair(carrier, pair) is none)
+  claim if fails Rejection(reason) { (old self).objection_to_pair(carrier, pair) == reason }
+  claim if fails { identical(self, old self) }
+  claim if succeeds {
+    has_terms(@offers, pair.arrival, pair.arrival_window, pair)
+      and has_terms(@offers, pair.departure, pair.departure_window, pair)
+      and @offers[pair.arrival].refused.is_empty()
+      and @offers[pair.departure].refused.is_empty()
+  }
+
+  claim every other: Name {
+    pair.has(other) or @offers.get(other) == (old @offers).get(other)
+  }
+
+  claim every id, pending in old @matches { @matches.get(id) == pending }
+
+  @check_offer(carrier, pair.arrival, pair.arrival_window)
+  @check_offer(carrier, pair.departure, pair.departure_window)
+  (arrival, departure) = (@airport.slots[pair.arrival], @airport.slots[pair.departure])
+  if arrival.kind != :arrival or departure.kind != :departure { fail Rejection.wrong_kind }
+  if not pair.can_leave_ground_time(arrival.hour, departure.hour) { fail Rejection.no_ground_time }
+
+  proof @has_whole_offers()
+  @offers[pair.arrival] = Offer { window: pair.arrival_window, pair }
+  @offers[pair.departure] = Offer { window: pair.departure_window, pair }
+  proof stay_valid(old self, @airport, @offers, @matches)
+  proof stays_settled(old self, self, [pair.arrival, pair.departure])
+  @propose_matches([pair.arrival, pair.departure])
+}
+
+// Replaces the window of an open offer. Its match stands, unless that would now move the slot's
+// flight to an hour that the carrier doesn't ask for.
+pub fn Exchange.amend(edit self, carrier: Str, slot: Name, window: Window) {
+  // A valid amendment is always accepted.
+  claim succeeds == ((old self).objection_to_amending(carrier, slot, window) is none)
+  claim if fails Rejection(reason) {
+    (old self).objection_to_amending(carrier, slot, window) == reason
+  }
+
+  claim if fails { identical(self, old self) }
+
+  // **Every offer keeps its age and its refusals,** and only this one window changes.
+  claim @offers.keys() == (old @offers).keys()
+  claim if succeeds { is_amended(old @offers, @offers, slot, window) }
+
+  // A match is canceled if it would move the slot's flight outside the new window. Every other
+  // stays as it was, with its confirmations.
+  claim every id, pending in old @matches {
+    if succeeds and moves_outside(@airport, pending.swap, slot, window) {
+      not @matches.has(id)
+    } else {
+      @matches.get(id) == pending
+    }
+  }
+
+  @check_amendment(carrier, slot, window)
+
+  proof @has_whole_offers()
+  canceled = @match_outside(slot, window)
+  freed: List<Name> = if canceled is some(id) { @matches[id].swap.slots() } else { [] }
+  @matches.retain((id, _) => canceled != id)
+  amended = set_window(edit @offers, slot, window)
+  proof amendment_keeps_pairs_whole(old self, @offers, slot, window)
+  proof amendment_keeps_matches_valid(old self, @offers, @matches, slot, window)
+
+  prove every name: Name {
+    freed.has(name) or @is_matched(name) or not (old self).is_matched(name)
+  }
+
+  starts = amended + freed
+  proof stays_settled(old self, self, starts)
+  @propose_matches(starts)
+}
+
+// Either slot of a pair withdraws both. This also cancels the match that the offer is in.
+pub fn Exchange.withdraw(edit self, carrier: Str, slot: Name) {
+  // A carrier can always withdraw its own offer, and never another's.
+  claim succeeds == ((old self).holds(carrier, slot) and (old @offers).has(slot))
+  claim if fails { identical(self, old self) }
+  claim if fails Rejection(reason) {
+    reason == if @holds(carrier, slot) { :no_such_offer } else { :not_your_slot }
+  }
+
+  // The whole offer closes. Every other stays as it was, and so does every match but this offer's.
+  claim every other: Name {
+    if succeeds and (old self).are_one_offer(slot, other) {
+      not @offers.has(other)
+    } else {
+      @offers.get(other) == (old @offers).get(other)
+    }
+  }
+
+  claim every id, pending in old @matches {
+    if succeeds and pending.swap.has(slot) {
+      not @matches.has(id)
+    } else {
+      @matches.get(id) == pending
+    }
+  }
+
+  if not @holds(carrier, slot) { fail Rejection.not_your_slot }
+  pair = copy (@offers.get(slot) else fail Rejection.no_such_offer).pair
+
+  proof @has_whole_offers()
+  proof @pairs_are_apart(slot)
+  canceled = @matches.values().filter(pending => pending.swap.has(slot))
+  @matches.retain((_, pending) => not pending.swap.has(slot))
+  @offers.retain((name, _) => name != slot and not (pair is some(both) and both.has(name)))
+  proof pairs_stay_whole(old self, @airport, @offers)
+  proof stay_valid(old self, @airport, @offers, @matches)
+
+  freed = canceled.flat_map(pending => pending.swap.slots())
+  prove every pending in canceled {
+    every name in pending.swap.slots() { freed.has(name) }
+  }
+
+  prove every id, pending in old @matches { @matches.get(id) == pending or canceled.has(pending) }
+  prove every name: Name {
+    freed.has(name) or @is_matched(name) or not (old self).is_matched(name)
+  }
+
+  proof stays_settled(old self, self, freed)
+  @propose_matches(freed)
+}
+
+fn Exchange.check_offer(self, carrier: Str, slot: Name, window: Window) {
+  if not @holds(carrier, slot) { fail Rejection.not_your_slot }
+  if @airport.traded.has(slot) { fail Rejection.already_traded }
+  if @offers.has(slot) { fail Rejection.already_offered }
+  if window.first == window.last == @airport.slots[slot].hour { fail Rejection.same_hour }
+}
+
+fn Exchange.check_amendment(self, carrier: Str, slot: Name, window: Window) {
+  if not @holds(carrier, slot) { fail Rejection.not_your_slot }
+  offer = @offers.get(slot) else fail Rejection.no_such_offer
+  if window.first == window.last == @airport.slots[slot].hour { fail Rejection.same_hour }
+  pair = offer.pair else return
+  (arrival, departure) = (@airport.slots[pair.arrival], @airport.slots[pair.departure])
+  if not pair.with_window(slot, window).can_leave_ground_time(arrival.hour, departure.hour) {
+    fail Rejection.no_ground_time
+  }
+}
+
+// Returns the pending match that would move the slot's flight outside the window, if there is one.
+fn Exchange.match_outside(self, slot: Name, window: Window) -> MatchId? {
+  claim if result is some(id) { @matches.has(id) }
+  claim every id, pending in @matches {
+    (result == id) == moves_outside(@airport, pending.swap, slot, window)
+  }
+
+  proof @has_whole_offers()
+  prove every _, pending in @matches {
+    pending.swap.has(slot) or not moves_outside(@airport, pending.swap, slot, window)
+  } by {
+    pending.swap.legs_have_its_slots()
+  }
+
+  for id, pending in @matches {
+    invariant every done, was in @matches {
+      _rest.has(done) or not moves_outside(@airport, was.swap, slot, window)
+    }
+
+    proof pending.swap.legs_have_its_slots()
+    if not pending.swap.has(slot) { continue }
+    own = pending.swap.legs().filter(leg => leg.gives == slot)
+    if own.any(leg => not window.includes(@airport.slots[leg.gets].hour)) {
+      prove moves_outside(@airport, pending.swap, slot, window)
+      prove every other_id, other in @matches { other_id == id or not other.swap.has(slot) }
+      return id
+    }
+  }
+
+  none
+}
+
+// Returns the slots of the offer. Each is edited where it is, since its place is its age.
+fn set_window(edit offers: Map<Name, Offer>, slot: Name, window: Window) -> List<Name> {
+  proved require offers.has(slot)
+  proved require every name, offer in offers {
+    if offer.pair is some(pair) {
+      pair.has(name)
+        and pair.arrival != pair.departure
+        and pair_of(offers, pair.arrival) == pair
+        and pair_of(offers, pair.departure) == pair
+    }
+  }
+
+  claim offers.keys() == (old offers).keys()
+  claim is_amended(old offers, offers, slot, window)
+  claim every name: Name {
+    result.has(name) or identical(offers.get(name), (old offers).get(name))
+  }
+
+  offers[slot].window = window
+  pair = (offers[slot].pair else return [slot]).with_window(slot, window)
+  offers[pair.arrival].pair = pair
+  offers[pair.departure].pair = pair
+  [pair.arrival, pair.departure]
+}
