@@ -58,14 +58,14 @@ pub fn Exchange.refuse(edit self, carrier: Str, id: MatchId) {
     }
   }
 
-  (pending, own) = @match_naming(carrier, id)
-  @matches.retain((other_id, _) => other_id != id)
+  (_, own) = @match_naming(carrier, id)
+  freed = end_match(edit @matches, id)
   turn_down(edit @offers, own)
   prove every name, offer in old @offers { has_terms(@offers, name, offer.window, offer.pair) }
   proof others_stay_valid(old self, id, @airport, @offers, @matches)
   proof refusal_keeps_pairs_whole(old self, @offers, own)
-  proof stays_settled(old self, self, pending.swap.slots())
-  @propose_matches(pending.swap.slots())
+  proof stays_settled(old self, self, freed)
+  @propose_matches(freed)
 }
 
 // The offer of `slot` turns down `unwanted`. This needs no match's id, which other carriers can
@@ -95,30 +95,18 @@ pub fn Exchange.refuse_slot(edit self, carrier: Str, slot: Name, unwanted: Name)
     }
   }
 
-  if not @holds(carrier, slot) { fail Rejection.not_your_slot }
-  if not @offers.has(slot) { fail Rejection.no_such_offer }
+  @check_own_offer(carrier, slot)
 
   // A session never gains a slot, so a name that was made up would only take up memory.
   if not @airport.slots.has(unwanted) { return }
 
-  canceled = @matches.values().filter(pending => pending.swap.gives(slot, unwanted))
-  @matches.retain((_, pending) => not pending.swap.gives(slot, unwanted))
+  giving = @match_giving(slot, gets => gets == unwanted)
+  freed = end_match(edit @matches, giving)
   refused: List<Leg> = [Leg { gives: slot, gets: unwanted }]
   turn_down(edit @offers, refused)
   prove every name, offer in old @offers { has_terms(@offers, name, offer.window, offer.pair) }
   proof refusal_keeps_pairs_whole(old self, @offers, refused)
   proof refusal_keeps_matches_valid(old self, @offers, @matches, refused)
-
-  freed = canceled.flat_map(pending => pending.swap.slots())
-  prove every pending in canceled {
-    every name in pending.swap.slots() { freed.has(name) }
-  }
-
-  prove every id, pending in old @matches { @matches.get(id) == pending or canceled.has(pending) }
-  prove every name: Name {
-    freed.has(name) or @is_matched(name) or not (old self).is_matched(name)
-  }
-
   proof stays_settled(old self, self, freed)
   @propose_matches(freed)
 }
@@ -269,18 +257,16 @@ fn Exchange.commit(edit self, id: MatchId) -> Outcome {
   }
 
   swap = copy @matches[id].swap
-  slots = swap.slots()
   proof can_be_traded(self, id)
   proof @has_whole_offers()
   proof swap.legs_have_its_slots()
+  freed = end_match(edit @matches, id)
   @airport.trade(swap) catch breach {
-    @matches.retain((other_id, _) => other_id != id)
-    proof stays_settled(old self, self, slots)
-    @propose_matches(slots)
+    proof stays_settled(old self, self, freed)
+    @propose_matches(freed)
     return :canceled(breach)
   }
 
-  @matches.retain((other_id, _) => other_id != id)
   @offers.retain((name, _) => not swap.has(name))
   @trades.append(trades_of(id, swap))
   proof commit_keeps_pairs_whole(old self, id, @airport, @offers)
@@ -288,15 +274,15 @@ fn Exchange.commit(edit self, id: MatchId) -> Outcome {
   proof trades_stay_apart(old self, id, swap, @trades, @airport.traded)
   proof turns_around(old @airport, @airport, old @offers, swap)
 
-  prove every name in slots {
+  prove every name in freed {
     @airport.slots.has(name)
       and @airport.slots.get(name)?.hour == (old @airport).slots.get(name)?.hour
   }
 
   // The flights that moved may have left room for others in their hours.
-  hours = slots.map(name => @airport.slots[name].hour)
+  hours = freed.map(name => @airport.slots[name].hour)
   starts = @offers.keys().filter(name => hours.has(@airport.slots[name].hour))
-  prove every name in slots { hours.has((old @airport).slots[name].hour) }
+  prove every name in freed { hours.has((old @airport).slots[name].hour) }
   prove every hour: Hour {
     hours.has(hour) or airport.is_as_full(old @airport, @airport, hour)
   }

@@ -1,5 +1,54 @@
-// Proposes the matches that a request has made possible.
+// Ends pending matches, and proposes new ones.
+//
+// Every request that ends a match takes the same three steps. It calls `end_match`, makes its own
+// change to the offers, and calls `propose_matches` with the slots that it freed or changed. So
+// they only differ in which match they end, and in that change.
 part of exchange
+
+// Returns the pending match that would give `slot` for one that `is_unwanted`. There's one at most,
+// since an offer is in one match at a time.
+fn Exchange.match_giving(self, slot: Name, is_unwanted: fn(Name) -> Bool) -> MatchId? {
+  claim if result is some(id) { @matches.has(id) }
+  claim every id, pending in @matches {
+    (result == id) == any leg in pending.swap.legs() { leg.gives == slot and is_unwanted(leg.gets) }
+  }
+
+  id = try @match_with(slot)
+  legs = @matches[id].swap.legs()
+  if legs.any(leg => leg.gives == slot and is_unwanted(leg.gets)) { id } else { none }
+}
+
+fn Exchange.match_with(self, slot: Name) -> MatchId? {
+  claim if result is some(id) { @matches.has(id) }
+  claim every id, pending in @matches { (result == id) == pending.swap.has(slot) }
+
+  for id, pending in @matches {
+    if pending.swap.has(slot) { return id }
+  }
+
+  none
+}
+
+// Removes the match, if one is named, and returns the slots that this frees.
+fn end_match(edit matches: Map<MatchId, Match>, ended: MatchId?) -> List<Name> {
+  proved require ended is not some(id) or matches.has(id)
+  claim every id: MatchId {
+    if ended == id {
+      not matches.has(id)
+    } else {
+      identical(matches.get(id), (old matches).get(id))
+    }
+  }
+
+  claim if ended is some(id) {
+    every name: Name { result.has(name) == (old matches)[id].swap.has(name) }
+  }
+
+  id = ended else return []
+  freed = matches[id].swap.slots()
+  matches.retain((other, _) => other != id)  // This keeps the order of MATCHES.
+  freed
+}
 
 // Every command ends with no match left among the unmatched offers. So it only has to search from
 // `starts`, as long as each match that it has made possible includes one of those slots.

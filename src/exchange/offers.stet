@@ -19,7 +19,7 @@ pub fn Exchange.post(edit self, carrier: Str, slot: Name, window: Window) {
   // A posting never cancels a match, or undoes a confirmation.
   claim every id, pending in old @matches { @matches.get(id) == pending }
 
-  @check_offer(carrier, slot, window)
+  @check_new_offer(carrier, slot, window)
   proof @has_whole_offers()
   @offers[slot] = Offer { window }
   proof stay_valid(old self, @airport, @offers, @matches)
@@ -45,11 +45,11 @@ pub fn Exchange.post_pair(edit self, carrier: Str, pair: Pair) {
 
   claim every id, pending in old @matches { @matches.get(id) == pending }
 
-  @check_offer(carrier, pair.arrival, pair.arrival_window)
-  @check_offer(carrier, pair.departure, pair.departure_window)
+  @check_new_offer(carrier, pair.arrival, pair.arrival_window)
+  @check_new_offer(carrier, pair.departure, pair.departure_window)
   (arrival, departure) = (@airport.slots[pair.arrival], @airport.slots[pair.departure])
   if arrival.kind != :arrival or departure.kind != :departure { fail Rejection.wrong_kind }
-  if not pair.can_leave_ground_time(arrival.hour, departure.hour) { fail Rejection.no_ground_time }
+  @check_ground_time(pair)
 
   proof @has_whole_offers()
   @offers[pair.arrival] = Offer { window: pair.arrival_window, pair }
@@ -84,19 +84,19 @@ pub fn Exchange.amend(edit self, carrier: Str, slot: Name, window: Window) {
     }
   }
 
-  @check_amendment(carrier, slot, window)
+  @check_own_offer(carrier, slot)
+  @check_window(slot, window)
+  if @offers[slot].pair is some(pair) { @check_ground_time(pair.with_window(slot, window)) }
 
   proof @has_whole_offers()
-  canceled = @match_outside(slot, window)
-  freed: List<Name> = if canceled is some(id) { @matches[id].swap.slots() } else { [] }
-  @matches.retain((id, _) => canceled != id)
+  outside = @match_giving(slot, gets => {
+    @airport.slots.get(gets) is some(received) and not window.includes(received.hour)
+  })
+
+  freed = end_match(edit @matches, outside)
   amended = set_window(edit @offers, slot, window)
   proof amendment_keeps_pairs_whole(old self, @offers, slot, window)
   proof amendment_keeps_matches_valid(old self, @offers, @matches, slot, window)
-
-  prove every name: Name {
-    freed.has(name) or @is_matched(name) or not (old self).is_matched(name)
-  }
 
   starts = amended + freed
   proof stays_settled(old self, self, starts)
@@ -129,79 +129,17 @@ pub fn Exchange.withdraw(edit self, carrier: Str, slot: Name) {
     }
   }
 
-  if not @holds(carrier, slot) { fail Rejection.not_your_slot }
-  pair = copy (@offers.get(slot) else fail Rejection.no_such_offer).pair
+  @check_own_offer(carrier, slot)
 
   proof @has_whole_offers()
   proof @pairs_are_apart(slot)
-  canceled = @matches.values().filter(pending => pending.swap.has(slot))
-  @matches.retain((_, pending) => not pending.swap.has(slot))
+  (pair, own) = (copy @offers[slot].pair, @match_with(slot))
+  freed = end_match(edit @matches, own)
   @offers.retain((name, _) => name != slot and not (pair is some(both) and both.has(name)))
   proof pairs_stay_whole(old self, @airport, @offers)
   proof stay_valid(old self, @airport, @offers, @matches)
-
-  freed = canceled.flat_map(pending => pending.swap.slots())
-  prove every pending in canceled {
-    every name in pending.swap.slots() { freed.has(name) }
-  }
-
-  prove every id, pending in old @matches { @matches.get(id) == pending or canceled.has(pending) }
-  prove every name: Name {
-    freed.has(name) or @is_matched(name) or not (old self).is_matched(name)
-  }
-
   proof stays_settled(old self, self, freed)
   @propose_matches(freed)
-}
-
-fn Exchange.check_offer(self, carrier: Str, slot: Name, window: Window) {
-  if not @holds(carrier, slot) { fail Rejection.not_your_slot }
-  if @airport.traded.has(slot) { fail Rejection.already_traded }
-  if @offers.has(slot) { fail Rejection.already_offered }
-  if window.first == window.last == @airport.slots[slot].hour { fail Rejection.same_hour }
-}
-
-fn Exchange.check_amendment(self, carrier: Str, slot: Name, window: Window) {
-  if not @holds(carrier, slot) { fail Rejection.not_your_slot }
-  offer = @offers.get(slot) else fail Rejection.no_such_offer
-  if window.first == window.last == @airport.slots[slot].hour { fail Rejection.same_hour }
-  pair = offer.pair else return
-  (arrival, departure) = (@airport.slots[pair.arrival], @airport.slots[pair.departure])
-  if not pair.with_window(slot, window).can_leave_ground_time(arrival.hour, departure.hour) {
-    fail Rejection.no_ground_time
-  }
-}
-
-// Returns the pending match that would move the slot's flight outside the window, if there is one.
-fn Exchange.match_outside(self, slot: Name, window: Window) -> MatchId? {
-  claim if result is some(id) { @matches.has(id) }
-  claim every id, pending in @matches {
-    (result == id) == moves_outside(@airport, pending.swap, slot, window)
-  }
-
-  proof @has_whole_offers()
-  prove every _, pending in @matches {
-    pending.swap.has(slot) or not moves_outside(@airport, pending.swap, slot, window)
-  } by {
-    pending.swap.legs_have_its_slots()
-  }
-
-  for id, pending in @matches {
-    invariant every done, was in @matches {
-      _rest.has(done) or not moves_outside(@airport, was.swap, slot, window)
-    }
-
-    proof pending.swap.legs_have_its_slots()
-    if not pending.swap.has(slot) { continue }
-    own = pending.swap.legs().filter(leg => leg.gives == slot)
-    if own.any(leg => not window.includes(@airport.slots[leg.gets].hour)) {
-      prove moves_outside(@airport, pending.swap, slot, window)
-      prove every other_id, other in @matches { other_id == id or not other.swap.has(slot) }
-      return id
-    }
-  }
-
-  none
 }
 
 // Returns the slots of the offer. Each is edited where it is, since its place is its age.
@@ -227,4 +165,31 @@ fn set_window(edit offers: Map<Name, Offer>, slot: Name, window: Window) -> List
   offers[pair.arrival].pair = pair
   offers[pair.departure].pair = pair
   [pair.arrival, pair.departure]
+}
+
+// ## Checks
+
+fn Exchange.check_new_offer(self, carrier: Str, slot: Name, window: Window) {
+  if not @holds(carrier, slot) { fail Rejection.not_your_slot }
+  if @airport.traded.has(slot) { fail Rejection.already_traded }
+  if @offers.has(slot) { fail Rejection.already_offered }
+  @check_window(slot, window)
+}
+
+fn Exchange.check_own_offer(self, carrier: Str, slot: Name) {
+  if not @holds(carrier, slot) { fail Rejection.not_your_slot }
+  if not @offers.has(slot) { fail Rejection.no_such_offer }
+}
+
+fn Exchange.check_window(self, slot: Name, window: Window) {
+  proved require @airport.slots.has(slot)
+
+  if window.first == window.last == @airport.slots[slot].hour { fail Rejection.same_hour }
+}
+
+fn Exchange.check_ground_time(self, pair: Pair) {
+  proved require @airport.slots.has(pair.arrival) and @airport.slots.has(pair.departure)
+
+  (arrival, departure) = (@airport.slots[pair.arrival], @airport.slots[pair.departure])
+  if not pair.can_leave_ground_time(arrival.hour, departure.hour) { fail Rejection.no_ground_time }
 }
