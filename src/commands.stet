@@ -1,8 +1,10 @@
 // Carries out a carrier's command, and words the reply.
 import ./airport
-import ./exchange { Exchange, has_terms, is_amended, MatchId, moves_outside, trades_of }
+import ./exchange {
+  Exchange, has_pair_terms, has_terms, is_amended, MatchId, moves_outside, trades_of,
+}
 import ./limits { Breach }
-import ./offer { Window }
+import ./offer { PairTerms, Window }
 import ./protocol { Command }
 import ./rejection { Rejection }
 import ./slot { Name }
@@ -54,7 +56,9 @@ pub fn run(edit exchange: Exchange, carrier: Str, command: Command) -> Text {
       or (command is :amend(slot, window)
         and is_amended((old exchange).offers, exchange.offers, slot, window))
       or match offer.pair {
-        some(pair) => command == :post_pair(pair)
+        some(pair) => command is :post_pair(terms)
+          and terms.pair == pair
+          and has_pair_terms(exchange.offers, terms)
         none => command == :post(name, offer.window)
       }
   }
@@ -83,7 +87,7 @@ pub spec fn objection(exchange: Exchange, carrier: Str, command: Command) -> Rej
   match command {
     :list_slots | :list_offers | :list_matches | :list_trades => none
     :post(slot, window) => exchange.objection_to(carrier, slot, window)
-    :post_pair(pair) => exchange.objection_to_pair(carrier, pair)
+    :post_pair(terms) => exchange.objection_to_pair(carrier, terms)
     :amend(slot, window) => exchange.objection_to_amending(carrier, slot, window)
     :withdraw(slot) | :refuse_slot(slot, _) if not exchange.holds(carrier, slot) => :not_your_slot
     :withdraw(slot) | :refuse_slot(slot, _) => if exchange.offers.has(slot) {
@@ -110,9 +114,7 @@ spec fn reports(
   match command {
     :list_slots | :list_offers | :list_matches | :list_trades => identical(after, before)
     :post(slot, window) => reply == "OK" and has_terms(after.offers, slot, window, none)
-    :post_pair(pair) => reply == "OK"
-      and has_terms(after.offers, pair.arrival, pair.arrival_window, pair)
-      and has_terms(after.offers, pair.departure, pair.departure_window, pair)
+    :post_pair(terms) => reply == "OK" and has_pair_terms(after.offers, terms)
     :amend(slot, window) => reply == "OK"
       and is_amended(before.offers, after.offers, slot, window)
       and after.offers.keys() == before.offers.keys()
@@ -168,8 +170,8 @@ fn apply(edit exchange: Exchange, carrier: Str, command: Command) -> Text {
       exchange.post(carrier, slot, window)
       "OK"
     }
-    :post_pair(pair) => {
-      exchange.post_pair(carrier, pair)
+    :post_pair(terms) => {
+      exchange.post_pair(carrier, terms)
       "OK"
     }
     :amend(slot, window) => {
@@ -197,7 +199,7 @@ fn apply(edit exchange: Exchange, carrier: Str, command: Command) -> Text {
 }
 
 fn list_slots(rows: [OwnSlot]) -> Text { listing(rows.map(slot_line)) }
-fn list_offers(rows: [OwnOffer]) -> Text { listing(rows.filter_map(offer_line)) }
+fn list_offers(rows: [OwnOffer]) -> Text { listing(rows.map(offer_line)) }
 fn list_matches(rows: [PendingLeg]) -> Text { listing(rows.map(match_line)) }
 fn list_trades(rows: [ShownLeg]) -> Text { listing(rows.map(leg_line)) }
 
@@ -211,15 +213,17 @@ fn slot_line(row: OwnSlot) -> Text {
   "{row.name} {row.slot.hour} {row.slot.kind.name} {row.slot.terminal}"
 }
 
-// A pair has one line, which takes the place of its arrival's.
-fn offer_line(row: OwnOffer) -> Text? {
-  pair = row.pair else return terms(row.slot, row.window)
-  if row.slot != pair.arrival { return none }
-  arrival = terms(pair.arrival, pair.arrival_window)
-  "{arrival} {terms(pair.departure, pair.departure_window)} {pair.ground}"
+fn offer_line(row: OwnOffer) -> Text {
+  match row {
+    :single(slot, window) => slot_and_window(slot, window)
+    :pair(PairTerms { pair, arrival_window, departure_window }) => {
+      arrival = slot_and_window(pair.arrival, arrival_window)
+      "{arrival} {slot_and_window(pair.departure, departure_window)} {pair.ground}"
+    }
+  }
 }
 
-fn terms(slot: Name, window: Window) -> Text { "{slot} {window.first} {window.last}" }
+fn slot_and_window(slot: Name, window: Window) -> Text { "{slot} {window.first} {window.last}" }
 
 fn match_line(row: PendingLeg) -> Text {
   "{leg_line(row.leg)} {if row.is_confirmed { "confirmed" } else { "waiting" }}"

@@ -94,8 +94,8 @@ test "each command is read from its line" (command: Command) {
     :list_matches => "MATCHES"
     :list_trades => "TRADES"
     :post(slot, window) => "OFFER {slot} {window.first} {window.last}"
-    :post_pair(pair) => {
-      (landing, takeoff) = (pair.arrival_window, pair.departure_window)
+    :post_pair(terms) => {
+      (pair, landing, takeoff) = (terms.pair, terms.arrival_window, terms.departure_window)
       "PAIR {pair.arrival} {landing.first} {landing.last} "
         + "{pair.departure} {takeoff.first} {takeoff.last} {pair.ground}"
     }
@@ -918,9 +918,9 @@ fn act_against(edit exchange: Exchange, victim: Str, edit rng: random.Rng) {
 
   id = rng.choice(exchange.matches.keys()) else 0
   _ = send(edit exchange, carrier, match rng.below(8) {
-    0..=2 => "OFFER {terms(slot, window)}"
+    0..=2 => "OFFER {slot_and_window(slot, window)}"
     3 => "PAIR {slot} 0 3 {second} 0 3 0"
-    4 => "AMEND {terms(slot, window)}"
+    4 => "AMEND {slot_and_window(slot, window)}"
     5 => "WITHDRAW {slot}"
     6 => "CONFIRM {id}"
     else => "REFUSE {id}"

@@ -3,7 +3,7 @@
 import ./airport { Airport }
 import ./cycle { Cycle, Leg }
 import ./limits { Breach }
-import ./offer { Offer, Pair, Window }
+import ./offer { Offer, Pair, PairTerms, Window }
 import ./pair_search
 import ./possible { has_whole_pairs, is_allowed, keeps_pairs, pair_of, suits_everyone }
 import ./rejection { Rejection }
@@ -35,7 +35,7 @@ pub type Exchange {
   // Only a slot that has yet to be traded is on offer.
   claim every name, _ in @offers { @airport.slots.has(name) and not @airport.traded.has(name) }
 
-  // A pair's two slots are on offer together, and agree on its terms. They're one carrier's
+  // A pair's two slots are on offer together, and agree on its ground time. They're one carrier's
   // arrival and departure.
   claim has_whole_pairs(@airport, @offers)
 

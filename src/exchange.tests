@@ -201,7 +201,7 @@ fn Model.listings(self, carrier: Name) -> List<List<Text>> {
 fn Model.run(edit self, carrier: Str, command: Command) -> Text {
   match command {
     :post(name, window) => @post(carrier, name, window)
-    :post_pair(pair) => @post_pair(carrier, pair)
+    :post_pair(terms) => @post_pair(carrier, terms)
     :amend(name, window) => @amend(carrier, name, window)
     :withdraw(name) => @withdraw(carrier, name)
     :refuse(id) => @refuse(carrier, id)
@@ -230,8 +230,9 @@ fn Model.new_hours(self, name: Name, window: Window) -> List<Int> {
     .filter(hour => window.first <= hour <= window.last and hour != @schedule.slots[name].hour)
 }
 
-fn Model.post_pair(edit self, carrier: Str, pair: Pair) -> Text {
-  Pair { arrival, arrival_window, departure, departure_window, .. } = pair
+fn Model.post_pair(edit self, carrier: Str, terms: PairTerms) -> Text {
+  PairTerms { pair, arrival_window, departure_window } = terms
+  Pair { arrival, departure, .. } = pair
   if @objection(carrier, arrival, arrival_window) is some(reason) { return reason }
   if @objection(carrier, departure, departure_window) is some(reason) { return reason }
   if (@schedule.slots[arrival].kind, @schedule.slots[departure].kind)
@@ -239,16 +240,16 @@ fn Model.post_pair(edit self, carrier: Str, pair: Pair) -> Text {
     return "ERR wrong_kind"
   }
 
-  if not @leaves_ground_time(pair) { return "ERR no_ground_time" }
+  if not @leaves_ground_time(pair, arrival_window, departure_window) { return "ERR no_ground_time" }
   @windows[arrival] = arrival_window
   @windows[departure] = departure_window
   @pairs.push(pair)
   "OK"
 }
 
-fn Model.leaves_ground_time(self, pair: Pair) -> Bool {
-  landings = @new_hours(pair.arrival, pair.arrival_window)
-  takeoffs = @new_hours(pair.departure, pair.departure_window)
+fn Model.leaves_ground_time(self, pair: Pair, landing: Window, takeoff: Window) -> Bool {
+  landings = @new_hours(pair.arrival, landing)
+  takeoffs = @new_hours(pair.departure, takeoff)
   landings.any(lands => takeoffs.any(leaves => leaves >= lands + pair.ground))
 }
 
@@ -257,15 +258,15 @@ fn Model.amend(edit self, carrier: Str, name: Name, window: Window) -> Text {
   if not @windows.has(name) { return "ERR no_such_offer" }
   if @new_hours(name, window).is_empty() { return "ERR same_hour" }
 
-  var pairs = copy @pairs
-  for edit pair in pairs {
-    if pair.arrival == name { pair.arrival_window = window }
-    if pair.departure == name { pair.departure_window = window }
+  var windows = copy @windows
+  windows[name] = window
+  for pair in @pairs {
+    if not @leaves_ground_time(pair, windows[pair.arrival], windows[pair.departure]) {
+      return "ERR no_ground_time"
+    }
   }
 
-  if not pairs.all(pair => @leaves_ground_time(pair)) { return "ERR no_ground_time" }
-  @pairs = pairs
-  @windows[name] = window
+  @windows = windows
 
   // Nobody may be traded to a slot outside its window.
   @pending = @pending.filter((_, cycles) => cycles.all(cycle => @is_wanted(cycle)))
@@ -499,15 +500,13 @@ fn Trial.draw_pair(edit self) -> (Name, Command) {
     @rng.choice(own.keys()) else "S0"
   }) else never
 
-  pair = Pair {
-    arrival,
+  terms = PairTerms {
+    pair: Pair { arrival, departure, ground: @rng.below(5) / 2 },
     arrival_window: Window { first: @rng.below(2), last: 1 + @rng.below(3) },
-    departure,
     departure_window: Window { first: @rng.below(3), last: 2 + @rng.below(2) },
-    ground: @rng.below(5) / 2,
   }
 
-  (arrival, :post_pair(pair))
+  (arrival, :post_pair(terms))
 }
 
 // Most of these are of an open offer. The window is near the present one.
@@ -659,15 +658,17 @@ fn Planting.add_match(edit self, landings: [Hour], takeoffs: [Hour], edit rng: r
 
   for carrier in paired {
     ((arrival, lands), (departure, leaves)) = (arrivals[carrier], departures[carrier])
-    pair = Pair {
-      arrival,
+    terms = PairTerms {
+      pair: Pair {
+        arrival,
+        departure,
+        ground: (leaves - lands + [1, 0, 0, 0, -1, -2][rng.below(6)]).clamp(0, 23),
+      },
       arrival_window: window_around(lands, edit rng),
-      departure,
       departure_window: window_around(leaves, edit rng),
-      ground: (leaves - lands + [1, 0, 0, 0, -1, -2][rng.below(6)]).clamp(0, 23),
     }
 
-    @postings.push((carrier, :post_pair(pair)))
+    @postings.push((carrier, :post_pair(terms)))
   }
 }
 

@@ -23,14 +23,8 @@ fn swaps_among(lines: [Str], matched: [Name] = []) -> List<Text> {
     words = line.words().list()
     halves =
       words[1..].chunks(3).filter(half => half.size == 3).map(half => slot_of(words[0], half))
-    pair: Pair? = if halves is [(arrival, _, arrival_window), (departure, _, departure_window)] {
-      Pair {
-        arrival,
-        arrival_window,
-        departure,
-        departure_window,
-        ground: words[7].to_int() else never,
-      }
+    pair: Pair? = if halves is [(arrival, _, _), (departure, _, _)] {
+      Pair { arrival, departure, ground: words[7].to_int() else never }
     } else {
       none
     }

@@ -63,8 +63,6 @@ spec fn is_posted(airport: Airport, offers: Map<Name, Offer>, pair: Pair) -> Boo
     and offers.get(pair.departure) is some(takeoff)
     and landing.pair == pair
     and takeoff.pair == pair
-    and landing.window == pair.arrival_window
-    and takeoff.window == pair.departure_window
     and airport.slots.get(pair.arrival) is some(arrival)
     and airport.slots.get(pair.departure) is some(departure)
     and arrival.kind == :arrival

@@ -3,9 +3,9 @@
 // - It says nothing of how long a reply takes.
 import ./commands { objection }
 import ./cycle { Leg }
-import ./exchange { Exchange, MatchId }
+import ./exchange { Exchange, has_terms, MatchId }
 import ./limits { Breach }
-import ./possible { pair_of }
+import ./offer { PairTerms }
 import ./protocol { Command }
 import ./slot { Name }
 import ./view { OwnOffer, OwnSlot, PendingLeg, ShownLeg }
@@ -78,7 +78,7 @@ proof fn listings_decide(one: Exchange, other: Exchange, carrier: Str, command: 
         slot_is_shown(one, other, carrier, pair.departure)
       }
     }
-    :post_pair(pair) => {
+    :post_pair(PairTerms { pair, .. }) => {
       slot_is_shown(one, other, carrier, pair.arrival)
       slot_is_shown(other, one, carrier, pair.arrival)
       slot_is_shown(one, other, carrier, pair.departure)
@@ -98,8 +98,9 @@ proof fn slot_is_shown(one: Exchange, other: Exchange, carrier: Str, name: Name)
   require view.trades(one, carrier) == view.trades(other, carrier)
   claim if one.holds(carrier, name) {
     other.airport.slots.get(name) == one.airport.slots.get(name)
-      and (other.offers.has(name) or not one.offers.has(name))
-      and (pair_of(other.offers, name) == pair_of(one.offers, name) or not one.offers.has(name))
+      and (if one.offers.get(name) is some(offer) {
+        has_terms(other.offers, name, offer.window, offer.pair)
+      })
       and (other.airport.traded.has(name) or not one.airport.traded.has(name))
   }
 
@@ -107,8 +108,12 @@ proof fn slot_is_shown(one: Exchange, other: Exchange, carrier: Str, name: Name)
   if slot.carrier != carrier { return }
   prove view.slots(other, carrier).has(OwnSlot { name, slot })
   if one.offers.get(name) is some(offer) {
-    prove view.offers(other, carrier)
-      .has(OwnOffer { slot: name, window: offer.window, pair: offer.pair })
+    own: OwnOffer = match offer.pair {
+      some(pair) => :pair(pair.terms_in(one.offers))
+      none => :single(name, offer.window)
+    }
+
+    prove view.offers(other, carrier).has(own)
   }
 
   if not one.airport.traded.has(name) { return }

@@ -1,6 +1,6 @@
 // Parses the lines that carriers send. README.md lists the commands.
 import ./exchange { MatchId }
-import ./offer { Pair, Window }
+import ./offer { Pair, PairTerms, Window }
 import ./rejection { Rejection }
 import ./slot { Hour, Name }
 
@@ -10,7 +10,7 @@ pub type Command =
   | list_matches
   | list_trades
   | post(slot: Name, window: Window)
-  | post_pair(Pair)
+  | post_pair(PairTerms)
   | amend(slot: Name, window: Window)
   | withdraw(slot: Name)
   | confirm(id: MatchId)
@@ -29,12 +29,14 @@ pub fn parse_command(line: [u8]) -> Command {
     ["TRADES"] => :list_trades
     ["OFFER", slot, first, last] => :post(parse_name(slot), parse_window(first, last))
     ["PAIR", arrival, first, last, departure, departure_first, departure_last, ground] =>
-      :post_pair(Pair {
-        arrival: parse_name(arrival),
+      :post_pair(PairTerms {
+        pair: Pair {
+          arrival: parse_name(arrival),
+          departure: parse_name(departure),
+          ground: parse_hour(ground),
+        },
         arrival_window: parse_window(first, last),
-        departure: parse_name(departure),
         departure_window: parse_window(departure_first, departure_last),
-        ground: parse_hour(ground),
       })
     ["AMEND", slot, first, last] => :amend(parse_name(slot), parse_window(first, last))
     ["WITHDRAW", slot] => :withdraw(parse_name(slot))

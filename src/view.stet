@@ -1,12 +1,12 @@
 // What a carrier may see of the exchange. A listing is worded from these rows alone.
 import ./cycle { Leg }
-import ./exchange { Exchange, has_terms, MatchId, Trade }
-import ./offer { Pair, Window }
+import ./exchange { Exchange, has_pair_terms, has_terms, MatchId, Trade }
+import ./offer { PairTerms, Window }
 import ./slot { Hour, Name, Slot }
 
 pub data OwnSlot { name: Name, slot: Slot }
 
-pub data OwnOffer { slot: Name, window: Window, pair: Pair? }
+pub type OwnOffer = single(slot: Name, window: Window) | pair(PairTerms)
 
 // One leg of a match that names the carrier. The hour is that of the slot that's received.
 pub data ShownLeg { id: MatchId, carrier: Name, gives: Name, gets: Name, hour: Hour }
@@ -28,17 +28,20 @@ pub fn slots(exchange: Exchange, carrier: Str) -> List<OwnSlot> {
 pub fn offers(exchange: Exchange, carrier: Str) -> List<OwnOffer> {
   // It's shown all of its own offers, and no others.
   claim every row: OwnOffer {
-    result.has(row)
-      == (has_terms(exchange.offers, row.slot, row.window, row.pair)
-        and exchange.holds(carrier, row.slot))
+    result.has(row) == match row {
+      :single(slot, window) =>
+        has_terms(exchange.offers, slot, window, none) and exchange.holds(carrier, slot)
+      :pair(terms) =>
+        has_pair_terms(exchange.offers, terms) and exchange.holds(carrier, terms.pair.arrival)
+    }
   }
 
   exchange.offers.filter_map((slot, offer) => {
-    if exchange.holds(carrier, slot) {
-      OwnOffer { slot, window: offer.window, pair: offer.pair }
-    } else {
-      none
-    }
+    if not exchange.holds(carrier, slot) { return none }
+    pair = offer.pair else return OwnOffer.single(slot, offer.window)
+
+    // A pair has one row, in its arrival's place.
+    if slot == pair.arrival { OwnOffer.pair(pair.terms_in(exchange.offers)) } else { none }
   })
 }
 

@@ -193,7 +193,8 @@ pub fn Exchange.confirm(edit self, carrier: Str, id: MatchId) -> Outcome {
   // departure in their place, with its ground time between them.
   claim every name, offer in old @offers {
     if offer.pair is some(pair) and @airport.traded.has(name) {
-      is_committed and has_turned_around(old @airport, @airport, (old @matches)[id].swap, pair)
+      is_committed
+        and has_turned_around(old @airport, @airport, old @offers, (old @matches)[id].swap, pair)
     }
   }
 
@@ -238,7 +239,7 @@ fn Exchange.commit(edit self, id: MatchId) -> Outcome {
   claim every name, offer in old @offers {
     if offer.pair is some(pair) and @airport.traded.has(name) {
       result is :committed
-        and has_turned_around(old @airport, @airport, (old @matches)[id].swap, pair)
+        and has_turned_around(old @airport, @airport, old @offers, (old @matches)[id].swap, pair)
     }
   }
 

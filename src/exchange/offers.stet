@@ -27,33 +27,33 @@ pub fn Exchange.post(edit self, carrier: Str, slot: Name, window: Window) {
   @propose_matches([slot])
 }
 
-pub fn Exchange.post_pair(edit self, carrier: Str, pair: Pair) {
+pub fn Exchange.post_pair(edit self, carrier: Str, terms: PairTerms) {
   // A valid pair is always accepted.
-  claim succeeds == ((old self).objection_to_pair(carrier, pair) is none)
-  claim if fails Rejection(reason) { (old self).objection_to_pair(carrier, pair) == reason }
+  claim succeeds == ((old self).objection_to_pair(carrier, terms) is none)
+  claim if fails Rejection(reason) { (old self).objection_to_pair(carrier, terms) == reason }
   claim if fails { identical(self, old self) }
   claim if succeeds {
-    has_terms(@offers, pair.arrival, pair.arrival_window, pair)
-      and has_terms(@offers, pair.departure, pair.departure_window, pair)
-      and @offers[pair.arrival].refused.is_empty()
-      and @offers[pair.departure].refused.is_empty()
+    has_pair_terms(@offers, terms)
+      and @offers[terms.pair.arrival].refused.is_empty()
+      and @offers[terms.pair.departure].refused.is_empty()
   }
 
   claim every other: Name {
-    pair.has(other) or @offers.get(other) == (old @offers).get(other)
+    terms.pair.has(other) or @offers.get(other) == (old @offers).get(other)
   }
 
   claim every id, pending in old @matches { @matches.get(id) == pending }
 
-  @check_new_offer(carrier, pair.arrival, pair.arrival_window)
-  @check_new_offer(carrier, pair.departure, pair.departure_window)
+  PairTerms { pair, arrival_window, departure_window } = terms
+  @check_new_offer(carrier, pair.arrival, arrival_window)
+  @check_new_offer(carrier, pair.departure, departure_window)
   (arrival, departure) = (@airport.slots[pair.arrival], @airport.slots[pair.departure])
   if arrival.kind != :arrival or departure.kind != :departure { fail Rejection.wrong_kind }
-  @check_ground_time(pair)
+  @check_ground_time(terms)
 
   proof @has_whole_offers()
-  @offers[pair.arrival] = Offer { window: pair.arrival_window, pair }
-  @offers[pair.departure] = Offer { window: pair.departure_window, pair }
+  @offers[pair.arrival] = Offer { window: arrival_window, pair }
+  @offers[pair.departure] = Offer { window: departure_window, pair }
   proof stay_valid(old self, @airport, @offers, @matches)
   proof stays_settled(old self, self, [pair.arrival, pair.departure])
   @propose_matches([pair.arrival, pair.departure])
@@ -86,7 +86,9 @@ pub fn Exchange.amend(edit self, carrier: Str, slot: Name, window: Window) {
 
   @check_own_offer(carrier, slot)
   @check_window(slot, window)
-  if @offers[slot].pair is some(pair) { @check_ground_time(pair.with_window(slot, window)) }
+  if @offers[slot].pair is some(pair) {
+    @check_ground_time(pair.terms_in(@offers).with_window(slot, window))
+  }
 
   proof @has_whole_offers()
   outside = @match_giving(slot, gets => {
@@ -94,11 +96,11 @@ pub fn Exchange.amend(edit self, carrier: Str, slot: Name, window: Window) {
   })
 
   freed = end_match(edit @matches, outside)
-  amended = set_window(edit @offers, slot, window)
+  @offers[slot].window = window  // It stays where it is, since its place is its age.
   proof amendment_keeps_pairs_whole(old self, @offers, slot, window)
   proof amendment_keeps_matches_valid(old self, @offers, @matches, slot, window)
 
-  starts = amended + freed
+  starts = freed + [slot]
   proof stays_settled(old self, self, starts)
   @propose_matches(starts)
 }
@@ -142,31 +144,6 @@ pub fn Exchange.withdraw(edit self, carrier: Str, slot: Name) {
   @propose_matches(freed)
 }
 
-// Returns the slots of the offer. Each is edited where it is, since its place is its age.
-fn set_window(edit offers: Map<Name, Offer>, slot: Name, window: Window) -> List<Name> {
-  proved require offers.has(slot)
-  proved require every name, offer in offers {
-    if offer.pair is some(pair) {
-      pair.has(name)
-        and pair.arrival != pair.departure
-        and pair_of(offers, pair.arrival) == pair
-        and pair_of(offers, pair.departure) == pair
-    }
-  }
-
-  claim offers.keys() == (old offers).keys()
-  claim is_amended(old offers, offers, slot, window)
-  claim every name: Name {
-    result.has(name) or identical(offers.get(name), (old offers).get(name))
-  }
-
-  offers[slot].window = window
-  pair = (offers[slot].pair else return [slot]).with_window(slot, window)
-  offers[pair.arrival].pair = pair
-  offers[pair.departure].pair = pair
-  [pair.arrival, pair.departure]
-}
-
 // ## Checks
 
 fn Exchange.check_new_offer(self, carrier: Str, slot: Name, window: Window) {
@@ -187,9 +164,9 @@ fn Exchange.check_window(self, slot: Name, window: Window) {
   if window.first == window.last == @airport.slots[slot].hour { fail Rejection.same_hour }
 }
 
-fn Exchange.check_ground_time(self, pair: Pair) {
-  proved require @airport.slots.has(pair.arrival) and @airport.slots.has(pair.departure)
+fn Exchange.check_ground_time(self, terms: PairTerms) {
+  proved require @airport.slots.has(terms.pair.arrival) and @airport.slots.has(terms.pair.departure)
 
-  (arrival, departure) = (@airport.slots[pair.arrival], @airport.slots[pair.departure])
-  if not pair.can_leave_ground_time(arrival.hour, departure.hour) { fail Rejection.no_ground_time }
+  (arrival, departure) = (@airport.slots[terms.pair.arrival], @airport.slots[terms.pair.departure])
+  if not terms.can_leave_ground_time(arrival.hour, departure.hour) { fail Rejection.no_ground_time }
 }

@@ -22,6 +22,11 @@ pub spec fn has_terms(offers: Map<Name, Offer>, slot: Name, window: Window, pair
   offers.get(slot) is some(offer) and offer.window == window and offer.pair == pair
 }
 
+pub spec fn has_pair_terms(offers: Map<Name, Offer>, terms: PairTerms) -> Bool {
+  has_terms(offers, terms.pair.arrival, terms.arrival_window, terms.pair)
+    and has_terms(offers, terms.pair.departure, terms.departure_window, terms.pair)
+}
+
 // The two slots are the same, or are offered as a pair.
 pub spec fn Exchange.are_one_offer(self, slot: Name, other: Name) -> Bool {
   other == slot
@@ -56,12 +61,13 @@ pub spec fn Exchange.objection_to(self, carrier: Str, slot: Name, window: Window
 }
 
 // Why the pair has to be rejected, or none if it's valid.
-pub spec fn Exchange.objection_to_pair(self, carrier: Str, pair: Pair) -> Rejection? {
-  if @objection_to(carrier, pair.arrival, pair.arrival_window) is some(reason) { return reason }
-  if @objection_to(carrier, pair.departure, pair.departure_window) is some(reason) { return reason }
+pub spec fn Exchange.objection_to_pair(self, carrier: Str, terms: PairTerms) -> Rejection? {
+  PairTerms { pair, arrival_window, departure_window } = terms
+  if @objection_to(carrier, pair.arrival, arrival_window) is some(reason) { return reason }
+  if @objection_to(carrier, pair.departure, departure_window) is some(reason) { return reason }
   (arrival, departure) = (@airport.slots[pair.arrival], @airport.slots[pair.departure])
   if arrival.kind != :arrival or departure.kind != :departure { return :wrong_kind }
-  if pair.allows_ground_time(arrival.hour, departure.hour) { none } else { :no_ground_time }
+  if terms.allows_ground_time(arrival.hour, departure.hour) { none } else { :no_ground_time }
 }
 
 // Why the amendment has to be rejected, or none if it's valid.
@@ -75,9 +81,17 @@ pub spec fn Exchange.objection_to_amending(
   if held.carrier != carrier { return :not_your_slot }
   offer = @offers.get(slot) else return :no_such_offer
   if every hour in window.first..=window.last { hour == held.hour } { return :same_hour }
-  pair = try amended_pair(offer.pair, slot, window)
+  pair = try offer.pair
+
+  // This doesn't call `with_window`, so that a slip there can't change the claims along with it.
+  terms = PairTerms {
+    pair,
+    arrival_window: if slot == pair.arrival { window } else { @offers[pair.arrival].window },
+    departure_window: if slot == pair.departure { window } else { @offers[pair.departure].window },
+  }
+
   (arrival, departure) = (@airport.slots[pair.arrival], @airport.slots[pair.departure])
-  if pair.allows_ground_time(arrival.hour, departure.hour) { none } else { :no_ground_time }
+  if terms.allows_ground_time(arrival.hour, departure.hour) { none } else { :no_ground_time }
 }
 
 // A pending match has this id, and the carrier holds one of its slots.
@@ -98,17 +112,7 @@ pub spec fn is_amended(
     after.get(name) is some(now)
       and identical(now.refused, was.refused)
       and now.window == (if name == slot { window } else { was.window })
-      and now.pair == amended_pair(was.pair, slot, window)
-  }
-}
-
-// This doesn't call `Pair.with_window`, so that a slip there can't change the claims along with it.
-spec fn amended_pair(pair: Pair?, slot: Name, window: Window) -> Pair? {
-  was = try pair
-  Pair {
-    ..was,
-    arrival_window: if slot == was.arrival { window } else { was.arrival_window },
-    departure_window: if slot == was.departure { window } else { was.departure_window },
+      and now.pair == was.pair
   }
 }
 
@@ -129,7 +133,13 @@ pub spec fn Exchange.waits_only_for(self, carrier: Str, pending: Match) -> Bool 
 }
 
 // The swap has moved both of the pair's flights, to hours that it asked for.
-spec fn has_turned_around(before: Airport, after: Airport, swap: Swap, pair: Pair) -> Bool {
+spec fn has_turned_around(
+  before: Airport,
+  after: Airport,
+  offers: Map<Name, Offer>,
+  swap: Swap,
+  pair: Pair,
+) -> Bool {
   any landing in swap.legs() {
     any takeoff in swap.legs() {
       landing.gives == pair.arrival
@@ -138,11 +148,15 @@ spec fn has_turned_around(before: Airport, after: Airport, swap: Swap, pair: Pai
         and after.slots.get(takeoff.gets) is some(departure)
         and before.slots.get(pair.arrival)?.carrier == arrival.carrier
         and departure.carrier == arrival.carrier
-        and pair.arrival_window.first <= arrival.hour <= pair.arrival_window.last
-        and pair.departure_window.first <= departure.hour <= pair.departure_window.last
+        and asks_for(offers, pair.arrival, arrival.hour)
+        and asks_for(offers, pair.departure, departure.hour)
         and arrival.hour + pair.ground <= departure.hour
     }
   }
+}
+
+spec fn asks_for(offers: Map<Name, Offer>, slot: Name, hour: Hour) -> Bool {
+  offers.get(slot) is some(offer) and offer.window.first <= hour <= offer.window.last
 }
 
 // Every leg of every trade has moved its flight, and the other slots are as they were at the start.

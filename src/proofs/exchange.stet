@@ -135,11 +135,15 @@ proof fn turns_around(before: Airport, after: Airport, offers: Map<Name, Offer>,
   require has_whole_pairs(before, offers) and airport.is_swap(before, after, swap)
   require suits_everyone(before, offers, swap) and keeps_pairs(before, offers, swap)
   claim every name, offer in offers {
-    if offer.pair is some(pair) and swap.has(name) { has_turned_around(before, after, swap, pair) }
+    if offer.pair is some(pair) and swap.has(name) {
+      has_turned_around(before, after, offers, swap, pair)
+    }
   }
 
   prove every name, offer in offers {
-    if offer.pair is some(pair) and swap.has(name) { has_turned_around(before, after, swap, pair) }
+    if offer.pair is some(pair) and swap.has(name) {
+      has_turned_around(before, after, offers, swap, pair)
+    }
   } by {
     pair = offer.pair else never
     prove pair_of(offers, name) == pair
@@ -178,8 +182,7 @@ spec fn Exchange.has_seen_to(self, swap: Swap, starts: [Name]) -> Bool {
 // Closing whole offers leaves the other pairs whole, if their slots stay as they were.
 proof fn pairs_stay_whole(before: Exchange, airport: Airport, offers: Map<Name, Offer>) {
   require every name, offer in offers {
-    before.offers.get(name)?.window == offer.window
-      and pair_of(before.offers, name) == offer.pair
+    pair_of(before.offers, name) == offer.pair
       and airport.slots.get(name) == before.airport.slots.get(name)
   }
 
@@ -295,9 +298,7 @@ proof fn refusal_keeps_pairs_whole(before: Exchange, offers: Map<Name, Offer>, l
   require has_turned_down(before.offers, offers, legs)
   claim has_whole_pairs(before.airport, offers)
 
-  prove every name, offer in offers {
-    before.offers.get(name)?.window == offer.window and pair_of(before.offers, name) == offer.pair
-  }
+  prove every name, offer in offers { pair_of(before.offers, name) == offer.pair }
 }
 
 // A refusal leaves a match valid, unless that has one of the legs that were turned down.
@@ -362,7 +363,6 @@ proof fn trades_stay_apart(
     or (new.size == 2 and every name in new[1].cycle.slots { not new[0].cycle.slots.has(name) })
 }
 
-// An amendment gives both slots of a pair the same new terms.
 proof fn amendment_keeps_pairs_whole(
   before: Exchange,
   offers: Map<Name, Offer>,
