@@ -1,8 +1,6 @@
 // Carries out a carrier's command, and words the reply.
 import ./airport
-import ./exchange {
-  Exchange, has_pair_terms, has_terms, is_amended, MatchId, moves_outside, trades_of,
-}
+import ./exchange { Exchange, has_pair_terms, has_terms, is_amended, MatchId, moves_outside, Trade }
 import ./limits { Breach }
 import ./offer { PairTerms, Window }
 import ./protocol { Command }
@@ -146,7 +144,7 @@ spec fn reports_confirmation(
   } else if before.airport.has_room_for(pending.swap) {
     reply == "OK committed"
       and airport.is_swap(before.airport, after.airport, pending.swap)
-      and after.trades == before.trades + trades_of(id, pending.swap)
+      and after.trades == before.trades + [Trade { id, swap: pending.swap }]
   } else {
     (any breach: Breach {
       reply == "OK canceled {breach}" and before.airport.is_first_breach(pending.swap, breach)

@@ -9,7 +9,7 @@ import ./possible { has_whole_pairs, is_allowed, keeps_pairs, pair_of, suits_eve
 import ./rejection { Rejection }
 import ./search
 import ./slot { Hour, Name, Slot }
-import ./swap { are_apart, Swap }
+import ./swap { are_apart, has_cycles_apart, Swap }
 
 part exchange/offers, exchange/answers, exchange/matching, exchange/resuming
 part exchange/terms, proofs/exchange
@@ -19,8 +19,8 @@ pub type MatchId = Int
 // A swap that has been proposed to its carriers, and the slots whose holders have agreed to it.
 pub data Match { swap: Swap, confirmed: Set<Name> = Set() }
 
-// A cycle that was committed. A match with pairs leaves two, one after the other, under its id.
-pub data Trade { id: MatchId, cycle: Cycle }
+// A match that was committed.
+pub data Trade { id: MatchId, swap: Swap }
 
 // What a confirmation led to.
 pub type Outcome = waiting | committed | canceled(Breach)
@@ -57,6 +57,9 @@ pub type Exchange {
   // An id is never used again, so a late answer to one match can't be taken for another's.
   claim every id, _ in @matches { id <= @last_match_id }
   claim every trade in @trades { trade.id <= @last_match_id and not @matches.has(trade.id) }
+  claim every i, trade in @trades {
+    every earlier in @trades[..i] { trade.id != earlier.id }
+  }
   claim every method {
     @last_match_id >= old @last_match_id
       and every id, _ in @matches { (old @matches).has(id) or id > old @last_match_id }
@@ -81,19 +84,18 @@ pub type Exchange {
     if (old self).is_settled() { @is_settled() }
   }
 
-  // No slot is in two committed cycles.
+  // No slot is in two committed cycles, whether of one trade or of two.
   claim every trade in @trades {
-    every name in trade.cycle.slots { @airport.traded.has(name) }
+    every name in trade.swap.slots() { @airport.traded.has(name) }
   }
+  claim every trade in @trades { has_cycles_apart(trade.swap) }
   claim every i, trade in @trades {
-    every earlier in @trades[..i] {
-      every name in trade.cycle.slots { not earlier.cycle.slots.has(name) }
-    }
+    every earlier in @trades[..i] { are_apart(trade.swap, earlier.swap) }
   }
 
-  // Only a committed cycle marks a slot as traded.
+  // Only a trade marks a slot as traded.
   claim every name in @airport.traded {
-    any trade in @trades { trade.cycle.slots.has(name) }
+    any trade in @trades { trade.swap.has(name) }
   }
 
   // The limits stay as the schedule set them.

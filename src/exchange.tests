@@ -562,8 +562,9 @@ fn check_session(
     trial.play(60, action => action.trading, stressed, edit tally)
   }
 
-  tally.twos += trial.exchange.trades.count(trade => trade.cycle.slots.size == 2)
-  tally.threes += trial.exchange.trades.count(trade => trade.cycle.slots.size == 3)
+  cycles = trial.exchange.trades.flat_map(trade => trade.swap.cycles())
+  tally.twos += cycles.count(cycle => cycle.slots.size == 2)
+  tally.threes += cycles.count(cycle => cycle.slots.size == 3)
 }
 
 fn Trial.restart(edit self, schedule: Schedule) {
@@ -734,7 +735,8 @@ test "the exchange agrees with the model when slots are refused by name" (seed: 
 // ## Restarts
 
 fn resume_example(cycles: [List<Name>], last_match_id: MatchId = 2) -> Exchange? {
-  trades = List.filled_by(cycles.size, i => Trade { id: i + 1, cycle: Cycle { slots: cycles[i] } })
+  trades =
+    List.filled_by(cycles.size, i => Trade { id: i + 1, swap: :single(Cycle { slots: cycles[i] }) })
   Exchange.resume(fixtures.example_airport(), trades, last_match_id)
 }
 

@@ -31,21 +31,22 @@ fn answer(edit session: Session, request: Request) -> Text {
 
   earlier_trades = session.exchange.trades.size
   reply = session.run(request.carrier, request.command)
-  for legs in traded_matches(session.exchange, earlier_trades) { Log.line("committed {legs}") }
+  for legs in trade_lines(session.exchange, earlier_trades) { Log.line("committed {legs}") }
   reply
 }
 
 // A crash may have come between a commit's save and its line, so each run logs them all again.
 pub fn log_standing_trades(exchange: Exchange) {
-  for legs in traded_matches(exchange, 0) { Log.line("standing {legs}") }
+  for legs in trade_lines(exchange, 0) { Log.line("standing {legs}") }
 }
 
-// Words each match that was committed after the earlier trades. Its cycles are next to each other.
-fn traded_matches(exchange: Exchange, earlier_trades: Size) -> List<Text> {
+// Words each trade after the earlier ones.
+fn trade_lines(exchange: Exchange, earlier_trades: Size) -> List<Text> {
   proved require earlier_trades <= exchange.trades.size
 
-  legs = exchange.trades[earlier_trades..].flat_map(trade => view.legs_of_trade(exchange, trade))
-  legs.chunks_by(leg => leg.id).map(own => own.map(commands.leg_line).join(", "))
+  exchange.trades[earlier_trades..].map(trade => {
+    view.legs_of_trade(exchange, trade).map(commands.leg_line).join(", ")
+  })
 }
 
 // Returns the owner's reply, or none if the server is stopping or overloaded. A carrier has one

@@ -117,8 +117,9 @@ proof fn slot_is_shown(one: Exchange, other: Exchange, carrier: Str, name: Name)
   }
 
   if not one.airport.traded.has(name) { return }
-  trade = one.trades.first_where(each => each.cycle.slots.has(name)) else never
-  leg = trade.cycle.legs().first_where(each => each.gets == name) else never
+  trade = one.trades.first_where(each => each.swap.has(name)) else never
+  trade.swap.legs_have_its_slots()
+  leg = trade.swap.legs().first_where(each => each.gets == name) else never
   row = ShownLeg {
     id: trade.id,
     carrier: slot.carrier,

@@ -10,7 +10,7 @@ import ./commands
 import ./exchange { Exchange, is_after, stays_after }
 import ./protocol { Command }
 import ./schedule { Schedule }
-import ./snapshot { Snapshot }
+import ./snapshot { as_saved, Snapshot }
 
 const file_name = "session"
 
@@ -26,11 +26,11 @@ pub type Session {
   lock: io.Lock,  // Keeps other servers out of the folder.
 }
   // Every trade has been saved, and a restart would begin above every id that has been used.
-  claim @saved.trades == @exchange.trades
+  claim @saved.cycles == as_saved(@exchange.trades)
   claim @saved.highest_id >= @exchange.last_match_id
 
   // What's saved says who holds each slot, and what the limits are.
-  claim is_after(@saved.schedule.slots, @saved.trades, @exchange.airport)
+  claim is_after(@saved.schedule.slots, @exchange.trades, @exchange.airport)
   claim @saved.schedule.sets_limits_of(@exchange.airport)
 
 // Resumes the folder's session, or begins one if `is_new`.
@@ -88,7 +88,7 @@ pub fn Session.open(path: Path, schedule: Schedule, is_new: Bool) -> Session {
   }
 
   start = saved.schedule.to_airport()
-  exchange = Exchange.resume(start, saved.trades, saved.highest_id) else fail unreadable(folder)
+  exchange = Exchange.resume(start, saved.trades(), saved.highest_id) else fail unreadable(folder)
 
   // The last run may have ended partway through a save, which a power cut could still undo.
   save(path, folder, saved)
@@ -103,7 +103,7 @@ pub fn Session.run(edit self, carrier: Str, command: Command) -> Text {
 
   // No save drops or changes a trade, or the schedule.
   claim before save(_, _, written) {
-    written.trades.starts_with(old @saved.trades)
+    written.cycles.starts_with(old @saved.cycles)
       and identical(written.schedule, old @saved.schedule)
   }
 
@@ -113,16 +113,16 @@ pub fn Session.run(edit self, carrier: Str, command: Command) -> Text {
     (old @exchange.matches).has(id) or id > old @exchange.last_match_id
   }
 
+  earlier_trades = @exchange.trades.size
   reply = commands.run(edit @exchange, carrier, command)
   if command is :confirm(id) {
     proof stays_after(@saved.schedule.slots, old @exchange, @exchange, id)
   }
 
-  if @exchange.trades.size == @saved.trades.size and @exchange.last_match_id <= @saved.highest_id {
-    return reply
-  }
+  new_trade = @exchange.trades.get(earlier_trades)
+  if new_trade is none and @exchange.last_match_id <= @saved.highest_id { return reply }
 
-  @saved.trades = @exchange.trades
+  if new_trade is some(trade) { @saved.add(trade) }
   @saved.highest_id = @exchange.last_match_id.checked_add(spare_ids) else panic("no ids are left")
   save(@path, @folder, @saved) catch e {
     // Nobody knows whether it was saved, so no reply could be trusted until a restart.
@@ -133,7 +133,7 @@ pub fn Session.run(edit self, carrier: Str, command: Command) -> Text {
   reply
 }
 
-fn new_snapshot(schedule: Schedule) -> Snapshot { Snapshot { schedule, trades: [], highest_id: 0 } }
+fn new_snapshot(schedule: Schedule) -> Snapshot { Snapshot { schedule, cycles: [], highest_id: 0 } }
 
 // Returns none if nothing has been saved in the folder.
 fn load(folder: io.Folder) -> Snapshot? {

@@ -1,9 +1,8 @@
-import ./cycle { Cycle }
 import ./fixtures
 
 fn example() -> Snapshot {
-  trade = Trade { id: 1, cycle: Cycle { slots: ["A9", "A8"] } }
-  Snapshot { schedule: fixtures.example_schedule(), trades: [trade], highest_id: 1 }
+  saved = SavedCycle { id: 1, cycle: Cycle { slots: ["A9", "A8"] } }
+  Snapshot { schedule: fixtures.example_schedule(), cycles: [saved], highest_id: 1 }
 }
 
 test "a snapshot reads back, with its slots in the same order" (snapshot: Snapshot) {
@@ -21,4 +20,14 @@ test "a file that's cut short, or has any bit changed, isn't read" {
       expect decode(damaged) is none
     }
   }
+}
+
+const file_with_pairs: Str = embed "testdata/session-before-new"
+
+test "a trade with pairs is read as one, and is written as earlier programs wrote it" {
+  found = decode(file_with_pairs) else panic("it couldn't be read")
+  [trade] = found.trades() else panic("it isn't one trade")
+  var rebuilt = Snapshot { ..found, cycles: [] }
+  rebuilt.add(trade)
+  expect encode(rebuilt) == file_with_pairs
 }

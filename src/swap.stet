@@ -47,6 +47,10 @@ pub spec fn are_apart(one: Swap, other: Swap) -> Bool {
   every name: Name { not (one.has(name) and other.has(name)) }
 }
 
+pub spec fn has_cycles_apart(swap: Swap) -> Bool {
+  swap is not :paired(arrivals, departures) or are_apart(:single(arrivals), :single(departures))
+}
+
 pub proof fn Swap.legs_have_its_slots(self) {
   claim every name: Name { @slots().has(name) == @has(name) }
   claim every leg in @legs() { @has(leg.gives) and @has(leg.gets) }

@@ -71,34 +71,27 @@ pub fn matches(exchange: Exchange, carrier: Str) -> List<PendingLeg> {
 pub fn trades(exchange: Exchange, carrier: Str) -> List<ShownLeg> {
   // It's shown every leg of the committed matches in which it got a slot, and no others.
   claim every row: ShownLeg {
-    result.has(row)
-      == (has_traded_in(exchange, carrier, row.id)
-        and any trade in exchange.trades { is_traded(exchange, trade, row) })
+    result.has(row) == any trade in exchange.trades {
+      trade.swap.slots().any(name => exchange.holds(carrier, name))
+        and is_traded(exchange, trade, row)
+    }
   }
-
-  // The carrier may be in only one of a match's cycles.
-  own_ids = Set.of(exchange.trades.filter_map(trade => {
-    if exchange.holds_any(carrier, trade.cycle.slots) { trade.id } else { none }
-  }))
 
   var rows = List<ShownLeg>()
   for at, trade in exchange.trades {
     invariant every row: ShownLeg {
-      rows.has(row)
-        == (own_ids.has(row.id)
-          and any done in exchange.trades[..at] { is_traded(exchange, done, row) })
+      rows.has(row) == any done in exchange.trades[..at] {
+        done.swap.slots().any(name => exchange.holds(carrier, name))
+          and is_traded(exchange, done, row)
+      }
     }
 
-    if own_ids.has(trade.id) { rows.append(legs_of_trade(exchange, trade)) }
+    if exchange.holds_any(carrier, trade.swap.slots()) {
+      rows.append(legs_of_trade(exchange, trade))
+    }
   }
 
   rows
-}
-
-spec fn has_traded_in(exchange: Exchange, carrier: Str, id: MatchId) -> Bool {
-  any trade in exchange.trades {
-    trade.id == id and trade.cycle.slots.any(name => exchange.holds(carrier, name))
-  }
 }
 
 fn legs_of_match(exchange: Exchange, id: MatchId) -> List<PendingLeg> {
@@ -119,10 +112,10 @@ fn legs_of_match(exchange: Exchange, id: MatchId) -> List<PendingLeg> {
 
 // A slot is only traded once, so its holder is still the one that got it.
 pub fn legs_of_trade(exchange: Exchange, trade: Trade) -> List<ShownLeg> {
-  proved require every name in trade.cycle.slots { exchange.airport.slots.has(name) }
+  proved require every name in trade.swap.slots() { exchange.airport.slots.has(name) }
   claim every row: ShownLeg { result.has(row) == is_traded(exchange, trade, row) }
 
-  trade.cycle.legs().map(leg => {
+  trade.swap.legs().map(leg => {
     Leg { gives, gets } = leg
     received = exchange.airport.slots[gets]
     ShownLeg { id: trade.id, carrier: received.carrier, gives, gets, hour: received.hour }
@@ -141,7 +134,7 @@ pub spec fn is_pending(exchange: Exchange, row: PendingLeg) -> Bool {
 // The row is true of the trade.
 pub spec fn is_traded(exchange: Exchange, trade: Trade, row: ShownLeg) -> Bool {
   row.id == trade.id
-    and trade.cycle.legs().has(Leg { gives: row.gives, gets: row.gets })
+    and trade.swap.legs().has(Leg { gives: row.gives, gets: row.gets })
     and exchange.holds(row.carrier, row.gets)
     and exchange.airport.slots.get(row.gets)?.hour == row.hour
 }

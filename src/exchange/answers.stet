@@ -168,7 +168,7 @@ pub fn Exchange.confirm(edit self, carrier: Str, id: MatchId) -> Outcome {
   // **Consent.** A commit needs an open offer for every slot, and its holder's confirmation.
   claim if is_committed {
     (old @matches).get(id) is some(pending)
-      and @trades == old @trades + trades_of(id, pending.swap)
+      and @trades == old @trades + [Trade { id, swap: pending.swap }]
       and airport.is_swap(old @airport, @airport, pending.swap)
       and every name in pending.swap.slots() {
         (old @offers).has(name) and (pending.confirmed.has(name) or (old self).holds(carrier, name))
@@ -224,7 +224,7 @@ pub fn Exchange.confirm(edit self, carrier: Str, id: MatchId) -> Outcome {
 fn Exchange.commit(edit self, id: MatchId) -> Outcome {
   proved require @matches.has(id)
   claim if result is :committed {
-    @trades == old @trades + trades_of(id, (old @matches)[id].swap)
+    @trades == old @trades + [Trade { id, swap: (old @matches)[id].swap }]
       and airport.is_swap(old @airport, @airport, (old @matches)[id].swap)
   } else {
     identical(@airport, old @airport) and @trades == old @trades
@@ -269,11 +269,12 @@ fn Exchange.commit(edit self, id: MatchId) -> Outcome {
   }
 
   @offers.retain((name, _) => not swap.has(name))
-  @trades.append(trades_of(id, swap))
+  spec traded = swap
+  @trades.push(Trade { id, swap })
   proof commit_keeps_pairs_whole(old self, id, @airport, @offers)
   proof others_stay_valid(old self, id, @airport, @offers, @matches)
-  proof trades_stay_apart(old self, id, swap, @trades, @airport.traded)
-  proof turns_around(old @airport, @airport, old @offers, swap)
+  proof trades_stay_apart(old self, id, traded, @trades, @airport.traded)
+  proof turns_around(old @airport, @airport, old @offers, traded)
 
   prove every name in freed {
     @airport.slots.has(name)
@@ -291,14 +292,4 @@ fn Exchange.commit(edit self, id: MatchId) -> Outcome {
   proof stays_settled(old self, self, starts)
   @propose_matches(starts)
   :committed
-}
-
-pub fn trades_of(id: MatchId, swap: Swap) -> List<Trade> {
-  match swap {
-    :single(cycle) => [Trade { id, cycle }]
-    :paired(arrivals, departures) => [
-      Trade { id, cycle: arrivals },
-      Trade { id, cycle: departures },
-    ]
-  }
 }

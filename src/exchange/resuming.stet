@@ -24,20 +24,22 @@ pub fn Exchange.resume(start: Airport, trades: [Trade], last_match_id: MatchId) 
 
   if trades.any(trade => trade.id > last_match_id) { return none }
 
-  var now = copy start
+  var now = copy start, ids = Set<MatchId>()
   for at, trade in trades {
     invariant is_after(start.slots, trades[..at], now) and airport.has_same_limits(start, now)
     invariant at > 0 or identical(now, start)
     invariant every name: Name {
-      now.traded.has(name) == any done in trades[..at] { done.cycle.slots.has(name) }
+      now.traded.has(name) == any done in trades[..at] { done.swap.has(name) }
     }
 
     invariant every i, done in trades[..at] {
-      every earlier in trades[..i] { are_apart(:single(done.cycle), :single(earlier.cycle)) }
+      every earlier in trades[..i] { are_apart(done.swap, earlier.swap) and done.id != earlier.id }
     }
 
-    if not now.can_trade(:single(trade.cycle)) { return none }
-    now.trade(:single(trade.cycle)) catch _ { return none }
+    invariant every done in trades[..at] { has_cycles_apart(done.swap) and ids.has(done.id) }
+
+    if not ids.add(trade.id) or not now.can_trade(trade.swap) { return none }
+    now.trade(trade.swap) catch _ { return none }
   }
 
   Exchange { airport: now, trades, last_match_id }

@@ -161,13 +161,13 @@ spec fn asks_for(offers: Map<Name, Offer>, slot: Name, hour: Hour) -> Bool {
 
 // Every leg of every trade has moved its flight, and the other slots are as they were at the start.
 pub spec fn is_after(start: Map<Name, Slot>, trades: [Trade], now: Airport) -> Bool {
-  (every trade in trades { has_moved(start, now.slots, trade.cycle) }) and every name: Name {
+  (every trade in trades { has_moved(start, now.slots, trade.swap) }) and every name: Name {
     now.traded.has(name) or now.slots.get(name) == start.get(name)
   }
 }
 
-spec fn has_moved(start: Map<Name, Slot>, now: Map<Name, Slot>, cycle: Cycle) -> Bool {
-  every leg in cycle.legs() {
+spec fn has_moved(start: Map<Name, Slot>, now: Map<Name, Slot>, swap: Swap) -> Bool {
+  every leg in swap.legs() {
     start.get(leg.gives) is some(given)
       and start.get(leg.gets) is some(received)
       and now.get(leg.gets) == Slot { ..received, carrier: given.carrier, terminal: given.terminal }

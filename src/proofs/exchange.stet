@@ -205,18 +205,18 @@ proof fn Exchange.pairs_are_apart(self, slot: Name) {
   }
 }
 
-// A commit's trades account for every slot that it moved.
+// A commit's trade accounts for every slot that it moved.
 pub proof fn stays_after(start: Map<Name, Slot>, before: Exchange, after: Exchange, id: MatchId) {
   require is_after(start, before.trades, before.airport)
   claim if before.matches.get(id) is some(pending)
-      and after.trades == before.trades + trades_of(id, pending.swap)
+      and after.trades == before.trades + [Trade { id, swap: pending.swap }]
       and airport.is_swap(before.airport, after.airport, pending.swap) {
     is_after(start, after.trades, after.airport)
   }
 
   proposed = before.matches.get(id) else return
   swap = proposed.swap
-  if after.trades != before.trades + trades_of(id, swap)
+  if after.trades != before.trades + [Trade { id, swap }]
       or not airport.is_swap(before.airport, after.airport, swap) {
     return
   }
@@ -229,9 +229,9 @@ pub proof fn stays_after(start: Map<Name, Slot>, before: Exchange, after: Exchan
     }
   }
 
-  prove every trade in before.trades { has_moved(start, after.airport.slots, trade.cycle) }
+  prove every trade in before.trades { has_moved(start, after.airport.slots, trade.swap) }
 
-  prove every trade in trades_of(id, swap) { after.trades.has(trade) }
+  prove after.trades.has(Trade { id, swap })
   prove every name: Name {
     if swap.has(name) or before.airport.traded.has(name) { after.airport.traded.has(name) }
   }
@@ -326,7 +326,7 @@ proof fn refusal_keeps_matches_valid(
   }
 }
 
-// With a commit's trades, no slot is in two, and the slots in them are just those that are traded.
+// With a commit's trade, no slot is in two, and the slots in them are just those that are traded.
 proof fn trades_stay_apart(
   before: Exchange,
   id: MatchId,
@@ -334,33 +334,25 @@ proof fn trades_stay_apart(
   trades: [Trade],
   traded: Set<Name>,
 ) {
-  require before.airport.can_trade(swap) and trades == before.trades + trades_of(id, swap)
+  require before.airport.can_trade(swap) and trades == before.trades + [Trade { id, swap }]
   require every name: Name {
     traded.has(name) == (before.airport.traded.has(name) or swap.has(name))
   }
 
   claim every trade in trades {
-    every name in trade.cycle.slots { traded.has(name) }
+    every name in trade.swap.slots() { traded.has(name) }
   }
 
   claim every name in traded {
-    any trade in trades { trade.cycle.slots.has(name) }
+    any trade in trades { trade.swap.has(name) }
   }
 
+  claim every trade in trades { has_cycles_apart(trade.swap) }
   claim every i, trade in trades {
-    every earlier in trades[..i] {
-      every name in trade.cycle.slots { not earlier.cycle.slots.has(name) }
-    }
-  }
-
-  new = trades_of(id, swap)
-  prove every name: Name {
-    swap.has(name) == any trade in new { trade.cycle.slots.has(name) }
+    every earlier in trades[..i] { are_apart(trade.swap, earlier.swap) }
   }
 
   prove every name: Name { not (swap.has(name) and before.airport.traded.has(name)) }
-  prove new.size == 1
-    or (new.size == 2 and every name in new[1].cycle.slots { not new[0].cycle.slots.has(name) })
 }
 
 proof fn amendment_keeps_pairs_whole(
