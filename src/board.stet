@@ -6,7 +6,7 @@
 // long. So this only loops over two of the pairs, and finds the other offers in bit sets.
 import bitset { BitSet }
 import ./bits { first_in_all, select }
-import ./graph { Graph, Reach, Route, Stops }
+import ./graph { Graph, Reach, Route, Stops, Way }
 import ./slot { Hour, hours_per_day }
 
 part proofs/board
@@ -187,27 +187,8 @@ fn Board.best_plan(self, pair: Size, legs: Int, taken: BitSet) -> Plan? {
   linked.retain_all(pairs)
   others = linked.list()
 
-  // In four legs, two pairs leave no room for a single offer.
-  stops = if legs == 4 or others.is_empty() { BitSet.new() } else { copy singles }
-  reach = (@arrivals.reach(pair, stops), @departures.reach(pair, stops))
-
-  var best = @with_one_pair(pair, legs, singles)
-  for at, other in others {
-    invariant if best is some(plan) { @is_plan(plan) and plan.pair == pair and plan.avoids(taken) }
-    invariant best is not none or every plan: Plan {
-      if @is_candidate(plan, pair, legs, singles) and plan.avoids(taken) {
-        @second_pair(plan) is some(second) and not others[..at].has(second)
-      }
-    }
-
-    best = older(best, @with_two_pairs(pair, other, legs, singles, reach))
-    if legs == 6 and @arrivals.targets[pair].has(other) {
-      best = older(best, @with_three_in_step(pair, other, pairs))
-      best = older(best, @with_three_opposed(pair, other, pairs))
-    }
-  }
-
-  best
+  best = older(@with_one_pair(pair, legs, singles), @with_two_pairs(pair, others, legs, singles))
+  if legs == 6 { older(best, @with_three_pairs(pair, others, pairs)) } else { best }
 }
 
 spec fn Board.has_no_plan(self, pair: Int, legs: Int, taken: BitSet) -> Bool {
@@ -257,7 +238,7 @@ fn Board.with_one_pair(self, pair: Size, legs: Int, singles: BitSet) -> Plan? {
     departures = legs - 2 - arrivals
     if departures < 1 or departures > 2 { continue }
     routes = @routes(pair, pair, Detour { arrivals, departures }, singles) else continue
-    best = older(best, Plan { pair, arrivals: routes.0, departures: routes.1 })
+    best = older(best, Plan { pair, arrivals: routes.arrivals, departures: routes.departures })
   }
 
   best
@@ -271,21 +252,47 @@ table Place | out: Stops | back: Stops {
   way_back  | 0          | 1
 }
 
-fn Board.with_two_pairs(
+data Reaches { arrivals: Reach, departures: Reach }
+
+// Searching the single offers afresh for each of the `others` would take too long. So this first
+// works out where they all lead from the pair.
+fn Board.with_two_pairs(self, pair: Size, others: [Size], legs: Int, singles: BitSet) -> Plan? {
+  proved require @pairs.has(pair) and @singles.has_all(singles)
+  proved require every other in others { @pairs.has(other) and other < pair }
+  claim @is_answer_with_two(pair, others, legs, singles, result)
+
+  if others.is_empty() { return none }
+
+  // The pairs take up four legs, so a single offer is only of use if there are more.
+  usable = if legs > 4 { copy singles } else { BitSet.new() }
+  reach = Reaches {
+    arrivals: @arrivals.reach(pair, usable),
+    departures: @departures.reach(pair, usable),
+  }
+
+  var best: Plan? = none
+  for at, other in others {
+    invariant @is_answer_with_two(pair, others[..at], legs, singles, best)
+
+    best = older(best, @with_other_pair(pair, other, legs, usable, reach))
+  }
+
+  best
+}
+
+fn Board.with_other_pair(
   self,
   pair: Size,
   other: Size,
   legs: Int,
   singles: BitSet,
-  reach: (Reach, Reach),
+  reach: Reaches,
 ) -> Plan? {
   proved require @pairs.has(pair)
     and @pairs.has(other)
     and other < pair
     and @singles.has_all(singles)
-  spec stops = if legs == 4 { BitSet.new() } else { singles }
-  proved require @arrivals.is_reach(pair, stops, reach.0)
-    and @departures.is_reach(pair, stops, reach.1)
+  proved require @are_reaches(pair, singles, reach)
   claim match result {
     some(plan) => @is_candidate(plan, pair, legs, singles) and @has_two_pairs(plan, other)
     none => every plan: Plan {
@@ -293,9 +300,9 @@ fn Board.with_two_pairs(
     }
   }
 
-  out = @best_hours(pair, other, reach.0.out, reach.1.out, other)
-  back = @best_hours(other, pair, reach.0.back, reach.1.back, other)
-  prove @are_best_hours(pair, other, stops, out) and @are_best_hours(other, pair, stops, back)
+  out = @best_hours(pair, other, :out, reach)
+  back = @best_hours(pair, other, :back, reach)
+  prove @are_best_hours(pair, other, singles, out) and @are_best_hours(other, pair, singles, back)
   var best: Plan? = none
   for i, arrival in Place.all {
     invariant match best {
@@ -335,28 +342,23 @@ fn Board.with_two_pairs(
 // no stop and with one.
 data BestHours { lands: [Size?; 2], leaves: [Size?; 2] }
 
-fn Board.best_hours(
-  self,
-  from: Size,
-  to: Size,
-  landings: [BitSet],
-  takeoffs: [BitSet],
-  other: Size,
-) -> BestHours {
-  proved require from < @grounds.size and to < @grounds.size
+fn Board.best_hours(self, pair: Size, other: Size, way: Way, reach: Reaches) -> BestHours {
+  proved require pair < @grounds.size and other < @grounds.size
   claim every singles: BitSet {
-    if @arrivals.has_stops(from, to, singles, landings, other)
-        and @departures.has_stops(from, to, singles, takeoffs, other) {
-      @are_best_hours(from, to, singles, result)
+    if @are_reaches(pair, singles, reach) {
+      match way {
+        :out => @are_best_hours(pair, other, singles, result)
+        :back => @are_best_hours(other, pair, singles, result)
+      }
     }
   }
 
+  (from, to) = if way is :out { (pair, other) } else { (other, pair) }
+  earliest = reach.arrivals.by_hour(way).find_where(reached => reached.has(other))
+  latest = reach.departures.by_hour(way).find_last_where(reached => reached.has(other))
   BestHours {
-    lands: [@arrivals.new_hour(from, to), landings.find_where(reached => reached.has(other))],
-    leaves: [
-      @departures.new_hour(from, to),
-      takeoffs.find_last_where(reached => reached.has(other)),
-    ],
+    lands: [@arrivals.new_hour(from, to), earliest],
+    leaves: [@departures.new_hour(from, to), latest],
   }
 }
 
@@ -398,17 +400,20 @@ fn Board.with_places(
   back = try @routes(other, pair, way_back, singles)
   Plan {
     pair,
-    arrivals: Route { first: out.0.first, last: back.0.last },
-    departures: Route { first: out.1.first, last: back.1.last },
+    arrivals: Route { first: out.arrivals.first, last: back.arrivals.last },
+    departures: Route { first: out.departures.first, last: back.departures.last },
   }
 }
 
+data Routes { arrivals: Route, departures: Route }
+
 // Returns a route in each cycle from one pair to the next, such that the former gets its ground
 // time. The arrivals' is the oldest that can be used, and the departures' the oldest to go with it.
-fn Board.routes(self, from: Size, to: Size, detour: Detour, singles: BitSet) -> (Route, Route)? {
+fn Board.routes(self, from: Size, to: Size, detour: Detour, singles: BitSet) -> Routes? {
   proved require from < @grounds.size and to < @grounds.size
   claim match result {
-    some((arrivals, departures)) => @are_routes(from, to, detour, singles, arrivals, departures)
+    some(Routes { arrivals, departures }) =>
+      @are_routes(from, to, detour, singles, arrivals, departures)
     none => every arrivals: Route, departures: Route {
       not @are_routes(from, to, detour, singles, arrivals, departures)
     }
@@ -436,7 +441,7 @@ fn Board.routes(self, from: Size, to: Size, detour: Detour, singles: BitSet) -> 
     late_enough = @leaving_from[lands + @grounds[from]]
     if @departures.route(from, to, detour.departures, singles, late_enough, edit dead_departures)
         is some(departures) {
-      return (arrivals, departures)
+      return Routes { arrivals, departures }
     }
 
     // No other arrival in this hour or a later one would do any better.
@@ -444,6 +449,22 @@ fn Board.routes(self, from: Size, to: Size, detour: Detour, singles: BitSet) -> 
   }
 
   none
+}
+
+fn Board.with_three_pairs(self, pair: Size, others: [Size], pairs: BitSet) -> Plan? {
+  proved require @are_older_pairs(pairs, pair) and every other in others { pairs.has(other) }
+  claim @is_answer_with_three(pair, others, pairs, result)
+
+  var best: Plan? = none
+  for at, second in others {
+    invariant @is_answer_with_three(pair, others[..at], pairs, best)
+
+    if not @arrivals.targets[pair].has(second) { continue }
+    best = older(best, @with_three_in_step(pair, second, pairs))
+    best = older(best, @with_three_opposed(pair, second, pairs))
+  }
+
+  best
 }
 
 // Each pair gets both of the next one's slots.

@@ -188,27 +188,26 @@ pub spec fn Graph.are_dead_ends(
 // that hour.
 pub data Reach { out: List<BitSet>, back: List<BitSet> }
 
-pub spec fn Graph.is_reach(self, offer: Int, singles: BitSet, reach: Reach) -> Bool {
-  every other: Int {
-    @has_stops(offer, other, singles, reach.out, other)
-      and @has_stops(other, offer, singles, reach.back, other)
-  }
+pub type Way = out | back
+
+pub fn Reach.by_hour(self, way: Way) -> [BitSet] {
+  if way is :out { @out } else { @back }
 }
 
-// Each hour that has a stop between the two offers has `other` in its set.
-pub spec fn Graph.has_stops(
-  self,
-  from: Int,
-  to: Int,
-  singles: BitSet,
-  by_hour: [BitSet],
-  other: Int,
-) -> Bool {
-  by_hour.size == hours_per_day and every stop: Int {
-    if singles.has(stop) and @leads(from, stop) and @leads(stop, to) {
-      by_hour[@hours[stop]].has(other)
+// The reach has every route from or to the offer whose one stop is in `singles`.
+pub spec fn Graph.is_reach(self, offer: Int, singles: BitSet, reach: Reach) -> Bool {
+  reach.out.size == hours_per_day
+    and reach.back.size == hours_per_day
+    and (every stop: Int, other: Int {
+      if singles.has(stop) and @leads(offer, stop) and @leads(stop, other) {
+        reach.out[@hours[stop]].has(other)
+      }
+    })
+    and every stop: Int, other: Int {
+      if singles.has(stop) and @leads(other, stop) and @leads(stop, offer) {
+        reach.back[@hours[stop]].has(other)
+      }
     }
-  }
 }
 
 pub fn Graph.reach(self, offer: Size, singles: BitSet) -> Reach {
@@ -216,12 +215,12 @@ pub fn Graph.reach(self, offer: Size, singles: BitSet) -> Reach {
   claim @is_reach(offer, singles, result)
 
   Reach {
-    out: @beyond_stops(@targets, offer, singles),
-    back: @beyond_stops(@sources, offer, singles),
+    out: @two_legs_away(@targets, offer, singles),
+    back: @two_legs_away(@sources, offer, singles),
   }
 }
 
-fn Graph.beyond_stops(self, legs: [BitSet], offer: Size, singles: BitSet) -> List<BitSet> {
+fn Graph.two_legs_away(self, legs: [BitSet], offer: Size, singles: BitSet) -> List<BitSet> {
   proved require offer < legs.size and legs.size == @hours.size
   proved require every stop: Int {
     if legs[offer].has(stop) { 0 <= stop < legs.size }
@@ -233,9 +232,9 @@ fn Graph.beyond_stops(self, legs: [BitSet], offer: Size, singles: BitSet) -> Lis
     }
   }
 
-  var stops = copy singles, by_hour = List.filled(hours_per_day, BitSet.new())
-  stops.retain_all(legs[offer])
-  listed = stops.list()
+  var adjacent = copy singles, by_hour = List.filled(hours_per_day, BitSet.new())
+  adjacent.retain_all(legs[offer])
+  listed = adjacent.list()
   for at, stop in listed {
     invariant by_hour.size == hours_per_day and every done in listed[..at] {
       every other: Int {

@@ -124,6 +124,31 @@ proof fn Board.splits_into_routes(
   }
 }
 
+// It's a candidate whose only other pair is among `others`, or none if there's no such plan.
+spec fn Board.is_answer_with_two(
+  self,
+  pair: Int,
+  others: [Size],
+  legs: Int,
+  singles: BitSet,
+  answer: Plan?,
+) -> Bool {
+  match answer {
+    some(plan) => @is_candidate(plan, pair, legs, singles)
+      and any other in others { @has_two_pairs(plan, other) }
+    none => every other in others {
+      every plan: Plan {
+        not (@is_candidate(plan, pair, legs, singles) and @has_two_pairs(plan, other))
+      }
+    }
+  }
+}
+
+spec fn Board.are_reaches(self, pair: Int, singles: BitSet, reach: Reaches) -> Bool {
+  @arrivals.is_reach(pair, singles, reach.arrivals)
+    and @departures.is_reach(pair, singles, reach.departures)
+}
+
 // The best hours leave time wherever there are routes that do.
 spec fn Board.are_best_hours(self, from: Size, to: Size, singles: BitSet, best: BestHours) -> Bool {
   every detour: Detour, arrivals: Route, departures: Route {
@@ -147,6 +172,22 @@ spec fn Board.has_three_pairs(self, plan: Plan, pair: Int, second: Int, pairs: B
     and plan.arrivals.first == second
     and plan.arrivals.last != second
     and pairs.has(plan.arrivals.last)
+}
+
+// It's a plan of three pairs whose second is among `others`, or none if there's no such plan.
+spec fn Board.is_answer_with_three(
+  self,
+  pair: Int,
+  others: [Size],
+  pairs: BitSet,
+  answer: Plan?,
+) -> Bool {
+  match answer {
+    some(plan) => any second in others { @has_three_pairs(plan, pair, second, pairs) }
+    none => every second in others {
+      every plan: Plan { not @has_three_pairs(plan, pair, second, pairs) }
+    }
+  }
 }
 
 // The plans share no offer, and `taken` has just their offers.
