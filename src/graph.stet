@@ -248,6 +248,8 @@ fn Graph.two_legs_away(self, legs: [BitSet], offer: Size, singles: BitSet) -> Li
   by_hour
 }
 
+// Sets of nodes, by their positions. Unlike the `Sieve` in search.stet, these give just the real
+// legs, since the board combines whole sets of them and never looks at a node again.
 type Groups {
   in_hour: List<BitSet>,
   wanting: List<BitSet>,    // For each hour, the offers that would take it.

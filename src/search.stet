@@ -16,19 +16,19 @@ import ./swap { are_apart }
 part proofs/search
 
 // Each offer whose slot is in `starts` gets a turn, oldest first, and takes a cycle if there's one
-// left for it.
+// left for it. The `unavailable` slots are left out: those that are in a match, or in a pair.
 pub fn find_cycles(
   airport: Airport,
   offers: Map<Name, Offer>,
-  matched: Set<Name>,
+  unavailable: Set<Name>,
   starts: Set<Name>,
 ) -> List<Cycle> {
   proved require every name, _ in offers { airport.slots.has(name) }
   claim every cycle in result { is_possible(airport, offers, cycle) }
 
-  // The cycles share no offer, and use none that's in `matched`.
+  // The cycles share no offer, and use none that's in `unavailable`.
   claim every cycle in result {
-    every name in cycle.slots { not matched.has(name) }
+    every name in cycle.slots { not unavailable.has(name) }
   }
 
   claim every i, cycle in result {
@@ -38,11 +38,11 @@ pub fn find_cycles(
   // No possible cycle through one of `starts` is left with all of its offers free.
   claim every cycle: Cycle {
     if is_possible(airport, offers, cycle) and cycle.slots.any(name => starts.has(name)) {
-      any name in cycle.slots { is_used(matched, result, name) }
+      any name in cycle.slots { is_used(unavailable, result, name) }
     }
   }
 
-  nodes = unmatched_nodes(airport, offers, matched)
+  nodes = available_nodes(airport, offers, unavailable)
   var search = Search(nodes), cycles = List<Cycle>()
   for start, node in nodes {
     invariant every cycle in cycles {
@@ -56,7 +56,7 @@ pub fn find_cycles(
     }
 
     invariant every position, other in nodes {
-      if search.taken.has(position) { is_used(matched, cycles, other.name) }
+      if search.taken.has(position) { is_used(unavailable, cycles, other.name) }
     }
 
     invariant every done in 0..start {
@@ -80,13 +80,15 @@ pub fn find_cycles(
 
   prove every a: Name, b: Name, c: Name {
     if starts.has(a) and is_ring(airport, offers, a, b, c) {
-      is_used(matched, cycles, a) or is_used(matched, cycles, b) or is_used(matched, cycles, c)
+      is_used(unavailable, cycles, a)
+        or is_used(unavailable, cycles, b)
+        or is_used(unavailable, cycles, c)
     }
   }
 
   prove every cycle: Cycle {
     if is_possible(airport, offers, cycle) and cycle.slots.any(name => starts.has(name)) {
-      any name in cycle.slots { is_used(matched, cycles, name) }
+      any name in cycle.slots { is_used(unavailable, cycles, name) }
     }
   } by {
     possible.has_rings(airport, offers, cycle)
@@ -95,15 +97,19 @@ pub fn find_cycles(
   cycles
 }
 
-pub spec fn is_used(matched: Set<Name>, cycles: [Cycle], name: Name) -> Bool {
-  matched.has(name) or any cycle in cycles { cycle.slots.has(name) }
+pub spec fn is_used(unavailable: Set<Name>, cycles: [Cycle], name: Name) -> Bool {
+  unavailable.has(name) or any cycle in cycles { cycle.slots.has(name) }
 }
 
-fn unmatched_nodes(airport: Airport, offers: Map<Name, Offer>, matched: Set<Name>) -> List<Node> {
+fn available_nodes(
+  airport: Airport,
+  offers: Map<Name, Offer>,
+  unavailable: Set<Name>,
+) -> List<Node> {
   proved require every name, _ in offers { airport.slots.has(name) }
-  claim every node in result { not matched.has(node.name) }
+  claim every node in result { not unavailable.has(node.name) }
   claim every name, _ in offers {
-    matched.has(name) or any node in result { node.name == name }
+    unavailable.has(name) or any node in result { node.name == name }
   }
 
   claim every node in result {
@@ -122,46 +128,51 @@ fn unmatched_nodes(airport: Airport, offers: Map<Name, Offer>, matched: Set<Name
     invariant every node in nodes { not _rest.has(node.name) }
     invariant every node in nodes { node.describes(airport, offers) }
     invariant every done, _ in offers {
-      _rest.has(done) or matched.has(done) or any node in nodes { node.name == done }
+      _rest.has(done) or unavailable.has(done) or any node in nodes { node.name == done }
     }
 
-    if matched.has(name) { continue }
+    if unavailable.has(name) { continue }
     nodes.push(Node(airport, room, name, offer))
   }
 
   nodes
 }
 
-// Sets of nodes, by their positions. Trying each pair of nodes in turn would take too long when
-// there are thousands, so these rule out most pairs 64 at a time.
-type Groups {
+// Sets of nodes, by their positions. Trying every two nodes in turn would take too long when there
+// are thousands, so these rule out most of them 64 at a time.
+//
+// The `Groups` in graph.stet are much like these, but give every leg exactly and in both
+// directions, which takes 72 passes over the nodes. This search runs for each change to an offer,
+// and usually needs few nodes' targets. So a sieve is built in one pass, and leaves refusals to
+// `first_target`.
+type Sieve {
   by_hour: [[BitSet; hours_per_day]; 2],  // For each Kind.
   by_terminal: Map<Name, BitSet> = Map(),
   by_carrier: Map<Name, BitSet> = Map(),
 }
 
-fn Groups.new(nodes: [Node]) -> Groups {
+fn Sieve.new(nodes: [Node]) -> Sieve {
   claim result.is_valid(nodes)
 
-  var groups = Groups { by_hour: [[BitSet.new(); hours_per_day]; 2] }
+  var sieve = Sieve { by_hour: [[BitSet.new(); hours_per_day]; 2] }
   for position, node in nodes {
-    invariant every done in 0..position { groups.sorts(done, nodes[done]) }
-    invariant every carrier, group in groups.by_carrier {
+    invariant every done in 0..position { sieve.sorts(done, nodes[done]) }
+    invariant every carrier, group in sieve.by_carrier {
       every member, other in nodes {
         if group.has(member) { other.slot.carrier == carrier }
       }
     }
 
-    groups.by_hour[Int(node.slot.kind)][node.slot.hour].add(position)
-    groups.by_terminal.get_or_insert(node.slot.terminal, BitSet.new()).add(position)
-    groups.by_carrier.get_or_insert(node.slot.carrier, BitSet.new()).add(position)
+    sieve.by_hour[Int(node.slot.kind)][node.slot.hour].add(position)
+    sieve.by_terminal.get_or_insert(node.slot.terminal, BitSet.new()).add(position)
+    sieve.by_carrier.get_or_insert(node.slot.carrier, BitSet.new()).add(position)
   }
 
-  groups
+  sieve
 }
 
 // Includes every node that this one can move to, and others only if they were refused.
-fn Groups.likely_targets(self, nodes: [Node], node: Node) -> BitSet {
+fn Sieve.likely_targets(self, nodes: [Node], node: Node) -> BitSet {
   proved require @is_valid(nodes)
   proved require @by_terminal.has(node.slot.terminal) and @by_carrier.has(node.slot.carrier)
   claim has_targets(result, nodes, node)
@@ -190,9 +201,9 @@ fn Groups.likely_targets(self, nodes: [Node], node: Node) -> BitSet {
 }
 
 // `targets` saves each node's likely targets for the later starts.
-type Search { groups: Groups, targets: Map<Size, BitSet> = Map(), taken: BitSet = BitSet.new() }
+type Search { sieve: Sieve, targets: Map<Size, BitSet> = Map(), taken: BitSet = BitSet.new() }
 
-fn Search.new(nodes: [Node]) -> Search { Search { groups: Groups(nodes) } }
+fn Search.new(nodes: [Node]) -> Search { Search { sieve: Sieve(nodes) } }
 
 fn Search.take_all(edit self, members: [Size]) {
   claim every position: Size {
@@ -267,7 +278,7 @@ fn Search.first_target(edit self, nodes: [Node], from: Size, among: BitSet) -> S
     none => every to, node in nodes { not (among.has(to) and nodes[from].can_move_to(node)) }
   }
 
-  edit targets = @targets.get_or_insert_by(from, () => @groups.likely_targets(nodes, nodes[from]))
+  edit targets = @targets.get_or_insert_by(from, () => @sieve.likely_targets(nodes, nodes[from]))
   if not targets.has_any(among) { return none }
   var likely = copy targets
   likely.retain_all(among)

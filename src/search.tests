@@ -2,7 +2,7 @@ import ./fixtures { airport_of }
 import ./offer { Window }
 
 // Each line is a slot for `airport_of`, and then its offer's window.
-fn cycles_among(lines: [Str], matched: [Name] = [], starts: [Name] = []) -> List<Text> {
+fn cycles_among(lines: [Str], unavailable: [Name] = [], starts: [Name] = []) -> List<Text> {
   var offers = Map<Name, Offer>()
   for line in lines {
     [_, first, last] = line.words().filter_map(word => word.to_int()) else never
@@ -10,7 +10,7 @@ fn cycles_among(lines: [Str], matched: [Name] = [], starts: [Name] = []) -> List
   }
 
   start_set = if starts.is_empty() { Set.of(offers.keys()) } else { Set.of(starts) }
-  cycles = find_cycles(airport_of(lines), offers, Set.of(matched), start_set)
+  cycles = find_cycles(airport_of(lines), offers, Set.of(unavailable), start_set)
   cycles.map(cycle => cycle.slots.join(" "))
 }
 
@@ -31,8 +31,8 @@ test "a cycle never has a carrier or an hour twice" {
 test "a cycle of two is preferred, and then the oldest offer" {
   offers = ["a AF T0 8 9 9", "b BA T0 9 10 10", "c KL T0 10 8 8", "d LH T0 9 8 8", "e IB T0 9 8 8"]
   expect cycles_among(offers) == ["a d"]
-  expect cycles_among(offers, matched: ["d"]) == ["a e"]
-  expect cycles_among(offers, matched: ["d", "e"]) == ["a b c"]
+  expect cycles_among(offers, unavailable: ["d"]) == ["a e"]
+  expect cycles_among(offers, unavailable: ["d", "e"]) == ["a b c"]
   expect cycles_among(offers, starts: ["c", "e"]) == ["c a b"]
 }
 

@@ -1,14 +1,14 @@
 // What the search's own data means, for its helpers' claims and its invariants.
 part of search
 
-spec fn Groups.sorts(self, position: Int, node: Node) -> Bool {
+spec fn Sieve.sorts(self, position: Int, node: Node) -> Bool {
   @by_hour[Int(node.slot.kind)][node.slot.hour].has(position)
     and @by_terminal.get(node.slot.terminal) is some(group)
     and group.has(position)
     and @by_carrier.has(node.slot.carrier)
 }
 
-spec fn Groups.is_valid(self, nodes: [Node]) -> Bool {
+spec fn Sieve.is_valid(self, nodes: [Node]) -> Bool {
   (every position, node in nodes { @sorts(position, node) })
     and every carrier, group in @by_carrier {
       every position, node in nodes {
@@ -25,7 +25,7 @@ spec fn has_targets(targets: BitSet, nodes: [Node], node: Node) -> Bool {
 }
 
 spec fn Search.is_valid(self, nodes: [Node]) -> Bool {
-  @groups.is_valid(nodes) and every position, targets in @targets {
+  @sieve.is_valid(nodes) and every position, targets in @targets {
     position < nodes.size and has_targets(targets, nodes, nodes[position])
   }
 }
