@@ -36,7 +36,7 @@ pub fn Swap.has(self, name: Name) -> Bool {
 }
 
 // The holder of `slot` would give it up for `received`.
-pub fn Swap.gives(self, slot: Name, received: Name) -> Bool {
+pub spec fn Swap.gives(self, slot: Name, received: Name) -> Bool {
   claim result == any leg in @legs() { leg.gives == slot and leg.gets == received }
 
   @legs().has(Leg { gives: slot, gets: received })

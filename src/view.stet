@@ -28,21 +28,26 @@ pub fn slots(exchange: Exchange, carrier: Str) -> List<OwnSlot> {
 pub fn offers(exchange: Exchange, carrier: Str) -> List<OwnOffer> {
   // It's shown all of its own offers, and no others.
   claim every row: OwnOffer {
-    result.has(row) == match row {
-      :single(slot, window) =>
-        has_terms(exchange.offers, slot, window, none) and exchange.holds(carrier, slot)
-      :pair(terms) =>
-        has_pair_terms(exchange.offers, terms) and exchange.holds(carrier, terms.pair.arrival)
+    result.has(row) == (is_open(exchange, row) and exchange.holds(carrier, first_slot(row)))
+  }
+
+  var rows = List<OwnOffer>()
+  for slot, offer in exchange.offers {
+    invariant every row: OwnOffer {
+      rows.has(row)
+        == (not _rest.has(first_slot(row))
+          and is_open(exchange, row)
+          and exchange.holds(carrier, first_slot(row)))
+    }
+
+    if not exchange.holds(carrier, slot) { continue }
+    match offer.pair {
+      none => rows.push(:single(slot, offer.window))
+      some(pair) => if slot == pair.arrival { rows.push(:pair(pair.terms_in(exchange.offers))) }
     }
   }
 
-  exchange.offers.filter_map((slot, offer) => {
-    if not exchange.holds(carrier, slot) { return none }
-    pair = offer.pair else return OwnOffer.single(slot, offer.window)
-
-    // A pair has one row, in its arrival's place.
-    if slot == pair.arrival { OwnOffer.pair(pair.terms_in(exchange.offers)) } else { none }
-  })
+  rows
 }
 
 pub fn matches(exchange: Exchange, carrier: Str) -> List<PendingLeg> {
@@ -120,6 +125,21 @@ pub fn legs_of_trade(exchange: Exchange, trade: Trade) -> List<ShownLeg> {
     received = exchange.airport.slots[gets]
     ShownLeg { id: trade.id, carrier: received.carrier, gives, gets, hour: received.hour }
   })
+}
+
+// The row is true of an open offer.
+spec fn is_open(exchange: Exchange, row: OwnOffer) -> Bool {
+  match row {
+    :single(slot, window) => has_terms(exchange.offers, slot, window, none)
+    :pair(terms) => has_pair_terms(exchange.offers, terms)
+  }
+}
+
+spec fn first_slot(row: OwnOffer) -> Name {
+  match row {
+    :single(slot, _) => slot
+    :pair(terms) => terms.pair.arrival
+  }
 }
 
 // The row is true of a pending match.
