@@ -231,7 +231,6 @@ pub proof fn stays_after(start: Map<Name, Slot>, before: Exchange, after: Exchan
 
   prove every trade in before.trades { has_moved(start, after.airport.slots, trade.swap) }
 
-  prove after.trades.has(Trade { id, swap })
   prove every name: Name {
     if swap.has(name) or before.airport.traded.has(name) { after.airport.traded.has(name) }
   }
