@@ -124,6 +124,13 @@ pub fn Exchange.holds(self, carrier: Str, slot: Name) -> Bool {
   @airport.slots.get(slot) is some(held) and held.carrier == carrier
 }
 
-pub fn Exchange.holds_any(self, carrier: Str, slots: [Name]) -> Bool {
-  slots.any(name => @holds(carrier, name))
+// A listing asks this of every match or trade, so it avoids the copy that `swap.slots()` makes.
+pub fn Exchange.holds_any(self, carrier: Str, swap: Swap) -> Bool {
+  claim result == swap.slots().any(name => @holds(carrier, name))
+
+  match swap {
+    :single(cycle) => cycle.slots.any(name => @holds(carrier, name))
+    :paired(arrivals, departures) => arrivals.slots.any(name => @holds(carrier, name))
+      or departures.slots.any(name => @holds(carrier, name))
+  }
 }

@@ -65,9 +65,7 @@ pub fn matches(exchange: Exchange, carrier: Str) -> List<PendingLeg> {
           and is_pending(exchange, row))
     }
 
-    if exchange.holds_any(carrier, pending.swap.slots()) {
-      rows.append(legs_of_match(exchange, id))
-    }
+    if exchange.holds_any(carrier, pending.swap) { rows.append(legs_of_match(exchange, id)) }
   }
 
   rows
@@ -91,9 +89,7 @@ pub fn trades(exchange: Exchange, carrier: Str) -> List<ShownLeg> {
       }
     }
 
-    if exchange.holds_any(carrier, trade.swap.slots()) {
-      rows.append(legs_of_trade(exchange, trade))
-    }
+    if exchange.holds_any(carrier, trade.swap) { rows.append(legs_of_trade(exchange, trade)) }
   }
 
   rows
