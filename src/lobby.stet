@@ -21,8 +21,7 @@ pub type Places {
 
 // `spare` is how many of the listener's places the signed-in carriers don't need. Newcomers get
 // most of them, since the more can wait at once, the sooner a carrier gets past a silent flood.
-// Leavers only need enough to outlast their last reply, so they get a quarter, which isn't
-// critical.
+// A leaver only needs its place until its last reply has arrived, so a quarter does for them.
 pub fn Places.new(spare: Int) -> Places {
   Places { max_newcomers: max(spare - spare / 4, 1), max_leavers: max(spare / 4, 1) }
 }
