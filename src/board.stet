@@ -274,7 +274,8 @@ fn Board.with_two_pairs(self, pair: Size, others: [Size], legs: Int, singles: Bi
   for at, other in others {
     invariant @is_answer_with_two(pair, others[..at], legs, singles, best)
 
-    best = older(best, @with_other_pair(pair, other, legs, usable, reach))
+    plan = @with_other_pair(pair, other, legs, usable, reach) else continue
+    best = older(best, plan)
   }
 
   best
@@ -460,8 +461,8 @@ fn Board.with_three_pairs(self, pair: Size, others: [Size], pairs: BitSet) -> Pl
     invariant @is_answer_with_three(pair, others[..at], pairs, best)
 
     if not @arrivals.targets[pair].has(second) { continue }
-    best = older(best, @with_three_in_step(pair, second, pairs))
-    best = older(best, @with_three_opposed(pair, second, pairs))
+    if @with_three_in_step(pair, second, pairs) is some(plan) { best = older(best, plan) }
+    if @with_three_opposed(pair, second, pairs) is some(plan) { best = older(best, plan) }
   }
 
   best
